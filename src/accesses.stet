@@ -1,0 +1,96 @@
+// Records where the code reads and writes the data, and decides which fields it agrees on.
+
+// The size of a load or a store, in bytes.
+pub type Width = Int where it == 1 or it == 2 or it == 4
+
+// The widths of the accesses that start at one byte.
+pub data Starts { byte: Bool = false, half: Bool = false, word: Bool = false }
+
+pub type Accesses { pub readonly starts: List<Starts> }
+
+pub type Verdict = agreed | conflicting | untouched
+
+pub fn Accesses.new(size: Size) -> Accesses {
+  claim result.starts.size == size
+  claim every at: Int, width: Int { not result.is_known(at, width) }
+
+  Accesses { starts: List.filled(size, Starts {}) }
+}
+
+pub fn Accesses.size(self) -> Size { @starts.size }
+
+// Whether an access of this width starts at this offset.
+pub fn Accesses.is_known(self, at: Int, width: Int) -> Bool {
+  starts = @starts.get(at) else return false
+  (width == 1 and starts.byte) or (width == 2 and starts.half) or (width == 4 and starts.word)
+}
+
+pub fn Accesses.note(edit self, at: Size, width: Width) {
+  require at + width <= @starts.size
+
+  claim @starts.size == old @starts.size
+  claim every i: Int, w: Int {
+    @is_known(i, w) == ((old self).is_known(i, w) or (i == at and w == width))
+  }
+
+  match width {
+    1 => @starts[at].byte = true
+    2 => @starts[at].half = true
+    else => @starts[at].word = true
+  }
+}
+
+// The spec's rule: the field is accessed, and any access that shares a byte with it has the same
+// position and width.
+pub spec fn Accesses.all_agree_on(self, at: Int, width: Int) -> Bool {
+  @is_known(at, width) and every i: Int, w: Int {
+    if @is_known(i, w) and i < at + width and at < i + w { i == at and w == width }
+  }
+}
+
+// Returns the width of the field that starts here, if every access agrees on it.
+pub fn Accesses.agreed_width(self, at: Size) -> Width? {
+  claim if result is some(width) { @all_agree_on(at, width) }
+  claim every width: Int {
+    if @all_agree_on(at, width) { result is some(w) and w == width }
+  }
+
+  width: Width = if @is_known(at, 4) { 4 } else if @is_known(at, 2) { 2 } else { 1 }
+  if @count_covering(at) != 1 or not @is_known(at, width) { return none }
+  if width >= 2 and @count_covering(at + 1) != 1 { return none }
+  if width == 4 and (@count_covering(at + 2) != 1 or @count_covering(at + 3) != 1) { return none }
+  width
+}
+
+// Counts the different accesses that include this byte.
+fn Accesses.count_covering(self, at: Int) -> Int {
+  require 0 <= at <= 1 << 57
+
+  Int(@is_known(at, 1))
+    + Int(@is_known(at, 2))
+    + Int(@is_known(at - 1, 2))
+    + Int(@is_known(at, 4))
+    + Int(@is_known(at - 1, 4))
+    + Int(@is_known(at - 2, 4))
+    + Int(@is_known(at - 3, 4))
+}
+
+pub spec fn Accesses.is_touched(self, at: Int) -> Bool {
+  any i: Int, w: Int { @is_known(i, w) and i <= at < i + w }
+}
+
+pub spec fn Accesses.is_in_agreed_field(self, at: Int) -> Bool {
+  any i: Int, w: Int { @all_agree_on(i, w) and i <= at < i + w }
+}
+
+pub fn Accesses.verdict(self, at: Size) -> Verdict {
+  claim (result is :untouched) == not @is_touched(at)
+  claim (result is :agreed) == @is_in_agreed_field(at)
+
+  if @count_covering(at) == 0 { return :untouched }
+  for start in max(at - 3, 0)..=at {
+    if @agreed_width(start) is some(width) and at < start + width { return :agreed }
+  }
+
+  :conflicting
+}
