@@ -7,6 +7,10 @@ pub type Width = Int where it == 1 or it == 2 or it == 4
 pub data Starts { byte: Bool = false, half: Bool = false, word: Bool = false }
 
 pub type Accesses { pub readonly starts: List<Starts> }
+  // No access runs past the end of the data.
+  claim every at, starts in @starts {
+    (not starts.half or at + 2 <= @starts.size) and (not starts.word or at + 4 <= @starts.size)
+  }
 
 pub type Verdict = agreed | conflicting | untouched
 
