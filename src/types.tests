@@ -1,0 +1,29 @@
+test "merging two types merges what their shared fields point to" {
+  var types = Types.new()
+  (a, b) = (types.fresh(), types.fresh())
+  a_next = types.child(a, :field(0, 4), 0)
+  b_next = types.child(b, :field(0, 4), 0)
+  b_other = types.child(b, :field(4, 4), 0)
+  types.merge(a, b)
+  expect types.members(a).size == 2
+  expect types.root(a_next) == types.root(b_next) and types.root(a_next) != types.root(b_other)
+}
+
+test "a chain of any length folds into a type that points to itself" {
+  var types = Types.new()
+  head = types.fresh()
+  var last = head
+  for _ in 0..10_000 { last = types.child(last, :field(0, 4), 0) }
+  types.merge(head, types.child(head, :field(0, 4), 0))
+  expect types.root(last) == types.root(head)
+}
+
+test "a type is dereferenced once a part of a part of it is" {
+  var types = Types.new()
+  (outer, record) = (types.fresh(), types.fresh())
+  inner = types.child(types.child(outer, :part(4), 0), :array(0, 8, none), 0)
+  content = types.child(record, :field(0, 4), 0)
+  expect not types.is_dereferenced(outer)
+  types.merge(inner, record)
+  expect types.is_dereferenced(outer) and not types.is_dereferenced(content)
+}
