@@ -9,6 +9,7 @@ pub type Fact =
   | load(address: Value, Width)  // What it loads has the base `:result(site)`.
   | store(address: Value, Width, content: Value)
   | assign(Value, to: Base)
+  | address(offset: u32)  // It puts a constant address in a register, if only to compare with.
 
 type Registers = [Value; register_count]
 
@@ -174,7 +175,12 @@ fn Walk.step(self, site: Site, edit registers: Registers, report: fn(Site, Fact)
       report(site, :assign(Value.of(:returned(callee)), :result(site)))
       registers[result] = Value.of(:result(site))
     }
-    :move(result, from) => registers[result] = @operand(from, registers)
+    :move(result, from) => {
+      registers[result] = @operand(from, registers)
+      if from is :constant(_) and registers[result].base is :global(offset) {
+        report(site, :address(offset))
+      }
+    }
     :compute(operation, result, left, right) => {
       outcome = value.compute(operation, registers[left], @operand(right, registers), @data_size)
       registers[result] = match outcome {

@@ -1,0 +1,109 @@
+// Turns what the code does with its values into types, merging those that must be the same.
+import ./accesses { Width }
+import ./flow { Fact }
+import ./machine { Program, Site }
+import ./types { TypeId, Types }
+import ./value { Base, Value }
+
+pub data Inference {
+  types: Types,
+  // The type at each offset in the data whose address is a constant in the code, in order.
+  globals: List<(u32, TypeId)>,
+  // The instructions that use a number as an address, so that we can't tell what they reach.
+  untraced: List<Site>,
+  // The instructions that pass on a number. Each is untraced too, if its type is dereferenced.
+  numbers: List<(Site, TypeId)>,
+}
+
+type Builder { found: Inference, by_base: Map<Base, TypeId> }
+
+pub fn infer(program: Program, data_size: Size) -> Inference {
+  found = Inference { types: Types.new(), globals: [], untraced: [], numbers: [] }
+  var builder = Builder { found, by_base: Map() }
+  for function in program.functions {
+    flow.follow(program, function, data_size, (site, fact) => builder.learn(site, fact))
+  }
+
+  builder.found.globals.sort_by_int(((offset, _)) => offset)
+  take builder.found
+}
+
+fn Builder.learn(edit self, site: Site, fact: Fact) {
+  match fact {
+    :load(address, width) => if @content(address, width, site) is some(content) {
+      @bind(:result(site), content)
+    }
+    :store(address, width, stored) => if @content(address, width, site) is some(content) {
+      @assign(stored, content, site)
+    }
+    :assign(assigned, base) => @assign(assigned, @type_of(base), site)
+    :address(offset) => _ = @type_of(:global(offset))
+  }
+}
+
+fn Builder.type_of(edit self, base: Base) -> TypeId {
+  if @by_base.get(base) is some(id) { return id }
+  id = @found.types.fresh()
+  @by_base[base] = id
+  if base is :global(offset) { @found.globals.push((offset, id)) }
+  id
+}
+
+fn Builder.bind(edit self, base: Base, id: TypeId) {
+  @found.types.merge(@by_base.get_or_insert(base, id), id)
+}
+
+// Notes an access. If it's wide enough to move a pointer, returns the type of what it moves.
+fn Builder.content(edit self, address: Value, width: Width, site: Site) -> TypeId? {
+  if address.base is :number {
+    @found.untraced.push(site)
+    return none
+  }
+
+  (holder, offset) = @locate(address, site)
+  content = @found.types.child(holder, :field(offset, width), site)
+  if width == 4 { content } else { none }
+}
+
+fn Builder.assign(edit self, assigned: Value, target: TypeId, site: Site) {
+  if assigned.base is :number {
+    // 0 is the null pointer.
+    if assigned.span.single() != 0 { @found.numbers.push((site, target)) }
+    return
+  }
+
+  // A global holds the target's type and isn't merged with it. Otherwise, passing the first element
+  // of a table to a function would turn everything else that the function is given into a table.
+  (holder, offset) = @locate(assigned, site)
+  is_whole_global = assigned.base is :global(_) and assigned.span.stride == 0
+  pointee = if offset == 0 and not is_whole_global {
+    holder
+  } else {
+    @found.types.child(holder, :part(offset), site)
+  }
+
+  @found.types.merge(pointee, target)
+}
+
+// Returns the type that a pointer leads into, and the offset within it. For a pointer that steps or
+// has an index, that's the type of an array's elements.
+fn Builder.locate(edit self, pointer: Value, site: Site) -> (TypeId, Int) {
+  holder = @type_of(pointer.base)
+  offsets = pointer.span
+  if offsets.stride == 0 { return (holder, offsets.anchor) }
+
+  // Every use of an array adds its first element as a member of its own, so that uses with
+  // different counts still share one type of element.
+  (first, stride) = (offsets.anchor - pointer.inset, offsets.stride)
+  edit types = @found.types
+  element = types.child(holder, :array(first, stride, 1), site)
+  if offsets.high is none or offsets.low is not none {
+    types.merge(element, types.child(holder, :array(first, stride, offsets.count()), site))
+  }
+
+  if offsets.low is none {
+    types.merge(element, types.child(holder, :array(first, -stride, none), site))
+  }
+
+  (element, pointer.inset)
+}
