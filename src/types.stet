@@ -1,4 +1,8 @@
 // The inferred types, in a union-find forest. A type describes the memory that a pointer leads to.
+//
+// Finding a type in the data can show that two more types are the same, which gives them members
+// that have to be found in turn. So each type also keeps its places, and every new pairing of a
+// place with a member becomes a task. No pairing is worked on twice, however the merges cascade.
 import ./accesses { Width }
 import ./machine { Site }
 
@@ -22,17 +26,23 @@ pub fn Member.offset(self) -> Int {
 // `site` is an instruction that revealed the member.
 pub data Link { child: TypeId, site: Site }
 
+// Somewhere in the data that has a type. The placement module gives these their meaning.
+pub type PlaceId = u32
+
+pub data Task { place: PlaceId, member: Member, link: Link }
+
 type Node {
   parent: TypeId,
   weight: Int = 1,  // Counts all that has been added to this node, or to any that merged into it.
   members: Map<Member, Link> = Map(),
-  is_dereferenced: Bool = false,
+  places: List<PlaceId> = [],
+  is_dereferenced: Bool = false,  // Until it is, the type has no tasks.
   holders: List<TypeId> = [],  // The types to mark as dereferenced when this one is.
 }
 
-pub type Types { nodes: List<Node> }
+pub type Types { nodes: List<Node>, tasks: List<Task> }
 
-pub fn Types.new() -> Types { Types { nodes: [] } }
+pub fn Types.new() -> Types { Types { nodes: [], tasks: [] } }
 
 pub fn Types.fresh(edit self) -> TypeId {
   id = TypeId(@nodes.size)
@@ -54,9 +64,30 @@ pub fn Types.members(self, id: TypeId) -> read Map<Member, Link> { @nodes[@root(
 // type, and this is what tells a pointer from a number.
 pub fn Types.is_dereferenced(self, id: TypeId) -> Bool { @nodes[@root(id)].is_dereferenced }
 
+pub fn Types.next_task(edit self) -> Task? { @tasks.pop() }
+
+pub fn Types.add_place(edit self, id: TypeId, place: PlaceId) {
+  edit node = @nodes[@root(id)]
+  node.places.push(place)
+  node.weight += 1
+  if node.is_dereferenced {
+    for member, link in node.members { @tasks.push(Task { place, member, link }) }
+  }
+}
+
+// Adds a task at each of `holder`'s places for each member that only `other` has.
+fn add_missing_tasks(edit tasks: List<Task>, holder: Node, other: Node) {
+  if holder.places.is_empty() { return }
+  for member, link in other.members {
+    if holder.members.has(member) { continue }
+    for place in holder.places { tasks.push(Task { place, member, link }) }
+  }
+}
+
 // Returns the member's child, and adds the member if it's new.
 pub fn Types.child(edit self, id: TypeId, member: Member, site: Site) -> TypeId {
   holder = @root(id)
+  if not @nodes[holder].places.is_empty() { panic("members are all added before any places") }
   if @nodes[holder].members.get(member) is some(link) { return link.child }
   child = @fresh()
   if member is :field(..) { @mark_dereferenced(holder) } else { @nodes[child].holders.push(holder) }
@@ -73,6 +104,9 @@ fn Types.mark_dereferenced(edit self, id: TypeId) {
     if @nodes[root].is_dereferenced { continue }
     @nodes[root].is_dereferenced = true
     pending.append(replace(edit @nodes[root].holders, []))
+    for place in @nodes[root].places {
+      for member, link in @nodes[root].members { @tasks.push(Task { place, member, link }) }
+    }
   }
 }
 
@@ -89,6 +123,11 @@ pub fn Types.merge(edit self, first: TypeId, second: TypeId) {
 
     absorbed = replace(edit @nodes[light], Node { parent: heavy })
     edit kept = @nodes[heavy]
+    if kept.is_dereferenced {
+      add_missing_tasks(edit @tasks, kept, absorbed)
+      add_missing_tasks(edit @tasks, absorbed, kept)
+    }
+
     for member, link in absorbed.members {
       if kept.members.get(member) is some(own) {
         pending.push((own.child, link.child))
@@ -97,6 +136,7 @@ pub fn Types.merge(edit self, first: TypeId, second: TypeId) {
       }
     }
 
+    kept.places.extend(absorbed.places)
     kept.holders.extend(absorbed.holders)
     kept.weight += absorbed.weight
   }

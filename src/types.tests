@@ -27,3 +27,32 @@ test "a type is dereferenced once a part of a part of it is" {
   types.merge(inner, record)
   expect types.is_dereferenced(outer) and not types.is_dereferenced(content)
 }
+
+type Pick = Int where 0 <= it < 4
+type Step = place(Pick) | merge(Pick, Pick)
+
+test "each place meets each of its type's members exactly once" (
+  fields: List<(Pick, Pick)>,
+  steps: List<Step>,
+) {
+  var types = Types.new(), places = List<TypeId>(), done = List<(PlaceId, Member)>()
+  ids = List.filled_by(4, _ => types.fresh())
+  for (holder, offset) in fields { _ = types.child(ids[holder], :field(offset, 1), 0) }
+
+  for step in steps {
+    match step {
+      :merge(a, b) => types.merge(ids[a], ids[b])
+      :place(holder) => {
+        types.add_place(ids[holder], PlaceId(places.size))
+        places.push(ids[holder])
+      }
+    }
+  }
+
+  while types.next_task() is some(task) { done.push((task.place, task.member)) }
+
+  expect done.size == places.sum(id => types.members(id).size)
+  for place, id in places {
+    for member, _ in types.members(id) { expect done.has((PlaceId(place), member)) }
+  }
+}

@@ -1,0 +1,29 @@
+// A set of (offset in the data, id) pairs. Nearly every offset has at most one id, so the first is
+// kept in a flat table, and only the others are hashed.
+
+const empty = u32.max_value()
+
+pub type Marks { first: List<u32>, others: Set<(u32, u32)> }
+
+pub fn Marks.new(offsets: Size) -> Marks { Marks { first: List.filled(offsets, empty), others: Set() } }
+
+pub fn Marks.has(self, offset: Int, id: u32) -> Bool {
+  @first[offset] == id or (@first[offset] != empty and @others.has((u32(offset), id)))
+}
+
+// Returns false if the pair was already there.
+pub fn Marks.add(edit self, offset: Int, id: u32) -> Bool {
+  require id != empty
+
+  if @first[offset] != empty { return @first[offset] != id and @others.add((u32(offset), id)) }
+  @first[offset] = id
+  true
+}
+
+test "it acts as a set" (pairs: List<(Bool, u8)>) {
+  var marks = Marks.new(2), model = Set<(Bool, u8)>()
+  for (is_second, id) in pairs {
+    expect marks.has(Int(is_second), id) == model.has((is_second, id))
+    expect marks.add(Int(is_second), id) == model.add((is_second, id))
+  }
+}

@@ -1,0 +1,145 @@
+// Finds where each type lies in the data, starting from the addresses that the code names and
+// following the pointers that the data holds.
+import ./accesses { Accesses, Width }
+import ./inference { Inference }
+import ./machine { Site, data_start }
+import ./marks { Marks }
+import ./types { Link, PlaceId, Task, TypeId, Types }
+
+pub data Place {
+  offset: u32,
+  type_id: TypeId,
+  parent: PlaceId?,  // What this is a part or an element of.
+  stride: u32 = 0,   // This is 0 unless it's an element.
+}
+
+// The first `count` elements of an array.
+pub data Run { element: TypeId, parent: PlaceId?, first: Int, stride: Int, count: Int, site: Site }
+
+pub fn Run.offset_of(self, index: Int) -> Int { @first + index * @stride }
+
+const no_type = u32.max_value()
+
+pub type Placement {
+  data: [u8],
+  pub readonly types: Types,
+  pub readonly places: List<Place> = [],
+  pub readonly accesses: Accesses,
+  // The instructions that reach outside the data, each with the type that it was looking for.
+  pub readonly outside: Set<(Site, TypeId)> = Set(),
+  contents: List<u32>,       // For each offset, what a 32-bit field there points to, or `no_type`.
+  placed: Marks,             // The types at each offset. A merge can only make this miss a repeat.
+  unplaced: List<Run> = [],  // The elements that counted arrays have yet to place.
+}
+
+pub fn place(take found: Inference, data: [u8]) -> Placement {
+  require data.size <= machine.max_data_size
+
+  var placement = Placement {
+    data,
+    types: take found.types,
+    accesses: Accesses.new(data.size),
+    contents: List.filled(data.size, no_type),
+    placed: Marks.new(data.size + 1),
+  }
+
+  for (offset, type_id) in found.globals { placement.add(Place { offset, type_id, parent: none }) }
+
+  while placement.advance() {}
+
+  placement
+}
+
+// Does one piece of the work. Returns false if there's none left.
+fn Placement.advance(edit self) -> Bool {
+  if @types.next_task() is some(task) {
+    @apply(task)
+  } else if @unplaced.pop() is some(run) {
+    @add_element(run, run.count - 1)
+    if run.count > 1 { @unplaced.push(Run { ..run, count: run.count - 1 }) }
+  } else {
+    return false
+  }
+
+  true
+}
+
+fn Placement.add(edit self, place: Place) {
+  if not @placed.add(place.offset, u32(@types.root(place.type_id))) { return }
+  @types.add_place(place.type_id, PlaceId(@places.size))
+  @places.push(place)
+}
+
+fn Placement.add_element(edit self, run: Run, index: Int) {
+  offset = u32(run.offset_of(index))
+  @add(Place { offset, type_id: run.element, parent: run.parent, stride: u32(run.stride.abs()) })
+}
+
+fn Placement.apply(edit self, task: Task) {
+  holder = @places[task.place]
+  at = holder.offset + task.member.offset()
+  match task.member {
+    :field(_, width) => if 0 <= at <= @data.size - width {
+      @add_field(at, width, task.link.child)
+    } else {
+      @outside.add((task.link.site, holder.type_id))
+    }
+    :part(_) => @embed(task.place, task.link, at, 0, 1)
+    :array(_, stride, count) => @embed(task.place, task.link, at, stride, count)
+  }
+}
+
+fn Placement.add_field(edit self, at: Size, width: Width, content: TypeId) {
+  @accesses.note(at, width)
+  if width != 4 { return }
+
+  // Two fields in the same place hold the same pointers, whichever of them stored one.
+  if @content_at(at) is some(known) { return @types.merge(known, content) }
+  @contents[at] = u32(content)
+  if @target_of(at) is some(offset) { @add(Place { offset, type_id: content, parent: none }) }
+}
+
+fn Placement.content_at(self, at: Int) -> TypeId? {
+  if @contents[at] == no_type { none } else { TypeId(@contents[at]) }
+}
+
+// Returns the offset that the word at `at` points to, if that's within the data or just past it.
+fn Placement.target_of(self, at: Int) -> u32? {
+  offset = Int(@data.load_be32(at)) - data_start
+  if 0 <= offset <= @data.size { u32(offset) } else { none }
+}
+
+fn Placement.is_null_or_address(self, at: Int) -> Bool {
+  @data.load_be32(at) == 0 or @target_of(at) is not none
+}
+
+// Whether the code follows the word at `at` as a pointer, though it leads outside the data.
+pub fn Placement.is_stray_pointer(self, at: Int) -> Bool {
+  @content_at(at) is some(content)
+    and not @is_null_or_address(at)
+    and @types.is_dereferenced(content)
+}
+
+// Places a part or an array.
+fn Placement.embed(edit self, parent: PlaceId, link: Link, at: Int, stride: Int, count: Int?) {
+  run = Run { element: link.child, parent, first: at, stride, count: 1, site: link.site }
+
+  // A type that holds itself would go on forever.
+  if @enclosing(parent, link.child) is not none { return }
+
+  if not 0 <= at <= @data.size {
+    @outside.add((link.site, link.child))
+  } else if count is some(known) and known > 1 and run.offset_of(known - 1) <= @data.size {
+    @unplaced.push(Run { ..run, count: known })
+  } else {
+    @add_element(run, 0)
+  }
+}
+
+// Returns the nearest place of this type, among `innermost` and what it lies within.
+fn Placement.enclosing(self, innermost: PlaceId, type_id: TypeId) -> Place? {
+  root = @types.root(type_id)
+  var place = @places[innermost]
+  while @types.root(place.type_id) != root { place = @places[try place.parent] }
+  place
+}
