@@ -1,5 +1,8 @@
 // Finds where each type lies in the data, starting from the addresses that the code names and
 // following the pointers that the data holds.
+part guesses
+
+import bitset { BitSet }
 import ./accesses { Accesses, Width }
 import ./inference { Inference }
 import ./machine { Site, data_start }
@@ -27,9 +30,11 @@ pub type Placement {
   pub readonly accesses: Accesses,
   // The instructions that reach outside the data, each with the type that it was looking for.
   pub readonly outside: Set<(Site, TypeId)> = Set(),
-  contents: List<u32>,       // For each offset, what a 32-bit field there points to, or `no_type`.
-  placed: Marks,             // The types at each offset. A merge can only make this miss a repeat.
+  contents: List<u32>,  // For each offset, what a 32-bit field there points to, or `no_type`.
+  placed: Marks,  // The types at each offset. A merge can only make this miss a repeat.
   unplaced: List<Run> = [],  // The elements that counted arrays have yet to place.
+  starts: BitSet = BitSet.new(),  // Where the objects begin that the code or a pointer names.
+  guessing: Guessing,
 }
 
 pub fn place(take found: Inference, data: [u8]) -> Placement {
@@ -41,16 +46,21 @@ pub fn place(take found: Inference, data: [u8]) -> Placement {
     accesses: Accesses.new(data.size),
     contents: List.filled(data.size, no_type),
     placed: Marks.new(data.size + 1),
+    guessing: Guessing { covered: Marks.new(data.size + 1) },
   }
 
-  for (offset, type_id) in found.globals { placement.add(Place { offset, type_id, parent: none }) }
+  for (offset, type_id) in found.globals {
+    placement.starts.add(offset)
+    placement.add(Place { offset, type_id, parent: none })
+  }
 
   while placement.advance() {}
 
   placement
 }
 
-// Does one piece of the work. Returns false if there's none left.
+// Does one piece of the work, and returns false if there's none left. All that's certain comes
+// before any guess, so that a guess has as many neighbors as possible to stop at.
 fn Placement.advance(edit self) -> Bool {
   if @types.next_task() is some(task) {
     @apply(task)
@@ -58,7 +68,7 @@ fn Placement.advance(edit self) -> Bool {
     @add_element(run, run.count - 1)
     if run.count > 1 { @unplaced.push(Run { ..run, count: run.count - 1 }) }
   } else {
-    return false
+    return @advance_guess()
   }
 
   true
@@ -77,6 +87,7 @@ fn Placement.add_element(edit self, run: Run, index: Int) {
 
 fn Placement.apply(edit self, task: Task) {
   holder = @places[task.place]
+  if holder.parent is none { @starts.add(holder.offset) }
   at = holder.offset + task.member.offset()
   match task.member {
     :field(_, width) => if 0 <= at <= @data.size - width {
@@ -124,15 +135,28 @@ pub fn Placement.is_stray_pointer(self, at: Int) -> Bool {
 fn Placement.embed(edit self, parent: PlaceId, link: Link, at: Int, stride: Int, count: Int?) {
   run = Run { element: link.child, parent, first: at, stride, count: 1, site: link.site }
 
-  // A type that holds itself would go on forever.
-  if @enclosing(parent, link.child) is not none { return }
-
-  if not 0 <= at <= @data.size {
+  // A type that holds itself comes from a pointer that steps by way of memory or a call. That's an
+  // array too, which starts where the stepping did.
+  if @enclosing(parent, link.child) is some(origin) {
+    distance = at - origin.offset
+    step = if count == 1 { distance.abs() } else { distance.gcd(stride) }
+    direction = (if distance != 0 { distance } else { stride }).sign()
+    if step != 0 {
+      @start_guess(Run {
+        ..run,
+        parent: origin.parent,
+        first: origin.offset,
+        stride: step * direction,
+      })
+    }
+  } else if not 0 <= at <= @data.size {
     @outside.add((link.site, link.child))
-  } else if count is some(known) and known > 1 and run.offset_of(known - 1) <= @data.size {
+  } else if count == 1 {
+    @add_element(run, 0)
+  } else if count is some(known) and run.offset_of(known - 1) <= @data.size {
     @unplaced.push(Run { ..run, count: known })
   } else {
-    @add_element(run, 0)
+    @start_guess(run)  // A bound that's beyond the data can't be the array's length.
   }
 }
 

@@ -86,3 +86,118 @@ test "a number that looks like an address isn't followed" {
 test "a field that hangs over the end of the data isn't a field" {
   expect picture("func 0\n load32 r0, [r15+a]\n ret 0\n a: zero 3") == "..."
 }
+
+test "an array with no bound runs up to the next object" {
+  source = """
+    func 1
+      mul r0, r0, 6
+      load16 r1, [r0+table+2]
+      load32 r1, [r15+after]
+      ret 0
+    table: zero 18
+    after: zero 8
+    """
+  expect picture(source) == "..2-....2-....2-..4---...."
+}
+
+test "two views of one unbounded array conflict all along it" {
+  source = """
+    func 1
+      shl r0, r0, 2
+      load32 r1, [r0+table]
+      load16 r1, [r0+table]
+      ret 0
+    table: zero 12
+    """
+  expect picture(source) == "!!!!!!!!!!!!"
+}
+
+test "a plain array stops at an object that only a later table leads to" {
+  source = """
+    func 1
+      shl r1, r0, 1
+      load16 r1, [r1+samples]
+      shl r1, r0, 2
+      load32 r1, [r1+table]
+      load8 r1, [r1]
+      ret 0
+    samples: zero 4
+    b: zero 2
+    table: u32 0, a, b
+    a: zero 4
+    """
+  expect picture(source) == "2-2-1.4---4---4---1..."
+}
+
+test "a table of pointers ends before a word that can't be one" {
+  source = """
+    func 1
+      shl r1, r0, 2
+      load32 r1, [r1+table]
+      load8 r1, [r1]
+      ret 0
+    table: u32 0, 0, 77
+    """
+  expect picture(source) == "4---4---...."
+}
+
+test "an inner array ends with the outer one's element" {
+  source = """
+    func 2
+      mul r0, r0, 10
+      add r0, r0, table
+      load32 r2, [r0]
+      shl r1, r1, 1
+      add r0, r0, r1
+      load16 r2, [r0+4]
+      ret 0
+    table: zero 20
+    """
+  expect picture(source) == "4---2-2-2-4---2-2-2-"
+}
+
+test "a cursor that's kept in memory makes an array" {
+  source = """
+    func 0
+      load32 r0, [r15+cursor]
+      load16 r1, [r0]
+      add r0, r0, 3
+      store32 r0, [r15+cursor]
+      ret 0
+    items: zero 9
+    cursor: u32 items
+    """
+  expect picture(source) == "2-.2-.2-.4---"
+}
+
+test "a pointer that steps backward stops at the array's start" {
+  source = """
+    func 0
+      move r0, end
+      move r1, start
+    again: load16 r2, [r0-2]
+      sub r0, r0, 2
+      beq r0, r1, done
+      jump again
+    done: ret 0
+      zero 4
+    start: zero 6
+    end: zero 4
+    """
+  expect picture(source) == "....2-2-2-...."
+}
+
+test "a pointer to an element doesn't end its array" {
+  source = """
+    func 1
+      shl r0, r0, 2
+      add r0, r0, table
+      store32 r0, [r15+current]
+      load32 r0, [r15+current]
+      load16 r0, [r0]
+      ret 0
+    current: u32 table+4
+    table: zero 12
+    """
+  expect picture(source) == "4---2-..2-..2-.."
+}

@@ -1,0 +1,117 @@
+// Guesses the length of each array whose index the code doesn't limit.
+//
+// An array grows by one element at a time, and that element's pointers are followed before the next
+// is tried. So a table of pointers ends where the first thing that it points to begins.
+part of placement
+
+type Guess {
+  run: Run,
+  kind: u32,   // The same for all runs with this type of element and this stride.
+  reach: Int,  // How many of an element's bytes there are up to the last one that's used.
+  low: Int,    // Every element starts in low..high.
+  high: Int,
+  is_leading: Bool,  // Whether its elements may lead to more objects.
+}
+
+type Guessing {
+  all: List<Guess> = [],
+  // Leading arrays grow first, so that the plain ones can stop at the objects that those lead to.
+  leading: Deque<Int> = Deque(),
+  plain: Deque<Int> = Deque(),
+  kinds: Map<(TypeId, Int), u32> = Map(),
+  covered: Marks,  // The kinds of run that have an element at each offset.
+}
+
+// Returns the arrays whose lengths were guessed.
+pub fn Placement.guesses(self) -> List<Run> {
+  @guessing.all.map(guess => guess.run).filter(run => @types.is_dereferenced(run.element))
+}
+
+fn Placement.start_guess(edit self, run: Run) {
+  next_kind = u32(@guessing.kinds.size)
+  kind = @guessing.kinds.get_or_insert((@types.root(run.element), run.stride), next_kind)
+  if not @guessing.covered.add(run.first, kind) { return }
+  @add_element(run, 0)
+
+  var reach = 1, is_leading = false
+  for member, link in @types.members(run.element) {
+    reach = max(reach, member.offset() + if member is :field(_, width) { width } else { 1 })
+    if member is not :field(..) or @types.is_dereferenced(link.child) { is_leading = true }
+  }
+
+  (low, high) = @room_for(run)
+  edit queue = if is_leading { @guessing.leading } else { @guessing.plain }
+  queue.push_back(@guessing.all.size)
+  @guessing.all.push(Guess {
+    run,
+    kind,
+    reach: min(reach, run.stride.abs()),
+    low,
+    high,
+    is_leading,
+  })
+}
+
+// An array inside another's element ends with that element.
+fn Placement.room_for(self, run: Run) -> (Int, Int) {
+  var outer = run.parent
+  while outer is some(id) {
+    place = @places[id]
+    if place.stride > run.stride.abs() {
+      low = run.first - (run.first - place.offset).floor_mod(place.stride)
+      return (max(low, 0), low + place.stride)
+    }
+
+    outer = place.parent
+  }
+
+  (0, @data.size)
+}
+
+// Adds an element to one array, or ends it. Returns false if they have all ended.
+fn Placement.advance_guess(edit self) -> Bool {
+  index = (@guessing.leading.pop_front() else @guessing.plain.pop_front()) else return false
+  guess = @guessing.all[index]
+  next = guess.run.offset_of(guess.run.count)
+  if @can_grow(guess, next) and @guessing.covered.add(next, guess.kind) {
+    @add_element(guess.run, guess.run.count)
+    @guessing.all[index].run.count += 1
+    edit queue = if guess.is_leading { @guessing.leading } else { @guessing.plain }
+    queue.push_front(index)
+  }
+
+  true
+}
+
+fn Placement.can_grow(self, guess: Guess, next: Int) -> Bool {
+  guess.low <= next < guess.high
+    and next + guess.reach <= @data.size
+    and not @passes_a_start(guess, next)
+    and @has_sound_pointers(guess.run.element, next)
+}
+
+// Whether an element at `next` would take the array into another object.
+fn Placement.passes_a_start(self, guess: Guess, next: Int) -> Bool {
+  run = guess.run
+  last = next - run.stride
+  element = u32(@types.root(run.element))
+  if run.stride < 0 {
+    // An array that's walked backward from an address doesn't start at that address.
+    is_origin =
+      run.count == 1 and (if run.parent is some(id) { @places[id].offset == last } else { true })
+    return @starts.count_in(next + 1, last) > 0 or (@starts.has(last) and not is_origin)
+  }
+
+  // The code may name a field of the first element, and a pointer may lead to any element.
+  from = if run.count == 1 { next } else { last + guess.reach }
+  @starts.count_in(from, next + guess.reach) > Int(@starts.has(next) and @placed.has(next, element))
+}
+
+// Whether each pointer field of an element at `at` would be null or lead into the data.
+fn Placement.has_sound_pointers(self, element: TypeId, at: Int) -> Bool {
+  @types.members(element).all((member, link) => {
+    :field(offset, 4) = member else return true
+    not (@types.is_dereferenced(link.child) and 0 <= at + offset <= @data.size - 4)
+      or @is_null_or_address(at + offset)
+  })
+}
