@@ -98,3 +98,40 @@ pub fn Accesses.verdict(self, at: Size) -> Verdict {
 
   :conflicting
 }
+
+pub data Stretch { start: Size, end: Size, verdict: Verdict }
+
+// Returns the runs of bytes that are conflicting or untouched, in order.
+pub fn Accesses.doubtful_stretches(self) -> List<Stretch> {
+  claim every at in 0..@starts.size {
+    @verdict(at) is :agreed or any stretch in result { stretch.start <= at < stretch.end }
+  }
+
+  claim every stretch in result {
+    stretch.start < stretch.end <= @starts.size
+      and stretch.verdict is not :agreed
+      and every at in stretch.start..stretch.end { @verdict(at) == stretch.verdict }
+  }
+
+  var stretches = List<Stretch>()
+  var start: Size = 0
+  while start < @starts.size {
+    verdict = @verdict(start)
+    end = @end_of_stretch(start, verdict)
+    if verdict is not :agreed { stretches.push(Stretch { start, end, verdict }) }
+    start = end
+  }
+
+  stretches
+}
+
+fn Accesses.end_of_stretch(self, start: Size, verdict: Verdict) -> Size {
+  require start < @starts.size
+
+  claim start < result <= @starts.size
+  claim every at in start + 1..result { @verdict(at) == verdict }
+
+  var end: Size = start + 1
+  while end < @starts.size and @verdict(end) == verdict { end += 1 }
+  end
+}

@@ -31,3 +31,11 @@ test "each byte's verdict matches a comparison of every pair" (list: List<(Offse
     expect accesses.verdict(byte) == expected
   }
 }
+
+test "the stretches are as long as they can be" {
+  expect noted([(2, 2), (4, 4), (7, 2)]).doubtful_stretches() == [
+    Stretch { start: 0, end: 2, verdict: :untouched },
+    Stretch { start: 4, end: 9, verdict: :conflicting },
+    Stretch { start: 9, end: 16, verdict: :untouched },
+  ]
+}
