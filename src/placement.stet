@@ -26,6 +26,7 @@ const no_type = u32.max_value()
 pub type Placement {
   data: [u8],
   pub readonly types: Types,
+  pub readonly globals: List<(u32, TypeId)>,
   pub readonly places: List<Place> = [],
   pub readonly accesses: Accesses,
   // The instructions that reach outside the data, each with the type that it was looking for.
@@ -43,6 +44,7 @@ pub fn place(take found: Inference, data: [u8]) -> Placement {
   var placement = Placement {
     data,
     types: take found.types,
+    globals: found.globals,
     accesses: Accesses.new(data.size),
     contents: List.filled(data.size, no_type),
     placed: Marks.new(data.size + 1),

@@ -1,13 +1,11 @@
-import ./assembler
-import ./inference
+import ./helpers { with_placement }
 
 // Draws the data with a character for each byte. A field is its width and then dashes, a
 // conflicting byte is "!", and an untouched one is a dot.
 fn picture(source: Str) -> Text {
-  game = assembler.assemble(source)
-  known = place(inference.infer(machine.decode(game.code), game.data.size), game.data).accesses
+  known = with_placement(source, found => found.accesses)
   var text = ""
-  for at in 0..game.data.size {
+  for at in 0..known.size() {
     text += match known.verdict(at) {
       :untouched => "."
       :conflicting => "!"
