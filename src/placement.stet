@@ -27,6 +27,8 @@ pub type Placement {
   data: [u8],
   pub readonly types: Types,
   pub readonly globals: List<(u32, TypeId)>,
+  pub readonly untraced: List<Site>,
+  pub readonly numbers: List<(Site, TypeId)>,
   pub readonly places: List<Place> = [],
   pub readonly accesses: Accesses,
   // The instructions that reach outside the data, each with the type that it was looking for.
@@ -45,6 +47,8 @@ pub fn place(take found: Inference, data: [u8]) -> Placement {
     data,
     types: take found.types,
     globals: found.globals,
+    untraced: found.untraced,
+    numbers: found.numbers,
     accesses: Accesses.new(data.size),
     contents: List.filled(data.size, no_type),
     placed: Marks.new(data.size + 1),

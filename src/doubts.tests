@@ -1,0 +1,51 @@
+import ./helpers { dungeon, with_placement }
+
+test "the example's doubts" {
+  expect with_placement(dungeon, list) == [
+    "conflict   0x10000048, 4 bytes: u32 at code 0x80, u8 at code 0x88",
+    "guessed    0x10000040, 8 bytes: nothing limits the array of stride 2 at code 0x58",
+    "untouched  0x10000007, 1 byte, 4 times, every 12",
+    "untouched  0x10000036, 2 bytes",
+    "untouched  0x1000003e, 2 bytes",
+  ]
+}
+
+test "accesses of one width conflict if they're out of step" {
+  source = "func 0\n load16 r0, [r15+a]\n load16 r0, [r15+a+1]\n ret 0\n a: zero 3"
+  expect with_placement(source, list)
+    == ["conflict   0x10000000, 3 bytes: u16 at code 0x8, u16 at code 0x10"]
+}
+
+test "addresses that can't be followed are listed" {
+  source = """
+    func 0
+      load32 r0, [r15+pointer]
+      load8 r1, [r0]
+      bxor r0, r0, 1
+      load8 r1, [r0]
+      store32 r0, [r15+pointer]
+      load32 r1, [r15+pointer+2]
+      ret 0
+    pointer: u32 12345
+    """
+  expect with_placement(source, list) == [
+    "untraced   code 0x20 uses or passes on an address that's worked out as a number",
+    "untraced   code 0x28 uses or passes on an address that's worked out as a number",
+    "outside    code 0x30 reaches outside the data",
+    "stray      0x10000000, 4 bytes: a pointer that leads outside the data",
+  ]
+}
+
+test "a counter isn't mistaken for a pointer" {
+  source = """
+    func 0
+      load32 r0, [r15+score]
+      add r0, r0, 1
+      store32 r0, [r15+score]
+      move r0, 5
+      store32 r0, [r15+score]
+      ret 0
+    score: u32 0x10000000
+    """
+  expect with_placement(source, list).is_empty()
+}
