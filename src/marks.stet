@@ -5,7 +5,9 @@ const empty = u32.max_value()
 
 pub type Marks { first: List<u32>, others: Set<(u32, u32)> }
 
-pub fn Marks.new(offsets: Size) -> Marks { Marks { first: List.filled(offsets, empty), others: Set() } }
+pub fn Marks.new(offsets: Size) -> Marks {
+  Marks { first: List.filled(offsets, empty), others: Set() }
+}
 
 pub fn Marks.has(self, offset: Int, id: u32) -> Bool {
   @first[offset] == id or (@first[offset] != empty and @others.has((u32(offset), id)))
@@ -15,7 +17,10 @@ pub fn Marks.has(self, offset: Int, id: u32) -> Bool {
 pub fn Marks.add(edit self, offset: Int, id: u32) -> Bool {
   require id != empty
 
-  if @first[offset] != empty { return @first[offset] != id and @others.add((u32(offset), id)) }
+  if @first[offset] != empty {
+    return @first[offset] != id and @others.add((u32(offset), id))
+  }
+
   @first[offset] = id
   true
 }

@@ -37,7 +37,7 @@ type Node {
   members: Map<Member, Link> = Map(),
   places: List<PlaceId> = [],
   is_dereferenced: Bool = false,  // Until it is, the type has no tasks.
-  holders: List<TypeId> = [],  // The types to mark as dereferenced when this one is.
+  holders: List<TypeId> = [],     // The types to mark as dereferenced when this one is.
 }
 
 pub type Types { nodes: List<Node>, tasks: List<Task> }

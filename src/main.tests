@@ -1,0 +1,79 @@
+// These tests run the real main on a simulated machine.
+import codec
+import server/scenarios {
+  CommandResult, check_all_or_nothing, read_file_bytes, run_command, write_file,
+}
+import ./helpers { dungeon }
+
+// Runs a test's commands on a machine that has the example game's code and data.
+fn with_game(scene: fn()) {
+  scenarios.run(main, autostart: false, files: [("game.s", dungeon)], () => {
+    expect run_command("assemble game.s --code code --data level") == CommandResult {}
+    scene()
+  })
+}
+
+fn contents(name: Str) -> List<u8> { read_file_bytes(name) else panic("{name} is missing") }
+
+fn refusal(exit_code: u8, message: Str) -> CommandResult {
+  CommandResult { exit_code, stderr: "relayout: {message}\n" }
+}
+
+test "convert writes the example's data, and prints what infer does" with scenarios {
+  with_game(() => {
+    converted = run_command("convert code level -o out")
+    expect converted == run_command("infer code level") and converted.exit_code == 0
+    expect converted.stdout.ends_with("\n20 fields to swap, 60 of 76 bytes\n")
+    expect contents("out").chunks(12).map(bytes => codec.hex(bytes)) == [
+      "0a0000001e00010000000000",
+      "fa0000005000040038000010",
+      "84030000c800090030000010",
+      "a08601008813320030000010",
+      "380000102800000000000000",
+      "07000000b801ee010b020000",
+      "11223344",
+    ]
+  })
+}
+
+test "empty data converts to empty data" with scenarios {
+  with_game(() => {
+    write_file("empty", "")
+    expect run_command("convert code empty -o out").exit_code == 0 and contents("out").is_empty()
+  })
+}
+
+test "bad input is refused, and nothing is written" with scenarios {
+  with_game(() => {
+    write_file("short", contents("code")[..12])
+    write_file("bad.s", "func 0\nfly\n")
+    expect run_command("convert short level -o out")
+      == refusal(1, "code offset 0x8: the instruction is cut short")
+    expect run_command("assemble bad.s --code out --data other")
+      == refusal(1, "line 2: there's no such instruction")
+    expect run_command("convert code missing -o out")
+      == refusal(2, "missing: no such file or folder")
+    expect read_file_bytes("out") is none
+  })
+}
+
+test "no output may be an input or another output" with scenarios {
+  with_game(() => {
+    before = contents("level")
+    for command in [
+      "convert code level -o ./level",
+      "convert code level -o code",
+      "assemble game.s --code game.s --data new",
+      "assemble game.s --code new --data ./new",
+    ] {
+      expect run_command(command)
+        == refusal(2, "an output would overwrite another of the command's files")
+    }
+
+    expect contents("level") == before
+  })
+}
+
+test "whatever fails, the output is whole or absent" with scenarios {
+  with_game(() => check_all_or_nothing("convert code level -o out"))
+}
