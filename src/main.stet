@@ -5,6 +5,7 @@ import system
 import ./analysis { Analysis }
 import ./assembler
 import ./machine
+import ./swaps_file
 
 // Infers a game's record layouts from its code, and converts its data to the opposite byte order.
 data Options { command: Command }
@@ -12,9 +13,16 @@ data Options { command: Command }
 type Command =
   | infer(code: cli.File, data: cli.File)             // print the layouts and the doubtful places
   | convert(code: cli.File, data: cli.File, Convert)  // print them, and write the converted data
-  | assemble(source: cli.File, Assemble)              // build a game's code and data from text
+  // convert data, or convert it back, by saved layouts
+  | apply(layouts: cli.File, data: cli.File, Apply)
+  | assemble(source: cli.File, Assemble)  // build a game's code and data from text
 
 data Convert {
+  out: cli.File,       // where to write the converted data
+  layouts: cli.File?,  // where to save the layouts, for apply
+}
+
+data Apply {
   out: cli.File,  // where to write the converted data
 }
 
@@ -24,7 +32,8 @@ data Assemble {
 }
 
 Options is cli.Cli { command as "COMMAND" }
-Convert is cli.Cli { out as "-o --out" }
+Convert is cli.Cli { out as "-o --out", layouts as "--save-layouts" }
+Apply is cli.Cli { out as "-o --out" }
 Assemble is cli.Cli
 
 type Failure = damaged(Text) | overwrites(Text)
@@ -51,10 +60,26 @@ fn run(command: Command) {
     :infer(code, data) => io.write_stdout(analyze(code, read_data(data)).report())
     :convert(code, data, options) => {
       check_apart(options.out, [code, data])
+      if options.layouts is some(file) { check_apart(file, [code, data, options.out]) }
       original = read_data(data)
       found = analyze(code, original)
+
+      // The layouts go first, so that converted data is never left without the way back.
+      if options.layouts is some(file) { io.save(file.path(), swaps_file.encode(found.swaps)) }
       io.save(options.out.path(), found.swaps.convert(original))
       io.write_stdout(found.report())
+    }
+    :apply(layouts, data, options) => {
+      check_apart(options.out, [layouts, data])
+      original = read_data(data)
+      swaps = swaps_file.decode(
+        io.read(layouts.path()),
+        original.size,
+      ) catch swaps_file.Mistake(mistake) {
+        fail Failure.damaged("{mistake}")
+      }
+
+      io.save(options.out.path(), swaps.convert(original))
     }
     :assemble(source, options) => {
       check_apart(options.code, [source])

@@ -36,6 +36,17 @@ test "convert writes the example's data, and prints what infer does" with scenar
   })
 }
 
+test "the saved layouts convert the data, and convert it back" with scenarios {
+  with_game(() => {
+    expect run_command("convert code level -o out --save-layouts layouts").exit_code == 0
+    expect run_command("apply layouts level -o again") == CommandResult {}
+    expect run_command("apply layouts out -o back") == CommandResult {}
+    expect contents("again") == contents("out") and contents("back") == contents("level")
+    expect run_command("apply layouts code -o wrong")
+      == refusal(1, "line 1 of the layouts: the layouts are for data of another size")
+  })
+}
+
 test "empty data converts to empty data" with scenarios {
   with_game(() => {
     write_file("empty", "")
@@ -63,6 +74,9 @@ test "no output may be an input or another output" with scenarios {
     for command in [
       "convert code level -o ./level",
       "convert code level -o code",
+      "convert code level -o new --save-layouts level",
+      "convert code level -o new --save-layouts new",
+      "apply code level -o level",
       "assemble game.s --code game.s --data new",
       "assemble game.s --code new --data ./new",
     ] {

@@ -33,6 +33,24 @@ fn swapped_width(known: Accesses, at: Size) -> u8 {
   if known.agreed_width(at) is some(width) and width > 1 { u8(width) } else { 0 }
 }
 
+// Adds a field, unless it would overlap another or lie outside the data.
+pub fn Swaps.add(edit self, at: Int, width: u8) -> Bool {
+  proved require width == 2 or width == 4
+
+  claim @widths.size == old @widths.size
+  claim every i in 0..@widths.size {
+    @widths[i] == if result and i == at { width } else { (old @widths)[i] }
+  }
+
+  if not 0 <= at <= @widths.size - width { return false }
+  for start in max(at - 3, 0)..at + width {
+    if @widths[start] > 0 and start + @widths[start] > at { return false }
+  }
+
+  @widths[at] = width
+  true
+}
+
 // Returns the offset of the byte that the conversion moves to `at`.
 fn Swaps.source(self, at: Size) -> Size {
   require at < @widths.size
