@@ -1,0 +1,75 @@
+// These check the whole analysis against games that are really run.
+import random { Rng }
+import ./assembler
+import ./emulator
+import ./helpers { dungeon }
+
+test "the example prints the same on the new machine, but only once it's converted" {
+  game = assembler.assemble(dungeon)
+  converted = analyze(machine.decode(game.code), game.data).swaps.convert(game.data)
+  original = emulator.run(game.code, game.data, false, 1000)
+  expect original.is_finished and original.outputs[..4] == [10, 30, 1, 250]
+  expect emulator.run(game.code, converted, true, 1000) == original
+  expect emulator.run(game.code, game.data, true, 1000) != original
+}
+
+// A few functions of arbitrary instructions, over data that's mostly pointers into itself.
+fn tangled_game(edit rng: Rng) -> Text {
+  var source = ""
+  for function in 0..2 {
+    source.add("f{function}: func {2 * function}\n")
+    if function == 0 { source.add("move r0, d\n move r1, d+{4 * rng.below(8)}\n") }
+    size = rng.between(2, 10)
+    for line in 0..size {
+      target = "l{function}_{rng.below(size + 1)}"
+      source.add("l{function}_{line}: {tangled_instruction(edit rng, target)}\n")
+    }
+
+    source.add("l{function}_{size}: ret r{rng.below(3)}\n")
+  }
+
+  source.add("d:\n")
+  for _ in 0..24 {
+    source.add(if rng.chance(0.8) { "u32 d+{4 * rng.below(16)}\n" } else { "u32 0\n" })
+  }
+
+  source
+}
+
+fn tangled_instruction(edit rng: Rng, target: Str) -> Text {
+  (a, b, c) = ("r{rng.below(3)}", "r{rng.below(3)}", "r{rng.below(4)}")
+  small = 4 * rng.below(4)
+  match rng.below(16) {
+    0..=2 => "load32 {a}, [{b}+{small}]\n out r3"
+    3 => "load{if rng.chance(0.5) { 16 } else { 8 }} r3, [{b}+{small + 16}]"
+    4 | 5 => "store32 {a}, [{b}+{small}]"
+    6 => "move {a}, {if rng.chance(0.7) { "d+{small}" } else { b }}"
+    7 => "move {c}, {small}"
+    8 | 9 => "{if rng.chance(0.7) { "add" } else { "sub" }} {c}, {if rng.chance(0.5) { c } else { b }}, {small}"
+    10 => "{if rng.chance(0.8) { "add" } else { "sub" }} {a}, {b}, {c}"
+    11 => "{["band", "mul", "shl", "shr"][rng.below(4)]} r3, {c}, {small}"
+    12 => "call {a}, f1"
+    else => "{["beq", "bne", "blt", "bge"][rng.below(4)]} {a}, {c}, {target}"
+  }
+}
+
+test "unless a doubt says otherwise, a game makes only known accesses, and ports exactly" (
+  seed: u64,
+) {
+  var rng = random.new(seed), checked = 0
+  for _ in 0..60 {
+    source = tangled_game(edit rng)
+    game = assembler.assemble(source)
+    program = machine.decode(game.code)
+    found = analyze(program, game.data)
+    if not found.doubts.all(line => line.starts_with("untouched")) { continue }
+    checked += 1
+
+    known = placement.place(inference.infer(program, game.data.size), game.data).accesses
+    original = emulator.run(game.code, game.data, false, 200)
+    if not original.accesses.all(((at, width)) => known.is_known(at, width)) { panic("{source}") }
+    expect emulator.run(game.code, found.swaps.convert(game.data), true, 200) == original
+  }
+
+  expect checked > 0
+}
