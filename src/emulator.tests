@@ -4,7 +4,7 @@
 pub data Trace {
   outputs: List<u32> = [],
   accesses: List<(Int, Int)> = [],  // Each one's offset in the data and width.
-  is_finished: Bool = false,  // It's false if the game ran out of steps or left the data.
+  is_finished: Bool = false,        // It's false if the game ran out of steps or left the data.
 }
 
 type Frame { registers: [u32; 16], resume_at: Int, result: u8 }
