@@ -49,3 +49,15 @@ test "a counter isn't mistaken for a pointer" {
     """
   expect with_placement(source, list).is_empty()
 }
+
+test "a step that takes a hundred calls is still followed, and listed" {
+  var source = "func 0\n move r0, a\n call r0, f0\n ret 0\n a: zero 1000\n"
+  for i in 0..100 {
+    source.add(
+      "f{i}: func 1\n load8 r1, [r0]\n add r0, r0, 1\n call r0, f{(i + 1) % 100}\n ret 0\n"
+    )
+  }
+
+  lines = with_placement(source, list)
+  expect not lines.is_empty() and lines.all(line => line.starts_with("outside"))
+}

@@ -54,18 +54,10 @@ fn Placement.start_guess(edit self, run: Run) {
 
 // An array inside another's element ends with that element.
 fn Placement.room_for(self, run: Run) -> (Int, Int) {
-  var outer = run.parent
-  while outer is some(id) {
-    place = @places[id]
-    if place.stride > run.stride.abs() {
-      low = run.first - (run.first - place.offset).floor_mod(place.stride)
-      return (max(low, 0), low + place.stride)
-    }
-
-    outer = place.parent
-  }
-
-  (0, @data.size)
+  outer =
+    @enclosing(run.parent, place => place.stride > run.stride.abs()) else return (0, @data.size)
+  low = run.first - (run.first - outer.offset).floor_mod(outer.stride)
+  (max(low, 0), low + outer.stride)
 }
 
 // Adds an element to one array, or ends it. Returns false if they have all ended.

@@ -6,6 +6,7 @@ import ./types { TypeId, Types }
 import ./value { Base, Value }
 
 pub data Inference {
+  data_size: Size,
   types: Types,
   // The type at each offset in the data whose address is a constant in the code, in order.
   globals: List<(u32, TypeId)>,
@@ -18,7 +19,7 @@ pub data Inference {
 type Builder { found: Inference, by_base: Map<Base, TypeId> }
 
 pub fn infer(program: Program, data_size: Size) -> Inference {
-  found = Inference { types: Types.new(), globals: [], untraced: [], numbers: [] }
+  found = Inference { data_size, types: Types.new(), globals: [], untraced: [], numbers: [] }
   var builder = Builder { found, by_base: Map() }
   for function in program.functions {
     flow.follow(program, function, data_size, (site, fact) => builder.learn(site, fact))

@@ -23,6 +23,10 @@ pub fn Run.offset_of(self, index: Int) -> Int { @first + index * @stride }
 
 const no_type = u32.max_value()
 
+// Searching every level would be quadratic in a deep nest of parts. A pointer that goes through
+// more types than this on each step is followed until it leaves the data, and listed as doing so.
+const max_levels_searched = 64
+
 pub type Placement {
   data: [u8],
   pub readonly types: Types,
@@ -41,7 +45,7 @@ pub type Placement {
 }
 
 pub fn place(take found: Inference, data: [u8]) -> Placement {
-  require data.size <= machine.max_data_size
+  require data.size == found.data_size, data.size <= machine.max_data_size
 
   var placement = Placement {
     data,
@@ -143,7 +147,8 @@ fn Placement.embed(edit self, parent: PlaceId, link: Link, at: Int, stride: Int,
 
   // A type that holds itself comes from a pointer that steps by way of memory or a call. That's an
   // array too, which starts where the stepping did.
-  if @enclosing(parent, link.child) is some(origin) {
+  element = @types.root(link.child)
+  if @enclosing(parent, place => @types.root(place.type_id) == element) is some(origin) {
     distance = at - origin.offset
     step = if count == 1 { distance.abs() } else { distance.gcd(stride) }
     direction = (if distance != 0 { distance } else { stride }).sign()
@@ -166,10 +171,14 @@ fn Placement.embed(edit self, parent: PlaceId, link: Link, at: Int, stride: Int,
   }
 }
 
-// Returns the nearest place of this type, among `innermost` and what it lies within.
-fn Placement.enclosing(self, innermost: PlaceId, type_id: TypeId) -> Place? {
-  root = @types.root(type_id)
-  var place = @places[innermost]
-  while @types.root(place.type_id) != root { place = @places[try place.parent] }
-  place
+// Returns the nearest place that passes the test, among `innermost` and what it lies within.
+fn Placement.enclosing(self, innermost: PlaceId?, is_wanted: fn(Place) -> Bool) -> Place? {
+  var next = innermost
+  for _ in 0..max_levels_searched {
+    place = @places[try next]
+    if is_wanted(place) { return place }
+    next = place.parent
+  }
+
+  none
 }

@@ -1,0 +1,78 @@
+"""Writes large games of several shapes, each with the data that converting it should give."""
+import struct
+import sys
+
+START = 0x10000000
+FUNC, RET, CALL, MOVE, ADD, MUL, LOAD16, LOAD32, STORE32, BNE, BLT = (
+    0x01, 0x02, 0x03, 0x05, 0x10, 0x12, 0x21, 0x22, 0x32, 0x41, 0x42)
+CONSTANT = 0xFF
+
+
+def op(opcode, a=0, b=0, c=0, constant=0):
+    return struct.pack(">BBBBI", opcode, a, b, c, constant)
+
+
+RETURN = op(RET, c=CONSTANT)
+
+
+def table(size):
+    """One unbounded table fills the data. Each record points to a random-looking other one."""
+    count = size // 12
+    code = [op(FUNC, 1), op(MUL, 0, 0, CONSTANT, 12), op(ADD, 0, 0, CONSTANT, START),
+            op(LOAD32, 1, 0), op(LOAD16, 1, 0, 0, 4), op(LOAD32, 0, 0, 0, 8), op(BNE, 0, 15, 0, 24),
+            RETURN]
+    return code, lambda order: b"".join(
+        struct.pack(order + "IH2sI", i, i & 0xFFFF, b"ab", START + i * 7919 % count * 12)
+        for i in range(count))
+
+
+def samples(size):
+    """The most fields that the data can hold."""
+    code = [op(FUNC, 1), op(MUL, 0, 0, CONSTANT, 2), op(LOAD16, 0, 0, 0, START), RETURN]
+    return code, lambda order: struct.pack(order + "H", 0x1234) * (size // 2)
+
+
+def calls(size):
+    """A chain of functions passes one pointer down, and each reads another field."""
+    count = size // 32 - 1
+    code = [op(FUNC), op(MOVE, 0, 0, CONSTANT, START), op(CALL, constant=32), RETURN]
+    for i in range(count):
+        code += [op(FUNC, 1), op(LOAD32, 1, 0, 0, 4 * i), op(CALL, constant=32 * min(i + 2, count)),
+                 RETURN]
+    return code, lambda order: struct.pack(f"{order}{count}I", *range(count))
+
+
+def parts(size):
+    """The same, but each function passes on a pointer to the next field, so the types nest deeply."""
+    count = size // 40 - 2
+    code = [op(FUNC), op(MOVE, 0, 0, CONSTANT, START), op(CALL, constant=32), RETURN]
+    for i in range(count):
+        code += [op(FUNC, 1), op(LOAD32, 1, 0), op(ADD, 0, 0, CONSTANT, 4),
+                 op(CALL, constant=72 + 40 * i), RETURN]
+    return code + [op(FUNC, 1), RETURN], lambda order: struct.pack(f"{order}{count}I", *range(count))
+
+
+def cascade(size):
+    """The code links a list, so each node's type is only known once the one before is placed."""
+    count = size // 16 - 4
+    code = [op(FUNC), op(MOVE, 0, 0, CONSTANT, START)]
+    for i in range(count - 1):
+        code += [op(ADD, 1, 0, CONSTANT, 8 * i + 8), op(STORE32, 1, 0, 0, 8 * i)]
+    code += [op(LOAD16, 1, 0, 0, 4), op(LOAD32, 0, 0), op(BNE, 0, 15, 0, 8 * len(code)), RETURN]
+    return code, lambda order: struct.pack(order + "IH2s", 0, 0x1234, b"ab") * count
+
+
+def loops(size):
+    """One function is a single nest of loops, with every register live in all of them."""
+    depth = size // 16 - 16
+    code = [op(FUNC, 15)] + [op(ADD, 1 + i % 14, 1 + i % 14, CONSTANT, 1) for i in range(depth)]
+    code += [op(BLT, 1 + i % 14, 0, 0, 8 + 8 * i) for i in reversed(range(depth))]
+    code += [op(LOAD32, 0, 15, 0, START), RETURN]
+    return code, lambda order: struct.pack(order + "I", 0x12345678)
+
+
+if __name__ == "__main__":
+    code, data = globals()[sys.argv[1]](int(sys.argv[2]))
+    for name, contents in ("code", b"".join(code)), ("big", data(">")), ("little", data("<")):
+        with open(name, "wb") as file:
+            file.write(contents)
