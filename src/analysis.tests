@@ -73,3 +73,35 @@ test "unless a doubt says otherwise, a game makes only known accesses, and ports
 
   expect checked > 0
 }
+
+const extremes: List<Text> = [
+  "0", "1", "-1", "3", "7", "31", "0x7fffffff", "0x80000000", "0x80000001", "0x40000000", "d",
+  "d+5", "d+16",
+]
+
+fn extreme_instruction(edit rng: Rng) -> Text {
+  (a, b, c) = ("r{rng.below(2)}", "r{rng.below(2)}", "r{rng.below(3)}")
+  constant = extremes[rng.below(extremes.size)]
+  operand = if rng.chance(0.6) { constant } else { c }
+  opcode = machine.Opcode.all[rng.between(2, machine.Opcode.all.size - 1)]
+  match opcode {
+    :func | :ret | :call | :out => "call {a}, f"
+    :jump | :move => "move {c}, {operand}"
+    :load8 | :load16 | :load32 | :store8 | :store16 | :store32 =>
+      "{opcode.name} {a}, [{b}+{constant}]"
+    :beq | :bne | :blt | :bge => "{opcode.name} {a}, {c}, l{rng.below(10)}"
+    else => "{opcode.name} {a}, {b}, {operand}"
+  }
+}
+
+test "no constant, however extreme, stops the analysis" (seed: u64) {
+  var rng = random.new(seed)
+  for _ in 0..60 {
+    var source = "f: func 2\n"
+    for line in 0..10 { source.add("l{line}: {extreme_instruction(edit rng)}\n") }
+
+    game = assembler.assemble("{source} ret r0\n d: u32 d, d+4, d+16, -1")
+    swaps = analyze(machine.decode(game.code), game.data).swaps
+    expect swaps.convert(swaps.convert(game.data)) == game.data
+  }
+}

@@ -61,3 +61,9 @@ test "a step that takes a hundred calls is still followed, and listed" {
   lines = with_placement(source, list)
   expect not lines.is_empty() and lines.all(line => line.starts_with("outside"))
 }
+
+test "a step that's longer than the data is outside it" {
+  source = "func 0\n move r0, a\n call r0, f\n ret 0\n a: u8 0\n"
+    + "f: func 1\n load8 r1, [r0]\n add r0, r0, 0x80000000\n call r0, f\n ret 0"
+  expect with_placement(source, list) == ["outside    code 0x38 reaches outside the data"]
+}

@@ -152,7 +152,9 @@ fn Placement.embed(edit self, parent: PlaceId, link: Link, at: Int, stride: Int,
     distance = at - origin.offset
     step = if count == 1 { distance.abs() } else { distance.gcd(stride) }
     direction = (if distance != 0 { distance } else { stride }).sign()
-    if step != 0 {
+    if step > @data.size {
+      @outside.add((link.site, link.child))
+    } else if step != 0 {
       @start_guess(Run {
         ..run,
         parent: origin.parent,
