@@ -11,6 +11,25 @@
    always swapped.
 2. Conflicting or untouched bytes stay as they are, and every one of them is listed.
 3. Converting twice with the same layouts restores the original data exactly.
-4. If no doubt is listed, the game does on the new machine what it did on the old one.
+4. If the only doubts are untouched bytes, the game does on the new machine what it did on the old
+   one, given the assumptions below.
 5. Layouts and strides are inferred in nearly linear time.
 6. Damaged input is refused with a message, and the input files are never overwritten.
+
+## Other rules
+- We assume that a constant within the data's addresses is an address, that arithmetic on addresses
+  and indexes doesn't wrap, that a number that's loaded or scrambled and then scaled isn't negative,
+  and that a loaded word plus a number is a pointer plus an index.
+- Every function is analyzed, and both sides of every branch, whether or not the game can get there.
+- A mask or a comparison that limits an index gives the array's length. The masks 0xff and 0xffff
+  don't, and nor does a limit that's beyond the data.
+- A guessed array ends before an address that the code or a followed pointer names, unless that's one
+  of its own elements with the same type. It also ends with the element that it's inside, and before
+  an element that would hold a stray pointer.
+- A guessed array doesn't end at its own record's later fields, so those conflict if their widths differ.
+- Copying data in pieces of another width, as a byte-by-byte copy does, is a conflict like any other.
+- A word that the code never follows isn't treated as a pointer, even if it looks like one.
+- Code that indexes `table` and `table+4` as separate constants gets two interleaved arrays in the
+  report, and not one array of records.
+- Only data is converted, and not code. Pointers keep their values.
+- Saved layouts hold the data's size but no checksum, so that they apply to edited data too.

@@ -1,4 +1,101 @@
 # relayout
 
-Infers records, arrays and pointer fields from a game's loads and stores, and uses them to convert
-its data to the opposite byte order.
+Ports a game's data to a machine with the opposite byte order. It follows pointers through the game's
+code, merges those that must share a type, and notes the offset and width of every access. Then it
+prints the records, arrays and pointer fields that it found, swaps the fields that all the accesses
+agree on, and lists the doubtful places.
+
+## Running it
+`stet build` writes the program to tmp/main. Copy that to `relayout` on your PATH, and then:
+
+    relayout assemble examples/dungeon.s --code tmp/code --data tmp/data
+    relayout convert tmp/code tmp/data --out tmp/converted --save-layouts tmp/layouts
+    relayout apply tmp/layouts tmp/converted --out tmp/restored
+    cmp tmp/data tmp/restored
+
+`convert` prints this, as does `relayout infer tmp/code tmp/data`, which writes no files:
+
+    globals
+      0x10000000  record1[3], stride 12
+      0x10000024  record1
+      0x10000040  u16[?], stride 2
+      0x10000048  u32
+      0x1000004b  u8
+
+    record1, in 4 places from 0x10000000
+      +0    u32
+      +4    u16
+      +6    u8
+      +8    pointer to record2
+
+    record2, in 2 places from 0x10000030
+      +0    pointer to record2
+      +4    u16
+
+    doubts
+      conflict   0x10000048, 4 bytes: u32 at code 0x80, u8 at code 0x88
+      guessed    0x10000040, 8 bytes: nothing limits the array of stride 2 at code 0x58
+      untouched  0x10000007, 1 byte, 4 times, every 12
+      untouched  0x10000036, 2 bytes
+      untouched  0x1000003e, 2 bytes
+
+    20 fields to swap, 60 of 76 bytes
+
+| Doubt | Meaning | The bytes are |
+|-|-|-|
+| conflict | The accesses disagree on position or width. | left alone |
+| untouched | No known access reaches them. | left alone |
+| guessed | The code doesn't limit an array, so it's taken to run up to the next known object. | swapped where the accesses agree |
+| stray | A field is used as a pointer, but it isn't null and leads outside the data. | swapped, but not followed |
+| untraced | An instruction uses a number as an address, so what it reaches is unknown. | |
+| outside | An instruction may reach outside the data. | |
+
+The saved layouts have a line for each series of fields to swap, such as
+`0x10000000 u32, 4 times, every 12`. To settle a doubt, edit them and `apply` them to the original data.
+
+It exits with 0 even if there are doubts, with 1 for damaged code, source or layouts, and with 2 for a
+bad command line or a file that's too large or can't be read or written.
+
+## The console
+It's big-endian, with 32-bit registers r0 to r15. A game is a code file and a data file, each of up to
+16 MiB. The data is loaded at 0x10000000, and is all the memory that there is. An instruction is 8
+bytes: an opcode, the register numbers A, B and C, and a 32-bit constant K. Below, X is register C, or
+K if C is 0xff. A target is K, as an offset in the code. Unused bytes are 0.
+
+| Opcode | Assembly | Effect |
+|-|-|-|
+| 01 | `func A` | Begins a function of A parameters, which arrive in r0 and up. Its other registers start at 0. |
+| 02 | `ret X` | Returns X. |
+| 03 | `call rA, target` | Calls a function, and puts its result in rA. The caller's other registers are kept. |
+| 04 | `jump target` | Jumps within the function. |
+| 05 | `move rA, X` | rA = X |
+| 06 | `out rA` | Sends rA to the screen. |
+| 10 to 17 | `add` `sub` `mul` `band` `bor` `bxor` `shl` `shr` `rA, rB, X` | rA = rB op X, wrapping. Shifts are unsigned, by X's low 5 bits. |
+| 20 to 22 | `load8` `load16` `load32` `rA, [rB+K]` | Loads an unsigned number, at any alignment. |
+| 30 to 32 | `store8` `store16` `store32` `rA, [rB+K]` | Stores rA's low bytes. |
+| 40 to 43 | `beq` `bne` `blt` `bge` `rA, rB, target` | Jumps within the function if the unsigned comparison holds. |
+
+The game starts at the first function, with every register 0, and each function ends with `ret` or
+`jump`. The assembler also takes `label:`, `label+4`, `; comments`, and data as `u8`, `u16` or `u32`
+with a list of values, or as `zero N`.
+
+## Speed
+Inferring the layouts takes nearly linear time in the size of the code. Finding them in the data then
+takes a step for each field in each place where it lies, which is linear unless many different types
+or arrays overlap. The games in test/games.py have 16 MiB of code or of data. Most take 1 to 2 seconds
+and under 1 GB, and one function of a million nested loops takes 5 seconds and 2.4 GB.
+
+## What's proved, and what's tested
+Proved, for any accesses that the analysis records:
+- A 2- or 4-byte field is swapped exactly when it's accessed, and every access that overlaps it has
+  the same position and width. Swapping reverses its bytes.
+- Conflicting and untouched bytes stay as they are. Each is in the list of doubtful stretches, under
+  the right heading. Printing that list is only tested.
+- Converting twice with the same layouts restores the data exactly. Saving the layouts and reading
+  them back is only tested.
+
+It's also proved that no code file can crash the decoder.
+
+Finding the accesses is only tested: on hand-written games, on random planted layouts that have to be
+recovered exactly, and on random programs that an emulator runs in both byte orders. The running time,
+the assembler and the refusal to overwrite an input are only tested too.
