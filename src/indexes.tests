@@ -1,0 +1,131 @@
+// Hand-written games that work out an index in several steps.
+import ./analysis
+import ./assembler
+import ./machine
+
+// Returns the report, having checked that the data converts to what `source` would assemble to on
+// the new machine: every u16 and u32 reversed, and every other byte where it was.
+fn report(source: Str) -> Text {
+  game = assembler.assemble(source)
+  found = analysis.analyze(machine.decode(game.code), game.data)
+  expect found.swaps.convert(game.data) == little_endian(source)
+  found.report()
+}
+
+fn little_endian(source: Str) -> List<u8> {
+  var bytes = List<u8>()
+  for line in source.lines() {
+    (directive, some(values)) = line.trim().cut(' ') else continue
+    if directive is not "u8" | "u16" | "u32" { continue }
+    for value in values.split(',') {
+      bytes.append(assembler.assemble("{directive} {value}").data.reversed())
+    }
+  }
+
+  bytes
+}
+
+// Runs the lines with r4 counting from 0 to 2.
+fn counted(lines: [Str]) -> Text {
+  "func 0\n move r4, 0\n move r5, 3\n next:\n {lines.join("\n")}\n"
+    + "add r4, r4, 1\n blt r4, r5, next\n ret 0\n"
+}
+
+// Three records, each with these numbers and then a name of 8 letters.
+fn records(numbers: Str) -> Text {
+  "table:\n" + "{numbers}\n u8 65, 66, 67, 68, 69, 70, 71, 48\n".repeat(3)
+}
+
+test "shifting and adding gives the record's size" {
+  code = counted(["shl r0, r4, 1", "add r0, r0, r4", "shl r0, r0, 2", "load32 r1, [r0+table]"])
+  expect report(code + records("u32 1000")) == """
+    globals
+      0x10000000  u32[3], stride 12
+
+    doubts
+      untouched  0x10000004, 8 bytes, 3 times, every 12
+
+    3 fields to swap, 12 of 36 bytes
+
+    """
+}
+
+test "subtracting doesn't reach before the table" {
+  code = counted(["shl r0, r4, 4", "shl r1, r4, 2", "sub r0, r0, r1", "load32 r1, [r0+table]"])
+  expect report(code + "u8 84, 73, 84, 76, 69, 32, 48, 49\n" + records("u32 1000")) == """
+    globals
+      0x10000008  u32[3], stride 12
+
+    doubts
+      untouched  0x10000000, 8 bytes, 4 times, every 12
+
+    3 fields to swap, 12 of 44 bytes
+
+    """
+}
+
+test "an index that's added to itself is doubled" {
+  source = """
+    func 0
+      move r4, 0
+      move r5, 3
+    next:
+      add r0, r4, r4
+      load16 r1, [r0+table]
+      out r1
+      add r4, r4, 1
+      blt r4, r5, next
+      move r0, 1
+      call r1, note
+      out r1
+      ret 0
+    note: func 1
+      add r0, r0, r0
+      load16 r1, [r0+notes]
+      ret r1
+    table:
+      u16 1, 2, 3
+    notes:
+      u16 440, 494, 523, 587
+    """
+  expect report(source) == """
+    globals
+      0x10000000  u16[3], stride 2
+      0x10000006  u16[?], stride 2
+
+    doubts
+      guessed    0x10000006, 8 bytes: nothing limits the array of stride 2 at code 0x70
+
+    7 fields to swap, 14 of 14 bytes
+
+    """
+}
+
+// Runs the lines with r4 counting from 0 to 2, and within that r6 from 0 to 1.
+fn counted_twice(lines: [Str]) -> Text {
+  counted([
+    "move r6, 0\n move r7, 2\n inner:",
+    lines.join("\n"),
+    "add r6, r6, 1\n blt r6, r7, inner",
+  ])
+}
+
+const pairs_report = """
+  globals
+    0x10000000  record1[3], stride 12
+
+  record1, in 3 places from 0x10000000
+    +0    u16[2], stride 2
+
+  doubts
+    untouched  0x10000004, 8 bytes, 3 times, every 12
+
+  6 fields to swap, 12 of 36 bytes
+
+  """
+
+test "two indexes that are added before the table's address keep their own strides" {
+  code =
+    counted_twice(["mul r0, r4, 12", "shl r1, r6, 1", "add r0, r0, r1", "load16 r1, [r0+table]"])
+  expect report(code + records("u16 1000, 2000")) == pairs_report
+}
