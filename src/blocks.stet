@@ -1,4 +1,6 @@
 // Splits a function into basic blocks, and finds which registers each one needs.
+part loops
+
 import ./machine { Function, Instruction, Operand, Program, Register }
 
 // One bit for each register.
@@ -11,10 +13,15 @@ pub data Block {
   next: Int? = none,    // The block that it falls through to.
   target: Int? = none,  // The block that it jumps or branches to.
   predecessors: List<Int> = [],
-  live: Registers = 0,  // The registers whose values on entry may be read.
+  live: Registers = 0,    // The registers whose values on entry may be read.
+  looped: Registers = 0,  // The registers that are written in a loop that starts here.
+  // A block that can be reached ranks after all that lead to it, other than by going round a loop.
+  rank: u32 = 0,
 }
 
 pub fn Block.is_live(self, register: Register) -> Bool { @live & bit(register) != 0 }
+
+pub fn Block.is_looped(self, register: Register) -> Bool { @looped & bit(register) != 0 }
 
 // The first block starts with the `func` instruction, so nothing leads to it.
 pub fn split(program: Program, function: Function) -> List<Block> {
@@ -42,12 +49,14 @@ pub fn split(program: Program, function: Function) -> List<Block> {
     }
   }
 
-  find_live_registers(program, edit blocks)
+  written = find_live_registers(program, edit blocks)
+  find_loops(edit blocks, written)
   blocks
 }
 
 // A block's set only grows, so it's passed back to its predecessors at most once for each register.
-fn find_live_registers(program: Program, edit blocks: [Block]) {
+// Returns the registers that each block writes.
+fn find_live_registers(program: Program, edit blocks: [Block]) -> List<Registers> {
   var written = List.filled(blocks.size, Registers(0))
   for index, edit block in blocks {
     for instruction in program.instructions[block.start..block.end] {
@@ -65,6 +74,8 @@ fn find_live_registers(program: Program, edit blocks: [Block]) {
       blocks[before].live = live
     }
   }
+
+  written
 }
 
 fn bit(register: Register) -> Registers { u16(1) << register }

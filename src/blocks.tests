@@ -15,12 +15,50 @@ test "a loop's blocks, and the registers that stay live around it" {
     """)
   expect split(program, program.functions[0]) == [
     Block { start: 0, end: 2, next: 1 },
-    Block { start: 2, end: 5, next: 2, target: 1, predecessors: [0, 1], live: 0b111 },
-    Block { start: 5, end: 7, predecessors: [1], live: 0b101 },
+    Block {
+      start: 2,
+      end: 5,
+      next: 2,
+      target: 1,
+      predecessors: [0, 1],
+      live: 0b111,
+      looped: 0b1100,
+      rank: 1,
+    },
+    Block { start: 5, end: 7, predecessors: [1], live: 0b101, rank: 2 },
   ]
 }
 
 test "a register stays live through blocks that don't mention it" {
   program = program_of("func 0\n jump c\n a: ret r5\n b: jump a\n c: jump b")
   expect split(program, program.functions[0]).map(block => block.live) == [0, 32, 32, 32]
+}
+
+fn blocks_of(lines: [Str]) -> List<Block> {
+  program = program_of("func 0\n {lines.join("\n")}")
+  split(program, program.functions[0])
+}
+
+test "a loop writes its own registers and its inner loops', but not its outer loop's" {
+  found = blocks_of([
+    "outer: move r1, 0",
+    "inner: bge r1, r9, next",
+    "move r2, 0\n jump inner",
+    "next: move r3, 0\n blt r3, r9, outer",
+    "move r4, 0\n ret 0",
+  ])
+  expect found.map(block => block.looped) == [0, 0b1110, 0b0100, 0, 0, 0]
+  expect found.map(block => block.rank) == [0, 1, 2, 3, 4, 5]
+}
+
+test "a jump back isn't a loop unless it comes round again" {
+  found =
+    blocks_of(["beq r0, r1, away", "back: ret 0", "away: move r1, 0\n jump back", "jump back"])
+  expect found.all(block => block.looped == 0)
+  expect found[..3].map(block => block.rank) == [0, 2, 1]
+}
+
+test "a loop that tests at the bottom starts at its test" {
+  found = blocks_of(["jump test", "body: add r1, r1, 1", "test: blt r1, r2, body", "ret 0"])
+  expect found.map(block => block.looped) == [0, 0, 0b10, 0]
 }
