@@ -11,6 +11,7 @@ pub type Base =
   | returned(function: Site)
   | result(Site)                   // What one instruction loaded or worked out.
   | merged(block: Site, Register)  // One of several values, where paths meet.
+  | element(Site, terms: u16)  // Where these terms of an instruction's sum lead, before the rest.
 
 // The base plus some member of the span.
 pub data Value {
@@ -34,7 +35,7 @@ pub fn constant(n: i32, data_size: Size) -> Value {
   if 0 <= offset <= data_size { Value.of(:global(u32(offset))) } else { number(span.exactly(n)) }
 }
 
-fn Value.as_number(self) -> Span {
+pub fn Value.as_number(self) -> Span {
   match @base {
     :number => @span
     :global(offset) => @span.plus(span.exactly(data_start + offset))
@@ -42,7 +43,7 @@ fn Value.as_number(self) -> Span {
   }
 }
 
-fn Value.with_span(self, members: Span, inset: Int) -> Value {
+pub fn Value.with_span(self, members: Span, inset: Int) -> Value {
   Value { base: @base, span: members, inset: inset.floor_mod(max(members.stride, 1)) }
 }
 
@@ -72,7 +73,17 @@ pub fn compute(operation: Operation, left: Value, right: Value, data_size: Size)
   }
 }
 
-fn evaluate(operation: Operation, a: u32, b: u32) -> i32 {
+// Returns the result of an operation that isn't a sum or a scaling.
+pub fn scrambled(operation: Operation, left: Value, right: Value, data_size: Size) -> Value {
+  (a, b) = (left.as_number().single(), right.as_number().single())
+  if a is some(x) and b is some(y) {
+    return constant(evaluate(operation, u32.wrap(x), u32.wrap(y)), data_size)
+  }
+
+  if operation is :band and (b else a) is some(mask) { number(masked(mask)) } else { unknown_number() }
+}
+
+pub fn evaluate(operation: Operation, a: u32, b: u32) -> i32 {
   i32.wrap(match operation {
     :add => a +% b
     :sub => a -% b
@@ -96,7 +107,7 @@ fn masked(mask: Int) -> Span {
 }
 
 // In a sum, the operand with the higher rank is the pointer, and the other is the index.
-table pointer_rank(base: Base) -> Int {
+pub table pointer_rank(base: Base) -> Int {
   :number    => 0
   :global(_) => 2
   else       => 1

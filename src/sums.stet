@@ -1,0 +1,200 @@
+// What a register holds, as a sum of named values times constants. The names show that
+// `(i << 1) + i` is one index times 3, and not two indexes that could each be anything.
+part levels
+
+import ./machine { Operation, Site }
+import ./span { Span }
+import ./value { Base, Value, pointer_rank }
+
+type Term {
+  name: Base,    // Within one pass through a block, terms of the same name hold the same value.
+  value: Value,  // What's known of that value.
+  factor: i32 = 1,
+  is_offset: Bool = false,  // Whether the way that it was added shows that it isn't the pointer.
+  // The rest say how the code put the sum together, which decides how its arrays are described.
+  shift: i32 = 0,  // The part of the sum's constant that goes with this term.
+  inset: i32 = 0,  // The part of the shift that's an offset within an element.
+  site: Site = 0,  // Where it was added to the pointer. The pointer has the latest such site.
+}
+
+// No two terms have the same name, and no factor is 0. The arithmetic wraps, as the console's does.
+pub type Sum { terms: Frozen<List<Term>>, constant: i32 }
+
+fn sum_of(take terms: List<Term>, constant: i32) -> Sum {
+  Sum { terms: Frozen.of(terms), constant }
+}
+
+pub fn Sum.of(name: Base, known: Value) -> Sum { sum_of([Term { name, value: known }], 0) }
+
+// A 32-bit value that the function can't see into.
+pub fn opaque(name: Base) -> Sum { Sum.of(name, Value.of(name)) }
+
+pub fn constant(n: i32, data_size: Size) -> Sum {
+  base = value.constant(n, data_size).base
+  if base is :number { sum_of([], n) } else { opaque(base) }
+}
+
+// Whether it's the same on every pass through the code.
+fn Sum.is_fixed(self) -> Bool { @terms.all(term => term.name is :global(_)) }
+
+fn Sum.single(self) -> Int? { @value().as_number().single() }
+
+fn Sum.find(self, name: Base) -> Int? { @terms.find_where(term => term.name == name) }
+
+fn Term.is_pointer(self) -> Bool { not @is_offset and @value.base is not :number }
+
+fn Sum.pointer(self) -> read Term? { @terms.first_where(term => term.is_pointer()) }
+
+// What's scaled is a number, whatever else it might have been.
+fn Term.scaled(self) -> Term {
+  known = if pointer_rank(@value.base) == 1 { value.unknown_number() } else { @value }
+  Term { ..self, value: known, is_offset: true }
+}
+
+pub fn compute(operation: Operation, left: Sum, right: Sum, site: Site, data_size: Size) -> Sum {
+  if left.is_fixed()
+      and right.is_fixed()
+      and left.single() is some(a)
+      and right.single() is some(b) {
+    // An address plus a number is still within the object at that address.
+    is_offset = operation is :add | :sub
+      and left.terms.is_empty() != right.terms.is_empty()
+      and (operation is :add or right.terms.is_empty())
+    if not is_offset {
+      return constant(value.evaluate(operation, u32.wrap(a), u32.wrap(b)), data_size)
+    }
+  }
+
+  match operation {
+    :add => left.plus(right, 1, site)
+    :sub => left.plus(right, -1, site)
+    :mul if left.is_fixed() and left.single() is some(factor) => right.times(i32.wrap(factor))
+    :mul if right.single() is some(factor) => left.times(i32.wrap(factor))
+    :mul if left.single() is some(factor) => right.times(i32.wrap(factor))
+    :shl if right.single() is some(bits) => left.times(i32.wrap(1 << (bits & 31)))
+    else =>
+      Sum.of(:result(site), value.scrambled(operation, left.value(), right.value(), data_size))
+  }
+}
+
+fn Term.times(self, factor: i32) -> Term {
+  Term { ..self, factor: @factor *% factor, shift: @shift *% factor, inset: @inset *% factor }
+}
+
+fn Sum.times(self, factor: i32) -> Sum {
+  var terms = @offset_terms().map(term => term.scaled().times(factor))
+  terms.retain(term => term.factor != 0)
+  sum_of(terms, @constant *% factor)
+}
+
+// A constant that comes with an index, as in `table + (12 * i + 4)`, moves the start of the array.
+fn Sum.offset_terms(self) -> List<Term> {
+  is_one_index = @terms.size == 1 or (@terms.size > 1 and @levels().size == 1)
+  @terms.map(term => if is_one_index { Term { ..term, inset: 0 } } else { term })
+}
+
+// `sign` is 1 to add `other`, or -1 to subtract it.
+fn Sum.plus(self, other: Sum, sign: i32, site: Site) -> Sum {
+  if other.terms.is_empty() { return @shifted(other.constant *% sign, site) }
+  if @terms.is_empty() and sign == 1 { return other.shifted(@constant, site) }
+
+  // Whichever side looks more like a pointer is the pointer, and the other is an offset from it.
+  (own_rank, other_rank) = (@rank_beside(other), other.rank_beside(self))
+  keeps_own = own_rank > other_rank and (sign == 1 or other_rank == 0)
+  keeps_other = other_rank > own_rank and sign == 1
+  is_own_outer = keeps_own or (not keeps_other and @widest_step() >= other.widest_step())
+  var terms = @addends(keeps_own, is_own_outer, site), was_misjudged = false
+  for added in other.addends(keeps_other, not is_own_outer, site) {
+    if @find(added.name) is some(at) {
+      was_misjudged = was_misjudged
+        or @terms[at].is_unscaled_offset()
+        or other.terms.any(term => term.name == added.name and term.is_unscaled_offset())
+      terms[at] = terms[at].plus(added.times(sign), site)
+    } else {
+      terms.push(added.times(sign))
+    }
+  }
+
+  terms.retain(term => term.factor != 0)
+  if was_misjudged and max(own_rank, other_rank) < 2 or not (keeps_own or keeps_other) {
+    choose_pointer(edit terms)
+  }
+
+  total = sum_of(terms, @constant +% other.constant *% sign).tidied(site)
+
+  // The distance between two addresses is a number of its own.
+  if total.terms.count(term => term.value.base is :global(_)) > 1 {
+    return Sum.of(:result(site), total.value())
+  }
+
+  total
+}
+
+// A value that's on both sides is being scaled, so it isn't the pointer.
+fn Sum.rank_beside(self, other: Sum) -> Int {
+  pointer = @pointer() else return 0
+  if other.find(pointer.name) is none { pointer_rank(pointer.value.base) } else { 0 }
+}
+
+fn Term.is_unscaled_offset(self) -> Bool { @is_offset and @value.base is not :number }
+
+fn Sum.widest_step(self) -> Int { @terms.map(term => term.step()).max() else 0 }
+
+// Returns the terms as they go into a larger sum.
+fn Sum.addends(self, keeps_pointer: Bool, is_outer: Bool, site: Site) -> List<Term> {
+  if keeps_pointer {
+    return @terms.map(term => if term.is_pointer() { Term { ..term, site } } else { term })
+  }
+
+  (if is_outer { copy @terms.value } else { @offset_terms() }).map(term => Term {
+    ..term,
+    is_offset: true,
+    site,
+  })
+}
+
+fn Term.plus(self, other: Term, site: Site) -> Term {
+  Term {
+    ..@scaled(),
+    factor: @factor +% other.factor,
+    shift: @shift +% other.shift,
+    inset: @inset +% other.inset,
+    site,
+  }
+}
+
+// In `p + i`, either may be the pointer. Adding `i` again shows that it's `p`.
+fn choose_pointer(edit terms: [Term]) {
+  highest = terms.map(term => pointer_rank(term.value.base)).max() else 0
+  is_clear = terms.count(term => pointer_rank(term.value.base) == highest) == 1
+    and terms.all(term => term.factor == 1 or term.value.base is :number)
+  for edit term in terms {
+    term.is_offset = not (is_clear and highest > 0 and pointer_rank(term.value.base) == highest)
+  }
+}
+
+// A constant that's added by itself is an offset within the innermost element.
+fn Sum.shifted(self, n: i32, site: Site) -> Sum {
+  if n == 0 { return self }
+  var terms = copy @terms.value
+  if terms.find_max_by(term => term.depth()) is some(at) {
+    terms[at].shift = terms[at].shift +% n
+    terms[at].inset = terms[at].inset +% n
+  }
+
+  sum_of(terms, @constant +% n).tidied(site)
+}
+
+// Constants that cancel out leave no trace.
+fn Sum.tidied(take self, site: Site) -> Sum {
+  if @constant != 0 or @terms.all(term => term.shift == 0 and term.inset == 0) { return self }
+  sum_of(
+    @terms.map(term => Term {
+      ..term,
+      shift: 0,
+      inset: 0,
+      site: if term.is_pointer() { site } else { term.site },
+    }),
+    0,
+  )
+}

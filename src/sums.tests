@@ -1,0 +1,68 @@
+import ./machine { data_start }
+
+const size = 100
+
+fn known(n: i32) -> Sum { constant(n, size) }
+
+fn table() -> Sum { known(data_start) }
+
+fn unknown(site: Site) -> Sum { opaque(:result(site)) }
+
+// An index that runs from 0 to `high`.
+fn index(site: Site, high: Int) -> Sum { Sum.of(:result(site), value.number(span.up_to(high))) }
+
+fn Sum.apply(self, operation: Operation, other: Sum, site: Site = 50) -> Sum {
+  compute(operation, self, other, site, size)
+}
+
+fn Sum.by(self, factor: i32) -> Sum { @apply(:mul, known(factor)) }
+
+// Returns the offsets that it reaches in each array, outermost first.
+fn Sum.path(self) -> List<Span> {
+  var spans = List<Span>()
+  innermost = @resolve((_, element, _) => spans.push(element.span))
+  spans.push(innermost.span)
+  spans
+}
+
+test "multiples of one index add up, and those of two don't" {
+  (i, j) = (index(0, 2), index(1, 2))
+  expect i.by(16).apply(:sub, i.by(4)).value().span == span.up_to(2).times(12)
+  expect i.by(16).apply(:sub, j.by(4)).value().span.low == -8
+  expect i.apply(:sub, i).value() == known(0).value()
+  expect i.apply(:shl, known(31)).by(2).value() == known(0).value()
+}
+
+test "the value that isn't scaled is the pointer, wherever it's added" {
+  (p, i) = (unknown(0), unknown(1))
+  element = Value { base: :result(0), span: span.from_zero().times(3) }
+  expect p.apply(:add, i).apply(:add, i.by(2)).value() == element
+  expect i.apply(:add, p).apply(:add, i).apply(:add, i).value() == element
+  expect p.apply(:sub, i).apply(:add, i.by(4)).value() == element
+  expect i.by(4).apply(:sub, i.apply(:sub, p)).value() == element
+}
+
+test "a difference is an offset, and not a pointer" {
+  length = unknown(0).apply(:sub, unknown(1))
+  expect length.value().base == :number and table().apply(:sub, unknown(1)).value().base == :number
+  expect unknown(2).apply(:add, length).value().base == :result(2)
+}
+
+test "indexes nest by their strides, unless they were added together and leave no gaps" {
+  (rows, columns) = (index(0, 2).by(12), index(1, 1).by(2))
+  nested = [span.up_to(2).times(12), span.up_to(1).times(2)]
+  expect columns.apply(:add, rows).apply(:add, table()).path() == nested
+  expect table().apply(:add, columns, 50).apply(:add, rows, 51).path() == nested
+
+  full = index(1, 5).by(2)
+  expect rows.apply(:add, full).apply(:add, table()).path() == [span.up_to(17).times(2)]
+  expect table().apply(:add, rows, 50).apply(:add, full, 51).path().size == 2
+}
+
+test "a constant moves the array if it comes with the index, and is a field if it comes after" {
+  scaled = index(0, 2).by(12)
+  expect scaled.apply(:add, known(4)).apply(:add, table()).value().inset == 0
+  expect scaled.apply(:add, table()).apply(:add, known(4)).value().inset == 4
+  expect scaled.apply(:add, known(4)).apply(:add, table()).apply(:sub, known(4)).value()
+    == scaled.apply(:add, table()).value()
+}
