@@ -96,6 +96,15 @@ pub fn Span.at_most(self, n: Int) -> Span? {
 
 pub fn Span.at_least(self, n: Int) -> Span? { (try @times(-1).at_most(-n)).times(-1) }
 
+// Returns the members whose products with `factor` are between the ends of `bounds`.
+pub fn Span.scaling_into(self, factor: Int, bounds: Span) -> Span? {
+  require factor != 0
+
+  (ends, size) = (bounds.times(factor.sign()), factor.abs())
+  above = if ends.low is some(low) { try @at_least(low.ceil_div(size)) } else { self }
+  if ends.high is some(high) { above.at_most(high.floor_div(size)) } else { above }
+}
+
 // Leaves out n if it's at either end. Returns none if nothing is left.
 pub fn Span.without(self, n: Int) -> Span? {
   if @low == n { @at_least(n + 1) } else if @high == n { @at_most(n - 1) } else { self }

@@ -29,6 +29,11 @@ test "no operation loses a member" (a: Sample, b: Sample, n: Small, stop: Small?
 
     expect (a.span().at_most(n)?.has(x) else false) == (x <= n)
     expect (a.span().at_least(n)?.has(x) else false) == (x >= n)
+    if n != 0 {
+      is_inside = (b.span().low else x * n) <= x * n <= (b.span().high else x * n)
+      expect (a.span().scaling_into(n, b.span())?.has(x) else false) == is_inside
+    }
+
     if x != n { expect a.span().without(n)?.has(x) == true }
   }
 }

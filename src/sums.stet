@@ -1,10 +1,10 @@
 // What a register holds, as a sum of named values times constants. The names show that
 // `(i << 1) + i` is one index times 3, and not two indexes that could each be anything.
-part levels
+part comparisons, levels
 
 import ./machine { Operation, Site }
 import ./span { Span }
-import ./value { Base, Value, pointer_rank }
+import ./value { Base, Relation, Value, pointer_rank }
 
 type Term {
   name: Base,    // Within one pass through a block, terms of the same name hold the same value.

@@ -66,3 +66,29 @@ test "a constant moves the array if it comes with the index, and is a field if i
   expect scaled.apply(:add, known(4)).apply(:add, table()).apply(:sub, known(4)).value()
     == scaled.apply(:add, table()).value()
 }
+
+fn Sum.if_below(self, compared: Sum, limit: i32) -> Sum {
+  @given(compared.finding(:below, known(limit), :compared(60, 0)) else panic("nothing was learned"))
+}
+
+test "limiting any multiple of an index limits them all" {
+  i = unknown(0)
+  three = span.up_to(2)
+  expect i.by(12).if_below(i, 3).value().span == three.times(12)
+  expect i.if_below(i.by(12), 36).value().span == three
+  expect table().apply(:add, i.by(8)).if_below(i.apply(:sub, known(1)), 3).value().span
+    == three.plus(span.exactly(1)).times(8)
+}
+
+test "a sum that's limited as a whole becomes one index" {
+  both = unknown(0).apply(:add, unknown(1))
+  expect both.by(16).if_below(both, 3).apply(:sub, both.if_below(both, 3).by(4)).value().span
+    == span.up_to(2).times(12)
+  expect unknown(0).if_below(both, 3) == unknown(0)
+}
+
+test "limiting an offset with gaps limits its outer index" {
+  offset = unknown(0).by(12).apply(:add, index(1, 1).by(2))
+  expect offset.if_below(offset, 36).apply(:add, table()).path()
+    == [span.up_to(2).times(12), span.up_to(1).times(2)]
+}

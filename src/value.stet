@@ -11,6 +11,7 @@ pub type Base =
   | returned(function: Site)
   | result(Site)                   // What one instruction loaded or worked out.
   | merged(block: Site, Register)  // One of several values, where paths meet.
+  | compared(Site, Register)  // A sum of indexes that a branch limits as a whole.
   | element(Site, terms: u16)  // Where these terms of an instruction's sum lead, before the rest.
 
 // The base plus some member of the span.

@@ -1,0 +1,103 @@
+// A comparison limits an index, and so every sum that the index is in, whether that's worked out
+// before the comparison or after it.
+part of sums
+
+// The terms of a sum that a comparison tells us about. The sum is those plus a member of `rest`.
+type Focus { terms: u16, rest: Span }
+
+// What's been learned of an index. If the index is a sum of several terms, it gets a new name.
+pub type Finding { terms: List<Term>, name: Base, value: Value }
+
+// Pointers are compared within their innermost array, and a number limits its outermost index.
+fn Sum.focus(self) -> Focus {
+  if @pointer() is none {
+    outermost = @levels_by((outer, inner) => outer.is_filled_by(inner))[0]
+    return Focus { terms: outermost.terms, rest: @span_without(outermost.terms) }
+  }
+
+  innermost = @levels().last() else panic("there's always a level")
+  Focus { terms: innermost.terms, rest: span.exactly(innermost.constant) }
+}
+
+fn Sum.terms_in(self, focus: Focus) -> List<Term> {
+  var terms = List<Term>()
+  for position, term in @terms.value {
+    if (focus.terms >> position) & 1 == 1 { terms.push(term) }
+  }
+
+  terms
+}
+
+// Returns what's learned on a path where this sum has this relation to `other`.
+pub fn Sum.finding(self, relation: Relation, other: Sum, new_name: Base) -> Finding? {
+  own = @value()
+  narrowed = own.given(relation, other.value())
+  if narrowed == own or own.base is :global(_) and narrowed.base is :number { return none }
+
+  // What looked like a pointer has turned out to be a small number.
+  if narrowed.base != own.base {
+    known = value.number(narrowed.span.plus(span.exactly(-Int(@constant))))
+    name = if @terms.value is [only] { only.name } else { new_name }
+    return Finding { terms: @terms.value, name, value: known }
+  }
+
+  focus = @focus()
+  bounds = narrowed.span.plus(focus.rest.times(-1))
+  var terms = @terms_in(focus)
+  if terms is [only] {
+    if only.is_offset and only.value.base is :global(_) { return none }
+    known = if only.is_pointer() { only.value } else { only.scaled().value }
+    return Finding {
+      terms: [Term { ..only, factor: 1 }],
+      name: only.name,
+      value: known.grown(try known.span.scaling_into(only.factor, bounds)),
+    }
+  }
+
+  var divisor = 0, total = span.exactly(0)
+  for term in terms { divisor = divisor.gcd(term.factor) }
+
+  if divisor == 0 { return none }
+  for edit term in terms {
+    term.factor = i32(Int(term.factor) / divisor)
+    total = total.plus(term.offsets())
+  }
+
+  Finding { terms, name: new_name, value: value.number(try total.scaling_into(divisor, bounds)) }
+}
+
+pub fn Sum.given(self, finding: Finding) -> Sum {
+  at = @find(finding.terms[0].name) else return self
+  multiple = Int(@terms[at].factor) / finding.terms[0].factor
+  var terms = copy @terms.value
+  for found in finding.terms[1..] {
+    other = @terms[@find(found.name) else return self]
+    if other.factor != multiple * found.factor { return self }
+    terms[at].shift = terms[at].shift +% other.shift
+    terms[at].inset = terms[at].inset +% other.inset
+  }
+
+  // A pointer's bounds are from its base, so they say nothing about a copy that's been scaled.
+  is_comparable = finding.value.base is :number or finding.value.base == terms[at].value.base
+  if terms[at].factor != multiple * finding.terms[0].factor or not is_comparable { return self }
+  terms[at] = Term {
+    ..terms[at],
+    name: finding.name,
+    value: finding.value,
+    factor: i32.wrap(multiple),
+  }
+
+  terms.retain(term => finding.terms[1..].all(found => found.name != term.name))
+  sum_of(terms, @constant)
+}
+
+// Returns the number at which a loop that compares this sum with `other` is likely to stop.
+pub fn Sum.stop(self, other: Sum) -> Int? { (try @value().relative(other.value())).high }
+
+// The same, for one of the values in the sum.
+pub fn Sum.stop_for(self, name: Base, other: Sum) -> Int? {
+  focus = @focus()
+  [only] = @terms_in(focus) else return none
+  if only.name != name { return none }
+  ((try @stop(other)) - (try focus.rest.single())).ceil_div(only.factor)
+}
