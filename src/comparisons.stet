@@ -99,5 +99,6 @@ pub fn Sum.stop_for(self, name: Base, other: Sum) -> Int? {
   focus = @focus()
   [only] = @terms_in(focus) else return none
   if only.name != name { return none }
-  ((try @stop(other)) - (try focus.rest.single())).ceil_div(only.factor)
+  (distance, factor) = ((try @stop(other)) - (try focus.rest.single()), Int(only.factor))
+  distance.ceil_div(factor.abs()) * factor.sign()
 }

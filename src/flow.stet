@@ -1,8 +1,10 @@
 // Follows values through the registers of one function, and reports what it does with them.
 import ./accesses { Width }
 import ./blocks { Block }
-import ./machine { Comparison, Function, Operand, Program, Register, Site, register_count }
-import ./span
+import ./machine {
+  Comparison, Function, Operand, Program, Register, Site, Transfer, register_count,
+}
+import ./sums { Finding, Growth, Sum }
 import ./value { Base, Relation, Value }
 
 pub type Fact =
@@ -11,20 +13,20 @@ pub type Fact =
   | assign(Value, to: Base)
   | address(offset: u32)  // It puts a constant address in a register, if only to compare with.
 
-type Registers = [Value; register_count]
+type Registers = [Sum; register_count]
 
 // After this many visits to a block, any bound that's still moving there is dropped. A value can
 // then change only a few dozen more times, which keeps the whole analysis nearly linear.
 const max_precise_visits = 16
 
 type BlockState {
-  entry: List<(Register, Value)>? = none,  // The live registers, once a path has reached the block.
+  entry: List<(Register, Sum)>? = none,  // The live registers, once a path has reached the block.
   visits: Int = 0,
   is_queued: Bool = false,
 }
 
 // A way out of a block. If it's a branch's, `test` is what holds along it.
-type Edge { to: Int, test: Test? = none }
+type Edge { from: Site, to: Int, test: Test? = none }
 type Test { left: Register, right: Register, comparison: Comparison, is_taken: Bool }
 
 type Walk { program: read Program, blocks: List<Block>, data_size: Size }
@@ -35,32 +37,41 @@ pub fn follow(program: Program, function: Function, data_size: Size, report: fn(
   for index, block in walk.blocks {
     registers = walk.run(block, states[index].entry else continue, report)
     for edge in walk.edges(block) {
+      if not walk.can_merge(edge) { continue }
+      findings = edge.findings(registers)
       for (register, known) in states[edge.to].entry else panic("settle took this edge") {
-        arriving = edge.carried(registers, register)
-        if arriving.base != known.base {
-          report(Site(block.end - 1), :assign(arriving, known.base))
-        }
+        if not known.is_named(merged_name(walk.blocks[edge.to], register)) { continue }
+        (arriving, base) =
+          (resolve(carried(registers[register], findings), report), known.value().base)
+        if arriving.base != base { report(edge.from, :assign(arriving, base)) }
       }
     }
   }
 }
 
-// Finds the values at the start of each block.
+// Returns where a sum leads, and reports the elements of any arrays that it goes through.
+fn resolve(sum: Sum, report: fn(Site, Fact)) -> Value {
+  sum.resolve((site, element, base) => report(site, :assign(element, base)))
+}
+
+fn merged_name(block: Block, register: Register) -> Base { :merged(Site(block.start), register) }
+
+// Finds the values at the start of each block. Going by rank means that every path to a block has
+// arrived before it's first run, so the sums have the same names on every pass.
 fn Walk.settle(self) -> List<BlockState> {
-  var states = List.filled(@blocks.size, BlockState {}), queue = Heap<Int>()
+  var states = List.filled(@blocks.size, BlockState {}), queue = Heap<(u32, Int)>()
   states[0].entry = []
-  queue.push(0, (a, b) => a < b)
-  while queue.pop((a, b) => a < b) is some(index) {
+  queue.push((0, 0), (a, b) => a.0 < b.0)
+  while queue.pop((a, b) => a.0 < b.0) is some((_, index)) {
     states[index].is_queued = false
     states[index].visits += 1
     entry = states[index].entry else panic("a queued block has been reached")
     registers = @run(@blocks[index], entry, (_, _) => {})
     for edge in @edges(@blocks[index]) {
       edit state = states[edge.to]
-      if @arrive(edit state, edge, registers, is_backward: edge.to <= index)
-          and not state.is_queued {
+      if @arrive(edit state, edge, registers) and not state.is_queued {
         state.is_queued = true
-        queue.push(edge.to, (a, b) => a < b)
+        queue.push((@blocks[edge.to].rank, edge.to), (a, b) => a.0 < b.0)
       }
     }
   }
@@ -68,36 +79,46 @@ fn Walk.settle(self) -> List<BlockState> {
   states
 }
 
+// Every loop has a backward edge, so a block with just one forward edge can forget earlier passes.
+fn Walk.can_merge(self, edge: Edge) -> Bool {
+  @blocks[edge.to].start <= edge.from or @blocks[edge.to].predecessors.size > 1
+}
+
 // Adds what an edge carries to what's known at its end. Returns true if that changed.
-fn Walk.arrive(
-  self,
-  edit state: BlockState,
-  edge: Edge,
-  registers: Registers,
-  is_backward: Bool,
-) -> Bool {
+fn Walk.arrive(self, edit state: BlockState, edge: Edge, registers: Registers) -> Bool {
   block = @blocks[edge.to]
-  var entry = List<(Register, Value)>()
+  findings = edge.findings(registers)
+  var entry = List<(Register, Sum)>()
+  entry.reserve(block.live.count_ones())
   for number in 0..register_count {
     register = Register(number)
-    if block.is_live(register) { entry.push((register, edge.carried(registers, register))) }
+    if block.is_live(register) {
+      entry.push((register, carried(registers[register], findings)))
+    }
   }
 
-  // Every loop has a backward edge, so a block with just one forward edge can forget earlier
-  // passes.
-  if state.entry is some(before) and (is_backward or block.predecessors.size > 1) {
+  if state.entry is some(before) and @can_merge(edge) {
     for i, (register, known) in before {
-      arriving = entry[i].1
-      entry[i].1 = if arriving.base != known.base {
-        merged: Base = :merged(Site(block.start), register)
-        if known.base == merged { known } else { Value.of(merged) }
-      } else if state.visits > max_precise_visits {
-        known.grown(known.span.widen(arriving.span, none))
-      } else if is_backward {
-        known.grown(known.span.widen(arriving.span, edge.limit(registers, register)))
+      (arriving, own_name) = (entry[i].1, merged_name(block, register))
+      joined = if known.is_named(own_name) {
+        none
       } else {
-        known.grown(known.span.join(arriving.span))
+        known.joined(
+          arriving,
+          name => @growth(state.visits, edge, name, () => edge.stop_for(registers, name)),
+        )
       }
+
+      entry[i].1 = joined else known.merged(
+        arriving,
+        own_name,
+        @growth(state.visits, edge, own_name, () => edge.stop(registers, register)),
+      )
+    }
+  } else {
+    // What a loop changes gets a name now, though it has had just one value so far.
+    for edit (register, sum) in entry {
+      if block.is_looped(register) { sum = sum.renamed(merged_name(block, register)) }
     }
   }
 
@@ -106,10 +127,21 @@ fn Walk.arrive(
   true
 }
 
+// A value that's merged in a loop is widened on an edge that goes back to or past where it's
+// merged.
+fn Walk.growth(self, visits: Int, edge: Edge, name: Base, stop: fn() -> Int?) -> Growth {
+  if visits > max_precise_visits { return :widen(none) }
+  if name is :merged(site, _) and @blocks[edge.to].start <= site <= edge.from {
+    :widen(stop())
+  } else {
+    :join
+  }
+}
+
 fn Walk.edges(self, block: Block) -> List<Edge> {
   var edges = List<Edge>()
   for (successor, is_taken) in [(block.next, false), (block.target, true)] {
-    var edge = Edge { to: successor else continue }
+    var edge = Edge { from: Site(block.end - 1), to: successor else continue }
     if @program.instructions[block.end - 1] is :branch(comparison, left, right, _) {
       edge.test = Test { left, right, comparison, is_taken }
     }
@@ -137,22 +169,37 @@ fn Test.other(self, register: Register) -> Register? {
   if register == @left { @right } else if register == @right { @left } else { none }
 }
 
-fn Edge.carried(self, registers: Registers, register: Register) -> Value {
-  own = registers[register]
-  test = @test else return own
-  other = test.other(register) else return own
-  own.given(relation(test.comparison, test.is_taken, register == test.left), registers[other])
+// Returns what the edge's test shows about the indexes in the registers that it compares.
+fn Edge.findings(self, registers: Registers) -> List<Finding> {
+  test = @test else return []
+  [(test.left, test.right), (test.right, test.left)].filter_map(((own, other)) => {
+    holds = relation(test.comparison, test.is_taken, own == test.left)
+    registers[own].finding(holds, registers[other], :compared(@from, own))
+  })
+}
+
+fn carried(sum: Sum, findings: [Finding]) -> Sum {
+  var narrowed = sum
+  for finding in findings { narrowed = narrowed.given(finding) }
+
+  narrowed
 }
 
 // Returns the number at which a loop that takes this edge is likely to stop counting the register.
-fn Edge.limit(self, registers: Registers, register: Register) -> Int? {
-  other = try (try @test).other(register)
-  (try registers[register].relative(registers[other])).high
+fn Edge.stop(self, registers: Registers, register: Register) -> Int? {
+  registers[register].stop(registers[try (try @test).other(register)])
+}
+
+// The same, for a named index.
+fn Edge.stop_for(self, registers: Registers, name: Base) -> Int? {
+  test = try @test
+  (left, right) = (registers[test.left], registers[test.right])
+  left.stop_for(name, right) else right.stop_for(name, left)
 }
 
 // Returns the registers at the end of the block.
-fn Walk.run(self, block: Block, entry: [(Register, Value)], report: fn(Site, Fact)) -> Registers {
-  var registers = [value.number(span.exactly(0)); register_count]
+fn Walk.run(self, block: Block, entry: [(Register, Sum)], report: fn(Site, Fact)) -> Registers {
+  var registers = [sums.constant(0, @data_size); register_count]
   for (register, known) in entry { registers[register] = known }
 
   for position in block.start..block.end { @step(Site(position), edit registers, report) }
@@ -164,52 +211,65 @@ fn Walk.step(self, site: Site, edit registers: Registers, report: fn(Site, Fact)
   function = Site(@blocks[0].start)
   match @program.instructions[site] {
     :func(count) => for number in 0..count {
-      registers[number] = Value.of(:parameter(function, Register(number)))
+      registers[number] = sums.opaque(:parameter(function, Register(number)))
     }
-    :ret(result) => report(site, :assign(@operand(result, registers), :returned(function)))
+    :ret(result) =>
+      report(site, :assign(resolve(@operand(result, registers), report), :returned(function)))
     :call(result, callee) => {
       for number in 0..blocks.parameter_count(@program, callee) {
-        report(site, :assign(registers[number], :parameter(callee, Register(number))))
+        report(
+          site,
+          :assign(resolve(registers[number], report), :parameter(callee, Register(number))),
+        )
       }
 
       report(site, :assign(Value.of(:returned(callee)), :result(site)))
-      registers[result] = Value.of(:result(site))
+      registers[result] = sums.opaque(:result(site))
     }
     :move(result, from) => {
       registers[result] = @operand(from, registers)
-      if from is :constant(_) and registers[result].base is :global(offset) {
+      if from is :constant(n) and value.constant(n, @data_size).base is :global(offset) {
         report(site, :address(offset))
       }
     }
     :compute(operation, result, left, right) => {
-      outcome = value.compute(operation, registers[left], @operand(right, registers), @data_size)
-      registers[result] = match outcome {
-        :plain(computed) => computed
-        :nested(element, index) => {
-          report(site, :assign(element, :result(site)))
-          Value { base: :result(site), span: index }
-        }
-      }
+      registers[result] =
+        sums.compute(operation, registers[left], @operand(right, registers), site, @data_size)
     }
     :load(load) => {
-      report(site, :load(registers[load.base].displaced(load.offset, @data_size), load.width))
+      report(site, :load(@address(load, site, registers, report), load.width))
       registers[load.register] = if load.width == 4 {
-        Value.of(:result(site))
+        sums.opaque(:result(site))
       } else {
-        value.unknown_number()
+        Sum.of(:result(site), value.unknown_number())
       }
     }
     :store(store) => {
-      address = registers[store.base].displaced(store.offset, @data_size)
-      report(site, :store(address, store.width, registers[store.register]))
+      address = @address(store, site, registers, report)
+      report(site, :store(address, store.width, resolve(registers[store.register], report)))
     }
     :jump(_) | :branch(..) | :out(_) => {}
   }
 }
 
-fn Walk.operand(self, operand: Operand, registers: Registers) -> Value {
+fn Walk.address(
+  self,
+  transfer: Transfer,
+  site: Site,
+  registers: Registers,
+  report: fn(Site, Fact),
+) -> Value {
+  registers[transfer.base].displaced(
+    transfer.offset,
+    site,
+    @data_size,
+    (added, element, base) => report(added, :assign(element, base)),
+  )
+}
+
+fn Walk.operand(self, operand: Operand, registers: Registers) -> Sum {
   match operand {
     :register(register) => registers[register]
-    :constant(n) => value.constant(n, @data_size)
+    :constant(n) => sums.constant(n, @data_size)
   }
 }

@@ -1,4 +1,5 @@
 import ./helpers { program_of }
+import ./span
 
 fn facts(source: Str) -> List<Fact> {
   program = program_of(source)

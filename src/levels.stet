@@ -116,6 +116,12 @@ fn Sum.levels_by(self, is_flat: fn(Level, Level) -> Bool) -> List<Level> {
 // one, `enter` gets the pointer to its element, and the base that then stands for that element.
 pub fn Sum.resolve(self, enter: fn(Site, Value, Base)) -> Value {
   pointer = @pointer() else return value.number(@span_without(0))
+  if @terms.size == 1 {  // This is the usual case, and needs no list of levels.
+    if @constant == 0 { return pointer.value }
+    offsets = pointer.value.span.plus(span.exactly(@constant))
+    return pointer.value.with_span(offsets, pointer.value.inset + pointer.inset)
+  }
+
   var reached = copy pointer.value, outer = u16(0)
   for depth, level in @levels() {
     if depth > 0 {
@@ -133,6 +139,24 @@ pub fn Sum.resolve(self, enter: fn(Site, Value, Base)) -> Value {
 
 pub fn Sum.value(self) -> Value {
   @resolve((_, _, _) => {})
+}
+
+// Resolves the address of a load or a store.
+pub fn Sum.displaced(
+  self,
+  offset: i32,
+  site: Site,
+  data_size: Size,
+  enter: fn(Site, Value, Base),
+) -> Value {
+  displacement = constant(offset, data_size)
+  if @pointer() is none or not displacement.terms.is_empty() {
+    return compute(:add, self, displacement, site, data_size).resolve(enter)
+  }
+
+  // A field may lie before the pointer, so this isn't taken for indexing before the start.
+  reached = @resolve(enter)
+  reached.with_span(reached.span.plus(span.exactly(offset)), reached.inset + offset)
 }
 
 // Returns what a sum with no pointer comes to, leaving out some of its terms.

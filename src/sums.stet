@@ -1,6 +1,6 @@
 // What a register holds, as a sum of named values times constants. The names show that
 // `(i << 1) + i` is one index times 3, and not two indexes that could each be anything.
-part comparisons, levels
+part comparisons, levels, merges
 
 import ./machine { Operation, Site }
 import ./span { Span }
@@ -95,8 +95,8 @@ fn Sum.offset_terms(self) -> List<Term> {
 
 // `sign` is 1 to add `other`, or -1 to subtract it.
 fn Sum.plus(self, other: Sum, sign: i32, site: Site) -> Sum {
-  if other.terms.is_empty() { return @shifted(other.constant *% sign, site) }
-  if @terms.is_empty() and sign == 1 { return other.shifted(@constant, site) }
+  if other.terms.is_empty() { return @shifted(other.constant *% sign) }
+  if @terms.is_empty() and sign == 1 { return other.shifted(@constant) }
 
   // Whichever side looks more like a pointer is the pointer, and the other is an offset from it.
   (own_rank, other_rank) = (@rank_beside(other), other.rank_beside(self))
@@ -120,7 +120,7 @@ fn Sum.plus(self, other: Sum, sign: i32, site: Site) -> Sum {
     choose_pointer(edit terms)
   }
 
-  total = sum_of(terms, @constant +% other.constant *% sign).tidied(site)
+  total = tidy_sum(terms, @constant +% other.constant *% sign)
 
   // The distance between two addresses is a number of its own.
   if total.terms.count(term => term.value.base is :global(_)) > 1 {
@@ -174,7 +174,7 @@ fn choose_pointer(edit terms: [Term]) {
 }
 
 // A constant that's added by itself is an offset within the innermost element.
-fn Sum.shifted(self, n: i32, site: Site) -> Sum {
+fn Sum.shifted(self, n: i32) -> Sum {
   if n == 0 { return self }
   var terms = copy @terms.value
   if terms.find_max_by(term => term.depth()) is some(at) {
@@ -182,19 +182,14 @@ fn Sum.shifted(self, n: i32, site: Site) -> Sum {
     terms[at].inset = terms[at].inset +% n
   }
 
-  sum_of(terms, @constant +% n).tidied(site)
+  tidy_sum(terms, @constant +% n)
 }
 
-// Constants that cancel out leave no trace.
-fn Sum.tidied(take self, site: Site) -> Sum {
-  if @constant != 0 or @terms.all(term => term.shift == 0 and term.inset == 0) { return self }
-  sum_of(
-    @terms.map(term => Term {
-      ..term,
-      shift: 0,
-      inset: 0,
-      site: if term.is_pointer() { site } else { term.site },
-    }),
-    0,
-  )
+// Constants that cancel out leave no trace, unless they go with different indexes.
+fn tidy_sum(take terms: List<Term>, constant: i32) -> Sum {
+  if constant == 0 and terms.count(term => term.is_offset or term.value.span.stride > 0) <= 1 {
+    for edit term in terms { (term.shift, term.inset) = (0, 0) }
+  }
+
+  sum_of(terms, constant)
 }

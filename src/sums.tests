@@ -25,6 +25,29 @@ fn Sum.path(self) -> List<Span> {
   spans
 }
 
+test "a constant that's built in steps is an address too" {
+  expect known(0x1000).apply(:shl, known(16)).apply(:bor, known(8)).value() == Value.of(:global(8))
+}
+
+test "a scaled index gives a pointer a stride, on either side of the sum" {
+  scaled = unknown(0).apply(:band, known(7)).by(12)
+  element = Value { base: :global(0), span: span.up_to(7).times(12) }
+  expect table().apply(:add, scaled).value() == element
+  expect scaled.apply(:add, table()).value() == element
+  expect table().apply(:add, scaled).displaced(16, 51, size, (_, _, _) => {}).inset == 4
+  expect table().apply(:add, scaled).apply(:add, index(1, 7).by(12), 51).path()
+    == [element.span, element.span]
+}
+
+test "an unbounded index doesn't reach before its table" {
+  scaled = Sum.of(:result(0), value.unknown_number()).apply(:sub, known(1)).apply(:shl, known(2))
+  expect table().apply(:add, scaled).value().span == span.from_zero().times(4)
+}
+
+test "the sum of two values that may each be the pointer is only a number" {
+  expect unknown(0).apply(:add, unknown(1)).value().base == :number
+}
+
 test "multiples of one index add up, and those of two don't" {
   (i, j) = (index(0, 2), index(1, 2))
   expect i.by(16).apply(:sub, i.by(4)).value().span == span.up_to(2).times(12)

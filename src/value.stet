@@ -1,4 +1,4 @@
-// What the analysis knows about one register, and how arithmetic and comparisons change that.
+// What the analysis knows about one value, and how masks and comparisons change that.
 import ./machine { Operation, Register, Site, data_start }
 import ./span { Span }
 
@@ -9,7 +9,7 @@ pub type Base =
   | global(offset: u32)  // A constant address, as an offset in the data.
   | parameter(function: Site, Register)
   | returned(function: Site)
-  | result(Site)                   // What one instruction loaded or worked out.
+  | result(Site)  // What one instruction loaded or worked out.
   | merged(block: Site, Register)  // One of several values, where paths meet.
   | compared(Site, Register)  // A sum of indexes that a branch limits as a whole.
   | element(Site, terms: u16)  // Where these terms of an instruction's sum lead, before the rest.
@@ -48,32 +48,6 @@ pub fn Value.with_span(self, members: Span, inset: Int) -> Value {
   Value { base: @base, span: members, inset: inset.floor_mod(max(members.stride, 1)) }
 }
 
-pub type Outcome =
-  | plain(Value)
-  // A second index was added to a pointer that already had one, as in `table[i].items[j]`.
-  | nested(element: Value, index: Span)
-
-pub fn compute(operation: Operation, left: Value, right: Value, data_size: Size) -> Outcome {
-  (a, b) = (left.as_number(), right.as_number())
-  is_offset = operation is :add | :sub
-    and (left.base is :number) != (right.base is :number)
-    and (operation is :add or right.base is :number)
-  if not is_offset and a.single() is some(x) and b.single() is some(y) {
-    return :plain(constant(evaluate(operation, u32.wrap(x), u32.wrap(y)), data_size))
-  }
-
-  match operation {
-    :add => sum(left, right)
-    :sub if right.base is :number => sum(left, number(b.times(-1)))
-    :sub => :plain(number(a.plus(b.times(-1))))
-    :mul if b.single() is some(factor) => :plain(number(a.times(factor)))
-    :mul if a.single() is some(factor) => :plain(number(b.times(factor)))
-    :shl if b.single() is some(bits) => :plain(number(a.times(1 << (bits & 31))))
-    :band if (b.single() else a.single()) is some(mask) => :plain(number(masked(mask)))
-    else => :plain(unknown_number())
-  }
-}
-
 // Returns the result of an operation that isn't a sum or a scaling.
 pub fn scrambled(operation: Operation, left: Value, right: Value, data_size: Size) -> Value {
   (a, b) = (left.as_number().single(), right.as_number().single())
@@ -81,7 +55,11 @@ pub fn scrambled(operation: Operation, left: Value, right: Value, data_size: Siz
     return constant(evaluate(operation, u32.wrap(x), u32.wrap(y)), data_size)
   }
 
-  if operation is :band and (b else a) is some(mask) { number(masked(mask)) } else { unknown_number() }
+  if operation is :band and (b else a) is some(mask) {
+    number(masked(mask))
+  } else {
+    unknown_number()
+  }
 }
 
 pub fn evaluate(operation: Operation, a: u32, b: u32) -> i32 {
@@ -112,34 +90,6 @@ pub table pointer_rank(base: Base) -> Int {
   :number    => 0
   :global(_) => 2
   else       => 1
-}
-
-fn sum(left: Value, right: Value) -> Outcome {
-  if pointer_rank(left.base) == pointer_rank(right.base) {
-    total = number(left.as_number().plus(right.as_number()))
-    return :plain(total.with_span(total.span, left.inset + right.inset))
-  }
-
-  is_left = pointer_rank(left.base) > pointer_rank(right.base)
-  (pointer, offset) = if is_left { (left, right) } else { (right, left) }
-  var index = offset.as_number()
-
-  // With no upper bound, as in `table[id - 1]`, we assume that the code doesn't index before the
-  // start.
-  if index.high is none {
-    index = index.at_least(0) else panic("the span has no upper bound")
-  }
-
-  if pointer.span.stride > 0 and index.stride > 0 { return :nested(pointer, index) }
-  inset = if index.stride > 0 { offset.inset } else { pointer.inset + index.anchor }
-  :plain(pointer.with_span(pointer.span.plus(index), inset))
-}
-
-// Returns the address of a load or a store.
-pub fn Value.displaced(self, offset: i32, data_size: Size) -> Value {
-  :plain(address) = compute(:add, self, constant(offset, data_size), data_size)
-    else panic("a constant is never a second index")
-  address
 }
 
 // Returns `other` as an offset from this value's base, if the two can be compared.
