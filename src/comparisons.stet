@@ -6,12 +6,12 @@ part of sums
 type Focus { terms: u16, rest: Span }
 
 // What's been learned of an index. If the index is a sum of several terms, it gets a new name.
-pub type Finding { terms: List<Term>, name: Base, value: Value }
+pub type Finding { terms: List<Term>, index: Term }
 
 // Pointers are compared within their innermost array, and a number limits its outermost index.
 fn Sum.focus(self) -> Focus {
   if @pointer() is none {
-    outermost = @levels_by((outer, inner) => outer.is_filled_by(inner))[0]
+    outermost = @unfilled_levels()[0]
     return Focus { terms: outermost.terms, rest: @span_without(outermost.terms) }
   }
 
@@ -37,8 +37,8 @@ pub fn Sum.finding(self, relation: Relation, other: Sum, new_name: Base) -> Find
   // What looked like a pointer has turned out to be a small number.
   if narrowed.base != own.base {
     known = value.number(narrowed.span.plus(span.exactly(-Int(@constant))))
-    name = if @terms.value is [only] { only.name } else { new_name }
-    return Finding { terms: @terms.value, name, value: known }
+    index = if @terms.value is [only] { only } else { @collapsed(new_name) }
+    return Finding { terms: @terms.value, index: Term { ..index, value: known } }
   }
 
   focus = @focus()
@@ -49,21 +49,19 @@ pub fn Sum.finding(self, relation: Relation, other: Sum, new_name: Base) -> Find
     known = if only.is_pointer() { only.value } else { only.scaled().value }
     return Finding {
       terms: [Term { ..only, factor: 1 }],
-      name: only.name,
-      value: known.grown(try known.span.scaling_into(only.factor, bounds)),
+      index: Term { ..only, value: known.grown(try known.span.scaling_into(only.factor, bounds)) },
     }
   }
 
-  var divisor = 0, total = span.exactly(0)
+  var divisor = 0
   for term in terms { divisor = divisor.gcd(term.factor) }
 
   if divisor == 0 { return none }
-  for edit term in terms {
-    term.factor = i32(Int(term.factor) / divisor)
-    total = total.plus(term.offsets())
-  }
+  for edit term in terms { term.factor = i32(Int(term.factor) / divisor) }
 
-  Finding { terms, name: new_name, value: value.number(try total.scaling_into(divisor, bounds)) }
+  var index = sum_of(terms, 0).collapsed(new_name)
+  index.value = value.number(try index.value.span.scaling_into(divisor, bounds))
+  Finding { terms, index }
 }
 
 pub fn Sum.given(self, finding: Finding) -> Sum {
@@ -78,13 +76,16 @@ pub fn Sum.given(self, finding: Finding) -> Sum {
   }
 
   // A pointer's bounds are from its base, so they say nothing about a copy that's been scaled.
-  is_comparable = finding.value.base is :number or finding.value.base == terms[at].value.base
-  if terms[at].factor != multiple * finding.terms[0].factor or not is_comparable { return self }
+  (own, base) = (terms[at], finding.index.value.base)
+  is_comparable = base is :number or base == own.value.base
+  if own.factor != multiple * finding.terms[0].factor or not is_comparable { return self }
   terms[at] = Term {
-    ..terms[at],
-    name: finding.name,
-    value: finding.value,
+    ..finding.index,
     factor: i32.wrap(multiple),
+    is_offset: own.is_offset,
+    shift: own.shift,
+    inset: own.inset,
+    site: own.site,
   }
 
   terms.retain(term => finding.terms[1..].all(found => found.name != term.name))

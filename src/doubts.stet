@@ -18,6 +18,10 @@ pub fn list(found: Placement) -> List<Text> {
     lines.push("untraced   {code(site)} uses or passes on an address that's worked out as a number")
   }
 
+  for site in dereferenced_sites(found, found.blurred) {
+    lines.push("blurred    {code(site)} may skip some of the elements that it's taken to reach")
+  }
+
   for site in dereferenced_sites(found, found.outside.keys()) {
     lines.push("outside    {code(site)} reaches outside the data")
   }

@@ -11,6 +11,7 @@ pub type Fact =
   | load(address: Value, Width)  // What it loads has the base `:result(site)`.
   | store(address: Value, Width, content: Value)
   | assign(Value, to: Base)
+  | blur(Value)           // It uses a pointer that may reach less than this says.
   | address(offset: u32)  // It puts a constant address in a register, if only to compare with.
 
 type Registers = [Sum; register_count]
@@ -26,7 +27,7 @@ type BlockState {
 }
 
 // A way out of a block. If it's a branch's, `test` is what holds along it.
-type Edge { from: Site, to: Int, test: Test? = none }
+type Edge { from: Site, to: Int, is_onward: Bool, test: Test? = none }
 type Test { left: Register, right: Register, comparison: Comparison, is_taken: Bool }
 
 type Walk { program: read Program, blocks: List<Block>, data_size: Size }
@@ -41,17 +42,25 @@ pub fn follow(program: Program, function: Function, data_size: Size, report: fn(
       findings = edge.findings(registers)
       for (register, known) in states[edge.to].entry else panic("settle took this edge") {
         if not known.is_named(merged_name(walk.blocks[edge.to], register)) { continue }
-        (arriving, base) =
-          (resolve(carried(registers[register], findings), report), known.value().base)
-        if arriving.base != base { report(edge.from, :assign(arriving, base)) }
+        (arriving, base) = (carried(registers[register], findings), known.value().base)
+        if arriving.value().base == base {
+          _ = arriving.resolve((site, element, to) => report(site, :assign(element, to)))
+        } else {
+          report(edge.from, :assign(resolve(arriving, edge.from, report), base))
+        }
       }
     }
   }
 }
 
-// Returns where a sum leads, and reports the elements of any arrays that it goes through.
-fn resolve(sum: Sum, report: fn(Site, Fact)) -> Value {
-  sum.resolve((site, element, base) => report(site, :assign(element, base)))
+// Returns where a sum leads, and reports any arrays that it goes through, and any doubt.
+fn resolve(sum: Sum, site: Site, report: fn(Site, Fact), field: i32 = 0) -> Value {
+  trust = sum.trust()
+  if trust is :lost { return value.unknown_number() }
+  reached =
+    sum.resolve((added, element, base) => report(added, :assign(element, base))).at_field(field)
+  if trust is :blurred { report(site, :blur(reached)) }
+  reached
 }
 
 fn merged_name(block: Block, register: Register) -> Base { :merged(Site(block.start), register) }
@@ -113,12 +122,13 @@ fn Walk.arrive(self, edit state: BlockState, edge: Edge, registers: Registers) -
         arriving,
         own_name,
         @growth(state.visits, edge, own_name, () => edge.stop(registers, register)),
+        enters_loop: edge.is_onward and block.is_looped(register),
       )
     }
   } else {
     // What a loop changes gets a name now, though it has had just one value so far.
     for edit (register, sum) in entry {
-      if block.is_looped(register) { sum = sum.renamed(merged_name(block, register)) }
+      if block.is_looped(register) { sum = sum.entering_loop(merged_name(block, register)) }
     }
   }
 
@@ -141,7 +151,8 @@ fn Walk.growth(self, visits: Int, edge: Edge, name: Base, stop: fn() -> Int?) ->
 fn Walk.edges(self, block: Block) -> List<Edge> {
   var edges = List<Edge>()
   for (successor, is_taken) in [(block.next, false), (block.target, true)] {
-    var edge = Edge { from: Site(block.end - 1), to: successor else continue }
+    to = successor else continue
+    var edge = Edge { from: Site(block.end - 1), to, is_onward: block.rank < @blocks[to].rank }
     if @program.instructions[block.end - 1] is :branch(comparison, left, right, _) {
       edge.test = Test { left, right, comparison, is_taken }
     }
@@ -214,12 +225,12 @@ fn Walk.step(self, site: Site, edit registers: Registers, report: fn(Site, Fact)
       registers[number] = sums.opaque(:parameter(function, Register(number)))
     }
     :ret(result) =>
-      report(site, :assign(resolve(@operand(result, registers), report), :returned(function)))
+      report(site, :assign(resolve(@operand(result, registers), site, report), :returned(function)))
     :call(result, callee) => {
       for number in 0..blocks.parameter_count(@program, callee) {
         report(
           site,
-          :assign(resolve(registers[number], report), :parameter(callee, Register(number))),
+          :assign(resolve(registers[number], site, report), :parameter(callee, Register(number))),
         )
       }
 
@@ -238,15 +249,11 @@ fn Walk.step(self, site: Site, edit registers: Registers, report: fn(Site, Fact)
     }
     :load(load) => {
       report(site, :load(@address(load, site, registers, report), load.width))
-      registers[load.register] = if load.width == 4 {
-        sums.opaque(:result(site))
-      } else {
-        Sum.of(:result(site), value.unknown_number())
-      }
+      registers[load.register] = sums.loaded(site, load, registers[load.base])
     }
     :store(store) => {
       address = @address(store, site, registers, report)
-      report(site, :store(address, store.width, resolve(registers[store.register], report)))
+      report(site, :store(address, store.width, resolve(registers[store.register], site, report)))
     }
     :jump(_) | :branch(..) | :out(_) => {}
   }
@@ -259,12 +266,8 @@ fn Walk.address(
   registers: Registers,
   report: fn(Site, Fact),
 ) -> Value {
-  registers[transfer.base].displaced(
-    transfer.offset,
-    site,
-    @data_size,
-    (added, element, base) => report(added, :assign(element, base)),
-  )
+  (pointer, field) = registers[transfer.base].displaced(transfer.offset, site, @data_size)
+  resolve(pointer, site, report, field)
 }
 
 fn Walk.operand(self, operand: Operand, registers: Registers) -> Sum {

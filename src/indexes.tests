@@ -129,3 +129,91 @@ test "two indexes that are added before the table's address keep their own strid
     counted_twice(["mul r0, r4, 12", "shl r1, r6, 1", "add r0, r0, r1", "load16 r1, [r0+table]"])
   expect report(code + records("u16 1000, 2000")) == pairs_report
 }
+
+test "a check that comes between the steps limits the index" {
+  source = """
+    func 1
+      shl r1, r0, 1
+      add r1, r1, r0
+      move r2, 2
+      bge r0, r2, done
+      shl r1, r1, 2
+      load32 r1, [r1+table]
+    done: ret 0
+    table:
+      u32 1000
+      u8 65, 66, 67, 68, 69, 70, 71, 48
+      u32 1001
+      u8 65, 66, 67, 68, 69, 70, 71, 49, 65, 66, 67, 68
+    """
+  expect report(source).contains("u32[2], stride 12")
+}
+
+// Returns the kinds of doubt, other than untouched bytes.
+fn doubts(code: Str) -> List<Text> {
+  game = assembler.assemble("{code} table: zero 8192")
+  found = analysis.analyze(machine.decode(game.code), game.data)
+  found.doubts.map(line => Text(line.cut(' ').0)).filter(kind => kind != "untouched")
+}
+
+const use_r0 = "load16 r1, [r0+table]"
+
+test "an index that's read or masked twice, and added to itself, is listed" {
+  twice =
+    "func 1\n band r1, r0, 3\n band r0, r0, 3\n shl r0, r0, 3\n shl r1, r1, 2\n add r0, r0, r1"
+  expect doubts("{twice}\n {use_r0}\n ret 0\n") == ["blurred"]
+  expect doubts("{twice.replace("band r1, r0, 3", "band r1, r0, 1")}\n {use_r0}\n ret 0\n") == []
+
+  reloaded = "func 1\n load8 r2, [r0]\n band r1, r2, 3\n load8 r2, [r0]\n band r0, r2, 3\n"
+    + "shl r0, r0, 3\n shl r1, r1, 2\n add r0, r0, r1"
+  expect doubts("{reloaded}\n {use_r0}\n ret 0\n") == ["blurred"]
+}
+
+test "an index that's half scaled on each of two paths is listed" {
+  source = "func 2\n band r2, r0, 3\n shl r3, r2, 1\n beq r0, r15, both\n"
+    + "band r2, r1, 1\n shl r3, r2, 1\n both: add r0, r3, r2\n shl r0, r0, 2"
+  expect doubts("{source}\n {use_r0}\n ret 0\n") == ["blurred"]
+}
+
+test "a stride that differs between paths is listed" {
+  lines = ["mul r0, r4, 12", "beq r4, r9, both", "mul r0, r4, 20", "both: {use_r0}"]
+  expect doubts(counted(lines)) == ["blurred"]
+}
+
+test "an offset that steps through part of each record is listed" {
+  lines = ["mul r0, r4, 12", "add r2, r0, 4", "step: {use_r0}", "add r0, r0, 2", "blt r0, r2, step"]
+  expect doubts(counted(lines)) == ["blurred"]
+}
+
+test "two indexes that lose their gaps where paths meet aren't followed" {
+  code = counted_twice([
+    "mul r0, r4, 12\n shl r1, r6, 1\n add r0, r0, r1",
+    "beq r4, r9, both\n move r0, 0",
+    "both: {use_r0}",
+  ])
+  expect doubts(code) == ["untraced"]
+}
+
+test "counters that share a loop, or start from each other, aren't doubted" {
+  sum = "mul r0, r4, 12\n shl r1, r6, 1\n add r0, r0, r1\n {use_r0}\n move r5, 3\n add r6, r6, 1"
+  expect doubts(
+    "func 0\n next: {sum}\n blt r6, r5, next\n move r6, 0\n add r4, r4, 1\n blt r4, r5, next\n ret 0\n"
+  ) == []
+  expect doubts(counted(["move r6, r4", "inner: {sum}", "blt r6, r5, inner"])) == []
+}
+
+// Adds up indexes of 0 or 1, with a stride of 2 and then strides that each grow by `ratio`.
+fn many_indexes(count: Int, ratio: Int) -> Text {
+  var code = "func 1\n move r2, r0\n move r0, 0\n"
+  for i in 0..count {
+    code.add("shr r1, r2, {i}\n band r1, r1, 1\n mul r1, r1, {2 * ratio.pow(i)}\n add r0, r0, r1\n")
+  }
+
+  "{code} {use_r0}\n ret 0\n"
+}
+
+test "a sum of more than eight indexes is listed, and isn't followed if it has gaps" {
+  expect doubts(many_indexes(8, 2)) == [] and doubts(many_indexes(8, 3)) == []
+  expect doubts(many_indexes(9, 2)) == ["blurred"]
+  expect doubts(many_indexes(9, 3)) == ["untraced"]
+}

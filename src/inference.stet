@@ -14,6 +14,8 @@ pub data Inference {
   untraced: List<Site>,
   // The instructions that pass on a number. Each is untraced too, if its type is dereferenced.
   numbers: List<(Site, TypeId)>,
+  // The instructions whose indexes we may have taken to reach too much, with the elements' type.
+  blurred: List<(Site, TypeId)> = [],
 }
 
 type Builder { found: Inference, by_base: Map<Base, TypeId> }
@@ -38,6 +40,10 @@ fn Builder.learn(edit self, site: Site, fact: Fact) {
       @assign(stored, content, site)
     }
     :assign(assigned, base) => @assign(assigned, @type_of(base), site)
+    :blur(pointer) => if pointer.base is not :number {
+      element = @locate(pointer, site).0
+      @found.blurred.push((site, element))
+    }
     :address(offset) => _ = @type_of(:global(offset))
   }
 }

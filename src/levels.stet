@@ -73,6 +73,11 @@ fn Level.plus(self, inner: Level) -> Level {
 // Returns at least one level. Only a lone level can have no stride.
 fn Sum.levels(self) -> List<Level> { @levels_by((outer, inner) => outer.is_flat_with(inner)) }
 
+// The same, but with every array flat that leaves no gaps.
+fn Sum.unfilled_levels(self) -> List<Level> {
+  @levels_by((outer, inner) => outer.is_filled_by(inner))
+}
+
 fn Sum.levels_by(self, is_flat: fn(Level, Level) -> Bool) -> List<Level> {
   var order = List.filled_by(@terms.size, position => position)
   order.sort_by(position => @terms[position].depth())
@@ -141,22 +146,12 @@ pub fn Sum.value(self) -> Value {
   @resolve((_, _, _) => {})
 }
 
-// Resolves the address of a load or a store.
-pub fn Sum.displaced(
-  self,
-  offset: i32,
-  site: Site,
-  data_size: Size,
-  enter: fn(Site, Value, Base),
-) -> Value {
+// Splits the address of a load or a store into a pointer and the offset of a field. A field may lie
+// before the pointer, which isn't the same as indexing before the start.
+pub fn Sum.displaced(self, offset: i32, site: Site, data_size: Size) -> (Sum, i32) {
   displacement = constant(offset, data_size)
-  if @pointer() is none or not displacement.terms.is_empty() {
-    return compute(:add, self, displacement, site, data_size).resolve(enter)
-  }
-
-  // A field may lie before the pointer, so this isn't taken for indexing before the start.
-  reached = @resolve(enter)
-  reached.with_span(reached.span.plus(span.exactly(offset)), reached.inset + offset)
+  if @pointer() is not none and displacement.terms.is_empty() { return (self, offset) }
+  (compute(:add, self, displacement, site, data_size), 0)
 }
 
 // Returns what a sum with no pointer comes to, leaving out some of its terms.

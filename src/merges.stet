@@ -18,7 +18,7 @@ pub fn Sum.joined(self, arriving: Sum, growth: fn(Base) -> Growth) -> Sum? {
   for known in @terms.value {
     other = arriving.terms[try arriving.find(known.name)]
     term = try known.joined(other, growth)
-    has_grown = has_grown or term.value != known.value or term.is_offset != known.is_offset
+    has_grown = has_grown or term.knowledge() != known.knowledge()
     terms.push(term)
   }
 
@@ -41,7 +41,21 @@ fn Term.joined(self, other: Term, growth: fn(Base) -> Growth) -> Term? {
   }
 
   is_offset = known.base is :number or @is_unscaled_offset() or other.is_unscaled_offset()
-  Term { ..other, value: known, is_offset }
+  Term { ..other, value: known, is_offset }.with_doubts_of(self)
+}
+
+// All that can only grow as more paths arrive.
+fn Term.knowledge(self) -> (Value, Bool, u64, u32, Trust) {
+  (@value, @is_offset, @origin, @widest_stride, @trust)
+}
+
+fn Term.with_doubts_of(self, earlier: Term) -> Term {
+  Term {
+    ..self,
+    origin: if earlier.origin == origin_of(@name) { @origin } else { earlier.origin },
+    widest_stride: max(@widest_stride, earlier.widest_stride),
+    trust: @trust.and_also(earlier.trust),
+  }
 }
 
 // Whether `wider` says less about the value of this name than `other`, which has another base.
@@ -51,19 +65,31 @@ fn covers(wider: Value, other: Value, name: Base) -> Bool {
 
 pub fn Sum.is_named(self, name: Base) -> Bool { @terms.value is [only] and only.name == name }
 
-// Returns the same value as an index of its own, which is no longer tied to any other.
-pub fn Sum.renamed(self, name: Base) -> Sum { Sum.of(name, @value()) }
+// Returns the same value as a loop starts with it. What the loop makes of it has a new origin.
+pub fn Sum.entering_loop(self, name: Base) -> Sum {
+  sum_of([Term { ..@collapsed(name), origin: origin_of(name) }], 0)
+}
 
 // Returns a value of this name that covers both.
-pub fn Sum.merged(self, arriving: Sum, name: Base, growth: Growth) -> Sum {
-  (known, other) = (@value(), arriving.value())
-  both = if known.base == other.base {
-    growth.apply(known, other)
-  } else if known.base == name {
-    known
-  } else {
-    Value.of(name)
+pub fn Sum.merged(self, arriving: Sum, name: Base, growth: Growth, enters_loop: Bool) -> Sum {
+  known = if @is_named(name) { @terms[0] } else { @collapsed(name) }
+  var other = arriving.collapsed(name)
+  if enters_loop { other.origin = known.origin }
+
+  // A loop's own steps fill in their own gaps.
+  if arriving.terms.any(term => term.name == name or term.origin == origin_of(name)) {
+    other = Term { ..known, value: other.value, trust: arriving.lasting_trust() }
   }
 
-  if @is_named(name) and both == known { self } else { Sum.of(name, both) }
+  // Where the bases differ, each path is assigned to a new one, and has its doubts listed there.
+  doubted = other.with_doubts_of(known)
+  both = if known.value.base == other.value.base {
+    Term { ..doubted, value: growth.apply(known.value, other.value) }
+  } else if known.value.base == name {
+    Term { ..known, origin: doubted.origin }
+  } else {
+    Term { name, value: Value.of(name), origin: doubted.origin }
+  }
+
+  if @is_named(name) and both == known { self } else { sum_of([both], 0) }
 }

@@ -33,6 +33,7 @@ pub type Placement {
   pub readonly globals: List<(u32, TypeId)>,
   pub readonly untraced: List<Site>,
   pub readonly numbers: List<(Site, TypeId)>,
+  pub readonly blurred: List<(Site, TypeId)>,
   pub readonly places: List<Place> = [],
   pub readonly accesses: Accesses,
   // The instructions that reach outside the data, each with the type that it was looking for.
@@ -53,6 +54,7 @@ pub fn place(take found: Inference, data: [u8]) -> Placement {
     globals: found.globals,
     untraced: found.untraced,
     numbers: found.numbers,
+    blurred: found.blurred,
     accesses: Accesses.new(data.size),
     contents: List.filled(data.size, no_type),
     placed: Marks.new(data.size + 1),

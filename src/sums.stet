@@ -1,16 +1,23 @@
 // What a register holds, as a sum of named values times constants. The names show that
 // `(i << 1) + i` is one index times 3, and not two indexes that could each be anything.
-part comparisons, levels, merges
+part comparisons, levels, merges, trust
 
-import ./machine { Operation, Site }
+import ./machine { Operation, Site, Transfer }
 import ./span { Span }
 import ./value { Base, Relation, Value, pointer_rank }
+
+// A sum with more indexes than this is cut down to one, so that an instruction takes constant time.
+const max_indexes = 8
 
 type Term {
   name: Base,    // Within one pass through a block, terms of the same name hold the same value.
   value: Value,  // What's known of that value.
   factor: i32 = 1,
   is_offset: Bool = false,  // Whether the way that it was added shows that it isn't the pointer.
+  // Values with different names but one origin may be the same number, or multiples of it.
+  origin: u64,
+  widest_stride: u32 = 0,  // For a value that's been merged, the widest stride on any one path.
+  trust: Trust = :exact,
   // The rest say how the code put the sum together, which decides how its arrays are described.
   shift: i32 = 0,  // The part of the sum's constant that goes with this term.
   inset: i32 = 0,  // The part of the shift that's an offset within an element.
@@ -24,7 +31,9 @@ fn sum_of(take terms: List<Term>, constant: i32) -> Sum {
   Sum { terms: Frozen.of(terms), constant }
 }
 
-pub fn Sum.of(name: Base, known: Value) -> Sum { sum_of([Term { name, value: known }], 0) }
+pub fn Sum.of(name: Base, known: Value) -> Sum {
+  sum_of([Term { name, value: known, origin: origin_of(name) }], 0)
+}
 
 // A 32-bit value that the function can't see into.
 pub fn opaque(name: Base) -> Sum { Sum.of(name, Value.of(name)) }
@@ -72,8 +81,10 @@ pub fn compute(operation: Operation, left: Sum, right: Sum, site: Site, data_siz
     :mul if right.single() is some(factor) => left.times(i32.wrap(factor))
     :mul if left.single() is some(factor) => right.times(i32.wrap(factor))
     :shl if right.single() is some(bits) => left.times(i32.wrap(1 << (bits & 31)))
-    else =>
-      Sum.of(:result(site), value.scrambled(operation, left.value(), right.value(), data_size))
+    else => {
+      known = value.scrambled(operation, left.value(), right.value(), data_size)
+      made_from(site, known, Int(operation), left, right.fingerprint())
+    }
   }
 }
 
@@ -124,10 +135,18 @@ fn Sum.plus(self, other: Sum, sign: i32, site: Site) -> Sum {
 
   // The distance between two addresses is a number of its own.
   if total.terms.count(term => term.value.base is :global(_)) > 1 {
-    return Sum.of(:result(site), total.value())
+    return sum_of([total.collapsed(:result(site))], 0)
   }
 
-  total
+  if total.terms.count(term => term.is_offset) > max_indexes { total.cut_down(site) } else { total }
+}
+
+// Makes one index of them all. It's blurred, since it may be added to one of them again.
+fn Sum.cut_down(self, site: Site) -> Sum {
+  index = sum_of(@terms.filter(term => term.is_offset), 0).collapsed(:result(site))
+  var terms = @terms.filter(term => not term.is_offset)
+  terms.push(Term { ..index, is_offset: true, site, trust: index.trust.and_also(:blurred) })
+  sum_of(terms, @constant)
 }
 
 // A value that's on both sides is being scaled, so it isn't the pointer.

@@ -34,7 +34,7 @@ test "a scaled index gives a pointer a stride, on either side of the sum" {
   element = Value { base: :global(0), span: span.up_to(7).times(12) }
   expect table().apply(:add, scaled).value() == element
   expect scaled.apply(:add, table()).value() == element
-  expect table().apply(:add, scaled).displaced(16, 51, size, (_, _, _) => {}).inset == 4
+  expect element.at_field(16).inset == 4
   expect table().apply(:add, scaled).apply(:add, index(1, 7).by(12), 51).path()
     == [element.span, element.span]
 }

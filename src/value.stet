@@ -48,6 +48,10 @@ pub fn Value.with_span(self, members: Span, inset: Int) -> Value {
   Value { base: @base, span: members, inset: inset.floor_mod(max(members.stride, 1)) }
 }
 
+pub fn Value.at_field(self, offset: i32) -> Value {
+  @with_span(@span.plus(span.exactly(offset)), @inset + offset)
+}
+
 // Returns the result of an operation that isn't a sum or a scaling.
 pub fn scrambled(operation: Operation, left: Value, right: Value, data_size: Size) -> Value {
   (a, b) = (left.as_number().single(), right.as_number().single())

@@ -1,0 +1,93 @@
+// Notices where a sum may reach more bytes than the code does, so that it can be listed as a doubt.
+part of sums
+
+pub type Trust =
+  | exact
+  | blurred  // Some of the offsets may never be used, but they're the best that we know.
+  | lost     // The offsets have gaps, and we no longer know where.
+
+fn Trust.and_also(self, other: Trust) -> Trust {
+  if Int(self) >= Int(other) { self } else { other }
+}
+
+pub fn Sum.trust(self) -> Trust {
+  // An array that isn't limited is listed anyway, as a guess.
+  is_filled_in = @terms.any(term => term.is_filled_in() and term.value.span.count() is not none)
+  @lasting_trust().and_also(if is_filled_in { :blurred } else { :exact })
+}
+
+// The part of the trust that doesn't depend on the limits that are known so far.
+fn Sum.lasting_trust(self) -> Trust {
+  var trust = Trust.exact
+  for position, term in @terms.value {
+    is_repeated = not term.is_pointer()
+      and @terms[..position].any(other => other.origin == term.origin and not other.is_pointer())
+    trust = trust.and_also(term.trust).and_also(if is_repeated { :blurred } else { :exact })
+  }
+
+  trust
+}
+
+// Whether merging has added offsets between those that one of the paths had.
+fn Term.is_filled_in(self) -> Bool { 0 < @value.span.stride < @widest_stride }
+
+// Returns the whole sum as one term, with a new name.
+fn Sum.collapsed(self, name: Base) -> Term {
+  known = @value()
+  has_gaps = @terms.size > 1 and known.base is :number and @unfilled_levels().size > 1
+  var widest = known.span.stride
+  for term in @terms.value {
+    if term.is_filled_in() {
+      widest = max(widest, term.widest_stride * Int(term.factor).abs())
+    }
+  }
+
+  Term {
+    name,
+    value: known,
+    origin: @terms.first_where(term => not term.is_pointer())?.origin
+      else @terms.first()?.origin
+      else origin_of(name),
+    widest_stride: u32.of(widest) else u32.max_value(),
+    trust: if has_gaps { :lost } else { @lasting_trust() },
+  }
+}
+
+// Origins are hashes. Two that are equal by chance would only add a doubt.
+fn mix(a: u64, b: u64) -> u64 {
+  product = (a ^ (a >> 29) ^ (b <<% 17) ^ (b >> 47)) *% 0x9e37_79b9_7f4a_7c15
+  product ^ (product >> 32)
+}
+
+fn origin_of(name: Base) -> u64 {
+  (kind, site, part) = match name {
+    :number => (0, 0, 0)
+    :global(offset) => (1, Int(offset), 0)
+    :parameter(site, register) => (2, Int(site), Int(register))
+    :returned(site) => (3, Int(site), 0)
+    :result(site) => (4, Int(site), 0)
+    :merged(site, register) => (5, Int(site), Int(register))
+    :compared(site, register) => (6, Int(site), Int(register))
+    :element(site, terms) => (7, Int(site), Int(terms))
+  }
+
+  mix(u64(site * 8 + kind), u64(part))
+}
+
+fn Sum.fingerprint(self) -> u64 {
+  var total = u64.wrap(@constant)
+  for term in @terms.value { total = total +% term.origin *% u64.wrap(term.factor) }
+
+  total
+}
+
+// What an instruction makes from these operands, which any other that does the same may repeat.
+fn made_from(site: Site, known: Value, kind: Int, left: Sum, right: u64) -> Sum {
+  origin = mix(mix(left.fingerprint(), u64(kind)), right)
+  sum_of([Term { name: :result(site), value: known, origin }], 0)
+}
+
+pub fn loaded(site: Site, transfer: Transfer, address: Sum) -> Sum {
+  known = if transfer.width == 4 { Value.of(:result(site)) } else { value.unknown_number() }
+  made_from(site, known, Operation.all.size + transfer.width, address, u64.wrap(transfer.offset))
+}
