@@ -114,6 +114,7 @@ fn Walk.arrive(self, edit state: BlockState, edge: Edge, registers: Registers) -
       } else {
         known.joined(
           arriving,
+          own_name,
           name => @growth(state.visits, edge, name, () => edge.stop_for(registers, name)),
         )
       }

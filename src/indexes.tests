@@ -149,6 +149,13 @@ test "a check that comes between the steps limits the index" {
   expect report(source).contains("u32[2], stride 12")
 }
 
+test "paths that choose different fields of a record leave the rest of it alone" {
+  choice = "beq r4, r9, both\n add r0, r0, 2\n both:"
+  last = counted(["mul r0, r4, 12", choice, "load16 r1, [r0+table]"])
+  first = counted(["mul r0, r4, 12\n add r0, r0, table", choice, "load16 r1, [r0]"])
+  expect report(each(first, last) + records("u16 1000, 2000")) == pairs_report
+}
+
 // Returns the kinds of doubt, other than untouched bytes.
 fn doubts(code: Str) -> List<Text> {
   game = assembler.assemble("{code} table: zero 8192")

@@ -11,8 +11,33 @@ fn Growth.apply(self, known: Value, arriving: Value) -> Value {
   })
 }
 
-// Returns a sum that covers both, if they're the same multiples of the same names.
-pub fn Sum.joined(self, arriving: Sum, growth: fn(Base) -> Growth) -> Sum? {
+// Returns a sum that covers both, if they have the same indexes. If the paths choose different
+// fields of one element, the choice becomes one more index, with this name.
+pub fn Sum.joined(self, arriving: Sum, name: Base, growth: fn(Base) -> Growth) -> Sum? {
+  (distance, has_choice) = (arriving.constant -% @constant, @find(name) is not none)
+  if distance == 0 and not has_choice { return @joined_alike(arriving, growth) }
+  other = try arriving.shifted(0 -% distance).choosing(name, distance)
+  (if has_choice { self } else { try @choosing(name, 0) }).joined_alike(other, growth)
+}
+
+// Adds a term for the offset of a field, if that's within an element of every index.
+fn Sum.choosing(self, name: Base, offset: i32) -> Sum? {
+  indexes = @terms.filter(term => not term.is_pointer())
+  innermost = try indexes.min_by(term => Int(term.factor).abs())
+  if Int(offset).abs() >= Int(innermost.factor).abs() or indexes.size >= max_indexes { return none }
+  known = value.number(span.exactly(offset))
+  choice = Term {
+    name,
+    value: known,
+    origin: origin_of(name),
+    is_offset: true,
+    site: innermost.site,
+  }
+
+  sum_of(@terms.value + [choice], @constant)
+}
+
+fn Sum.joined_alike(self, arriving: Sum, growth: fn(Base) -> Growth) -> Sum? {
   if @constant != arriving.constant or @terms.size != arriving.terms.size { return none }
   var terms = List<Term>(), has_grown = false
   for known in @terms.value {
