@@ -131,7 +131,7 @@ fn Sum.plus(self, other: Sum, sign: i32, site: Site) -> Sum {
     choose_pointer(edit terms)
   }
 
-  total = tidy_sum(terms, @constant +% other.constant *% sign)
+  total = sum_of(terms, @constant +% other.constant *% sign)
 
   // The distance between two addresses is a number of its own.
   if total.terms.count(term => term.value.base is :global(_)) > 1 {
@@ -201,14 +201,23 @@ fn Sum.shifted(self, n: i32) -> Sum {
     terms[at].inset = terms[at].inset +% n
   }
 
-  tidy_sum(terms, @constant +% n)
+  sum_of(terms, @constant +% n).without_detour()
 }
 
-// Constants that cancel out leave no trace, unless they go with different indexes.
-fn tidy_sum(take terms: List<Term>, constant: i32) -> Sum {
-  if constant == 0 and terms.count(term => term.is_offset or term.value.span.stride > 0) <= 1 {
-    for edit term in terms { (term.shift, term.inset) = (0, 0) }
+// In `table + 4 + 12 * i - 4`, the constants cancel, and don't make an array that starts at -8.
+fn Sum.without_detour(take self) -> Sum {
+  [pointer, index] = @terms.sorted_by(term => term.depth()) else return self
+  if not pointer.is_pointer()
+      or pointer.value.span.stride > 0
+      or pointer.shift +% index.inset != 0 {
+    return self
   }
 
-  sum_of(terms, constant)
+  sum_of(
+    [
+      Term { ..pointer, shift: 0, inset: 0 },
+      Term { ..index, shift: index.shift -% index.inset, inset: 0 },
+    ],
+    @constant,
+  )
 }

@@ -88,6 +88,13 @@ test "a constant moves the array if it comes with the index, and is a field if i
   expect scaled.apply(:add, table()).apply(:add, known(4)).value().inset == 4
   expect scaled.apply(:add, known(4)).apply(:add, table()).apply(:sub, known(4)).value()
     == scaled.apply(:add, table()).value()
+  expect table().apply(:add, known(4)).apply(:add, scaled).apply(:sub, known(4)).value()
+    == scaled.apply(:add, table()).value()
+}
+
+test "an index that counts from 1 doesn't reach what's before its array in a record" {
+  items = unknown(0).apply(:add, known(4))
+  expect items.apply(:add, unknown(1).apply(:sub, known(1)).by(4)).value().span.low == 4
 }
 
 fn Sum.if_below(self, compared: Sum, limit: i32) -> Sum {
