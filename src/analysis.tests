@@ -58,17 +58,63 @@ test "unless a doubt says otherwise, a game makes only known accesses, and ports
 ) {
   var rng = random.new(seed), checked = 0
   for _ in 0..60 {
-    source = tangled_game(edit rng)
-    game = assembler.assemble(source)
-    program = machine.decode(game.code)
-    found = analyze(program, game.data)
-    if not found.doubts.all(line => line.starts_with("untouched")) { continue }
-    checked += 1
+    if is_ported_without_doubt(tangled_game(edit rng)) { checked += 1 }
+  }
 
-    known = placement.place(inference.infer(program, game.data.size), game.data).accesses
-    original = emulator.run(game.code, game.data, false, 200)
-    if not original.accesses.all(((at, width)) => known.is_known(at, width)) { panic("{source}") }
-    expect emulator.run(game.code, found.swaps.convert(game.data), true, 200) == original
+  expect checked > 0
+}
+
+// Returns false if there's a doubt, and panics if there should have been.
+fn is_ported_without_doubt(source: Str) -> Bool {
+  game = assembler.assemble(source)
+  program = machine.decode(game.code)
+  found = analyze(program, game.data)
+  if not found.doubts.all(line => line.starts_with("untouched")) { return false }
+
+  known = placement.place(inference.infer(program, game.data.size), game.data).accesses
+  original = emulator.run(game.code, game.data, false, 200)
+  if not original.accesses.all(((at, width)) => known.is_known(at, width)) { panic("{source}") }
+  expect emulator.run(game.code, found.swaps.convert(game.data), true, 200) == original
+  true
+}
+
+// Arbitrary sums, comparisons and loops over three masked numbers, which index one table.
+fn indexing_game(edit rng: Rng) -> Text {
+  var source = "func 0\n"
+  for r in 0..3 { source.add("load8 r{r}, [r15+d+{r}]\n band r{r}, r{r}, 3\n") }
+
+  for line in 0..10 {
+    (a, b, c) = ("r{rng.below(4)}", "r{rng.below(4)}", "r{rng.below(4)}")
+    (branch, target) =
+      (["beq", "bne", "blt", "bge"][rng.below(4)], "l{rng.between(max(line - 3, 0), 10)}")
+    source.add(
+      "l{line}: " + match rng.below(12) {
+        0..=2 => "add {a}, {b}, {c}\n"
+        3 => "sub {a}, {b}, {c}\n"
+        4 => "{["add", "sub", "mul"][rng.below(3)]} {a}, {b}, {rng.below(4)}\n"
+        5 => "shl {a}, {b}, {rng.below(3)}\n"
+        6 => "move {a}, {rng.below(4)}\n"
+        7 => "{branch} {a}, {b}, {target}\n"
+        8 | 9 => "move r4, {rng.below(8)}\n {branch} {a}, r4, {target}\n"
+        else => "add r5, {a}, table\n add r5, r5, {b}\n load8 r5, [r5]\n"
+      }
+    )
+  }
+
+  source
+    + "l10: load8 r5, [r0+table]\n ret 0\n"
+    + "d: u8 {rng.below(4)}, {rng.below(4)}, {rng.below(4)}\n zero 100\n table: zero 200"
+}
+
+test "sums, comparisons and loops lose no offset that an index really takes" (seed: u64) {
+  var rng = random.new(seed), checked = 0
+  for _ in 0..60 {
+    source = indexing_game(edit rng)
+    game = assembler.assemble(source)
+
+    // The analysis assumes that indexes don't wrap, as one that doubles in a loop soon does.
+    if emulator.run(game.code, game.data, false, 200).is_near_wrapping { continue }
+    if is_ported_without_doubt(source) { checked += 1 }
   }
 
   expect checked > 0

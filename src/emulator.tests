@@ -4,7 +4,9 @@
 pub data Trace {
   outputs: List<u32> = [],
   accesses: List<(Int, Int)> = [],  // Each one's offset in the data and width.
-  is_finished: Bool = false,        // It's false if the game ran out of steps or left the data.
+  // Whether it worked out a number of 2^30 or more, of either sign.
+  is_near_wrapping: Bool = false,
+  is_finished: Bool = false,  // It's false if the game ran out of steps or left the data.
 }
 
 type Frame { registers: [u32; 16], resume_at: Int, result: u8 }
@@ -30,7 +32,10 @@ pub fn run(code: [u8], data: [u8], is_little_endian: Bool, max_steps: Int) -> Tr
       0x04 => pc = constant
       0x05 => r[a] = x
       0x06 => trace.outputs.push(r[a])
-      0x10..=0x17 => r[a] = arithmetic(opcode, r[b], x)
+      0x10..=0x17 => {
+        r[a] = arithmetic(opcode, r[b], x)
+        if Int(i32.wrap(r[a])).abs() >= 1 << 30 { trace.is_near_wrapping = true }
+      }
       0x40..=0x43 => if [r[a] == r[b], r[a] != r[b], r[a] < r[b], r[a] >= r[b]][opcode & 3] {
         pc = constant
       }

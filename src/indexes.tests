@@ -209,6 +209,12 @@ test "counters that share a loop, or start from each other, aren't doubted" {
   expect doubts(counted(["move r6, r4", "inner: {sum}", "blt r6, r5, inner"])) == []
 }
 
+test "of three values that may each be the pointer, the last isn't taken for it" {
+  caller = "func 0\n move r0, table\n call r0, f\n ret 0\n"
+  callee = "f: func 3\n add r0, r0, r1\n add r0, r2, r0\n load32 r0, [r0]\n ret 0\n"
+  expect doubts(caller + callee) == ["untraced"]
+}
+
 // Adds up indexes of 0 or 1, with a stride of 2 and then strides that each grow by `ratio`.
 fn many_indexes(count: Int, ratio: Int) -> Text {
   var code = "func 1\n move r2, r0\n move r0, 0\n"

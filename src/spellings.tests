@@ -6,7 +6,9 @@ import ./assembler
 import ./machine
 
 type Source = counter | countdown | parameter | loaded(bits: Int)
-type Limit = unlimited | mask | check
+
+// A late check comes after the address has been worked out.
+type Limit = unlimited | mask | check | late_check
 type Index { source: Source, limit: Limit, count: Int, stride: Int }
 type Address = constant | passed | loaded
 
@@ -20,7 +22,7 @@ fn Plan.draw(edit rng: Rng, levels: Int) -> Plan {
     source: Source =
       [Source.counter, :countdown, :parameter, :loaded(8 << rng.below(3))][rng.below(4)]
     is_counted = source is :counter | :countdown
-    limit: Limit = if is_counted { :check } else { Limit.all[rng.below(3)] }
+    limit: Limit = if is_counted { :check } else { Limit.all[rng.below(4)] }
     count = if limit is :mask { 2 << rng.below(2) } else { rng.between(2, 4) }
     indexes.insert(0, Index { source, limit, count, stride })
 
@@ -62,10 +64,20 @@ fn Plan.function(self, body: Str) -> Text {
 
 fn Index.limiting(self, register: Str, done: Str) -> Text {
   match @limit {
-    :unlimited => ""
+    :unlimited | :late_check => ""
     :mask => "band {register}, {register}, {@count - 1}"
     :check => "move r14, {@count}\n bge {register}, r14, {done}"
   }
+}
+
+fn Plan.load(self, address: Str) -> Text {
+  var code = ""
+  for level, index in @indexes {
+    if index.limit is not :late_check { continue }
+    code.add(Index { ..index, limit: :check }.limiting("r{8 + level}", "skip") + "\n")
+  }
+
+  code + "load{8 * @width} r0, [{address}]\n skip:\n"
 }
 
 const table_offset = 40
@@ -102,7 +114,7 @@ fn Plan.plain_spelling(self) -> Text {
     code.add("mul r1, r{8 + level}, {index.stride}\n add r0, r0, r1\n")
   }
 
-  code + "load{8 * @width} r0, [r0]\n"
+  code + @load("r0")
 }
 
 // So many of each index, perhaps with the table's address.
@@ -125,8 +137,11 @@ fn Speller.spell(edit self, r: Int, amount: Amount) {
     right = amount.factors.map(_ => [0, 0, 1, 1, 2, 4, 5, 16][@rng.below(8)])
     left = List.filled_by(right.size, i => amount.factors[i] - sign * right[i])
     @spell(r, Amount { factors: left, has_address: amount.has_address and not is_on_right })
+    detour = if amount.factors.size == 1 and @rng.chance(0.2) { @rng.between(1, 20) } else { 0 }
+    if detour > 0 { @code.add("add r{r}, r{r}, {detour}\n") }
     @spell(r + 1, Amount { factors: right, has_address: is_on_right })
     @code.add("{if sign == 1 { "add" } else { "sub" }} r{r}, r{r}, r{r + 1}\n")
+    if detour > 0 { @code.add("sub r{r}, r{r}, {detour}\n") }
   }
 
   if @rng.chance(0.1) { @interrupt() }
@@ -174,7 +189,7 @@ fn Plan.random_spelling(self, seed: u64) -> Text {
   is_displaced = @address is :constant and speller.rng.chance(0.3)
   factors = @indexes.map(index => index.stride)
   speller.spell(0, Amount { factors, has_address: not is_displaced })
-  speller.code + "load{8 * @width} r0, [r0{if is_displaced { "+table" } else { "" }}]\n"
+  speller.code + @load(if is_displaced { "r0+table" } else { "r0" })
 }
 
 fn without_code_offsets(found: Analysis) -> Text {

@@ -93,9 +93,7 @@ fn Term.times(self, factor: i32) -> Term {
 }
 
 fn Sum.times(self, factor: i32) -> Sum {
-  var terms = @offset_terms().map(term => term.scaled().times(factor))
-  terms.retain(term => term.factor != 0)
-  sum_of(terms, @constant *% factor)
+  simplified(@offset_terms().map(term => term.scaled().times(factor)), @constant *% factor)
 }
 
 // A constant that comes with an index, as in `table + (12 * i + 4)`, moves the start of the array.
@@ -114,12 +112,9 @@ fn Sum.plus(self, other: Sum, sign: i32, site: Site) -> Sum {
   keeps_own = own_rank > other_rank and (sign == 1 or other_rank == 0)
   keeps_other = other_rank > own_rank and sign == 1
   is_own_outer = keeps_own or (not keeps_other and @widest_step() >= other.widest_step())
-  var terms = @addends(keeps_own, is_own_outer, site), was_misjudged = false
+  var terms = @addends(keeps_own, is_own_outer, site)
   for added in other.addends(keeps_other, not is_own_outer, site) {
     if @find(added.name) is some(at) {
-      was_misjudged = was_misjudged
-        or @terms[at].is_unscaled_offset()
-        or other.terms.any(term => term.name == added.name and term.is_unscaled_offset())
       terms[at] = terms[at].plus(added.times(sign), site)
     } else {
       terms.push(added.times(sign))
@@ -127,11 +122,8 @@ fn Sum.plus(self, other: Sum, sign: i32, site: Site) -> Sum {
   }
 
   terms.retain(term => term.factor != 0)
-  if was_misjudged and max(own_rank, other_rank) < 2 or not (keeps_own or keeps_other) {
-    choose_pointer(edit terms)
-  }
-
-  total = sum_of(terms, @constant +% other.constant *% sign)
+  if not (keeps_own or keeps_other) or is_plain_sum(terms) { choose_pointer(edit terms) }
+  total = simplified(terms, @constant +% other.constant *% sign)
 
   // The distance between two addresses is a number of its own.
   if total.terms.count(term => term.value.base is :global(_)) > 1 {
@@ -182,11 +174,16 @@ fn Term.plus(self, other: Term, site: Site) -> Term {
   }
 }
 
+// Whether all that may be a pointer is added just once. A difference is more likely a length.
+fn is_plain_sum(terms: [Term]) -> Bool {
+  terms.all(term => term.factor == 1 or term.value.base is :number)
+}
+
 // In `p + i`, either may be the pointer. Adding `i` again shows that it's `p`.
 fn choose_pointer(edit terms: [Term]) {
   highest = terms.map(term => pointer_rank(term.value.base)).max() else 0
-  is_clear = terms.count(term => pointer_rank(term.value.base) == highest) == 1
-    and terms.all(term => term.factor == 1 or term.value.base is :number)
+  is_clear =
+    is_plain_sum(terms) and terms.count(term => pointer_rank(term.value.base) == highest) == 1
   for edit term in terms {
     term.is_offset = not (is_clear and highest > 0 and pointer_rank(term.value.base) == highest)
   }
@@ -196,28 +193,31 @@ fn choose_pointer(edit terms: [Term]) {
 fn Sum.shifted(self, n: i32) -> Sum {
   if n == 0 { return self }
   var terms = copy @terms.value
-  if terms.find_max_by(term => term.depth()) is some(at) {
-    terms[at].shift = terms[at].shift +% n
-    terms[at].inset = terms[at].inset +% n
+  total = @constant +% n
+  at = terms.find_max_by(term => term.depth()) else return sum_of([], total)
+  (terms[at].shift, terms[at].inset) = (terms[at].shift +% n, terms[at].inset +% n)
+
+  // In `table + 4 + 12 * i - 4`, it only undoes the pointer's own constant.
+  if terms.size == 2
+      and terms[1 - at].is_pointer()
+      and terms[1 - at].value.span.stride == 0
+      and terms[1 - at].shift.sign() == -n.sign()
+      and Int(total) % terms[at].factor == 0 {
+    (terms[1 - at].shift, terms[at].shift) = (0, total)
   }
 
-  sum_of(terms, @constant +% n).without_detour()
+  sum_of(terms, total)
 }
 
-// In `table + 4 + 12 * i - 4`, the constants cancel, and don't make an array that starts at -8.
-fn Sum.without_detour(take self) -> Sum {
-  [pointer, index] = @terms.sorted_by(term => term.depth()) else return self
-  if not pointer.is_pointer()
-      or pointer.value.span.stride > 0
-      or pointer.shift +% index.inset != 0 {
-    return self
+// Drops the terms that have cancelled, and leaves their constants with the innermost that remains.
+fn simplified(take terms: List<Term>, constant: i32) -> Sum {
+  terms.retain(term => term.factor != 0)
+  var unclaimed = constant
+  for term in terms { unclaimed = unclaimed -% term.shift }
+
+  if terms.find_max_by(term => term.depth()) is some(at) {
+    terms[at].shift = terms[at].shift +% unclaimed
   }
 
-  sum_of(
-    [
-      Term { ..pointer, shift: 0, inset: 0 },
-      Term { ..index, shift: index.shift -% index.inset, inset: 0 },
-    ],
-    @constant,
-  )
+  sum_of(terms, constant)
 }

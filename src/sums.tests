@@ -46,6 +46,7 @@ test "an unbounded index doesn't reach before its table" {
 
 test "the sum of two values that may each be the pointer is only a number" {
   expect unknown(0).apply(:add, unknown(1)).value().base == :number
+  expect unknown(0).apply(:add, unknown(1)).apply(:add, unknown(2)).value().base == :number
 }
 
 test "multiples of one index add up, and those of two don't" {
@@ -90,6 +91,14 @@ test "a constant moves the array if it comes with the index, and is a field if i
     == scaled.apply(:add, table()).value()
   expect table().apply(:add, known(4)).apply(:add, scaled).apply(:sub, known(4)).value()
     == scaled.apply(:add, table()).value()
+}
+
+test "a constant outlives the index that it came with, and can still be cancelled" {
+  i = unknown(0).by(1)
+  three = i.apply(:add, known(17)).apply(:add, i.by(3).apply(:sub, i.by(4))).apply(:add, i.by(3))
+  two = index(1, 1).by(64).apply(:add, i.by(3).apply(:add, known(17))).apply(:sub, i.by(3))
+  expect table().apply(:add, three.apply(:sub, known(17))).value().span == span.from_zero().times(3)
+  expect table().apply(:add, two.apply(:sub, known(17))).value().span.low == 0
 }
 
 test "an index that counts from 1 doesn't reach what's before its array in a record" {
