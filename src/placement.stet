@@ -38,9 +38,11 @@ pub type Placement {
   pub readonly accesses: Accesses,
   // The instructions that reach outside the data, each with the type that it was looking for.
   pub readonly outside: Set<(Site, TypeId)> = Set(),
-  contents: List<u32>,  // For each offset, what a 32-bit field there points to, or `no_type`.
-  placed: Marks,  // The types at each offset. A merge can only make this miss a repeat.
+  contents: List<u32>,       // For each offset, what a 32-bit field there points to, or `no_type`.
+  placed: Marks,             // The types at each offset. A merge can only make this miss a repeat.
   unplaced: List<Run> = [],  // The elements that counted arrays have yet to place.
+  // The latest stretch that counted arrays have covered, by type of element, stride and alignment.
+  counted: Map<(TypeId, Int, Int), (Int, Int)> = Map(),
   starts: BitSet = BitSet.new(),  // Where the objects begin that the code or a pointer names.
   guessing: Guessing,
 }
@@ -169,10 +171,34 @@ fn Placement.embed(edit self, parent: PlaceId, link: Link, at: Int, stride: Int,
   } else if count == 1 {
     @add_element(run, 0)
   } else if count is some(known) and run.offset_of(known - 1) <= @data.size {
-    @unplaced.push(Run { ..run, count: known })
+    @add_counted(Run { ..run, count: known })
   } else {
     @start_guess(run)  // A bound that's beyond the data can't be the array's length.
   }
+}
+
+// Each element of an array may hold another that overlaps its neighbors', as in
+// `table[i * 3 + j * 2]`. Leaving out the overlap keeps that from taking a step for every pair of
+// indexes.
+fn Placement.add_counted(edit self, run: Run) {
+  kind = (@types.root(run.element), run.stride, run.first % run.stride)
+  (first, end) = (run.first, run.offset_of(run.count))
+  (low, high) = @counted.get(kind) else (first, first)
+  if end < low or first > high {
+    @counted[kind] = (first, end)
+    @unplaced.push(run)
+    return
+  }
+
+  if first < low {
+    @unplaced.push(Run { ..run, count: (low - first) / run.stride })
+  }
+
+  if end > high {
+    @unplaced.push(Run { ..run, first: high, count: (end - high) / run.stride })
+  }
+
+  @counted[kind] = (min(low, first), max(high, end))
 }
 
 // Returns the nearest place that passes the test, among `innermost` and what it lies within.

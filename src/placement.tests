@@ -43,6 +43,21 @@ test "a counted array has exactly its elements" {
   expect picture(source) == "2-.2-.2-.!!...."
 }
 
+test "inner arrays that overlap reach just the sums of their indexes" {
+  source = """
+    func 2
+      band r0, r0, 3
+      band r1, r1, 3
+      mul r0, r0, 6
+      mul r1, r1, 4
+      add r0, r0, r1
+      load16 r0, [r0+table]
+      ret 0
+    table: zero 34
+    """
+  expect picture(source) == "2-..{"2-".repeat(12)}..2-.."
+}
+
 test "a helper that's given two parts of a record doesn't invent a third" {
   source = """
     func 0
