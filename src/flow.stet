@@ -21,7 +21,9 @@ type Registers = [Sum; register_count]
 const max_precise_visits = 16
 
 type BlockState {
-  entry: List<(Register, Sum)>? = none,  // The live registers, once a path has reached the block.
+  // The live registers, once a path has reached the block. Only a block that can merge paths keeps
+  // them after it's run.
+  entry: List<(Register, Sum)>? = none,
   visits: Int = 0,
   is_queued: Bool = false,
 }
@@ -34,11 +36,17 @@ type Walk { program: read Program, blocks: List<Block>, data_size: Size }
 
 pub fn follow(program: Program, function: Function, data_size: Size, report: fn(Site, Fact)) {
   walk = Walk { program, blocks: blocks.split(program, function), data_size }
-  states = walk.settle()
+  var states = walk.settle()
+  states[0].entry = []
   for index, block in walk.blocks {
     registers = walk.run(block, states[index].entry else continue, report)
+    if not walk.can_merge(index) { states[index].entry = none }
     for edge in walk.edges(block) {
-      if not walk.can_merge(edge) { continue }
+      if not walk.can_merge(edge.to) {
+        _ = walk.arrive(edit states[edge.to], edge, registers)
+        continue
+      }
+
       findings = edge.findings(registers)
       for (register, known) in states[edge.to].entry else panic("settle took this edge") {
         if not known.is_named(merged_name(walk.blocks[edge.to], register)) { continue }
@@ -76,6 +84,7 @@ fn Walk.settle(self) -> List<BlockState> {
     states[index].visits += 1
     entry = states[index].entry else panic("a queued block has been reached")
     registers = @run(@blocks[index], entry, (_, _) => {})
+    if not @can_merge(index) { states[index].entry = none }
     for edge in @edges(@blocks[index]) {
       edit state = states[edge.to]
       if @arrive(edit state, edge, registers) and not state.is_queued {
@@ -89,8 +98,9 @@ fn Walk.settle(self) -> List<BlockState> {
 }
 
 // Every loop has a backward edge, so a block with just one forward edge can forget earlier passes.
-fn Walk.can_merge(self, edge: Edge) -> Bool {
-  @blocks[edge.to].start <= edge.from or @blocks[edge.to].predecessors.size > 1
+fn Walk.can_merge(self, index: Int) -> Bool {
+  predecessors = @blocks[index].predecessors
+  predecessors.size > 1 or predecessors.any(before => before >= index)
 }
 
 // Adds what an edge carries to what's known at its end. Returns true if that changed.
@@ -106,7 +116,7 @@ fn Walk.arrive(self, edit state: BlockState, edge: Edge, registers: Registers) -
     }
   }
 
-  if state.entry is some(before) and @can_merge(edge) {
+  if state.entry is some(before) and @can_merge(edge.to) {
     for i, (register, known) in before {
       (arriving, own_name) = (entry[i].1, merged_name(block, register))
       joined = if known.is_named(own_name) {

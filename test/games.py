@@ -3,8 +3,8 @@ import struct
 import sys
 
 START = 0x10000000
-FUNC, RET, CALL, MOVE, ADD, MUL, LOAD16, LOAD32, STORE32, BNE, BLT = (
-    0x01, 0x02, 0x03, 0x05, 0x10, 0x12, 0x21, 0x22, 0x32, 0x41, 0x42)
+FUNC, RET, CALL, MOVE, ADD, SUB, MUL, BAND, LOAD8, LOAD16, LOAD32, STORE32, BNE, BLT, BGE = (
+    0x01, 0x02, 0x03, 0x05, 0x10, 0x11, 0x12, 0x13, 0x20, 0x21, 0x22, 0x32, 0x41, 0x42, 0x43)
 CONSTANT = 0xFF
 
 
@@ -69,6 +69,51 @@ def loops(size):
     code += [op(BLT, 1 + i % 14, 0, 0, 8 + 8 * i) for i in reversed(range(depth))]
     code += [op(LOAD32, 0, 15, 0, START), RETURN]
     return code, lambda order: struct.pack(order + "I", 0x12345678)
+
+
+def named(count):
+    """Records that each have a number and a name."""
+    return lambda order: struct.pack(order + "I8s", 0x12345678, b"ABCDEFGH") * count
+
+
+def steps(size):
+    """One index is scaled by two million additions and subtractions, with the address among them."""
+    count = size // 16 - 8
+    code = [op(FUNC, 1)] + [op(ADD, 1, 1, 0)] * count + [op(ADD, 1, 1, CONSTANT, START)]
+    code += [op(SUB, 1, 1, 0)] * (count - 12) + [op(LOAD32, 1, 1), RETURN]
+    return code, named(1000)
+
+
+def indexes(size):
+    """One sum has as many different indexes as will fit, which is too many to follow."""
+    code = [op(FUNC, 1)]
+    for i in range(size // 32 - 1):
+        code += [op(LOAD8, 2, 0, 0, i), op(BAND, 2, 2, CONSTANT, 1),
+                 op(MUL, 2, 2, CONSTANT, 12 + 24 * i), op(ADD, 1, 1, 2)]
+    return code + [op(LOAD32, 1, 1, 0, START), RETURN], lambda order: named(1000)(">")
+
+
+def checks(size):
+    """Every register holds a sum of eight indexes, one of which is checked again and again."""
+    count = size // 16 - 64
+    code = [op(FUNC, 8)] + [op(MUL, i, i, CONSTANT, 12) for i in range(8)]
+    code += [op(ADD, 1, 1, i) for i in (0, *range(2, 8))]
+    code += [op(ADD, i, 1, CONSTANT, 12 * i) for i in range(2, 15)]
+    end = len(code) + 2 * count + 14
+    for i in range(count):
+        code += [op(MOVE, 15, 0, CONSTANT, 12 * (count - i)), op(BGE, 0, 15, 0, 8 * end)]
+    return code + [op(LOAD32, 15, i, 0, START) for i in range(1, 15)] + [RETURN], named(1000)
+
+
+def windows(size):
+    """Two long indexes have strides of 12 and 8, so each inner array overlaps the ones around it."""
+    count = size // 32
+    code = [op(FUNC, 2), op(BAND, 0, 0, CONSTANT, count - 1), op(BAND, 1, 1, CONSTANT, count - 1),
+            op(MUL, 0, 0, CONSTANT, 12), op(MUL, 1, 1, CONSTANT, 8), op(ADD, 0, 0, 1),
+            op(LOAD32, 0, 0, 0, START), RETURN]
+    words = 5 * (count - 1) + 1  # Only the second and the last but one aren't reached.
+    return code, lambda order: b"".join(
+        struct.pack((">" if i in (1, words - 2) else order) + "I", i) for i in range(words))
 
 
 if __name__ == "__main__":
