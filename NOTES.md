@@ -1,10 +1,10 @@
 # Notes
 
 ## Open questions
-- **Which console?** The spec names none, so this project invents one, which README.md describes.
-- **How long is an array whose index the code never limits?** Nothing in the binary says. We guess
-  that it runs up to the next known object, count its elements as known accesses, and list the guess
-  as doubtful. Swapping only the first element would be safer, but would leave most tables as they were.
+- **Should a blurred array be swapped?** Where we can't tell whether an index skips elements, as when
+  a pointer steps through part of each record, we swap them all and list the instruction, as we do for
+  a guessed length. That may swap bytes that rule 8 would keep. Leaving them alone would keep those,
+  but would also leave every grid that's walked row by row unconverted.
 
 ## Rules that must always hold
 1. A field is swapped only when every known access agrees on its position and width, and then it's
@@ -15,14 +15,26 @@
    one, given the assumptions below.
 5. Layouts and strides are inferred in nearly linear time.
 6. Damaged input is refused with a message, and the input files are never overwritten.
+7. How the code spells its index arithmetic doesn't change which bytes are swapped, unless a doubt says
+   so.
+8. Bytes between the fields that an index reaches, or before its table, stay as they are and are
+   listed, unless something else reaches them.
 
 ## Other rules
 - We assume that a constant within the data's addresses is an address, that arithmetic on addresses
   and indexes doesn't wrap, that a number that's loaded or scrambled and then scaled isn't negative,
   and that a loaded word plus a number is a pointer plus an index.
+- An array that nothing limits is guessed, swapped and listed. Its elements count as known accesses.
 - Every function is analyzed, and both sides of every branch, whether or not the game can get there.
 - A mask or a comparison that limits an index gives the array's length. The masks 0xff and 0xffff
-  don't, and nor does a limit that's beyond the data.
+  don't, and nor does a limit that's beyond the data. The comparison may come before or after the
+  index is scaled.
+- Indexes nest with the widest stride outermost, in whatever order they're added. Those that are added
+  together first and leave no gaps make one flat array, if both are limited or their strides are equal.
+- A constant that's added to an index moves the array's start, so `table[i + 1]` skips the first element.
+  One that's added after both the address and the index is a field's offset. The report differs, but
+  the bytes that a limited index reaches don't.
+- An index that nothing limits doesn't reach before its table, so `table[id - 1]` starts at `table`.
 - A guessed array ends before an address that the code or a followed pointer names, unless that's one
   of its own elements with the same type. It also ends with the element that it's inside, and before
   an element that would hold a stray pointer.

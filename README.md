@@ -48,6 +48,7 @@ agree on, and lists the doubtful places.
 | guessed | The code doesn't limit an array, so it's taken to run up to the next known object. | swapped where the accesses agree |
 | stray | A field is used as a pointer, but it isn't null and leads outside the data. | swapped, but not followed |
 | untraced | An instruction uses a number as an address, so what it reaches is unknown. | |
+| blurred | An instruction's index arithmetic is beyond the limits below, and may skip some of the elements that it's taken to reach. | swapped where the accesses agree |
 | outside | An instruction may reach outside the data. | |
 
 The saved layouts have a line for each series of fields to swap, such as
@@ -55,6 +56,20 @@ The saved layouts have a line for each series of fields to swap, such as
 
 It exits with 0 even if there are doubts, with 1 for damaged code, source or layouts, and with 2 for a
 bad command line or a file that's too large or can't be read or written.
+
+## Index arithmetic
+Within a function, an offset may be made by any mix of adding, subtracting, shifting left and
+multiplying by constants, with the table's address added at any point. `((i << 1) + i) << 2` gives the
+same layouts as `i * 12`, and `i * 12 + j * 2` gives records that each hold an array. These are the limits:
+
+| The code | The doubt |
+|-|-|
+| Has more than 8 different indexes in one sum. | untraced if they leave gaps, or else blurred |
+| Adds values that may each be the pointer, as in `p + i`, and never scales or limits the index first. | untraced |
+| Adds indexes that leave gaps, and then, before the address is added, changes the sum in a loop or on just one of two paths. Choosing a field of the record is fine. | untraced |
+| Adds an index to a copy of itself that it loaded or masked separately, or worked out on each of two paths. | blurred |
+| Has a stride that differs between paths, or steps a pointer or an offset along each record. | blurred, or guessed if nothing limits it |
+| Passes a partly scaled index through memory, a call or any other operation. It's then a new index. | guessed, unless the code limits it again |
 
 ## The console
 It's big-endian, with 32-bit registers r0 to r15. A game is a code file and a data file, each of up to
@@ -82,8 +97,10 @@ with a list of values, or as `zero N`.
 ## Speed
 Inferring the layouts takes nearly linear time in the size of the code. Finding them in the data then
 takes a step for each field in each place where it lies, which is linear unless many different types
-or arrays overlap. The games in test/games.py have 16 MiB of code or of data. Most take 1 to 2 seconds
-and under 1 GB, and one function of a million nested loops takes 5 seconds and 2.4 GB.
+or arrays overlap. The games in test/games.py have 16 MiB of code or of data. Most take 1 to 4 seconds
+and under 1 GB, and one function of a million nested loops takes 6 seconds and 2.6 GB. The worst that
+we know of is a function that keeps a sum of 8 indexes in every register, and narrows them all before
+each of 700,000 places where paths meet. That takes 14 seconds and 9 GB.
 
 ## What's proved, and what's tested
 Proved, for any accesses that the analysis records:
@@ -97,5 +114,6 @@ Proved, for any accesses that the analysis records:
 It's also proved that no code file can crash the decoder.
 
 Finding the accesses is only tested: on hand-written games, on random planted layouts that have to be
-recovered exactly, and on random programs that an emulator runs in both byte orders. The running time,
-the assembler and the refusal to overwrite an input are only tested too.
+recovered exactly, on random spellings of index arithmetic that have to match a plain multiplication,
+and on random programs that an emulator runs in both byte orders. The running time, the assembler
+and the refusal to overwrite an input are only tested too.

@@ -69,6 +69,8 @@ fn Term.joined(self, other: Term, growth: fn(Base) -> Growth) -> Term? {
   Term { ..other, value: known, is_offset }.with_doubts_of(self)
 }
 
+fn Term.is_unscaled_offset(self) -> Bool { @is_offset and @value.base is not :number }
+
 // All that can only grow as more paths arrive.
 fn Term.knowledge(self) -> (Value, Bool, u64, u32, Trust) {
   (@value, @is_offset, @origin, @widest_stride, @trust)

@@ -147,8 +147,6 @@ fn Sum.rank_beside(self, other: Sum) -> Int {
   if other.find(pointer.name) is none { pointer_rank(pointer.value.base) } else { 0 }
 }
 
-fn Term.is_unscaled_offset(self) -> Bool { @is_offset and @value.base is not :number }
-
 fn Sum.widest_step(self) -> Int { @terms.map(term => term.step()).max() else 0 }
 
 // Returns the terms as they go into a larger sum.
