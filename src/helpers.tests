@@ -1,3 +1,4 @@
+import ./analysis
 import ./assembler
 import ./inference
 import ./machine { Program }
@@ -10,4 +11,32 @@ pub fn program_of(source: Str) -> Program { machine.decode(assembler.assemble(so
 pub fn with_placement<T: Owned>(source: Str, look: fn(Placement) -> T) -> T {
   game = assembler.assemble(source)
   look(placement.place(inference.infer(machine.decode(game.code), game.data.size), game.data))
+}
+
+// Returns the report, having checked that the data converts to what `source` would assemble to on
+// the new machine: every u16 and u32 reversed, and every other byte where it was.
+pub fn report(source: Str) -> Text {
+  game = assembler.assemble(source)
+  found = analysis.analyze(machine.decode(game.code), game.data)
+  if found.swaps.convert(game.data) != little_endian(source) {
+    panic("the data is converted wrongly:\n{source}\n{found.report()}")
+  }
+
+  found.report()
+}
+
+// Each line of data has to begin with its directive.
+fn little_endian(source: Str) -> List<u8> {
+  var bytes = assembler.assemble(source).data, at = 0
+  for line in source.lines() {
+    (directive, some(values)) = line.trim().cut(' ') else continue
+    width = 1 << (["u8", "u16", "u32"].find(directive) else continue)
+    for _ in values.split(',') {
+      bytes[at..at + width].reverse()
+      at += width
+    }
+  }
+
+  expect at == bytes.size
+  bytes
 }

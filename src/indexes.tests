@@ -1,29 +1,8 @@
 // Hand-written games that work out an index in several steps.
 import ./analysis
 import ./assembler
+import ./helpers { report }
 import ./machine
-
-// Returns the report, having checked that the data converts to what `source` would assemble to on
-// the new machine: every u16 and u32 reversed, and every other byte where it was.
-fn report(source: Str) -> Text {
-  game = assembler.assemble(source)
-  found = analysis.analyze(machine.decode(game.code), game.data)
-  expect found.swaps.convert(game.data) == little_endian(source)
-  found.report()
-}
-
-fn little_endian(source: Str) -> List<u8> {
-  var bytes = List<u8>()
-  for line in source.lines() {
-    (directive, some(values)) = line.trim().cut(' ') else continue
-    if directive is not "u8" | "u16" | "u32" { continue }
-    for value in values.split(',') {
-      bytes.append(assembler.assemble("{directive} {value}").data.reversed())
-    }
-  }
-
-  bytes
-}
 
 // Runs the lines with r4 counting from 0 to 2.
 fn counted(lines: [Str]) -> Text {
