@@ -2,6 +2,8 @@
 //
 // An array grows by one element at a time, and that element's pointers are followed before the next
 // is tried. So a table of pointers ends where the first thing that it points to begins.
+//
+// An object in its way may later turn out to be one of its own elements, and then it goes on.
 part of placement
 
 type Guess {
@@ -10,7 +12,8 @@ type Guess {
   reach: Int,  // How many of an element's bytes there are up to the last one that's used.
   low: Int,    // Every element starts in low..high.
   high: Int,
-  is_leading: Bool,  // Whether its elements may lead to more objects.
+  is_leading: Bool,          // Whether its elements may lead to more objects.
+  is_stopped: Bool = false,  // Whether it's waiting at the start of another object.
 }
 
 type Guessing {
@@ -20,16 +23,62 @@ type Guessing {
   plain: Deque<Int> = Deque(),
   kinds: Map<(TypeId, Int), u32> = Map(),
   covered: Marks,  // The kinds of run that have an element at each offset.
+  // The guesses by the root of their elements' type. Each is moved at most logarithmically often.
+  by_type: Map<TypeId, List<Int>> = Map(),
+  // The stopped guesses, by the offset and the type that would let them go on.
+  stopped: Map<(Int, TypeId), List<Int>> = Map(),
 }
 
 // Returns the arrays whose lengths were guessed.
 pub fn Placement.guesses(self) -> List<Run> {
-  @guessing.all.map(guess => guess.run).filter(run => @types.is_dereferenced(run.element))
+  @guessing.all
+    .map(guess => guess.run)
+    .filter(run => run.count > 0 and @types.is_dereferenced(run.element))
+}
+
+fn Guessing.kind_of(edit self, element: TypeId, stride: Int) -> u32 {
+  next_kind = u32(@kinds.size)
+  @kinds.get_or_insert((element, stride), next_kind)
+}
+
+fn Guessing.grow_next(edit self, index: Int) {
+  edit queue = if @all[index].is_leading { @leading } else { @plain }
+  queue.push_front(index)
+}
+
+fn Guessing.resume(edit self, index: Int) {
+  if replace(edit @all[index].is_stopped, false) { @grow_next(index) }
+}
+
+fn Guessing.resume_at(edit self, offset: Int, element: TypeId) {
+  if @stopped.is_empty() { return }
+  for index in @stopped.swap_remove((offset, element)) else return { @resume(index) }
+}
+
+// Treats the guesses of a type that has merged as if they'd always had the type that it joined.
+fn Placement.refile_guesses(edit self, former: TypeId) {
+  element = @types.root(former)
+  indexes = @guessing.by_type.swap_remove(former) else return
+  for index in indexes {
+    edit guessing = @guessing
+    run = guessing.all[index].run
+    kind = guessing.kind_of(element, run.stride)
+    guessing.all[index].kind = kind
+    if run.count == 1 and guessing.covered.has(run.first, kind) {
+      guessing.all[index].run.count = 0  // It only repeats another guess.
+      continue
+    }
+
+    for i in 0..run.count { _ = guessing.covered.add(run.offset_of(i), kind) }
+
+    guessing.by_type.get_or_insert(element, []).push(index)
+    guessing.resume(index)
+  }
 }
 
 fn Placement.start_guess(edit self, run: Run) {
-  next_kind = u32(@guessing.kinds.size)
-  kind = @guessing.kinds.get_or_insert((@types.root(run.element), run.stride), next_kind)
+  element = @types.root(run.element)
+  kind = @guessing.kind_of(element, run.stride)
   if not @guessing.covered.add(run.first, kind) { return }
   @add_element(run, 0)
 
@@ -42,6 +91,7 @@ fn Placement.start_guess(edit self, run: Run) {
   (low, high) = @room_for(run)
   edit queue = if is_leading { @guessing.leading } else { @guessing.plain }
   queue.push_back(@guessing.all.size)
+  @guessing.by_type.get_or_insert(element, []).push(@guessing.all.size)
   @guessing.all.push(Guess {
     run,
     kind,
@@ -65,21 +115,22 @@ fn Placement.advance_guess(edit self) -> Bool {
   index = (@guessing.leading.pop_front() else @guessing.plain.pop_front()) else return false
   guess = @guessing.all[index]
   next = guess.run.offset_of(guess.run.count)
-  if @can_grow(guess, next) and @guessing.covered.add(next, guess.kind) {
+  if guess.run.count == 0 or not @has_room(guess, next) { return true }
+  if @passes_a_start(guess, next) {
+    @guessing.all[index].is_stopped = true
+    @guessing.stopped.get_or_insert((next, @types.root(guess.run.element)), []).push(index)
+  } else if @has_sound_pointers(guess.run.element, next)
+      and @guessing.covered.add(next, guess.kind) {
     @add_element(guess.run, guess.run.count)
     @guessing.all[index].run.count += 1
-    edit queue = if guess.is_leading { @guessing.leading } else { @guessing.plain }
-    queue.push_front(index)
+    @guessing.grow_next(index)
   }
 
   true
 }
 
-fn Placement.can_grow(self, guess: Guess, next: Int) -> Bool {
-  guess.low <= next < guess.high
-    and next + guess.reach <= @data.size
-    and not @passes_a_start(guess, next)
-    and @has_sound_pointers(guess.run.element, next)
+fn Placement.has_room(self, guess: Guess, next: Int) -> Bool {
+  guess.low <= next < guess.high and next + guess.reach <= @data.size
 }
 
 // Whether an element at `next` would take the array into another object.

@@ -39,7 +39,7 @@ pub type Placement {
   // The instructions that reach outside the data, each with the type that it was looking for.
   pub readonly outside: Set<(Site, TypeId)> = Set(),
   contents: List<u32>,       // For each offset, what a 32-bit field there points to, or `no_type`.
-  placed: Marks,             // The types at each offset. A merge can only make this miss a repeat.
+  placed: Marks,             // The types at each offset, by their roots.
   unplaced: List<Run> = [],  // The elements that counted arrays have yet to place.
   // The latest stretch that counted arrays have covered, by type of element, stride and alignment.
   counted: Map<(TypeId, Int, Int), (Int, Int)> = Map(),
@@ -76,7 +76,11 @@ pub fn place(take found: Inference, data: [u8]) -> Placement {
 // Does one piece of the work, and returns false if there's none left. All that's certain comes
 // before any guess, so that a guess has as many neighbors as possible to stop at.
 fn Placement.advance(edit self) -> Bool {
-  if @types.next_task() is some(task) {
+  if @types.next_merge() is some(merge) {
+    for id in merge.places { _ = @mark(@places[id]) }
+
+    @refile_guesses(merge.former)
+  } else if @types.next_task() is some(task) {
     @apply(task)
   } else if @unplaced.pop() is some(run) {
     @add_element(run, run.count - 1)
@@ -89,9 +93,17 @@ fn Placement.advance(edit self) -> Bool {
 }
 
 fn Placement.add(edit self, place: Place) {
-  if not @placed.add(place.offset, u32(@types.root(place.type_id))) { return }
+  if not @mark(place) { return }
   @types.add_place(place.type_id, PlaceId(@places.size))
   @places.push(place)
+}
+
+// Notes a place under its type's present root. Returns false if that was already known.
+fn Placement.mark(edit self, place: Place) -> Bool {
+  root = @types.root(place.type_id)
+  if not @placed.add(place.offset, u32(root)) { return false }
+  @guessing.resume_at(place.offset, root)
+  true
 }
 
 fn Placement.add_element(edit self, run: Run, index: Int) {

@@ -31,6 +31,9 @@ pub type PlaceId = u32
 
 pub data Task { place: PlaceId, member: Member, link: Link }
 
+// A type that had places, and is no longer a root. What was filed under it has to be filed again.
+pub data Merge { former: TypeId, places: List<PlaceId> }
+
 type Node {
   parent: TypeId,
   weight: Int = 1,  // Counts all that has been added to this node, or to any that merged into it.
@@ -40,9 +43,9 @@ type Node {
   holders: List<TypeId> = [],     // The types to mark as dereferenced when this one is.
 }
 
-pub type Types { nodes: List<Node>, tasks: List<Task> }
+pub type Types { nodes: List<Node>, tasks: List<Task>, merges: List<Merge> }
 
-pub fn Types.new() -> Types { Types { nodes: [], tasks: [] } }
+pub fn Types.new() -> Types { Types { nodes: [], tasks: [], merges: [] } }
 
 pub fn Types.fresh(edit self) -> TypeId {
   id = TypeId(@nodes.size)
@@ -65,6 +68,8 @@ pub fn Types.members(self, id: TypeId) -> read Map<Member, Link> { @nodes[@root(
 pub fn Types.is_dereferenced(self, id: TypeId) -> Bool { @nodes[@root(id)].is_dereferenced }
 
 pub fn Types.next_task(edit self) -> Task? { @tasks.pop() }
+
+pub fn Types.next_merge(edit self) -> Merge? { @merges.pop() }
 
 pub fn Types.add_place(edit self, id: TypeId, place: PlaceId) {
   edit node = @nodes[@root(id)]
@@ -139,5 +144,8 @@ pub fn Types.merge(edit self, first: TypeId, second: TypeId) {
     kept.places.extend(absorbed.places)
     kept.holders.extend(absorbed.holders)
     kept.weight += absorbed.weight
+    if not absorbed.places.is_empty() {
+      @merges.push(Merge { former: light, places: absorbed.places })
+    }
   }
 }
