@@ -116,9 +116,9 @@ fn Placement.advance_guess(edit self) -> Bool {
   guess = @guessing.all[index]
   next = guess.run.offset_of(guess.run.count)
   if guess.run.count == 0 or not @has_room(guess, next) { return true }
-  if @passes_a_start(guess, next) {
+  if @obstacle(guess, next) is some(offset) {
     @guessing.all[index].is_stopped = true
-    @guessing.stopped.get_or_insert((next, @types.root(guess.run.element)), []).push(index)
+    @guessing.stopped.get_or_insert((offset, @types.root(guess.run.element)), []).push(index)
   } else if @has_sound_pointers(guess.run.element, next)
       and @guessing.covered.add(next, guess.kind) {
     @add_element(guess.run, guess.run.count)
@@ -133,21 +133,48 @@ fn Placement.has_room(self, guess: Guess, next: Int) -> Bool {
   guess.low <= next < guess.high and next + guess.reach <= @data.size
 }
 
-// Whether an element at `next` would take the array into another object.
-fn Placement.passes_a_start(self, guess: Guess, next: Int) -> Bool {
+// If an element at `next` would take the array into another object, returns the offset at which
+// finding the array's own type could change that.
+fn Placement.obstacle(self, guess: Guess, next: Int) -> Int? {
   run = guess.run
   last = next - run.stride
-  element = u32(@types.root(run.element))
-  if run.stride < 0 {
-    // An array that's walked backward from an address doesn't start at that address.
-    is_origin =
-      run.count == 1 and (if run.parent is some(id) { @places[id].offset == last } else { true })
-    return @starts.count_in(next + 1, last) > 0 or (@starts.has(last) and not is_origin)
-  }
+  if run.stride < 0 and @starts.has(last) and not @can_pass_backward(run, last) { return last }
 
   // The code may name a field of the first element, and a pointer may lead to any element.
-  from = if run.count == 1 { next } else { last + guess.reach }
-  @starts.count_in(from, next + guess.reach) > Int(@starts.has(next) and @placed.has(next, element))
+  (from, to) = if run.stride < 0 {
+    (next + 1, last)
+  } else {
+    (if run.count == 1 { next } else { last + guess.reach }, next + guess.reach)
+  }
+
+  starts = @starts.count_in(from, to)
+  if starts > 0 and starts > @count_own_starts(run.element, next, from, to) { next } else { none }
+}
+
+// An array that's walked backward starts at an address that the code names, unless the walk began
+// there. It doesn't start at a pointer to one of its elements.
+fn Placement.can_pass_backward(self, run: Run, last: Int) -> Bool {
+  is_origin =
+    run.count == 1 and (if run.parent is some(id) { @places[id].offset == last } else { true })
+  is_origin or (@outermost.has(last, u32(@types.root(run.element))) and not @is_global(last))
+}
+
+fn Placement.is_global(self, at: Int) -> Bool {
+  @globals.get(@globals.partition_point(((offset, _)) => offset < at)) is some((offset, _))
+    and offset == at
+}
+
+// If an element is already known to be at `at`, counts the starts in from..to that are just that
+// element, or one of its pointers to the same type.
+fn Placement.count_own_starts(self, element: TypeId, at: Int, from: Int, to: Int) -> Int {
+  root = @types.root(element)
+  if not @placed.has(at, u32(root)) { return 0 }
+  links = @types.members(root).count((member, link) => {
+    :field(offset, 4) = member else return false
+    offset > 0 and at + offset < to and @starts.has(at + offset) and @types.root(link.child) == root
+  })
+
+  links + Int(from <= at and @starts.has(at))
 }
 
 // Whether each pointer field of an element at `at` would be null or lead into the data.

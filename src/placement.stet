@@ -40,6 +40,7 @@ pub type Placement {
   pub readonly outside: Set<(Site, TypeId)> = Set(),
   contents: List<u32>,       // For each offset, what a 32-bit field there points to, or `no_type`.
   placed: Marks,             // The types at each offset, by their roots.
+  outermost: Marks,          // The same, without parts and elements.
   unplaced: List<Run> = [],  // The elements that counted arrays have yet to place.
   // The latest stretch that counted arrays have covered, by type of element, stride and alignment.
   counted: Map<(TypeId, Int, Int), (Int, Int)> = Map(),
@@ -60,6 +61,7 @@ pub fn place(take found: Inference, data: [u8]) -> Placement {
     accesses: Accesses.new(data.size),
     contents: List.filled(data.size, no_type),
     placed: Marks.new(data.size + 1),
+    outermost: Marks.new(data.size + 1),
     guessing: Guessing { covered: Marks.new(data.size + 1) },
   }
 
@@ -101,9 +103,10 @@ fn Placement.add(edit self, place: Place) {
 // Notes a place under its type's present root. Returns false if that was already known.
 fn Placement.mark(edit self, place: Place) -> Bool {
   root = @types.root(place.type_id)
-  if not @placed.add(place.offset, u32(root)) { return false }
-  @guessing.resume_at(place.offset, root)
-  true
+  is_new = @placed.add(place.offset, u32(root))
+  is_new_outermost = place.parent is none and @outermost.add(place.offset, u32(root))
+  if is_new or is_new_outermost { @guessing.resume_at(place.offset, root) }
+  is_new
 }
 
 fn Placement.add_element(edit self, run: Run, index: Int) {
