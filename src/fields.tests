@@ -1,0 +1,161 @@
+// Hand-written games that name a table's fields by their own addresses.
+import ./helpers { report }
+
+test "a field that's named by its own address is swapped in every record" {
+  source = """
+    func 0
+      load32 r0, [r15+boss]
+      call r0, show
+      move r0, 5
+      call r0, show_id
+      move r0, 5
+      call r0, health
+      out r0
+      ret 0
+    show_id: func 1
+      mul r0, r0, 8
+      add r0, r0, monsters
+      call r0, show
+      ret 0
+    show: func 1
+      load32 r1, [r0]
+      out r1
+      load16 r1, [r0+6]
+      out r1
+      ret 0
+    health: func 1
+      mul r0, r0, 8
+      load16 r0, [r0+monsters+4]
+      ret r0
+    boss:
+      u32 monsters+16
+    monsters:
+      u32 1000
+      u16 10, 20
+      u32 1001
+      u16 11, 21
+      u32 1002
+      u16 12, 22
+      u32 1003
+      u16 13, 23
+      u32 1004
+      u16 14, 24
+      u32 1005
+      u16 15, 25
+    """
+  expect report(source) == """
+    globals
+      0x10000000  pointer to record1
+      0x10000004  record1[?], stride 8
+
+    record1, in 6 places from 0x10000004
+      +0    u32
+      +4    u16
+      +6    u16
+
+    doubts
+      guessed    0x10000004, 48 bytes: nothing limits the array of stride 8 at code 0x60
+
+    19 fields to swap, 52 of 52 bytes
+
+    """
+}
+
+test "a field doesn't run on past its table" {
+  source = """
+    func 0
+      load32 r0, [r15+gold]
+      out r0
+      move r0, 2
+      call r0, show_id
+      ret 0
+    show_id: func 1
+      mul r0, r0, 8
+      load32 r1, [r0+items]
+      out r1
+      load16 r1, [r0+items+6]
+      out r1
+      ret 0
+    items:
+      u32 1000
+      u8 65, 48
+      u16 20
+      u32 1001
+      u8 65, 49
+      u16 21
+      u32 1002
+      u8 65, 50
+      u16 22
+      u8 83, 72, 79, 80
+    gold:
+      u32 500
+    """
+  expect report(source) == """
+    globals
+      0x10000000  record1[?], stride 8
+      0x1000001c  u32
+
+    record1, in 3 places from 0x10000000
+      +0    u32
+      +6    u16
+
+    doubts
+      guessed    0x10000000, 24 bytes: nothing limits the array of stride 8 at code 0x40
+      untouched  0x10000004, 2 bytes, 3 times, every 8
+      untouched  0x10000018, 4 bytes
+
+    7 fields to swap, 22 of 32 bytes
+
+    """
+}
+
+test "counted fields make records, which start at the lowest field that's indexed" {
+  source = """
+    func 0
+      move r4, 0
+      move r5, 3
+    next:
+      mul r0, r4, 8
+      load16 r1, [r0+spells+6]
+      out r1
+      load16 r1, [r0+spells+4]
+      out r1
+      load32 r1, [r0+rooms]
+      out r1
+      load32 r1, [r0+rooms+4]
+      out r1
+      add r4, r4, 1
+      blt r4, r5, next
+      ret 0
+    spells:
+      u8 65, 66, 67, 48
+      u16 10, 20
+      u8 65, 66, 67, 49
+      u16 11, 21
+      u8 65, 66, 67, 50
+      u16 12, 22
+    rooms:
+      u32 1000, 2000
+      u32 1001, 2001
+      u32 1002, 2002
+    """
+  expect report(source) == """
+    globals
+      0x10000004  record1[3], stride 8
+      0x10000018  record2[3], stride 8
+
+    record1, in 3 places from 0x10000004
+      +0    u16
+      +2    u16
+
+    record2, in 3 places from 0x10000018
+      +0    u32
+      +4    u32
+
+    doubts
+      untouched  0x10000000, 4 bytes, 3 times, every 8
+
+    12 fields to swap, 36 of 48 bytes
+
+    """
+}
