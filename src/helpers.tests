@@ -25,6 +25,10 @@ pub fn report(source: Str) -> Text {
   found.report()
 }
 
+pub fn without_code_offsets(text: Str) -> Text {
+  text.lines().map(line => line.cut_text(" at code ").0).join("\n")
+}
+
 // Each line of data has to begin with its directive.
 fn little_endian(source: Str) -> List<u8> {
   var bytes = assembler.assemble(source).data, at = 0

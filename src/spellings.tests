@@ -3,6 +3,7 @@
 import random { Rng }
 import ./analysis { Analysis }
 import ./assembler
+import ./helpers { without_code_offsets }
 import ./machine
 
 type Source = counter | countdown | parameter | loaded(bits: Int)
@@ -192,10 +193,6 @@ fn Plan.random_spelling(self, seed: u64) -> Text {
   speller.code + @load(if is_displaced { "r0+table" } else { "r0" })
 }
 
-fn without_code_offsets(found: Analysis) -> Text {
-  found.report().lines().map(line => line.cut_text(" at code ").0).join("\n")
-}
-
 fn check_spellings(seed: u64, levels: Int) {
   var rng = random.new(seed)
   for _ in 0..20 {
@@ -206,7 +203,7 @@ fn check_spellings(seed: u64, levels: Int) {
 
     body = plan.random_spelling(rng.next())
     spelled = plan.analyze(body)
-    if without_code_offsets(spelled) != without_code_offsets(plain)
+    if without_code_offsets(spelled.report()) != without_code_offsets(plain.report())
         or spelled.swaps.convert(big) != little {
       panic("{plan.function(body)}\n{spelled.report()}\n{plain.report()}")
     }
