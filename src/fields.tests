@@ -1,5 +1,8 @@
 // Hand-written games that name a table's fields by their own addresses.
-import ./helpers { report }
+import ./analysis
+import ./assembler
+import ./helpers { report, without_code_offsets }
+import ./machine
 
 test "a field that's named by its own address is swapped in every record" {
   source = """
@@ -158,4 +161,54 @@ test "counted fields make records, which start at the lowest field that's indexe
     12 fields to swap, 36 of 48 bytes
 
     """
+}
+
+// Returns the report for a function whose parameters are indexes, with 48 bytes at `t`.
+fn report_on(lines: [Str]) -> Text {
+  game = assembler.assemble("func 3\n {lines.join("\n")}\n ret 0\n t: zero 48")
+  analysis.analyze(machine.decode(game.code), game.data).report()
+}
+
+fn globals(lines: [Str]) -> List<Text> {
+  report_on(lines).cut_text("\n\n").0.lines()[1..].map(line => Text(line.trim()))
+}
+
+test "tables are made from the lowest address up, and not by a chain of neighbors" {
+  loads = [12, 4, 8, 0].map(offset => "load16 r1, [r0+t+{offset}]").join("\n")
+  expect globals(["band r0, r0, 1", "mul r0, r0, 8", loads])
+    == ["0x10000000  record1[2], stride 8", "0x10000008  record2[2], stride 8"]
+}
+
+test "an address that's indexed with another stride, or read directly, is also itself" {
+  fields = "band r0, r0, 3\n mul r0, r0, 12\n load32 r2, [r0+t]\n load16 r2, [r0+t+4]"
+  table = "0x10000000  record1[4], stride 12"
+  expect globals([fields, "band r1, r1, 1", "shl r1, r1, 1", "load16 r2, [r1+t+4]"])
+    == [table, "0x10000004  u16[2], stride 2"]
+  expect globals([fields, "load16 r2, [r15+t+4]"]) == [table, "0x10000004  u16"]
+}
+
+test "the guess names an instruction that uses the table's start" {
+  (field, start) = ("mul r0, r0, 8\n load16 r2, [r0+t+4]", "load32 r2, [r0+t]")
+  counted = "band r1, r1, 1\n mul r1, r1, 8\n load32 r2, [r1+t]"
+  expect report_on([field, start]).contains("stride 8 at code 0x18\n")
+  expect report_on([field, counted, start]).contains("stride 8 at code 0x30\n")
+  expect report_on([field, counted]).contains("stride 8 at code 0x28\n")
+}
+
+test "a field's index may count from 1, or reach outside the data" {
+  start = "mul r2, r0, 12\n load32 r2, [r2+t]"
+  inner = "mul r0, r0, 12\n sub r1, r1, 1\n shl r1, r1, 1\n add r0, r0, r1"
+  use = each("load16 r2, [r0+t+8]", "add r0, r0, t+8\n load16 r2, [r0]")
+  expect report_on([start, inner, use]).contains("untouched  0x10000004, 4 bytes, 4 times")
+
+  before = "band r0, r0, 1\n sub r0, r0, 1\n mul r0, r0, 12\n load16 r2, [r0+t+4]"
+  expect report_on([start, before]).contains("outside    code 0x30 ")
+}
+
+test "paths that choose between the addresses of two fields keep the record's stride" {
+  (top, bottom) = ("move r4, 0\n move r5, 4\n next:", "add r4, r4, {each(1, 2)}\n blt r4, r5, next")
+  choice = "{top} mul r0, r4, 12\n beq r1, r2, other\n add r0, r0, t\n jump both\n other:"
+  rest = "both: load16 r3, [r0]\n {bottom}"
+  expect without_code_offsets(report_on([choice, "add r0, r0, t+4", rest]))
+    == without_code_offsets(report_on([choice, "add r0, r0, t", "add r0, r0, 4", rest]))
 }

@@ -5,6 +5,7 @@ import ./machine {
   Comparison, Function, Operand, Program, Register, Site, Transfer, register_count,
 }
 import ./sums { Finding, Growth, Sum }
+import ./tables { Tables, Use }
 import ./value { Base, Relation, Value }
 
 pub type Fact =
@@ -13,6 +14,7 @@ pub type Fact =
   | assign(Value, to: Base)
   | blur(Value)           // It uses a pointer that may reach less than this says.
   | address(offset: u32)  // It puts a constant address in a register, if only to compare with.
+  | index(Use)            // It indexes a constant address, or steps from one.
 
 type Registers = [Sum; register_count]
 
@@ -32,10 +34,16 @@ type BlockState {
 type Edge { from: Site, to: Int, is_onward: Bool, test: Test? = none }
 type Test { left: Register, right: Register, comparison: Comparison, is_taken: Bool }
 
-type Walk { program: read Program, blocks: List<Block>, data_size: Size }
+type Walk { program: read Program, blocks: List<Block>, data_size: Size, tables: read Tables }
 
-pub fn follow(program: Program, function: Function, data_size: Size, report: fn(Site, Fact)) {
-  walk = Walk { program, blocks: blocks.split(program, function), data_size }
+pub fn follow(
+  program: Program,
+  function: Function,
+  data_size: Size,
+  tables: Tables,
+  report: fn(Site, Fact),
+) {
+  walk = Walk { program, blocks: blocks.split(program, function), data_size, tables }
   var states = walk.settle()
   states[0].entry = []
   for index, block in walk.blocks {
@@ -52,9 +60,9 @@ pub fn follow(program: Program, function: Function, data_size: Size, report: fn(
         if not known.is_named(merged_name(walk.blocks[edge.to], register)) { continue }
         (arriving, base) = (carried(registers[register], findings), known.value().base)
         if arriving.value().base == base {
-          _ = arriving.resolve((site, element, to) => report(site, :assign(element, to)))
+          _ = walk.descend(arriving, edge.from, report)
         } else {
-          report(edge.from, :assign(resolve(arriving, edge.from, report), base))
+          report(edge.from, :assign(walk.resolve(arriving, edge.from, report), base))
         }
       }
     }
@@ -62,13 +70,32 @@ pub fn follow(program: Program, function: Function, data_size: Size, report: fn(
 }
 
 // Returns where a sum leads, and reports any arrays that it goes through, and any doubt.
-fn resolve(sum: Sum, site: Site, report: fn(Site, Fact), field: i32 = 0) -> Value {
+fn Walk.resolve(self, sum: Sum, site: Site, report: fn(Site, Fact), field: i32 = 0) -> Value {
   trust = sum.trust()
   if trust is :lost { return value.unknown_number() }
-  reached =
-    sum.resolve((added, element, base) => report(added, :assign(element, base))).at_field(field)
+  reached = @descend(sum, site, report).at_field(field)
   if trust is :blurred { report(site, :blur(reached)) }
   reached
+}
+
+// Reports the arrays that a sum goes through, and returns where it leads in the innermost.
+fn Walk.descend(self, sum: Sum, site: Site, report: fn(Site, Fact)) -> Value {
+  innermost = sum.resolve((added, element, base) => {
+    outer = @in_table(element, sum, added, report)
+    report(added, :assign(outer, base))
+  })
+
+  @in_table(innermost, sum, site, report)
+}
+
+// If one level of a sum indexes a constant address, reports that, and returns it from its table.
+fn Walk.in_table(self, level: Value, sum: Sum, site: Site, report: fn(Site, Fact)) -> Value {
+  if level.base is not :global(_) or level.span.stride == 0 { return level }
+  address = sum.address() else panic("the outermost level has the pointer's base")
+  if not 0 <= address.offset <= @data_size { return level }
+  use = Use { stride: level.span.stride, address, factor: sum.address_factors().first() }
+  report(site, :index(use))
+  @tables.locate(level, use)
 }
 
 fn merged_name(block: Block, register: Register) -> Base { :merged(Site(block.start), register) }
@@ -235,13 +262,15 @@ fn Walk.step(self, site: Site, edit registers: Registers, report: fn(Site, Fact)
     :func(count) => for number in 0..count {
       registers[number] = sums.opaque(:parameter(function, Register(number)))
     }
-    :ret(result) =>
-      report(site, :assign(resolve(@operand(result, registers), site, report), :returned(function)))
+    :ret(result) => report(
+      site,
+      :assign(@resolve(@operand(result, registers), site, report), :returned(function)),
+    )
     :call(result, callee) => {
       for number in 0..blocks.parameter_count(@program, callee) {
         report(
           site,
-          :assign(resolve(registers[number], site, report), :parameter(callee, Register(number))),
+          :assign(@resolve(registers[number], site, report), :parameter(callee, Register(number))),
         )
       }
 
@@ -250,13 +279,19 @@ fn Walk.step(self, site: Site, edit registers: Registers, report: fn(Site, Fact)
     }
     :move(result, from) => {
       registers[result] = @operand(from, registers)
-      if from is :constant(n) and value.constant(n, @data_size).base is :global(offset) {
+      if from is :constant(n)
+          and value.constant(n, @data_size).base is :global(offset)
+          and not @tables.is_field(offset) {
         report(site, :address(offset))
       }
     }
     :compute(operation, result, left, right) => {
-      registers[result] =
-        sums.compute(operation, registers[left], @operand(right, registers), site, @data_size)
+      sum = sums.compute(operation, registers[left], @operand(right, registers), site, @data_size)
+      registers[result] = if @tables.split_sum(sum) is some((element, field)) {
+        element.at_field(field)
+      } else {
+        sum
+      }
     }
     :load(load) => {
       report(site, :load(@address(load, site, registers, report), load.width))
@@ -264,7 +299,7 @@ fn Walk.step(self, site: Site, edit registers: Registers, report: fn(Site, Fact)
     }
     :store(store) => {
       address = @address(store, site, registers, report)
-      report(site, :store(address, store.width, resolve(registers[store.register], site, report)))
+      report(site, :store(address, store.width, @resolve(registers[store.register], site, report)))
     }
     :jump(_) | :branch(..) | :out(_) => {}
   }
@@ -278,7 +313,11 @@ fn Walk.address(
   report: fn(Site, Fact),
 ) -> Value {
   (pointer, field) = registers[transfer.base].displaced(transfer.offset, site, @data_size)
-  resolve(pointer, site, report, field)
+  if @tables.split_sum(pointer) is some((element, offset)) {
+    return @resolve(element, site, report, field +% offset)
+  }
+
+  @resolve(pointer, site, report, field)
 }
 
 fn Walk.operand(self, operand: Operand, registers: Registers) -> Sum {

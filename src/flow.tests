@@ -4,7 +4,7 @@ import ./span
 fn facts(source: Str) -> List<Fact> {
   program = program_of(source)
   var found = List<Fact>()
-  follow(program, program.functions[0], 1000, (_, fact) => found.push(fact))
+  follow(program, program.functions[0], 1000, Tables.new(), (_, fact) => found.push(fact))
   found
 }
 

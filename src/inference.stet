@@ -2,7 +2,8 @@
 import ./accesses { Width }
 import ./flow { Fact }
 import ./machine { Program, Site }
-import ./types { TypeId, Types }
+import ./tables { Tables, Use }
+import ./types { Member, TypeId, Types }
 import ./value { Base, Value }
 
 pub data Inference {
@@ -18,17 +19,58 @@ pub data Inference {
   blurred: List<(Site, TypeId)> = [],
 }
 
-type Builder { found: Inference, by_base: Map<Base, TypeId> }
+type Builder { found: Inference, by_base: Map<Base, TypeId>, uses: Set<Use> = Set() }
 
+// It takes the whole code to tell which addresses are fields of which tables. If any are, the code
+// is read a second time.
 pub fn infer(program: Program, data_size: Size) -> Inference {
+  (as_written, uses) = read_code(program, data_size, Tables.new())
+  grouped = tables.group(uses) else return as_written
+  sites = ArraySites.of(as_written)
+  var found = read_code(program, data_size, grouped).0
+  sites.restore(edit found)
+  found
+}
+
+fn read_code(program: Program, data_size: Size, known: Tables) -> (Inference, List<Use>) {
   found = Inference { data_size, types: Types.new(), globals: [], untraced: [], numbers: [] }
   var builder = Builder { found, by_base: Map() }
   for function in program.functions {
-    flow.follow(program, function, data_size, (site, fact) => builder.learn(site, fact))
+    flow.follow(program, function, data_size, known, (site, fact) => builder.learn(site, fact))
   }
 
   builder.found.globals.sort_by_int(((offset, _)) => offset)
-  take builder.found
+  (take builder.found, builder.uses.keys())
+}
+
+// The first instruction to index each constant address as it's written. A guess names one of those,
+// even if an instruction that uses a field's address comes earlier.
+type ArraySites { by_member: Map<(u32, Member), Site>, by_stride: Map<(u32, Int), Site> }
+
+fn ArraySites.of(take found: Inference) -> ArraySites {
+  var sites = ArraySites { by_member: Map(), by_stride: Map() }
+  for (offset, id) in found.globals {
+    for member, link in found.types.members(id) {
+      :array(_, stride, _) = member else continue
+      sites.by_member[(offset, member)] = link.site
+      _ = sites.by_stride.get_or_insert((offset, stride.abs()), link.site)
+    }
+  }
+
+  sites
+}
+
+fn ArraySites.restore(self, edit found: Inference) {
+  for (offset, id) in found.globals {
+    for member in found.types.members(id).keys() {
+      :array(first, stride, _) = member else continue
+
+      // An array that starts outside the data is listed under the instruction that reaches there.
+      if not 0 <= offset + first <= found.data_size { continue }
+      site = @by_member.get((offset, member)) else @by_stride.get((offset, stride.abs()))
+      found.types.set_site(id, member, site else continue)
+    }
+  }
 }
 
 fn Builder.learn(edit self, site: Site, fact: Fact) {
@@ -45,6 +87,7 @@ fn Builder.learn(edit self, site: Site, fact: Fact) {
       @found.blurred.push((site, element))
     }
     :address(offset) => _ = @type_of(:global(offset))
+    :index(use) => _ = @uses.add(use)
   }
 }
 

@@ -1,6 +1,6 @@
 // What a register holds, as a sum of named values times constants. The names show that
 // `(i << 1) + i` is one index times 3, and not two indexes that could each be anything.
-part comparisons, levels, merges, trust
+part addresses, comparisons, levels, merges, trust
 
 import ./machine { Operation, Site, Transfer }
 import ./span { Span }

@@ -101,6 +101,12 @@ pub fn Types.child(edit self, id: TypeId, member: Member, site: Site) -> TypeId 
   child
 }
 
+// Names another instruction as the one that revealed a member.
+pub fn Types.set_site(edit self, id: TypeId, member: Member, site: Site) {
+  edit link = @nodes[@root(id)].members.get(member) else panic("the type has that member")
+  link.site = site
+}
+
 fn Types.mark_dereferenced(edit self, id: TypeId) {
   if @is_dereferenced(id) { return }
   var pending: List<TypeId> = [id]

@@ -1,0 +1,67 @@
+// The constant address in a sum, which may turn out to be that of a field of a table.
+part of sums
+
+pub data Address {
+  base: u32,    // The constant in the code, as an offset in the data.
+  offset: Int,  // The same, with any number that was added to it before it was indexed.
+}
+
+pub fn Sum.address(self) -> Address? {
+  pointer = try @pointer()
+  :global(base) = pointer.value.base else return none
+  (steps, first) = (pointer.value.span, pointer.value.span.anchor - pointer.value.inset)
+
+  // A pointer that steps has had its numbers added up, and a whole stride may be one of the steps.
+  added = if steps.stride == 0 {
+    first + pointer.shift
+  } else if 0 <= first < steps.stride {
+    first
+  } else {
+    0
+  }
+
+  Address { base, offset: base + added }
+}
+
+// Returns the positions of the indexes, outermost first.
+fn Sum.indexes(self) -> List<Int> {
+  var order = List.filled_by(@terms.size, position => position)
+  order.retain(position => not @terms[position].is_pointer())
+  order.sort_by(position => @terms[position].depth())
+  order
+}
+
+// If the sum still holds a constant address itself, returns the factors of its indexes, outermost
+// first.
+pub fn Sum.address_factors(self) -> List<i32> {
+  if @pointer()?.name is not some(:global(_)) { return [] }
+  @indexes().map(position => @terms[position].factor)
+}
+
+// Returns this sum less `field`, written with another constant address in place of its own.
+pub fn Sum.rebased(self, base: u32, field: i32) -> Sum {
+  var terms = copy @terms.value
+  edit pointer = terms.first_where(term => term.is_pointer()) else panic("it has an address")
+  :global(own) = pointer.name else panic("it holds the constant itself")
+  (name, distance) = (Base.global(base), i32.wrap(Int(own) - base - field))
+  pointer = Term {
+    ..pointer,
+    name,
+    value: Value.of(name),
+    origin: origin_of(name),
+    shift: pointer.shift +% distance,
+  }
+
+  sum_of(terms, @constant +% distance)
+}
+
+// Adds a field's offset. If the inner index counts from 1, as in `table[i].items[id - 1]`, it goes
+// with the outer one. Otherwise it would cancel the -1, and `items` would start an element early.
+pub fn Sum.at_field(self, field: i32) -> Sum {
+  var terms = copy @terms.value
+  order = @indexes()
+  innermost = order.last() else panic("it has an index")
+  at = if terms[innermost].shift < 0 { order[0] } else { innermost }
+  (terms[at].shift, terms[at].inset) = (terms[at].shift +% field, terms[at].inset +% field)
+  sum_of(terms, @constant +% field)
+}
