@@ -78,8 +78,9 @@ fn is_ported_without_doubt(source: Str) -> Bool {
   true
 }
 
-// Arbitrary sums, comparisons and loops over three masked numbers, which index one table.
-fn indexing_game(edit rng: Rng) -> Text {
+// Arbitrary sums, comparisons and loops over three masked numbers, which index one table. The
+// code may name its first few bytes by their own addresses.
+fn indexing_game(edit rng: Rng, addresses: Int) -> Text {
   var source = "func 0\n"
   for r in 0..3 { source.add("load8 r{r}, [r15+d+{r}]\n band r{r}, r{r}, 3\n") }
 
@@ -96,7 +97,7 @@ fn indexing_game(edit rng: Rng) -> Text {
         6 => "move {a}, {rng.below(4)}\n"
         7 => "{branch} {a}, {b}, {target}\n"
         8 | 9 => "move r4, {rng.below(8)}\n {branch} {a}, r4, {target}\n"
-        else => "add r5, {a}, table\n add r5, r5, {b}\n load8 r5, [r5]\n"
+        else => "add r5, {a}, table+{rng.below(addresses)}\n add r5, r5, {b}\n load8 r5, [r5]\n"
       }
     )
   }
@@ -107,9 +108,10 @@ fn indexing_game(edit rng: Rng) -> Text {
 }
 
 test "sums, comparisons and loops lose no offset that an index really takes" (seed: u64) {
+  addresses = each(1, 6)
   var rng = random.new(seed), checked = 0
   for _ in 0..60 {
-    source = indexing_game(edit rng)
+    source = indexing_game(edit rng, addresses)
     game = assembler.assemble(source)
 
     // The analysis assumes that indexes don't wrap, as one that doubles in a loop soon does.

@@ -212,3 +212,24 @@ test "paths that choose between the addresses of two fields keep the record's st
   expect without_code_offsets(report_on([choice, "add r0, r0, t+4", rest]))
     == without_code_offsets(report_on([choice, "add r0, r0, t", "add r0, r0, 4", rest]))
 }
+
+test "the address at which a walk over a field stops doesn't cut the next array short" {
+  source = """
+    func 1
+      move r1, items+4
+      move r2, items+20
+    again: load32 r3, [r1]
+      add r1, r1, 8
+      bne r1, r2, again
+      shl r1, r0, 3
+      load32 r3, [r1+items]
+      shl r1, r0, 1
+      load16 r3, [r1+tune]
+      ret 0
+    items:
+      u32 1, 2, 3, 4
+    tune:
+      u16 440, 494, 523, 587
+    """
+  expect report(source).contains("guessed    0x10000010, 8 bytes")
+}

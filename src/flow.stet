@@ -279,10 +279,8 @@ fn Walk.step(self, site: Site, edit registers: Registers, report: fn(Site, Fact)
     }
     :move(result, from) => {
       registers[result] = @operand(from, registers)
-      if from is :constant(n)
-          and value.constant(n, @data_size).base is :global(offset)
-          and not @tables.is_field(offset) {
-        report(site, :address(offset))
+      if from is :constant(n) and value.constant(n, @data_size).base is :global(offset) {
+        report(site, :address(@tables.named_by(offset)))
       }
     }
     :compute(operation, result, left, right) => {
@@ -301,8 +299,21 @@ fn Walk.step(self, site: Site, edit registers: Registers, report: fn(Site, Fact)
       address = @address(store, site, registers, report)
       report(site, :store(address, store.width, @resolve(registers[store.register], site, report)))
     }
-    :jump(_) | :branch(..) | :out(_) => {}
+    :branch(_, left, right, _) => for (own, other) in [(left, right), (right, left)] {
+      if walk_to(registers[own], registers[other]) is some(use) { report(site, :index(use)) }
+    }
+    :jump(_) | :out(_) => {}
   }
+}
+
+// If a pointer steps from one constant address and is compared with another, returns that use.
+fn walk_to(pointer: Sum, limit: Sum) -> Use? {
+  (address, end) = (try pointer.address(), try limit.address())
+  reached = pointer.value()
+  is_walk =
+    reached.base is :global(_) and reached.span.stride > 0 and pointer.address_factors().is_empty()
+  if not is_walk or limit.value() != Value.of(:global(end.base)) { return none }
+  Use { stride: reached.span.stride, address, end: end.base }
 }
 
 fn Walk.address(

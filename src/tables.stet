@@ -4,8 +4,12 @@ import ./span
 import ./sums { Address, Sum }
 import ./value { Value }
 
-// The stride and the factor are those of the outermost index. A pointer that steps has no factor.
-pub data Use { stride: Int, address: Address, factor: i32? }
+pub data Use {
+  stride: Int,  // That of the outermost array.
+  address: Address,
+  factor: i32? = none,  // That of the outermost index. A pointer that steps has none.
+  end: u32? = none,     // A constant address that a pointer is compared with as it steps.
+}
 
 // An address, as its table's start and the offset of a field. `base` is the start's own base.
 type Split { base: u32, field: i32 }
@@ -15,7 +19,7 @@ pub type Tables {
   // How to split an address that's added to an index of this factor, or none if its uses disagree.
   // Unlike a stride, a factor is the same on every pass through a loop.
   early: Map<(Address, i32), Split?> = Map(),
-  fields: Set<u32> = Set(),
+  records: Map<u32, u32> = Map(),  // For each constant that's a field's address, its record's.
 }
 
 pub fn Tables.new() -> Tables { Tables {} }
@@ -32,12 +36,21 @@ pub fn group(take uses: List<Use>) -> Tables? {
   if uses.all(use => tables.split(use) is none) { return none }
   for use in uses {
     (address, split) = (use.address, tables.split(use))
-    if split is not none and address.offset == address.base { tables.fields.add(address.base) }
+    if split is some(Split { field, .. }) { tables.add_records(use, field) }
     edit agreed = tables.early.get_or_insert((address, use.factor else continue), split)
     if agreed != split { agreed = none }
   }
 
   tables
+}
+
+// Notes the constants in a use that are addresses of its field.
+fn Tables.add_records(edit self, use: Use, field: i32) {
+  address = use.address
+  if address.base == address.offset { @records[address.base] = u32(address.offset - field) }
+  if use.end is some(end) and end >= field and (end - address.offset) % use.stride == 0 {
+    @records[end] = u32(end - Int(field))
+  }
 }
 
 fn Use.holds(self, other: Use) -> Bool {
@@ -56,8 +69,8 @@ fn Tables.split(self, use: Use) -> Split? {
   Split { base: start.address.base, field }
 }
 
-// Whether this constant is the address of a field, and so isn't where an object begins.
-pub fn Tables.is_field(self, offset: u32) -> Bool { @fields.has(offset) }
+// Returns the object that a constant address names. For a field, that's its record.
+pub fn Tables.named_by(self, offset: u32) -> u32 { @records.get(offset) else offset }
 
 // Splits a sum that has just been worked out into one that indexes its table's start, and a field's
 // offset. From here on, branches and inner indexes treat it as if the code had done that.
