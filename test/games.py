@@ -116,6 +116,29 @@ def windows(size):
         struct.pack((">" if i in (1, words - 2) else order) + "I", i) for i in range(words))
 
 
+def fields(size):
+    """A million tables have two fields each, which are named by address from the highest down."""
+    count = size // 16 - 2
+    code = [op(FUNC, 1), op(MUL, 0, 0, CONSTANT, 8)]
+    for at in reversed(range(START, START + 16 * count, 16)):
+        code += [op(LOAD16, 1, 0, 0, at + 6), op(LOAD32, 1, 0, 0, at)]
+    return code + [RETURN], lambda order: struct.pack(order + "I2sH", 1, b"ab", 2) * (2 * count)
+
+
+def chain(size):
+    """Each table stops at a pointer, until the last element of the next shows that it's its own."""
+    count = size // 40 - 1
+    code = [op(FUNC, 1), op(MUL, 0, 0, CONSTANT, 4)]
+    words = []
+    for at in range(START, START + 16 * count, 16):
+        before = max(at - 16, START)
+        words += [0, 0, at + 12, before + 4]
+        code += [op(LOAD32, 1, 0, 0, at), op(ADD, 2, 0, CONSTANT, before), op(STORE32, 2, 1),
+                 op(LOAD32, 1, 15, 0, at + 12), op(LOAD32, 1, 1)]
+    words[3] = 0
+    return code + [RETURN], lambda order: struct.pack(f"{order}{len(words)}I", *words)
+
+
 if __name__ == "__main__":
     code, data = globals()[sys.argv[1]](int(sys.argv[2]))
     for name, contents in ("code", b"".join(code)), ("big", data(">")), ("little", data("<")):
