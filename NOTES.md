@@ -1,10 +1,15 @@
 # Notes
 
 ## Open questions
-- **Should a blurred array be swapped?** Where we can't tell whether an index skips elements, as when
-  a pointer steps through part of each record, we swap them all and list the instruction, as we do for
-  a guessed length. That may swap bytes that rule 8 would keep. Leaving them alone would keep those,
-  but would also leave every grid that's walked row by row unconverted.
+- **Should a pointer that's read by its own address, inside the table that it points into, end that
+  table?** Rule 10 says no. But `[r15+nodes+20]` looks just like a list's head that follows the table,
+  and passing that would swap the text before it. So it ends the table, as any named address does,
+  unless it's in the first element or in one that's already known to have the table's type.
+- **Should a backward walk stop at a pointer of its own type?** It doesn't, since no guessed array
+  does. If that pointer is all that marks the table's first element, the guess runs on into what's
+  before the table, and is listed.
+- **Should rule 9 cover a table whose address is passed in or loaded?** Only constant addresses are
+  grouped, so `(p + 4) + i * 8` and `p + i * 8` are still two interleaved arrays.
 
 ## Rules that must always hold
 1. A field is swapped only when every known access agrees on its position and width, and then it's
@@ -19,12 +24,17 @@
    so.
 8. Bytes between the fields that an index reaches, or before its table, stay as they are and are
    listed, unless something else reaches them.
+9. Whether the code adds a field's offset to a table's constant address or to the element's doesn't
+   change the layouts or the swapped bytes, so long as it also indexes the table's start.
+10. Reading a pointer in one more way never shortens the table that it points into, if it leads to
+    that table's own type.
 
 ## Other rules
 - We assume that a constant within the data's addresses is an address, that arithmetic on addresses
   and indexes doesn't wrap, that a number that's loaded or scrambled and then scaled isn't negative,
   and that a loaded word plus a number is a pointer plus an index.
 - An array that nothing limits is guessed, swapped and listed. Its elements count as known accesses.
+- A blurred array is swapped and listed too, though its index may skip elements that rule 8 would keep.
 - Every function is analyzed, and both sides of every branch, whether or not the game can get there.
 - A mask or a comparison that limits an index gives the array's length. The masks 0xff and 0xffff
   don't, and nor does a limit that's beyond the data. The comparison may come before or after the
@@ -37,11 +47,13 @@
 - An index that nothing limits doesn't reach before its table, so `table[id - 1]` starts at `table`.
 - A guessed array ends before an address that the code or a followed pointer names, unless that's one
   of its own elements with the same type. It also ends with the element that it's inside, and before
-  an element that would hold a stray pointer.
+  an element that would hold a stray pointer. It makes no difference when the type is found out.
+- One that's walked backward takes in the element at such an address, and ends there. It passes a
+  pointer of its own type, but never an address that the code names.
 - A guessed array doesn't end at its own record's later fields, so those conflict if their widths differ.
 - Copying data in pieces of another width, as a byte-by-byte copy does, is a conflict like any other.
 - A word that the code never follows isn't treated as a pointer, even if it looks like one.
-- Code that indexes `table` and `table+4` as separate constants gets two interleaved arrays in the
-  report, and not one array of records.
+- A table's guessed line names an instruction that indexes its start, even if only a field's index is
+  unlimited.
 - Only data is converted, and not code. Pointers keep their values.
 - Saved layouts hold the data's size but no checksum, so that they apply to edited data too.

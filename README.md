@@ -71,6 +71,24 @@ same layouts as `i * 12`, and `i * 12 + j * 2` gives records that each hold an a
 | Has a stride that differs between paths, or steps a pointer or an offset along each record. | blurred, or guessed if nothing limits it |
 | Passes a partly scaled index through memory, a call or any other operation. It's then a new index. | guessed, unless the code limits it again |
 
+## Tables and their fields
+Code often names a field by its own address, as in `[r0+monsters+4]`. So the constant addresses that it
+indexes or steps from with one stride are taken from the lowest up. One that's less than a stride past
+the last table's start is a field of that table's records, and any other starts a new table. Where
+indexes nest, the widest stride counts. The result is that of code that adds the table's start to the
+index, and the field's offset straight afterwards. These are the limits:
+
+- The code doesn't always show where a record starts. A table whose first fields are never indexed
+  starts at its lowest indexed field, so a pointer to a whole record has another type, and ends a guess.
+- Only the distance counts. `monsters+8` with a stride of 8 starts a new table, even if it's meant as
+  the next monster. And an array that starts within a stride of another, with the same stride, is
+  taken for a field of it.
+- The address has to be a constant where it's indexed. One that's passed in, loaded or chosen between
+  two paths first isn't grouped, and nor is an offset that's added to the index, as in
+  `(i * 8 + 4) + monsters`. Those give interleaved arrays, which are guessed separately.
+- A pointer that steps counts by its own step, even if a wider index is then added to it. If it walks
+  over a field and stops at an address that's past the end of the data, its length is guessed.
+
 ## The console
 It's big-endian, with 32-bit registers r0 to r15. A game is a code file and a data file, each of up to
 16 MiB. The data is loaded at 0x10000000, and is all the memory that there is. An instruction is 8
@@ -97,10 +115,13 @@ with a list of values, or as `zero N`.
 ## Speed
 Inferring the layouts takes nearly linear time in the size of the code. Finding them in the data then
 takes a step for each field in each place where it lies, which is linear unless many different types
-or arrays overlap. The games in test/games.py have 16 MiB of code or of data. Most take 1 to 4 seconds
-and under 1 GB, and one function of a million nested loops takes 6 seconds and 2.6 GB. The worst that
-we know of is a function that keeps a sum of 8 indexes in every register, and narrows them all before
-each of 700,000 places where paths meet. That takes 14 seconds and 9 GB.
+or arrays overlap. Code that names a table's field by its address is read twice.
+
+The games in test/games.py have 16 MiB of code or of data. Most take 1 to 4 seconds and under 1 GB.
+One function of a million nested loops takes 6 seconds and 2.6 GB, and a million tables whose fields
+are named by address take up to 20 seconds and 2.1 GB. The most memory that we know of goes to a
+function that keeps a sum of 8 indexes in every register, and narrows them all before each of 700,000
+places where paths meet. That takes 14 seconds and 9 GB.
 
 ## What's proved, and what's tested
 Proved, for any accesses that the analysis records:
@@ -115,5 +136,6 @@ It's also proved that no code file can crash the decoder.
 
 Finding the accesses is only tested: on hand-written games, on random planted layouts that have to be
 recovered exactly, on random spellings of index arithmetic that have to match a plain multiplication,
+on random tables whose fields are named in both ways, on random routes to the pointers into a table,
 and on random programs that an emulator runs in both byte orders. The running time, the assembler
 and the refusal to overwrite an input are only tested too.
