@@ -2,11 +2,11 @@
 import random { Rng }
 import ./assembler
 import ./emulator
-import ./helpers { dungeon }
+import ./helpers { compared, dungeon }
 
 test "the example prints the same on the new machine, but only once it's converted" {
   game = assembler.assemble(dungeon)
-  converted = analyze(machine.decode(game.code), game.data).swaps.convert(game.data)
+  converted = compared(game.code, game.data).swaps.convert(game.data)
   original = emulator.run(game.code, game.data, false, 1000)
   expect original.is_finished and original.outputs[..4] == [10, 30, 1, 250]
   expect emulator.run(game.code, converted, true, 1000) == original
@@ -68,7 +68,7 @@ test "unless a doubt says otherwise, a game makes only known accesses, and ports
 fn is_ported_without_doubt(source: Str) -> Bool {
   game = assembler.assemble(source)
   program = machine.decode(game.code)
-  found = analyze(program, game.data)
+  found = compared(game.code, game.data)
   if not found.doubts.all(line => line.starts_with("untouched")) { return false }
 
   known = placement.place(inference.infer(program, game.data.size), game.data).accesses
@@ -149,7 +149,7 @@ test "no constant, however extreme, stops the analysis" (seed: u64) {
     for line in 0..10 { source.add("l{line}: {extreme_instruction(edit rng)}\n") }
 
     game = assembler.assemble("{source} ret r0\n d: u32 d, d+4, d+16, -1")
-    swaps = analyze(machine.decode(game.code), game.data).swaps
+    swaps = compared(game.code, game.data).swaps
     expect swaps.convert(swaps.convert(game.data)) == game.data
   }
 }

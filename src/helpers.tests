@@ -1,8 +1,12 @@
-import ./analysis
+import ./analysis { Analysis }
 import ./assembler
 import ./inference
 import ./machine { Program }
 import ./placement { Placement }
+import ./plain/analysis as plain_analysis
+import ./plain/machine as plain_machine
+import ./plain/swaps_file as plain_swaps_file
+import ./swaps_file
 
 pub const dungeon: Str = embed "../examples/dungeon.s"
 
@@ -13,11 +17,21 @@ pub fn with_placement<T: Owned>(source: Str, look: fn(Placement) -> T) -> T {
   look(placement.place(inference.infer(machine.decode(game.code), game.data.size), game.data))
 }
 
+// Analyzes a game, and checks that the plain version gives the same report, layouts and data.
+pub fn compared(code: [u8], data: [u8]) -> Analysis {
+  found = analysis.analyze(machine.decode(code), data)
+  plain = plain_analysis.analyze(plain_machine.decode(code), data)
+  expect found.report() == plain.report()
+  expect swaps_file.encode(found.swaps) == plain_swaps_file.encode(plain.swaps)
+  expect found.swaps.convert(data) == plain.swaps.convert(data)
+  found
+}
+
 // Returns the report, having checked that the data converts to what `source` would assemble to on
 // the new machine: every u16 and u32 reversed, and every other byte where it was.
 pub fn report(source: Str) -> Text {
   game = assembler.assemble(source)
-  found = analysis.analyze(machine.decode(game.code), game.data)
+  found = compared(game.code, game.data)
   if found.swaps.convert(game.data) != little_endian(source) {
     panic("the data is converted wrongly:\n{source}\n{found.report()}")
   }

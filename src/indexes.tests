@@ -1,8 +1,6 @@
 // Hand-written games that work out an index in several steps.
-import ./analysis
 import ./assembler
-import ./helpers { report }
-import ./machine
+import ./helpers { compared, report }
 
 // Runs the lines with r4 counting from 0 to 2.
 fn counted(lines: [Str]) -> Text {
@@ -138,7 +136,7 @@ test "paths that choose different fields of a record leave the rest of it alone"
 // Returns the kinds of doubt, other than untouched bytes.
 fn doubts(code: Str) -> List<Text> {
   game = assembler.assemble("{code} table: zero 8192")
-  found = analysis.analyze(machine.decode(game.code), game.data)
+  found = compared(game.code, game.data)
   found.doubts.map(line => Text(line.cut(' ').0)).filter(kind => kind != "untouched")
 }
 

@@ -1,9 +1,8 @@
 // Plants random layouts in a game, with code that reads all of them, and expects the analysis to
 // convert every field and nothing else.
 import random { Rng }
-import ./analysis
 import ./assembler
-import ./machine
+import ./helpers { compared }
 
 type Kind =
   | number(width: Int)
@@ -134,7 +133,7 @@ test "planted layouts are recovered exactly" (seed: u64) {
   game.code.add("ret 0\n")
   for record in 0..4 { game.add_visitor(record) }
 
-  found = analysis.analyze(machine.decode(assembler.assemble(game.code).code), game.big)
+  found = compared(assembler.assemble(game.code).code, game.big)
   expect found.doubts.filter(line => not line.starts_with("untouched")) == []
   expect found.swaps.convert(game.big) == game.little
 }

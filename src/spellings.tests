@@ -3,7 +3,7 @@
 import random { Rng }
 import ./analysis { Analysis }
 import ./assembler
-import ./helpers { without_code_offsets }
+import ./helpers { compared, without_code_offsets }
 import ./machine
 
 type Source = counter | countdown | parameter | loaded(bits: Int)
@@ -105,7 +105,7 @@ fn Plan.analyze(self, body: Str) -> Analysis {
   call = if @address is :passed { "move r0, table\n" } else { "" }
   labels = "slot: zero 4\n cells: zero {table_offset - 4}\n table: zero 1\n"
   source = "func 0\n {call} call r0, f\n ret 0\n{@function(body)}{labels}"
-  analysis.analyze(machine.decode(assembler.assemble(source).code), @data().0)
+  compared(assembler.assemble(source).code, @data().0)
 }
 
 // Multiplies each index by its stride, and adds it to the address, outermost first.

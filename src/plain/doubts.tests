@@ -1,0 +1,138 @@
+// Lists the places that a person should look at before trusting the converted data.
+import ./accesses { Stretch, Width }
+import ./machine { Site }
+import ./placement { Placement }
+import ./series { Range }
+import ./types { TypeId }
+
+// One of the instructions that disagree about some bytes.
+data Witness { width: Width, phase: Int, site: Site }
+
+// Why some bytes of the data are doubtful.
+type Reason = conflict(List<Witness>) | guessed(stride: Int, site: Site) | stray | untouched
+
+// Returns a line for each doubt, or for each series of doubts that repeat.
+pub fn list(found: Placement) -> List<Text> {
+  var lines = List<Text>()
+  for site in untraced_sites(found) {
+    lines.push("untraced   {code(site)} uses or passes on an address that's worked out as a number")
+  }
+
+  for site in dereferenced_sites(found, found.blurred) {
+    lines.push("blurred    {code(site)} may skip some of the elements that it's taken to reach")
+  }
+
+  for site in dereferenced_sites(found, found.outside.keys()) {
+    lines.push("outside    {code(site)} reaches outside the data")
+  }
+
+  for reason, ranges in doubtful_ranges(found) {
+    for each in series.fold(ranges) {
+      place = "{series.address(each.first.start)}, {each.first.size.with_noun("byte", "bytes")}"
+      lines.push("{reason.label().pad_end(9)}  {place}{each.repeats()}{reason.details()}")
+    }
+  }
+
+  lines
+}
+
+fn code(site: Site) -> Text { "code 0x{(Int(site) * machine.instruction_size).hex(1)}" }
+
+fn untraced_sites(found: Placement) -> List<Site> {
+  var sites = (found.untraced + dereferenced_sites(found, found.numbers)).sorted()
+  sites.dedup()
+  sites
+}
+
+fn dereferenced_sites(found: Placement, uses: [(Site, TypeId)]) -> List<Site> {
+  var sites = List<Site>()
+  for (site, id) in uses {
+    if found.types.is_dereferenced(id) { sites.push(site) }
+  }
+
+  sites.sort()
+  sites.dedup()
+  sites
+}
+
+// The reasons come in order of importance, and each one's ranges in order of their starts.
+fn doubtful_ranges(found: Placement) -> Map<Reason, List<Range>> {
+  var ranges = Map<Reason, List<Range>>()
+  stretches = found.accesses.doubtful_stretches()
+  conflicts = stretches.filter(stretch => stretch.verdict is :conflicting)
+  for i, witnesses in find_witnesses(found, conflicts) {
+    ranges.get_or_insert(:conflict(witnesses), []).push(range_of(conflicts[i]))
+  }
+
+  size = found.accesses.size()
+  for start in 0..size {
+    if found.is_stray_pointer(start) {
+      ranges.get_or_insert(:stray, []).push(Range { start, size: 4 })
+    }
+  }
+
+  var guesses = found.guesses()
+  guesses.sort_by_int(run => min(run.first, run.offset_of(run.count - 1)))
+  for run in guesses {
+    start = min(run.first, run.offset_of(run.count - 1))
+    range = Range { start, size: min(run.count * run.stride.abs(), size - start) }
+    edit same = ranges.get_or_insert(:guessed(run.stride.abs(), run.site), [])
+    if same.last() != range { same.push(range) }
+  }
+
+  for stretch in stretches {
+    if stretch.verdict is :untouched {
+      ranges.get_or_insert(:untouched, []).push(range_of(stretch))
+    }
+  }
+
+  ranges
+}
+
+fn range_of(stretch: Stretch) -> Range {
+  Range { start: stretch.start, size: stretch.end - stretch.start }
+}
+
+// For each conflict, finds an instruction for each width and alignment that it's accessed with.
+fn find_witnesses(found: Placement, conflicts: [Stretch]) -> List<List<Witness>> {
+  var witnesses = List.filled(conflicts.size, List<Witness>())
+  if conflicts.is_empty() { return witnesses }
+  for place in found.places {
+    for member, link in found.types.members(place.type_id) {
+      :field(offset, width) = member else continue
+      at = place.offset + offset
+      if not 0 <= at <= found.accesses.size() - width { continue }
+      if found.accesses.agreed_width(at) is not none { continue }
+      index = conflicts.partition_point(stretch => stretch.end <= at)
+      phase = (at - conflicts[index].start) % width
+      edit known = witnesses[index]
+      if not known.any(witness => witness.width == width and witness.phase == phase) {
+        known.push(Witness { width, phase, site: link.site })
+      }
+    }
+  }
+
+  for edit known in witnesses { known.sort_by(witness => (witness.site, witness.phase)) }
+
+  witnesses
+}
+
+fn Reason.label(self) -> Str {
+  match self {
+    :conflict(_) => "conflict"
+    :guessed(..) => "guessed"
+    :stray => "stray"
+    :untouched => "untouched"
+  }
+}
+
+fn Reason.details(self) -> Text {
+  match self {
+    :conflict(witnesses) => {
+      ": " + witnesses.map(witness => "u{8 * witness.width} at {code(witness.site)}").join(", ")
+    }
+    :guessed(stride, site) => ": nothing limits the array of stride {stride} at {code(site)}"
+    :stray => ": a pointer that leads outside the data"
+    :untouched => ""
+  }
+}

@@ -1,0 +1,772 @@
+// What a register holds, as a sum of named values times constants. The names show that
+// `(i << 1) + i` is one index times 3, and not two indexes that could each be anything.
+
+import ./machine { Operation, Site, Transfer }
+import ./span { Span }
+import ./value { Base, Relation, Value, pointer_rank }
+
+// A sum with more indexes than this is cut down to one, so that an instruction takes constant time.
+const max_indexes = 8
+
+type Term {
+  name: Base,    // Within one pass through a block, terms of the same name hold the same value.
+  value: Value,  // What's known of that value.
+  factor: i32 = 1,
+  is_offset: Bool = false,  // Whether the way that it was added shows that it isn't the pointer.
+  // Values with different names but one origin may be the same number, or multiples of it.
+  origin: u64,
+  widest_stride: u32 = 0,  // For a value that's been merged, the widest stride on any one path.
+  trust: Trust = :exact,
+  // The rest say how the code put the sum together, which decides how its arrays are described.
+  shift: i32 = 0,  // The part of the sum's constant that goes with this term.
+  inset: i32 = 0,  // The part of the shift that's an offset within an element.
+  site: Site = 0,  // Where it was added to the pointer. The pointer has the latest such site.
+}
+
+// No two terms have the same name, and no factor is 0. The arithmetic wraps, as the console's does.
+pub type Sum { terms: Frozen<List<Term>>, constant: i32 }
+
+fn sum_of(take terms: List<Term>, constant: i32) -> Sum {
+  Sum { terms: Frozen.of(terms), constant }
+}
+
+pub fn Sum.of(name: Base, known: Value) -> Sum {
+  sum_of([Term { name, value: known, origin: origin_of(name) }], 0)
+}
+
+// A 32-bit value that the function can't see into.
+pub fn opaque(name: Base) -> Sum { Sum.of(name, Value.of(name)) }
+
+pub fn constant(n: i32, data_size: Size) -> Sum {
+  base = value.constant(n, data_size).base
+  if base is :number { sum_of([], n) } else { opaque(base) }
+}
+
+// Whether it's the same on every pass through the code.
+fn Sum.is_fixed(self) -> Bool { @terms.all(term => term.name is :global(_)) }
+
+fn Sum.single(self) -> Int? { @value().as_number().single() }
+
+fn Sum.find(self, name: Base) -> Int? { @terms.find_where(term => term.name == name) }
+
+fn Term.is_pointer(self) -> Bool { not @is_offset and @value.base is not :number }
+
+fn Sum.pointer(self) -> read Term? { @terms.first_where(term => term.is_pointer()) }
+
+// What's scaled is a number, whatever else it might have been.
+fn Term.scaled(self) -> Term {
+  known = if pointer_rank(@value.base) == 1 { value.unknown_number() } else { @value }
+  Term { ..self, value: known, is_offset: true }
+}
+
+pub fn compute(operation: Operation, left: Sum, right: Sum, site: Site, data_size: Size) -> Sum {
+  if left.is_fixed()
+      and right.is_fixed()
+      and left.single() is some(a)
+      and right.single() is some(b) {
+    // An address plus a number is still within the object at that address.
+    is_offset = operation is :add | :sub
+      and left.terms.is_empty() != right.terms.is_empty()
+      and (operation is :add or right.terms.is_empty())
+    if not is_offset {
+      return constant(value.evaluate(operation, u32.wrap(a), u32.wrap(b)), data_size)
+    }
+  }
+
+  match operation {
+    :add => left.plus(right, 1, site)
+    :sub => left.plus(right, -1, site)
+    :mul if left.is_fixed() and left.single() is some(factor) => right.times(i32.wrap(factor))
+    :mul if right.single() is some(factor) => left.times(i32.wrap(factor))
+    :mul if left.single() is some(factor) => right.times(i32.wrap(factor))
+    :shl if right.single() is some(bits) => left.times(i32.wrap(1 << (bits & 31)))
+    else => {
+      known = value.scrambled(operation, left.value(), right.value(), data_size)
+      made_from(site, known, Int(operation), left, right.fingerprint())
+    }
+  }
+}
+
+fn Term.times(self, factor: i32) -> Term {
+  Term { ..self, factor: @factor *% factor, shift: @shift *% factor, inset: @inset *% factor }
+}
+
+fn Sum.times(self, factor: i32) -> Sum {
+  simplified(@offset_terms().map(term => term.scaled().times(factor)), @constant *% factor)
+}
+
+// A constant that comes with an index, as in `table + (12 * i + 4)`, moves the start of the array.
+fn Sum.offset_terms(self) -> List<Term> {
+  is_one_index = @terms.size == 1 or (@terms.size > 1 and @levels().size == 1)
+  @terms.map(term => if is_one_index { Term { ..term, inset: 0 } } else { term })
+}
+
+// `sign` is 1 to add `other`, or -1 to subtract it.
+fn Sum.plus(self, other: Sum, sign: i32, site: Site) -> Sum {
+  if other.terms.is_empty() { return @shifted(other.constant *% sign) }
+  if @terms.is_empty() and sign == 1 { return other.shifted(@constant) }
+
+  // Whichever side looks more like a pointer is the pointer, and the other is an offset from it.
+  (own_rank, other_rank) = (@rank_beside(other), other.rank_beside(self))
+  keeps_own = own_rank > other_rank and (sign == 1 or other_rank == 0)
+  keeps_other = other_rank > own_rank and sign == 1
+  is_own_outer = keeps_own or (not keeps_other and @widest_step() >= other.widest_step())
+  var terms = @addends(keeps_own, is_own_outer, site)
+  for added in other.addends(keeps_other, not is_own_outer, site) {
+    if @find(added.name) is some(at) {
+      terms[at] = terms[at].plus(added.times(sign), site)
+    } else {
+      terms.push(added.times(sign))
+    }
+  }
+
+  terms.retain(term => term.factor != 0)
+  if not (keeps_own or keeps_other) or is_plain_sum(terms) { choose_pointer(edit terms) }
+  total = simplified(terms, @constant +% other.constant *% sign)
+
+  // The distance between two addresses is a number of its own.
+  if total.terms.count(term => term.value.base is :global(_)) > 1 {
+    return sum_of([total.collapsed(:result(site))], 0)
+  }
+
+  if total.terms.count(term => term.is_offset) > max_indexes { total.cut_down(site) } else { total }
+}
+
+// Makes one index of them all. It's blurred, since it may be added to one of them again.
+fn Sum.cut_down(self, site: Site) -> Sum {
+  index = sum_of(@terms.filter(term => term.is_offset), 0).collapsed(:result(site))
+  var terms = @terms.filter(term => not term.is_offset)
+  terms.push(Term { ..index, is_offset: true, site, trust: index.trust.and_also(:blurred) })
+  sum_of(terms, @constant)
+}
+
+// A value that's on both sides is being scaled, so it isn't the pointer.
+fn Sum.rank_beside(self, other: Sum) -> Int {
+  pointer = @pointer() else return 0
+  if other.find(pointer.name) is none { pointer_rank(pointer.value.base) } else { 0 }
+}
+
+fn Sum.widest_step(self) -> Int { @terms.map(term => term.step()).max() else 0 }
+
+// Returns the terms as they go into a larger sum.
+fn Sum.addends(self, keeps_pointer: Bool, is_outer: Bool, site: Site) -> List<Term> {
+  if keeps_pointer {
+    return @terms.map(term => if term.is_pointer() { Term { ..term, site } } else { term })
+  }
+
+  (if is_outer { copy @terms.value } else { @offset_terms() }).map(term => Term {
+    ..term,
+    is_offset: true,
+    site,
+  })
+}
+
+fn Term.plus(self, other: Term, site: Site) -> Term {
+  Term {
+    ..@scaled(),
+    factor: @factor +% other.factor,
+    shift: @shift +% other.shift,
+    inset: @inset +% other.inset,
+    site,
+  }
+}
+
+// Whether all that may be a pointer is added just once. A difference is more likely a length.
+fn is_plain_sum(terms: [Term]) -> Bool {
+  terms.all(term => term.factor == 1 or term.value.base is :number)
+}
+
+// In `p + i`, either may be the pointer. Adding `i` again shows that it's `p`.
+fn choose_pointer(edit terms: [Term]) {
+  highest = terms.map(term => pointer_rank(term.value.base)).max() else 0
+  is_clear =
+    is_plain_sum(terms) and terms.count(term => pointer_rank(term.value.base) == highest) == 1
+  for edit term in terms {
+    term.is_offset = not (is_clear and highest > 0 and pointer_rank(term.value.base) == highest)
+  }
+}
+
+// A constant that's added by itself is an offset within the innermost element.
+fn Sum.shifted(self, n: i32) -> Sum {
+  if n == 0 { return self }
+  var terms = copy @terms.value
+  total = @constant +% n
+  at = terms.find_max_by(term => term.depth()) else return sum_of([], total)
+  (terms[at].shift, terms[at].inset) = (terms[at].shift +% n, terms[at].inset +% n)
+
+  // In `table + 4 + 12 * i - 4`, it only undoes the pointer's own constant.
+  if terms.size == 2
+      and terms[1 - at].is_pointer()
+      and terms[1 - at].value.span.stride == 0
+      and terms[1 - at].shift.sign() == -n.sign()
+      and Int(total) % terms[at].factor == 0 {
+    (terms[1 - at].shift, terms[at].shift) = (0, total)
+  }
+
+  sum_of(terms, total)
+}
+
+// Drops the terms that have cancelled, and leaves their constants with the innermost that remains.
+fn simplified(take terms: List<Term>, constant: i32) -> Sum {
+  terms.retain(term => term.factor != 0)
+  var unclaimed = constant
+  for term in terms { unclaimed = unclaimed -% term.shift }
+
+  if terms.find_max_by(term => term.depth()) is some(at) {
+    terms[at].shift = terms[at].shift +% unclaimed
+  }
+
+  sum_of(terms, constant)
+}
+
+// The constant address in a sum, which may turn out to be that of a field of a table.
+
+pub data Address {
+  base: u32,    // The constant in the code, as an offset in the data.
+  offset: Int,  // The same, with any number that was added to it before it was indexed.
+}
+
+pub fn Sum.address(self) -> Address? {
+  pointer = try @pointer()
+  :global(base) = pointer.value.base else return none
+  (steps, first) = (pointer.value.span, pointer.value.span.anchor - pointer.value.inset)
+
+  // A pointer that steps has had its numbers added up, and a whole stride may be one of the steps.
+  added = if steps.stride == 0 {
+    first + pointer.shift
+  } else if 0 <= first < steps.stride {
+    first
+  } else {
+    0
+  }
+
+  Address { base, offset: base + added }
+}
+
+// Returns the positions of the indexes, outermost first.
+fn Sum.indexes(self) -> List<Int> {
+  var order = List.filled_by(@terms.size, position => position)
+  order.retain(position => not @terms[position].is_pointer())
+  order.sort_by(position => @terms[position].depth())
+  order
+}
+
+// If the sum still holds a constant address itself, returns the factors of its indexes, outermost
+// first.
+pub fn Sum.address_factors(self) -> List<i32> {
+  if @pointer()?.name is not some(:global(_)) { return [] }
+  @indexes().map(position => @terms[position].factor)
+}
+
+// Returns this sum less `field`, written with another constant address in place of its own.
+pub fn Sum.rebased(self, base: u32, field: i32) -> Sum {
+  var terms = copy @terms.value
+  edit pointer = terms.first_where(term => term.is_pointer()) else panic("it has an address")
+  :global(own) = pointer.name else panic("it holds the constant itself")
+  (name, distance) = (Base.global(base), i32.wrap(Int(own) - base - field))
+  pointer = Term {
+    ..pointer,
+    name,
+    value: Value.of(name),
+    origin: origin_of(name),
+    shift: pointer.shift +% distance,
+  }
+
+  sum_of(terms, @constant +% distance)
+}
+
+// Adds a field's offset. If the inner index counts from 1, as in `table[i].items[id - 1]`, it goes
+// with the outer one. Otherwise it would cancel the -1, and `items` would start an element early.
+pub fn Sum.at_field(self, field: i32) -> Sum {
+  var terms = copy @terms.value
+  order = @indexes()
+  innermost = order.last() else panic("it has an index")
+  at = if terms[innermost].shift < 0 { order[0] } else { innermost }
+  (terms[at].shift, terms[at].inset) = (terms[at].shift +% field, terms[at].inset +% field)
+  sum_of(terms, @constant +% field)
+}
+
+// A comparison limits an index, and so every sum that the index is in, whether that's worked out
+// before the comparison or after it.
+
+// The terms of a sum that a comparison tells us about. The sum is those plus a member of `rest`.
+type Focus { terms: u16, rest: Span }
+
+// What's been learned of an index. If the index is a sum of several terms, it gets a new name.
+pub type Finding { terms: List<Term>, index: Term }
+
+// Pointers are compared within their innermost array, and a number limits its outermost index.
+fn Sum.focus(self) -> Focus {
+  if @pointer() is none {
+    outermost = @unfilled_levels()[0]
+    return Focus { terms: outermost.terms, rest: @span_without(outermost.terms) }
+  }
+
+  innermost = @levels().last() else panic("there's always a level")
+  Focus { terms: innermost.terms, rest: span.exactly(innermost.constant) }
+}
+
+fn Sum.terms_in(self, focus: Focus) -> List<Term> {
+  var terms = List<Term>()
+  for position, term in @terms.value {
+    if (focus.terms >> position) & 1 == 1 { terms.push(term) }
+  }
+
+  terms
+}
+
+// Returns what's learned on a path where this sum has this relation to `other`.
+pub fn Sum.finding(self, relation: Relation, other: Sum, new_name: Base) -> Finding? {
+  own = @value()
+  narrowed = own.given(relation, other.value())
+  if narrowed == own or own.base is :global(_) and narrowed.base is :number { return none }
+
+  // What looked like a pointer has turned out to be a small number.
+  if narrowed.base != own.base {
+    known = value.number(narrowed.span.plus(span.exactly(-Int(@constant))))
+    index = if @terms.value is [only] { only } else { @collapsed(new_name) }
+    return Finding { terms: @terms.value, index: Term { ..index, value: known } }
+  }
+
+  focus = @focus()
+  bounds = narrowed.span.plus(focus.rest.times(-1))
+  var terms = @terms_in(focus)
+  if terms is [only] {
+    if only.is_offset and only.value.base is :global(_) { return none }
+    known = if only.is_pointer() { only.value } else { only.scaled().value }
+    return Finding {
+      terms: [Term { ..only, factor: 1 }],
+      index: Term { ..only, value: known.grown(try known.span.scaling_into(only.factor, bounds)) },
+    }
+  }
+
+  var divisor = 0
+  for term in terms { divisor = divisor.gcd(term.factor) }
+
+  if divisor == 0 { return none }
+  for edit term in terms { term.factor = i32(Int(term.factor) / divisor) }
+
+  var index = sum_of(terms, 0).collapsed(new_name)
+  index.value = value.number(try index.value.span.scaling_into(divisor, bounds))
+  Finding { terms, index }
+}
+
+pub fn Sum.given(self, finding: Finding) -> Sum {
+  at = @find(finding.terms[0].name) else return self
+  multiple = Int(@terms[at].factor) / finding.terms[0].factor
+  var terms = copy @terms.value
+  for found in finding.terms[1..] {
+    other = @terms[@find(found.name) else return self]
+    if other.factor != multiple * found.factor { return self }
+    terms[at].shift = terms[at].shift +% other.shift
+    terms[at].inset = terms[at].inset +% other.inset
+  }
+
+  // A pointer's bounds are from its base, so they say nothing about a copy that's been scaled.
+  (own, base) = (terms[at], finding.index.value.base)
+  is_comparable = base is :number or base == own.value.base
+  if own.factor != multiple * finding.terms[0].factor or not is_comparable { return self }
+  terms[at] = Term {
+    ..finding.index,
+    factor: i32.wrap(multiple),
+    is_offset: own.is_offset,
+    shift: own.shift,
+    inset: own.inset,
+    site: own.site,
+  }
+
+  terms.retain(term => finding.terms[1..].all(found => found.name != term.name))
+  sum_of(terms, @constant)
+}
+
+// Returns the number at which a loop that compares this sum with `other` is likely to stop.
+pub fn Sum.stop(self, other: Sum) -> Int? { (try @value().relative(other.value())).high }
+
+// The same, for one of the values in the sum.
+pub fn Sum.stop_for(self, name: Base, other: Sum) -> Int? {
+  focus = @focus()
+  [only] = @terms_in(focus) else return none
+  if only.name != name { return none }
+  (distance, factor) = ((try @stop(other)) - (try focus.rest.single()), Int(only.factor))
+  distance.ceil_div(factor.abs()) * factor.sign()
+}
+
+// Reads a sum as a path through nested arrays, with the widest stride outermost.
+
+// One array on the path.
+type Level {
+  span: Span,  // The offsets that it reaches, from where the level before it leads.
+  inset: Int = 0,
+  constant: Int = 0,  // How much of each offset doesn't come from `terms`.
+  terms: u16 = 0,     // A bit for each term that indexes it.
+  site: Site = 0,
+  is_index: Bool = false,  // It's false for the steps that the pointer itself takes.
+}
+
+fn Term.step(self) -> Int { Int(@factor).abs() * max(@value.span.stride, 1) }
+
+// The pointer comes first, and then the indexes from the widest step to the narrowest.
+fn Term.depth(self) -> Int {
+  if @is_pointer() { Int.min_value() } else { -@step() }
+}
+
+fn Term.offsets(self) -> Span {
+  if @is_pointer() { @value.span } else { @value.as_number().times(@factor) }
+}
+
+fn Term.level(self, position: Int) -> Level {
+  offsets = @offsets().plus(span.exactly(@shift))
+  is_whole_elements = not @is_pointer() and Int(@shift) % max(offsets.stride, 1) == 0
+  Level {
+    span: offsets,
+    inset: if is_whole_elements {
+      0
+    } else {
+      Int(@inset) + if @is_pointer() { @value.inset } else { 0 }
+    },
+    constant: @shift,
+    terms: u16(1) << position,
+    site: @site,
+    is_index: not @is_pointer(),
+  }
+}
+
+fn Level.move(edit self, distance: Int) {
+  @span = @span.plus(span.exactly(distance))
+  @constant += distance
+}
+
+// Whether the inner level leaves no gaps between this one's elements.
+fn Level.is_filled_by(self, inner: Level) -> Bool {
+  stride = inner.span.stride
+  @span.stride % stride == 0 and (inner.span.count() else @span.stride) * stride >= @span.stride
+}
+
+// Indexes that were added together make one flat array, if that reaches the same bytes. It might
+// not if a length has to be guessed.
+fn Level.is_flat_with(self, inner: Level) -> Bool {
+  is_counted = @span.count() is not none and inner.span.count() is not none
+  @is_index
+    and @site == inner.site
+    and @is_filled_by(inner)
+    and (is_counted or @span.stride == inner.span.stride)
+}
+
+fn Level.plus(self, inner: Level) -> Level {
+  Level {
+    ..self,
+    span: @span.plus(inner.span),
+    inset: @inset + inner.inset,
+    constant: @constant + inner.constant,
+    terms: @terms | inner.terms,
+  }
+}
+
+// Returns at least one level. Only a lone level can have no stride.
+fn Sum.levels(self) -> List<Level> { @levels_by((outer, inner) => outer.is_flat_with(inner)) }
+
+// The same, but with every array flat that leaves no gaps.
+fn Sum.unfilled_levels(self) -> List<Level> {
+  @levels_by((outer, inner) => outer.is_filled_by(inner))
+}
+
+fn Sum.levels_by(self, is_flat: fn(Level, Level) -> Bool) -> List<Level> {
+  var order = List.filled_by(@terms.size, position => position)
+  order.sort_by(position => @terms[position].depth())
+
+  // A term with just one value is a constant. It goes with the next level that has a stride.
+  var levels = List<Level>(), carried = 0, start = @constant
+  for position in order {
+    var level = @terms[position].level(position)
+    start = start -% @terms[position].shift
+    if level.span.single() is some(n) {
+      if level.is_index { carried += n } else { start = start +% i32.wrap(n) }
+      continue
+    }
+
+    level.move(replace(edit carried, 0))
+    while levels.last() is some(outer) and is_flat(outer, level) {
+      level = outer.plus(level)
+      _ = levels.pop()
+    }
+
+    levels.push(level)
+  }
+
+  // With no upper bound, as in `table[id - 1]`, we assume that the code doesn't index before the
+  // start.
+  for edit level in levels {
+    if level.is_index and level.span.high is none {
+      level.span = level.span.at_least(0) else panic("the span has no upper bound")
+    }
+  }
+
+  if levels.is_empty() { levels.push(Level { span: span.exactly(0) }) }
+  last = levels.size - 1
+  levels[0].move(start)
+  levels[last].move(carried)
+  levels[last].inset += carried
+  levels
+}
+
+// Returns the number, or the pointer into the innermost array. For each array that's outside that
+// one, `enter` gets the pointer to its element, and the base that then stands for that element.
+pub fn Sum.resolve(self, enter: fn(Site, Value, Base)) -> Value {
+  pointer = @pointer() else return value.number(@span_without(0))
+  if @terms.size == 1 {  // This is the usual case, and needs no list of levels.
+    if @constant == 0 { return pointer.value }
+    offsets = pointer.value.span.plus(span.exactly(@constant))
+    return pointer.value.with_span(offsets, pointer.value.inset + pointer.inset)
+  }
+
+  var reached = copy pointer.value, outer = u16(0)
+  for depth, level in @levels() {
+    if depth > 0 {
+      element: Base = :element(pointer.site, outer)
+      enter(level.site, reached, element)
+      reached.base = element
+    }
+
+    reached = reached.with_span(level.span, level.inset)
+    outer |= level.terms
+  }
+
+  reached
+}
+
+pub fn Sum.value(self) -> Value {
+  @resolve((_, _, _) => {})
+}
+
+// Splits the address of a load or a store into a pointer and the offset of a field. A field may lie
+// before the pointer, which isn't the same as indexing before the start.
+pub fn Sum.displaced(self, offset: i32, site: Site, data_size: Size) -> (Sum, i32) {
+  displacement = constant(offset, data_size)
+  if @pointer() is not none and displacement.terms.is_empty() { return (self, offset) }
+  (compute(:add, self, displacement, site, data_size), 0)
+}
+
+// Returns what a sum with no pointer comes to, leaving out some of its terms.
+fn Sum.span_without(self, terms: u16) -> Span {
+  var total = span.exactly(@constant)
+  for position, term in @terms.value {
+    if (terms >> position) & 1 == 0 { total = total.plus(term.offsets()) }
+  }
+
+  total
+}
+
+// What becomes of a register's sum where paths meet.
+
+// Grows the members that are known of a named value to include the ones that arrive.
+pub type Growth = join | widen(stop: Int?)
+
+fn Growth.apply(self, known: Value, arriving: Value) -> Value {
+  known.grown(match self {
+    :join => known.span.join(arriving.span)
+    :widen(stop) => known.span.widen(arriving.span, stop)
+  })
+}
+
+// Returns a sum that covers both, if they have the same indexes. If the paths choose different
+// fields of one element, the choice becomes one more index, with this name.
+pub fn Sum.joined(self, arriving: Sum, name: Base, growth: fn(Base) -> Growth) -> Sum? {
+  (distance, has_choice) = (arriving.constant -% @constant, @find(name) is not none)
+  if distance == 0 and not has_choice { return @joined_alike(arriving, growth) }
+  other = try arriving.shifted(0 -% distance).choosing(name, distance)
+  (if has_choice { self } else { try @choosing(name, 0) }).joined_alike(other, growth)
+}
+
+// Adds a term for the offset of a field, if that's within an element of every index.
+fn Sum.choosing(self, name: Base, offset: i32) -> Sum? {
+  indexes = @terms.filter(term => not term.is_pointer())
+  innermost = try indexes.min_by(term => Int(term.factor).abs())
+  if Int(offset).abs() >= Int(innermost.factor).abs() or indexes.size >= max_indexes { return none }
+  known = value.number(span.exactly(offset))
+  choice = Term {
+    name,
+    value: known,
+    origin: origin_of(name),
+    is_offset: true,
+    site: innermost.site,
+  }
+
+  sum_of(@terms.value + [choice], @constant)
+}
+
+fn Sum.joined_alike(self, arriving: Sum, growth: fn(Base) -> Growth) -> Sum? {
+  if @constant != arriving.constant or @terms.size != arriving.terms.size { return none }
+  var terms = List<Term>(), has_grown = false
+  for known in @terms.value {
+    other = arriving.terms[try arriving.find(known.name)]
+    term = try known.joined(other, growth)
+    has_grown = has_grown or term.knowledge() != known.knowledge()
+    terms.push(term)
+  }
+
+  if terms.count(term => term.is_pointer()) > 1 { return none }
+  if has_grown { sum_of(terms, @constant) } else { self }
+}
+
+fn Term.joined(self, other: Term, growth: fn(Base) -> Growth) -> Term? {
+  if @factor != other.factor { return none }
+
+  // A value may be known to be a number on just one path, or be a merge that's grown since.
+  known = if @value.base == other.value.base {
+    if @value == other.value { @value } else { growth(@name).apply(@value, other.value) }
+  } else if covers(@value, other.value, @name) {
+    @value
+  } else if covers(other.value, @value, @name) {
+    other.value
+  } else {
+    return none
+  }
+
+  is_offset = known.base is :number or @is_unscaled_offset() or other.is_unscaled_offset()
+  Term { ..other, value: known, is_offset }.with_doubts_of(self)
+}
+
+fn Term.is_unscaled_offset(self) -> Bool { @is_offset and @value.base is not :number }
+
+// All that can only grow as more paths arrive.
+fn Term.knowledge(self) -> (Value, Bool, u64, u32, Trust) {
+  (@value, @is_offset, @origin, @widest_stride, @trust)
+}
+
+fn Term.with_doubts_of(self, earlier: Term) -> Term {
+  Term {
+    ..self,
+    origin: if earlier.origin == origin_of(@name) { @origin } else { earlier.origin },
+    widest_stride: max(@widest_stride, earlier.widest_stride),
+    trust: @trust.and_also(earlier.trust),
+  }
+}
+
+// Whether `wider` says less about the value of this name than `other`, which has another base.
+fn covers(wider: Value, other: Value, name: Base) -> Bool {
+  pointer_rank(wider.base) == 1 and (other.base is :number or wider.base == name)
+}
+
+pub fn Sum.is_named(self, name: Base) -> Bool { @terms.value is [only] and only.name == name }
+
+// Returns the same value as a loop starts with it. What the loop makes of it has a new origin.
+pub fn Sum.entering_loop(self, name: Base) -> Sum {
+  sum_of([Term { ..@collapsed(name), origin: origin_of(name) }], 0)
+}
+
+// Returns a value of this name that covers both.
+pub fn Sum.merged(self, arriving: Sum, name: Base, growth: Growth, enters_loop: Bool) -> Sum {
+  known = if @is_named(name) { @terms[0] } else { @collapsed(name) }
+  var other = arriving.collapsed(name)
+  if enters_loop { other.origin = known.origin }
+
+  // A loop's own steps fill in their own gaps.
+  if arriving.terms.any(term => term.name == name or term.origin == origin_of(name)) {
+    other = Term { ..known, value: other.value, trust: arriving.lasting_trust() }
+  }
+
+  // Where the bases differ, each path is assigned to a new one, and has its doubts listed there.
+  doubted = other.with_doubts_of(known)
+  both = if known.value.base == other.value.base {
+    Term { ..doubted, value: growth.apply(known.value, other.value) }
+  } else if known.value.base == name {
+    Term { ..known, origin: doubted.origin }
+  } else {
+    Term { name, value: Value.of(name), origin: doubted.origin }
+  }
+
+  if @is_named(name) and both == known { self } else { sum_of([both], 0) }
+}
+
+// Notices where a sum may reach more bytes than the code does, so that it can be listed as a doubt.
+
+pub type Trust =
+  | exact
+  | blurred  // Some of the offsets may never be used, but they're the best that we know.
+  | lost     // The offsets have gaps, and we no longer know where.
+
+fn Trust.and_also(self, other: Trust) -> Trust {
+  if Int(self) >= Int(other) { self } else { other }
+}
+
+pub fn Sum.trust(self) -> Trust {
+  // An array that isn't limited is listed anyway, as a guess.
+  is_filled_in = @terms.any(term => term.is_filled_in() and term.value.span.count() is not none)
+  @lasting_trust().and_also(if is_filled_in { :blurred } else { :exact })
+}
+
+// The part of the trust that doesn't depend on the limits that are known so far.
+fn Sum.lasting_trust(self) -> Trust {
+  var trust = Trust.exact
+  for position, term in @terms.value {
+    is_repeated = not term.is_pointer()
+      and @terms[..position].any(other => other.origin == term.origin and not other.is_pointer())
+    trust = trust.and_also(term.trust).and_also(if is_repeated { :blurred } else { :exact })
+  }
+
+  trust
+}
+
+// Whether merging has added offsets between those that one of the paths had.
+fn Term.is_filled_in(self) -> Bool { 0 < @value.span.stride < @widest_stride }
+
+// Returns the whole sum as one term, with a new name.
+fn Sum.collapsed(self, name: Base) -> Term {
+  known = @value()
+  has_gaps = @terms.size > 1 and known.base is :number and @unfilled_levels().size > 1
+  var widest = known.span.stride
+  for term in @terms.value {
+    if term.is_filled_in() {
+      widest = max(widest, term.widest_stride * Int(term.factor).abs())
+    }
+  }
+
+  Term {
+    name,
+    value: known,
+    origin: @terms.first_where(term => not term.is_pointer())?.origin
+      else @terms.first()?.origin
+      else origin_of(name),
+    widest_stride: u32.of(widest) else u32.max_value(),
+    trust: if has_gaps { :lost } else { @lasting_trust() },
+  }
+}
+
+// Origins are hashes. Two that are equal by chance would only add a doubt.
+fn mix(a: u64, b: u64) -> u64 {
+  product = (a ^ (a >> 29) ^ (b <<% 17) ^ (b >> 47)) *% 0x9e37_79b9_7f4a_7c15
+  product ^ (product >> 32)
+}
+
+fn origin_of(name: Base) -> u64 {
+  (kind, site, part) = match name {
+    :number => (0, 0, 0)
+    :global(offset) => (1, Int(offset), 0)
+    :parameter(site, register) => (2, Int(site), Int(register))
+    :returned(site) => (3, Int(site), 0)
+    :result(site) => (4, Int(site), 0)
+    :merged(site, register) => (5, Int(site), Int(register))
+    :compared(site, register) => (6, Int(site), Int(register))
+    :element(site, terms) => (7, Int(site), Int(terms))
+  }
+
+  mix(u64(site * 8 + kind), u64(part))
+}
+
+fn Sum.fingerprint(self) -> u64 {
+  var total = u64.wrap(@constant)
+  for term in @terms.value { total = total +% term.origin *% u64.wrap(term.factor) }
+
+  total
+}
+
+// What an instruction makes from these operands, which any other that does the same may repeat.
+fn made_from(site: Site, known: Value, kind: Int, left: Sum, right: u64) -> Sum {
+  origin = mix(mix(left.fingerprint(), u64(kind)), right)
+  sum_of([Term { name: :result(site), value: known, origin }], 0)
+}
+
+pub fn loaded(site: Site, transfer: Transfer, address: Sum) -> Sum {
+  known = if transfer.width == 4 { Value.of(:result(site)) } else { value.unknown_number() }
+  made_from(site, known, Operation.all.size + transfer.width, address, u64.wrap(transfer.offset))
+}
