@@ -1,47 +1,65 @@
 // Records where the code reads and writes the data, and decides which fields it agrees on.
+import ./cells { cell_size, earlier, later }
 
 // The size of a load or a store, in bytes.
 pub type Width = Int where it == 1 or it == 2 or it == 4
 
-// The widths of the accesses that start at one byte.
-pub data Starts { byte: Bool = false, half: Bool = false, word: Bool = false }
+// Where the accesses of each width start, within one cell.
+pub data Starts { byte: u64 = 0, half: u64 = 0, word: u64 = 0 }
 
-pub type Accesses { pub readonly starts: List<Starts> }
+pub fn Starts.of_width(self, width: Int) -> u64 {
+  if width == 1 { @byte } else if width == 2 { @half } else if width == 4 { @word } else { 0 }
+}
+
+pub fn Starts.add(edit self, lane: cells.Lane, width: Width) {
+  match width {
+    1 => @byte |= cells.only(lane)
+    2 => @half |= cells.only(lane)
+    else => @word |= cells.only(lane)
+  }
+}
+
+fn Starts.all(self) -> u64 { @byte | @half | @word }
+
+// The bytes that are in an access, and aren't its first. `before` is the previous cell.
+fn Starts.inside(self, before: Starts) -> u64 {
+  later(before.half | before.word, @half | @word, 1)
+    | later(before.word, @word, 2)
+    | later(before.word, @word, 3)
+}
+
+pub type Accesses { pub readonly size: Size, starts: List<Starts> }
+  where starts.size == cells.count_for(size)
   // No access runs past the end of the data.
-  claim every at, starts in @starts {
-    (not starts.half or at + 2 <= @starts.size) and (not starts.word or at + 4 <= @starts.size)
+  claim every at in 0..@starts.size * cell_size, width in 1..=4 {
+    if @is_known(at, width) { at + width <= @size }
   }
 
 pub type Verdict = agreed | conflicting | untouched
 
 pub fn Accesses.new(size: Size) -> Accesses {
-  claim result.starts.size == size
-  claim every at: Int, width: Int { not result.is_known(at, width) }
+  tested claim result.size == size
+  tested claim every at: Int, width: Int { not result.is_known(at, width) }
 
-  Accesses { starts: List.filled(size, Starts {}) }
+  Accesses { size, starts: List.filled(cells.count_for(size), Starts {}) }
 }
 
-pub fn Accesses.size(self) -> Size { @starts.size }
+fn Accesses.starts_in(self, cell: Int) -> Starts { @starts.get(cell) else Starts {} }
 
 // Whether an access of this width starts at this offset.
 pub fn Accesses.is_known(self, at: Int, width: Int) -> Bool {
-  starts = @starts.get(at) else return false
-  (width == 1 and starts.byte) or (width == 2 and starts.half) or (width == 4 and starts.word)
+  at >= 0 and cells.has(@starts_in(at / cell_size).of_width(width), at % cell_size)
 }
 
 pub fn Accesses.note(edit self, at: Size, width: Width) {
-  require at + width <= @starts.size
+  require at + width <= @size
 
-  claim @starts.size == old @starts.size
-  claim every i: Int, w: Int {
+  tested claim @size == old @size
+  tested claim every i: Int, w: Int {
     @is_known(i, w) == ((old self).is_known(i, w) or (i == at and w == width))
   }
 
-  match width {
-    1 => @starts[at].byte = true
-    2 => @starts[at].half = true
-    else => @starts[at].word = true
-  }
+  @starts[at / cell_size].add(at % cell_size, width)
 }
 
 // The spec's rule: the field is accessed, and any access that shares a byte with it has the same
@@ -99,39 +117,36 @@ pub fn Accesses.verdict(self, at: Size) -> Verdict {
   :conflicting
 }
 
-pub data Stretch { start: Size, end: Size, verdict: Verdict }
-
-// Returns the runs of bytes that are conflicting or untouched, in order.
-pub fn Accesses.doubtful_stretches(self) -> List<Stretch> {
-  claim every at in 0..@starts.size {
-    @verdict(at) is :agreed or any stretch in result { stretch.start <= at < stretch.end }
+// Returns where the fields start that every access agrees on, for a whole cell at once.
+pub inline fn Accesses.agreed_in(self, cell: Size) -> Starts {
+  (own, next) = (@starts_in(cell), @starts_in(cell + 1).all())
+  free = ~own.inside(@starts_in(cell - 1))
+  free_for_two = free & ~earlier(own.all(), next, 1)
+  free_for_four = free_for_two & ~earlier(own.all(), next, 2) & ~earlier(own.all(), next, 3)
+  Starts {
+    byte: own.byte & ~(own.half | own.word) & free,
+    half: own.half & ~(own.byte | own.word) & free_for_two,
+    word: own.word & ~(own.byte | own.half) & free_for_four,
   }
-
-  claim every stretch in result {
-    stretch.start < stretch.end <= @starts.size
-      and stretch.verdict is not :agreed
-      and every at in stretch.start..stretch.end { @verdict(at) == stretch.verdict }
-  }
-
-  var stretches = List<Stretch>()
-  var start: Size = 0
-  while start < @starts.size {
-    verdict = @verdict(start)
-    end = @end_of_stretch(start, verdict)
-    if verdict is not :agreed { stretches.push(Stretch { start, end, verdict }) }
-    start = end
-  }
-
-  stretches
 }
 
-fn Accesses.end_of_stretch(self, start: Size, verdict: Verdict) -> Size {
-  require start < @starts.size
+pub fn Accesses.untouched_in(self, cell: Size) -> u64 {
+  (own, rest) = (@starts_in(cell), @size - cell * cell_size)
+  beyond = if rest >= cell_size { u64(0) } else { cells.from(max(rest, 0)) }
+  ~(own.all() | own.inside(@starts_in(cell - 1)) | beyond)
+}
 
-  claim start < result <= @starts.size
-  claim every at in start + 1..result { @verdict(at) == verdict }
+pub fn Accesses.conflicting_in(self, cell: Size) -> u64 {
+  before = if cell == 0 { Starts {} } else { @disputed_in(cell - 1) }
+  own = @disputed_in(cell)
+  own.all() | own.inside(before)
+}
 
-  var end: Size = start + 1
-  while end < @starts.size and @verdict(end) == verdict { end += 1 }
-  end
+inline fn Accesses.disputed_in(self, cell: Size) -> Starts {
+  (own, agreed) = (@starts_in(cell), @agreed_in(cell))
+  Starts {
+    byte: own.byte ^ agreed.byte,
+    half: own.half ^ agreed.half,
+    word: own.word ^ agreed.word,
+  }
 }

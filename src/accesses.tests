@@ -1,3 +1,5 @@
+import ./series { Range }
+
 type Offset = Int where 0 <= it <= 12
 
 fn noted(list: [(Offset, Width)]) -> Accesses {
@@ -33,9 +35,25 @@ test "each byte's verdict matches a comparison of every pair" (list: List<(Offse
 }
 
 test "the stretches are as long as they can be" {
-  expect noted([(2, 2), (4, 4), (7, 2)]).doubtful_stretches() == [
-    Stretch { start: 0, end: 2, verdict: :untouched },
-    Stretch { start: 4, end: 9, verdict: :conflicting },
-    Stretch { start: 9, end: 16, verdict: :untouched },
-  ]
+  accesses = noted([(2, 2), (4, 4), (7, 2)])
+  expect series.marked(16, cell => series.runs(cell, each => accesses.untouched_in(each)))
+    == [Range { start: 0, size: 2 }, Range { start: 9, size: 7 }]
+  expect series.marked(16, cell => series.runs(cell, each => accesses.conflicting_in(each)))
+    == [Range { start: 4, size: 5 }]
+}
+
+test "a cell's masks match its bytes' verdicts, even at its ends" (list: List<(Offset, Width)>) {
+  var accesses = Accesses.new(72)
+  for (at, width) in list {
+    accesses.note(56 + at, width)
+    for byte in 48..80 {
+      (cell, lane, verdict) = (byte / cell_size, byte % cell_size, accesses.verdict(byte))
+      expect cells.has(accesses.untouched_in(cell), lane) == (verdict is :untouched and byte < 72)
+      expect cells.has(accesses.conflicting_in(cell), lane) == (verdict is :conflicting)
+      for each in [1, 2, 4] {
+        expect cells.has(accesses.agreed_in(cell).of_width(each), lane)
+          == (accesses.agreed_width(byte) is some(agreed) and agreed == each)
+      }
+    }
+  }
 }

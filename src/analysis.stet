@@ -21,10 +21,7 @@ pub fn Analysis.report(self) -> Text {
   var text = "{@layouts}\n{if @doubts.is_empty() { "no doubts" } else { "doubts" }}\n"
   for line in @doubts { text.add("  {line}\n") }
 
-  fields = @swaps.widths.count(width => width > 0)
-  bytes = @swaps.widths.sum(width => Int(width))
-  text.add(
-    "\n{fields.with_noun("field", "fields")} to swap, {bytes} of {@swaps.widths.size} bytes\n"
-  )
+  (fields, bytes) = @swaps.totals()
+  text.add("\n{fields.with_noun("field", "fields")} to swap, {bytes} of {@swaps.size} bytes\n")
   text
 }

@@ -1,8 +1,8 @@
 // Lists the places that a person should look at before trusting the converted data.
-import ./accesses { Stretch, Width }
+import ./accesses { Width }
 import ./machine { Site }
 import ./placement { Placement }
-import ./series { Range }
+import ./series { Range, Series }
 import ./types { TypeId }
 
 // One of the instructions that disagree about some bytes.
@@ -27,10 +27,15 @@ pub fn list(found: Placement) -> List<Text> {
   }
 
   for reason, ranges in doubtful_ranges(found) {
-    for each in series.fold(ranges) {
-      place = "{series.address(each.first.start)}, {each.first.size.with_noun("byte", "bytes")}"
-      lines.push("{reason.label().pad_end(9)}  {place}{each.repeats()}{reason.details()}")
-    }
+    for each in series.fold(ranges) { lines.push(reason.line(each)) }
+  }
+
+  known = found.accesses
+  for each in series.fold_marked(
+    known.size,
+    cell => series.runs(cell, c => known.untouched_in(c)),
+  ) {
+    lines.push(Reason.untouched.line(each))
   }
 
   lines
@@ -58,13 +63,12 @@ fn dereferenced_sites(found: Placement, uses: [(Site, TypeId)]) -> List<Site> {
 // The reasons come in order of importance, and each one's ranges in order of their starts.
 fn doubtful_ranges(found: Placement) -> Map<Reason, List<Range>> {
   var ranges = Map<Reason, List<Range>>()
-  stretches = found.accesses.doubtful_stretches()
-  conflicts = stretches.filter(stretch => stretch.verdict is :conflicting)
+  (known, size) = (found.accesses, found.accesses.size)
+  conflicts = series.marked(size, cell => series.runs(cell, c => known.conflicting_in(c)))
   for i, witnesses in find_witnesses(found, conflicts) {
-    ranges.get_or_insert(:conflict(witnesses), []).push(range_of(conflicts[i]))
+    ranges.get_or_insert(:conflict(witnesses), []).push(conflicts[i])
   }
 
-  size = found.accesses.size()
   for start in 0..size {
     if found.is_stray_pointer(start) {
       ranges.get_or_insert(:stray, []).push(Range { start, size: 4 })
@@ -80,30 +84,20 @@ fn doubtful_ranges(found: Placement) -> Map<Reason, List<Range>> {
     if same.last() != range { same.push(range) }
   }
 
-  for stretch in stretches {
-    if stretch.verdict is :untouched {
-      ranges.get_or_insert(:untouched, []).push(range_of(stretch))
-    }
-  }
-
   ranges
 }
 
-fn range_of(stretch: Stretch) -> Range {
-  Range { start: stretch.start, size: stretch.end - stretch.start }
-}
-
 // For each conflict, finds an instruction for each width and alignment that it's accessed with.
-fn find_witnesses(found: Placement, conflicts: [Stretch]) -> List<List<Witness>> {
+fn find_witnesses(found: Placement, conflicts: [Range]) -> List<List<Witness>> {
   var witnesses = List.filled(conflicts.size, List<Witness>())
   if conflicts.is_empty() { return witnesses }
   for place in found.places {
     for member, link in found.types.members(place.type_id) {
       :field(offset, width) = member else continue
       at = place.offset + offset
-      if not 0 <= at <= found.accesses.size() - width { continue }
+      if not 0 <= at <= found.accesses.size - width { continue }
       if found.accesses.agreed_width(at) is not none { continue }
-      index = conflicts.partition_point(stretch => stretch.end <= at)
+      index = conflicts.partition_point(stretch => stretch.end() <= at)
       phase = (at - conflicts[index].start) % width
       edit known = witnesses[index]
       if not known.any(witness => witness.width == width and witness.phase == phase) {
@@ -115,6 +109,11 @@ fn find_witnesses(found: Placement, conflicts: [Stretch]) -> List<List<Witness>>
   for edit known in witnesses { known.sort_by(witness => (witness.site, witness.phase)) }
 
   witnesses
+}
+
+fn Reason.line(self, each: Series) -> Text {
+  place = "{series.address(each.first.start)}, {each.first.size.with_noun("byte", "bytes")}"
+  "{@label().pad_end(9)}  {place}{each.repeats()}{@details()}"
 }
 
 fn Reason.label(self) -> Str {

@@ -5,7 +5,7 @@ import ./helpers { with_placement }
 fn picture(source: Str) -> Text {
   known = with_placement(source, found => found.accesses)
   var text = ""
-  for at in 0..known.size() {
+  for at in 0..known.size {
     text += match known.verdict(at) {
       :untouched => "."
       :conflicting => "!"

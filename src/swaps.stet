@@ -1,95 +1,181 @@
 // The fields of a data file whose bytes are to be reversed, and the conversion itself.
+import parallel
 import ./accesses { Accesses }
+import ./cells { cell_size, later }
+import ./series { Ends }
 
-must not panic
+// Where the fields of each width start, within one cell.
+data Fields { half: u64 = 0, word: u64 = 0 }
 
-// For each byte of the data, the width of the field that starts there, or 0.
-pub type Swaps { pub readonly widths: List<u8> }
+pub type Swaps { pub readonly size: Size, fields: List<Fields> }
+  where fields.size == cells.count_for(size)
   // Fields lie within the data, and no field starts inside another.
-  claim every at, width in @widths {
-    (width == 0 or width == 2 or width == 4) and at + width <= @widths.size
-  }
-  claim every at in 0..@widths.size, inner in 0..@widths.size {
-    if at < inner < at + @widths[at] { @widths[inner] == 0 }
+  claim every at in 0..@fields.size * cell_size {
+    if @width_at(at) > 0 {
+      at + @width_at(at) <= @size
+        and every inner in at + 1..at + @width_at(at) { @width_at(inner) == 0 }
+    }
   }
 
 pub fn Swaps.empty(size: Size) -> Swaps {
-  claim result.widths.size == size and every width in result.widths { width == 0 }
+  tested claim result.size == size and every at in 0..size { result.width_at(at) == 0 }
 
-  Swaps { widths: List.filled(size, u8(0)) }
+  Swaps { size, fields: List.filled(cells.count_for(size), Fields {}) }
 }
 
 // Chooses the fields that every known access agrees on. A single byte has no order.
 pub fn Swaps.agreed_by(known: Accesses) -> Swaps {
-  claim result.widths.size == known.starts.size
-  claim every at, width in result.widths {
-    (width == 2) == known.all_agree_on(at, 2) and (width == 4) == known.all_agree_on(at, 4)
+  tested claim result.size == known.size
+  tested claim every at in 0..known.size {
+    (result.width_at(at) == 2) == known.all_agree_on(at, 2)
+      and (result.width_at(at) == 4) == known.all_agree_on(at, 4)
   }
 
-  Swaps { widths: List.filled_by(known.size(), at => swapped_width(known, at)) }
+  fields = parallel.filled_by(cells.count_for(known.size), cell => {
+    agreed = known.agreed_in(cell)
+    Fields { half: agreed.half, word: agreed.word }
+  })
+
+  Swaps { size: known.size, fields }
 }
 
-fn swapped_width(known: Accesses, at: Size) -> u8 {
-  if known.agreed_width(at) is some(width) and width > 1 { u8(width) } else { 0 }
+fn Swaps.fields_in(self, cell: Int) -> Fields { @fields.get(cell) else Fields {} }
+
+// Returns the width of the field that starts at this byte, or 0.
+pub fn Swaps.width_at(self, at: Size) -> Int {
+  (own, lane) = (@fields_in(at / cell_size), at % cell_size)
+  if cells.has(own.word, lane) { 4 } else if cells.has(own.half, lane) { 2 } else { 0 }
+}
+
+pub inline fn Swaps.ends_in(self, cell: Size) -> Ends {
+  (before, own) = (@fields_in(cell - 1), @fields_in(cell))
+  Ends {
+    firsts: own.half | own.word,
+    lasts: later(before.half, own.half, 1) | later(before.word, own.word, 3),
+  }
+}
+
+// Returns how many fields there are, and how many bytes they have.
+pub simd fn Swaps.totals(self) -> (Int, Int) {
+  var halves = 0, words = 0
+  for own in @fields {
+    halves += own.half.count_ones()
+    words += own.word.count_ones()
+  }
+
+  (halves + words, 2 * halves + 4 * words)
 }
 
 // Adds a field, unless it would overlap another or lie outside the data.
 pub fn Swaps.add(edit self, at: Int, width: u8) -> Bool {
   proved require width == 2 or width == 4
 
-  claim @widths.size == old @widths.size
-  claim every i in 0..@widths.size {
-    @widths[i] == if result and i == at { width } else { (old @widths)[i] }
+  tested claim @size == old @size
+  tested claim every i in 0..@size {
+    @width_at(i) == if result and i == at { Int(width) } else { (old self).width_at(i) }
   }
 
-  if not 0 <= at <= @widths.size - width { return false }
+  if not 0 <= at <= @size - width { return false }
   for start in max(at - 3, 0)..at + width {
-    if @widths[start] > 0 and start + @widths[start] > at { return false }
+    if @width_at(start) > 0 and start + @width_at(start) > at { return false }
   }
 
-  @widths[at] = width
+  edit own = @fields[at / cell_size]
+  if width == 2 {
+    own.half |= cells.only(at % cell_size)
+  } else {
+    own.word |= cells.only(at % cell_size)
+  }
+
   true
 }
 
 // Returns the offset of the byte that the conversion moves to `at`.
 fn Swaps.source(self, at: Size) -> Size {
-  require at < @widths.size
+  require at < @size
 
-  if @widths[at] > 0 { return at + @widths[at] - 1 }
-  if at >= 1 and @widths[at - 1] > 0 { return at + @widths[at - 1] - 3 }
-  if at >= 2 and @widths[at - 2] == 4 { return at - 1 }
-  if at >= 3 and @widths[at - 3] == 4 { return at - 3 }
+  if @width_at(at) > 0 { return at + @width_at(at) - 1 }
+  if at >= 1 and @width_at(at - 1) > 0 { return at + @width_at(at - 1) - 3 }
+  if at >= 2 and @width_at(at - 2) == 4 { return at - 1 }
+  if at >= 3 and @width_at(at - 3) == 4 { return at - 3 }
   at
 }
 
 pub spec fn Swaps.covers(self, at: Int) -> Bool {
-  any start in 0..@widths.size { start <= at < start + @widths[start] }
+  any start in max(at - 3, 0)..=at { at < start + @width_at(start) }
 }
 
 pub fn Swaps.convert(self, original: [u8]) -> List<u8> {
-  require original.size == @widths.size
+  require original.size == @size
 
-  claim result.size == original.size
+  tested claim result.size == original.size
 
   // Each field is reversed, and nothing else changes.
-  claim every start, width in @widths {
-    every i in 0..Int(width) { result[start + i] == original[start + width - 1 - i] }
+  tested claim every start in 0..@size {
+    every i in 0..@width_at(start) {
+      result[start + i] == original[start + @width_at(start) - 1 - i]
+    }
   }
 
-  claim every at in 0..original.size { @covers(at) or result[at] == original[at] }
+  tested claim every at in 0..original.size { @covers(at) or result[at] == original[at] }
 
-  List.filled_by(original.size, at => original[@source(at)])
+  var converted = List.filled(@size, u8(0))
+  @convert_part(original, 0, edit converted)
+  converted
+}
+
+// Fills `part` with the converted data from the start of this cell on.
+pub simd fn Swaps.convert_part(self, original: [u8], first_cell: Size, edit part: [u8]) {
+  require original.size == @size, first_cell * cell_size + part.size <= @size
+
+  for at in 0..part.size by cell_size {
+    cell = first_cell + at / cell_size
+    start = cell * cell_size
+    if start >= 3 and start + cell_size + 3 <= @size and at + cell_size <= part.size {
+      around = original[start - 3..start + cell_size + 3]
+      convert_cell(@fields[cell - 1], @fields[cell], around, edit part[at..at + cell_size])
+    } else {
+      for lane in 0..min(cell_size, part.size - at) {
+        part[at + lane] = original[@source(start + lane)]
+      }
+    }
+  }
+}
+
+// `around` has the cell's bytes, and three more on each side.
+inline fn convert_cell(before: Fields, own: Fields, around: [u8], edit converted: [u8]) {
+  require around.size == cell_size + 6, converted.size == cell_size
+
+  from_next = own.half | later(before.word, own.word, 1)
+  from_previous = later(before.half, own.half, 1) | later(before.word, own.word, 2)
+  from_first = later(before.word, own.word, 3)
+  var row = [u8(0); cell_size]
+  for lane in 0..cell_size { row[lane] = around[lane + 3] }
+  blend(edit row, own.word, around[6..])
+  blend(edit row, from_next, around[4..])
+  blend(edit row, from_previous, around[2..])
+  blend(edit row, from_first, around)
+  for lane in 0..cell_size { converted[lane] = row[lane] }
+}
+
+inline fn blend(edit row: [u8; cell_size], mask: u64, bytes: [u8]) {
+  require bytes.size >= cell_size
+
+  for lane in 0..cell_size {
+    byte = bytes[lane]
+    row[lane] = if (mask >> lane) & 1 != 0 { byte } else { row[lane] }
+  }
 }
 
 pub proof fn converting_twice_restores(swaps: Swaps, original: [u8]) {
-  require original.size == swaps.widths.size
+  require original.size == swaps.size
 
-  claim swaps.convert(swaps.convert(original)) == original
+  tested claim swaps.convert(swaps.convert(original)) == original
 }
 
 pub proof fn doubtful_bytes_stay(known: Accesses, original: [u8], at: Size) {
-  require original.size == known.starts.size, at < original.size
+  require original.size == known.size, at < original.size
   require not known.is_in_agreed_field(at)
 
-  claim Swaps.agreed_by(known).convert(original)[at] == original[at]
+  tested claim Swaps.agreed_by(known).convert(original)[at] == original[at]
 }

@@ -6,7 +6,7 @@
 //   0x10000040 u16
 //   end
 import ./machine { data_start }
-import ./series { Range }
+import ./series
 import ./swaps { Swaps }
 
 pub table Problem | message: LogLine {
@@ -24,13 +24,8 @@ Mistake is Shown {
 }
 
 pub fn encode(swaps: Swaps) -> Text {
-  var fields = List<Range>()
-  for start, width in swaps.widths {
-    if width > 0 { fields.push(Range { start, size: width }) }
-  }
-
-  var text = "layouts for {swaps.widths.size} bytes\n"
-  for each in series.fold(fields) {
+  var text = "layouts for {swaps.size} bytes\n"
+  for each in series.fold_marked(swaps.size, cell => swaps.ends_in(cell)) {
     text.add("{series.address(each.first.start)} u{8 * each.first.size}{each.repeats()}\n")
   }
 

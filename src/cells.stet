@@ -1,0 +1,35 @@
+// The data is cut into cells of 64 bytes, so that a u64 can hold a mask with a bit for each byte.
+
+pub const cell_size = 64
+
+// A byte's position in its cell, or a distance that's less than a cell.
+pub type Lane = Int where 0 <= it < cell_size
+
+// There's a spare cell at the end, so that a mask can be laid down at any offset up to `size`.
+pub fn count_for(size: Size) -> Int { size / cell_size + 2 }
+
+pub fn has(mask: u64, lane: Lane) -> Bool { (mask >> lane) & 1 == 1 }
+
+pub fn only(lane: Lane) -> u64 { u64(1) << lane }
+
+// The lanes from this one up.
+pub fn from(lane: Lane) -> u64 { u64.max_value() <<% lane }
+
+// Returns a cell's mask once every bit has moved to a later byte. `before` is the previous cell's.
+pub fn later(before: u64, own: u64, distance: Lane) -> u64 {
+  (own <<% distance) | ((before >> 1) >> (63 - distance))
+}
+
+// Returns a cell's mask once every bit has moved to an earlier byte. `after` is the next cell's.
+pub fn earlier(own: u64, after: u64, distance: Lane) -> u64 {
+  (own >> distance) | ((after <<% 1) <<% (63 - distance))
+}
+
+// Visits the offset in the data of each byte in a cell's mask, in order.
+pub inline fn each_offset(cell: Size, mask: u64, visit: fn(Int)) {
+  var rest = mask
+  while rest != 0 {
+    visit(cell * cell_size + rest.trailing_zeros())
+    rest &= rest - 1
+  }
+}
