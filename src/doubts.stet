@@ -92,7 +92,7 @@ fn find_witnesses(found: Placement, conflicts: [Range]) -> List<List<Witness>> {
   var witnesses = List.filled(conflicts.size, List<Witness>())
   if conflicts.is_empty() { return witnesses }
   for place in found.places {
-    for member, link in found.types.members(place.type_id) {
+    for (member, link) in found.types.members(place.type_id) {
       :field(offset, width) = member else continue
       at = place.offset + offset
       if not 0 <= at <= found.accesses.size - width { continue }

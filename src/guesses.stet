@@ -78,12 +78,20 @@ fn Placement.refile_guesses(edit self, former: TypeId) {
 
 fn Placement.start_guess(edit self, run: Run) {
   element = @types.root(run.element)
+  new_kind = @guessing.kinds.size
   kind = @guessing.kind_of(element, run.stride)
+  if kind == new_kind {
+    count = @likely_count(run.first, run.stride, none)
+    if count >= fewest_records {
+      @guessing.covered.add_grid(kind, run.first, run.stride, count)
+    }
+  }
+
   if not @guessing.covered.add(run.first, kind) { return }
   @add_element(run, 0)
 
   var reach = 1, is_leading = false
-  for member, link in @types.members(run.element) {
+  for (member, link) in @types.members(run.element) {
     reach = max(reach, member.offset() + if member is :field(_, width) { width } else { 1 })
     if member is not :field(..) or @types.is_dereferenced(link.child) { is_leading = true }
   }
@@ -169,7 +177,7 @@ fn Placement.is_global(self, at: Int) -> Bool {
 fn Placement.count_own_starts(self, element: TypeId, at: Int, from: Int, to: Int) -> Int {
   root = @types.root(element)
   if not @placed.has(at, u32(root)) { return 0 }
-  links = @types.members(root).count((member, link) => {
+  links = @types.members(root).count(((member, link)) => {
     :field(offset, 4) = member else return false
     offset > 0 and at + offset < to and @starts.has(at + offset) and @types.root(link.child) == root
   })
@@ -179,7 +187,7 @@ fn Placement.count_own_starts(self, element: TypeId, at: Int, from: Int, to: Int
 
 // Whether each pointer field of an element at `at` would be null or lead into the data.
 fn Placement.has_sound_pointers(self, element: TypeId, at: Int) -> Bool {
-  @types.members(element).all((member, link) => {
+  @types.members(element).all(((member, link)) => {
     :field(offset, 4) = member else return true
     not (@types.is_dereferenced(link.child) and 0 <= at + offset <= @data.size - 4)
       or @is_null_or_address(at + offset)

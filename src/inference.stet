@@ -50,7 +50,7 @@ type ArraySites { by_member: Map<(u32, Member), Site>, by_stride: Map<(u32, Int)
 fn ArraySites.of(take found: Inference) -> ArraySites {
   var sites = ArraySites { by_member: Map(), by_stride: Map() }
   for (offset, id) in found.globals {
-    for member, link in found.types.members(id) {
+    for (member, link) in found.types.members(id) {
       :array(_, stride, _) = member else continue
       sites.by_member[(offset, member)] = link.site
       _ = sites.by_stride.get_or_insert((offset, stride.abs()), link.site)
@@ -62,7 +62,7 @@ fn ArraySites.of(take found: Inference) -> ArraySites {
 
 fn ArraySites.restore(self, edit found: Inference) {
   for (offset, id) in found.globals {
-    for member in found.types.members(id).keys() {
+    for (member, _) in copy found.types.members(id) {
       :array(first, stride, _) = member else continue
 
       // An array that starts outside the data is listed under the instruction that reaches there.

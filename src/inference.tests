@@ -7,7 +7,8 @@ fn inferred(source: Str) -> Inference { infer(program_of(source), 100) }
 fn Inference.at(self, global: Int, path: [Member]) -> TypeId {
   var id = @globals[global].1
   for member in path {
-    id = (@types.members(id).get(member) else panic("no {member}")).child
+    id = (@types.members(id).first_where(((own, _)) => own == member)
+      else panic("no {member}")).1.child
   }
 
   @types.root(id)
@@ -26,7 +27,7 @@ test "a list's next field points to the type that holds it" {
     """)
   node = found.at(0, [:field(0, 4)])
   expect found.at(0, [:field(0, 4), :field(0, 4)]) == node
-  expect found.types.members(node).keys() == [:field(4, 2), :field(0, 4)]
+  expect found.types.members(node).map(((member, _)) => member) == [:field(4, 2), :field(0, 4)]
 }
 
 test "a table's element and a lone record share a type, but the record isn't a table" {
@@ -45,7 +46,7 @@ test "a table's element and a lone record share a type, but the record isn't a t
     boss: zero 12
     """)
   expect found.at(0, [:array(0, 12, none)]) == found.at(1, [:part(0)])
-  expect found.types.members(found.at(1, [:part(0)])).keys() == [:field(8, 4)]
+  expect found.types.members(found.at(1, [:part(0)])).map(((member, _)) => member) == [:field(8, 4)]
 }
 
 test "storing null in two fields doesn't merge them" {

@@ -1,6 +1,6 @@
 // Describes the inferred layouts for a person: first the globals, and then each record that they
 // lead to.
-import ./placement { Placement }
+import ./placement { Placement, Whereabouts }
 import ./series { address }
 import ./types { Member, TypeId, Types }
 
@@ -19,16 +19,11 @@ pub fn describe(found: Placement) -> Text {
     for (inner, line) in writer.lines(id) { text.add("  {address(offset + inner)}  {line}\n") }
   }
 
-  var offsets = Map<TypeId, List<u32>>()
-  for place in found.places {
-    offsets.get_or_insert(found.types.root(place.type_id), []).push(place.offset)
-  }
-
   var done = 0
   while done < writer.records.size {
     id = writer.records[done]
     done += 1
-    text.add("\nrecord{done}, {whereabouts(offsets.swap_remove(id) else [])}\n")
+    text.add("\nrecord{done}, {whereabouts(found.whereabouts[Int(id)])}\n")
     for (offset, line) in writer.lines(id) {
       label = if offset < 0 { "{offset}" } else { "+{offset}" }
       text.add("  {label.pad_end(4)}  {line}\n")
@@ -38,18 +33,19 @@ pub fn describe(found: Placement) -> Text {
   text
 }
 
-fn whereabouts(take offsets: List<u32>) -> Text {
-  offsets.sort_by_int(offset => offset)
-  offsets.dedup()
-  first = address(offsets.first() else return "not found in the data")
-  if offsets.size == 1 { "at {first}" } else { "in {offsets.size} places from {first}" }
+fn whereabouts(places: Whereabouts) -> Text {
+  match places.count {
+    0 => "not found in the data"
+    1 => "at {address(places.first)}"
+    else => "in {places.count} places from {address(places.first)}"
+  }
 }
 
 // Returns a line for each of a type's members, in the order of their offsets.
 fn Writer.lines(edit self, id: TypeId) -> List<(Int, Text)> {
   types = @types
   var members = List<(Member, TypeId)>(), lengths = Map<(Int, Int), Length>()
-  for member, link in types.members(id) {
+  for (member, link) in types.members(id) {
     if member is not :field(..) and not types.is_dereferenced(link.child) { continue }
     if member is :array(offset, stride, count) {
       if not lengths.has((offset, stride.abs())) { members.push((member, link.child)) }
@@ -91,7 +87,7 @@ fn Length.text(self) -> Text {
 fn Writer.name(edit self, id: TypeId) -> Text {
   members = @types.members(id)
   if members.size == 1 {
-    for member, link in members {
+    for (member, link) in members {
       if member is :field(0, width) and not @types.is_dereferenced(link.child) {
         return "u{8 * width}"
       }

@@ -1,34 +1,104 @@
-// A set of (offset in the data, id) pairs. Nearly every offset has at most one id, so the first is
-// kept in a flat table, and only the others are hashed.
+// A set of (offset in the data, id) pairs. An id's offsets are usually those of one table, and if
+// that's known in advance they take a flag each. Otherwise they take a mask for each cell. Nearly
+// every cell then has just one id, so only the others are hashed.
+import ./cells { cell_size }
 
-const empty = u32.max_value()
-
-pub type Marks { first: List<u32>, others: Set<(u32, u32)> }
-
-pub fn Marks.new(offsets: Size) -> Marks {
-  Marks { first: List.filled(offsets, empty), others: Set() }
+// `count` evenly spaced offsets, whose flags begin at `slot`.
+pub type Grid {
+  first: u32 = 0,
+  // The stride is an odd number times 2^shift, and this is that number's inverse modulo 2^32.
+  inverse: u32 = 1,
+  shift: u8 = 0,
+  count: u32 = 0,
+  slot: u32 = 0,
 }
 
-pub fn Marks.has(self, offset: Int, id: u32) -> Bool {
-  @first[offset] == id or (@first[offset] != empty and @others.has((u32(offset), id)))
+// Returns the offset's flag, or else 0, whose flag is never set. Multiplying by the inverse divides
+// the multiples of the stride, and takes every other number past them.
+pub inline fn Grid.slot_of(self, offset: u32) -> u32 {
+  index = ((offset -% @first) *% @inverse).rotate_right(@shift)
+  (@slot +% index) & (0 -% u32(Int(index < @count)))
 }
 
-// Returns false if the pair was already there.
-pub fn Marks.add(edit self, offset: Int, id: u32) -> Bool {
-  require id != empty
+// An owner is an id plus 1, so that a table of zeros is empty.
+type Cell { owner: u64 = 0, mask: u64 = 0 }
 
-  if @first[offset] != empty {
-    return @first[offset] != id and @others.add((u32(offset), id))
+pub type Marks {
+  grids: List<Grid> = [],  // By id.
+  pub flags: List<Bool> = [false],
+  room: Int,  // How many more bytes of data the grids may cover.
+  first: List<Cell>,
+  others: Map<(u32, u32), u64> = Map(),
+}
+
+pub fn Marks.new(data_size: Size) -> Marks {
+  Marks { room: 2 * data_size, first: List.filled(cells.count_for(data_size), Cell {}) }
+}
+
+// Says where an id that has no marks yet is likely to have them. Returns false if there's no room.
+pub fn Marks.add_grid(
+  edit self,
+  id: u32,
+  first: Size,
+  stride: Size,
+  count: Size,
+) -> ignorable Bool {
+  require stride > 0
+
+  if count * stride > @room { return false }
+  @room -= count * stride
+  shift = stride.trailing_zeros()
+  odd = u32(stride >> shift)
+
+  // Each of Newton's steps doubles the number of bits that are right, starting from 3.
+  var inverse = odd
+  for _ in 0..4 { inverse = inverse *% (2 -% odd *% inverse) }
+
+  @grids.grow_to(id + 1, Grid {})
+  @grids[id] = Grid {
+    first: u32(first),
+    inverse,
+    shift: u8(shift),
+    count: u32(count),
+    slot: u32(@flags.size),
   }
 
-  @first[offset] = id
+  @flags.grow_by(count, false)
   true
 }
 
-test "it acts as a set" (pairs: List<(Bool, u8)>) {
-  var marks = Marks.new(2), model = Set<(Bool, u8)>()
-  for (is_second, id) in pairs {
-    expect marks.has(Int(is_second), id) == model.has((is_second, id))
-    expect marks.add(Int(is_second), id) == model.add((is_second, id))
+pub fn Marks.grid(self, id: u32) -> Grid { @grids.get(id) else Grid {} }
+
+pub inline fn Marks.has(self, offset: Int, id: u32) -> Bool {
+  slot = @grid(id).slot_of(u32(offset))
+  if slot != 0 { @flags[slot] } else { @has_off_grid(offset, id) }
+}
+
+fn Marks.has_off_grid(self, offset: Size, id: u32) -> Bool {
+  cell = @first[offset / cell_size]
+  if cell.owner == 0 or cell.owner == u64(id) + 1 {
+    return cells.has(cell.mask, offset % cell_size)
   }
+
+  cells.has(@others.get((u32(offset / cell_size), id)) else 0, offset % cell_size)
+}
+
+// Returns false if the pair was already there.
+pub inline fn Marks.add(edit self, offset: Int, id: u32) -> Bool {
+  slot = @grid(id).slot_of(u32(offset))
+  if slot != 0 { not replace(edit @flags[slot], true) } else { @add_off_grid(offset, id) }
+}
+
+fn Marks.add_off_grid(edit self, offset: Size, id: u32) -> Bool {
+  (index, owner) = (offset / cell_size, u64(id) + 1)
+  if @first[index].owner == 0 { @first[index].owner = owner }
+  edit mask = if @first[index].owner == owner {
+    @first[index].mask
+  } else {
+    @others.get_or_insert((u32(index), id), 0)
+  }
+
+  is_new = not cells.has(mask, offset % cell_size)
+  mask |= cells.only(offset % cell_size)
+  is_new
 }

@@ -1,12 +1,12 @@
 // Finds where each type lies in the data, starting from the addresses that the code names and
 // following the pointers that the data holds.
-part guesses
+part guesses, records
 
 import bitset { BitSet }
 import ./accesses { Accesses, Width }
 import ./inference { Inference }
 import ./machine { Site, data_start }
-import ./marks { Marks }
+import ./marks { Grid, Marks }
 import ./types { Link, PlaceId, Task, TypeId, Types }
 
 pub data Place {
@@ -21,7 +21,8 @@ pub data Run { element: TypeId, parent: PlaceId?, first: Int, stride: Int, count
 
 pub fn Run.offset_of(self, index: Int) -> Int { @first + index * @stride }
 
-const no_type = u32.max_value()
+// How many offsets have a type, and the lowest of them.
+pub data Whereabouts { count: u32 = 0, first: u32 = u32.max_value() }
 
 // Searching every level would be quadratic in a deep nest of parts. A pointer that goes through
 // more types than this on each step is followed until it leaves the data, and listed as doing so.
@@ -38,9 +39,10 @@ pub type Placement {
   pub readonly accesses: Accesses,
   // The instructions that reach outside the data, each with the type that it was looking for.
   pub readonly outside: Set<(Site, TypeId)> = Set(),
-  contents: List<u32>,       // For each offset, what a 32-bit field there points to, or `no_type`.
-  placed: Marks,             // The types at each offset, by their roots.
-  outermost: Marks,          // The same, without parts and elements.
+  pub readonly whereabouts: List<Whereabouts>,  // By root.
+  contents: List<u32>,  // What a 32-bit field at each offset points to, or 0. See content_slot.
+  placed: Marks,  // The types at each offset, by their roots.
+  outermost: Marks,  // The same, without parts and elements.
   unplaced: List<Run> = [],  // The elements that counted arrays have yet to place.
   // The latest stretch that counted arrays have covered, by type of element, stride and alignment.
   counted: Map<(TypeId, Int, Int), (Int, Int)> = Map(),
@@ -53,18 +55,20 @@ pub fn place(take found: Inference, data: [u8]) -> Placement {
 
   var placement = Placement {
     data,
+    whereabouts: List.filled(found.types.count(), Whereabouts {}),
     types: take found.types,
     globals: found.globals,
     untraced: found.untraced,
     numbers: found.numbers,
     blurred: found.blurred,
     accesses: Accesses.new(data.size),
-    contents: List.filled(data.size, no_type),
-    placed: Marks.new(data.size + 1),
-    outermost: Marks.new(data.size + 1),
-    guessing: Guessing { covered: Marks.new(data.size + 1) },
+    contents: List.filled(data.size + 4, u32(0)),
+    placed: Marks.new(data.size),
+    outermost: Marks.new(data.size),
+    guessing: Guessing { covered: Marks.new(data.size) },
   }
 
+  placement.expect_tables()
   for (offset, type_id) in found.globals {
     placement.starts.add(offset)
     placement.add(Place { offset, type_id, parent: none })
@@ -105,8 +109,14 @@ fn Placement.mark(edit self, place: Place) -> Bool {
   root = @types.root(place.type_id)
   is_new = @placed.add(place.offset, u32(root))
   is_new_outermost = place.parent is none and @outermost.add(place.offset, u32(root))
+  if is_new { @count_places(root, 1, place.offset) }
   if is_new or is_new_outermost { @guessing.resume_at(place.offset, root) }
   is_new
+}
+
+fn Placement.count_places(edit self, root: TypeId, count: u32, lowest: u32) {
+  edit known = @whereabouts[Int(root)]
+  known = Whereabouts { count: known.count + count, first: min(known.first, lowest) }
 }
 
 fn Placement.add_element(edit self, run: Run, index: Int) {
@@ -135,12 +145,16 @@ fn Placement.add_field(edit self, at: Size, width: Width, content: TypeId) {
 
   // Two fields in the same place hold the same pointers, whichever of them stored one.
   if @content_at(at) is some(known) { return @types.merge(known, content) }
-  @contents[at] = u32(content)
+  @contents[@content_slot(at)] = u32(content)
   if @target_of(at) is some(offset) { @add(Place { offset, type_id: content, parent: none }) }
 }
 
-fn Placement.content_at(self, at: Int) -> TypeId? {
-  if @contents[at] == no_type { none } else { TypeId(@contents[at]) }
+// Offsets are sorted by their alignment, so that aligned fields use only a quarter of the table.
+fn Placement.content_slot(self, at: Size) -> Int { at % 4 * (@data.size / 4 + 1) + at / 4 }
+
+fn Placement.content_at(self, at: Size) -> TypeId? {
+  content = @contents[@content_slot(at)]
+  if content == 0 { none } else { TypeId(content) }
 }
 
 // Returns the offset that the word at `at` points to, if that's within the data or just past it.

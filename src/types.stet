@@ -31,21 +31,37 @@ pub type PlaceId = u32
 
 pub data Task { place: PlaceId, member: Member, link: Link }
 
+// The tasks of one place for some of a type's members, to be done from the last to the first.
+type Tasks { place: PlaceId, owner: TypeId, from: u32, to: u32 }
+
 // A type that had places, and is no longer a root. What was filed under it has to be filed again.
 pub data Merge { former: TypeId, places: List<PlaceId> }
 
 type Node {
   parent: TypeId,
   weight: Int = 1,  // Counts all that has been added to this node, or to any that merged into it.
-  members: Map<Member, Link> = Map(),
+  members: List<(Member, Link)> = [],  // In the order in which they were added.
   places: List<PlaceId> = [],
   is_dereferenced: Bool = false,  // Until it is, the type has no tasks.
   holders: List<TypeId> = [],     // The types to mark as dereferenced when this one is.
 }
 
-pub type Types { nodes: List<Node>, tasks: List<Task>, merges: List<Merge> }
+// A type with more members than this has them hashed.
+const most_members_scanned = 32
 
-pub fn Types.new() -> Types { Types { nodes: [], tasks: [], merges: [] } }
+pub type Types {
+  nodes: List<Node>,
+  positions: Map<(TypeId, Member), u32> = Map(),
+  tasks: List<Tasks> = [],
+  merges: List<Merge> = [],
+}
+
+// The child of every field that's too narrow for a pointer. It never merges with another type.
+const nothing = TypeId(0)
+
+pub fn Types.new() -> Types { Types { nodes: [Node { parent: nothing }] } }
+
+pub fn Types.count(self) -> Size { @nodes.size }
 
 pub fn Types.fresh(edit self) -> TypeId {
   id = TypeId(@nodes.size)
@@ -61,31 +77,60 @@ pub fn Types.root(self, id: TypeId) -> TypeId {
   at
 }
 
-pub fn Types.members(self, id: TypeId) -> read Map<Member, Link> { @nodes[@root(id)].members }
+pub fn Types.members(self, id: TypeId) -> [(Member, Link)] { @nodes[@root(id)].members }
+
+inline fn Types.position(self, root: TypeId, member: Member) -> Int? {
+  members = @nodes[root].members[..]
+  if members.size > most_members_scanned { return Int(try @positions.get((root, member))) }
+  members.find_where(((own, _)) => own == member)
+}
+
+fn Types.add_member(edit self, root: TypeId, member: Member, link: Link) {
+  edit members = @nodes[root].members
+  members.push((member, link))
+  if members.size <= most_members_scanned { return }
+  unhashed = if members.size == most_members_scanned + 1 { 0 } else { members.size - 1 }
+  for at in unhashed..members.size { @positions[(root, members[at].0)] = u32(at) }
+}
 
 // Whether any load or store goes through this type or one of its parts. Every 32-bit value has a
 // type, and this is what tells a pointer from a number.
 pub fn Types.is_dereferenced(self, id: TypeId) -> Bool { @nodes[@root(id)].is_dereferenced }
 
-pub fn Types.next_task(edit self) -> Task? { @tasks.pop() }
+pub inline fn Types.next_task(edit self) -> Task? {
+  edit top = try @tasks.last()
+  top.to -= 1
+  (member, link) = @nodes[top.owner].members[top.to]
+  task = Task { place: top.place, member, link }
+  if top.to == top.from { @tasks.pop() }
+  task
+}
 
 pub fn Types.next_merge(edit self) -> Merge? { @merges.pop() }
 
 pub fn Types.add_place(edit self, id: TypeId, place: PlaceId) {
-  edit node = @nodes[@root(id)]
-  node.places.push(place)
-  node.weight += 1
-  if node.is_dereferenced {
-    for member, link in node.members { @tasks.push(Task { place, member, link }) }
+  root = @root(id)
+  @nodes[root].places.push(place)
+  @nodes[root].weight += 1
+  if @nodes[root].is_dereferenced { @add_tasks(root, place) }
+}
+
+// Adds a task for each of the type's members.
+fn Types.add_tasks(edit self, root: TypeId, place: PlaceId) {
+  count = u32(@nodes[root].members.size)
+  if count > 0 {
+    @tasks.push(Tasks { place, owner: root, from: 0, to: count })
   }
 }
 
 // Adds a task at each of `holder`'s places for each member that only `other` has.
-fn add_missing_tasks(edit tasks: List<Task>, holder: Node, other: Node) {
-  if holder.places.is_empty() { return }
-  for member, link in other.members {
-    if holder.members.has(member) { continue }
-    for place in holder.places { tasks.push(Task { place, member, link }) }
+fn Types.add_missing_tasks(edit self, holder: TypeId, other: TypeId) {
+  if @nodes[holder].places.is_empty() { return }
+  for at, (member, _) in @nodes[other].members {
+    if @position(holder, member) is not none { continue }
+    for place in @nodes[holder].places {
+      @tasks.push(Tasks { place, owner: other, from: u32(at), to: u32(at + 1) })
+    }
   }
 }
 
@@ -93,18 +138,19 @@ fn add_missing_tasks(edit tasks: List<Task>, holder: Node, other: Node) {
 pub fn Types.child(edit self, id: TypeId, member: Member, site: Site) -> TypeId {
   holder = @root(id)
   if not @nodes[holder].places.is_empty() { panic("members are all added before any places") }
-  if @nodes[holder].members.get(member) is some(link) { return link.child }
-  child = @fresh()
+  if @position(holder, member) is some(at) { return @nodes[holder].members[at].1.child }
+  child = if member is :field(_, 1 | 2) { nothing } else { @fresh() }
   if member is :field(..) { @mark_dereferenced(holder) } else { @nodes[child].holders.push(holder) }
-  @nodes[holder].members[member] = Link { child, site }
+  @add_member(holder, member, Link { child, site })
   @nodes[holder].weight += 1
   child
 }
 
 // Names another instruction as the one that revealed a member.
 pub fn Types.set_site(edit self, id: TypeId, member: Member, site: Site) {
-  edit link = @nodes[@root(id)].members.get(member) else panic("the type has that member")
-  link.site = site
+  root = @root(id)
+  at = @position(root, member) else panic("the type has that member")
+  @nodes[root].members[at].1.site = site
 }
 
 fn Types.mark_dereferenced(edit self, id: TypeId) {
@@ -115,9 +161,7 @@ fn Types.mark_dereferenced(edit self, id: TypeId) {
     if @nodes[root].is_dereferenced { continue }
     @nodes[root].is_dereferenced = true
     pending.append(replace(edit @nodes[root].holders, []))
-    for place in @nodes[root].places {
-      for member, link in @nodes[root].members { @tasks.push(Task { place, member, link }) }
-    }
+    for at in 0..@nodes[root].places.size { @add_tasks(root, @nodes[root].places[at]) }
   }
 }
 
@@ -132,21 +176,23 @@ pub fn Types.merge(edit self, first: TypeId, second: TypeId) {
     if @is_dereferenced(heavy) { @mark_dereferenced(light) }
     if @is_dereferenced(light) { @mark_dereferenced(heavy) }
 
-    absorbed = replace(edit @nodes[light], Node { parent: heavy })
-    edit kept = @nodes[heavy]
-    if kept.is_dereferenced {
-      add_missing_tasks(edit @tasks, kept, absorbed)
-      add_missing_tasks(edit @tasks, absorbed, kept)
+    if @nodes[heavy].is_dereferenced {
+      @add_missing_tasks(heavy, light)
+      @add_missing_tasks(light, heavy)
     }
 
-    for member, link in absorbed.members {
-      if kept.members.get(member) is some(own) {
-        pending.push((own.child, link.child))
+    absorbed = replace(edit @nodes[light], Node { parent: heavy })
+    for (member, link) in absorbed.members {
+      if @position(heavy, member) is some(at) {
+        pending.push((@nodes[heavy].members[at].1.child, link.child))
       } else {
-        kept.members[member] = link
+        @add_member(heavy, member, link)
       }
     }
 
+    // A task may still refer to the lighter type's members.
+    if not @tasks.is_empty() { @nodes[light].members = take absorbed.members }
+    edit kept = @nodes[heavy]
     kept.places.extend(absorbed.places)
     kept.holders.extend(absorbed.holders)
     kept.weight += absorbed.weight

@@ -53,6 +53,6 @@ test "each place meets each of its type's members exactly once" (
 
   expect done.size == places.sum(id => types.members(id).size)
   for place, id in places {
-    for member, _ in types.members(id) { expect done.has((PlaceId(place), member)) }
+    for (member, _) in types.members(id) { expect done.has((PlaceId(place), member)) }
   }
 }
