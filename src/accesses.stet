@@ -19,7 +19,23 @@ pub fn Starts.add(edit self, lane: cells.Lane, width: Width) {
   }
 }
 
-fn Starts.all(self) -> u64 { @byte | @half | @word }
+// Returns the words that both have.
+pub inline fn Starts.add_all(edit self, other: Starts) -> u64 {
+  shared = @word & other.word
+  self = Starts { byte: @byte | other.byte, half: @half | other.half, word: @word | other.word }
+  shared
+}
+
+// Moves every access to a later byte. `before` is the previous cell.
+pub inline fn Starts.later(self, before: Starts, distance: cells.Lane) -> Starts {
+  Starts {
+    byte: later(before.byte, @byte, distance),
+    half: later(before.half, @half, distance),
+    word: later(before.word, @word, distance),
+  }
+}
+
+pub fn Starts.all(self) -> u64 { @byte | @half | @word }
 
 // The bytes that are in an access, and aren't its first. `before` is the previous cell.
 fn Starts.inside(self, before: Starts) -> u64 {
@@ -43,6 +59,10 @@ pub fn Accesses.new(size: Size) -> Accesses {
 
   Accesses { size, starts: List.filled(cells.count_for(size), Starts {}) }
 }
+
+pub fn Accesses.of(size: Size, take starts: List<Starts>) -> Accesses { Accesses { size, starts } }
+
+pub fn Accesses.into_starts(take self) -> List<Starts> { @starts }
 
 fn Accesses.starts_in(self, cell: Int) -> Starts { @starts.get(cell) else Starts {} }
 
@@ -142,7 +162,7 @@ pub fn Accesses.conflicting_in(self, cell: Size) -> u64 {
   own.all() | own.inside(before)
 }
 
-inline fn Accesses.disputed_in(self, cell: Size) -> Starts {
+pub inline fn Accesses.disputed_in(self, cell: Size) -> Starts {
   (own, agreed) = (@starts_in(cell), @agreed_in(cell))
   Starts {
     byte: own.byte ^ agreed.byte,

@@ -69,10 +69,8 @@ fn doubtful_ranges(found: Placement) -> Map<Reason, List<Range>> {
     ranges.get_or_insert(:conflict(witnesses), []).push(conflicts[i])
   }
 
-  for start in 0..size {
-    if found.is_stray_pointer(start) {
-      ranges.get_or_insert(:stray, []).push(Range { start, size: 4 })
-    }
+  for start in found.strays {
+    ranges.get_or_insert(:stray, []).push(Range { start, size: 4 })
   }
 
   var guesses = found.guesses()

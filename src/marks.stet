@@ -10,7 +10,7 @@ pub type Grid {
   inverse: u32 = 1,
   shift: u8 = 0,
   count: u32 = 0,
-  slot: u32 = 0,
+  pub readonly slot: u32 = 0,
 }
 
 // Returns the offset's flag, or else 0, whose flag is never set. Multiplying by the inverse divides
@@ -26,13 +26,14 @@ type Cell { owner: u64 = 0, mask: u64 = 0 }
 pub type Marks {
   grids: List<Grid> = [],  // By id.
   pub flags: List<Bool> = [false],
-  room: Int,  // How many more bytes of data the grids may cover.
-  first: List<Cell>,
+  room: Int,               // How many more bytes of data the grids may cover.
+  first: List<Cell> = [],  // It has `cell_count` items once there's a mark that isn't on a grid.
+  cell_count: Size,
   others: Map<(u32, u32), u64> = Map(),
 }
 
 pub fn Marks.new(data_size: Size) -> Marks {
-  Marks { room: 2 * data_size, first: List.filled(cells.count_for(data_size), Cell {}) }
+  Marks { room: 2 * data_size, cell_count: cells.count_for(data_size) }
 }
 
 // Says where an id that has no marks yet is likely to have them. Returns false if there's no room.
@@ -75,7 +76,7 @@ pub inline fn Marks.has(self, offset: Int, id: u32) -> Bool {
 }
 
 fn Marks.has_off_grid(self, offset: Size, id: u32) -> Bool {
-  cell = @first[offset / cell_size]
+  cell = @first.get(offset / cell_size) else return false
   if cell.owner == 0 or cell.owner == u64(id) + 1 {
     return cells.has(cell.mask, offset % cell_size)
   }
@@ -89,7 +90,26 @@ pub inline fn Marks.add(edit self, offset: Int, id: u32) -> Bool {
   if slot != 0 { not replace(edit @flags[slot], true) } else { @add_off_grid(offset, id) }
 }
 
+// Adds evenly spaced offsets until one is already there, and returns how many it added.
+pub fn Marks.add_while_new(edit self, id: u32, first: Size, stride: Size, count: Size) -> Int {
+  grid = @grid(id)
+  (low, high) = (grid.slot_of(u32(first)), grid.slot_of(u32(first + (count - 1) * stride)))
+  if low != 0 and high == low + count - 1 {
+    edit flags = @flags[low..low + count]
+    added = flags.find(true) else count
+    flags[..added].fill(true)
+    return added
+  }
+
+  for added in 0..count {
+    if not @add(first + added * stride, id) { return added }
+  }
+
+  count
+}
+
 fn Marks.add_off_grid(edit self, offset: Size, id: u32) -> Bool {
+  if @first.is_empty() { @first = List.filled(@cell_count, Cell {}) }
   (index, owner) = (offset / cell_size, u64(id) + 1)
   if @first[index].owner == 0 { @first[index].owner = owner }
   edit mask = if @first[index].owner == owner {

@@ -1,9 +1,16 @@
 // Finds where each type lies in the data, starting from the addresses that the code names and
 // following the pointers that the data holds.
+//
+// Two 32-bit fields in one place make their types merge, and being ready for that means keeping
+// every place and following every number that looks like an address. So the first attempt is
+// hopeful: it follows only pointers, and keeps only what the report needs. If fields do overlap, or
+// a guess depends on what wasn't kept, it gives up, and a careful attempt starts again.
 part guesses, records
 
 import bitset { BitSet }
-import ./accesses { Accesses, Width }
+import parallel
+import ./accesses { Accesses, Starts, Width }
+import ./cells { cell_size }
 import ./inference { Inference }
 import ./machine { Site, data_start }
 import ./marks { Grid, Marks }
@@ -35,8 +42,11 @@ pub type Placement {
   pub readonly untraced: List<Site>,
   pub readonly numbers: List<(Site, TypeId)>,
   pub readonly blurred: List<(Site, TypeId)>,
+  // If there are no conflicts, this may leave out the records of tables.
   pub readonly places: List<Place> = [],
   pub readonly accesses: Accesses,
+  // Where the words are that the code follows as pointers, though they lead outside the data.
+  pub readonly strays: List<u32> = [],
   // The instructions that reach outside the data, each with the type that it was looking for.
   pub readonly outside: Set<(Site, TypeId)> = Set(),
   pub readonly whereabouts: List<Whereabouts>,  // By root.
@@ -46,13 +56,23 @@ pub type Placement {
   unplaced: List<Run> = [],  // The elements that counted arrays have yet to place.
   // The latest stretch that counted arrays have covered, by type of element, stride and alignment.
   counted: Map<(TypeId, Int, Int), (Int, Int)> = Map(),
-  starts: BitSet = BitSet.new(),  // Where the objects begin that the code or a pointer names.
+  starts: BitSet,  // Where the objects begin that the code or a pointer names.
   guessing: Guessing,
+  attempt: Attempt,
+  records: Records = Records {},
 }
+
+type Attempt = hopeful | abandoned | careful
 
 pub fn place(take found: Inference, data: [u8]) -> Placement {
   require data.size == found.data_size, data.size <= machine.max_data_size
 
+  hopeful = attempt_placement(found, data, :hopeful)
+  if hopeful.attempt is :hopeful { return hopeful }
+  attempt_placement(hopeful.undone(), data, :careful)
+}
+
+fn attempt_placement(take found: Inference, data: [u8], attempt: Attempt) -> Placement {
   var placement = Placement {
     data,
     whereabouts: List.filled(found.types.count(), Whereabouts {}),
@@ -62,10 +82,12 @@ pub fn place(take found: Inference, data: [u8]) -> Placement {
     numbers: found.numbers,
     blurred: found.blurred,
     accesses: Accesses.new(data.size),
-    contents: List.filled(data.size + 4, u32(0)),
+    contents: List.filled(if attempt is :careful { data.size + 4 } else { 0 }, u32(0)),
     placed: Marks.new(data.size),
     outermost: Marks.new(data.size),
+    starts: BitSet.of_words(List.filled(cells.count_for(data.size), u64(0))),
     guessing: Guessing { covered: Marks.new(data.size) },
+    attempt,
   }
 
   placement.expect_tables()
@@ -74,23 +96,59 @@ pub fn place(take found: Inference, data: [u8]) -> Placement {
     placement.add(Place { offset, type_id, parent: none })
   }
 
-  while placement.advance() {}
+  while placement.attempt is not :abandoned and placement.advance() {}
 
+  placement.finish()
   placement
+}
+
+// A hopeful attempt doesn't change the types.
+fn Placement.undone(take self) -> Inference {
+  @types.drop_tasks()
+  Placement { data, types, globals, untraced, numbers, blurred, .. } = take self
+  Inference { data_size: data.size, types, globals, untraced, numbers, blurred }
+}
+
+fn Placement.finish(edit self) {
+  match @attempt {
+    :hopeful => if not @note_records() or @has_conflicts() { @attempt = :abandoned }
+    :abandoned => {}
+    :careful => @strays = @strays.filter(at => {
+      @types.is_dereferenced(@content_at(at) else panic("it's a 32-bit field"))
+    })
+  }
+
+  @strays.sort_by_int(at => at)
+}
+
+fn Placement.has_conflicts(self) -> Bool {
+  (known, count) = (@accesses, cells.count_for(@data.size))
+  parallel
+    .filled_by(count.ceil_div(cells_per_band), band => {
+      var disputed = u64(0)
+      for cell in band * cells_per_band..min((band + 1) * cells_per_band, count) {
+        disputed |= known.disputed_in(cell).all()
+      }
+
+      disputed != 0
+    })
+    .has(true)
 }
 
 // Does one piece of the work, and returns false if there's none left. All that's certain comes
 // before any guess, so that a guess has as many neighbors as possible to stop at.
-fn Placement.advance(edit self) -> Bool {
+inline fn Placement.advance(edit self) -> Bool {
   if @types.next_merge() is some(merge) {
     for id in merge.places { _ = @mark(@places[id]) }
 
     @refile_guesses(merge.former)
+  } else if @records.next_target(@types.task_depth()) is some(target) {
+    @add(Place { offset: target.offset, type_id: target.type_id, parent: none })
   } else if @types.next_task() is some(task) {
     @apply(task)
   } else if @unplaced.pop() is some(run) {
-    @add_element(run, run.count - 1)
-    if run.count > 1 { @unplaced.push(Run { ..run, count: run.count - 1 }) }
+    left = @add_last_elements(run)
+    if left > 0 { @unplaced.push(Run { ..run, count: left }) }
   } else {
     return @advance_guess()
   }
@@ -99,16 +157,31 @@ fn Placement.advance(edit self) -> Bool {
 }
 
 fn Placement.add(edit self, place: Place) {
-  if not @mark(place) { return }
-  @types.add_place(place.type_id, PlaceId(@places.size))
+  root = @types.root(place.type_id)
+  if not @is_worth_placing(root) or not @mark(place) { return }
+  if @attempt is :careful {
+    @types.add_place(root, PlaceId(@places.size))
+  } else if @table_at(root, place.offset) is some(table) {
+    if place.parent is none { @starts.add(place.offset) }
+    return @follow_pointers(table, place.offset)
+  } else {
+    @types.add_tasks(root, PlaceId(@places.size))
+  }
+
   @places.push(place)
 }
 
+// A type that isn't dereferenced matters only if it merges with one that is.
+fn Placement.is_worth_placing(self, id: TypeId) -> Bool {
+  @attempt is :careful or @types.is_dereferenced(id)
+}
+
 // Notes a place under its type's present root. Returns false if that was already known.
-fn Placement.mark(edit self, place: Place) -> Bool {
+inline fn Placement.mark(edit self, place: Place) -> Bool {
   root = @types.root(place.type_id)
   is_new = @placed.add(place.offset, u32(root))
-  is_new_outermost = place.parent is none and @outermost.add(place.offset, u32(root))
+  is_new_outermost =
+    @attempt is :careful and place.parent is none and @outermost.add(place.offset, u32(root))
   if is_new { @count_places(root, 1, place.offset) }
   if is_new or is_new_outermost { @guessing.resume_at(place.offset, root) }
   is_new
@@ -140,13 +213,22 @@ fn Placement.apply(edit self, task: Task) {
 }
 
 fn Placement.add_field(edit self, at: Size, width: Width, content: TypeId) {
+  is_shared = @accesses.is_known(at, 4)
   @accesses.note(at, width)
   if width != 4 { return }
+  if @attempt is :careful {
+    // Two fields in the same place hold the same pointers, whichever of them stored one.
+    if @content_at(at) is some(known) { return @types.merge(known, content) }
+    @contents[@content_slot(at)] = u32(content)
+  } else if is_shared {
+    @attempt = :abandoned
+  }
 
-  // Two fields in the same place hold the same pointers, whichever of them stored one.
-  if @content_at(at) is some(known) { return @types.merge(known, content) }
-  @contents[@content_slot(at)] = u32(content)
-  if @target_of(at) is some(offset) { @add(Place { offset, type_id: content, parent: none }) }
+  if @target_of(at) is some(offset) {
+    @add(Place { offset, type_id: content, parent: none })
+  } else if @data.load_be32(at) != 0 and @is_worth_placing(content) {
+    @strays.push(u32(at))
+  }
 }
 
 // Offsets are sorted by their alignment, so that aligned fields use only a quarter of the table.
@@ -167,15 +249,9 @@ fn Placement.is_null_or_address(self, at: Int) -> Bool {
   @data.load_be32(at) == 0 or @target_of(at) is not none
 }
 
-// Whether the code follows the word at `at` as a pointer, though it leads outside the data.
-pub fn Placement.is_stray_pointer(self, at: Int) -> Bool {
-  @content_at(at) is some(content)
-    and not @is_null_or_address(at)
-    and @types.is_dereferenced(content)
-}
-
 // Places a part or an array.
 fn Placement.embed(edit self, parent: PlaceId, link: Link, at: Int, stride: Int, count: Int?) {
+  if not @is_worth_placing(link.child) { return }
   run = Run { element: link.child, parent, first: at, stride, count: 1, site: link.site }
 
   // A type that holds itself comes from a pointer that steps by way of memory or a call. That's an

@@ -106,6 +106,11 @@ pub inline fn Types.next_task(edit self) -> Task? {
   task
 }
 
+// This grows when tasks are added, and is back at the same number once they're done.
+pub fn Types.task_depth(self) -> Size { @tasks.size }
+
+pub fn Types.drop_tasks(edit self) { @tasks.clear() }
+
 pub fn Types.next_merge(edit self) -> Merge? { @merges.pop() }
 
 pub fn Types.add_place(edit self, id: TypeId, place: PlaceId) {
@@ -116,7 +121,7 @@ pub fn Types.add_place(edit self, id: TypeId, place: PlaceId) {
 }
 
 // Adds a task for each of the type's members.
-fn Types.add_tasks(edit self, root: TypeId, place: PlaceId) {
+pub fn Types.add_tasks(edit self, root: TypeId, place: PlaceId) {
   count = u32(@nodes[root].members.size)
   if count > 0 {
     @tasks.push(Tasks { place, owner: root, from: 0, to: count })
