@@ -38,6 +38,15 @@ pub fn Sum.address_factors(self) -> List<i32> {
   @indexes().map(position => @terms[position].factor)
 }
 
+// Whether splitting off a field's offset gives the same pointer before or after the sum is
+// resolved. It does for one index, unless a bound is large enough to be dropped.
+pub fn Sum.can_split_late(self) -> Bool {
+  @terms.size == 2 and @terms.all(term => {
+    offsets = term.offsets()
+    [offsets.anchor, offsets.high else 0, term.shift, @constant].all(n => n.abs() < 1 << 28)
+  })
+}
+
 // Returns this sum less `field`, written with another constant address in place of its own.
 pub fn Sum.rebased(self, base: u32, field: i32) -> Sum {
   var terms = copy @terms.value

@@ -1,15 +1,51 @@
 // The whole analysis, from a game's code and data to its report and the fields to swap.
+import parallel
 import ./doubts
-import ./inference
+import ./facts { Facts }
+import ./inference { Inference }
 import ./layouts
-import ./machine { Program }
+import ./machine { Damaged }
+import ./outline { Outline }
 import ./placement
+import ./reading
 import ./swaps { Swaps }
+import ./tables { Tables }
 
 pub data Analysis { layouts: Text, doubts: List<Text>, swaps: Swaps }
 
-pub fn analyze(program: Program, data: [u8]) -> Analysis {
-  found = placement.place(inference.infer(program, data.size), data)
+pub fn infer(code: [u8], data_size: Size, piece_size: Size = outline.piece_size) -> Inference
+    fails Damaged {
+  heads = Outline.of(code, piece_size)
+  {
+    heads.check()
+    all = List.filled_by(heads.pieces.size, piece => piece)
+    as_written = read_pieces(code, heads, all, data_size, Tables.new())
+    inference.infer(
+      as_written,
+      data_size,
+      (pieces, known) => read_pieces(code, heads, pieces, data_size, known),
+    )
+  } catch _ {
+    _ = machine.decode(code)
+    panic("damage to a piece is damage to the whole")
+  }
+}
+
+fn read_pieces(
+  code: [u8],
+  heads: Outline,
+  pieces: [Int],
+  data_size: Size,
+  known: Tables,
+) -> List<Facts> {
+  parallel.map(pieces, piece => {
+    (from, to) = heads.bounds(piece)
+    reading.read_piece(heads, piece, code[from..to], data_size, known)
+  })
+}
+
+pub fn analyze(take inferred: Inference, data: [u8]) -> Analysis {
+  found = placement.place(inferred, data)
   Analysis {
     layouts: layouts.describe(found),
     doubts: doubts.list(found),

@@ -67,11 +67,10 @@ test "unless a doubt says otherwise, a game makes only known accesses, and ports
 // Returns false if there's a doubt, and panics if there should have been.
 fn is_ported_without_doubt(source: Str) -> Bool {
   game = assembler.assemble(source)
-  program = machine.decode(game.code)
   found = compared(game.code, game.data)
   if not found.doubts.all(line => line.starts_with("untouched")) { return false }
 
-  known = placement.place(inference.infer(program, game.data.size), game.data).accesses
+  known = placement.place(infer(game.code, game.data.size), game.data).accesses
   original = emulator.run(game.code, game.data, false, 200)
   if not original.accesses.all(((at, width)) => known.is_known(at, width)) { panic("{source}") }
   expect emulator.run(game.code, found.swaps.convert(game.data), true, 200) == original

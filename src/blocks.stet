@@ -1,7 +1,7 @@
 // Splits a function into basic blocks, and finds which registers each one needs.
 part loops
 
-import ./machine { Function, Instruction, Operand, Program, Register }
+import ./machine { Function, Instruction, Operand, Register }
 
 // One bit for each register.
 pub type Registers = u16
@@ -24,10 +24,10 @@ pub fn Block.is_live(self, register: Register) -> Bool { @live & bit(register) !
 pub fn Block.is_looped(self, register: Register) -> Bool { @looped & bit(register) != 0 }
 
 // The first block starts with the `func` instruction, so nothing leads to it.
-pub fn split(program: Program, function: Function) -> List<Block> {
+pub fn split(function: Function) -> List<Block> {
   var starts: List<Int> = [function.start]
-  for site in function.start..function.end {
-    instruction = program.instructions[site]
+  for index, instruction in function.instructions {
+    site = function.start + index
     if instruction.jump_target() is some(target) { starts.push(target) }
     if instruction is :branch(..) | :jump(_) | :ret(_) { starts.push(site + 1) }
   }
@@ -36,7 +36,7 @@ pub fn split(program: Program, function: Function) -> List<Block> {
   starts.dedup()  // The last one is now the function's end.
   var blocks = List.filled_by(starts.size - 1, i => Block { start: starts[i], end: starts[i + 1] })
   for index in 0..blocks.size {
-    last = program.instructions[blocks[index].end - 1]
+    last = function.instructions[blocks[index].end - 1 - function.start]
     if last.falls_through() {
       blocks[index].next = index + 1
       blocks[index + 1].predecessors.push(index)
@@ -49,18 +49,20 @@ pub fn split(program: Program, function: Function) -> List<Block> {
     }
   }
 
-  written = find_live_registers(program, edit blocks)
+  written = find_live_registers(function, edit blocks)
   find_loops(edit blocks, written)
   blocks
 }
 
 // A block's set only grows, so it's passed back to its predecessors at most once for each register.
 // Returns the registers that each block writes.
-fn find_live_registers(program: Program, edit blocks: [Block]) -> List<Registers> {
+fn find_live_registers(function: Function, edit blocks: [Block]) -> List<Registers> {
   var written = List.filled(blocks.size, Registers(0))
   for index, edit block in blocks {
-    for instruction in program.instructions[block.start..block.end] {
-      block.live |= reads(program, instruction) & ~written[index]
+    for instruction in function.instructions[
+      block.start - function.start..block.end - function.start
+    ] {
+      block.live |= reads(instruction) & ~written[index]
       written[index] |= writes(instruction)
     }
   }
@@ -84,11 +86,11 @@ fn operand_bit(operand: Operand) -> Registers {
   if operand is :register(register) { bit(register) } else { 0 }
 }
 
-fn reads(program: Program, instruction: Instruction) -> Registers {
+fn reads(instruction: Instruction) -> Registers {
   match instruction {
     :func(_) | :jump(_) => 0
     :ret(operand) | :move(_, operand) => operand_bit(operand)
-    :call(_, callee) => bit(parameter_count(program, callee)) - 1
+    :call(_, _, parameter_count) => bit(parameter_count) - 1
     :out(register) => bit(register)
     :compute(_, _, left, right) => bit(left) | operand_bit(right)
     :load(transfer) => bit(transfer.base)
@@ -100,13 +102,8 @@ fn reads(program: Program, instruction: Instruction) -> Registers {
 fn writes(instruction: Instruction) -> Registers {
   match instruction {
     :func(_) => 0xffff
-    :call(result, _) | :move(result, _) | :compute(_, result, _, _) => bit(result)
+    :call(result, _, _) | :move(result, _) | :compute(_, result, _, _) => bit(result)
     :load(transfer) => bit(transfer.register)
     :ret(_) | :jump(_) | :out(_) | :store(_) | :branch(..) => 0
   }
-}
-
-pub fn parameter_count(program: Program, callee: machine.Site) -> Register {
-  :func(count) = program.instructions[callee] else panic("decode has checked every call")
-  count
 }

@@ -1,7 +1,7 @@
-import ./helpers { program_of }
+import ./helpers { first_function }
 
 test "a loop's blocks, and the registers that stay live around it" {
-  program = program_of("""
+  function = first_function("""
     func 2
       move r2, 0
     again:
@@ -13,7 +13,7 @@ test "a loop's blocks, and the registers that stay live around it" {
     other: func 1
       ret r0
     """)
-  expect split(program, program.functions[0]) == [
+  expect split(function) == [
     Block { start: 0, end: 2, next: 1 },
     Block {
       start: 2,
@@ -30,13 +30,13 @@ test "a loop's blocks, and the registers that stay live around it" {
 }
 
 test "a register stays live through blocks that don't mention it" {
-  program = program_of("func 0\n jump c\n a: ret r5\n b: jump a\n c: jump b")
-  expect split(program, program.functions[0]).map(block => block.live) == [0, 32, 32, 32]
+  function = first_function("func 0\n jump c\n a: ret r5\n b: jump a\n c: jump b")
+  expect split(function).map(block => block.live) == [0, 32, 32, 32]
 }
 
 fn blocks_of(lines: [Str]) -> List<Block> {
-  program = program_of("func 0\n {lines.join("\n")}")
-  split(program, program.functions[0])
+  function = first_function("func 0\n {lines.join("\n")}")
+  split(function)
 }
 
 test "a loop writes its own registers and its inner loops', but not its outer loop's" {

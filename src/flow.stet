@@ -1,20 +1,10 @@
 // Follows values through the registers of one function, and reports what it does with them.
-import ./accesses { Width }
 import ./blocks { Block }
-import ./machine {
-  Comparison, Function, Operand, Program, Register, Site, Transfer, register_count,
-}
+import ./facts { Collector, Reach }
+import ./machine { Comparison, Function, Operand, Register, Site, Transfer, register_count }
 import ./sums { Finding, Growth, Sum }
 import ./tables { Tables, Use }
 import ./value { Base, Relation, Value }
-
-pub type Fact =
-  | load(address: Value, Width)  // What it loads has the base `:result(site)`.
-  | store(address: Value, Width, content: Value)
-  | assign(Value, to: Base)
-  | blur(Value)           // It uses a pointer that may reach less than this says.
-  | address(offset: u32)  // It puts a constant address in a register, if only to compare with.
-  | index(Use)            // It indexes a constant address, or steps from one.
 
 type Registers = [Sum; register_count]
 
@@ -34,20 +24,14 @@ type BlockState {
 type Edge { from: Site, to: Int, is_onward: Bool, test: Test? = none }
 type Test { left: Register, right: Register, comparison: Comparison, is_taken: Bool }
 
-type Walk { program: read Program, blocks: List<Block>, data_size: Size, tables: read Tables }
+type Walk { function: read Function, blocks: List<Block>, data_size: Size, tables: read Tables }
 
-pub fn follow(
-  program: Program,
-  function: Function,
-  data_size: Size,
-  tables: Tables,
-  report: fn(Site, Fact),
-) {
-  walk = Walk { program, blocks: blocks.split(program, function), data_size, tables }
-  var states = walk.settle()
+pub fn follow(function: Function, data_size: Size, tables: Tables, edit found: Collector) {
+  walk = Walk { function, blocks: blocks.split(function), data_size, tables }
+  var states = walk.settle(edit found)
   states[0].entry = []
   for index, block in walk.blocks {
-    registers = walk.run(block, states[index].entry else continue, report)
+    registers = walk.run(block, states[index].entry else continue, edit found, is_final: true)
     if not walk.can_merge(index) { states[index].entry = none }
     for edge in walk.edges(block) {
       if not walk.can_merge(edge.to) {
@@ -60,49 +44,56 @@ pub fn follow(
         if not known.is_named(merged_name(walk.blocks[edge.to], register)) { continue }
         (arriving, base) = (carried(registers[register], findings), known.value().base)
         if arriving.value().base == base {
-          _ = walk.descend(arriving, edge.from, report)
+          _ = walk.descend(arriving, edit found)
         } else {
-          report(edge.from, :assign(walk.resolve(arriving, edge.from, report), base))
+          walk.assign(arriving, base, edge.from, edit found)
         }
       }
     }
   }
 }
 
+fn Walk.assign(self, sum: Sum, to: Base, site: Site, edit found: Collector) {
+  reach = @resolve(sum, site, edit found)
+  found.assign(site, reach, to)
+}
+
 // Returns where a sum leads, and reports any arrays that it goes through, and any doubt.
-fn Walk.resolve(self, sum: Sum, site: Site, report: fn(Site, Fact), field: i32 = 0) -> Value {
+fn Walk.resolve(self, sum: Sum, site: Site, edit found: Collector, field: i32 = 0) -> Reach {
   trust = sum.trust()
-  if trust is :lost { return value.unknown_number() }
-  reached = @descend(sum, site, report).at_field(field)
-  if trust is :blurred { report(site, :blur(reached)) }
-  reached
+  if trust is :lost { return Reach { level: value.unknown_number() } }
+  reach = @descend(sum, edit found)
+  if trust is :blurred and reach.level.base is not :number {
+    found.add(site, :blur(found.pointer(reach, field)))
+  }
+
+  reach
 }
 
 // Reports the arrays that a sum goes through, and returns where it leads in the innermost.
-fn Walk.descend(self, sum: Sum, site: Site, report: fn(Site, Fact)) -> Value {
+fn Walk.descend(self, sum: Sum, edit found: Collector) -> Reach {
   innermost = sum.resolve((added, element, base) => {
-    outer = @in_table(element, sum, added, report)
-    report(added, :assign(outer, base))
+    outer = @reach_of(element, sum, edit found)
+    found.add(added, :enter(found.pointer(outer).reach, base))
   })
 
-  @in_table(innermost, sum, site, report)
+  @reach_of(innermost, sum, edit found)
 }
 
-// If one level of a sum indexes a constant address, reports that, and returns it from its table.
-fn Walk.in_table(self, level: Value, sum: Sum, site: Site, report: fn(Site, Fact)) -> Value {
-  if level.base is not :global(_) or level.span.stride == 0 { return level }
+// If one level of a sum indexes a constant address, this reports that.
+fn Walk.reach_of(self, level: Value, sum: Sum, edit found: Collector) -> Reach {
+  if level.base is not :global(_) or level.span.stride == 0 { return Reach { level } }
   address = sum.address() else panic("the outermost level has the pointer's base")
-  if not 0 <= address.offset <= @data_size { return level }
-  use = Use { stride: level.span.stride, address, factor: sum.address_factors().first() }
-  report(site, :index(use))
-  @tables.locate(level, use)
+  if not 0 <= address.offset <= @data_size { return Reach { level } }
+  found.add_use(Use { stride: level.span.stride, address, factor: sum.address_factors().first() })
+  Reach { level, address: u32(address.offset) }
 }
 
 fn merged_name(block: Block, register: Register) -> Base { :merged(Site(block.start), register) }
 
 // Finds the values at the start of each block. Going by rank means that every path to a block has
 // arrived before it's first run, so the sums have the same names on every pass.
-fn Walk.settle(self) -> List<BlockState> {
+fn Walk.settle(self, edit found: Collector) -> List<BlockState> {
   var states = List.filled(@blocks.size, BlockState {}), queue = Heap<(u32, Int)>()
   states[0].entry = []
   queue.push((0, 0), (a, b) => a.0 < b.0)
@@ -110,7 +101,7 @@ fn Walk.settle(self) -> List<BlockState> {
     states[index].is_queued = false
     states[index].visits += 1
     entry = states[index].entry else panic("a queued block has been reached")
-    registers = @run(@blocks[index], entry, (_, _) => {})
+    registers = @run(@blocks[index], entry, edit found, is_final: false)
     if not @can_merge(index) { states[index].entry = none }
     for edge in @edges(@blocks[index]) {
       edit state = states[edge.to]
@@ -191,7 +182,8 @@ fn Walk.edges(self, block: Block) -> List<Edge> {
   for (successor, is_taken) in [(block.next, false), (block.target, true)] {
     to = successor else continue
     var edge = Edge { from: Site(block.end - 1), to, is_onward: block.rank < @blocks[to].rank }
-    if @program.instructions[block.end - 1] is :branch(comparison, left, right, _) {
+    if @function.instructions[block.end - 1 - @function.start]
+        is :branch(comparison, left, right, _) {
       edge.test = Test { left, right, comparison, is_taken }
     }
 
@@ -246,64 +238,91 @@ fn Edge.stop_for(self, registers: Registers, name: Base) -> Int? {
   left.stop_for(name, right) else right.stop_for(name, left)
 }
 
-// Returns the registers at the end of the block.
-fn Walk.run(self, block: Block, entry: [(Register, Sum)], report: fn(Site, Fact)) -> Registers {
+// Returns the registers at the end of the block. Only the final run reports what the block does.
+fn Walk.run(
+  self,
+  block: Block,
+  entry: [(Register, Sum)],
+  edit found: Collector,
+  is_final: Bool,
+) -> Registers {
   var registers = [sums.constant(0, @data_size); register_count]
   for (register, known) in entry { registers[register] = known }
 
-  for position in block.start..block.end { @step(Site(position), edit registers, report) }
+  for position in block.start..block.end {
+    if is_final { @report(Site(position), registers, edit found) }
+    @step(Site(position), edit registers, edit found)
+  }
 
   registers
 }
 
-fn Walk.step(self, site: Site, edit registers: Registers, report: fn(Site, Fact)) {
-  function = Site(@blocks[0].start)
-  match @program.instructions[site] {
+fn Walk.step(self, site: Site, edit registers: Registers, edit found: Collector) {
+  match @function.instructions[site - @function.start] {
     :func(count) => for number in 0..count {
-      registers[number] = sums.opaque(:parameter(function, Register(number)))
+      registers[number] = sums.opaque(:parameter(@function.start, Register(number)))
     }
-    :ret(result) => report(
-      site,
-      :assign(@resolve(@operand(result, registers), site, report), :returned(function)),
-    )
-    :call(result, callee) => {
-      for number in 0..blocks.parameter_count(@program, callee) {
-        report(
-          site,
-          :assign(@resolve(registers[number], site, report), :parameter(callee, Register(number))),
-        )
-      }
-
-      report(site, :assign(Value.of(:returned(callee)), :result(site)))
-      registers[result] = sums.opaque(:result(site))
-    }
-    :move(result, from) => {
-      registers[result] = @operand(from, registers)
-      if from is :constant(n) and value.constant(n, @data_size).base is :global(offset) {
-        report(site, :address(@tables.named_by(offset)))
-      }
-    }
+    :call(result, _, _) => registers[result] = sums.opaque(:result(site))
+    :move(result, from) => registers[result] = @operand(from, registers)
     :compute(operation, result, left, right) => {
       sum = sums.compute(operation, registers[left], @operand(right, registers), site, @data_size)
+      assume_whole(sum, edit found)
       registers[result] = if @tables.split_sum(sum) is some((element, field)) {
         element.at_field(field)
       } else {
         sum
       }
     }
+    :load(load) => registers[load.register] = sums.loaded(site, load, registers[load.base])
+    :ret(_) | :store(_) | :branch(..) | :jump(_) | :out(_) => {}
+  }
+}
+
+fn assume_whole(sum: Sum, edit found: Collector) {
+  address = sum.address() else return
+  for factor in sum.address_factors() { found.assume_whole(address, factor) }
+}
+
+fn Walk.report(self, site: Site, registers: Registers, edit found: Collector) {
+  match @function.instructions[site - @function.start] {
+    :ret(result) =>
+      @assign(@operand(result, registers), :returned(@function.start), site, edit found)
+    :call(_, callee, count) => {
+      for number in 0..count {
+        @assign(registers[number], :parameter(callee, Register(number)), site, edit found)
+      }
+
+      found.assign(site, Reach { level: Value.of(:returned(callee)) }, :result(site))
+    }
+    :move(_, :constant(n)) => if value.constant(n, @data_size).base is :global(offset) {
+      found.add(site, :address(offset))
+    }
     :load(load) => {
-      report(site, :load(@address(load, site, registers, report), load.width))
-      registers[load.register] = sums.loaded(site, load, registers[load.base])
+      (reach, field) = @address(load, site, registers, edit found)
+      access(reach, field, load, site, edit found)
     }
     :store(store) => {
-      address = @address(store, site, registers, report)
-      report(site, :store(address, store.width, @resolve(registers[store.register], site, report)))
+      (reach, field) = @address(store, site, registers, edit found)
+      content = @resolve(registers[store.register], site, edit found)
+      access(reach, field, store, site, edit found)
+      if store.width == 4 and reach.level.base is not :number {
+        found.assign(site, content, :result(site))
+      }
     }
     :branch(_, left, right, _) => for (own, other) in [(left, right), (right, left)] {
-      if walk_to(registers[own], registers[other]) is some(use) { report(site, :index(use)) }
+      if walk_to(registers[own], registers[other]) is some(use) { found.add_use(use) }
     }
-    :jump(_) | :out(_) => {}
+    :func(_) | :move(_, :register(_)) | :compute(..) | :jump(_) | :out(_) => {}
   }
+}
+
+fn access(reach: Reach, field: i32, transfer: Transfer, site: Site, edit found: Collector) {
+  if reach.level.base is :number { return found.add(site, :untraced) }
+  pointer = found.pointer(reach, field)
+  found.add(
+    site,
+    if transfer.width == 4 { :transfer(pointer) } else { :access(pointer, u8(transfer.width)) },
+  )
 }
 
 // If a pointer steps from one constant address and is compared with another, returns that use.
@@ -316,19 +335,22 @@ fn walk_to(pointer: Sum, limit: Sum) -> Use? {
   Use { stride: reached.span.stride, address, end: end.base }
 }
 
+// Returns where a load or a store leads, and the offset of its field.
 fn Walk.address(
   self,
   transfer: Transfer,
   site: Site,
   registers: Registers,
-  report: fn(Site, Fact),
-) -> Value {
+  edit found: Collector,
+) -> (Reach, i32) {
   (pointer, field) = registers[transfer.base].displaced(transfer.offset, site, @data_size)
   if @tables.split_sum(pointer) is some((element, offset)) {
-    return @resolve(element, site, report, field +% offset)
+    return (@resolve(element, site, edit found, field +% offset), field +% offset)
   }
 
-  @resolve(pointer, site, report, field)
+  reach = @resolve(pointer, site, edit found, field)
+  if reach.address is none or not pointer.can_split_late() { assume_whole(pointer, edit found) }
+  (reach, field)
 }
 
 fn Walk.operand(self, operand: Operand, registers: Registers) -> Sum {

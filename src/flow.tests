@@ -1,18 +1,29 @@
-import ./helpers { program_of }
+import ./facts { Facts }
+import ./helpers { first_function }
 import ./span
 
-fn facts(source: Str) -> List<Fact> {
-  program = program_of(source)
-  var found = List<Fact>()
-  follow(program, program.functions[0], 1000, Tables.new(), (_, fact) => found.push(fact))
+fn facts_of(source: Str) -> Facts {
+  var collector = Collector.new()
+  follow(first_function(source), 1000, Tables.new(), edit collector)
+  var found = collector.finish()
+  found.settle(Tables.new())
   found
+}
+
+fn assignments(source: Str) -> List<(Value, Base)> {
+  found = facts_of(source)
+  found.list.map(((_, fact)) => {
+    :assign(pointer, to) = fact else panic("there's another kind of fact")
+    (found.value(pointer), to)
+  })
 }
 
 // Returns the offsets from r0 that the one load reaches, where "load" stands for that load.
 fn offsets(lines: [Str]) -> span.Span {
   body = lines.join("\n").replace("load", "shl r9, r1, 2\n add r9, r0, r9\n load32 r9, [r9]")
-  for fact in facts("func 3\n {body}\n ret 0") {
-    if fact is :load(address, _) { return address.span }
+  found = facts_of("func 3\n {body}\n ret 0")
+  for (_, fact) in found.list {
+    if fact is :transfer(pointer) { return found.value(pointer).span }
   }
 
   panic("there's no load")
@@ -36,17 +47,20 @@ test "a loop with no constant limit has a stride but no end" {
 }
 
 test "a pointer that steps to an end pointer is bounded" {
-  found =
-    facts("func 1\n add r1, r0, 60\n a: load16 r2, [r0+2]\n add r0, r0, 6\n bne r0, r1, a\n ret 0")
-  expect found[0] is :load(address, 2) and address.span.count() == 10 and address.inset == 2
+  found = facts_of(
+    "func 1\n add r1, r0, 60\n a: load16 r2, [r0+2]\n add r0, r0, 6\n bne r0, r1, a\n ret 0"
+  )
+  :access(pointer, 2) = found.list[0].1 else panic("the load comes first")
+  address = found.value(pointer)
+  expect address.span.count() == 10 and address.inset == 2
 }
 
 test "pointers are merged where paths meet, but only in a register that's read" {
   fork = "func 2\n move r2, r0\n beq r0, r1, a\n move r2, r1\n a:"
-  expect facts("{fork} ret 0").size == 1
-  expect facts("{fork} ret r2") == [
-    :assign(Value.of(:parameter(0, 0)), :merged(4, 2)),
-    :assign(Value.of(:parameter(0, 1)), :merged(4, 2)),
-    :assign(Value.of(:merged(4, 2)), :returned(0)),
+  expect assignments("{fork} ret 0").is_empty()
+  expect assignments("{fork} ret r2") == [
+    (Value.of(:parameter(0, 0)), :merged(4, 2)),
+    (Value.of(:parameter(0, 1)), :merged(4, 2)),
+    (Value.of(:merged(4, 2)), :returned(0)),
   ]
 }

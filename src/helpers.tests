@@ -1,7 +1,6 @@
 import ./analysis { Analysis }
 import ./assembler
-import ./inference
-import ./machine { Program }
+import ./machine { Function }
 import ./placement { Placement }
 import ./plain/analysis as plain_analysis
 import ./plain/machine as plain_machine
@@ -10,16 +9,18 @@ import ./swaps_file
 
 pub const dungeon: Str = embed "../examples/dungeon.s"
 
-pub fn program_of(source: Str) -> Program { machine.decode(assembler.assemble(source).code) }
+pub fn first_function(source: Str) -> Function {
+  machine.decode(assembler.assemble(source).code)[0]
+}
 
 pub fn with_placement<T: Owned>(source: Str, look: fn(Placement) -> T) -> T {
   game = assembler.assemble(source)
-  look(placement.place(inference.infer(machine.decode(game.code), game.data.size), game.data))
+  look(placement.place(analysis.infer(game.code, game.data.size), game.data))
 }
 
 // Analyzes a game, and checks that the plain version gives the same report, layouts and data.
 pub fn compared(code: [u8], data: [u8]) -> Analysis {
-  found = analysis.analyze(machine.decode(code), data)
+  found = analysis.analyze(analysis.infer(code, data.size, piece_size: 512), data)
   plain = plain_analysis.analyze(plain_machine.decode(code), data)
   expect found.report() == plain.report()
   expect swaps_file.encode(found.swaps) == plain_swaps_file.encode(plain.swaps)

@@ -1,8 +1,10 @@
 // Turns what the code does with its values into types, merging those that must be the same.
+import bitset { BitSet }
+import parallel
 import ./accesses { Width }
-import ./flow { Fact }
-import ./machine { Program, Site }
-import ./tables { Tables, Use }
+import ./facts { Fact, Facts }
+import ./machine { Site }
+import ./tables { Tables }
 import ./types { Member, TypeId, Types }
 import ./value { Base, Value }
 
@@ -19,109 +21,158 @@ pub data Inference {
   blurred: List<(Site, TypeId)> = [],
 }
 
-type Builder { found: Inference, by_base: Map<Base, TypeId>, uses: Set<Use> = Set() }
+type Builder {
+  found: Inference,
+  by_base: Map<u64, TypeId> = Map(),
+  returning: BitSet,  // The functions whose results need a type.
+}
 
-// It takes the whole code to tell which addresses are fields of which tables. If any are, the code
-// is read a second time.
-pub fn infer(program: Program, data_size: Size) -> Inference {
-  (as_written, uses) = read_code(program, data_size, Tables.new())
-  grouped = tables.group(uses) else return as_written
-  sites = ArraySites.of(as_written)
-  var found = read_code(program, data_size, grouped).0
-  sites.restore(edit found)
+// It takes the whole code to tell which addresses are fields of which tables. So this starts with
+// each piece as it's written, and has `read_again` read those that the tables change.
+pub inline fn infer<E>(
+  take as_written: List<Facts>,
+  data_size: Size,
+  read_again: fn([Int], Tables) -> List<Facts> fails E,
+) -> Inference fails E {
+  known = tables.group(as_written.flat_map(piece => piece.uses))
+    else return learn_all(edit as_written, data_size, Tables.new())
+  outdated = List.filled_by(as_written.size, index => index).filter(index => {
+    known.is_chained
+      or as_written[index].assumed_whole.any(
+        ((address, factor)) => known.splits_early(address, factor)
+      )
+  })
+
+  var others = read_again(outdated, known)
+  for i, index in outdated { swap(edit as_written[index], edit others[i]) }
+  var found = learn_all(edit as_written, data_size, known)
+  for i, index in outdated { swap(edit as_written[index], edit others[i]) }
+  restore_sites(edit found, as_written)
   found
 }
 
-fn read_code(program: Program, data_size: Size, known: Tables) -> (Inference, List<Use>) {
-  found = Inference { data_size, types: Types.new(), globals: [], untraced: [], numbers: [] }
-  var builder = Builder { found, by_base: Map() }
-  for function in program.functions {
-    flow.follow(program, function, data_size, known, (site, fact) => builder.learn(site, fact))
+fn learn_all(edit pieces: [Facts], data_size: Size, known: Tables) -> Inference {
+  pieces.parallel_each((_, edit piece) => piece.settle(known))
+  var builder = Builder {
+    found: Inference { data_size, types: Types.new(), globals: [], untraced: [], numbers: [] },
+    returning: BitSet.new(),
   }
 
-  builder.found.globals.sort_by_int(((offset, _)) => offset)
-  (take builder.found, builder.uses.keys())
-}
+  for piece in pieces {
+    for function in piece.returning { builder.returning.add(function) }
+  }
 
-// The first instruction to index each constant address as it's written. A guess names one of those,
-// even if an instruction that uses a field's address comes earlier.
-type ArraySites { by_member: Map<(u32, Member), Site>, by_stride: Map<(u32, Int), Site> }
-
-fn ArraySites.of(take found: Inference) -> ArraySites {
-  var sites = ArraySites { by_member: Map(), by_stride: Map() }
-  for (offset, id) in found.globals {
-    for (member, link) in found.types.members(id) {
-      :array(_, stride, _) = member else continue
-      sites.by_member[(offset, member)] = link.site
-      _ = sites.by_stride.get_or_insert((offset, stride.abs()), link.site)
+  for piece in pieces {
+    for position in piece.news {
+      (site, fact) = piece.list[position]
+      builder.learn(site, fact, piece, known)
     }
   }
 
-  sites
+  builder.found.globals.sort_by_int(((offset, _)) => offset)
+  take builder.found
 }
 
-fn ArraySites.restore(self, edit found: Inference) {
+// A guess names the first instruction to index a constant address as it's written, even if one that
+// uses a field's address comes earlier.
+fn restore_sites(edit found: Inference, as_written: [Facts]) {
+  named = Set.of(found.globals.map(((offset, _)) => offset))
+  var by_member = Map<(u32, Member), Site>(), by_stride = Map<(u32, Int), Site>()
+  for arrays in parallel.map(as_written, piece => arrays_in(piece, named)) {
+    for (offset, member, site) in arrays {
+      :array(_, stride, _) = member else continue
+      _ = by_member.get_or_insert((offset, member), site)
+      _ = by_stride.get_or_insert((offset, stride.abs()), site)
+    }
+  }
+
   for (offset, id) in found.globals {
     for (member, _) in copy found.types.members(id) {
       :array(first, stride, _) = member else continue
 
       // An array that starts outside the data is listed under the instruction that reaches there.
       if not 0 <= offset + first <= found.data_size { continue }
-      site = @by_member.get((offset, member)) else @by_stride.get((offset, stride.abs()))
+      site = by_member.get((offset, member)) else by_stride.get((offset, stride.abs()))
       found.types.set_site(id, member, site else continue)
     }
   }
 }
 
-fn Builder.learn(edit self, site: Site, fact: Fact) {
+// Lists the arrays that a piece has at these constant addresses, as it's written.
+fn arrays_in(piece: Facts, named: Set<u32>) -> List<(u32, Member, Site)> {
+  var arrays = List<(u32, Member, Site)>()
+  var is_listed = List.filled(piece.reaches.size, false)
+  for (site, fact) in piece.list {
+    (reach, field): (u32, i32?) = match fact {
+      :access(pointer, _) | :transfer(pointer) | :assign(pointer, _) | :blur(pointer) =>
+        (pointer.reach, pointer.field)
+      :enter(outer, _) => (outer, none)
+      :untraced | :assign_number(_) | :address(_) | :call(_) => continue
+    }
+
+    level = piece.reaches[reach].level
+    :global(offset) = level.base else continue
+    if level.span.stride == 0 { continue }
+
+    // Another field of the same element is in the same array.
+    if level.stays_in_element(field else 0) and replace(edit is_listed[reach], true) { continue }
+    pointer = if field is some(distance) { level.at_field(distance) } else { level }
+    if named.has(offset) {
+      each_array(pointer, member => arrays.push((offset, member, site)))
+    }
+  }
+
+  arrays
+}
+
+inline fn Builder.learn(edit self, site: Site, fact: Fact, piece: Facts, known: Tables) {
   match fact {
-    :load(address, width) => if @content(address, width, site) is some(content) {
-      @bind(:result(site), content)
+    :access(pointer, width) => _ = @content(piece.value(pointer), width, site)
+    :transfer(pointer) => @bind(:result(site), @content(piece.value(pointer), 4, site))
+    :untraced => @found.untraced.push(site)
+    :assign(pointer, to) => @assign(piece.value(pointer), @type_of(to), site)
+    :assign_number(to) => if @needs_type(to) {
+      target = @type_of(to)
+      @found.numbers.push((site, target))
     }
-    :store(address, width, stored) => if @content(address, width, site) is some(content) {
-      @assign(stored, content, site)
-    }
-    :assign(assigned, base) => @assign(assigned, @type_of(base), site)
-    :blur(pointer) => if pointer.base is not :number {
-      element = @locate(pointer, site).0
+    :enter(reach, to) => @assign(piece.located(reach), @type_of(to), site)
+    :blur(pointer) => {
+      element = @locate(piece.value(pointer), site).0
       @found.blurred.push((site, element))
     }
-    :address(offset) => _ = @type_of(:global(offset))
-    :index(use) => _ = @uses.add(use)
+    :address(offset) => _ = @type_of(:global(known.named_by(offset)))
+
+    // The result's own type adds to the weight, which decides the order of later merges.
+    :call(callee) => if @needs_type(:returned(callee)) {
+      (returned, own) = (@type_of(:returned(callee)), @found.types.fresh())
+      @found.types.merge(returned, own)
+    }
   }
 }
 
+fn Builder.needs_type(self, base: Base) -> Bool {
+  if base is :returned(function) { @returning.has(function) } else { true }
+}
+
 fn Builder.type_of(edit self, base: Base) -> TypeId {
-  if @by_base.get(base) is some(id) { return id }
+  if @by_base.get(base.key()) is some(id) { return id }
   id = @found.types.fresh()
-  @by_base[base] = id
+  @by_base[base.key()] = id
   if base is :global(offset) { @found.globals.push((offset, id)) }
   id
 }
 
 fn Builder.bind(edit self, base: Base, id: TypeId) {
-  @found.types.merge(@by_base.get_or_insert(base, id), id)
+  @found.types.merge(@by_base.get_or_insert(base.key(), id), id)
 }
 
-// Notes an access. If it's wide enough to move a pointer, returns the type of what it moves.
-fn Builder.content(edit self, address: Value, width: Width, site: Site) -> TypeId? {
-  if address.base is :number {
-    @found.untraced.push(site)
-    return none
-  }
-
+// Notes an access, and returns the type of what it moves.
+fn Builder.content(edit self, address: Value, width: Width, site: Site) -> TypeId {
   (holder, offset) = @locate(address, site)
-  content = @found.types.child(holder, :field(offset, width), site)
-  if width == 4 { content } else { none }
+  @found.types.child(holder, :field(offset, width), site)
 }
 
 fn Builder.assign(edit self, assigned: Value, target: TypeId, site: Site) {
-  if assigned.base is :number {
-    // 0 is the null pointer.
-    if assigned.span.single() != 0 { @found.numbers.push((site, target)) }
-    return
-  }
-
   // A global holds the target's type and isn't merged with it. Otherwise, passing the first element
   // of a table to a function would turn everything else that the function is given into a table.
   (holder, offset) = @locate(assigned, site)
@@ -139,21 +190,27 @@ fn Builder.assign(edit self, assigned: Value, target: TypeId, site: Site) {
 // has an index, that's the type of an array's elements.
 fn Builder.locate(edit self, pointer: Value, site: Site) -> (TypeId, Int) {
   holder = @type_of(pointer.base)
-  offsets = pointer.span
-  if offsets.stride == 0 { return (holder, offsets.anchor) }
+  if pointer.span.stride == 0 { return (holder, pointer.span.anchor) }
 
-  // Every use of an array adds its first element as a member of its own, so that uses with
-  // different counts still share one type of element.
-  (first, stride) = (offsets.anchor - pointer.inset, offsets.stride)
   edit types = @found.types
-  element = types.child(holder, :array(first, stride, 1), site)
+  var element: TypeId? = none
+  each_array(pointer, member => {
+    child = types.child(holder, member, site)
+    if element is some(first) { types.merge(first, child) } else { element = child }
+  })
+
+  (element else panic("there's always a first element"), pointer.inset)
+}
+
+// Every use of an array adds its first element as a member of its own, so that uses with different
+// counts still share one type of element.
+inline fn each_array(pointer: Value, visit: fn(Member)) {
+  offsets = pointer.span
+  (first, stride) = (offsets.anchor - pointer.inset, offsets.stride)
+  visit(:array(first, stride, 1))
   if offsets.high is none or offsets.low is not none {
-    types.merge(element, types.child(holder, :array(first, stride, offsets.count()), site))
+    visit(:array(first, stride, offsets.count()))
   }
 
-  if offsets.low is none {
-    types.merge(element, types.child(holder, :array(first, -stride, none), site))
-  }
-
-  (element, pointer.inset)
+  if offsets.low is none { visit(:array(first, -stride, none)) }
 }

@@ -1,7 +1,8 @@
-import ./helpers { program_of }
+import ./analysis
+import ./assembler
 import ./types { Member }
 
-fn inferred(source: Str) -> Inference { infer(program_of(source), 100) }
+fn inferred(source: Str) -> Inference { analysis.infer(assembler.assemble(source).code, 100) }
 
 // Follows members down from a global, and returns the root of the last one's child.
 fn Inference.at(self, global: Int, path: [Member]) -> TypeId {

@@ -1,6 +1,7 @@
 // The invented console: its memory, its instructions, and how they're encoded. README.md has the
 // format.
 import ./accesses { Width }
+import ./outline { Outline }
 
 must not panic
 
@@ -58,7 +59,7 @@ pub data Transfer { width: Width, register: Register, base: Register, offset: i3
 pub type Instruction =
   | func(parameter_count: Register)
   | ret(Operand)
-  | call(result: Register, target: Site)
+  | call(result: Register, target: Site, parameter_count: Register)
   | jump(target: Site)
   | move(result: Register, Operand)
   | out(Register)
@@ -74,14 +75,9 @@ pub fn Instruction.jump_target(self) -> Site? {
 
 pub fn Instruction.falls_through(self) -> Bool { self is not :ret(_) | :jump(_) }
 
-// A function runs from its `func` instruction up to the next one.
-pub data Function { start: Size, end: Size }
-
-// Code in which each call leads to a function, and control can't otherwise leave a function.
-pub type Program {
-  pub readonly instructions: List<Instruction>,
-  pub readonly functions: List<Function>,
-}
+// A function runs from its `func` instruction up to the next one. Each call leads to a function,
+// and control can't otherwise leave it.
+pub type Function { pub readonly start: Site, pub readonly instructions: List<Instruction> }
 
 pub table Problem | message: LogLine {
   incomplete      | "the instruction is cut short"
@@ -100,33 +96,50 @@ Damaged is Shown {
   fn text(self) -> LogLine { "code offset 0x{@offset.hex(1)}: {@problem.message}" }
 }
 
-pub fn decode(code: [u8]) -> Program fails Damaged {
-  var instructions = List<Instruction>()
-  for offset in 0..code.size by instruction_size {
-    if offset + instruction_size > code.size { fail Damaged { offset, problem: :incomplete } }
-    instruction = decode_instruction(code[offset..offset + instruction_size]) catch problem {
-      fail Damaged { offset, problem }
-    }
+// An instruction that's damaged in itself is reported before any that's only out of place.
+pub fn decode(code: [u8]) -> List<Function> fails Damaged {
+  require code.size <= max_code_size
 
-    instructions.push(instruction)
-  }
-
-  if instructions.first() is not some(:func(_)) {
-    fail Damaged { offset: 0, problem: :no_function }
-  }
+  instructions = decode_instructions(code, 0)
+  if instructions.first() is not some(:func(_)) { fail damage_at(0, :no_function) }
 
   var functions = List<Function>()
   var start: Size = 0
-  for site, instruction in instructions {
+  for site in 0..instructions.size {
     if instructions.get(site + 1) is some(next) and next is not :func(_) { continue }
-    if instruction.falls_through() { fail damage_at(site, :runs_on) }
-    function = Function { start, end: site + 1 }
-    check_targets(instructions, function)
-    functions.push(function)
+    functions.push(linked(Site(start), copy instructions[start..site + 1], callee => {
+      if instructions.get(callee) is some(:func(count)) { count } else { none }
+    }))
+
     start = site + 1
   }
 
-  Program { instructions, functions }
+  functions
+}
+
+// Decodes the code from one `func` instruction up to the next.
+pub fn decode_function(code: [u8], start: Site, outline: Outline) -> Function fails Damaged {
+  require code.size <= max_code_size
+
+  instructions = decode_instructions(code, start)
+  if instructions.first() is not some(:func(_)) { fail damage_at(start, :no_function) }
+  linked(start, instructions, callee => outline.parameter_count(callee))
+}
+
+fn decode_instructions(code: [u8], start: Site) -> List<Instruction> fails Damaged {
+  require code.size <= max_code_size
+
+  claim if succeeds { result.size <= max_code_size }
+
+  count = code.size / instruction_size
+  instructions = List.filled_by(count, index => {
+    decode_instruction(code.chunk(index, instruction_size)) catch problem {
+      fail damage_at(start + index, problem)
+    }
+  })
+
+  if code.size % instruction_size != 0 { fail damage_at(start + count, :incomplete) }
+  instructions
 }
 
 fn damage_at(site: Int, problem: Problem) -> Damaged {
@@ -135,25 +148,37 @@ fn damage_at(site: Int, problem: Problem) -> Damaged {
   Damaged { offset: site * instruction_size, problem }
 }
 
-fn check_targets(instructions: [Instruction], function: Function) fails Damaged {
-  require function.end <= instructions.size
+// Checks where a function's instructions lead, and gives each call its number of parameters.
+fn linked(
+  start: Site,
+  take instructions: List<Instruction>,
+  parameter_count: fn(Site) -> Register?,
+) -> Function fails Damaged {
+  require 0 < instructions.size <= max_code_size
 
-  for site in function.start..function.end {
-    instruction = instructions[site]
-    if instruction.jump_target() is some(target) and not function.start < target < function.end {
-      fail damage_at(site, :bad_jump)
+  end = start + instructions.size
+  if instructions[instructions.size - 1].falls_through() { fail damage_at(end - 1, :runs_on) }
+  for index, edit instruction in instructions {
+    if instruction.jump_target() is some(target) and not start < target < end {
+      fail damage_at(start + index, :bad_jump)
     }
 
-    if instruction is :call(_, callee) and instructions.get(callee) is not some(:func(_)) {
-      fail damage_at(site, :bad_call)
+    if instruction is :call(result, callee, _) {
+      count = parameter_count(callee) else fail damage_at(start + index, :bad_call)
+      instruction = :call(result, callee, count)
     }
   }
+
+  Function { start, instructions }
 }
+
+const opcodes: List<Opcode?> =
+  List.filled_by(256, byte => Opcode.all.first_where(each => each.byte == byte))
 
 fn decode_instruction(bytes: [u8]) -> Instruction fails Problem {
   require bytes.size == instruction_size
 
-  opcode = Opcode.all.first_where(each => each.byte == bytes[0]) else fail :bad_opcode
+  some(some(opcode)) = opcodes.get(bytes[0]) else fail :bad_opcode
   a = Register.of(bytes[1]) else fail :bad_register
   b = Register.of(bytes[2]) else fail :bad_register
   word = bytes.load_be32(4)
@@ -167,7 +192,7 @@ fn decode_instruction(bytes: [u8]) -> Instruction fails Problem {
   match opcode {
     :func => :func(a)
     :ret => :ret(operand)
-    :call => :call(a, target_site(word))
+    :call => :call(a, target_site(word), 0)
     :jump => :jump(target_site(word))
     :move => :move(a, operand)
     :out => :out(a)

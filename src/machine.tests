@@ -1,6 +1,6 @@
 import codec
 
-fn decoded(hex: Str) -> Program {
+fn decoded(hex: Str) -> List<Function> {
   decode(codec.from_hex(hex.replace(" ", "")) else panic("the test's hex is valid"))
 }
 
@@ -8,21 +8,21 @@ const func = "01000000 00000000"
 const ret = "020000ff 00000000"
 
 test "the format, worked by hand" {
-  program = decoded(
+  functions = decoded(
     "{func} 21010200 fffffffc 120304ff 0000000c 42010200 00000008 03050000 00000030 {ret}"
       + "01020000 00000000 02000001 00000000"
   )
-  expect program.instructions == [
+  expect functions.flat_map(function => function.instructions) == [
     :func(0),
     :load(Transfer { width: 2, register: 1, base: 2, offset: -4 }),
     :compute(:mul, 3, 4, :constant(12)),
     :branch(:below, 1, 2, 1),
-    :call(5, 6),
+    :call(5, 6, 2),
     :ret(:constant(0)),
     :func(2),
     :ret(:register(1)),
   ]
-  expect program.functions == [Function { start: 0, end: 6 }, Function { start: 6, end: 8 }]
+  expect functions.map(function => (function.start, function.instructions.size)) == [(0, 6), (6, 2)]
 }
 
 test "damaged code is refused, with the place and the reason" {

@@ -107,6 +107,6 @@ fn read_data(file: cli.File) -> List<u8> { io.read(file.path(), machine.max_data
 
 fn analyze(code: cli.File, data: [u8]) -> Analysis {
   bytes = io.read(code.path(), machine.max_code_size)
-  program = machine.decode(bytes) catch damage { fail Failure.damaged("{damage}") }
-  analysis.analyze(program, data)
+  inferred = analysis.infer(bytes, data.size) catch damage { fail Failure.damaged("{damage}") }
+  analysis.analyze(inferred, data)
 }

@@ -2,8 +2,10 @@
 // make types collide and guesses stop, where the order of the work decides what's reported. The
 // tuned analysis has to give the plain one's answers.
 import random { Rng }
+import ./analysis
 import ./assembler
 import ./helpers { compared }
+import ./plain/machine as plain_machine
 
 type Field { offset: Int, width: Int, target: Int? }
 type Table { fields: List<Field>, stride: Int, count: Int }
@@ -183,5 +185,30 @@ test "a mixture of tables and slips gives the plain answers" (seed: u64) {
     trace(source)
     game = assembler.assemble(source)
     expect compared(game.code, game.data).report().starts_with("globals\n")
+  }
+}
+
+test "damaged code is refused with the plain decoder's words" (seed: u64) {
+  var rng = random.new(seed)
+  game = assembler.assemble(mixture(edit rng))
+  for _ in 0..20 {
+    var code = copy game.code
+    for _ in 0..rng.between(1, 2) {
+      at = rng.below(code.size)
+      code[at] =
+        u8.wrap([rng.below(8), rng.below(256), code[at] + 8 * rng.between(-9, 9)][rng.below(3)])
+    }
+
+    if rng.chance(0.1) { code.truncate(rng.below(code.size)) }
+    _ = plain_machine.decode(code) catch expected {
+      _ = analysis.infer(code, game.data.size, piece_size: 512) catch damage {
+        expect "{damage}" == "{expected}"
+        continue
+      }
+
+      panic("the code was accepted, despite {expected}")
+    }
+
+    _ = compared(code, game.data)
   }
 }

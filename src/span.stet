@@ -40,6 +40,11 @@ pub fn Span.count(self) -> Int? {
   if @stride == 0 { 1 } else { ((try @high) - (try @low)) / @stride + 1 }
 }
 
+// Whether adding n to every member would keep the bounds.
+pub fn Span.can_move(self, n: Int) -> Bool {
+  (@anchor + n).abs() <= limit and ((@high else @anchor) + n).abs() <= limit
+}
+
 fn combine(a: Int?, b: Int?, f: fn(Int, Int) -> Int) -> Int? { f(try a, try b) }
 
 pub fn Span.plus(self, other: Span) -> Span {

@@ -12,7 +12,7 @@ pub data Use {
 }
 
 // An address, as its table's start and the offset of a field. `base` is the start's own base.
-type Split { base: u32, field: i32 }
+pub type Split { base: u32, field: i32 }
 
 pub type Tables {
   starts: List<Use> = [],  // In order of stride, and then of address.
@@ -20,6 +20,8 @@ pub type Tables {
   // Unlike a stride, a factor is the same on every pass through a loop.
   early: Map<(Address, i32), Split?> = Map(),
   records: Map<u32, u32> = Map(),  // For each constant that's a field's address, its record's.
+  // Whether one table's start can be split again, as a field of a table with another stride.
+  pub readonly is_chained: Bool = false,
 }
 
 pub fn Tables.new() -> Tables { Tables {} }
@@ -27,21 +29,30 @@ pub fn Tables.new() -> Tables { Tables {} }
 // Returns none if every use already names its table's start.
 pub fn group(take uses: List<Use>) -> Tables? {
   // Of two ways to write a start, the plain constant comes first.
-  uses.sort_by(use => (use.stride, use.address.offset, use.address.offset != use.address.base))
-  var tables = Tables {}
+  uses.sort_by_int(use => use.address.offset * 2 + Int(use.address.offset != use.address.base))
+  uses.sort_by_int(use => use.stride)
+  var tables = Tables {}, has_fields = false
   for use in uses {
-    if not (tables.starts.last() is some(start) and start.holds(use)) { tables.starts.push(use) }
-  }
+    if not (tables.starts.last() is some(start) and start.holds(use.stride, use.address)) {
+      tables.starts.push(use)
+    }
 
-  if uses.all(use => tables.split(use) is none) { return none }
-  for use in uses {
-    (address, split) = (use.address, tables.split(use))
-    if split is some(Split { field, .. }) { tables.add_records(use, field) }
-    edit agreed = tables.early.get_or_insert((address, use.factor else continue), split)
+    split = split_from(tables.starts[tables.starts.size - 1].address, use.address)
+    if split is some(Split { field, .. }) {
+      tables.add_records(use, field)
+      has_fields = true
+    }
+
+    edit agreed = tables.early.get_or_insert((use.address, use.factor else continue), split)
     if agreed != split { agreed = none }
   }
 
-  tables
+  tables.is_chained = tables.early.any(((address, factor), agreed) => {
+    split = agreed else return false
+    tables.splits_early(Address { base: split.base, offset: address.offset - split.field }, factor)
+  })
+
+  if has_fields { tables } else { none }
 }
 
 // Notes the constants in a use that are addresses of its field.
@@ -53,20 +64,31 @@ fn Tables.add_records(edit self, use: Use, field: i32) {
   }
 }
 
-fn Use.holds(self, other: Use) -> Bool {
-  @stride == other.stride and 0 <= other.address.offset - @address.offset < @stride
+fn Use.holds(self, stride: Int, address: Address) -> Bool {
+  @stride == stride and 0 <= address.offset - @address.offset < @stride
 }
 
-// Returns none if the use is already written as a start.
-fn Tables.split(self, use: Use) -> Split? {
-  after = @starts.partition_point(
-    start => (start.stride, start.address.offset) <= (use.stride, use.address.offset)
-  )
+// Returns none if `other` is already written as this start.
+fn split_from(start: Address, other: Address) -> Split? {
+  if other == start {
+    none
+  } else {
+    Split { base: start.base, field: i32(other.offset - start.offset) }
+  }
+}
+
+// Returns none unless the address is a field of a table with this stride.
+pub fn Tables.split(self, stride: Int, address: Address) -> Split? {
+  after = @starts.partition_point(start => {
+    (start.stride < stride) | ((start.stride == stride) & (start.address.offset <= address.offset))
+  })
+
   start = try @starts.get(after - 1)
-  if not start.holds(use) { return none }
-  field = i32(use.address.offset - start.address.offset)
-  if field == 0 and use.address.base == start.address.base { return none }
-  Split { base: start.address.base, field }
+  if start.holds(stride, address) { split_from(start.address, address) } else { none }
+}
+
+pub fn Tables.splits_early(self, address: Address, factor: i32) -> Bool {
+  @early.get((address, factor)) is some(some(_))
 }
 
 // Returns the object that a constant address names. For a field, that's its record.
@@ -88,12 +110,11 @@ pub fn Tables.split_sum(self, sum: Sum) -> (Sum, i32)? {
 
 // Does the same for a pointer into the outermost array, when it's used. That's the first chance for
 // one that steps.
-pub fn Tables.locate(self, pointer: Value, use: Use) -> Value {
-  split = @split(use) else return pointer
-  distance = i32(Int(use.address.base) - split.base)
+pub fn Split.locate(self, pointer: Value) -> Value {
+  :global(written) = pointer.base else panic("only a constant address is split")
   Value {
-    base: :global(split.base),
-    span: pointer.span.plus(span.exactly(distance)),
-    inset: (pointer.inset + split.field).floor_mod(use.stride),
+    base: :global(@base),
+    span: pointer.span.plus(span.exactly(Int(written) - @base)),
+    inset: (pointer.inset + @field).floor_mod(pointer.span.stride),
   }
 }

@@ -59,20 +59,7 @@ fn mix(a: u64, b: u64) -> u64 {
   product ^ (product >> 32)
 }
 
-fn origin_of(name: Base) -> u64 {
-  (kind, site, part) = match name {
-    :number => (0, 0, 0)
-    :global(offset) => (1, Int(offset), 0)
-    :parameter(site, register) => (2, Int(site), Int(register))
-    :returned(site) => (3, Int(site), 0)
-    :result(site) => (4, Int(site), 0)
-    :merged(site, register) => (5, Int(site), Int(register))
-    :compared(site, register) => (6, Int(site), Int(register))
-    :element(site, terms) => (7, Int(site), Int(terms))
-  }
-
-  mix(u64(site * 8 + kind), u64(part))
-}
+fn origin_of(name: Base) -> u64 { mix(name.key() % (1 << 40), name.key() >> 40) }
 
 fn Sum.fingerprint(self) -> u64 {
   var total = u64.wrap(@constant)

@@ -14,6 +14,22 @@ pub type Base =
   | compared(Site, Register)  // A sum of indexes that a branch limits as a whole.
   | element(Site, terms: u16)  // Where these terms of an instruction's sum lead, before the rest.
 
+// Returns a different number for each base.
+pub inline fn Base.key(self) -> u64 {
+  (kind, site, part): (u64, u32, u16) = match self {
+    :number => (0, 0, 0)
+    :global(offset) => (1, offset, 0)
+    :parameter(site, register) => (2, site, register)
+    :returned(site) => (3, site, 0)
+    :result(site) => (4, site, 0)
+    :merged(site, register) => (5, site, register)
+    :compared(site, register) => (6, site, register)
+    :element(site, terms) => (7, site, terms)
+  }
+
+  (u64(part) << 40) | (u64(site) << 3) | kind
+}
+
 // The base plus some member of the span.
 pub data Value {
   base: Base,
@@ -50,6 +66,11 @@ pub fn Value.with_span(self, members: Span, inset: Int) -> Value {
 
 pub fn Value.at_field(self, offset: i32) -> Value {
   @with_span(@span.plus(span.exactly(offset)), @inset + offset)
+}
+
+// Whether adding a field's offset would leave the pointer in the same elements, with its bounds.
+pub fn Value.stays_in_element(self, offset: i32) -> Bool {
+  0 <= @inset + offset < @span.stride and @span.can_move(offset)
 }
 
 // Returns the result of an operation that isn't a sum or a scaling.

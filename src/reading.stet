@@ -1,0 +1,36 @@
+// Reads the functions that begin in one piece of the code.
+import ./facts { Collector, Facts }
+import ./flow
+import ./machine { Damaged, instruction_size }
+import ./outline { Outline }
+import ./tables { Tables }
+
+// `code` is what's within the piece's bounds. If it's damaged, `machine.decode` says where that
+// first shows in the whole game.
+pub fn read_piece(
+  outline: Outline,
+  piece: Size,
+  code: [u8],
+  data_size: Size,
+  known: Tables,
+) -> Facts fails Damaged {
+  var found = Collector.new(), rest = code
+  heads = outline.pieces[piece][..]
+  for index, head in heads {
+    size = if heads.get(index + 1) is some(next) {
+      Int(next.site - head.site) * instruction_size
+    } else {
+      rest.size
+    }
+
+    flow.follow(
+      machine.decode_function(rest[..size], head.site, outline),
+      data_size,
+      known,
+      edit found,
+    )
+    rest = rest[size..]
+  }
+
+  found.finish()
+}
