@@ -3,6 +3,7 @@ import ./facts { Collector, Facts }
 import ./flow
 import ./machine { Damaged, instruction_size }
 import ./outline { Outline }
+import ./skim { Skim }
 import ./tables { Tables }
 
 // `code` is what's within the piece's bounds. If it's damaged, `machine.decode` says where that
@@ -14,7 +15,7 @@ pub fn read_piece(
   data_size: Size,
   known: Tables,
 ) -> Facts fails Damaged {
-  var found = Collector.new(), rest = code
+  var found = Collector.new(), skimmer = Skim.new(outline, data_size), rest = code
   heads = outline.pieces[piece][..]
   for index, head in heads {
     size = if heads.get(index + 1) is some(next) {
@@ -23,12 +24,12 @@ pub fn read_piece(
       rest.size
     }
 
-    flow.follow(
-      machine.decode_function(rest[..size], head.site, outline),
-      data_size,
-      known,
-      edit found,
-    )
+    // A skim leaves every address to be split later, and just once.
+    if known.is_chained or not skimmer.read(rest[..size], head.site, edit found) {
+      function = machine.decode_function(rest[..size], head.site, outline)
+      flow.follow(function, data_size, known, edit found)
+    }
+
     rest = rest[size..]
   }
 

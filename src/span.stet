@@ -19,6 +19,10 @@ pub fn up_to(high: Int) -> Span { spaced(0, 1, 0, high) }
 
 pub fn from_zero() -> Span { spaced(0, 1, 0, none) }
 
+pub fn stepping(first: Int, stride: Int, count: Int?) -> Span {
+  spaced(first, stride, first, count.map(n => first + (n - 1) * stride))
+}
+
 pub fn anything() -> Span { Span { anchor: 0, stride: 1, low: none, high: none } }
 
 // Builds a span in its one canonical form. The bounds have to be members.
