@@ -6,7 +6,7 @@ import ./inference { Inference }
 import ./layouts
 import ./machine { Damaged }
 import ./outline { Outline }
-import ./placement
+import ./placement { Placement }
 import ./reading
 import ./swaps { Swaps }
 import ./tables { Tables }
@@ -53,11 +53,17 @@ pub fn analyze(take inferred: Inference, data: [u8]) -> Analysis {
   }
 }
 
-pub fn Analysis.report(self) -> Text {
-  var text = "{@layouts}\n{if @doubts.is_empty() { "no doubts" } else { "doubts" }}\n"
-  for line in @doubts { text.add("  {line}\n") }
+pub fn Analysis.report(self) -> Text { joined(@layouts, @doubts, @swaps) }
 
-  (fields, bytes) = @swaps.totals()
-  text.add("\n{fields.with_noun("field", "fields")} to swap, {bytes} of {@swaps.size} bytes\n")
+pub fn report(found: Placement, swaps: Swaps) -> Text {
+  joined(layouts.describe(found), doubts.list(found), swaps)
+}
+
+fn joined(described: Str, lines: [Text], swaps: Swaps) -> Text {
+  var text = "{described}\n{if lines.is_empty() { "no doubts" } else { "doubts" }}\n"
+  for line in lines { text.add("  {line}\n") }
+
+  (fields, bytes) = swaps.totals()
+  text.add("\n{fields.with_noun("field", "fields")} to swap, {bytes} of {swaps.size} bytes\n")
   text
 }

@@ -1,10 +1,14 @@
 // The command line and the files. Everything else works on bytes in memory.
 import cli
+import cores
 import io
 import system
-import ./analysis { Analysis }
+import ./analysis
 import ./assembler
+import ./game_files { Game, read_data, save_converted }
 import ./machine
+import ./placement
+import ./swaps { Swaps }
 import ./swaps_file
 
 // Infers a game's record layouts from its code, and converts its data to the opposite byte order.
@@ -38,6 +42,8 @@ Assemble is cli.Cli
 
 type Failure = damaged(Text) | overwrites(Text)
 
+type Chore = save | report
+
 fn main() -> u8 {
   options = cli.read<Options>("relayout") catch e { return cli.report(e) }
   run(options.command) catch e {
@@ -57,21 +63,29 @@ fn complain(exit_code: u8, message: Str) -> u8 {
 
 fn run(command: Command) {
   match command {
-    :infer(code, data) => io.write_stdout(analyze(code, read_data(data)).report())
+    :infer(code, data) => {
+      Game { inferred, data: original } = read_game(code, data)
+      io.write_stdout(analysis.analyze(inferred, original).report())
+    }
     :convert(code, data, options) => {
       check_apart(options.out, [code, data])
       if options.layouts is some(file) { check_apart(file, [code, data, options.out]) }
-      original = read_data(data)
-      found = analyze(code, original)
+      Game { inferred, data: original } = read_game(code, data)
+      found = placement.place(inferred, original)
+      swaps = Swaps.agreed_by(found.accesses)
+      texts = cores.map([Chore.save, :report], chore => match chore {
+        :save => {
+          save_converted(swaps, original, options.out.path(), options.layouts?.path())
+          Text()
+        }
+        :report => analysis.report(found, swaps)
+      })
 
-      // The layouts go first, so that converted data is never left without the way back.
-      if options.layouts is some(file) { io.save(file.path(), swaps_file.encode(found.swaps)) }
-      io.save(options.out.path(), found.swaps.convert(original))
-      io.write_stdout(found.report())
+      io.write_stdout(texts[1])
     }
     :apply(layouts, data, options) => {
       check_apart(options.out, [layouts, data])
-      original = read_data(data)
+      original = read_data(data.path())
       swaps = swaps_file.decode(
         io.read(layouts.path()),
         original.size,
@@ -79,7 +93,7 @@ fn run(command: Command) {
         fail Failure.damaged("{mistake}")
       }
 
-      io.save(options.out.path(), swaps.convert(original))
+      save_converted(swaps, original, options.out.path(), none)
     }
     :assemble(source, options) => {
       check_apart(options.code, [source])
@@ -103,10 +117,8 @@ fn check_apart(output: cli.File, others: [cli.File]) {
   }
 }
 
-fn read_data(file: cli.File) -> List<u8> { io.read(file.path(), machine.max_data_size) }
-
-fn analyze(code: cli.File, data: [u8]) -> Analysis {
-  bytes = io.read(code.path(), machine.max_code_size)
-  inferred = analysis.infer(bytes, data.size) catch damage { fail Failure.damaged("{damage}") }
-  analysis.analyze(inferred, data)
+fn read_game(code: cli.File, data: cli.File) -> Game {
+  game_files.read_game(code.path(), data.path()) catch machine.Damaged(damage) {
+    fail Failure.damaged("{damage}")
+  }
 }

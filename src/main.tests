@@ -91,3 +91,14 @@ test "no output may be an input or another output" with scenarios {
 test "whatever fails, the output is whole or absent" with scenarios {
   with_game(() => check_all_or_nothing("convert code level -o out"))
 }
+
+test "data isn't saved without its layouts, but layouts may be without the data" with scenarios {
+  with_game(() => {
+    expect run_command("convert code level -o out --save-layouts missing/layouts")
+      == refusal(2, "missing/layouts: no such file or folder")
+    expect read_file_bytes("out") is none
+    expect run_command("convert code level -o missing/out --save-layouts layouts")
+      == refusal(2, "missing/out: no such file or folder")
+    expect contents("layouts").ends_with("end\n")
+  })
+}

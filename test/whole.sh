@@ -20,3 +20,9 @@ for twist in packed summed aliased guessed shuffled; do
   (export STET_CORES=1; convert) > alone
   cmp report alone
 done
+
+# A pipe can't be read in pieces, and a device can't be written in them.
+mkfifo pipe
+cat code > pipe &
+"$PROGRAM" convert pipe big --out /dev/null > piped
+cmp report piped
