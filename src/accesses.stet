@@ -19,19 +19,21 @@ pub fn Starts.add(edit self, lane: cells.Lane, width: Width) {
   }
 }
 
-// Returns the words that both have.
-pub inline fn Starts.add_all(edit self, other: Starts) -> u64 {
-  shared = @word & other.word
-  self = Starts { byte: @byte | other.byte, half: @half | other.half, word: @word | other.word }
+// Adds those of `other` that are in these lanes. Returns the words that were already there.
+pub inline fn Starts.add_all(edit self, other: Starts, lanes: u64) -> u64 {
+  shared = @word & other.word & lanes
+  @byte |= other.byte & lanes
+  @half |= other.half & lanes
+  @word |= other.word & lanes
   shared
 }
 
-// Moves every access to a later byte. `before` is the previous cell.
-pub inline fn Starts.later(self, before: Starts, distance: cells.Lane) -> Starts {
+// Moves every access to an earlier byte. `after` is the next cell.
+pub inline fn Starts.earlier(self, after: Starts, distance: cells.Lane) -> Starts {
   Starts {
-    byte: later(before.byte, @byte, distance),
-    half: later(before.half, @half, distance),
-    word: later(before.word, @word, distance),
+    byte: earlier(@byte, after.byte, distance),
+    half: earlier(@half, after.half, distance),
+    word: earlier(@word, after.word, distance),
   }
 }
 
@@ -162,7 +164,20 @@ pub fn Accesses.conflicting_in(self, cell: Size) -> u64 {
   own.all() | own.inside(before)
 }
 
-pub inline fn Accesses.disputed_in(self, cell: Size) -> Starts {
+// Whether an access that starts in one of these cells starts with another, or inside one.
+pub fn Accesses.has_dispute(self, from: Size, to: Size) -> Bool {
+  var disputed = u64(0), before = @starts_in(from - 1)
+  for own in @starts[from..to] {
+    disputed |= (own.all() & own.inside(before))
+      | (own.byte & own.half)
+      | ((own.byte | own.half) & own.word)
+    before = own
+  }
+
+  disputed != 0
+}
+
+inline fn Accesses.disputed_in(self, cell: Size) -> Starts {
   (own, agreed) = (@starts_in(cell), @agreed_in(cell))
   Starts {
     byte: own.byte ^ agreed.byte,

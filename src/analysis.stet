@@ -56,7 +56,9 @@ pub fn analyze(take inferred: Inference, data: [u8]) -> Analysis {
 pub fn Analysis.report(self) -> Text { joined(@layouts, @doubts, @swaps) }
 
 pub fn report(found: Placement, swaps: Swaps) -> Text {
-  joined(layouts.describe(found), doubts.list(found), swaps)
+  (described, lines) =
+    parallel.both_complete(() => layouts.describe(found), () => doubts.list(found))
+  joined(described, lines, swaps)
 }
 
 fn joined(described: Str, lines: [Text], swaps: Swaps) -> Text {

@@ -64,9 +64,11 @@ fn dereferenced_sites(found: Placement, uses: [(Site, TypeId)]) -> List<Site> {
 fn doubtful_ranges(found: Placement) -> Map<Reason, List<Range>> {
   var ranges = Map<Reason, List<Range>>()
   (known, size) = (found.accesses, found.accesses.size)
-  conflicts = series.marked(size, cell => series.runs(cell, c => known.conflicting_in(c)))
-  for i, witnesses in find_witnesses(found, conflicts) {
-    ranges.get_or_insert(:conflict(witnesses), []).push(conflicts[i])
+  if found.may_have_conflicts() {
+    conflicts = series.marked(size, cell => series.runs(cell, each => known.conflicting_in(each)))
+    for i, witnesses in find_witnesses(found, conflicts) {
+      ranges.get_or_insert(:conflict(witnesses), []).push(conflicts[i])
+    }
   }
 
   for start in found.strays {

@@ -121,10 +121,7 @@ fn Placement.room_for(self, run: Run) -> (Int, Int) {
 // Adds an element to one array, or ends it. Returns false if they have all ended.
 fn Placement.advance_guess(edit self) -> Bool {
   index = (@guessing.leading.pop_front() else @guessing.plain.pop_front()) else return false
-  if @guessing.all[index].run.count % leap == 1 {
-    while @leap_guess(index) {}
-  }
-
+  if @guessing.all[index].run.count == 1 { @guess_sealed(index) }
   guess = @guessing.all[index]
   next = guess.run.offset_of(guess.run.count)
   if guess.run.count == 0 or not @has_room(guess, next) { return true }
@@ -144,32 +141,6 @@ fn Placement.advance_guess(edit self) -> Bool {
   }
 
   true
-}
-
-const leap = 64
-
-// Takes a guess over up to `leap` records that are already known, if nothing else starts among
-// them. Returns true if there may be more.
-fn Placement.leap_guess(edit self, index: Int) -> Bool {
-  guess = @guessing.all[index]
-  (run, element) = (guess.run, @types.root(guess.run.element))
-  if @attempt is :careful or not @strays.is_empty() or run.stride < 0 { return false }
-
-  (grid, first) = (@placed.grid(u32(element)), run.offset_of(run.count))
-  var count = 0, own_starts = 0, next = first
-  while count < leap and @has_room(guess, next) and @placed.flags[grid.slot_of(u32(next))] {
-    own_starts += Int(@starts.has(next))
-    (count, next) = (count + 1, next + run.stride)
-  }
-
-  from = if run.count == 1 { first } else { first - run.stride + guess.reach }
-  if count == 0 or @starts.count_in(from, next - run.stride + guess.reach) > own_starts {
-    return false
-  }
-
-  added = @guessing.covered.add_while_new(guess.kind, first, run.stride, count)
-  @guessing.all[index].run.count += added
-  added == leap
 }
 
 fn Placement.has_room(self, guess: Guess, next: Int) -> Bool {

@@ -10,14 +10,19 @@ pub type Grid {
   inverse: u32 = 1,
   shift: u8 = 0,
   count: u32 = 0,
-  pub readonly slot: u32 = 0,
+  slot: u32 = 0,
 }
 
-// Returns the offset's flag, or else 0, whose flag is never set. Multiplying by the inverse divides
-// the multiples of the stride, and takes every other number past them.
-pub inline fn Grid.slot_of(self, offset: u32) -> u32 {
-  index = ((offset -% @first) *% @inverse).rotate_right(@shift)
-  (@slot +% index) & (0 -% u32(Int(index < @count)))
+// Multiplying by the inverse divides the multiples of the stride, and takes every other number past
+// them.
+inline fn Grid.index_of(self, offset: u32) -> u32 {
+  ((offset -% @first) *% @inverse).rotate_right(@shift)
+}
+
+pub inline fn Grid.has(self, offset: u32) -> Bool { @index_of(offset) < @count }
+
+inline fn Grid.slot_of(self, offset: Int) -> u32? {
+  if @has(u32(offset)) { @slot + @index_of(u32(offset)) } else { none }
 }
 
 // An owner is an id plus 1, so that a table of zeros is empty.
@@ -25,7 +30,7 @@ type Cell { owner: u64 = 0, mask: u64 = 0 }
 
 pub type Marks {
   grids: List<Grid> = [],  // By id.
-  pub flags: List<Bool> = [false],
+  flags: List<Bool> = [],
   room: Int,               // How many more bytes of data the grids may cover.
   first: List<Cell> = [],  // It has `cell_count` items once there's a mark that isn't on a grid.
   cell_count: Size,
@@ -71,8 +76,7 @@ pub fn Marks.add_grid(
 pub fn Marks.grid(self, id: u32) -> Grid { @grids.get(id) else Grid {} }
 
 pub inline fn Marks.has(self, offset: Int, id: u32) -> Bool {
-  slot = @grid(id).slot_of(u32(offset))
-  if slot != 0 { @flags[slot] } else { @has_off_grid(offset, id) }
+  if @grid(id).slot_of(offset) is some(slot) { @flags[slot] } else { @has_off_grid(offset, id) }
 }
 
 fn Marks.has_off_grid(self, offset: Size, id: u32) -> Bool {
@@ -86,15 +90,19 @@ fn Marks.has_off_grid(self, offset: Size, id: u32) -> Bool {
 
 // Returns false if the pair was already there.
 pub inline fn Marks.add(edit self, offset: Int, id: u32) -> Bool {
-  slot = @grid(id).slot_of(u32(offset))
-  if slot != 0 { not replace(edit @flags[slot], true) } else { @add_off_grid(offset, id) }
+  if @grid(id).slot_of(offset) is some(slot) {
+    not replace(edit @flags[slot], true)
+  } else {
+    @add_off_grid(offset, id)
+  }
 }
 
 // Adds evenly spaced offsets until one is already there, and returns how many it added.
 pub fn Marks.add_while_new(edit self, id: u32, first: Size, stride: Size, count: Size) -> Int {
   grid = @grid(id)
-  (low, high) = (grid.slot_of(u32(first)), grid.slot_of(u32(first + (count - 1) * stride)))
-  if low != 0 and high == low + count - 1 {
+  if grid.slot_of(first) is some(low)
+      and grid.slot_of(first + (count - 1) * stride) is some(high)
+      and high == low + count - 1 {
     edit flags = @flags[low..low + count]
     added = flags.find(true) else count
     flags[..added].fill(true)

@@ -5,7 +5,7 @@
 // every place and following every number that looks like an address. So the first attempt is
 // hopeful: it follows only pointers, and keeps only what the report needs. If fields do overlap, or
 // a guess depends on what wasn't kept, it gives up, and a careful attempt starts again.
-part guesses, records
+part guesses, records, sealed
 
 import bitset { BitSet }
 import parallel
@@ -59,7 +59,8 @@ pub type Placement {
   starts: BitSet,  // Where the objects begin that the code or a pointer names.
   guessing: Guessing,
   attempt: Attempt,
-  records: Records = Records {},
+  sealed: List<Table> = [],  // In order, and apart.
+  sealed_by_type: Map<TypeId, Int> = Map(),
 }
 
 type Attempt = hopeful | abandoned | careful
@@ -91,9 +92,11 @@ fn attempt_placement(take found: Inference, data: [u8], attempt: Attempt) -> Pla
   }
 
   placement.expect_tables()
+
+  // A global's own type never merges or lies anywhere else, so it needs no mark.
   for (offset, type_id) in found.globals {
     placement.starts.add(offset)
-    placement.add(Place { offset, type_id, parent: none })
+    placement.add_new(Place { offset, type_id, parent: none })
   }
 
   while placement.attempt is not :abandoned and placement.advance() {}
@@ -111,7 +114,9 @@ fn Placement.undone(take self) -> Inference {
 
 fn Placement.finish(edit self) {
   match @attempt {
-    :hopeful => if not @note_records() or @has_conflicts() { @attempt = :abandoned }
+    :hopeful => if not (@is_sealing_sound() and @note_sealed()) or @has_conflicts() {
+      @attempt = :abandoned
+    }
     :abandoned => {}
     :careful => @strays = @strays.filter(at => {
       @types.is_dereferenced(@content_at(at) else panic("it's a 32-bit field"))
@@ -121,16 +126,14 @@ fn Placement.finish(edit self) {
   @strays.sort_by_int(at => at)
 }
 
+// A hopeful attempt gives up at a conflict, since it can't name the instructions that disagree.
+pub fn Placement.may_have_conflicts(self) -> Bool { @attempt is :careful }
+
 fn Placement.has_conflicts(self) -> Bool {
   (known, count) = (@accesses, cells.count_for(@data.size))
   parallel
     .filled_by(count.ceil_div(cells_per_band), band => {
-      var disputed = u64(0)
-      for cell in band * cells_per_band..min((band + 1) * cells_per_band, count) {
-        disputed |= known.disputed_in(cell).all()
-      }
-
-      disputed != 0
+      known.has_dispute(band * cells_per_band, min((band + 1) * cells_per_band, count))
     })
     .has(true)
 }
@@ -142,13 +145,11 @@ inline fn Placement.advance(edit self) -> Bool {
     for id in merge.places { _ = @mark(@places[id]) }
 
     @refile_guesses(merge.former)
-  } else if @records.next_target(@types.task_depth()) is some(target) {
-    @add(Place { offset: target.offset, type_id: target.type_id, parent: none })
   } else if @types.next_task() is some(task) {
     @apply(task)
   } else if @unplaced.pop() is some(run) {
-    left = @add_last_elements(run)
-    if left > 0 { @unplaced.push(Run { ..run, count: left }) }
+    @add_element(run, run.count - 1)
+    if run.count > 1 { @unplaced.push(Run { ..run, count: run.count - 1 }) }
   } else {
     return @advance_guess()
   }
@@ -157,15 +158,14 @@ inline fn Placement.advance(edit self) -> Bool {
 }
 
 fn Placement.add(edit self, place: Place) {
-  root = @types.root(place.type_id)
-  if not @is_worth_placing(root) or not @mark(place) { return }
+  if @is_worth_placing(place.type_id) and @mark(place) { @add_new(place) }
+}
+
+fn Placement.add_new(edit self, place: Place) {
   if @attempt is :careful {
-    @types.add_place(root, PlaceId(@places.size))
-  } else if @table_at(root, place.offset) is some(table) {
-    if place.parent is none { @starts.add(place.offset) }
-    return @follow_pointers(table, place.offset)
-  } else {
-    @types.add_tasks(root, PlaceId(@places.size))
+    @types.add_place(place.type_id, PlaceId(@places.size))
+  } else if @types.is_dereferenced(place.type_id) {
+    @types.add_tasks(@types.root(place.type_id), PlaceId(@places.size))
   }
 
   @places.push(place)
@@ -182,14 +182,13 @@ inline fn Placement.mark(edit self, place: Place) -> Bool {
   is_new = @placed.add(place.offset, u32(root))
   is_new_outermost =
     @attempt is :careful and place.parent is none and @outermost.add(place.offset, u32(root))
-  if is_new { @count_places(root, 1, place.offset) }
+  if is_new {
+    edit known = @whereabouts[Int(root)]
+    known = Whereabouts { count: known.count + 1, first: min(known.first, place.offset) }
+  }
+
   if is_new or is_new_outermost { @guessing.resume_at(place.offset, root) }
   is_new
-}
-
-fn Placement.count_places(edit self, root: TypeId, count: u32, lowest: u32) {
-  edit known = @whereabouts[Int(root)]
-  known = Whereabouts { count: known.count + count, first: min(known.first, lowest) }
 }
 
 fn Placement.add_element(edit self, run: Run, index: Int) {
@@ -289,11 +288,10 @@ fn Placement.add_counted(edit self, run: Run) {
   kind = (@types.root(run.element), run.stride, run.first % run.stride)
   (first, end) = (run.first, run.offset_of(run.count))
   (low, high) = @counted.get(kind) else (first, first)
-  if end < low or first > high {
-    @counted[kind] = (first, end)
-    @unplaced.push(run)
-    return
-  }
+  is_apart = end < low or first > high
+  @counted[kind] = if is_apart { (first, end) } else { (min(low, first), max(high, end)) }
+  if @count_sealed(run) { return }
+  if is_apart { return @unplaced.push(run) }
 
   if first < low {
     @unplaced.push(Run { ..run, count: (low - first) / run.stride })
@@ -302,8 +300,6 @@ fn Placement.add_counted(edit self, run: Run) {
   if end > high {
     @unplaced.push(Run { ..run, first: high, count: (end - high) / run.stride })
   }
-
-  @counted[kind] = (min(low, first), max(high, end))
 }
 
 // Returns the nearest place that passes the test, among `innermost` and what it lies within.

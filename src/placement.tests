@@ -214,3 +214,27 @@ test "a pointer to an element doesn't end its array" {
     """
   expect picture(source) == "4---2-..2-..2-.."
 }
+
+// Two tables of four pointers, each to a record of the other.
+fn sealed_tables(first_table: Str, after: Str = "") -> Int {
+  source = """
+    func 1
+      shl r0, r0, 2
+      add r1, r0, a
+      add r0, r0, b
+      store32 r0, [r1]
+      store32 r1, [r0]
+      {after}
+      ret 0
+    a: u32 {first_table}
+    b: u32 a+12, 0, a, a+4
+    """
+  _ = helpers.report(source.replace(": ", ":\n"))
+  with_placement(source, found => found.sealed.size)
+}
+
+test "tables are sealed only if all that they lead to is, and nothing else lies on them" {
+  expect sealed_tables("b, b+4, 0, b+12") == 2
+  expect sealed_tables("b, b+4, 0, b+16") == 0
+  expect sealed_tables("b, b+4, 0, b+12", "load32 r0, [r15+a]") == 0
+}

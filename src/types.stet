@@ -106,9 +106,6 @@ pub inline fn Types.next_task(edit self) -> Task? {
   task
 }
 
-// This grows when tasks are added, and is back at the same number once they're done.
-pub fn Types.task_depth(self) -> Size { @tasks.size }
-
 pub fn Types.drop_tasks(edit self) { @tasks.clear() }
 
 pub fn Types.next_merge(edit self) -> Merge? { @merges.pop() }
