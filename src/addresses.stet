@@ -43,7 +43,7 @@ pub fn Sum.address_factors(self) -> List<i32> {
 pub fn Sum.can_split_late(self) -> Bool {
   @terms.size == 2 and @terms.all(term => {
     offsets = term.offsets()
-    [offsets.anchor, offsets.high else 0, term.shift, @constant].all(n => n.abs() < 1 << 28)
+    [offsets.anchor, offsets.high() else 0, term.shift, @constant].all(n => n.abs() < 1 << 28)
   })
 }
 

@@ -93,7 +93,7 @@ pub fn Sum.given(self, finding: Finding) -> Sum {
 }
 
 // Returns the number at which a loop that compares this sum with `other` is likely to stop.
-pub fn Sum.stop(self, other: Sum) -> Int? { (try @value().relative(other.value())).high }
+pub fn Sum.stop(self, other: Sum) -> Int? { (try @value().relative(other.value())).high() }
 
 // The same, for one of the values in the sum.
 pub fn Sum.stop_for(self, name: Base, other: Sum) -> Int? {

@@ -41,6 +41,7 @@ pub type Facts {
   pub readonly assumed_whole: List<(Address, i32)> = [],
   // The functions whose results may be pointers.
   pub readonly returning: List<Site> = [],
+  pub readonly has_addresses: Bool = false,
 }
 
 // Collects facts, and leaves out most repeats of a reach, a use or an assumption.
@@ -53,7 +54,13 @@ pub type Collector {
 
 pub fn Collector.new() -> Collector { Collector {} }
 
-pub fn Collector.finish(take self) -> Facts { @facts }
+pub fn Collector.finish(take self) -> Facts {
+  @facts.has_addresses = @facts.list.any(((_, fact)) => fact is :address(_))
+  @facts.list.shrink_to_fit()
+  @facts.reaches.shrink_to_fit()
+  @facts.uses.shrink_to_fit()
+  take @facts
+}
 
 // Returns the item's position in the list, and adds it unless it's at `latest`.
 inline fn intern<T: Equal + Copy>(edit items: List<T>, edit latest: u32, item: T) -> u32 {
@@ -69,7 +76,7 @@ inline fn intern<T: Equal + Copy>(edit items: List<T>, edit latest: u32, item: T
 
 pub inline fn Collector.add(edit self, site: Site, fact: Fact) { @facts.list.push((site, fact)) }
 
-pub fn Collector.add_use(edit self, use: Use) {
+pub inline fn Collector.add_use(edit self, use: Use) {
   slot = recent.slot_of(u64.wrap(use.address.offset), u64(use.stride))
   _ = intern(edit @facts.uses, edit @latest_uses[slot], use)
 }
@@ -79,10 +86,10 @@ pub fn Collector.assume_whole(edit self, address: Address, factor: i32) {
   _ = intern(edit @facts.assumed_whole, edit @latest_assumed[slot], (address, factor))
 }
 
-pub fn Collector.pointer(edit self, reach: Reach, field: i32 = 0) -> Pointer {
+pub inline fn Collector.pointer(edit self, reach: Reach, field: i32 = 0) -> Pointer {
   (base, offsets) = (reach.level.base, reach.level.span)
   if base is :returned(function) { @facts.returning.push(function) }
-  slot = recent.slot_of(base.key(), u64.wrap(offsets.high else offsets.anchor + offsets.stride))
+  slot = recent.slot_of(base.key(), u64.wrap(offsets.high() else offsets.anchor + offsets.stride))
   Pointer { reach: intern(edit @facts.reaches, edit @latest_reaches[slot], reach), field }
 }
 
@@ -101,15 +108,16 @@ pub inline fn Facts.located(self, reach: u32) -> Value {
   if @splits[reach] is some(split) { split.locate(level) } else { level }
 }
 
-pub fn Facts.value(self, pointer: Pointer) -> Value {
+pub inline fn Facts.value(self, pointer: Pointer) -> Value {
   @located(pointer.reach).at_field(pointer.field)
 }
 
 // Finds each reach's table, and the accesses that then only repeat earlier ones.
 pub fn Facts.settle(edit self, known: Tables) {
+  var latest = 0
   @splits = @reaches.map(reach => {
     :global(base) = reach.level.base else return none
-    known.split(reach.level.span.stride, Address { base, offset: try reach.address })
+    known.split(reach.level.span.stride, Address { base, offset: try reach.address }, edit latest)
   })
 
   var arrays = Recent.new(), fields = Recent.new()
@@ -133,8 +141,8 @@ inline fn is_repeat(
   :global(base) = reached.base else return none
   offsets = reached.span
   if offsets.stride == 0 or offsets.stride > machine.max_data_size { return none }
-  start = pair(base, try u32.of((try offsets.low) - reached.inset))
-  length = if offsets.high is some(high) { try u32.of(high - offsets.anchor) } else { u32(0) }
+  start = pair(base, try u32.of((try offsets.low()) - reached.inset))
+  length = if offsets.high() is some(high) { try u32.of(high - offsets.anchor) } else { u32(0) }
   is_new_array = arrays.add(start, pair(u32(offsets.stride), length))
   is_new_field = fields.add(start, pair(u32(offsets.stride), u32(reached.inset * 8 + width)))
   not (is_new_array or is_new_field)

@@ -4,7 +4,7 @@ import parallel
 import ./accesses { Width }
 import ./facts { Fact, Facts }
 import ./machine { Site }
-import ./tables { Tables }
+import ./tables { Tables, Use }
 import ./types { Member, TypeId, Types }
 import ./value { Base, Value }
 
@@ -24,6 +24,8 @@ pub data Inference {
 type Builder {
   found: Inference,
   by_base: Map<u64, TypeId> = Map(),
+  // The last base that a pointer had, which the next usually has too.
+  latest: (u64, TypeId)? = none,
   returning: BitSet,  // The functions whose results need a type.
 }
 
@@ -34,8 +36,16 @@ pub inline fn infer<E>(
   data_size: Size,
   read_again: fn([Int], Tables) -> List<Facts> fails E,
 ) -> Inference fails E {
-  known = tables.group(as_written.flat_map(piece => piece.uses))
-    else return learn_all(edit as_written, data_size, Tables.new())
+  var uses = List<Use>()
+  uses.reserve_exact(as_written.sum(piece => piece.uses.size))
+  for piece in as_written { uses.extend(piece.uses) }
+
+  needs = tables.Needs {
+    splits_early: as_written.any(piece => not piece.assumed_whole.is_empty()),
+    named_by: as_written.any(piece => piece.has_addresses),
+  }
+
+  known = tables.group(uses, needs) else return learn_all(edit as_written, data_size, Tables.new())
   outdated = List.filled_by(as_written.size, index => index).filter(index => {
     known.is_chained
       or as_written[index].assumed_whole.any(
@@ -155,9 +165,10 @@ fn Builder.needs_type(self, base: Base) -> Bool {
 }
 
 fn Builder.type_of(edit self, base: Base) -> TypeId {
-  if @by_base.get(base.key()) is some(id) { return id }
+  next = TypeId(@found.types.count())
+  known = @by_base.get_or_insert(base.key(), next)
+  if known != next { return known }
   id = @found.types.fresh()
-  @by_base[base.key()] = id
   if base is :global(offset) { @found.globals.push((offset, id)) }
   id
 }
@@ -189,7 +200,14 @@ fn Builder.assign(edit self, assigned: Value, target: TypeId, site: Site) {
 // Returns the type that a pointer leads into, and the offset within it. For a pointer that steps or
 // has an index, that's the type of an array's elements.
 fn Builder.locate(edit self, pointer: Value, site: Site) -> (TypeId, Int) {
-  holder = @type_of(pointer.base)
+  key = pointer.base.key()
+  holder = if @latest is some((last_key, id)) and last_key == key {
+    id
+  } else {
+    @type_of(pointer.base)
+  }
+
+  @latest = (key, holder)
   if pointer.span.stride == 0 { return (holder, pointer.span.anchor) }
 
   edit types = @found.types
@@ -208,9 +226,9 @@ inline fn each_array(pointer: Value, visit: fn(Member)) {
   offsets = pointer.span
   (first, stride) = (offsets.anchor - pointer.inset, offsets.stride)
   visit(:array(first, stride, 1))
-  if offsets.high is none or offsets.low is not none {
+  if offsets.high() is none or offsets.low() is not none {
     visit(:array(first, stride, offsets.count()))
   }
 
-  if offsets.low is none { visit(:array(first, -stride, none)) }
+  if offsets.low() is none { visit(:array(first, -stride, none)) }
 }

@@ -104,7 +104,7 @@ fn Sum.levels_by(self, is_flat: fn(Level, Level) -> Bool) -> List<Level> {
   // With no upper bound, as in `table[id - 1]`, we assume that the code doesn't index before the
   // start.
   for edit level in levels {
-    if level.is_index and level.span.high is none {
+    if level.is_index and level.span.high() is none {
       level.span = level.span.at_least(0) else panic("the span has no upper bound")
     }
   }

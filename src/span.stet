@@ -4,35 +4,56 @@
 // A signed register can't go further from 0, so a bound beyond this says nothing.
 const limit = 1 << 31
 
-// The numbers from `low` to `high` that differ from `anchor` by a multiple of `stride`. A missing
-// bound means that the numbers go on. A single number has a stride of 0.
+// This stands for a missing bound, which is still beyond the limit after any member is added.
+const endless = 1 << 40
+
+type Bound = Int where -endless <= it <= endless
+
+// The numbers from `lowest` to `highest` that differ from `anchor` by a multiple of `stride`. A
+// single number has a stride of 0.
 pub type Span {
-  pub readonly anchor: Int,  // This is `low` if there is one, or else `high` if there is one.
-  pub readonly stride: Int,
-  pub readonly low: Int?,
-  pub readonly high: Int?,
+  // This is the low bound if there is one, or else the high one if there is one.
+  pub readonly anchor: Int where -limit <= it <= limit,
+  pub readonly stride: Int where 0 <= it <= limit,
+  lowest: Bound,
+  highest: Bound,
 }
 
-pub fn exactly(n: Int) -> Span { spaced(n, 0, n, n) }
+pub inline fn Span.low(self) -> Int? {
+  if @lowest == -endless { none } else { @lowest }
+}
+
+pub inline fn Span.high(self) -> Int? {
+  if @highest == endless { none } else { @highest }
+}
+
+pub inline fn exactly(n: Int) -> Span {
+  if -limit <= n <= limit {
+    Span { anchor: n, stride: 0, lowest: n, highest: n }
+  } else {
+    anything()
+  }
+}
 
 pub fn up_to(high: Int) -> Span { spaced(0, 1, 0, high) }
 
-pub fn from_zero() -> Span { spaced(0, 1, 0, none) }
+pub fn from_zero() -> Span { Span { anchor: 0, stride: 1, lowest: 0, highest: endless } }
 
 pub fn stepping(first: Int, stride: Int, count: Int?) -> Span {
-  spaced(first, stride, first, count.map(n => first + (n - 1) * stride))
+  spaced(first, stride, first, if count is some(n) { first + (n - 1) * stride } else { endless })
 }
 
-pub fn anything() -> Span { Span { anchor: 0, stride: 1, low: none, high: none } }
+pub fn anything() -> Span {
+  Span { anchor: 0, stride: 1, lowest: -endless, highest: endless }
+}
 
-// Builds a span in its one canonical form. The bounds have to be members.
-fn spaced(member: Int, stride: Int, low: Int?, high: Int?) -> Span {
-  kept_low = if low is some(n) and n.abs() <= limit { low } else { none }
-  kept_high = if high is some(n) and n.abs() <= limit { high } else { none }
-  anchor = kept_low else kept_high else member
-  if anchor.abs() > limit or stride > limit { return anything() }
-  is_single = kept_low is not none and kept_low == kept_high
-  Span { anchor, stride: if is_single { 0 } else { stride }, low: kept_low, high: kept_high }
+// Builds a span in its one canonical form. The bounds have to be members, or beyond the limit.
+inline fn spaced(member: Int, stride: Int, low: Int, high: Int) -> Span {
+  (has_low, has_high) = (-limit <= low <= limit, -limit <= high <= limit)
+  anchor = if has_low { low } else if has_high { high } else { member }
+  if not -limit <= anchor <= limit or stride > limit { return anything() }
+  (lowest, highest) = (if has_low { low } else { -endless }, if has_high { high } else { endless })
+  Span { anchor, stride: if lowest == highest { 0 } else { stride }, lowest, highest }
 }
 
 pub fn Span.single(self) -> Int? {
@@ -41,41 +62,45 @@ pub fn Span.single(self) -> Int? {
 
 // Returns how many members there are, if both ends are known.
 pub fn Span.count(self) -> Int? {
-  if @stride == 0 { 1 } else { ((try @high) - (try @low)) / @stride + 1 }
+  if @stride == 0 { 1 } else { ((try @high()) - (try @low())) / @stride + 1 }
 }
 
 // Whether adding n to every member would keep the bounds.
 pub fn Span.can_move(self, n: Int) -> Bool {
-  (@anchor + n).abs() <= limit and ((@high else @anchor) + n).abs() <= limit
+  -limit <= @anchor + n <= limit and -limit <= (@high() else @anchor) + n <= limit
 }
 
-fn combine(a: Int?, b: Int?, f: fn(Int, Int) -> Int) -> Int? { f(try a, try b) }
-
-pub fn Span.plus(self, other: Span) -> Span {
-  low = combine(@low, other.low, (a, b) => a + b)
-  high = combine(@high, other.high, (a, b) => a + b)
-  spaced(@anchor + other.anchor, @stride.gcd(other.stride), low, high)
+// One of the strides is nearly always 0, or they're the same.
+inline fn common_stride(a: Int, b: Int) -> Int {
+  if b == 0 or a == b or a == 1 { a } else if a == 0 { b.abs() } else { a.gcd(b) }
 }
 
-pub fn Span.times(self, factor: Int) -> Span {
+pub inline fn Span.plus(self, other: Span) -> Span {
+  stride = common_stride(@stride, other.stride)
+  spaced(@anchor + other.anchor, stride, @lowest + other.lowest, @highest + other.highest)
+}
+
+pub inline fn Span.times(self, factor: Int) -> Span {
   require -limit <= factor <= limit
 
+  if factor == 1 { self } else { @scaled(factor) }
+}
+
+fn Span.scaled(self, factor: Int) -> Span {
   if factor == 0 { return exactly(0) }
-  (low, high) = if factor > 0 { (@low, @high) } else { (@high, @low) }
+  (low, high) = if factor > 0 { (@low(), @high()) } else { (@high(), @low()) }
   spaced(
     @anchor * factor,
     @stride * factor.abs(),
-    low.map(n => n * factor),
-    high.map(n => n * factor),
+    low.map(n => n * factor) else -endless,
+    high.map(n => n * factor) else endless,
   )
 }
 
 // Returns the smallest span that has the members of both.
 pub fn Span.join(self, other: Span) -> Span {
-  stride = @stride.gcd(other.stride).gcd(@anchor - other.anchor)
-  low = combine(@low, other.low, (a, b) => min(a, b))
-  high = combine(@high, other.high, (a, b) => max(a, b))
-  spaced(@anchor, stride, low, high)
+  stride = common_stride(common_stride(@stride, other.stride), @anchor - other.anchor)
+  spaced(@anchor, stride, min(@lowest, other.lowest), max(@highest, other.highest))
 }
 
 // Like join, but an end that moves goes all the way at once, so that a loop's analysis doesn't take
@@ -84,9 +109,9 @@ pub fn Span.join(self, other: Span) -> Span {
 pub fn Span.widen(self, other: Span, stop: Int?) -> Span {
   joined = @join(other)
   if joined.stride == 0 { return joined }
-  var low = joined.low, high = joined.high
-  if low != @low and low is some(reached) { low = joined.advance(reached, stop, -1) }
-  if high != @high and high is some(reached) { high = joined.advance(reached, stop, 1) }
+  var low = joined.lowest, high = joined.highest
+  if low != @lowest and low != -endless { low = joined.advance(low, stop, -1) else -endless }
+  if high != @highest and high != endless { high = joined.advance(high, stop, 1) else endless }
   spaced(joined.anchor, joined.stride, low, high)
 }
 
@@ -98,23 +123,27 @@ fn Span.advance(self, reached: Int, stop: Int?, direction: Int) -> Int? {
 
 // Returns the members that are no more than n, or none if there aren't any.
 pub fn Span.at_most(self, n: Int) -> Span? {
-  if @low is some(low) and low > n { return none }
-  if @high is some(high) and high <= n { return self }
-  spaced(@anchor, @stride, @low, n - (n - @anchor).floor_mod(@stride))
+  if @low() is some(low) and low > n { return none }
+  if @high() is some(high) and high <= n { return self }
+  spaced(@anchor, @stride, @lowest, n - (n - @anchor).floor_mod(@stride))
 }
 
-pub fn Span.at_least(self, n: Int) -> Span? { (try @times(-1).at_most(-n)).times(-1) }
+pub fn Span.at_least(self, n: Int) -> Span? {
+  if @high() is some(high) and high < n { return none }
+  if @low() is some(low) and low >= n { return self }
+  spaced(@anchor, @stride, n + (@anchor - n).floor_mod(@stride), @highest)
+}
 
 // Returns the members whose products with `factor` are between the ends of `bounds`.
 pub fn Span.scaling_into(self, factor: Int, bounds: Span) -> Span? {
   require factor != 0
 
   (ends, size) = (bounds.times(factor.sign()), factor.abs())
-  above = if ends.low is some(low) { try @at_least(low.ceil_div(size)) } else { self }
-  if ends.high is some(high) { above.at_most(high.floor_div(size)) } else { above }
+  above = if ends.low() is some(low) { try @at_least(low.ceil_div(size)) } else { self }
+  if ends.high() is some(high) { above.at_most(high.floor_div(size)) } else { above }
 }
 
 // Leaves out n if it's at either end. Returns none if nothing is left.
 pub fn Span.without(self, n: Int) -> Span? {
-  if @low == n { @at_least(n + 1) } else if @high == n { @at_most(n - 1) } else { self }
+  if @low() == n { @at_least(n + 1) } else if @high() == n { @at_most(n - 1) } else { self }
 }

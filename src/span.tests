@@ -6,7 +6,12 @@ data Sample { first: Small, step: Step, count: Step, runs_down: Bool, runs_up: B
 
 fn Sample.span(self) -> Span {
   last = @first + @step * (@count - 1)
-  spaced(@first, @step, if @runs_down { none } else { @first }, if @runs_up { none } else { last })
+  spaced(
+    @first,
+    @step,
+    if @runs_down { -endless } else { @first },
+    if @runs_up { endless } else { last },
+  )
 }
 
 fn Sample.members(self) -> List<Int> {
@@ -17,7 +22,7 @@ fn Sample.members(self) -> List<Int> {
 
 fn Span.has(self, n: Int) -> Bool {
   is_aligned = if @stride == 0 { n == @anchor } else { (n - @anchor) % @stride == 0 }
-  is_aligned and (@low else n) <= n <= (@high else n)
+  is_aligned and (@low() else n) <= n <= (@high() else n)
 }
 
 test "no operation loses a member" (a: Sample, b: Sample, n: Small, stop: Small?) {
@@ -30,7 +35,7 @@ test "no operation loses a member" (a: Sample, b: Sample, n: Small, stop: Small?
     expect (a.span().at_most(n)?.has(x) else false) == (x <= n)
     expect (a.span().at_least(n)?.has(x) else false) == (x >= n)
     if n != 0 {
-      is_inside = (b.span().low else x * n) <= x * n <= (b.span().high else x * n)
+      is_inside = (b.span().low() else x * n) <= x * n <= (b.span().high() else x * n)
       expect (a.span().scaling_into(n, b.span())?.has(x) else false) == is_inside
     }
 
@@ -40,16 +45,16 @@ test "no operation loses a member" (a: Sample, b: Sample, n: Small, stop: Small?
 
 test "a scaled index keeps its spacing and its count" {
   offsets = up_to(7).times(12).plus(exactly(4))
-  expect offsets == Span { anchor: 4, stride: 12, low: 4, high: 88 } and offsets.count() == 8
+  expect offsets == Span { anchor: 4, stride: 12, lowest: 4, highest: 88 } and offsets.count() == 8
 }
 
 test "widening goes straight to the loop's limit" {
-  expect exactly(0).widen(exactly(4), 40).high == 36
-  expect exactly(8).widen(exactly(7), 0).low == 1
-  expect exactly(0).widen(exactly(4), none).high is none
+  expect exactly(0).widen(exactly(4), 40).high() == 36
+  expect exactly(8).widen(exactly(7), 0).low() == 1
+  expect exactly(0).widen(exactly(4), none).high() is none
 }
 
 test "numbers that outgrow a register lose their bounds" {
-  expect up_to(7).times(1 << 30).high is none
+  expect up_to(7).times(1 << 30).high() is none
   expect exactly(1 << 31).times(1 << 31) == anything()
 }

@@ -52,7 +52,7 @@ test "the sum of two values that may each be the pointer is only a number" {
 test "multiples of one index add up, and those of two don't" {
   (i, j) = (index(0, 2), index(1, 2))
   expect i.by(16).apply(:sub, i.by(4)).value().span == span.up_to(2).times(12)
-  expect i.by(16).apply(:sub, j.by(4)).value().span.low == -8
+  expect i.by(16).apply(:sub, j.by(4)).value().span.low() == -8
   expect i.apply(:sub, i).value() == known(0).value()
   expect i.apply(:shl, known(31)).by(2).value() == known(0).value()
 }
@@ -98,12 +98,12 @@ test "a constant outlives the index that it came with, and can still be cancelle
   three = i.apply(:add, known(17)).apply(:add, i.by(3).apply(:sub, i.by(4))).apply(:add, i.by(3))
   two = index(1, 1).by(64).apply(:add, i.by(3).apply(:add, known(17))).apply(:sub, i.by(3))
   expect table().apply(:add, three.apply(:sub, known(17))).value().span == span.from_zero().times(3)
-  expect table().apply(:add, two.apply(:sub, known(17))).value().span.low == 0
+  expect table().apply(:add, two.apply(:sub, known(17))).value().span.low() == 0
 }
 
 test "an index that counts from 1 doesn't reach what's before its array in a record" {
   items = unknown(0).apply(:add, known(4))
-  expect items.apply(:add, unknown(1).apply(:sub, known(1)).by(4)).value().span.low == 4
+  expect items.apply(:add, unknown(1).apply(:sub, known(1)).by(4)).value().span.low() == 4
 }
 
 fn Sum.if_below(self, compared: Sum, limit: i32) -> Sum {

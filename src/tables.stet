@@ -26,11 +26,18 @@ pub type Tables {
 
 pub fn Tables.new() -> Tables { Tables {} }
 
+// Which of the tables' lookups will be used, since they take a while to prepare.
+pub data Needs { splits_early: Bool, named_by: Bool }
+
 // Returns none if every use already names its table's start.
-pub fn group(take uses: List<Use>) -> Tables? {
+pub fn group(take uses: List<Use>, needs: Needs) -> Tables? {
   // Of two ways to write a start, the plain constant comes first.
   uses.sort_by_int(use => use.address.offset * 2 + Int(use.address.offset != use.address.base))
   uses.sort_by_int(use => use.stride)
+
+  // Tables can only be chained if one factor gives two strides.
+  is_early_needed =
+    needs.splits_early or uses.any(use => use.factor is some(factor) and factor != use.stride)
   var tables = Tables {}, has_fields = false
   for use in uses {
     if not (tables.starts.last() is some(start) and start.holds(use.stride, use.address)) {
@@ -39,10 +46,11 @@ pub fn group(take uses: List<Use>) -> Tables? {
 
     split = split_from(tables.starts[tables.starts.size - 1].address, use.address)
     if split is some(Split { field, .. }) {
-      tables.add_records(use, field)
+      if needs.named_by { tables.add_records(use, field) }
       has_fields = true
     }
 
+    if not is_early_needed { continue }
     edit agreed = tables.early.get_or_insert((use.address, use.factor else continue), split)
     if agreed != split { agreed = none }
   }
@@ -77,13 +85,16 @@ fn split_from(start: Address, other: Address) -> Split? {
   }
 }
 
-// Returns none unless the address is a field of a table with this stride.
-pub fn Tables.split(self, stride: Int, address: Address) -> Split? {
-  after = @starts.partition_point(start => {
-    (start.stride < stride) | ((start.stride == stride) & (start.address.offset <= address.offset))
-  })
+// Returns none unless the address is a field of a table with this stride. `latest` is where the
+// last search ended, which is usually the right table again.
+pub inline fn Tables.split(self, stride: Int, address: Address, edit latest: Int) -> Split? {
+  if not (@starts.get(latest)?.holds(stride, address) else false) {
+    latest = @starts.partition_point(
+      start => (start.stride, start.address.offset) <= (stride, address.offset)
+    ) - 1
+  }
 
-  start = try @starts.get(after - 1)
+  start = try @starts.get(latest)
   if start.holds(stride, address) { split_from(start.address, address) } else { none }
 }
 
@@ -110,11 +121,12 @@ pub fn Tables.split_sum(self, sum: Sum) -> (Sum, i32)? {
 
 // Does the same for a pointer into the outermost array, when it's used. That's the first chance for
 // one that steps.
-pub fn Split.locate(self, pointer: Value) -> Value {
+pub inline fn Split.locate(self, pointer: Value) -> Value {
   :global(written) = pointer.base else panic("only a constant address is split")
+  (inset, stride) = (pointer.inset + @field, pointer.span.stride)
   Value {
     base: :global(@base),
     span: pointer.span.plus(span.exactly(Int(written) - @base)),
-    inset: (pointer.inset + @field).floor_mod(pointer.span.stride),
+    inset: if inset < stride { inset } else { inset % stride },
   }
 }

@@ -41,9 +41,8 @@ type Node {
   parent: TypeId,
   weight: Int = 1,  // Counts all that has been added to this node, or to any that merged into it.
   members: List<(Member, Link)> = [],  // In the order in which they were added.
-  places: List<PlaceId> = [],
   is_dereferenced: Bool = false,  // Until it is, the type has no tasks.
-  holders: List<TypeId> = [],     // The types to mark as dereferenced when this one is.
+  holders: List<TypeId> = [],  // The types to mark as dereferenced when this one is.
 }
 
 // A type with more members than this has them hashed.
@@ -52,8 +51,12 @@ const most_members_scanned = 32
 pub type Types {
   nodes: List<Node>,
   positions: Map<(TypeId, Member), u32> = Map(),
+  places: List<List<PlaceId>> = [],  // By type, once any type has one.
   tasks: List<Tasks> = [],
   merges: List<Merge> = [],
+  // These are empty between calls, and are kept only for their memory.
+  unmarked: List<TypeId> = [],
+  unmerged: List<(TypeId, TypeId)> = [],
 }
 
 // The child of every field that's too narrow for a pointer. It never merges with another type.
@@ -112,7 +115,8 @@ pub fn Types.next_merge(edit self) -> Merge? { @merges.pop() }
 
 pub fn Types.add_place(edit self, id: TypeId, place: PlaceId) {
   root = @root(id)
-  @nodes[root].places.push(place)
+  @places.grow_to(@nodes.size, [])
+  @places[Int(root)].push(place)
   @nodes[root].weight += 1
   if @nodes[root].is_dereferenced { @add_tasks(root, place) }
 }
@@ -127,10 +131,10 @@ pub fn Types.add_tasks(edit self, root: TypeId, place: PlaceId) {
 
 // Adds a task at each of `holder`'s places for each member that only `other` has.
 fn Types.add_missing_tasks(edit self, holder: TypeId, other: TypeId) {
-  if @nodes[holder].places.is_empty() { return }
+  if @places[Int(holder)].is_empty() { return }
   for at, (member, _) in @nodes[other].members {
     if @position(holder, member) is not none { continue }
-    for place in @nodes[holder].places {
+    for place in @places[Int(holder)] {
       @tasks.push(Tasks { place, owner: other, from: u32(at), to: u32(at + 1) })
     }
   }
@@ -139,7 +143,7 @@ fn Types.add_missing_tasks(edit self, holder: TypeId, other: TypeId) {
 // Returns the member's child, and adds the member if it's new.
 pub fn Types.child(edit self, id: TypeId, member: Member, site: Site) -> TypeId {
   holder = @root(id)
-  if not @nodes[holder].places.is_empty() { panic("members are all added before any places") }
+  if not @places.is_empty() { panic("members are all added before any places") }
   if @position(holder, member) is some(at) { return @nodes[holder].members[at].1.child }
   child = if member is :field(_, 1 | 2) { nothing } else { @fresh() }
   if member is :field(..) { @mark_dereferenced(holder) } else { @nodes[child].holders.push(holder) }
@@ -155,51 +159,60 @@ pub fn Types.set_site(edit self, id: TypeId, member: Member, site: Site) {
   @nodes[root].members[at].1.site = site
 }
 
-fn Types.mark_dereferenced(edit self, id: TypeId) {
-  if @is_dereferenced(id) { return }
-  var pending: List<TypeId> = [id]
-  while pending.pop() is some(next) {
+inline fn Types.mark_dereferenced(edit self, root: TypeId) {
+  if not @nodes[root].is_dereferenced { @mark_with_holders(root) }
+}
+
+fn Types.mark_with_holders(edit self, id: TypeId) {
+  @unmarked.push(id)
+  while @unmarked.pop() is some(next) {
     root = @root(next)
     if @nodes[root].is_dereferenced { continue }
     @nodes[root].is_dereferenced = true
-    pending.append(replace(edit @nodes[root].holders, []))
-    for at in 0..@nodes[root].places.size { @add_tasks(root, @nodes[root].places[at]) }
+    @unmarked.extend(@nodes[root].holders.take())
+    if @places.is_empty() { continue }
+    for at in 0..@places[Int(root)].size { @add_tasks(root, @places[Int(root)][at]) }
   }
 }
 
 // Makes two types one, along with the children of the members that they share.
-pub fn Types.merge(edit self, first: TypeId, second: TypeId) {
+pub inline fn Types.merge(edit self, first: TypeId, second: TypeId) {
   if @root(first) == @root(second) { return }
-  var pending: List<(TypeId, TypeId)> = [(first, second)]
-  while pending.pop() is some((a, b)) {
+  @unmerged.push((first, second))
+  while @unmerged.pop() is some((a, b)) {
     var heavy = @root(a), light = @root(b)
-    if heavy == light { continue }
     if @nodes[heavy].weight < @nodes[light].weight { swap(edit heavy, edit light) }
-    if @is_dereferenced(heavy) { @mark_dereferenced(light) }
-    if @is_dereferenced(light) { @mark_dereferenced(heavy) }
+    if heavy != light { @absorb(heavy, light) }
+  }
+}
 
-    if @nodes[heavy].is_dereferenced {
-      @add_missing_tasks(heavy, light)
-      @add_missing_tasks(light, heavy)
-    }
+fn Types.absorb(edit self, heavy: TypeId, light: TypeId) {
+  if @nodes[heavy].is_dereferenced { @mark_dereferenced(light) }
+  if @nodes[light].is_dereferenced { @mark_dereferenced(heavy) }
+  if not @places.is_empty() { @move_places(heavy, light) }
 
-    absorbed = replace(edit @nodes[light], Node { parent: heavy })
-    for (member, link) in absorbed.members {
-      if @position(heavy, member) is some(at) {
-        pending.push((@nodes[heavy].members[at].1.child, link.child))
-      } else {
-        @add_member(heavy, member, link)
-      }
-    }
-
-    // A task may still refer to the lighter type's members.
-    if not @tasks.is_empty() { @nodes[light].members = take absorbed.members }
-    edit kept = @nodes[heavy]
-    kept.places.extend(absorbed.places)
-    kept.holders.extend(absorbed.holders)
-    kept.weight += absorbed.weight
-    if not absorbed.places.is_empty() {
-      @merges.push(Merge { former: light, places: absorbed.places })
+  absorbed = replace(edit @nodes[light], Node { parent: heavy })
+  for (member, link) in absorbed.members {
+    if @position(heavy, member) is some(at) {
+      @unmerged.push((@nodes[heavy].members[at].1.child, link.child))
+    } else {
+      @add_member(heavy, member, link)
     }
   }
+
+  // A task may still refer to the lighter type's members.
+  if not @tasks.is_empty() { @nodes[light].members = take absorbed.members }
+  @nodes[heavy].holders.extend(absorbed.holders)
+  @nodes[heavy].weight += absorbed.weight
+}
+
+fn Types.move_places(edit self, heavy: TypeId, light: TypeId) {
+  if @nodes[heavy].is_dereferenced {
+    @add_missing_tasks(heavy, light)
+    @add_missing_tasks(light, heavy)
+  }
+
+  places = @places[Int(light)].take()
+  @places[Int(heavy)].extend(places)
+  if not places.is_empty() { @merges.push(Merge { former: light, places }) }
 }

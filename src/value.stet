@@ -60,11 +60,16 @@ pub fn Value.as_number(self) -> Span {
   }
 }
 
-pub fn Value.with_span(self, members: Span, inset: Int) -> Value {
-  Value { base: @base, span: members, inset: inset.floor_mod(max(members.stride, 1)) }
+pub inline fn Value.with_span(self, members: Span, inset: Int) -> Value {
+  size = max(members.stride, 1)
+  Value {
+    base: @base,
+    span: members,
+    inset: if 0 <= inset < size { inset } else { inset.floor_mod(size) },
+  }
 }
 
-pub fn Value.at_field(self, offset: i32) -> Value {
+pub inline fn Value.at_field(self, offset: i32) -> Value {
   @with_span(@span.plus(span.exactly(offset)), @inset + offset)
 }
 
@@ -133,11 +138,11 @@ pub fn Value.given(self, relation: Relation, other: Value) -> Value {
 
   // Comparisons are unsigned, so whatever is below a small number is a small number itself.
   if other.base is :number {
-    is_small = (other.span.low else -1) >= 0 and (other.span.high else data_start) < data_start
+    is_small = (other.span.low() else -1) >= 0 and (other.span.high() else data_start) < data_start
     if is_upper and is_small {
       members = if @base is :number { @span } else { span.anything() }
       own = number(members).with_span(members.at_least(0) else return self, @inset)
-    } else if relation is not :unequal and not (is_small and (@span.low else -1) >= 0) {
+    } else if relation is not :unequal and not (is_small and (@span.low() else -1) >= 0) {
       return self
     }
   }
@@ -146,10 +151,10 @@ pub fn Value.given(self, relation: Relation, other: Value) -> Value {
   narrowed = match relation {
     :equal => none
     :unequal => own.span.without(bound.single() else return self)
-    :below => own.span.at_most((bound.high else return self) - 1)
-    :at_most => own.span.at_most(bound.high else return self)
-    :at_least => own.span.at_least(bound.low else return self)
-    :above => own.span.at_least((bound.low else return self) + 1)
+    :below => own.span.at_most((bound.high() else return self) - 1)
+    :at_most => own.span.at_most(bound.high() else return self)
+    :at_least => own.span.at_least(bound.low() else return self)
+    :above => own.span.at_least((bound.low() else return self) + 1)
   }
 
   own.with_span(narrowed else return self, own.inset)

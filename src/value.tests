@@ -12,7 +12,7 @@ test "only a constant within the data is an address, however it was built" {
 }
 
 test "a narrowing mask isn't a bound" {
-  expect scrambled(:band, opaque(), known(0xff), size).span.high is none
+  expect scrambled(:band, opaque(), known(0xff), size).span.high() is none
   expect scrambled(:band, opaque(), known(0x1c), size).span == span.up_to(7).times(4)
 }
 
