@@ -1,5 +1,6 @@
 // Records where the code reads and writes the data, and decides which fields it agrees on.
-import ./cells { cell_size, earlier, later }
+import parallel
+import ./cells { cell_size, cells_per_band, earlier, later }
 
 // The size of a load or a store, in bytes.
 pub type Width = Int where it == 1 or it == 2 or it == 4
@@ -19,13 +20,11 @@ pub fn Starts.add(edit self, lane: cells.Lane, width: Width) {
   }
 }
 
-// Adds those of `other` that are in these lanes. Returns the words that were already there.
-pub inline fn Starts.add_all(edit self, other: Starts, lanes: u64) -> u64 {
-  shared = @word & other.word & lanes
+// Adds those of `other` that are in these lanes.
+pub inline fn Starts.add_all(edit self, other: Starts, lanes: u64) {
   @byte |= other.byte & lanes
   @half |= other.half & lanes
   @word |= other.word & lanes
-  shared
 }
 
 // Moves every access to an earlier byte. `after` is the next cell.
@@ -46,7 +45,7 @@ fn Starts.inside(self, before: Starts) -> u64 {
     | later(before.word, @word, 3)
 }
 
-pub type Accesses { pub readonly size: Size, starts: List<Starts> }
+pub type Accesses { pub readonly size: Size, pub readonly starts: List<Starts> }
   where starts.size == cells.count_for(size)
   // No access runs past the end of the data.
   claim every at in 0..@starts.size * cell_size, width in 1..=4 {
@@ -64,9 +63,7 @@ pub fn Accesses.new(size: Size) -> Accesses {
 
 pub fn Accesses.of(size: Size, take starts: List<Starts>) -> Accesses { Accesses { size, starts } }
 
-pub fn Accesses.into_starts(take self) -> List<Starts> { @starts }
-
-fn Accesses.starts_in(self, cell: Int) -> Starts { @starts.get(cell) else Starts {} }
+pub fn Accesses.starts_in(self, cell: Int) -> Starts { @starts.get(cell) else Starts {} }
 
 // Whether an access of this width starts at this offset.
 pub fn Accesses.is_known(self, at: Int, width: Int) -> Bool {
@@ -164,8 +161,21 @@ pub fn Accesses.conflicting_in(self, cell: Size) -> u64 {
   own.all() | own.inside(before)
 }
 
+// Returns just the accesses that all the others agree with.
+pub fn Accesses.agreed(self) -> Accesses {
+  Accesses.of(@size, parallel.filled_by(@starts.size, cell => @agreed_in(cell)))
+}
+
+pub fn Accesses.has_conflict(self) -> Bool {
+  bands = parallel.filled_by(@starts.size.ceil_div(cells_per_band), band => {
+    @has_conflict_in(band * cells_per_band, min((band + 1) * cells_per_band, @starts.size))
+  })
+
+  bands.has(true)
+}
+
 // Whether an access that starts in one of these cells starts with another, or inside one.
-pub fn Accesses.has_dispute(self, from: Size, to: Size) -> Bool {
+fn Accesses.has_conflict_in(self, from: Size, to: Size) -> Bool {
   var disputed = u64(0), before = @starts_in(from - 1)
   for own in @starts[from..to] {
     disputed |= (own.all() & own.inside(before))

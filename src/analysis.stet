@@ -2,7 +2,7 @@
 import parallel
 import ./doubts
 import ./facts { Facts }
-import ./inference { Inference }
+import ./inference { Inference, Readings }
 import ./layouts
 import ./machine { Damaged }
 import ./outline { Outline }
@@ -20,11 +20,11 @@ pub fn infer(code: [u8], data_size: Size, piece_size: Size = outline.piece_size)
     heads.check()
     all = List.filled_by(heads.pieces.size, piece => piece)
     as_written = read_pieces(code, heads, all, data_size, Tables.new())
-    inference.infer(
+    var readings = Readings.new(
       as_written,
-      data_size,
       (pieces, known) => read_pieces(code, heads, pieces, data_size, known),
     )
+    readings.infer(data_size)
   } catch _ {
     _ = machine.decode(code)
     panic("damage to a piece is damage to the whole")
@@ -66,6 +66,6 @@ fn joined(described: Str, lines: [Text], swaps: Swaps) -> Text {
   for line in lines { text.add("  {line}\n") }
 
   (fields, bytes) = swaps.totals()
-  text.add("\n{fields.with_noun("field", "fields")} to swap, {bytes} of {swaps.size} bytes\n")
+  text.add("\n{fields.with_noun("field", "fields")} to swap, {bytes} of {swaps.size()} bytes\n")
   text
 }

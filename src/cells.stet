@@ -2,6 +2,9 @@
 
 pub const cell_size = 64
 
+// A core works through this many cells at a time.
+pub const cells_per_band = 4096
+
 // A byte's position in its cell, or a distance that's less than a cell.
 pub type Lane = Int where 0 <= it < cell_size
 
@@ -14,6 +17,9 @@ pub fn only(lane: Lane) -> u64 { u64(1) << lane }
 
 // The lanes from this one up.
 pub fn from(lane: Lane) -> u64 { u64.max_value() <<% lane }
+
+// The lanes up to this one, and itself.
+pub fn up_to(lane: Lane) -> u64 { u64.max_value() >> (63 - lane) }
 
 // Returns a cell's mask once every bit has moved to a later byte. `before` is the previous cell's.
 pub fn later(before: u64, own: u64, distance: Lane) -> u64 {

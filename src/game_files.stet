@@ -7,7 +7,7 @@ import tasks
 import ./analysis
 import ./cells { cell_size }
 import ./facts { Facts }
-import ./inference { Inference }
+import ./inference { Inference, Readings }
 import ./machine { Damaged }
 import ./outline { Outline, piece_size }
 import ./reading
@@ -30,45 +30,35 @@ pub fn read_game(code: Path, data: Path) -> Game fails io.Error | Damaged {
   }
 }
 
-type Job = read_data | read_piece(Size)
-type Outcome = data(List<u8>) | facts(Facts)
-
 // Never holds more of the code than a piece for each core.
 fn read_in_pieces(code: Path, data: Path) -> Game? {
-  (code_stat, data_stat) = (try io.stat(code), try io.stat(data))
-  if code_stat.kind is not :file or data_stat.kind is not :file { return none }
-  (file, data_size) = (io.open(code), data_stat.size)
-  file.fail_if_changed(() => {
-    size = file.size()
-    if size > machine.max_code_size or data_size > machine.max_data_size { return none }
-    heads = read_outline(file, size)
-    as_written = Tables.new()
-    jobs = List.filled_by(heads.pieces.size + 1, i => if i == 0 {
-      Job.read_data
+  if (try io.stat(code)).kind is not :file or (try io.stat(data)).kind is not :file { return none }
+  (code_file, data_file) = (io.open(code), io.open(data))
+  data_file.fail_if_changed(() => code_file.fail_if_changed(() => {
+    (code_size, data_size) = (code_file.size(), data_file.size())
+    if code_size > machine.max_code_size or data_size > machine.max_data_size { return none }
+    var readings = read_code(code_file, code_size, data_size)
+    (original, inferred) = parallel.both_complete(
+      () => read_range(data_file, 0, data_size),
+      () => readings.infer(data_size),
+    )
+
+    // A file in /proc has more than its size says.
+    if data_file.read_exact(data_size, 1) is none {
+      Game { inferred, data: original }
     } else {
-      :read_piece(i - 1)
-    })
-
-    outcomes = cores.map(jobs, job => match job {
-      :read_data => Outcome.data(read_data(data))
-      :read_piece(piece) => Outcome.facts(read_piece(file, heads, piece, data_size, as_written))
-    })
-
-    var original = List<u8>(), pieces = List<Facts>()
-    for outcome in take outcomes {
-      match take outcome {
-        :data(bytes) => original = bytes
-        :facts(piece) => pieces.push(piece)
-      }
+      none
     }
+  }))
+}
 
-    if original.size != data_size { return none }
-    inferred = inference.infer(pieces, data_size, (outdated, known) => {
-      cores.map(outdated, piece => read_piece(file, heads, piece, data_size, known))
-    })
-
-    Game { inferred, data: original }
-  })
+fn read_code(file: io.File, size: Size, data_size: Size) -> Readings {
+  heads = read_outline(file, size)
+  all = List.filled_by(heads.pieces.size, piece => piece)
+  Readings.new(
+    read_pieces(file, heads, all, data_size, Tables.new()),
+    (outdated, known) => read_pieces(file, heads, outdated, data_size, known),
+  )
 }
 
 fn read_outline(file: io.File, size: Size) -> Outline {
@@ -82,9 +72,17 @@ fn read_outline(file: io.File, size: Size) -> Outline {
   heads
 }
 
-fn read_piece(file: io.File, heads: Outline, piece: Size, data_size: Size, known: Tables) -> Facts {
-  (from, to) = heads.bounds(piece)
-  reading.read_piece(heads, piece, read_range(file, from, to), data_size, known)
+fn read_pieces(
+  file: io.File,
+  heads: Outline,
+  pieces: [Int],
+  data_size: Size,
+  known: Tables,
+) -> List<Facts> {
+  cores.map(pieces, piece => {
+    (from, to) = heads.bounds(piece)
+    reading.read_piece(heads, piece, read_range(file, from, to), data_size, known)
+  })
 }
 
 fn read_range(file: io.File, from: Size, to: Size) -> List<u8> {

@@ -29,13 +29,20 @@ type Builder {
   returning: BitSet,  // The functions whose results need a type.
 }
 
+// The facts of the whole code, and its tables if it names any field by its address.
+pub type Readings {
+  as_written: List<Facts>,
+  known: Tables?,
+  outdated: List<Int> = [],
+  updates: List<Facts> = [],
+}
+
 // It takes the whole code to tell which addresses are fields of which tables. So this starts with
 // each piece as it's written, and has `read_again` read those that the tables change.
-pub inline fn infer<E>(
+pub inline fn Readings.new<E>(
   take as_written: List<Facts>,
-  data_size: Size,
   read_again: fn([Int], Tables) -> List<Facts> fails E,
-) -> Inference fails E {
+) -> Readings fails E {
   var uses = List<Use>()
   uses.reserve_exact(as_written.sum(piece => piece.uses.size))
   for piece in as_written { uses.extend(piece.uses) }
@@ -45,7 +52,7 @@ pub inline fn infer<E>(
     named_by: as_written.any(piece => piece.has_addresses),
   }
 
-  known = tables.group(uses, needs) else return learn_all(edit as_written, data_size, Tables.new())
+  known = tables.group(uses, needs) else return Readings { as_written, known: none }
   outdated = List.filled_by(as_written.size, index => index).filter(index => {
     known.is_chained
       or as_written[index].assumed_whole.any(
@@ -53,11 +60,16 @@ pub inline fn infer<E>(
       )
   })
 
-  var others = read_again(outdated, known)
-  for i, index in outdated { swap(edit as_written[index], edit others[i]) }
-  var found = learn_all(edit as_written, data_size, known)
-  for i, index in outdated { swap(edit as_written[index], edit others[i]) }
-  restore_sites(edit found, as_written)
+  updates = read_again(outdated, known)
+  Readings { as_written, known, outdated, updates }
+}
+
+pub fn Readings.infer(edit self, data_size: Size) -> Inference {
+  known = @known else return learn_all(edit @as_written, data_size, Tables.new())
+  for i, index in @outdated { swap(edit @as_written[index], edit @updates[i]) }
+  var found = learn_all(edit @as_written, data_size, known)
+  for i, index in @outdated { swap(edit @as_written[index], edit @updates[i]) }
+  restore_sites(edit found, @as_written)
   found
 }
 

@@ -7,13 +7,13 @@
 // a guess depends on what wasn't kept, it gives up, and a careful attempt starts again.
 part guesses, records, sealed
 
-import bitset { BitSet }
 import parallel
 import ./accesses { Accesses, Starts, Width }
-import ./cells { cell_size }
+import ./cells { cell_size, cells_per_band }
 import ./inference { Inference }
 import ./machine { Site, data_start }
 import ./marks { Grid, Marks }
+import ./offsets { Offsets }
 import ./types { Link, PlaceId, Task, TypeId, Types }
 
 pub data Place {
@@ -44,7 +44,8 @@ pub type Placement {
   pub readonly blurred: List<(Site, TypeId)>,
   // If there are no conflicts, this may leave out the records of tables.
   pub readonly places: List<Place> = [],
-  pub readonly accesses: Accesses,
+  pub readonly accesses: Frozen<Accesses>,
+  noted: Accesses,  // The accesses so far, which move to `accesses` at the end.
   // Where the words are that the code follows as pointers, though they lead outside the data.
   pub readonly strays: List<u32> = [],
   // The instructions that reach outside the data, each with the type that it was looking for.
@@ -56,7 +57,7 @@ pub type Placement {
   unplaced: List<Run> = [],  // The elements that counted arrays have yet to place.
   // The latest stretch that counted arrays have covered, by type of element, stride and alignment.
   counted: Map<(TypeId, Int, Int), (Int, Int)> = Map(),
-  starts: BitSet,  // Where the objects begin that the code or a pointer names.
+  starts: Offsets,  // Where the objects begin that the code or a pointer names.
   guessing: Guessing,
   attempt: Attempt,
   sealed: List<Table> = [],  // In order, and apart.
@@ -82,11 +83,12 @@ fn attempt_placement(take found: Inference, data: [u8], attempt: Attempt) -> Pla
     untraced: found.untraced,
     numbers: found.numbers,
     blurred: found.blurred,
-    accesses: Accesses.new(data.size),
+    accesses: Frozen.of(Accesses.new(0)),
+    noted: Accesses.new(if attempt is :careful { data.size } else { 0 }),
     contents: List.filled(if attempt is :careful { data.size + 4 } else { 0 }, u32(0)),
     placed: Marks.new(data.size),
     outermost: Marks.new(data.size),
-    starts: BitSet.of_words(List.filled(cells.count_for(data.size), u64(0))),
+    starts: Offsets.new(data.size),
     guessing: Guessing { covered: Marks.new(data.size) },
     attempt,
   }
@@ -114,29 +116,19 @@ fn Placement.undone(take self) -> Inference {
 
 fn Placement.finish(edit self) {
   match @attempt {
-    :hopeful => if not (@is_sealing_sound() and @note_sealed()) or @has_conflicts() {
-      @attempt = :abandoned
-    }
+    :hopeful => if not @is_sealing_sound() or @noted.has_conflict() { @attempt = :abandoned }
     :abandoned => {}
     :careful => @strays = @strays.filter(at => {
       @types.is_dereferenced(@content_at(at) else panic("it's a 32-bit field"))
     })
   }
 
+  @accesses = Frozen.of(replace(edit @noted, Accesses.new(0)))
   @strays.sort_by_int(at => at)
 }
 
 // A hopeful attempt gives up at a conflict, since it can't name the instructions that disagree.
 pub fn Placement.may_have_conflicts(self) -> Bool { @attempt is :careful }
-
-fn Placement.has_conflicts(self) -> Bool {
-  (known, count) = (@accesses, cells.count_for(@data.size))
-  parallel
-    .filled_by(count.ceil_div(cells_per_band), band => {
-      known.has_dispute(band * cells_per_band, min((band + 1) * cells_per_band, count))
-    })
-    .has(true)
-}
 
 // Does one piece of the work, and returns false if there's none left. All that's certain comes
 // before any guess, so that a guess has as many neighbors as possible to stop at.
@@ -212,8 +204,8 @@ fn Placement.apply(edit self, task: Task) {
 }
 
 fn Placement.add_field(edit self, at: Size, width: Width, content: TypeId) {
-  is_shared = @accesses.is_known(at, 4)
-  @accesses.note(at, width)
+  is_shared = @noted.is_known(at, 4)
+  @noted.note(at, width)
   if width != 4 { return }
   if @attempt is :careful {
     // Two fields in the same place hold the same pointers, whichever of them stored one.

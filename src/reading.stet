@@ -17,6 +17,9 @@ pub fn read_piece(
 ) -> Facts fails Damaged {
   var found = Collector.new(), skimmer = Skim.new(outline, data_size), rest = code
   heads = outline.pieces[piece][..]
+
+  // A skim leaves every address to be split later, and just once.
+  may_skim = not known.is_chained and skim.is_well_formed(code)
   for index, head in heads {
     size = if heads.get(index + 1) is some(next) {
       Int(next.site - head.site) * instruction_size
@@ -24,8 +27,7 @@ pub fn read_piece(
       rest.size
     }
 
-    // A skim leaves every address to be split later, and just once.
-    if known.is_chained or not skimmer.read(rest[..size], head.site, edit found) {
+    if not (may_skim and skimmer.read(rest[..size], head.site, edit found)) {
       function = machine.decode_function(rest[..size], head.site, outline)
       flow.follow(function, data_size, known, edit found)
     }

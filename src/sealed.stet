@@ -3,8 +3,8 @@
 // takes them all as placed from the start, and checks at the end that this changed nothing.
 part of placement
 
-// One core notes the accesses to this many cells at a time.
-const cells_per_band = 4096
+// The pointers are read a column at a time, so this much of a table is fetched ahead.
+const prefetched = 1 << 14
 
 type Table {
   run: Run,
@@ -29,6 +29,7 @@ fn Placement.seal(edit self, take runs: List<Run>) {
   }
 
   @sealed = closed(tables)
+  @noted = accesses_to(@sealed, @data.size)
   for index, table in @sealed {
     @sealed_by_type[table.run.element] = index
     Run { element, first, stride, count, .. } = table.run
@@ -45,6 +46,8 @@ fn table_of(run: Run, types: Types, data: [u8], placed: Marks) -> Table? {
     pattern: List.filled(cells.count_for(run.stride), Starts {}),
     targets: [],
   }
+
+  for at in run.first..min(table.end(), run.first + prefetched) by cell_size { data.prefetch(at) }
 
   for (member, link) in types.members(run.element) {
     :field(offset, width) = member else return none
@@ -157,37 +160,35 @@ fn Placement.is_sealing_sound(self) -> Bool {
   not is_reached.has(false)
 }
 
-// Notes the accesses to the sealed records. Returns false if two 32-bit fields are in one place.
-fn Placement.note_sealed(edit self) -> Bool {
-  var starts = replace(edit @accesses, Accesses.new(0)).into_starts()
-  var shared = List.filled(starts.size.ceil_div(cells_per_band), u64(0))
-  tables = @sealed[..]
-  parallel.each_index(shared.size, band => {
-    edit own = starts.chunk_up_to(band, cells_per_band)
-    low = band * cells_per_band * cell_size
+fn accesses_to(tables: [Table], data_size: Size) -> Accesses {
+  var starts = List.filled(cells.count_for(data_size), Starts {})
+  starts.parallel_chunks(cells_per_band, (first, edit band) => {
+    // Reading fresh memory before writing it would take a second page fault.
+    band.fill(Starts {})
+    low = first * cell_size
     for table in tables[tables.partition_point(each => each.end() <= low)..] {
-      if table.run.first >= low + own.size * cell_size { break }
-      shared[band] |= table.note(low, edit own)
+      if table.run.first >= low + band.size * cell_size { break }
+      table.note(low, edit band)
     }
   })
 
-  @accesses = Accesses.of(@data.size, starts)
-  shared.all(mask => mask == 0)
+  Accesses.of(data_size, starts)
 }
 
-// Notes the accesses in the band of cells at `low`. Returns 0 unless a word was already there.
-simd fn Table.note(self, low: Size, edit band: [Starts]) -> u64 {
-  (from, to) = (max(@run.first - low, 0), min(@end() - low, band.size * cell_size))
-  (first, last, step) = (from / cell_size, (to - 1) / cell_size, cell_size % @run.stride)
-  var shared = u64(0), lanes = cells.from(from % cell_size)
-  var phase: Size = (low + first * cell_size - @run.first).floor_mod(@run.stride)
+// Notes the accesses in the band of cells at `low`.
+simd fn Table.note(self, low: Size, edit band: [Starts]) {
+  (from, to) = (Size(max(@run.first - low, 0)), Size(min(@end() - low, band.size * cell_size) - 1))
+  (first, last, stride, pattern) = (from / cell_size, to / cell_size, @run.stride, @pattern[..])
+  step = cell_size % stride
+  var lanes = cells.from(from % cell_size)
+  var phase: Size = (low + first * cell_size - @run.first).floor_mod(stride)
   for cell in first..=last {
-    if cell == last { lanes &= u64.max_value() >> (63 - (to - 1) % cell_size) }
-    own = @pattern[phase / cell_size].earlier(@pattern[phase / cell_size + 1], phase % cell_size)
-    shared |= band[cell].add_all(own, lanes)
+    if cell == last { lanes &= cells.up_to(to % cell_size) }
+    band[cell].add_all(
+      pattern[phase / cell_size].earlier(pattern[phase / cell_size + 1], phase % cell_size),
+      lanes,
+    )
     lanes = cells.from(0)
-    phase = if phase + step >= @run.stride { phase + step - @run.stride } else { phase + step }
+    phase = phase + step - stride * Int(phase + step >= stride)
   }
-
-  shared
 }

@@ -10,7 +10,7 @@ import ./facts { Collector, Reach }
 import ./machine {
   Opcode, Operation, Register, Site, constant_operand, data_start, instruction_size, register_count,
 }
-import ./outline { Outline }
+import ./outline { Head, Outline }
 import ./recent { Recent, pair }
 import ./span
 import ./sums { Address }
@@ -42,7 +42,18 @@ fn Known.has_note(self) -> Bool { @kind is :word | :narrow }
 // The parts of an instruction.
 type Parts { opcode: u8, a: Register, b: Register, c: u8, constant: i32 }
 
-// `find_loop` checks the registers' numbers.
+// Only such code may be skimmed: it has whole instructions, and no register's number is damaged.
+pub simd fn is_well_formed(code: [u8]) -> Bool {
+  var damage = u64(0)
+  for index in 0..code.size / instruction_size {
+    word = code.load_le64(index * instruction_size)
+    is_constant = (word >> 24) & 0xff == constant_operand
+    damage |= word & if is_constant { 0x00f0_f000 } else { 0xf0f0_f000 }
+  }
+
+  damage == 0 and code.size % instruction_size == 0
+}
+
 inline fn parts_at(code: [u8], index: Int) -> Parts {
   word = code.load_be64(index * instruction_size)
   Parts {
@@ -82,6 +93,7 @@ pub type Skim {
   outline: read Outline,
   data_size: Size,
   reported: Recent = Recent.new(),
+  latest_callee: Head? = none,
   notes: List<Note> = [],
   site: Site = 0,
   registers: [Known; register_count] = [Known { kind: :number }; register_count],
@@ -101,7 +113,6 @@ pub fn Skim.new(outline: Outline, data_size: Size) -> Skim { Skim { outline, dat
 // `code` runs from the function's `func` up to the next. Returns false if it isn't simple.
 pub fn Skim.read(edit self, code: [u8], start: Site, edit found: Collector) -> Bool {
   (count, parameter_count) = (code.size / instruction_size, parts_at(code, 0).a)
-  if code.size % instruction_size != 0 { return false }
   @counting = find_loop(code, start) else return false
   @tallies = Tallies { registers: 0xffff <<% u16(parameter_count) }
   @registers = [Known { kind: :number }; register_count]
@@ -142,7 +153,12 @@ inline fn Skim.step(edit self, parts: Parts, start: Site, end: Site) -> Bool {
     }
     :call => {
       callee = parts.target()
-      for register in 0..(@outline.parameter_count(callee) else return false) {
+      if @latest_callee?.site != callee {
+        parameter_count = @outline.parameter_count(callee) else return false
+        @latest_callee = Head { site: callee, parameter_count }
+      }
+
+      for register in 0..(@latest_callee else panic("it was just set")).parameter_count {
         if not @pass_register(Register(register), :parameter(callee, Register(register))) {
           return false
         }

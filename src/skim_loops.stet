@@ -25,21 +25,18 @@ type Tallies {
   total: Int = 0,  // If the constants added up to an address, a tally might hold that.
 }
 
+inline fn Parts.jumps_back(self, site: Int) -> Bool {
+  ((@opcode >= Opcode.beq.byte) | (@opcode == Opcode.jump.byte)) & (@target() <= site)
+}
+
 fn Parts.is_increment(self) -> Bool {
   @opcode == Opcode.add.byte and @a == @b and @c == constant_operand and 0 < @constant < small
 }
 
-// Returns none if a register's number is damaged, or the last jump back can't be a simple loop's.
+// Returns none if the last jump back can't be a simple loop's.
 inline fn find_loop(code: [u8], start: Site) -> Loop? {
-  var end = 0, damage = u64(0)
-  for index in 0..code.size / instruction_size {
-    (word, parts) = (code.load_be64(index * instruction_size), parts_at(code, index))
-    damage |= (word & (0xf0f0 << 40)) | u64(Int(parts.c +% 1 > register_count))
-    jumps = (parts.opcode >= Opcode.beq.byte) | (parts.opcode == Opcode.jump.byte)
-    end = max(end, index * Int(jumps & (parts.target() <= start + index)))
-  }
-
-  if damage != 0 { return none }
+  var end = code.size / instruction_size - 1
+  while end > 0 and not parts_at(code, end).jumps_back(start + end) { end -= 1 }
   if end == 0 { return Loop {} }
 
   back = parts_at(code, end)

@@ -1,54 +1,40 @@
 // The fields of a data file whose bytes are to be reversed, and the conversion itself.
-import parallel
-import ./accesses { Accesses }
+import ./accesses { Accesses, Starts }
 import ./cells { cell_size, later }
 import ./series { Ends }
 
-// Where the fields of each width start, within one cell.
-data Fields { half: u64 = 0, word: u64 = 0 }
-
-pub type Swaps { pub readonly size: Size, fields: List<Fields> }
-  where fields.size == cells.count_for(size)
-  // Fields lie within the data, and no field starts inside another.
-  claim every at in 0..@fields.size * cell_size {
-    if @width_at(at) > 0 {
-      at + @width_at(at) <= @size
-        and every inner in at + 1..at + @width_at(at) { @width_at(inner) == 0 }
-    }
+// The fields are accesses that don't overlap. Most games have no others, and then share their list.
+pub type Swaps { fields: Frozen<Accesses> }
+  claim every at: Int, width: Int {
+    if @fields.is_known(at, width) { @fields.all_agree_on(at, width) }
   }
 
-pub fn Swaps.empty(size: Size) -> Swaps {
-  tested claim result.size == size and every at in 0..size { result.width_at(at) == 0 }
+pub fn Swaps.size(self) -> Size { @fields.size }
 
-  Swaps { size, fields: List.filled(cells.count_for(size), Fields {}) }
+pub fn Swaps.empty(size: Size) -> Swaps {
+  tested claim result.size() == size and every at in 0..size { result.width_at(at) == 0 }
+
+  Swaps { fields: Frozen.of(Accesses.new(size)) }
 }
 
 // Chooses the fields that every known access agrees on. A single byte has no order.
-pub fn Swaps.agreed_by(known: Accesses) -> Swaps {
-  tested claim result.size == known.size
+pub fn Swaps.agreed_by(known: Frozen<Accesses>) -> Swaps {
+  tested claim result.size() == known.size
   tested claim every at in 0..known.size {
     (result.width_at(at) == 2) == known.all_agree_on(at, 2)
       and (result.width_at(at) == 4) == known.all_agree_on(at, 4)
   }
 
-  fields = parallel.filled_by(cells.count_for(known.size), cell => {
-    agreed = known.agreed_in(cell)
-    Fields { half: agreed.half, word: agreed.word }
-  })
-
-  Swaps { size: known.size, fields }
+  Swaps { fields: if known.has_conflict() { Frozen.of(known.agreed()) } else { known } }
 }
-
-fn Swaps.fields_in(self, cell: Int) -> Fields { @fields.get(cell) else Fields {} }
 
 // Returns the width of the field that starts at this byte, or 0.
 pub fn Swaps.width_at(self, at: Size) -> Int {
-  (own, lane) = (@fields_in(at / cell_size), at % cell_size)
-  if cells.has(own.word, lane) { 4 } else if cells.has(own.half, lane) { 2 } else { 0 }
+  if @fields.is_known(at, 4) { 4 } else if @fields.is_known(at, 2) { 2 } else { 0 }
 }
 
 pub inline fn Swaps.ends_in(self, cell: Size) -> Ends {
-  (before, own) = (@fields_in(cell - 1), @fields_in(cell))
+  (before, own) = (@fields.starts_in(cell - 1), @fields.starts_in(cell))
   Ends {
     firsts: own.half | own.word,
     lasts: later(before.half, own.half, 1) | later(before.word, own.word, 3),
@@ -58,7 +44,7 @@ pub inline fn Swaps.ends_in(self, cell: Size) -> Ends {
 // Returns how many fields there are, and how many bytes they have.
 pub simd fn Swaps.totals(self) -> (Int, Int) {
   var halves = 0, words = 0
-  for own in @fields {
+  for own in @fields.starts {
     halves += own.half.count_ones()
     words += own.word.count_ones()
   }
@@ -70,29 +56,23 @@ pub simd fn Swaps.totals(self) -> (Int, Int) {
 pub fn Swaps.add(edit self, at: Int, width: u8) -> Bool {
   proved require width == 2 or width == 4
 
-  tested claim @size == old @size
-  tested claim every i in 0..@size {
+  tested claim @size() == old @size()
+  tested claim every i in 0..@size() {
     @width_at(i) == if result and i == at { Int(width) } else { (old self).width_at(i) }
   }
 
-  if not 0 <= at <= @size - width { return false }
+  if not 0 <= at <= @size() - width { return false }
   for start in max(at - 3, 0)..at + width {
     if @width_at(start) > 0 and start + @width_at(start) > at { return false }
   }
 
-  edit own = @fields[at / cell_size]
-  if width == 2 {
-    own.half |= cells.only(at % cell_size)
-  } else {
-    own.word |= cells.only(at % cell_size)
-  }
-
+  @fields.edit_value(fields => fields.note(at, width))
   true
 }
 
 // Returns the offset of the byte that the conversion moves to `at`.
 fn Swaps.source(self, at: Size) -> Size {
-  require at < @size
+  require at < @size()
 
   if @width_at(at) > 0 { return at + @width_at(at) - 1 }
   if at >= 1 and @width_at(at - 1) > 0 { return at + @width_at(at - 1) - 3 }
@@ -106,12 +86,12 @@ pub spec fn Swaps.covers(self, at: Int) -> Bool {
 }
 
 pub fn Swaps.convert(self, original: [u8]) -> List<u8> {
-  require original.size == @size
+  require original.size == @size()
 
   tested claim result.size == original.size
 
   // Each field is reversed, and nothing else changes.
-  tested claim every start in 0..@size {
+  tested claim every start in 0..@size() {
     every i in 0..@width_at(start) {
       result[start + i] == original[start + @width_at(start) - 1 - i]
     }
@@ -119,21 +99,23 @@ pub fn Swaps.convert(self, original: [u8]) -> List<u8> {
 
   tested claim every at in 0..original.size { @covers(at) or result[at] == original[at] }
 
-  var converted = List.filled(@size, u8(0))
+  var converted = List.filled(@size(), u8(0))
   @convert_part(original, 0, edit converted)
   converted
 }
 
 // Fills `part` with the converted data from the start of this cell on.
 pub simd fn Swaps.convert_part(self, original: [u8], first_cell: Size, edit part: [u8]) {
-  require original.size == @size, first_cell * cell_size + part.size <= @size
+  require original.size == @size(), first_cell * cell_size + part.size <= @size()
 
+  (starts, size) = (@fields.starts[..], original.size)
   for at in 0..part.size by cell_size {
     cell = first_cell + at / cell_size
     start = cell * cell_size
-    if start >= 3 and start + cell_size + 3 <= @size and at + cell_size <= part.size {
+    if start >= 3 and start + cell_size + 3 <= size and at + cell_size <= part.size {
+      original.prefetch(start + 2048)
       around = original[start - 3..start + cell_size + 3]
-      convert_cell(@fields[cell - 1], @fields[cell], around, edit part[at..at + cell_size])
+      convert_cell(starts[cell - 1], starts[cell], around, edit part[at..at + cell_size])
     } else {
       for lane in 0..min(cell_size, part.size - at) {
         part[at + lane] = original[@source(start + lane)]
@@ -143,7 +125,7 @@ pub simd fn Swaps.convert_part(self, original: [u8], first_cell: Size, edit part
 }
 
 // `around` has the cell's bytes, and three more on each side.
-inline fn convert_cell(before: Fields, own: Fields, around: [u8], edit converted: [u8]) {
+inline fn convert_cell(before: Starts, own: Starts, around: [u8], edit converted: [u8]) {
   require around.size == cell_size + 6, converted.size == cell_size
 
   from_next = own.half | later(before.word, own.word, 1)
@@ -168,12 +150,12 @@ inline fn blend(edit row: [u8; cell_size], mask: u64, bytes: [u8]) {
 }
 
 pub proof fn converting_twice_restores(swaps: Swaps, original: [u8]) {
-  require original.size == swaps.size
+  require original.size == swaps.size()
 
   tested claim swaps.convert(swaps.convert(original)) == original
 }
 
-pub proof fn doubtful_bytes_stay(known: Accesses, original: [u8], at: Size) {
+pub proof fn doubtful_bytes_stay(known: Frozen<Accesses>, original: [u8], at: Size) {
   require original.size == known.size, at < original.size
   require not known.is_in_agreed_field(at)
 

@@ -5,7 +5,7 @@ test "agreed fields are reversed, and conflicting or untouched bytes stay" {
   known.note(5, 2)
   known.note(8, 4)
   known.note(10, 2)
-  swaps = Swaps.agreed_by(known)
+  swaps = Swaps.agreed_by(Frozen.of(known))
   converted = swaps.convert("abcdefghijklmn")
   expect converted.utf8() == "dcbaegfhijklmn"
   expect swaps.convert(converted).utf8() == "abcdefghijklmn"

@@ -24,8 +24,8 @@ Mistake is Shown {
 }
 
 pub fn encode(swaps: Swaps) -> Text {
-  var text = "layouts for {swaps.size} bytes\n"
-  for each in series.fold_marked(swaps.size, cell => swaps.ends_in(cell)) {
+  var text = "layouts for {swaps.size()} bytes\n"
+  for each in series.fold_marked(swaps.size(), cell => swaps.ends_in(cell)) {
     text.add("{series.address(each.first.start)} u{8 * each.first.size}{each.repeats()}\n")
   }
 
