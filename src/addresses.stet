@@ -25,23 +25,30 @@ pub fn Sum.address(self) -> Address? {
 
 // Returns the positions of the indexes, outermost first.
 fn Sum.indexes(self) -> List<Int> {
-  var order = List.filled_by(@terms.size, position => position)
-  order.retain(position => not @terms[position].is_pointer())
-  order.sort_by(position => @terms[position].depth())
+  var order = List.filled_by(@terms().size, position => position)
+  order.retain(position => not @terms()[position].is_pointer())
+  order.sort_by(position => @terms()[position].depth())
   order
 }
 
-// If the sum still holds a constant address itself, returns the factors of its indexes, outermost
+// If the sum still holds a constant address itself, visits the factors of its indexes, outermost
 // first.
-pub fn Sum.address_factors(self) -> List<i32> {
-  if @pointer()?.name is not some(:global(_)) { return [] }
-  @indexes().map(position => @terms[position].factor)
+pub inline fn Sum.each_address_factor(self, visit: fn(i32)) {
+  if @pointer()?.name is not some(:global(_)) { return }
+  if @terms().size == 2 { return visit(@terms()[Int(@terms()[0].is_pointer())].factor) }
+  for position in @indexes() { visit(@terms()[position].factor) }
+}
+
+pub fn Sum.outermost_factor(self) -> i32? {
+  var outermost: i32? = none
+  @each_address_factor(factor => { outermost = outermost else factor })
+  outermost
 }
 
 // Whether splitting off a field's offset gives the same pointer before or after the sum is
 // resolved. It does for one index, unless a bound is large enough to be dropped.
 pub fn Sum.can_split_late(self) -> Bool {
-  @terms.size == 2 and @terms.all(term => {
+  @terms().size == 2 and @terms().all(term => {
     offsets = term.offsets()
     [offsets.anchor, offsets.high() else 0, term.shift, @constant].all(n => n.abs() < 1 << 28)
   })
@@ -49,7 +56,7 @@ pub fn Sum.can_split_late(self) -> Bool {
 
 // Returns this sum less `field`, written with another constant address in place of its own.
 pub fn Sum.rebased(self, base: u32, field: i32) -> Sum {
-  var terms = copy @terms.value
+  var terms = copy @terms()
   edit pointer = terms.first_where(term => term.is_pointer()) else panic("it has an address")
   :global(own) = pointer.name else panic("it holds the constant itself")
   (name, distance) = (Base.global(base), i32.wrap(Int(own) - base - field))
@@ -67,7 +74,7 @@ pub fn Sum.rebased(self, base: u32, field: i32) -> Sum {
 // Adds a field's offset. If the inner index counts from 1, as in `table[i].items[id - 1]`, it goes
 // with the outer one. Otherwise it would cancel the -1, and `items` would start an element early.
 pub fn Sum.at_field(self, field: i32) -> Sum {
-  var terms = copy @terms.value
+  var terms = copy @terms()
   order = @indexes()
   innermost = order.last() else panic("it has an index")
   at = if terms[innermost].shift < 0 { order[0] } else { innermost }

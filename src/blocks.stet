@@ -1,62 +1,104 @@
 // Splits a function into basic blocks, and finds which registers each one needs.
 part loops
 
-import ./machine { Function, Instruction, Operand, Register }
+import ./machine { Function, Instruction, Operand, Register, Site }
 
 // One bit for each register.
 pub type Registers = u16
 
 // Straight-line code, which is entered only at its start.
 pub data Block {
-  start: Size,
-  end: Size,
-  next: Int? = none,    // The block that it falls through to.
-  target: Int? = none,  // The block that it jumps or branches to.
-  predecessors: List<Int> = [],
+  start: Site,
+  end: Site,
+  next: u32? = none,    // The block that it falls through to.
+  target: u32? = none,  // The block that it jumps or branches to.
+  // Every loop has a backward edge, so a block with just one forward edge can forget earlier
+  // passes.
+  can_merge: Bool = false,
   live: Registers = 0,    // The registers whose values on entry may be read.
   looped: Registers = 0,  // The registers that are written in a loop that starts here.
   // A block that can be reached ranks after all that lead to it, other than by going round a loop.
   rank: u32 = 0,
 }
 
-pub fn Block.is_live(self, register: Register) -> Bool { @live & bit(register) != 0 }
+// Visits each live register, with its position among them.
+pub inline fn Block.each_live(self, visit: fn(Int, Register)) {
+  var rest = @live, position = 0
+  while rest != 0 {
+    visit(position, Register(rest.trailing_zeros()))
+    rest &= rest - 1
+    position += 1
+  }
+}
 
 pub fn Block.is_looped(self, register: Register) -> Bool { @looped & bit(register) != 0 }
 
+// The edges into each block, as a chain. Block i's own edges are numbered 2i and 2i + 1.
+type Arrivals { latest: List<u32?>, earlier: List<u32?> }
+
+inline fn Arrivals.each_source(self, index: Int, visit: fn(Int)) {
+  var next = @latest[index]
+  while next is some(edge) {
+    visit(edge / 2)
+    next = @earlier[edge]
+  }
+}
+
+inline fn Arrivals.add(edit self, edit blocks: [Block], edge: Int, to: Int) {
+  @earlier[edge] = replace(edit @latest[to], u32(edge))
+  if @earlier[edge] is not none or edge / 2 >= to { blocks[to].can_merge = true }
+}
+
 // The first block starts with the `func` instruction, so nothing leads to it.
 pub fn split(function: Function) -> List<Block> {
-  var starts: List<Int> = [function.start]
-  for index, instruction in function.instructions {
-    site = function.start + index
-    if instruction.jump_target() is some(target) { starts.push(target) }
-    if instruction is :branch(..) | :jump(_) | :ret(_) { starts.push(site + 1) }
+  (first, instructions) = (function.start, function.instructions[..])
+
+  // Each later block's first instruction is marked, and then given the block's number.
+  var numbers = List.filled(instructions.size + 1, u32(0))
+  for at, instruction in instructions {
+    if instruction.jump_target() is some(target) { numbers[target - first] = 1 }
+    if instruction is :branch(..) | :jump(_) | :ret(_) { numbers[at + 1] = 1 }
   }
 
-  starts.sort_by_int(site => site)
-  starts.dedup()  // The last one is now the function's end.
-  var blocks = List.filled_by(starts.size - 1, i => Block { start: starts[i], end: starts[i + 1] })
+  var blocks = List<Block>(), start = first
+  blocks.reserve_exact(numbers.sum(number => Int(number)))
+  for at, edit number in numbers {
+    if number == 0 { continue }
+    end = Site(first + at)
+    blocks.push(Block { start: replace(edit start, end), end })
+    number = u32(blocks.size)
+  }
+
+  var arrivals = Arrivals {
+    latest: List.filled(blocks.size, none),
+    earlier: List.filled(2 * blocks.size, none),
+  }
+
   for index in 0..blocks.size {
-    last = function.instructions[blocks[index].end - 1 - function.start]
+    last = instructions[blocks[index].end - 1 - first]
     if last.falls_through() {
-      blocks[index].next = index + 1
-      blocks[index + 1].predecessors.push(index)
+      blocks[index].next = u32(index + 1)
+      arrivals.add(edit blocks, 2 * index, index + 1)
     }
 
     if last.jump_target() is some(site) {
-      target = starts.partition_point(start => start < site)
-      blocks[index].target = target
-      blocks[target].predecessors.push(index)
+      blocks[index].target = numbers[site - first]
+      arrivals.add(edit blocks, 2 * index + 1, numbers[site - first])
     }
   }
 
-  written = find_live_registers(function, edit blocks)
-  find_loops(edit blocks, written)
+  written = find_live_registers(function, edit blocks, arrivals)
+  find_loops(edit blocks, arrivals, written)
   blocks
 }
 
 // A block's set only grows, so it's passed back to its predecessors at most once for each register.
 // Returns the registers that each block writes.
-fn find_live_registers(function: Function, edit blocks: [Block]) -> List<Registers> {
+fn find_live_registers(
+  function: Function,
+  edit blocks: [Block],
+  arrivals: Arrivals,
+) -> List<Registers> {
   var written = List.filled(blocks.size, Registers(0))
   for index, edit block in blocks {
     for instruction in function.instructions[
@@ -69,12 +111,11 @@ fn find_live_registers(function: Function, edit blocks: [Block]) -> List<Registe
 
   var changed = List.filled_by(blocks.size, index => index)
   while changed.pop() is some(index) {
-    for i in 0..blocks[index].predecessors.size {
-      before = blocks[index].predecessors[i]
+    arrivals.each_source(index, before => {
       live = blocks[before].live | (blocks[index].live & ~written[before])
       if live != blocks[before].live { changed.push(before) }
       blocks[before].live = live
-    }
+    })
   }
 
   written

@@ -20,12 +20,12 @@ test "a loop's blocks, and the registers that stay live around it" {
       end: 5,
       next: 2,
       target: 1,
-      predecessors: [0, 1],
+      can_merge: true,
       live: 0b111,
       looped: 0b1100,
       rank: 1,
     },
-    Block { start: 5, end: 7, predecessors: [1], live: 0b101, rank: 2 },
+    Block { start: 5, end: 7, live: 0b101, rank: 2 },
   ]
 }
 

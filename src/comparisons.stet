@@ -6,11 +6,28 @@ part of sums
 type Focus { terms: u16, rest: Span }
 
 // What's been learned of an index. If the index is a sum of several terms, it gets a new name.
-pub type Finding { terms: List<Term>, index: Term }
+pub type Finding { first: Multiple, others: List<Multiple> = [], index: Term }
+
+type Multiple { name: Base, factor: i32 }
+
+fn finding_on(terms: [Term], index: Term) -> Finding {
+  others = terms[1..].map(term => Multiple { name: term.name, factor: term.factor })
+  Finding { first: Multiple { name: terms[0].name, factor: terms[0].factor }, others, index }
+}
+
+pub inline fn Finding.concerns(self, sum: Sum) -> Bool { sum.find(@first.name) is not none }
+
+pub inline fn Sum.shares_a_value(self, other: Sum) -> Bool {
+  @terms().any(term => other.find(term.name) is not none)
+}
 
 // Pointers are compared within their innermost array, and a number limits its outermost index.
 fn Sum.focus(self) -> Focus {
   if @pointer() is none {
+    if @terms() is [only] and only.offsets().stride != 0 {
+      return Focus { terms: 1, rest: span.exactly(@constant) }
+    }
+
     outermost = @unfilled_levels()[0]
     return Focus { terms: outermost.terms, rest: @span_without(outermost.terms) }
   }
@@ -19,9 +36,13 @@ fn Sum.focus(self) -> Focus {
   Focus { terms: innermost.terms, rest: span.exactly(innermost.constant) }
 }
 
+fn Sum.only_term_in(self, focus: Focus) -> read Term? {
+  if focus.terms.count_ones() == 1 { @terms()[focus.terms.trailing_zeros()] } else { none }
+}
+
 fn Sum.terms_in(self, focus: Focus) -> List<Term> {
   var terms = List<Term>()
-  for position, term in @terms.value {
+  for position, term in @terms() {
     if (focus.terms >> position) & 1 == 1 { terms.push(term) }
   }
 
@@ -37,23 +58,22 @@ pub fn Sum.finding(self, relation: Relation, other: Sum, new_name: Base) -> Find
   // What looked like a pointer has turned out to be a small number.
   if narrowed.base != own.base {
     known = value.number(narrowed.span.plus(span.exactly(-Int(@constant))))
-    index = if @terms.value is [only] { only } else { @collapsed(new_name) }
-    return Finding { terms: @terms.value, index: Term { ..index, value: known } }
+    index = if @terms() is [only] { only } else { @collapsed(new_name) }
+    return finding_on(@terms(), Term { ..index, value: known })
   }
 
   focus = @focus()
   bounds = narrowed.span.plus(focus.rest.times(-1))
-  var terms = @terms_in(focus)
-  if terms is [only] {
+  if @only_term_in(focus) is some(only) {
     if only.is_offset and only.value.base is :global(_) { return none }
     known = if only.is_pointer() { only.value } else { only.scaled().value }
     return Finding {
-      terms: [Term { ..only, factor: 1 }],
+      first: Multiple { name: only.name, factor: 1 },
       index: Term { ..only, value: known.grown(try known.span.scaling_into(only.factor, bounds)) },
     }
   }
 
-  var divisor = 0
+  var terms = @terms_in(focus), divisor = 0
   for term in terms { divisor = divisor.gcd(term.factor) }
 
   if divisor == 0 { return none }
@@ -61,15 +81,15 @@ pub fn Sum.finding(self, relation: Relation, other: Sum, new_name: Base) -> Find
 
   var index = sum_of(terms, 0).collapsed(new_name)
   index.value = value.number(try index.value.span.scaling_into(divisor, bounds))
-  Finding { terms, index }
+  finding_on(terms, index)
 }
 
 pub fn Sum.given(self, finding: Finding) -> Sum {
-  at = @find(finding.terms[0].name) else return self
-  multiple = Int(@terms[at].factor) / finding.terms[0].factor
-  var terms = copy @terms.value
-  for found in finding.terms[1..] {
-    other = @terms[@find(found.name) else return self]
+  at = @find(finding.first.name) else return self
+  multiple = Int(@terms()[at].factor) / finding.first.factor
+  var terms = copy @terms()
+  for found in finding.others {
+    other = @terms()[@find(found.name) else return self]
     if other.factor != multiple * found.factor { return self }
     terms[at].shift = terms[at].shift +% other.shift
     terms[at].inset = terms[at].inset +% other.inset
@@ -78,7 +98,7 @@ pub fn Sum.given(self, finding: Finding) -> Sum {
   // A pointer's bounds are from its base, so they say nothing about a copy that's been scaled.
   (own, base) = (terms[at], finding.index.value.base)
   is_comparable = base is :number or base == own.value.base
-  if own.factor != multiple * finding.terms[0].factor or not is_comparable { return self }
+  if own.factor != multiple * finding.first.factor or not is_comparable { return self }
   terms[at] = Term {
     ..finding.index,
     factor: i32.wrap(multiple),
@@ -88,7 +108,7 @@ pub fn Sum.given(self, finding: Finding) -> Sum {
     site: own.site,
   }
 
-  terms.retain(term => finding.terms[1..].all(found => found.name != term.name))
+  terms.retain(term => finding.others.all(found => found.name != term.name))
   sum_of(terms, @constant)
 }
 
@@ -97,8 +117,9 @@ pub fn Sum.stop(self, other: Sum) -> Int? { (try @value().relative(other.value()
 
 // The same, for one of the values in the sum.
 pub fn Sum.stop_for(self, name: Base, other: Sum) -> Int? {
+  _ = try @find(name)
   focus = @focus()
-  [only] = @terms_in(focus) else return none
+  only = try @only_term_in(focus)
   if only.name != name { return none }
   (distance, factor) = ((try @stop(other)) - (try focus.rest.single()), Int(only.factor))
   distance.ceil_div(factor.abs()) * factor.sign()

@@ -13,44 +13,76 @@ type Registers = [Sum; register_count]
 const max_precise_visits = 16
 
 type BlockState {
-  // The live registers, once a path has reached the block. Only a block that can merge paths keeps
-  // them after it's run.
-  entry: List<(Register, Sum)>? = none,
-  visits: Int = 0,
+  first: u32,  // Where its live registers are in the walk's `entries`.
+  // Whether a path has reached the block. Only one that can merge paths keeps its entry once it's
+  // run.
+  has_entry: Bool = false,
   is_queued: Bool = false,
+  visits: u32 = 0,
 }
 
 // A way out of a block. If it's a branch's, `test` is what holds along it.
 type Edge { from: Site, to: Int, is_onward: Bool, test: Test? = none }
 type Test { left: Register, right: Register, comparison: Comparison, is_taken: Bool }
 
-type Walk { function: read Function, blocks: List<Block>, data_size: Size, tables: read Tables }
+type Walk {
+  function: read Function,
+  blocks: [Block],
+  data_size: Size,
+  tables: read Tables,
+  states: List<BlockState>,
+  entries: List<Sum>,
+  registers: Registers,          // In the block that's running. Only the live ones mean anything.
+  findings: List<Finding> = [],  // What the test shows along the edge that's being taken.
+}
 
 pub fn follow(function: Function, data_size: Size, tables: Tables, edit found: Collector) {
-  walk = Walk { function, blocks: blocks.split(function), data_size, tables }
-  var states = walk.settle(edit found)
-  states[0].entry = []
-  for index, block in walk.blocks {
-    registers = walk.run(block, states[index].entry else continue, edit found, is_final: true)
-    if not walk.can_merge(index) { states[index].entry = none }
-    for edge in walk.edges(block) {
-      if not walk.can_merge(edge.to) {
-        _ = walk.arrive(edit states[edge.to], edge, registers)
-        continue
-      }
+  all = blocks.split(function)
+  var count = u32(0)
+  states = all.map(block => BlockState {
+    first: replace(edit count, u32(count + block.live.count_ones())),
+  })
 
-      findings = edge.findings(registers)
-      for (register, known) in states[edge.to].entry else panic("settle took this edge") {
-        if not known.is_named(merged_name(walk.blocks[edge.to], register)) { continue }
-        (arriving, base) = (carried(registers[register], findings), known.value().base)
-        if arriving.value().base == base {
-          _ = walk.descend(arriving, edit found)
-        } else {
-          walk.assign(arriving, base, edge.from, edit found)
-        }
+  var walk = Walk {
+    function,
+    blocks: all,
+    data_size,
+    tables,
+    states,
+    entries: List.filled(count, sums.zero()),
+    registers: [sums.zero(); register_count],
+  }
+
+  walk.settle(edit found)
+  walk.states[0].has_entry = true
+  for index, block in all {
+    if not walk.states[index].has_entry { continue }
+    walk.run(index, edit found, is_final: true)
+    for is_taken in [false, true] {
+      edge = walk.edge(block, is_taken) else continue
+      if all[edge.to].can_merge {
+        walk.report_merges(edge, edit found)
+      } else {
+        _ = walk.arrive(edge)
       }
     }
   }
+}
+
+fn Walk.report_merges(edit self, edge: Edge, edit found: Collector) {
+  block = @blocks[edge.to]
+  var has_findings = false
+  block.each_live((position, register) => {
+    slot = @states[edge.to].first + position
+    if not @entries[slot].is_named(merged_name(block, register)) { return }
+    if not replace(edit has_findings, true) { @take_edge(edge) }
+    (arriving, base) = (@carried(register), @entries[slot].value().base)
+    if arriving.value().base == base {
+      _ = @descend(arriving, edit found)
+    } else {
+      @assign(arriving, base, edge.from, edit found)
+    }
+  })
 }
 
 fn Walk.assign(self, sum: Sum, to: Base, site: Site, edit found: Collector) {
@@ -85,7 +117,7 @@ fn Walk.reach_of(self, level: Value, sum: Sum, edit found: Collector) -> Reach {
   if level.base is not :global(_) or level.span.stride == 0 { return Reach { level } }
   address = sum.address() else panic("the outermost level has the pointer's base")
   if not 0 <= address.offset <= @data_size { return Reach { level } }
-  found.add_use(Use { stride: level.span.stride, address, factor: sum.address_factors().first() })
+  found.add_use(Use { stride: level.span.stride, address, factor: sum.outermost_factor() })
   Reach { level, address: u32(address.offset) }
 }
 
@@ -93,77 +125,76 @@ fn merged_name(block: Block, register: Register) -> Base { :merged(Site(block.st
 
 // Finds the values at the start of each block. Going by rank means that every path to a block has
 // arrived before it's first run, so the sums have the same names on every pass.
-fn Walk.settle(self, edit found: Collector) -> List<BlockState> {
-  var states = List.filled(@blocks.size, BlockState {}), queue = Heap<(u32, Int)>()
-  states[0].entry = []
+fn Walk.settle(edit self, edit found: Collector) {
+  var queue = Heap<(u32, Int)>()
   queue.push((0, 0), (a, b) => a.0 < b.0)
   while queue.pop((a, b) => a.0 < b.0) is some((_, index)) {
-    states[index].is_queued = false
-    states[index].visits += 1
-    entry = states[index].entry else panic("a queued block has been reached")
-    registers = @run(@blocks[index], entry, edit found, is_final: false)
-    if not @can_merge(index) { states[index].entry = none }
-    for edge in @edges(@blocks[index]) {
-      edit state = states[edge.to]
-      if @arrive(edit state, edge, registers) and not state.is_queued {
-        state.is_queued = true
+    @states[index].is_queued = false
+    @states[index].visits += 1
+    @run(index, edit found, is_final: false)
+    for is_taken in [false, true] {
+      edge = @edge(@blocks[index], is_taken) else continue
+      if @arrive(edge) and not replace(edit @states[edge.to].is_queued, true) {
         queue.push((@blocks[edge.to].rank, edge.to), (a, b) => a.0 < b.0)
       }
     }
   }
-
-  states
 }
 
-// Every loop has a backward edge, so a block with just one forward edge can forget earlier passes.
-fn Walk.can_merge(self, index: Int) -> Bool {
-  predecessors = @blocks[index].predecessors
-  predecessors.size > 1 or predecessors.any(before => before >= index)
-}
-
-// Adds what an edge carries to what's known at its end. Returns true if that changed.
-fn Walk.arrive(self, edit state: BlockState, edge: Edge, registers: Registers) -> Bool {
+// Adds what an edge carries to what's known at its end. Returns true if that may have changed.
+fn Walk.arrive(edit self, edge: Edge) -> Bool {
   block = @blocks[edge.to]
-  findings = edge.findings(registers)
-  var entry = List<(Register, Sum)>()
-  entry.reserve(block.live.count_ones())
-  for number in 0..register_count {
-    register = Register(number)
-    if block.is_live(register) {
-      entry.push((register, carried(registers[register], findings)))
-    }
-  }
-
-  if state.entry is some(before) and @can_merge(edge.to) {
-    for i, (register, known) in before {
-      (arriving, own_name) = (entry[i].1, merged_name(block, register))
-      joined = if known.is_named(own_name) {
-        none
+  is_first = not (replace(edit @states[edge.to].has_entry, true) and block.can_merge)
+  var has_changed = is_first
+  @take_edge(edge)
+  block.each_live((position, register) => {
+    slot = @states[edge.to].first + position
+    if is_first {
+      // What a loop changes gets a name now, though it has had just one value so far.
+      arriving = @carried(register)
+      @entries[slot] = if block.is_looped(register) {
+        arriving.entering_loop(merged_name(block, register))
       } else {
-        known.joined(
-          arriving,
-          own_name,
-          name => @growth(state.visits, edge, name, () => edge.stop_for(registers, name)),
-        )
+        arriving
       }
 
-      entry[i].1 = joined else known.merged(
-        arriving,
-        own_name,
-        @growth(state.visits, edge, own_name, () => edge.stop(registers, register)),
-        enters_loop: edge.is_onward and block.is_looped(register),
-      )
+      return
     }
-  } else {
-    // What a loop changes gets a name now, though it has had just one value so far.
-    for edit (register, sum) in entry {
-      if block.is_looped(register) { sum = sum.entering_loop(merged_name(block, register)) }
+
+    grown = if @is_narrowed(register) {
+      @grown(@entries[slot], @carried(register), edge, register)
+    } else {
+      @grown(@entries[slot], @registers[register], edge, register)
+    }
+
+    @entries[slot] = grown else return
+    has_changed = true
+  })
+
+  has_changed
+}
+
+// Returns a sum that covers both, or none if the known one does.
+fn Walk.grown(self, known: Sum, arriving: Sum, edge: Edge, register: Register) -> Sum? {
+  (own_name, visits) = (merged_name(@blocks[edge.to], register), @states[edge.to].visits)
+  if not known.is_named(own_name) {
+    match take known.joined(
+      arriving,
+      own_name,
+      name => @growth(visits, edge, name, () => edge.stop_for(@registers, name)),
+    ) {
+      :covered => return none
+      :grown(sum) => return sum
+      :unlike => {}
     }
   }
 
-  if state.entry is some(current) and current == entry { return false }
-  state.entry = entry
-  true
+  known.merged(
+    arriving,
+    own_name,
+    @growth(visits, edge, own_name, () => edge.stop(@registers, register)),
+    enters_loop: edge.is_onward and @blocks[edge.to].is_looped(register),
+  )
 }
 
 // A value that's merged in a loop is widened on an edge that goes back to or past where it's
@@ -177,20 +208,15 @@ fn Walk.growth(self, visits: Int, edge: Edge, name: Base, stop: fn() -> Int?) ->
   }
 }
 
-fn Walk.edges(self, block: Block) -> List<Edge> {
-  var edges = List<Edge>()
-  for (successor, is_taken) in [(block.next, false), (block.target, true)] {
-    to = successor else continue
-    var edge = Edge { from: Site(block.end - 1), to, is_onward: block.rank < @blocks[to].rank }
-    if @function.instructions[block.end - 1 - @function.start]
-        is :branch(comparison, left, right, _) {
-      edge.test = Test { left, right, comparison, is_taken }
-    }
-
-    edges.push(edge)
+inline fn Walk.edge(self, block: Block, is_taken: Bool) -> Edge? {
+  to = try (if is_taken { block.target } else { block.next })
+  var edge = Edge { from: Site(block.end - 1), to, is_onward: block.rank < @blocks[to].rank }
+  if @function.instructions[block.end - 1 - @function.start]
+      is :branch(comparison, left, right, _) {
+    edge.test = Test { left, right, comparison, is_taken }
   }
 
-  edges
+  edge
 }
 
 table relation(comparison: Comparison, is_taken: Bool, is_left: Bool) -> Relation {
@@ -210,18 +236,38 @@ fn Test.other(self, register: Register) -> Register? {
   if register == @left { @right } else if register == @right { @left } else { none }
 }
 
-// Returns what the edge's test shows about the indexes in the registers that it compares.
-fn Edge.findings(self, registers: Registers) -> List<Finding> {
-  test = @test else return []
-  [(test.left, test.right), (test.right, test.left)].filter_map(((own, other)) => {
+// Finds what the edge's test shows about the indexes in the registers that it compares.
+fn Walk.take_edge(edit self, edge: Edge) {
+  @findings.clear()
+  test = edge.test else return
+  for (own, other) in [(test.left, test.right), (test.right, test.left)] {
     holds = relation(test.comparison, test.is_taken, own == test.left)
-    registers[own].finding(holds, registers[other], :compared(@from, own))
-  })
+    if holds is :equal or not @is_still_used(@registers[own], @blocks[edge.to]) { continue }
+    @findings.push(
+      @registers[own].finding(holds, @registers[other], :compared(edge.from, own)) else continue
+    )
+  }
 }
 
-fn carried(sum: Sum, findings: [Finding]) -> Sum {
-  var narrowed = sum
-  for finding in findings { narrowed = narrowed.given(finding) }
+// Whether one of a sum's values is in a register that's live in this block.
+fn Walk.is_still_used(self, sum: Sum, block: Block) -> Bool {
+  var is_used = false
+  block.each_live((_, register) => {
+    is_used = is_used or sum.shares_a_value(@registers[register])
+  })
+
+  is_used
+}
+
+inline fn Walk.is_narrowed(self, register: Register) -> Bool {
+  @findings.any(finding => finding.concerns(@registers[register]))
+}
+
+inline fn Walk.carried(self, register: Register) -> Sum {
+  var narrowed = @registers[register]
+  for finding in @findings {
+    if finding.concerns(narrowed) { narrowed = narrowed.given(finding) }
+  }
 
   narrowed
 }
@@ -238,58 +284,58 @@ fn Edge.stop_for(self, registers: Registers, name: Base) -> Int? {
   left.stop_for(name, right) else right.stop_for(name, left)
 }
 
-// Returns the registers at the end of the block. Only the final run reports what the block does.
-fn Walk.run(
-  self,
-  block: Block,
-  entry: [(Register, Sum)],
-  edit found: Collector,
-  is_final: Bool,
-) -> Registers {
-  var registers = [sums.constant(0, @data_size); register_count]
-  for (register, known) in entry { registers[register] = known }
+// Only the final run of a block reports what it does.
+fn Walk.run(edit self, index: Int, edit found: Collector, is_final: Bool) {
+  block = @blocks[index]
+  @states[index].has_entry = block.can_merge
+  block.each_live((position, register) => {
+    edit entry = @entries[@states[index].first + position]
+    @registers[register] = if block.can_merge {
+      copy entry
+    } else {
+      replace(edit entry, sums.zero())
+    }
+  })
 
   for position in block.start..block.end {
-    if is_final { @report(Site(position), registers, edit found) }
-    @step(Site(position), edit registers, edit found)
+    if is_final { @report(Site(position), edit found) }
+    @step(Site(position), edit found)
   }
-
-  registers
 }
 
-fn Walk.step(self, site: Site, edit registers: Registers, edit found: Collector) {
+inline fn Walk.step(edit self, site: Site, edit found: Collector) {
   match @function.instructions[site - @function.start] {
-    :func(count) => for number in 0..count {
-      registers[number] = sums.opaque(:parameter(@function.start, Register(number)))
+    :func(count) => for number in 0..register_count {
+      parameter: Base = :parameter(@function.start, Register(number))
+      @registers[number] = if number < count { sums.opaque(parameter) } else { sums.zero() }
     }
-    :call(result, _, _) => registers[result] = sums.opaque(:result(site))
-    :move(result, from) => registers[result] = @operand(from, registers)
+    :call(result, _, _) => @registers[result] = sums.opaque(:result(site))
+    :move(result, from) => @registers[result] = @operand(from)
     :compute(operation, result, left, right) => {
-      sum = sums.compute(operation, registers[left], @operand(right, registers), site, @data_size)
+      sum = sums.compute(operation, @registers[left], @operand(right), site, @data_size)
       assume_whole(sum, edit found)
-      registers[result] = if @tables.split_sum(sum) is some((element, field)) {
+      @registers[result] = if @tables.split_sum(sum) is some((element, field)) {
         element.at_field(field)
       } else {
         sum
       }
     }
-    :load(load) => registers[load.register] = sums.loaded(site, load, registers[load.base])
+    :load(load) => @registers[load.register] = sums.loaded(site, load, @registers[load.base])
     :ret(_) | :store(_) | :branch(..) | :jump(_) | :out(_) => {}
   }
 }
 
 fn assume_whole(sum: Sum, edit found: Collector) {
   address = sum.address() else return
-  for factor in sum.address_factors() { found.assume_whole(address, factor) }
+  sum.each_address_factor(factor => found.assume_whole(address, factor))
 }
 
-fn Walk.report(self, site: Site, registers: Registers, edit found: Collector) {
+fn Walk.report(self, site: Site, edit found: Collector) {
   match @function.instructions[site - @function.start] {
-    :ret(result) =>
-      @assign(@operand(result, registers), :returned(@function.start), site, edit found)
+    :ret(result) => @assign(@operand(result), :returned(@function.start), site, edit found)
     :call(_, callee, count) => {
       for number in 0..count {
-        @assign(registers[number], :parameter(callee, Register(number)), site, edit found)
+        @assign(@registers[number], :parameter(callee, Register(number)), site, edit found)
       }
 
       found.assign(site, Reach { level: Value.of(:returned(callee)) }, :result(site))
@@ -298,19 +344,19 @@ fn Walk.report(self, site: Site, registers: Registers, edit found: Collector) {
       found.add(site, :address(offset))
     }
     :load(load) => {
-      (reach, field) = @address(load, site, registers, edit found)
+      (reach, field) = @address(load, site, edit found)
       access(reach, field, load, site, edit found)
     }
     :store(store) => {
-      (reach, field) = @address(store, site, registers, edit found)
-      content = @resolve(registers[store.register], site, edit found)
+      (reach, field) = @address(store, site, edit found)
+      content = @resolve(@registers[store.register], site, edit found)
       access(reach, field, store, site, edit found)
       if store.width == 4 and reach.level.base is not :number {
         found.assign(site, content, :result(site))
       }
     }
     :branch(_, left, right, _) => for (own, other) in [(left, right), (right, left)] {
-      if walk_to(registers[own], registers[other]) is some(use) { found.add_use(use) }
+      if walk_to(@registers[own], @registers[other]) is some(use) { found.add_use(use) }
     }
     :func(_) | :move(_, :register(_)) | :compute(..) | :jump(_) | :out(_) => {}
   }
@@ -330,20 +376,14 @@ fn walk_to(pointer: Sum, limit: Sum) -> Use? {
   (address, end) = (try pointer.address(), try limit.address())
   reached = pointer.value()
   is_walk =
-    reached.base is :global(_) and reached.span.stride > 0 and pointer.address_factors().is_empty()
+    reached.base is :global(_) and reached.span.stride > 0 and pointer.outermost_factor() is none
   if not is_walk or limit.value() != Value.of(:global(end.base)) { return none }
   Use { stride: reached.span.stride, address, end: end.base }
 }
 
 // Returns where a load or a store leads, and the offset of its field.
-fn Walk.address(
-  self,
-  transfer: Transfer,
-  site: Site,
-  registers: Registers,
-  edit found: Collector,
-) -> (Reach, i32) {
-  (pointer, field) = registers[transfer.base].displaced(transfer.offset, site, @data_size)
+fn Walk.address(self, transfer: Transfer, site: Site, edit found: Collector) -> (Reach, i32) {
+  (pointer, field) = @registers[transfer.base].displaced(transfer.offset, site, @data_size)
   if @tables.split_sum(pointer) is some((element, offset)) {
     return (@resolve(element, site, edit found, field +% offset), field +% offset)
   }
@@ -353,9 +393,9 @@ fn Walk.address(
   (reach, field)
 }
 
-fn Walk.operand(self, operand: Operand, registers: Registers) -> Sum {
+fn Walk.operand(self, operand: Operand) -> Sum {
   match operand {
-    :register(register) => registers[register]
+    :register(register) => @registers[register]
     :constant(n) => sums.constant(n, @data_size)
   }
 }

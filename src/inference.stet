@@ -23,7 +23,9 @@ pub data Inference {
 
 type Builder {
   found: Inference,
-  by_base: Map<u64, TypeId> = Map(),
+  // The types by their bases' keys. Those that only one function can name are kept for one piece.
+  shared: Map<u64, TypeId> = Map(),
+  local: Map<u64, TypeId> = Map(),
   // The last base that a pointer had, which the next usually has too.
   latest: (u64, TypeId)? = none,
   returning: BitSet,  // The functions whose results need a type.
@@ -85,6 +87,7 @@ fn learn_all(edit pieces: [Facts], data_size: Size, known: Tables) -> Inference 
   }
 
   for piece in pieces {
+    builder.local.clear()
     for position in piece.news {
       (site, fact) = piece.list[position]
       builder.learn(site, fact, piece, known)
@@ -176,18 +179,22 @@ fn Builder.needs_type(self, base: Base) -> Bool {
   if base is :returned(function) { @returning.has(function) } else { true }
 }
 
+// Returns the base's type, having given it this one if it had none.
+inline fn Builder.type_or(edit self, base: Base, id: TypeId) -> TypeId {
+  edit by_base = if base is :global(_) | :parameter(..) | :returned(_) { @shared } else { @local }
+  by_base.get_or_insert(base.key(), id)
+}
+
 fn Builder.type_of(edit self, base: Base) -> TypeId {
   next = TypeId(@found.types.count())
-  known = @by_base.get_or_insert(base.key(), next)
+  known = @type_or(base, next)
   if known != next { return known }
   id = @found.types.fresh()
   if base is :global(offset) { @found.globals.push((offset, id)) }
   id
 }
 
-fn Builder.bind(edit self, base: Base, id: TypeId) {
-  @found.types.merge(@by_base.get_or_insert(base.key(), id), id)
-}
+fn Builder.bind(edit self, base: Base, id: TypeId) { @found.types.merge(@type_or(base, id), id) }
 
 // Notes an access, and returns the type of what it moves.
 fn Builder.content(edit self, address: Value, width: Width, site: Site) -> TypeId {

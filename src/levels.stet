@@ -78,15 +78,27 @@ fn Sum.unfilled_levels(self) -> List<Level> {
   @levels_by((outer, inner) => outer.is_filled_by(inner))
 }
 
-fn Sum.levels_by(self, is_flat: fn(Level, Level) -> Bool) -> List<Level> {
-  var order = List.filled_by(@terms.size, position => position)
-  order.sort_by(position => @terms[position].depth())
+// Returns the position of the first of these terms that has the least depth.
+inline fn Sum.outermost_among(self, terms: u32) -> Int {
+  var best = terms.trailing_zeros()
+  for position in best + 1..@terms().size {
+    if (terms >> position) & 1 == 1 and @terms()[position].depth() < @terms()[best].depth() {
+      best = position
+    }
+  }
 
+  best
+}
+
+fn Sum.levels_by(self, is_flat: fn(Level, Level) -> Bool) -> List<Level> {
   // A term with just one value is a constant. It goes with the next level that has a stride.
   var levels = List<Level>(), carried = 0, start = @constant
-  for position in order {
-    var level = @terms[position].level(position)
-    start = start -% @terms[position].shift
+  var unread = u32((1 << @terms().size) - 1)
+  while unread != 0 {
+    position = @outermost_among(unread)
+    unread ^= u32(1) << position
+    var level = @terms()[position].level(position)
+    start = start -% @terms()[position].shift
     if level.span.single() is some(n) {
       if level.is_index { carried += n } else { start = start +% i32.wrap(n) }
       continue
@@ -121,7 +133,7 @@ fn Sum.levels_by(self, is_flat: fn(Level, Level) -> Bool) -> List<Level> {
 // one, `enter` gets the pointer to its element, and the base that then stands for that element.
 pub fn Sum.resolve(self, enter: fn(Site, Value, Base)) -> Value {
   pointer = @pointer() else return value.number(@span_without(0))
-  if @terms.size == 1 {  // This is the usual case, and needs no list of levels.
+  if @terms().size == 1 {  // This is the usual case, and needs no list of levels.
     if @constant == 0 { return pointer.value }
     offsets = pointer.value.span.plus(span.exactly(@constant))
     return pointer.value.with_span(offsets, pointer.value.inset + pointer.inset)
@@ -150,14 +162,14 @@ pub fn Sum.value(self) -> Value {
 // before the pointer, which isn't the same as indexing before the start.
 pub fn Sum.displaced(self, offset: i32, site: Site, data_size: Size) -> (Sum, i32) {
   displacement = constant(offset, data_size)
-  if @pointer() is not none and displacement.terms.is_empty() { return (self, offset) }
+  if @pointer() is not none and displacement.terms().is_empty() { return (self, offset) }
   (compute(:add, self, displacement, site, data_size), 0)
 }
 
 // Returns what a sum with no pointer comes to, leaving out some of its terms.
 fn Sum.span_without(self, terms: u16) -> Span {
   var total = span.exactly(@constant)
-  for position, term in @terms.value {
+  for position, term in @terms() {
     if (terms >> position) & 1 == 0 { total = total.plus(term.offsets()) }
   }
 

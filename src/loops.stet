@@ -7,21 +7,21 @@ type Visit { entered: Int = 0, left: Int = 0 }
 fn Visit.is_within(self, other: Visit) -> Bool { other.entered <= @entered and @left <= other.left }
 
 // A loop that can be entered in the middle may write more registers than this finds.
-fn find_loops(edit blocks: [Block], take written: List<Registers>) {
+fn find_loops(edit blocks: [Block], arrivals: Arrivals, take written: List<Registers>) {
   (visits, finished) = search(blocks)
 
   // Inner loops come first. Each then stands for all its blocks, so that none is walked twice.
   var owners = List.filled_by(blocks.size, index => index), pending = List<Int>()
   for position, head in finished {
     blocks[head].rank = u32(finished.size - 1 - position)
-    pending.extend(blocks[head].predecessors)
+    arrivals.each_source(head, source => pending.push(source))
     while pending.pop() is some(index) {
       member = outermost(edit owners, index)
       if not visits[member].is_within(visits[head]) { continue }
       blocks[head].looped |= written[head] | written[member]
       if member != head {
         owners[member] = head
-        pending.extend(blocks[member].predecessors)
+        arrivals.each_source(member, source => pending.push(source))
       }
     }
 
@@ -53,8 +53,9 @@ fn search(blocks: [Block]) -> (List<Visit>, List<Int>) {
   (visits, finished)
 }
 
-fn unvisited(visits: [Visit], index: Int?) -> Int? {
-  if visits[try index].entered == 0 { index } else { none }
+fn unvisited(visits: [Visit], successor: u32?) -> Int? {
+  index = try successor
+  if visits[index].entered == 0 { index } else { none }
 }
 
 // Returns the head of the outermost loop so far that holds the block, or else the block.

@@ -11,18 +11,23 @@ fn Growth.apply(self, known: Value, arriving: Value) -> Value {
   })
 }
 
-// Returns a sum that covers both, if they have the same indexes. If the paths choose different
-// fields of one element, the choice becomes one more index, with this name.
-pub fn Sum.joined(self, arriving: Sum, name: Base, growth: fn(Base) -> Growth) -> Sum? {
+pub type Join = covered | grown(Sum) | unlike
+
+// Finds a sum that covers both, if they have the same indexes. If the paths choose different fields
+// of one element, the choice becomes one more index, with this name.
+pub fn Sum.joined(self, arriving: Sum, name: Base, growth: fn(Base) -> Growth) -> Join {
   (distance, has_choice) = (arriving.constant -% @constant, @find(name) is not none)
   if distance == 0 and not has_choice { return @joined_alike(arriving, growth) }
-  other = try arriving.shifted(0 -% distance).choosing(name, distance)
-  (if has_choice { self } else { try @choosing(name, 0) }).joined_alike(other, growth)
+  other = arriving.shifted(0 -% distance).choosing(name, distance) else return :unlike
+  if has_choice { return @joined_alike(other, growth) }
+  own = @choosing(name, 0) else return :unlike
+  both = own.joined_alike(other, growth)
+  if both is :covered { :grown(own) } else { both }
 }
 
 // Adds a term for the offset of a field, if that's within an element of every index.
 fn Sum.choosing(self, name: Base, offset: i32) -> Sum? {
-  indexes = @terms.filter(term => not term.is_pointer())
+  indexes = @terms().filter(term => not term.is_pointer())
   innermost = try indexes.min_by(term => Int(term.factor).abs())
   if Int(offset).abs() >= Int(innermost.factor).abs() or indexes.size >= max_indexes { return none }
   known = value.number(span.exactly(offset))
@@ -34,21 +39,37 @@ fn Sum.choosing(self, name: Base, offset: i32) -> Sum? {
     site: innermost.site,
   }
 
-  sum_of(@terms.value + [choice], @constant)
+  sum_of(@terms().list() + [choice], @constant)
 }
 
-fn Sum.joined_alike(self, arriving: Sum, growth: fn(Base) -> Growth) -> Sum? {
-  if @constant != arriving.constant or @terms.size != arriving.terms.size { return none }
+fn Sum.joined_alike(self, arriving: Sum, growth: fn(Base) -> Growth) -> Join {
+  if @constant != arriving.constant or @terms().size != arriving.terms().size { return :unlike }
+  if @terms().all(
+    known => arriving.find(known.name) is some(at) and known.is_settled_with(arriving.terms()[at])
+  ) {
+    return :covered
+  }
+
   var terms = List<Term>(), has_grown = false
-  for known in @terms.value {
-    other = arriving.terms[try arriving.find(known.name)]
-    term = try known.joined(other, growth)
+  terms.reserve_exact(@terms().size)
+  for known in @terms() {
+    other = arriving.terms()[arriving.find(known.name) else return :unlike]
+    term = known.joined(other, growth) else return :unlike
     has_grown = has_grown or term.knowledge() != known.knowledge()
     terms.push(term)
   }
 
-  if terms.count(term => term.is_pointer()) > 1 { return none }
-  if has_grown { sum_of(terms, @constant) } else { self }
+  if terms.count(term => term.is_pointer()) > 1 { return :unlike }
+  if has_grown { :grown(sum_of(terms, @constant)) } else { :covered }
+}
+
+// Whether joining them would plainly teach nothing, as it does on most passes.
+inline fn Term.is_settled_with(self, other: Term) -> Bool {
+  @factor == other.factor
+    and @value == other.value
+    and (@is_offset or @value.base is not :number)
+    and (@is_offset or not other.is_offset)
+    and (@origin, @widest_stride, @trust) == (other.origin, other.widest_stride, other.trust)
 }
 
 fn Term.joined(self, other: Term, growth: fn(Base) -> Growth) -> Term? {
@@ -90,21 +111,21 @@ fn covers(wider: Value, other: Value, name: Base) -> Bool {
   pointer_rank(wider.base) == 1 and (other.base is :number or wider.base == name)
 }
 
-pub fn Sum.is_named(self, name: Base) -> Bool { @terms.value is [only] and only.name == name }
+pub fn Sum.is_named(self, name: Base) -> Bool { @terms() is [only] and only.name == name }
 
 // Returns the same value as a loop starts with it. What the loop makes of it has a new origin.
 pub fn Sum.entering_loop(self, name: Base) -> Sum {
   sum_of([Term { ..@collapsed(name), origin: origin_of(name) }], 0)
 }
 
-// Returns a value of this name that covers both.
-pub fn Sum.merged(self, arriving: Sum, name: Base, growth: Growth, enters_loop: Bool) -> Sum {
-  known = if @is_named(name) { @terms[0] } else { @collapsed(name) }
+// Returns a value of this name that covers both, or none if this is one.
+pub fn Sum.merged(self, arriving: Sum, name: Base, growth: Growth, enters_loop: Bool) -> Sum? {
+  known = if @is_named(name) { @terms()[0] } else { @collapsed(name) }
   var other = arriving.collapsed(name)
   if enters_loop { other.origin = known.origin }
 
   // A loop's own steps fill in their own gaps.
-  if arriving.terms.any(term => term.name == name or term.origin == origin_of(name)) {
+  if arriving.terms().any(term => term.name == name or term.origin == origin_of(name)) {
     other = Term { ..known, value: other.value, trust: arriving.lasting_trust() }
   }
 
@@ -118,5 +139,5 @@ pub fn Sum.merged(self, arriving: Sum, name: Base, growth: Growth, enters_loop: 
     Term { name, value: Value.of(name), origin: doubted.origin }
   }
 
-  if @is_named(name) and both == known { self } else { sum_of([both], 0) }
+  if @is_named(name) and both == known { none } else { sum_of([both], 0) }
 }

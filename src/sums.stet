@@ -25,11 +25,17 @@ type Term {
 }
 
 // No two terms have the same name, and no factor is 0. The arithmetic wraps, as the console's does.
-pub type Sum { terms: Frozen<List<Term>>, constant: i32 }
+pub type Sum { shared: Frozen<List<Term>>?, constant: i32 }
 
-fn sum_of(take terms: List<Term>, constant: i32) -> Sum {
-  Sum { terms: Frozen.of(terms), constant }
+inline fn sum_of(take terms: List<Term>, constant: i32) -> Sum {
+  Sum { shared: if terms.is_empty() { none } else { Frozen.of(terms) }, constant }
 }
+
+inline fn Sum.terms(self) -> [Term] {
+  if @shared is some(list) { list.value } else { [] }
+}
+
+pub inline fn zero() -> Sum { Sum { shared: none, constant: 0 } }
 
 pub fn Sum.of(name: Base, known: Value) -> Sum {
   sum_of([Term { name, value: known, origin: origin_of(name) }], 0)
@@ -44,15 +50,15 @@ pub fn constant(n: i32, data_size: Size) -> Sum {
 }
 
 // Whether it's the same on every pass through the code.
-fn Sum.is_fixed(self) -> Bool { @terms.all(term => term.name is :global(_)) }
+fn Sum.is_fixed(self) -> Bool { @terms().all(term => term.name is :global(_)) }
 
 fn Sum.single(self) -> Int? { @value().as_number().single() }
 
-fn Sum.find(self, name: Base) -> Int? { @terms.find_where(term => term.name == name) }
+inline fn Sum.find(self, name: Base) -> Int? { @terms().find_where(term => term.name == name) }
 
 fn Term.is_pointer(self) -> Bool { not @is_offset and @value.base is not :number }
 
-fn Sum.pointer(self) -> read Term? { @terms.first_where(term => term.is_pointer()) }
+fn Sum.pointer(self) -> read Term? { @terms().first_where(term => term.is_pointer()) }
 
 // What's scaled is a number, whatever else it might have been.
 fn Term.scaled(self) -> Term {
@@ -67,8 +73,8 @@ pub fn compute(operation: Operation, left: Sum, right: Sum, site: Site, data_siz
       and right.single() is some(b) {
     // An address plus a number is still within the object at that address.
     is_offset = operation is :add | :sub
-      and left.terms.is_empty() != right.terms.is_empty()
-      and (operation is :add or right.terms.is_empty())
+      and left.terms().is_empty() != right.terms().is_empty()
+      and (operation is :add or right.terms().is_empty())
     if not is_offset {
       return constant(value.evaluate(operation, u32.wrap(a), u32.wrap(b)), data_size)
     }
@@ -93,27 +99,40 @@ fn Term.times(self, factor: i32) -> Term {
 }
 
 fn Sum.times(self, factor: i32) -> Sum {
-  simplified(@offset_terms().map(term => term.scaled().times(factor)), @constant *% factor)
+  is_one_index = @is_one_index()
+  simplified(
+    @terms().map(term => term.as_offset(is_one_index).scaled().times(factor)),
+    @constant *% factor,
+  )
+}
+
+fn Sum.is_one_index(self) -> Bool {
+  @terms().size == 1 or (@terms().size > 1 and @levels().size == 1)
 }
 
 // A constant that comes with an index, as in `table + (12 * i + 4)`, moves the start of the array.
-fn Sum.offset_terms(self) -> List<Term> {
-  is_one_index = @terms.size == 1 or (@terms.size > 1 and @levels().size == 1)
-  @terms.map(term => if is_one_index { Term { ..term, inset: 0 } } else { term })
+inline fn Term.as_offset(self, is_one_index: Bool) -> Term {
+  Term { ..self, inset: if is_one_index { 0 } else { @inset } }
 }
 
 // `sign` is 1 to add `other`, or -1 to subtract it.
 fn Sum.plus(self, other: Sum, sign: i32, site: Site) -> Sum {
-  if other.terms.is_empty() { return @shifted(other.constant *% sign) }
-  if @terms.is_empty() and sign == 1 { return other.shifted(@constant) }
+  if other.terms().is_empty() { return @shifted(other.constant *% sign) }
+  if @terms().is_empty() and sign == 1 { return other.shifted(@constant) }
 
   // Whichever side looks more like a pointer is the pointer, and the other is an offset from it.
   (own_rank, other_rank) = (@rank_beside(other), other.rank_beside(self))
   keeps_own = own_rank > other_rank and (sign == 1 or other_rank == 0)
   keeps_other = other_rank > own_rank and sign == 1
   is_own_outer = keeps_own or (not keeps_other and @widest_step() >= other.widest_step())
-  var terms = @addends(keeps_own, is_own_outer, site)
-  for added in other.addends(keeps_other, not is_own_outer, site) {
+  (is_own_one, is_other_one) =
+    (not is_own_outer and @is_one_index(), is_own_outer and other.is_one_index())
+  var terms = List<Term>()
+  terms.reserve_exact(@terms().size + other.terms().size)
+  for term in @terms() { terms.push(term.addend(keeps_own, is_own_one, site)) }
+
+  for term in other.terms() {
+    added = term.addend(keeps_other, is_other_one, site)
     if @find(added.name) is some(at) {
       terms[at] = terms[at].plus(added.times(sign), site)
     } else {
@@ -126,17 +145,21 @@ fn Sum.plus(self, other: Sum, sign: i32, site: Site) -> Sum {
   total = simplified(terms, @constant +% other.constant *% sign)
 
   // The distance between two addresses is a number of its own.
-  if total.terms.count(term => term.value.base is :global(_)) > 1 {
+  if total.terms().count(term => term.value.base is :global(_)) > 1 {
     return sum_of([total.collapsed(:result(site))], 0)
   }
 
-  if total.terms.count(term => term.is_offset) > max_indexes { total.cut_down(site) } else { total }
+  if total.terms().count(term => term.is_offset) > max_indexes {
+    total.cut_down(site)
+  } else {
+    total
+  }
 }
 
 // Makes one index of them all. It's blurred, since it may be added to one of them again.
 fn Sum.cut_down(self, site: Site) -> Sum {
-  index = sum_of(@terms.filter(term => term.is_offset), 0).collapsed(:result(site))
-  var terms = @terms.filter(term => not term.is_offset)
+  index = sum_of(@terms().filter(term => term.is_offset), 0).collapsed(:result(site))
+  var terms = @terms().filter(term => not term.is_offset)
   terms.push(Term { ..index, is_offset: true, site, trust: index.trust.and_also(:blurred) })
   sum_of(terms, @constant)
 }
@@ -147,19 +170,15 @@ fn Sum.rank_beside(self, other: Sum) -> Int {
   if other.find(pointer.name) is none { pointer_rank(pointer.value.base) } else { 0 }
 }
 
-fn Sum.widest_step(self) -> Int { @terms.map(term => term.step()).max() else 0 }
+fn Sum.widest_step(self) -> Int { @terms().max_by(term => term.step())?.step() else 0 }
 
-// Returns the terms as they go into a larger sum.
-fn Sum.addends(self, keeps_pointer: Bool, is_outer: Bool, site: Site) -> List<Term> {
+// Returns the term as it goes into a larger sum.
+inline fn Term.addend(self, keeps_pointer: Bool, is_one_index: Bool, site: Site) -> Term {
   if keeps_pointer {
-    return @terms.map(term => if term.is_pointer() { Term { ..term, site } } else { term })
+    return Term { ..self, site: if @is_pointer() { site } else { @site } }
   }
 
-  (if is_outer { copy @terms.value } else { @offset_terms() }).map(term => Term {
-    ..term,
-    is_offset: true,
-    site,
-  })
+  Term { ..@as_offset(is_one_index), is_offset: true, site }
 }
 
 fn Term.plus(self, other: Term, site: Site) -> Term {
@@ -179,7 +198,9 @@ fn is_plain_sum(terms: [Term]) -> Bool {
 
 // In `p + i`, either may be the pointer. Adding `i` again shows that it's `p`.
 fn choose_pointer(edit terms: [Term]) {
-  highest = terms.map(term => pointer_rank(term.value.base)).max() else 0
+  var highest = 0
+  for term in terms { highest = max(highest, pointer_rank(term.value.base)) }
+
   is_clear =
     is_plain_sum(terms) and terms.count(term => pointer_rank(term.value.base) == highest) == 1
   for edit term in terms {
@@ -190,7 +211,7 @@ fn choose_pointer(edit terms: [Term]) {
 // A constant that's added by itself is an offset within the innermost element.
 fn Sum.shifted(self, n: i32) -> Sum {
   if n == 0 { return self }
-  var terms = copy @terms.value
+  var terms = copy @terms()
   total = @constant +% n
   at = terms.find_max_by(term => term.depth()) else return sum_of([], total)
   (terms[at].shift, terms[at].inset) = (terms[at].shift +% n, terms[at].inset +% n)

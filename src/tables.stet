@@ -110,13 +110,13 @@ pub fn Tables.named_by(self, offset: u32) -> u32 { @records.get(offset) else off
 pub fn Tables.split_sum(self, sum: Sum) -> (Sum, i32)? {
   if @early.is_empty() { return none }
   address = try sum.address()
-  for factor in sum.address_factors() {
-    if @early.get((address, factor)) is some(some(split)) {
-      return (sum.rebased(split.base, split.field), split.field)
-    }
-  }
+  var first: Split? = none
+  sum.each_address_factor(factor => {
+    if first is none and @early.get((address, factor)) is some(agreed) { first = agreed }
+  })
 
-  none
+  split = try first
+  (sum.rebased(split.base, split.field), split.field)
 }
 
 // Does the same for a pointer into the outermost array, when it's used. That's the first chance for

@@ -12,16 +12,16 @@ fn Trust.and_also(self, other: Trust) -> Trust {
 
 pub fn Sum.trust(self) -> Trust {
   // An array that isn't limited is listed anyway, as a guess.
-  is_filled_in = @terms.any(term => term.is_filled_in() and term.value.span.count() is not none)
+  is_filled_in = @terms().any(term => term.is_filled_in() and term.value.span.count() is not none)
   @lasting_trust().and_also(if is_filled_in { :blurred } else { :exact })
 }
 
 // The part of the trust that doesn't depend on the limits that are known so far.
 fn Sum.lasting_trust(self) -> Trust {
   var trust = Trust.exact
-  for position, term in @terms.value {
+  for position, term in @terms() {
     is_repeated = not term.is_pointer()
-      and @terms[..position].any(other => other.origin == term.origin and not other.is_pointer())
+      and @terms()[..position].any(other => other.origin == term.origin and not other.is_pointer())
     trust = trust.and_also(term.trust).and_also(if is_repeated { :blurred } else { :exact })
   }
 
@@ -34,9 +34,9 @@ fn Term.is_filled_in(self) -> Bool { 0 < @value.span.stride < @widest_stride }
 // Returns the whole sum as one term, with a new name.
 fn Sum.collapsed(self, name: Base) -> Term {
   known = @value()
-  has_gaps = @terms.size > 1 and known.base is :number and @unfilled_levels().size > 1
+  has_gaps = @terms().size > 1 and known.base is :number and @unfilled_levels().size > 1
   var widest = known.span.stride
-  for term in @terms.value {
+  for term in @terms() {
     if term.is_filled_in() {
       widest = max(widest, term.widest_stride * Int(term.factor).abs())
     }
@@ -45,8 +45,8 @@ fn Sum.collapsed(self, name: Base) -> Term {
   Term {
     name,
     value: known,
-    origin: @terms.first_where(term => not term.is_pointer())?.origin
-      else @terms.first()?.origin
+    origin: @terms().first_where(term => not term.is_pointer())?.origin
+      else @terms().first()?.origin
       else origin_of(name),
     widest_stride: u32.of(widest) else u32.max_value(),
     trust: if has_gaps { :lost } else { @lasting_trust() },
@@ -63,7 +63,7 @@ fn origin_of(name: Base) -> u64 { mix(name.key() % (1 << 40), name.key() >> 40) 
 
 fn Sum.fingerprint(self) -> u64 {
   var total = u64.wrap(@constant)
-  for term in @terms.value { total = total +% term.origin *% u64.wrap(term.factor) }
+  for term in @terms() { total = total +% term.origin *% u64.wrap(term.factor) }
 
   total
 }
