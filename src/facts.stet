@@ -1,8 +1,9 @@
 // What one piece of the code does with its values, in order. Pointers are kept as the code writes
 // them, so that most of it needn't be read again once the tables are known.
-import ./accesses { Width }
+import ./accesses { Starts, Width }
+import ./cells { cell_size }
 import ./machine { Site }
-import ./recent { Recent, pair }
+import ./recent { pair }
 import ./sums { Address }
 import ./tables { Split, Tables, Use }
 import ./value { Base, Value }
@@ -113,37 +114,45 @@ pub inline fn Facts.value(self, pointer: Pointer) -> Value {
 }
 
 // Finds each reach's table, and the accesses that then only repeat earlier ones.
-pub fn Facts.settle(edit self, known: Tables) {
+pub fn Facts.settle(edit self, known: Tables, edit seen: Seen) {
   var latest = 0
   @splits = @reaches.map(reach => {
     :global(base) = reach.level.base else return none
     known.split(reach.level.span.stride, Address { base, offset: try reach.address }, edit latest)
   })
 
-  var arrays = Recent.new(), fields = Recent.new()
   for position, (_, fact) in @list {
-    if fact is :access(pointer, width)
-        and is_repeat(@value(pointer), width, edit arrays, edit fields) == true {
-      continue
-    }
-
+    if fact is :access(pointer, width) and seen.add(@value(pointer), width) == false { continue }
     @news.push(u32(position))
   }
 }
 
-// Whether both the array and its elements' field have been seen. Returns none if it can't tell.
-inline fn is_repeat(
-  reached: Value,
-  width: Width,
-  edit arrays: Recent,
-  edit fields: Recent,
-) -> Bool? {
+// What has been seen of an array at a constant address: two of its lengths, and the fields in one
+// cell of its elements.
+type Sighting { lengths: [Int; 2] = [-1, -1], fields: Starts = Starts {} }
+
+pub type Seen { sightings: Map<(u64, u64), Sighting> = Map(), latest: Size = 0 }
+
+pub fn Seen.new() -> Seen { Seen {} }
+
+// Returns false if both the array and the field have been seen, or none if they aren't tracked.
+inline fn Seen.add(edit self, reached: Value, width: Width) -> Bool? {
   :global(base) = reached.base else return none
-  offsets = reached.span
-  if offsets.stride == 0 or offsets.stride > machine.max_data_size { return none }
-  start = pair(base, try u32.of((try offsets.low()) - reached.inset))
-  length = if offsets.high() is some(high) { try u32.of(high - offsets.anchor) } else { u32(0) }
-  is_new_array = arrays.add(start, pair(u32(offsets.stride), length))
-  is_new_field = fields.add(start, pair(u32(offsets.stride), u32(reached.inset * 8 + width)))
-  not (is_new_array or is_new_field)
+  (offsets, inset) = (reached.span, u32(reached.inset))
+  if offsets.stride == 0 { return none }
+  key = (
+    pair(base, try u32.of((try offsets.low()) - inset)),
+    pair(u32(offsets.stride), inset / cell_size),
+  )
+  if not (@latest < @sightings.size and @sightings.key_at(@latest) == key) {
+    @latest = @sightings.position_or_insert(key, Sighting {})
+  }
+
+  edit sighting = @sightings.value_at(@latest)
+  (length, lane) = ((offsets.high() else offsets.anchor) - offsets.anchor, inset % cell_size)
+  is_new_length = (sighting.lengths[0] != length) & (sighting.lengths[1] != length)
+  if is_new_length { sighting.lengths = [length, sighting.lengths[0]] }
+  is_new_field = not cells.has(sighting.fields.of_width(width), lane)
+  if is_new_field { sighting.fields.add(lane, width) }
+  is_new_length or is_new_field
 }

@@ -1,4 +1,4 @@
-import ./facts { Facts }
+import ./facts { Facts, Seen }
 import ./helpers { first_function }
 import ./span
 
@@ -6,7 +6,8 @@ fn facts_of(source: Str) -> Facts {
   var collector = Collector.new()
   follow(first_function(source), 1000, Tables.new(), edit collector)
   var found = collector.finish()
-  found.settle(Tables.new())
+  var seen = Seen.new()
+  found.settle(Tables.new(), edit seen)
   found
 }
 

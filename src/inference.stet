@@ -2,7 +2,7 @@
 import bitset { BitSet }
 import parallel
 import ./accesses { Width }
-import ./facts { Fact, Facts }
+import ./facts { Fact, Facts, Seen }
 import ./machine { Site }
 import ./tables { Tables, Use }
 import ./types { Member, TypeId, Types }
@@ -31,6 +31,14 @@ type Builder {
   returning: BitSet,  // The functions whose results need a type.
 }
 
+// Repeats are dropped on several cores, a batch of pieces at a time. Few are left even if a table's
+// functions are spread through the code.
+const batch_count = 4
+
+fn batch_size(pieces: [Facts]) -> Int { max(pieces.size.ceil_div(batch_count), 1) }
+
+fn batches(pieces: [Facts]) -> List<[Facts]> { pieces.chunks(batch_size(pieces)).list() }
+
 // The facts of the whole code, and its tables if it names any field by its address.
 pub type Readings {
   as_written: List<Facts>,
@@ -45,9 +53,14 @@ pub inline fn Readings.new<E>(
   take as_written: List<Facts>,
   read_again: fn([Int], Tables) -> List<Facts> fails E,
 ) -> Readings fails E {
-  var uses = List<Use>()
-  uses.reserve_exact(as_written.sum(piece => piece.uses.size))
-  for piece in as_written { uses.extend(piece.uses) }
+  uses = parallel
+    .map(batches(as_written), batch => {
+      var distinct = Set<Use>()
+      for piece in batch { distinct.extend(piece.uses) }
+
+      distinct.keys()
+    })
+    .flatten()
 
   needs = tables.Needs {
     splits_early: as_written.any(piece => not piece.assumed_whole.is_empty()),
@@ -76,7 +89,11 @@ pub fn Readings.infer(edit self, data_size: Size) -> Inference {
 }
 
 fn learn_all(edit pieces: [Facts], data_size: Size, known: Tables) -> Inference {
-  pieces.parallel_each((_, edit piece) => piece.settle(known))
+  pieces.parallel_chunks(batch_size(pieces), (_, edit batch) => {
+    var seen = Seen.new()
+    for edit piece in batch { piece.settle(known, edit seen) }
+  })
+
   var builder = Builder {
     found: Inference { data_size, types: Types.new(), globals: [], untraced: [], numbers: [] },
     returning: BitSet.new(),
@@ -103,8 +120,8 @@ fn learn_all(edit pieces: [Facts], data_size: Size, known: Tables) -> Inference 
 fn restore_sites(edit found: Inference, as_written: [Facts]) {
   named = Set.of(found.globals.map(((offset, _)) => offset))
   var by_member = Map<(u32, Member), Site>(), by_stride = Map<(u32, Int), Site>()
-  for arrays in parallel.map(as_written, piece => arrays_in(piece, named)) {
-    for (offset, member, site) in arrays {
+  for arrays in parallel.map(batches(as_written), batch => arrays_in(batch, named)) {
+    for (offset, member), site in arrays {
       :array(_, stride, _) = member else continue
       _ = by_member.get_or_insert((offset, member), site)
       _ = by_stride.get_or_insert((offset, stride.abs()), site)
@@ -123,9 +140,15 @@ fn restore_sites(edit found: Inference, as_written: [Facts]) {
   }
 }
 
-// Lists the arrays that a piece has at these constant addresses, as it's written.
-fn arrays_in(piece: Facts, named: Set<u32>) -> List<(u32, Member, Site)> {
-  var arrays = List<(u32, Member, Site)>()
+// Finds the first site of each array at these constant addresses, as it's written.
+fn arrays_in(pieces: [Facts], named: Set<u32>) -> Map<(u32, Member), Site> {
+  var arrays = Map<(u32, Member), Site>()
+  for piece in pieces { add_arrays(edit arrays, piece, named) }
+
+  arrays
+}
+
+fn add_arrays(edit arrays: Map<(u32, Member), Site>, piece: Facts, named: Set<u32>) {
   var is_listed = List.filled(piece.reaches.size, false)
   for (site, fact) in piece.list {
     (reach, field): (u32, i32?) = match fact {
@@ -143,11 +166,9 @@ fn arrays_in(piece: Facts, named: Set<u32>) -> List<(u32, Member, Site)> {
     if level.stays_in_element(field else 0) and replace(edit is_listed[reach], true) { continue }
     pointer = if field is some(distance) { level.at_field(distance) } else { level }
     if named.has(offset) {
-      each_array(pointer, member => arrays.push((offset, member, site)))
+      each_array(pointer, member => { _ = arrays.get_or_insert((offset, member), site) })
     }
   }
-
-  arrays
 }
 
 inline fn Builder.learn(edit self, site: Site, fact: Fact, piece: Facts, known: Tables) {

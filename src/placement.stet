@@ -60,6 +60,7 @@ pub type Placement {
   starts: Offsets,  // Where the objects begin that the code or a pointer names.
   guessing: Guessing,
   attempt: Attempt,
+  latest_holder: PlaceId? = none,
   sealed: List<Table> = [],  // In order, and apart.
   sealed_by_type: Map<TypeId, Int> = Map(),
 }
@@ -190,7 +191,10 @@ fn Placement.add_element(edit self, run: Run, index: Int) {
 
 fn Placement.apply(edit self, task: Task) {
   holder = @places[task.place]
-  if holder.parent is none { @starts.add(holder.offset) }
+  if replace(edit @latest_holder, task.place) != task.place and holder.parent is none {
+    @starts.add(holder.offset)
+  }
+
   at = holder.offset + task.member.offset()
   match task.member {
     :field(_, width) => if 0 <= at <= @data.size - width {

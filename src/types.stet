@@ -38,7 +38,6 @@ type Tasks { place: PlaceId, owner: TypeId, from: u32, to: u32 }
 pub data Merge { former: TypeId, places: List<PlaceId> }
 
 type Node {
-  parent: TypeId,
   weight: Int = 1,  // Counts all that has been added to this node, or to any that merged into it.
   members: List<(Member, Link)> = [],  // In the order in which they were added.
   is_dereferenced: Bool = false,  // Until it is, the type has no tasks.
@@ -50,6 +49,7 @@ const most_members_scanned = 32
 
 pub type Types {
   nodes: List<Node>,
+  parents: List<TypeId>,
   positions: Map<(TypeId, Member), u32> = Map(),
   places: List<List<PlaceId>> = [],  // By type, once any type has one.
   tasks: List<Tasks> = [],
@@ -62,13 +62,14 @@ pub type Types {
 // The child of every field that's too narrow for a pointer. It never merges with another type.
 const nothing = TypeId(0)
 
-pub fn Types.new() -> Types { Types { nodes: [Node { parent: nothing }] } }
+pub fn Types.new() -> Types { Types { nodes: [Node {}], parents: [nothing] } }
 
 pub fn Types.count(self) -> Size { @nodes.size }
 
 pub fn Types.fresh(edit self) -> TypeId {
   id = TypeId(@nodes.size)
-  @nodes.push(Node { parent: id })
+  @nodes.push(Node {})
+  @parents.push(id)
   id
 }
 
@@ -76,7 +77,7 @@ pub fn Types.fresh(edit self) -> TypeId {
 // always goes under the heavier, so the path is at most logarithmic.
 pub fn Types.root(self, id: TypeId) -> TypeId {
   var at = id
-  while @nodes[at].parent != at { at = @nodes[at].parent }
+  while @parents[Int(at)] != at { at = @parents[Int(at)] }
   at
 }
 
@@ -191,7 +192,8 @@ fn Types.absorb(edit self, heavy: TypeId, light: TypeId) {
   if @nodes[light].is_dereferenced { @mark_dereferenced(heavy) }
   if not @places.is_empty() { @move_places(heavy, light) }
 
-  absorbed = replace(edit @nodes[light], Node { parent: heavy })
+  absorbed = replace(edit @nodes[light], Node {})
+  @parents[Int(light)] = heavy
   for (member, link) in absorbed.members {
     if @position(heavy, member) is some(at) {
       @unmerged.push((@nodes[heavy].members[at].1.child, link.child))
