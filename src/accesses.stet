@@ -12,6 +12,10 @@ pub fn Starts.of_width(self, width: Int) -> u64 {
   if width == 1 { @byte } else if width == 2 { @half } else if width == 4 { @word } else { 0 }
 }
 
+pub spec fn Starts.has(self, lane: cells.Lane, width: Int) -> Bool {
+  cells.has(@of_width(width), lane)
+}
+
 pub fn Starts.add(edit self, lane: cells.Lane, width: Width) {
   match width {
     1 => @byte |= cells.only(lane)
@@ -45,6 +49,11 @@ fn Starts.inside(self, before: Starts) -> u64 {
     | later(before.word, @word, 3)
 }
 
+// The accesses that start with another, or inside one.
+inline fn Starts.overlapping(self, before: Starts) -> u64 {
+  (@all() & @inside(before)) | (@byte & @half) | ((@byte | @half) & @word)
+}
+
 pub type Accesses { pub readonly size: Size, pub readonly starts: List<Starts> }
   where starts.size == cells.count_for(size)
   // No access runs past the end of the data.
@@ -55,13 +64,20 @@ pub type Accesses { pub readonly size: Size, pub readonly starts: List<Starts> }
 pub type Verdict = agreed | conflicting | untouched
 
 pub fn Accesses.new(size: Size) -> Accesses {
-  tested claim result.size == size
-  tested claim every at: Int, width: Int { not result.is_known(at, width) }
+  claim result.size == size
+  claim every at: Int, width: Int { not result.is_known(at, width) }
 
   Accesses { size, starts: List.filled(cells.count_for(size), Starts {}) }
 }
 
-pub fn Accesses.of(size: Size, take starts: List<Starts>) -> Accesses { Accesses { size, starts } }
+pub fn Accesses.of(size: Size, take starts: List<Starts>) -> Accesses {
+  require starts.size == cells.count_for(size)
+  require every at in max(size - 3, 0)..starts.size * cell_size, width in 1..=4 {
+    if cells.has(starts[at / cell_size].of_width(width), at % cell_size) { at + width <= size }
+  }
+
+  Accesses { size, starts }
+}
 
 pub fn Accesses.starts_in(self, cell: Int) -> Starts { @starts.get(cell) else Starts {} }
 
@@ -73,8 +89,8 @@ pub fn Accesses.is_known(self, at: Int, width: Int) -> Bool {
 pub fn Accesses.note(edit self, at: Size, width: Width) {
   require at + width <= @size
 
-  tested claim @size == old @size
-  tested claim every i: Int, w: Int {
+  claim @size == old @size
+  claim every i: Int, w: Int {
     @is_known(i, w) == ((old self).is_known(i, w) or (i == at and w == width))
   }
 
@@ -136,6 +152,21 @@ pub fn Accesses.verdict(self, at: Size) -> Verdict {
   :conflicting
 }
 
+spec fn Accesses.is_start(self, at: Int) -> Bool {
+  @is_known(at, 1) or @is_known(at, 2) or @is_known(at, 4)
+}
+
+spec fn Accesses.is_inside(self, at: Int) -> Bool {
+  @is_known(at - 1, 2) or @is_known(at - 1, 4) or @is_known(at - 2, 4) or @is_known(at - 3, 4)
+}
+
+proof fn inside_mask_is_exact(known: Accesses, cell: Size, lane: cells.Lane) {
+  claim cells.has(known.starts_in(cell).inside(known.starts_in(cell - 1)), lane)
+      == known.is_inside(cell * cell_size + lane) by {
+    cases min(lane, 3)
+  }
+}
+
 // Returns where the fields start that every access agrees on, for a whole cell at once.
 pub inline fn Accesses.agreed_in(self, cell: Size) -> Starts {
   (own, next) = (@starts_in(cell), @starts_in(cell + 1).all())
@@ -149,10 +180,52 @@ pub inline fn Accesses.agreed_in(self, cell: Size) -> Starts {
   }
 }
 
+proof fn agreed_mask_is_exact(known: Accesses, cell: Size, lane: cells.Lane) {
+  require cell < known.starts.size
+
+  claim every width: Int {
+    known.agreed_in(cell).has(lane, width) == known.all_agree_on(cell * cell_size + lane, width)
+  }
+
+  at = cell * cell_size + lane
+  (own, next, agreed) =
+    (known.starts_in(cell).all(), known.starts_in(cell + 1).all(), known.agreed_in(cell))
+  inside_mask_is_exact(known, cell, lane)
+  prove cells.has(earlier(own, next, 1), lane) == known.is_start(at + 1)
+  prove cells.has(earlier(own, next, 2), lane) == known.is_start(at + 2)
+  prove cells.has(earlier(own, next, 3), lane) == known.is_start(at + 3)
+  (byte, half, word) = (known.is_known(at, 1), known.is_known(at, 2), known.is_known(at, 4))
+  free = not known.is_inside(at)
+  prove agreed.has(lane, 1) == (byte and not half and not word and free)
+  prove agreed.has(lane, 2)
+    == (half and not byte and not word and free and not known.is_start(at + 1))
+  prove agreed.has(lane, 4)
+    == (word
+      and not byte
+      and not half
+      and free
+      and not known.is_start(at + 1)
+      and not known.is_start(at + 2)
+      and not known.is_start(at + 3))
+  prove agreed.has(lane, 1) == known.all_agree_on(at, 1)
+  prove agreed.has(lane, 2) == known.all_agree_on(at, 2)
+  prove agreed.has(lane, 4) == known.all_agree_on(at, 4)
+}
+
 pub fn Accesses.untouched_in(self, cell: Size) -> u64 {
   (own, rest) = (@starts_in(cell), @size - cell * cell_size)
   beyond = if rest >= cell_size { u64(0) } else { cells.from(max(rest, 0)) }
   ~(own.all() | own.inside(@starts_in(cell - 1)) | beyond)
+}
+
+pub proof fn untouched_mask_is_exact(known: Accesses, cell: Size, lane: cells.Lane) {
+  require cell < known.starts.size
+
+  spec at = cell * cell_size + lane
+  claim cells.has(known.untouched_in(cell), lane) == (at < known.size and not known.is_touched(at))
+
+  inside_mask_is_exact(known, cell, lane)
+  prove known.is_touched(at) == (known.is_start(at) or known.is_inside(at))
 }
 
 pub fn Accesses.conflicting_in(self, cell: Size) -> u64 {
@@ -161,27 +234,128 @@ pub fn Accesses.conflicting_in(self, cell: Size) -> u64 {
   own.all() | own.inside(before)
 }
 
+spec fn Accesses.is_disputed(self, at: Int, width: Int) -> Bool {
+  @is_known(at, width) and not @all_agree_on(at, width)
+}
+
+proof fn disputed_mask_is_exact(known: Accesses, cell: Size, lane: cells.Lane) {
+  require cell < known.starts.size
+
+  spec at = cell * cell_size + lane
+  claim known.disputed_in(cell).has(lane, 1) == known.is_disputed(at, 1)
+  claim known.disputed_in(cell).has(lane, 2) == known.is_disputed(at, 2)
+  claim known.disputed_in(cell).has(lane, 4) == known.is_disputed(at, 4)
+
+  agreed_mask_is_exact(known, cell, lane)
+}
+
+pub proof fn conflicting_mask_is_exact(known: Accesses, cell: Size, lane: cells.Lane) {
+  require cell * cell_size + lane < known.size
+
+  spec at = cell * cell_size + lane
+  claim cells.has(known.conflicting_in(cell), lane)
+    == (known.is_touched(at) and not known.is_in_agreed_field(at))
+
+  (before, own) =
+    (if cell == 0 { Starts {} } else { known.disputed_in(cell - 1) }, known.disputed_in(cell))
+  starts = known.is_disputed(at, 1) or known.is_disputed(at, 2) or known.is_disputed(at, 4)
+  inside = known.is_disputed(at - 1, 2)
+    or known.is_disputed(at - 1, 4)
+    or known.is_disputed(at - 2, 4)
+    or known.is_disputed(at - 3, 4)
+  prove (starts or inside) == (known.is_touched(at) and not known.is_in_agreed_field(at))
+  prove cells.has(own.all(), lane) == starts by { disputed_mask_is_exact(known, cell, lane) }
+  prove every back in 1..=3 {
+    cells.has(later(before.half, own.half, back), lane) == known.is_disputed(at - back, 2)
+      and cells.has(later(before.word, own.word, back), lane) == known.is_disputed(at - back, 4)
+  } by {
+    if lane >= back { disputed_mask_is_exact(known, cell, lane - back) }
+    if lane < back and cell > 0 {
+      disputed_mask_is_exact(known, cell - 1, lane + cell_size - back)
+    }
+
+    cells.later_moves_bits(before.half, own.half, back, lane)
+    cells.later_moves_bits(before.word, own.word, back, lane)
+  }
+
+  prove cells.has(own.inside(before), lane) == inside by { inside_by_parts(before, own, lane) }
+  prove cells.has(known.conflicting_in(cell), lane) == (starts or inside)
+}
+
+proof fn inside_by_parts(before: Starts, own: Starts, lane: cells.Lane) {
+  claim cells.has(own.inside(before), lane)
+    == (cells.has(later(before.half, own.half, 1), lane)
+      or cells.has(later(before.word, own.word, 1), lane)
+      or cells.has(later(before.word, own.word, 2), lane)
+      or cells.has(later(before.word, own.word, 3), lane))
+}
+
 // Returns just the accesses that all the others agree with.
 pub fn Accesses.agreed(self) -> Accesses {
-  Accesses.of(@size, parallel.filled_by(@starts.size, cell => @agreed_in(cell)))
+  claim result.size == @size
+  claim every at: Int, width: Int { result.is_known(at, width) == @all_agree_on(at, width) }
+
+  starts = parallel.filled_by(@starts.size, cell => @agreed_in(cell))
+  prove every at in 0..starts.size * cell_size {
+    every width: Int {
+      starts[at / cell_size].has(at % cell_size, width) == @all_agree_on(at, width)
+    }
+  } by {
+    agreed_mask_is_exact(self, at / cell_size, at % cell_size)
+  }
+
+  Accesses { size: @size, starts }
+}
+
+// Whether an access starts here with another, or inside one.
+spec fn Accesses.overlaps_at(self, at: Int) -> Bool {
+  (@is_start(at) and @is_inside(at))
+    or Int(@is_known(at, 1)) + Int(@is_known(at, 2)) + Int(@is_known(at, 4)) > 1
+}
+
+spec fn Accesses.is_clear(self, cell: Size) -> Bool {
+  @starts_in(cell).overlapping(@starts_in(cell - 1)) == 0
+}
+
+proof fn clear_cell_has_no_overlap(known: Accesses, cell: Size, lane: cells.Lane) {
+  require known.is_clear(cell)
+
+  claim not known.overlaps_at(cell * cell_size + lane)
+
+  inside_mask_is_exact(known, cell, lane)
+  prove not cells.has(known.starts_in(cell).overlapping(known.starts_in(cell - 1)), lane)
 }
 
 pub fn Accesses.has_conflict(self) -> Bool {
+  claim result or every at: Int, width: Int {
+    if @is_known(at, width) { @all_agree_on(at, width) }
+  }
+
   bands = parallel.filled_by(@starts.size.ceil_div(cells_per_band), band => {
     @has_conflict_in(band * cells_per_band, min((band + 1) * cells_per_band, @starts.size))
   })
 
-  bands.has(true)
+  if bands.has(true) { return true }
+  prove every cell in 0..@starts.size { not bands[cell / cells_per_band] and @is_clear(cell) }
+  prove every at in 0..@size { not @overlaps_at(at) } by {
+    clear_cell_has_no_overlap(self, at / cell_size, at % cell_size)
+  }
+
+  false
 }
 
-// Whether an access that starts in one of these cells starts with another, or inside one.
 fn Accesses.has_conflict_in(self, from: Size, to: Size) -> Bool {
+  require from <= to <= @starts.size
+
+  claim result or every cell in from..to { @is_clear(cell) }
+
   var disputed = u64(0), before = @starts_in(from - 1)
-  for own in @starts[from..to] {
-    disputed |= (own.all() & own.inside(before))
-      | (own.byte & own.half)
-      | ((own.byte | own.half) & own.word)
-    before = own
+  for cell in from..to {
+    invariant before == @starts_in(cell - 1)
+    invariant disputed != 0 or every done in from..cell { @is_clear(done) }
+
+    disputed |= @starts[cell].overlapping(before)
+    before = @starts[cell]
   }
 
   disputed != 0

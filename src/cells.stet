@@ -8,6 +8,9 @@ pub const cells_per_band = 4096
 // A byte's position in its cell, or a distance that's less than a cell.
 pub type Lane = Int where 0 <= it < cell_size
 
+// Marks the first and last bytes of ranges that don't overlap, within one cell.
+pub data Ends { firsts: u64, lasts: u64 }
+
 // There's a spare cell at the end, so that a mask can be laid down at any offset up to `size`.
 pub fn count_for(size: Size) -> Int { size / cell_size + 2 }
 
@@ -31,11 +34,11 @@ pub fn earlier(own: u64, after: u64, distance: Lane) -> u64 {
   (own >> distance) | ((after <<% 1) <<% (63 - distance))
 }
 
-// Visits the offset in the data of each byte in a cell's mask, in order.
-pub inline fn each_offset(cell: Size, mask: u64, visit: fn(Int)) {
-  var rest = mask
-  while rest != 0 {
-    visit(cell * cell_size + rest.trailing_zeros())
-    rest &= rest - 1
-  }
+pub proof fn later_moves_bits(before: u64, own: u64, distance: Lane, lane: Lane) {
+  claim has(later(before, own, distance), lane)
+    == if lane >= distance {
+      has(own, lane - distance)
+    } else {
+      has(before, lane + cell_size - distance)
+    }
 }

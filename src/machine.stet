@@ -1,7 +1,6 @@
 // The invented console: its memory, its instructions, and how they're encoded. README.md has the
 // format.
 import ./accesses { Width }
-import ./outline { Outline }
 
 must not panic
 
@@ -117,13 +116,15 @@ pub fn decode(code: [u8]) -> List<Function> fails Damaged {
   functions
 }
 
-// Decodes the code from one `func` instruction up to the next.
-pub fn decode_function(code: [u8], start: Site, outline: Outline) -> Function fails Damaged {
+// Decodes the code from one `func` instruction up to the next. `parameter_count` gives none unless
+// a function begins at a site.
+pub fn decode_function(code: [u8], start: Site, parameter_count: fn(Site) -> Register?) -> Function
+    fails Damaged {
   require code.size <= max_code_size
 
   instructions = decode_instructions(code, start)
   if instructions.first() is not some(:func(_)) { fail damage_at(start, :no_function) }
-  linked(start, instructions, callee => outline.parameter_count(callee))
+  linked(start, instructions, parameter_count)
 }
 
 fn decode_instructions(code: [u8], start: Site) -> List<Instruction> fails Damaged {

@@ -28,7 +28,8 @@ pub fn read_piece(
     }
 
     if not (may_skim and skimmer.read(rest[..size], head.site, edit found)) {
-      function = machine.decode_function(rest[..size], head.site, outline)
+      function =
+        machine.decode_function(rest[..size], head.site, callee => outline.parameter_count(callee))
       flow.follow(function, data_size, known, edit found)
     }
 

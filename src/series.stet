@@ -1,6 +1,6 @@
 // Folds ranges that repeat at a fixed distance, so that a table's padding takes one line to list
 // and not one for each element.
-import ./cells { cell_size }
+import ./cells { Ends, cell_size }
 import ./machine { data_start }
 
 pub data Range { start: Int, size: Int }
@@ -58,9 +58,6 @@ fn best_pattern(ranges: [Range], beyond: fn(Int) -> Int) -> Pattern {
   best
 }
 
-// Marks the first and last bytes of ranges that don't overlap, within one cell.
-pub data Ends { firsts: u64, lasts: u64 }
-
 // Returns the ends of the runs of bytes that `mask` gives for each cell.
 pub inline fn runs(cell: Size, mask: fn(Size) -> u64) -> Ends {
   own = mask(cell)
@@ -90,8 +87,8 @@ fn read_marked(
   for cell in from / cell_size..size.ceil_div(cell_size) {
     if closed >= wanted { break }
     own = ends(cell)
-    cells.each_offset(cell, own.firsts & lanes, start => ranges.push(Range { start, size: 0 }))
-    cells.each_offset(cell, own.lasts & lanes, last => {
+    each_offset(cell, own.firsts & lanes, start => ranges.push(Range { start, size: 0 }))
+    each_offset(cell, own.lasts & lanes, last => {
       ranges[closed].size = last + 1 - ranges[closed].start
       closed += 1
     })
@@ -100,6 +97,15 @@ fn read_marked(
   }
 
   ranges.truncate(closed)
+}
+
+// Visits the offset in the data of each byte in a cell's mask, in order.
+inline fn each_offset(cell: Size, mask: u64, visit: fn(Int)) {
+  var rest = mask
+  while rest != 0 {
+    visit(cell * cell_size + rest.trailing_zeros())
+    rest &= rest - 1
+  }
 }
 
 // This many ranges show whether any pattern repeats often enough.

@@ -1,26 +1,36 @@
 // The fields of a data file whose bytes are to be reversed, and the conversion itself.
 import ./accesses { Accesses, Starts }
-import ./cells { cell_size, later }
-import ./series { Ends }
+import ./cells { Ends, cell_size, later }
 
-// The fields are accesses that don't overlap. Most games have no others, and then share their list.
+must not panic
+
+// The fields are the accesses of 2 and 4 bytes. Most games have no conflicts, and then share their
+// list.
 pub type Swaps { fields: Frozen<Accesses> }
-  claim every at: Int, width: Int {
-    if @fields.is_known(at, width) { @fields.all_agree_on(at, width) }
+  // No field starts with another, or inside one.
+  claim every at in 0..@fields.size { not (@fields.is_known(at, 2) and @fields.is_known(at, 4)) }
+  claim every at in 0..@fields.size, inner in 0..@fields.size {
+    if at < inner < at + swapped_width(@fields.value, at) {
+      swapped_width(@fields.value, inner) == 0
+    }
   }
+
+fn swapped_width(fields: Accesses, at: Size) -> Int {
+  if fields.is_known(at, 4) { 4 } else if fields.is_known(at, 2) { 2 } else { 0 }
+}
 
 pub fn Swaps.size(self) -> Size { @fields.size }
 
 pub fn Swaps.empty(size: Size) -> Swaps {
-  tested claim result.size() == size and every at in 0..size { result.width_at(at) == 0 }
+  claim result.size() == size and every at in 0..size { result.width_at(at) == 0 }
 
   Swaps { fields: Frozen.of(Accesses.new(size)) }
 }
 
 // Chooses the fields that every known access agrees on. A single byte has no order.
 pub fn Swaps.agreed_by(known: Frozen<Accesses>) -> Swaps {
-  tested claim result.size() == known.size
-  tested claim every at in 0..known.size {
+  claim result.size() == known.size
+  claim every at in 0..known.size {
     (result.width_at(at) == 2) == known.all_agree_on(at, 2)
       and (result.width_at(at) == 4) == known.all_agree_on(at, 4)
   }
@@ -29,9 +39,7 @@ pub fn Swaps.agreed_by(known: Frozen<Accesses>) -> Swaps {
 }
 
 // Returns the width of the field that starts at this byte, or 0.
-pub fn Swaps.width_at(self, at: Size) -> Int {
-  if @fields.is_known(at, 4) { 4 } else if @fields.is_known(at, 2) { 2 } else { 0 }
-}
+pub fn Swaps.width_at(self, at: Size) -> Int { swapped_width(@fields.value, at) }
 
 pub inline fn Swaps.ends_in(self, cell: Size) -> Ends {
   (before, own) = (@fields.starts_in(cell - 1), @fields.starts_in(cell))
@@ -56,8 +64,8 @@ pub simd fn Swaps.totals(self) -> (Int, Int) {
 pub fn Swaps.add(edit self, at: Int, width: u8) -> Bool {
   proved require width == 2 or width == 4
 
-  tested claim @size() == old @size()
-  tested claim every i in 0..@size() {
+  claim @size() == old @size()
+  claim every i in 0..@size() {
     @width_at(i) == if result and i == at { Int(width) } else { (old self).width_at(i) }
   }
 
@@ -88,16 +96,16 @@ pub spec fn Swaps.covers(self, at: Int) -> Bool {
 pub fn Swaps.convert(self, original: [u8]) -> List<u8> {
   require original.size == @size()
 
-  tested claim result.size == original.size
+  claim result.size == original.size
 
   // Each field is reversed, and nothing else changes.
-  tested claim every start in 0..@size() {
+  claim every start in 0..@size() {
     every i in 0..@width_at(start) {
       result[start + i] == original[start + @width_at(start) - 1 - i]
     }
   }
 
-  tested claim every at in 0..original.size { @covers(at) or result[at] == original[at] }
+  claim every at in 0..original.size { @covers(at) or result[at] == original[at] }
 
   var converted = List.filled(@size(), u8(0))
   @convert_part(original, 0, edit converted)
@@ -108,25 +116,77 @@ pub fn Swaps.convert(self, original: [u8]) -> List<u8> {
 pub simd fn Swaps.convert_part(self, original: [u8], first_cell: Size, edit part: [u8]) {
   require original.size == @size(), first_cell * cell_size + part.size <= @size()
 
-  (starts, size) = (@fields.starts[..], original.size)
-  for at in 0..part.size by cell_size {
-    cell = first_cell + at / cell_size
-    start = cell * cell_size
-    if start >= 3 and start + cell_size + 3 <= size and at + cell_size <= part.size {
-      original.prefetch(start + 2048)
-      around = original[start - 3..start + cell_size + 3]
-      convert_cell(starts[cell - 1], starts[cell], around, edit part[at..at + cell_size])
-    } else {
-      for lane in 0..min(cell_size, part.size - at) {
-        part[at + lane] = original[@source(start + lane)]
-      }
+  claim every i in 0..part.size { part[i] == original[@source(first_cell * cell_size + i)] }
+
+  for index in 0..part.size.ceil_div(cell_size) {
+    invariant every i in 0..min(index * cell_size, part.size) {
+      part[i] == original[@source(first_cell * cell_size + i)]
     }
+
+    (from, to) = (index * cell_size, min((index + 1) * cell_size, part.size))
+    @convert_cell(original, first_cell + index, edit part[from..to])
   }
 }
 
+inline fn Swaps.convert_cell(self, original: [u8], cell: Size, edit converted: [u8]) {
+  require original.size == @size(), converted.size <= cell_size
+  require cell * cell_size + converted.size <= @size()
+
+  claim every lane in 0..converted.size {
+    converted[lane] == original[@source(cell * cell_size + lane)]
+  }
+
+  start = cell * cell_size
+  if cell >= 1 and start + cell_size + 3 <= original.size and converted.size == cell_size {
+    original.prefetch(start + 2048)
+    (before, own) = (@fields.starts[cell - 1], @fields.starts[cell])
+    shuffle(before, own, original[start - 3..start + cell_size + 3], edit converted)
+    prove every lane in 0..cell_size {
+      @source(start + lane) == start + lane + distance(before, own, lane)
+    } by {
+      masks_give_source(self, cell, lane)
+    }
+  } else {
+    for lane in 0..converted.size { converted[lane] = original[@source(start + lane)] }
+  }
+}
+
+// How far ahead the byte is that moves to this lane.
+spec fn distance(before: Starts, own: Starts, lane: cells.Lane) -> Int {
+  claim -3 <= result <= 3
+
+  if cells.has(later(before.word, own.word, 3), lane) { return -3 }
+  if cells.has(later(before.half, own.half, 1) | later(before.word, own.word, 2), lane) {
+    return -1
+  }
+
+  if cells.has(own.half | later(before.word, own.word, 1), lane) { return 1 }
+  if cells.has(own.word, lane) { 3 } else { 0 }
+}
+
+proof fn masks_give_source(swaps: Swaps, cell: Size, lane: cells.Lane) {
+  require cell >= 1, (cell + 1) * cell_size <= swaps.size()
+
+  spec at = cell * cell_size + lane
+  spec before = swaps.fields.starts[cell - 1]
+  spec own = swaps.fields.starts[cell]
+  claim swaps.source(at) == at + distance(before, own, lane)
+
+  prove cells.has(own.half, lane) == (swaps.width_at(at) == 2)
+  prove cells.has(own.word, lane) == (swaps.width_at(at) == 4)
+  prove cells.has(later(before.half, own.half, 1), lane) == (swaps.width_at(at - 1) == 2)
+  prove cells.has(later(before.word, own.word, 1), lane) == (swaps.width_at(at - 1) == 4)
+  prove cells.has(later(before.word, own.word, 2), lane) == (swaps.width_at(at - 2) == 4)
+  prove cells.has(later(before.word, own.word, 3), lane) == (swaps.width_at(at - 3) == 4)
+}
+
 // `around` has the cell's bytes, and three more on each side.
-inline fn convert_cell(before: Starts, own: Starts, around: [u8], edit converted: [u8]) {
+inline fn shuffle(before: Starts, own: Starts, around: [u8], edit converted: [u8]) {
   require around.size == cell_size + 6, converted.size == cell_size
+
+  claim every lane in 0..cell_size {
+    converted[lane] == around[lane + 3 + distance(before, own, lane)]
+  }
 
   from_next = own.half | later(before.word, own.word, 1)
   from_previous = later(before.half, own.half, 1) | later(before.word, own.word, 2)
@@ -143,6 +203,10 @@ inline fn convert_cell(before: Starts, own: Starts, around: [u8], edit converted
 inline fn blend(edit row: [u8; cell_size], mask: u64, bytes: [u8]) {
   require bytes.size >= cell_size
 
+  claim every lane in 0..cell_size {
+    row[lane] == if cells.has(mask, lane) { bytes[lane] } else { (old row)[lane] }
+  }
+
   for lane in 0..cell_size {
     byte = bytes[lane]
     row[lane] = if (mask >> lane) & 1 != 0 { byte } else { row[lane] }
@@ -152,12 +216,12 @@ inline fn blend(edit row: [u8; cell_size], mask: u64, bytes: [u8]) {
 pub proof fn converting_twice_restores(swaps: Swaps, original: [u8]) {
   require original.size == swaps.size()
 
-  tested claim swaps.convert(swaps.convert(original)) == original
+  claim swaps.convert(swaps.convert(original)) == original
 }
 
 pub proof fn doubtful_bytes_stay(known: Frozen<Accesses>, original: [u8], at: Size) {
   require original.size == known.size, at < original.size
   require not known.is_in_agreed_field(at)
 
-  tested claim Swaps.agreed_by(known).convert(original)[at] == original[at]
+  claim Swaps.agreed_by(known).convert(original)[at] == original[at]
 }
