@@ -162,9 +162,7 @@ spec fn Accesses.is_inside(self, at: Int) -> Bool {
 
 proof fn inside_mask_is_exact(known: Accesses, cell: Size, lane: cells.Lane) {
   claim cells.has(known.starts_in(cell).inside(known.starts_in(cell - 1)), lane)
-      == known.is_inside(cell * cell_size + lane) by {
-    cases min(lane, 3)
-  }
+    == known.is_inside(cell * cell_size + lane)
 }
 
 // Returns where the fields start that every access agrees on, for a whole cell at once.
@@ -196,20 +194,19 @@ proof fn agreed_mask_is_exact(known: Accesses, cell: Size, lane: cells.Lane) {
   prove cells.has(earlier(own, next, 3), lane) == known.is_start(at + 3)
   (byte, half, word) = (known.is_known(at, 1), known.is_known(at, 2), known.is_known(at, 4))
   free = not known.is_inside(at)
+
+  // An access is agreed on if it starts alone, inside no other, and no other starts inside it.
   prove agreed.has(lane, 1) == (byte and not half and not word and free)
   prove agreed.has(lane, 2)
     == (half and not byte and not word and free and not known.is_start(at + 1))
+
+  // A word has three more bytes to keep clear.
   prove agreed.has(lane, 4)
     == (word
       and not byte
       and not half
       and free
-      and not known.is_start(at + 1)
-      and not known.is_start(at + 2)
-      and not known.is_start(at + 3))
-  prove agreed.has(lane, 1) == known.all_agree_on(at, 1)
-  prove agreed.has(lane, 2) == known.all_agree_on(at, 2)
-  prove agreed.has(lane, 4) == known.all_agree_on(at, 4)
+      and not (known.is_start(at + 1) or known.is_start(at + 2) or known.is_start(at + 3)))
 }
 
 pub fn Accesses.untouched_in(self, cell: Size) -> u64 {
@@ -263,6 +260,8 @@ pub proof fn conflicting_mask_is_exact(known: Accesses, cell: Size, lane: cells.
     or known.is_disputed(at - 1, 4)
     or known.is_disputed(at - 2, 4)
     or known.is_disputed(at - 3, 4)
+
+  // A byte is conflicting exactly when it's in a disputed access.
   prove (starts or inside) == (known.is_touched(at) and not known.is_in_agreed_field(at))
   prove cells.has(own.all(), lane) == starts by { disputed_mask_is_exact(known, cell, lane) }
   prove every back in 1..=3 {
@@ -274,7 +273,6 @@ pub proof fn conflicting_mask_is_exact(known: Accesses, cell: Size, lane: cells.
       disputed_mask_is_exact(known, cell - 1, lane + cell_size - back)
     }
 
-    cells.later_moves_bits(before.half, own.half, back, lane)
     cells.later_moves_bits(before.word, own.word, back, lane)
   }
 

@@ -119,10 +119,6 @@ pub simd fn Swaps.convert_part(self, original: [u8], first_cell: Size, edit part
   claim every i in 0..part.size { part[i] == original[@source(first_cell * cell_size + i)] }
 
   for index in 0..part.size.ceil_div(cell_size) {
-    invariant every i in 0..min(index * cell_size, part.size) {
-      part[i] == original[@source(first_cell * cell_size + i)]
-    }
-
     (from, to) = (index * cell_size, min((index + 1) * cell_size, part.size))
     @convert_cell(original, first_cell + index, edit part[from..to])
   }
