@@ -5,7 +5,6 @@
 // the skim gives up and reports nothing.
 part skim_loops, skim_notes
 
-import arrays
 import ./facts { Collector, Reach }
 import ./machine {
   Opcode, Operation, Register, Site, constant_operand, data_start, instruction_size, register_count,
@@ -71,7 +70,7 @@ fn Parts.target(self) -> Site { u32.wrap(@constant).rotate_right(3) }
 // Opcodes that differ only in their width or comparison share a class, and so take no branch.
 type Class = damaged | ret | call | jump | move | out | add | compute | load | store | branch
 
-const classes: [Class; 256] = arrays.filled_by(byte => {
+const classes: List<Class> = List.filled_by(256, byte => {
   class_of(Opcode.all.first_where(opcode => opcode.byte == byte) else return :damaged)
 })
 
