@@ -115,27 +115,44 @@ with a list of values, or as `zero N`.
 ## Speed
 Inferring the layouts takes nearly linear time in the size of the code. Finding them in the data then
 takes a step for each field in each place where it lies, which is linear unless many different types
-or arrays overlap. Code that names a table's field by its address is read twice.
+or arrays overlap.
 
-The games in test/games.py have 16 MiB of code or of data. Most take 1 to 4 seconds and under 1 GB.
-One function of a million nested loops takes 6 seconds and 2.6 GB, and a million tables whose fields
-are named by address take up to 20 seconds and 2.1 GB. The most memory that we know of goes to a
+`test/whole_game.py 1600` writes a game of 15 MB of code and 15 MB of data, in 1,600 tables. Converting
+it on four cores, with the report and the layouts, takes about 90 ms and 38 MB. A quarter of that time
+is writing and syncing the output. Each shortcut below falls back on a general method, with the same
+answers:
+
+| Modules | The shortcut | That game, where it doesn't apply |
+|-|-|-|
+| outline, reading, facts | Each core reads a piece of the code at a time, and keeps only its new facts. | With the functions shuffled: 0.17 s, 60 MB |
+| skim | A function with at most one simple loop is read in one pass. | With loops that add up their fields: 0.85 s, 120 MB |
+| placement, sealed | Tables that lead only to each other are placed whole, and their pointers checked afterwards. | With records that are found under two types: 0.45 s, 85 MB |
+
+Accesses are kept as bit masks, so they're compared, listed and converted 64 bytes at a time. A tiny
+game takes 6 ms.
+
+The games in test/games.py have 16 MiB of code or of data. Most take under 4 seconds and under 1 GB.
+One function of a million nested loops takes 15 seconds and 2.5 GB, and a million tables whose fields
+are named by address take up to 10 seconds and 1.4 GB. The most memory that we know of goes to a
 function that keeps a sum of 8 indexes in every register, and narrows them all before each of 700,000
-places where paths meet. That takes 14 seconds and 9 GB.
+places where paths meet. That took 14 seconds and 9 GB before tuning, and no shortcut applies to it.
 
 ## What's proved, and what's tested
 Proved, for any accesses that the analysis records:
 - A 2- or 4-byte field is swapped exactly when it's accessed, and every access that overlaps it has
-  the same position and width. Swapping reverses its bytes.
-- Conflicting and untouched bytes stay as they are. Each is in the list of doubtful stretches, under
-  the right heading. Printing that list is only tested.
+  the same position and width. Swapping reverses its bytes. Joining the converted parts into the output
+  file is only tested.
+- Conflicting and untouched bytes stay as they are. Exactly those bytes are marked as doubtful, each
+  under the right heading. Turning the marks into the report's lines is only tested.
 - Converting twice with the same layouts restores the data exactly. Saving the layouts and reading
   them back is only tested.
 
-It's also proved that no code file can crash the decoder.
+It's also proved that no code can crash the general decoder. Cutting the code into functions, and
+skimming the simple ones, are only tested on damaged code.
 
 Finding the accesses is only tested: on hand-written games, on random planted layouts that have to be
 recovered exactly, on random spellings of index arithmetic that have to match a plain multiplication,
 on random tables whose fields are named in both ways, on random routes to the pointers into a table,
-and on random programs that an emulator runs in both byte orders. The running time, the assembler
-and the refusal to overwrite an input are only tested too.
+and on random programs that an emulator runs in both byte orders. src/plain/ keeps the analysis without
+its shortcuts, and the tests check that both give the same reports, layouts and data. The running time,
+the assembler and the refusal to overwrite an input are only tested too.
