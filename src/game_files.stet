@@ -1,6 +1,6 @@
 // Reads a game's files and saves the results, with the disk and the cores all at work together.
 import cores
-import file_changes
+import file_changes { Writer }
 import io
 import parallel
 import tasks
@@ -114,9 +114,25 @@ pub fn save_converted(swaps: Swaps, original: [u8], out: Path, layouts: Path?) {
 
 const part_size = 1 << 18
 
-inline fn write_converted(swaps: Swaps, original: [u8], edit writer: file_changes.Writer) {
+inline fn write_converted(swaps: Swaps, original: [u8], edit writer: Writer) {
+  // The parts that are written, end to end, are all of the converted data.
+  claim before Writer.add(_, bytes) {
+    swaps.is_converted_part(original, Writer.add.calls.size * part_size, bytes)
+      and bytes.size == min(part_size, original.size - Writer.add.calls.size * part_size)
+  }
+
+  claim if succeeds {
+    Writer.add.calls.size == original.size.ceil_div(part_size) and Writer.add never failed
+  }
+
+  claim never uses files except [Writer.add]
+
   var part = List.filled(min(part_size, original.size), u8(0))
-  for from in 0..original.size by part_size {
+  for index in 0..original.size.ceil_div(part_size) {
+    invariant Writer.add.calls.size == index
+    invariant index * part_size >= original.size or part.size == min(part_size, original.size)
+
+    from = index * part_size
     part.truncate(original.size - from)
     swaps.convert_part(original, from / cell_size, edit part)
     writer.add(part)

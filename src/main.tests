@@ -102,3 +102,21 @@ test "data isn't saved without its layouts, but layouts may be without the data"
     expect contents("layouts").ends_with("end\n")
   })
 }
+
+test "data that ends on or around the end of a part is converted to its last byte" with scenarios {
+  // A word lies across the join, at 2^18 bytes, if there's room for it.
+  size = (1 << 18) + each(-1, 0, 1, 3, 67)
+  original = List.filled_by(size, at => u8(at % 251))
+  starts = [0, 61, (1 << 18) - 6, (1 << 18) - 2, (1 << 18) + 63].filter(at => at + 4 <= size)
+  var expected = copy original, layouts = "layouts for {size} bytes\n"
+  for at in starts {
+    expected[at..at + 4].reverse()
+    layouts.add("0x{(0x1000_0000 + at).hex(8)} u32\n")
+  }
+
+  scenarios.run(main, autostart: false, files: [("layouts", "{layouts}end")], () => {
+    write_file("level", original)
+    expect run_command("apply layouts level -o out") == CommandResult {}
+    expect contents("out") == expected
+  })
+}

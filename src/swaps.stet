@@ -97,6 +97,7 @@ pub fn Swaps.convert(self, original: [u8]) -> List<u8> {
   require original.size == @size()
 
   claim result.size == original.size
+  claim @is_converted_part(original, 0, result)
 
   // Each field is reversed, and nothing else changes.
   claim every start in 0..@size() {
@@ -112,11 +113,25 @@ pub fn Swaps.convert(self, original: [u8]) -> List<u8> {
   converted
 }
 
+// Whether `part` is what the converted data has from this offset on.
+pub spec fn Swaps.is_converted_part(self, original: [u8], from: Int, part: [u8]) -> Bool {
+  0 <= from
+    and from + part.size <= original.size
+    and original.size == @size()
+    and every i in 0..part.size { part[i] == original[@source(from + i)] }
+}
+
+pub proof fn a_part_matches_the_whole(swaps: Swaps, original: [u8], from: Size, part: [u8]) {
+  require swaps.is_converted_part(original, from, part)
+
+  claim part == swaps.convert(original)[from..from + part.size]
+}
+
 // Fills `part` with the converted data from the start of this cell on.
 pub simd fn Swaps.convert_part(self, original: [u8], first_cell: Size, edit part: [u8]) {
   require original.size == @size(), first_cell * cell_size + part.size <= @size()
 
-  claim every i in 0..part.size { part[i] == original[@source(first_cell * cell_size + i)] }
+  claim part.size == old part.size and @is_converted_part(original, first_cell * cell_size, part)
 
   for index in 0..part.size.ceil_div(cell_size) {
     (from, to) = (index * cell_size, min((index + 1) * cell_size, part.size))
