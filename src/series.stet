@@ -1,5 +1,7 @@
 // Folds ranges that repeat at a fixed distance, so that a table's padding takes one line to list
 // and not one for each element.
+part proofs/folding
+
 import ./cells { Ends, cell_size }
 import ./machine { data_start }
 
@@ -10,36 +12,121 @@ pub fn Range.end(self) -> Int { @start + @size }
 // `count` ranges like `first`, each `stride` bytes after the one before.
 pub data Series { first: Range, count: Int = 1, stride: Int = 0 }
 
+// Whether the ranges are in order, and none is empty or overlaps another.
+pub spec fn are_apart(ranges: [Range]) -> Bool {
+  (every range in ranges { range.size > 0 }) and every j in 0..ranges.size {
+    every i in 0..j { ranges[i].start + ranges[i].size <= ranges[j].start }
+  }
+}
+
+pub spec fn Series.start_of(self, index: Int) -> Int { @first.start + index * @stride }
+
+pub spec fn Series.has(self, range: Range) -> Bool {
+  range.size == @first.size and any i in 0..@count { range.start == @start_of(i) }
+}
+
+// Whether the series has only these ranges, and none of them twice.
+pub spec fn Series.is_among(self, ranges: [Range]) -> Bool {
+  (@count == 1 or (@count > 1 and @stride > 0)) and every i in 0..@count {
+    any range in ranges { range.start == @start_of(i) and range.size == @first.size }
+  }
+}
+
+// Whether each of the ranges is in just one of the series, and nothing else is in any.
+pub spec fn is_folding(folded: [Series], ranges: [Range]) -> Bool {
+  (every one in folded { one.is_among(ranges) })
+    and (every range in ranges {
+      any one in folded { one.has(range) }
+    })
+    and every range in ranges, j in 0..folded.size {
+      every i in 0..j { not (folded[i].has(range) and folded[j].has(range)) }
+    }
+}
+
 const longest_pattern = 32
 const fewest_repeats = 3
 
 // The first `period` ranges occur `count` times in a row, evenly spaced.
 type Pattern { period: Int = 1, count: Int = 1, stride: Int = 0 }
 
+// Whether each range in from..to is like the one `period` before it, but `stride` bytes later.
+spec fn repeats(ranges: [Range], from: Int, to: Int, period: Int, stride: Int) -> Bool {
+  0 < period <= from and to <= ranges.size and every i in from..to {
+    ranges[i].size == ranges[i - period].size
+      and ranges[i].start == ranges[i - period].start + stride
+  }
+}
+
 // The ranges have to be in order of their starts.
 pub fn fold(ranges: [Range]) -> List<Series> {
-  var folded = List<Series>(), rest = ranges
-  while not rest.is_empty() {
-    Pattern { period, count, stride } = best_pattern(rest, _ => 0)
-    for first in rest[..period] { folded.push(Series { first, count, stride }) }
+  claim if are_apart(ranges) { is_folding(result, ranges) }
 
-    rest = rest[period * count..]
+  var folded = List<Series>(), done = 0
+  while done < ranges.size {
+    invariant 0 <= done <= ranges.size
+    invariant if are_apart(ranges) { is_folding(folded, ranges[..done]) }
+
+    pattern = best_pattern(ranges[done..], _ => 0)
+    spec before = folded
+    pattern.add_series(ranges[done..], edit folded)
+    proof if are_apart(ranges) {
+      pattern_extends_folding(before, folded, ranges, done, pattern)
+    }
+
+    done += pattern.period * pattern.count
   }
 
   folded
 }
 
+inline fn Pattern.add_series(self, ranges: [Range], edit folded: List<Series>) {
+  claim folded == old folded + @series(ranges[..@period])
+
+  for at, first in ranges[..@period] {
+    invariant folded == old folded + @series(ranges[..at])
+
+    folded.push(Series { first, count: @count, stride: @stride })
+  }
+}
+
+spec fn Pattern.series(self, firsts: [Range]) -> [Series] {
+  firsts.map(first => Series { first, count: @count, stride: @stride })
+}
+
+// Whether the ranges keep to the pattern, if `more` of them do so beyond the end of the list.
+spec fn Pattern.fits(self, ranges: [Range], more: Int) -> Bool {
+  @count >= 1
+    and @period <= ranges.size
+    and repeats(ranges, @period, min(@period * @count, ranges.size), @period, @stride)
+    and (@period * @count <= ranges.size
+      or (@period < ranges.size and @period * @count <= ranges.size + more))
+}
+
 // Finds the pattern that takes in the most ranges. If one goes on to the last of them, `beyond`
 // is given its stride, and says how many more ranges keep to it.
 fn best_pattern(ranges: [Range], beyond: fn(Int) -> Int) -> Pattern {
+  require ranges.size > 0
+
+  claim result.fits(
+    ranges,
+    if result.period * result.count > ranges.size { beyond(result.stride) } else { 0 },
+  )
+
   var best = Pattern {}, multiples = u64(0)
   for period in 1..=min(longest_pattern, ranges.size - 1) {
+    invariant best.fits(
+      ranges,
+      if best.period * best.count > ranges.size { beyond(best.stride) } else { 0 },
+    )
+
     if cells.has(multiples, period) { continue }
     stride = ranges[period].start - ranges[0].start
     var end = period
     while end < ranges.size
         and ranges[end].size == ranges[end - period].size
         and ranges[end].start - ranges[end - period].start == stride {
+      invariant period <= end and repeats(ranges, period, end, period, stride)
+
       end += 1
     }
 
