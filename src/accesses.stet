@@ -247,7 +247,7 @@ proof fn disputed_mask_is_exact(known: Accesses, cell: Size, lane: cells.Lane) {
 }
 
 pub proof fn conflicting_mask_is_exact(known: Accesses, cell: Size, lane: cells.Lane) {
-  require cell * cell_size + lane < known.size
+  require cell < known.starts.size
 
   spec at = cell * cell_size + lane
   claim cells.has(known.conflicting_in(cell), lane)

@@ -1,4 +1,5 @@
-import ./series { Range }
+import ./series { Range, Series }
+import ./stretches
 
 type Offset = Int where 0 <= it <= 12
 
@@ -36,10 +37,11 @@ test "each byte's verdict matches a comparison of every pair" (list: List<(Offse
 
 test "the stretches are as long as they can be" {
   accesses = noted([(2, 2), (4, 4), (7, 2)])
-  expect series.marked(16, cell => series.runs(cell, each => accesses.untouched_in(each)))
-    == [Range { start: 0, size: 2 }, Range { start: 9, size: 7 }]
-  expect series.marked(16, cell => series.runs(cell, each => accesses.conflicting_in(each)))
-    == [Range { start: 4, size: 5 }]
+  expect stretches.untouched(accesses) == [
+    Series { first: Range { start: 0, size: 2 } },
+    Series { first: Range { start: 9, size: 7 } },
+  ]
+  expect stretches.conflicting(accesses) == [Range { start: 4, size: 5 }]
 }
 
 test "a cell's masks match its bytes' verdicts, even at its ends" (list: List<(Offset, Width)>) {

@@ -3,6 +3,7 @@ import ./accesses { Width }
 import ./machine { Site }
 import ./placement { Placement }
 import ./series { Range, Series }
+import ./stretches
 import ./types { TypeId }
 
 // One of the instructions that disagree about some bytes.
@@ -30,13 +31,7 @@ pub fn list(found: Placement) -> List<Text> {
     for each in series.fold(ranges) { lines.push(reason.line(each)) }
   }
 
-  known = found.accesses
-  for each in series.fold_marked(
-    known.size,
-    cell => series.runs(cell, c => known.untouched_in(c)),
-  ) {
-    lines.push(Reason.untouched.line(each))
-  }
+  for each in stretches.untouched(found.accesses.value) { lines.push(Reason.untouched.line(each)) }
 
   lines
 }
@@ -63,12 +58,9 @@ fn dereferenced_sites(found: Placement, uses: [(Site, TypeId)]) -> List<Site> {
 // The reasons come in order of importance, and each one's ranges in order of their starts.
 fn doubtful_ranges(found: Placement) -> Map<Reason, List<Range>> {
   var ranges = Map<Reason, List<Range>>()
-  (known, size) = (found.accesses, found.accesses.size)
-  if found.may_have_conflicts() {
-    conflicts = series.marked(size, cell => series.runs(cell, each => known.conflicting_in(each)))
-    for i, witnesses in find_witnesses(found, conflicts) {
-      ranges.get_or_insert(:conflict(witnesses), []).push(conflicts[i])
-    }
+  (conflicts, size) = (stretches.conflicting(found.accesses.value), found.accesses.size)
+  for i, witnesses in find_witnesses(found, conflicts) {
+    ranges.get_or_insert(:conflict(witnesses), []).push(conflicts[i])
   }
 
   for start in found.strays {

@@ -115,6 +115,7 @@ fn Placement.undone(take self) -> Inference {
   Inference { data_size: data.size, types, globals, untraced, numbers, blurred }
 }
 
+// A hopeful attempt gives up at a conflict, since it can't name the instructions that disagree.
 fn Placement.finish(edit self) {
   match @attempt {
     :hopeful => if not @is_sealing_sound() or @noted.has_conflict() { @attempt = :abandoned }
@@ -127,9 +128,6 @@ fn Placement.finish(edit self) {
   @accesses = Frozen.of(replace(edit @noted, Accesses.new(0)))
   @strays.sort_by_int(at => at)
 }
-
-// A hopeful attempt gives up at a conflict, since it can't name the instructions that disagree.
-pub fn Placement.may_have_conflicts(self) -> Bool { @attempt is :careful }
 
 // Does one piece of the work, and returns false if there's none left. All that's certain comes
 // before any guess, so that a guess has as many neighbors as possible to stop at.

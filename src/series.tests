@@ -46,8 +46,8 @@ test "folding marks gives the same series as folding a list, and as the plain ve
     ends[(range.end() - 1) / cell_size].lasts |= cells.only((range.end() - 1) % cell_size)
   }
 
-  expect marked(size, cell => ends[cell]) == ranges
-  expect fold_marked(size, cell => ends[cell]) == fold(ranges)
+  expect marked(size, proof_only(ranges), cell => ends[cell]) == ranges
+  expect fold_marked(size, proof_only(ranges), cell => ends[cell]) == fold(ranges)
   plain =
     plain_series.fold(ranges.map(each => plain_series.Range { start: each.start, size: each.size }))
   expect "{fold(ranges)}" == "{plain}"

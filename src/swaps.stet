@@ -49,6 +49,20 @@ pub inline fn Swaps.ends_in(self, cell: Size) -> Ends {
   }
 }
 
+pub proof fn ends_match_widths(swaps: Swaps, cell: Size, lane: cells.Lane) {
+  require cell * cell_size < swaps.size()
+
+  spec at = cell * cell_size + lane
+  spec ends = swaps.ends_in(cell)
+  claim cells.has(ends.firsts, lane) == (swaps.width_at(at) > 0)
+  claim cells.has(ends.lasts, lane)
+    == ((at >= 1 and swaps.width_at(at - 1) == 2) or (at >= 3 and swaps.width_at(at - 3) == 4))
+
+  known = swaps.fields
+  prove cells.has(ends.firsts, lane) == (known.is_known(at, 2) or known.is_known(at, 4))
+  prove cells.has(ends.lasts, lane) == (known.is_known(at - 1, 2) or known.is_known(at - 3, 4))
+}
+
 // Returns how many fields there are, and how many bytes they have.
 pub simd fn Swaps.totals(self) -> (Int, Int) {
   var halves = 0, words = 0

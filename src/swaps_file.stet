@@ -7,6 +7,7 @@
 //   end
 import ./machine { data_start }
 import ./series
+import ./swap_series
 import ./swaps { Swaps }
 
 pub table Problem | message: LogLine {
@@ -25,7 +26,7 @@ Mistake is Shown {
 
 pub fn encode(swaps: Swaps) -> Text {
   var text = "layouts for {swaps.size()} bytes\n"
-  for each in series.fold_marked(swaps.size(), cell => swaps.ends_in(cell)) {
+  for each in swap_series.folded(swaps) {
     text.add("{series.address(each.first.start)} u{8 * each.first.size}{each.repeats()}\n")
   }
 

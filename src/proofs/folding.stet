@@ -109,3 +109,9 @@ proof fn pattern_extends_folding(
   foldings_join(before, pattern.series(taken[..pattern.period]), ranges[..done], taken)
   prove ranges[..done] + taken == ranges[..done + pattern.period * pattern.count]
 }
+
+pub proof fn folding_keeps_bytes(folded: [Series], ranges: [Range]) {
+  require is_folding(folded, ranges)
+
+  claim every at: Int { is_in_series(folded, at) == is_in_range(ranges, at) }
+}
