@@ -3,7 +3,7 @@ import ./accesses { Width }
 import ./machine { Site }
 import ./placement { Placement }
 import ./series { Range, Series }
-import ./stretches
+import ./stretches { Kind }
 import ./types { TypeId }
 
 // One of the instructions that disagree about some bytes.
@@ -11,6 +11,8 @@ data Witness { width: Width, phase: Int, site: Site }
 
 // Why some bytes of the data are doubtful.
 type Reason = conflict(List<Witness>) | guessed(stride: Int, site: Site) | stray | untouched
+
+data Doubt { reason: Reason, bytes: Series }
 
 // Returns a line for each doubt, or for each series of doubts that repeat.
 pub fn list(found: Placement) -> List<Text> {
@@ -27,11 +29,7 @@ pub fn list(found: Placement) -> List<Text> {
     lines.push("outside    {code(site)} reaches outside the data")
   }
 
-  for reason, ranges in doubtful_ranges(found) {
-    for each in series.fold(ranges) { lines.push(reason.line(each)) }
-  }
-
-  for each in stretches.untouched(found.accesses.value) { lines.push(Reason.untouched.line(each)) }
+  for doubt in doubtful_bytes(found) { lines.push(doubt.reason.line(doubt.bytes)) }
 
   lines
 }
@@ -55,24 +53,115 @@ fn dereferenced_sites(found: Placement, uses: [(Site, TypeId)]) -> List<Site> {
   sites
 }
 
-// The reasons come in order of importance, and each one's ranges in order of their starts.
-fn doubtful_ranges(found: Placement) -> Map<Reason, List<Range>> {
-  var ranges = Map<Reason, List<Range>>()
-  (conflicts, size) = (stretches.conflicting(found.accesses.value), found.accesses.size)
-  for i, witnesses in find_witnesses(found, conflicts) {
-    ranges.get_or_insert(:conflict(witnesses), []).push(conflicts[i])
+// The reasons come in order of importance.
+fn doubtful_bytes(found: Placement) -> List<Doubt> {
+  // Every conflicting or untouched byte is listed under its own heading, and no other byte is.
+  claim every at: Int {
+    (any doubt in result { doubt.reason is :conflict(_) and doubt.bytes.covers(at) })
+      == Kind.conflicting.applies(found.accesses.value, at)
   }
 
-  for start in found.strays {
-    ranges.get_or_insert(:stray, []).push(Range { start, size: 4 })
+  claim every at: Int {
+    (any doubt in result { doubt.reason is :untouched and doubt.bytes.covers(at) })
+      == Kind.untouched.applies(found.accesses.value, at)
   }
 
-  var guesses = found.guesses()
+  untouched = with_reason(:untouched, stretches.untouched(found.accesses.value))
+  conflicting_bytes(found) + strays_and_guesses(found) + untouched
+}
+
+spec fn is_listed(doubts: [Doubt], at: Int) -> Bool {
+  any doubt in doubts { doubt.bytes.covers(at) }
+}
+
+fn with_reason(reason: Reason, folded: [Series]) -> List<Doubt> {
+  claim every doubt in result { doubt.reason == reason }
+  claim every at: Int { is_listed(result, at) == series.is_in_series(folded, at) }
+
+  folded.map(bytes => Doubt { reason, bytes })
+}
+
+// Conflicts are folded together only if the same instructions disagree about them.
+fn conflicting_bytes(found: Placement) -> List<Doubt> {
+  claim every doubt in result { doubt.reason is :conflict(_) }
+  claim every at: Int {
+    is_listed(result, at) == Kind.conflicting.applies(found.accesses.value, at)
+  }
+
+  ranges = stretches.conflicting(found.accesses.value)
+  groups = grouped(ranges, find_witnesses(found, ranges))
+  var doubts = List<Doubt>()
+  for witnesses, same in groups {
+    invariant every doubt in doubts { doubt.reason is :conflict(_) }
+    invariant every at: Int {
+      if is_listed(doubts, at) { series.is_in_range(ranges, at) }
+    }
+
+    invariant every key, done in groups {
+      _rest.has(key) or every at: Int {
+        if series.is_in_range(done, at) { is_listed(doubts, at) }
+      }
+    }
+
+    folded = series.fold(same)
+    proof series.folding_keeps_bytes(folded, same)
+    spec before = doubts
+    doubts.append(with_reason(:conflict(witnesses), folded))
+    prove every at: Int {
+      is_listed(doubts, at) == (is_listed(before, at) or series.is_in_range(same, at))
+    }
+  }
+
+  doubts
+}
+
+fn grouped(ranges: [Range], witnesses: [List<Witness>]) -> Map<List<Witness>, List<Range>> {
+  proved require series.are_apart(ranges)
+
+  claim every _, same in result {
+    series.are_apart(same) and every range in same { ranges.has(range) }
+  }
+
+  claim every range in ranges {
+    any _, same in result { same.has(range) }
+  }
+
+  var groups = Map<List<Witness>, List<Range>>()
+  for i, range in ranges {
+    invariant i <= witnesses.size
+    invariant every _, same in groups {
+      series.are_apart(same) and every done in same { ranges[..i].has(done) }
+    }
+
+    invariant every j in 0..i {
+      groups.get(witnesses[j]) is some(same) and same.has(ranges[j])
+    }
+
+    groups.get_or_insert(witnesses[i], []).push(range)
+  }
+
+  groups
+}
+
+fn strays_and_guesses(found: Placement) -> List<Doubt> {
+  claim every doubt in result { doubt.reason is :stray | :guessed(..) }
+
+  var doubts = with_reason(:stray, series.fold(found.strays.map(start => Range { start, size: 4 })))
+  for (stride, site), ranges in guessed_ranges(found) {
+    doubts.append(with_reason(:guessed(stride, site), series.fold(ranges)))
+  }
+
+  doubts
+}
+
+// Returns the guessed arrays by their stride and instruction, in order of their starts.
+fn guessed_ranges(found: Placement) -> Map<(Int, Site), List<Range>> {
+  var ranges = Map<(Int, Site), List<Range>>(), guesses = found.guesses()
   guesses.sort_by_int(run => min(run.first, run.offset_of(run.count - 1)))
   for run in guesses {
     start = min(run.first, run.offset_of(run.count - 1))
-    range = Range { start, size: min(run.count * run.stride.abs(), size - start) }
-    edit same = ranges.get_or_insert(:guessed(run.stride.abs(), run.site), [])
+    range = Range { start, size: min(run.count * run.stride.abs(), found.accesses.size - start) }
+    edit same = ranges.get_or_insert((run.stride.abs(), run.site), [])
     if same.last() != range { same.push(range) }
   }
 

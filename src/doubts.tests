@@ -1,3 +1,4 @@
+import random
 import ./helpers { dungeon, with_placement }
 
 test "the example's doubts" {
@@ -66,4 +67,49 @@ test "a step that's longer than the data is outside it" {
   source = "func 0\n move r0, a\n call r0, f\n ret 0\n a: u8 0\n"
     + "f: func 1\n load8 r1, [r0]\n add r0, r0, 0x80000000\n call r0, f\n ret 0"
   expect with_placement(source, list) == ["outside    code 0x38 reaches outside the data"]
+}
+
+// Reads the lines as a person would, and returns the headings that each byte is listed under.
+fn headings_by_byte(lines: [Text], size: Size) -> List<Text> {
+  var headings = List.filled(size, Text())
+  for line in lines {
+    words = line.cut(':').0.words().list()
+    first = number(words[1].trim_prefix("0x"), 16) - 0x1000_0000
+    (count, stride) = if words.size == 4 {
+      (1, 0)
+    } else {
+      (number(words[4], 10), number(words[7], 10))
+    }
+
+    for i in 0..count {
+      for byte in 0..number(words[2], 10) { headings[first + i * stride + byte].add(words[0]) }
+    }
+  }
+
+  headings
+}
+
+fn number(digits: Str, radix: Int) -> Int {
+  digits.replace(",", "").parse_digits(radix) else panic("{digits} isn't a number")
+}
+
+test "the printed lines name each doubtful byte once, under its own heading" (seed: u64) {
+  var rng = random.new(seed), source = "func 0\n load8 r0, [r15+d]\n"
+  size = rng.between(1100, 1200)
+  for _ in 0..rng.between(1, 6) {
+    (count, stride) = (1 << rng.below(8), [4, 6, 8][rng.below(3)])
+    first = rng.between(0, size - count * stride)
+    source.add("band r1, r0, {count - 1}\n mul r1, r1, {stride}\n")
+    source.add("load{8 << rng.below(3)} r1, [r1+d+{first}]\n")
+  }
+
+  with_placement("{source} ret 0\n d: zero {size}", found => {
+    expect headings_by_byte(list(found), size) == List.filled_by(size, at => {
+      Text(match found.accesses.verdict(at) {
+        :agreed => ""
+        :conflicting => "conflict"
+        :untouched => "untouched"
+      })
+    })
+  })
 }
