@@ -1,5 +1,6 @@
 import random
-import ./helpers { dungeon, with_placement }
+import ./assembler
+import ./helpers { compared, dungeon, with_placement }
 
 test "the example's doubts" {
   expect with_placement(dungeon, list) == [
@@ -112,4 +113,15 @@ test "the printed lines name each doubtful byte once, under its own heading" (se
       })
     })
   })
+}
+
+fn is_blurred(index: Str) -> Bool {
+  game = assembler.assemble("func 1\n {index}\n load16 r0, [r1+d]\n ret 0\n d: zero 64")
+  compared(game.code, game.data).doubts.any(line => line.starts_with("blurred"))
+}
+
+test "a mask with a hole in it skips elements, so its array is blurred" {
+  expect is_blurred("band r1, r0, {each(0x0a, 0x32)}")
+  expect is_blurred("move r1, 0x32\n band r1, r1, r0")
+  expect not is_blurred("band r1, r0, {each(0, 2, 0x0e, 0x30, -2)}")
 }

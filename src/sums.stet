@@ -89,7 +89,12 @@ pub fn compute(operation: Operation, left: Sum, right: Sum, site: Site, data_siz
     :shl if right.single() is some(bits) => left.times(i32.wrap(1 << (bits & 31)))
     else => {
       known = value.scrambled(operation, left.value(), right.value(), data_size)
-      made_from(site, known, Int(operation), left, right.fingerprint())
+      made = made_from(site, known, Int(operation), left, right.fingerprint())
+      if operation is :band and (right.single() else left.single()) is some(mask) {
+        made.masked_by(u32.wrap(mask))
+      } else {
+        made
+      }
     }
   }
 }

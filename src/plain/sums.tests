@@ -82,7 +82,12 @@ pub fn compute(operation: Operation, left: Sum, right: Sum, site: Site, data_siz
     :shl if right.single() is some(bits) => left.times(i32.wrap(1 << (bits & 31)))
     else => {
       known = value.scrambled(operation, left.value(), right.value(), data_size)
-      made_from(site, known, Int(operation), left, right.fingerprint())
+      made = made_from(site, known, Int(operation), left, right.fingerprint())
+      if operation is :band and (right.single() else left.single()) is some(mask) {
+        made.masked_by(u32.wrap(mask))
+      } else {
+        made
+      }
     }
   }
 }
@@ -764,6 +769,13 @@ fn Sum.fingerprint(self) -> u64 {
 fn made_from(site: Site, known: Value, kind: Int, left: Sum, right: u64) -> Sum {
   origin = mix(mix(left.fingerprint(), u64(kind)), right)
   sum_of([Term { name: :result(site), value: known, origin }], 0)
+}
+
+// A mask with a hole in it, such as 5, skips some of the numbers below it.
+fn Sum.masked_by(self, mask: u32) -> Sum {
+  filled = mask | (mask -% 1)
+  if filled & (filled +% 1) == 0 or @single() is not none { return self }
+  sum_of(@terms.map(term => Term { ..term, trust: :blurred }), @constant)
 }
 
 pub fn loaded(site: Site, transfer: Transfer, address: Sum) -> Sum {
