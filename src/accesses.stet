@@ -99,6 +99,9 @@ pub fn Accesses.note(edit self, at: Size, width: Width) {
 
 // The spec's rule: the field is accessed, and any access that shares a byte with it has the same
 // position and width.
+//
+// Keep claims about this proved. A `tested claim` only samples `i` and `w`, so it misses a rival
+// access and takes a conflict for agreement. stet then shrinks that "failing case", and drops it.
 pub spec fn Accesses.all_agree_on(self, at: Int, width: Int) -> Bool {
   @is_known(at, width) and every i: Int, w: Int {
     if @is_known(i, w) and i < at + width and at < i + w { i == at and w == width }
