@@ -125,3 +125,11 @@ test "a mask with a hole in it skips elements, so its array is blurred" {
   expect is_blurred("move r1, 0x32\n band r1, r1, r0")
   expect not is_blurred("band r1, r0, {each(0, 2, 0x0e, 0x30, -2)}")
 }
+
+test "paths that choose unevenly spaced offsets skip elements, so their array is blurred" {
+  start = each("move r2, 0", "band r2, r0, 1\n mul r2, r2, 32")
+  for (third, skips) in [(4, false), (10, true)] {
+    choices = [0, 2, third].map(offset => "add r1, r2, {offset}\n")
+    expect is_blurred("{start}\n {choices.join("beq r0, r15, chosen\n")} chosen:") == skips
+  }
+}

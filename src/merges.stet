@@ -17,11 +17,11 @@ pub type Join = covered | grown(Sum) | unlike
 // of one element, the choice becomes one more index, with this name.
 pub fn Sum.joined(self, arriving: Sum, name: Base, growth: fn(Base) -> Growth) -> Join {
   (distance, has_choice) = (arriving.constant -% @constant, @find(name) is not none)
-  if distance == 0 and not has_choice { return @joined_alike(arriving, growth) }
+  if distance == 0 and not has_choice { return @joined_alike(arriving, name, growth) }
   other = arriving.shifted(0 -% distance).choosing(name, distance) else return :unlike
-  if has_choice { return @joined_alike(other, growth) }
+  if has_choice { return @joined_alike(other, name, growth) }
   own = @choosing(name, 0) else return :unlike
-  both = own.joined_alike(other, growth)
+  both = own.joined_alike(other, name, growth)
   if both is :covered { :grown(own) } else { both }
 }
 
@@ -42,7 +42,7 @@ fn Sum.choosing(self, name: Base, offset: i32) -> Sum? {
   sum_of(@terms().list() + [choice], @constant)
 }
 
-fn Sum.joined_alike(self, arriving: Sum, growth: fn(Base) -> Growth) -> Join {
+fn Sum.joined_alike(self, arriving: Sum, choice: Base, growth: fn(Base) -> Growth) -> Join {
   if @constant != arriving.constant or @terms().size != arriving.terms().size { return :unlike }
   if @terms().all(
     known => arriving.find(known.name) is some(at) and known.is_settled_with(arriving.terms()[at])
@@ -54,7 +54,8 @@ fn Sum.joined_alike(self, arriving: Sum, growth: fn(Base) -> Growth) -> Join {
   terms.reserve_exact(@terms().size)
   for known in @terms() {
     other = arriving.terms()[arriving.find(known.name) else return :unlike]
-    term = known.joined(other, growth) else return :unlike
+    var term = known.joined(other, growth) else return :unlike
+    if term.name == choice { term = term.spanning(known, other) }
     has_grown = has_grown or term.knowledge() != known.knowledge()
     terms.push(term)
   }
@@ -106,6 +107,12 @@ fn Term.with_doubts_of(self, earlier: Term) -> Term {
   }
 }
 
+// Paths that choose 0, 2 and 10 give the stride 2, so it takes the gap to show what's filled in.
+fn Term.spanning(self, one: Term, other: Term) -> Term {
+  gap = u32.of(one.value.span.gap_to(other.value.span)) else u32.max_value()
+  Term { ..self, widest_stride: max(@widest_stride, gap) }
+}
+
 // Whether `wider` says less about the value of this name than `other`, which has another base.
 fn covers(wider: Value, other: Value, name: Base) -> Bool {
   pointer_rank(wider.base) == 1 and (other.base is :number or wider.base == name)
@@ -132,7 +139,7 @@ pub fn Sum.merged(self, arriving: Sum, name: Base, growth: Growth, enters_loop: 
   // Where the bases differ, each path is assigned to a new one, and has its doubts listed there.
   doubted = other.with_doubts_of(known)
   both = if known.value.base == other.value.base {
-    Term { ..doubted, value: growth.apply(known.value, other.value) }
+    Term { ..doubted, value: growth.apply(known.value, other.value) }.spanning(known, other)
   } else if known.value.base == name {
     Term { ..known, origin: doubted.origin }
   } else {

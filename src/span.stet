@@ -103,6 +103,11 @@ pub fn Span.join(self, other: Span) -> Span {
   spaced(@anchor, stride, min(@lowest, other.lowest), max(@highest, other.highest))
 }
 
+// Returns how far apart their nearest members are, or 0 if their bounds overlap.
+pub inline fn Span.gap_to(self, other: Span) -> Int {
+  max(max(@lowest - other.highest, other.lowest - @highest), 0)
+}
+
 // Like join, but an end that moves goes all the way at once, so that a loop's analysis doesn't take
 // a pass for each of its iterations. It stops short of `stop`, the number that the loop compares
 // with, if that's ahead of it. A loop that includes `stop` takes one more widening to reach it.

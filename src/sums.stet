@@ -16,7 +16,7 @@ type Term {
   is_offset: Bool = false,  // Whether the way that it was added shows that it isn't the pointer.
   // Values with different names but one origin may be the same number, or multiples of it.
   origin: u64,
-  widest_stride: u32 = 0,  // For a value that's been merged, the widest stride on any one path.
+  widest_stride: u32 = 0,  // For a merged value, the widest step on one path or between two.
   trust: Trust = :exact,
   // The rest say how the code put the sum together, which decides how its arrays are described.
   shift: i32 = 0,  // The part of the sum's constant that goes with this term.

@@ -69,6 +69,11 @@ pub fn Span.join(self, other: Span) -> Span {
   spaced(@anchor, stride, low, high)
 }
 
+pub fn Span.gap_to(self, other: Span) -> Int {
+  if @high is some(high) and other.low is some(low) and high < low { return low - high }
+  if other.high is some(high) and @low is some(low) and high < low { low - high } else { 0 }
+}
+
 // Like join, but an end that moves goes all the way at once, so that a loop's analysis doesn't take
 // a pass for each of its iterations. It stops short of `stop`, the number that the loop compares
 // with, if that's ahead of it. A loop that includes `stop` takes one more widening to reach it.

@@ -15,7 +15,7 @@ type Term {
   is_offset: Bool = false,  // Whether the way that it was added shows that it isn't the pointer.
   // Values with different names but one origin may be the same number, or multiples of it.
   origin: u64,
-  widest_stride: u32 = 0,  // For a value that's been merged, the widest stride on any one path.
+  widest_stride: u32 = 0,  // For a merged value, the widest step on one path or between two.
   trust: Trust = :exact,
   // The rest say how the code put the sum together, which decides how its arrays are described.
   shift: i32 = 0,  // The part of the sum's constant that goes with this term.
@@ -577,9 +577,9 @@ fn Growth.apply(self, known: Value, arriving: Value) -> Value {
 // fields of one element, the choice becomes one more index, with this name.
 pub fn Sum.joined(self, arriving: Sum, name: Base, growth: fn(Base) -> Growth) -> Sum? {
   (distance, has_choice) = (arriving.constant -% @constant, @find(name) is not none)
-  if distance == 0 and not has_choice { return @joined_alike(arriving, growth) }
+  if distance == 0 and not has_choice { return @joined_alike(arriving, name, growth) }
   other = try arriving.shifted(0 -% distance).choosing(name, distance)
-  (if has_choice { self } else { try @choosing(name, 0) }).joined_alike(other, growth)
+  (if has_choice { self } else { try @choosing(name, 0) }).joined_alike(other, name, growth)
 }
 
 // Adds a term for the offset of a field, if that's within an element of every index.
@@ -599,12 +599,13 @@ fn Sum.choosing(self, name: Base, offset: i32) -> Sum? {
   sum_of(@terms.value + [choice], @constant)
 }
 
-fn Sum.joined_alike(self, arriving: Sum, growth: fn(Base) -> Growth) -> Sum? {
+fn Sum.joined_alike(self, arriving: Sum, choice: Base, growth: fn(Base) -> Growth) -> Sum? {
   if @constant != arriving.constant or @terms.size != arriving.terms.size { return none }
   var terms = List<Term>(), has_grown = false
   for known in @terms.value {
     other = arriving.terms[try arriving.find(known.name)]
-    term = try known.joined(other, growth)
+    var term = try known.joined(other, growth)
+    if term.name == choice { term = term.spanning(known, other) }
     has_grown = has_grown or term.knowledge() != known.knowledge()
     terms.push(term)
   }
@@ -647,6 +648,12 @@ fn Term.with_doubts_of(self, earlier: Term) -> Term {
   }
 }
 
+// Paths that choose 0, 2 and 10 give the stride 2, so it takes the gap to show what's filled in.
+fn Term.spanning(self, one: Term, other: Term) -> Term {
+  gap = u32.of(one.value.span.gap_to(other.value.span)) else u32.max_value()
+  Term { ..self, widest_stride: max(@widest_stride, gap) }
+}
+
 // Whether `wider` says less about the value of this name than `other`, which has another base.
 fn covers(wider: Value, other: Value, name: Base) -> Bool {
   pointer_rank(wider.base) == 1 and (other.base is :number or wider.base == name)
@@ -673,7 +680,7 @@ pub fn Sum.merged(self, arriving: Sum, name: Base, growth: Growth, enters_loop: 
   // Where the bases differ, each path is assigned to a new one, and has its doubts listed there.
   doubted = other.with_doubts_of(known)
   both = if known.value.base == other.value.base {
-    Term { ..doubted, value: growth.apply(known.value, other.value) }
+    Term { ..doubted, value: growth.apply(known.value, other.value) }.spanning(known, other)
   } else if known.value.base == name {
     Term { ..known, origin: doubted.origin }
   } else {
