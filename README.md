@@ -70,6 +70,7 @@ same layouts as `i * 12`, and `i * 12 + j * 2` gives records that each hold an a
 | Adds an index to a copy of itself that it loaded or masked separately, or worked out on each of two paths. | blurred |
 | Masks an index by a constant whose bits aren't all next to each other, such as 5. | blurred |
 | Chooses among three or more offsets that are unevenly spaced, or that come in an order which leaves a gap. | blurred |
+| Adds two indexes that the same paths choose, other than by going round a loop. | blurred |
 | Has a stride that differs between paths, or steps a pointer or an offset along each record. | blurred, or guessed if nothing limits it |
 | Passes a partly scaled index through memory, a call or any other operation. It's then a new index. | guessed, unless the code limits it again |
 

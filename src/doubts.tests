@@ -133,3 +133,10 @@ test "paths that choose unevenly spaced offsets skip elements, so their array is
     expect is_blurred("{start}\n {choices.join("beq r0, r15, chosen\n")} chosen:") == skips
   }
 }
+
+test "two indexes that the same paths choose may skip elements, so their array is blurred" {
+  expect is_blurred("beq r0, r15, a\n move r1, 2\n move r2, 8\n a: add r1, r1, r2")
+  expect not is_blurred(
+    "beq r0, r15, a\n move r1, 2\n a: blt r0, r1, b\n move r2, 8\n b: add r1, r1, r2"
+  )
+}

@@ -104,6 +104,7 @@ fn Term.with_doubts_of(self, earlier: Term) -> Term {
     origin: if earlier.origin == origin_of(@name) { @origin } else { earlier.origin },
     widest_stride: max(@widest_stride, earlier.widest_stride),
     trust: @trust.and_also(earlier.trust),
+    is_looped: @is_looped or earlier.is_looped,
   }
 }
 
@@ -122,7 +123,7 @@ pub fn Sum.is_named(self, name: Base) -> Bool { @terms() is [only] and only.name
 
 // Returns the same value as a loop starts with it. What the loop makes of it has a new origin.
 pub fn Sum.entering_loop(self, name: Base) -> Sum {
-  sum_of([Term { ..@collapsed(name), origin: origin_of(name) }], 0)
+  sum_of([Term { ..@collapsed(name), origin: origin_of(name), is_looped: true }], 0)
 }
 
 // Returns a value of this name that covers both, or none if this is one.

@@ -21,11 +21,22 @@ fn Sum.lasting_trust(self) -> Trust {
   var trust = Trust.exact
   for position, term in @terms() {
     is_repeated = not term.is_pointer()
-      and @terms()[..position].any(other => other.origin == term.origin and not other.is_pointer())
+      and @terms()[..position].any(other => other.may_move_with(term) and not other.is_pointer())
     trust = trust.and_also(term.trust).and_also(if is_repeated { :blurred } else { :exact })
   }
 
   trust
+}
+
+// Whether some pairs of the two values may never occur. Where paths meet, each brings its own pair.
+// A loop's head is let off, since nested loops often share one.
+fn Term.may_move_with(self, other: Term) -> Bool {
+  if @origin == other.origin { return true }
+  (:merged(own, _), :merged(others, _)) = (@name, other.name) else return false
+  own == others
+    and not (@is_looped or other.is_looped)
+    and @value.span.stride != 0
+    and other.value.span.stride != 0
 }
 
 // Whether merging has added offsets between those that one of the paths had.

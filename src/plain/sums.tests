@@ -17,6 +17,7 @@ type Term {
   origin: u64,
   widest_stride: u32 = 0,  // For a merged value, the widest step on one path or between two.
   trust: Trust = :exact,
+  is_looped: Bool = false,  // Whether it's merged at the head of a loop that changes it.
   // The rest say how the code put the sum together, which decides how its arrays are described.
   shift: i32 = 0,  // The part of the sum's constant that goes with this term.
   inset: i32 = 0,  // The part of the shift that's an offset within an element.
@@ -645,6 +646,7 @@ fn Term.with_doubts_of(self, earlier: Term) -> Term {
     origin: if earlier.origin == origin_of(@name) { @origin } else { earlier.origin },
     widest_stride: max(@widest_stride, earlier.widest_stride),
     trust: @trust.and_also(earlier.trust),
+    is_looped: @is_looped or earlier.is_looped,
   }
 }
 
@@ -663,7 +665,7 @@ pub fn Sum.is_named(self, name: Base) -> Bool { @terms.value is [only] and only.
 
 // Returns the same value as a loop starts with it. What the loop makes of it has a new origin.
 pub fn Sum.entering_loop(self, name: Base) -> Sum {
-  sum_of([Term { ..@collapsed(name), origin: origin_of(name) }], 0)
+  sum_of([Term { ..@collapsed(name), origin: origin_of(name), is_looped: true }], 0)
 }
 
 // Returns a value of this name that covers both.
@@ -712,11 +714,22 @@ fn Sum.lasting_trust(self) -> Trust {
   var trust = Trust.exact
   for position, term in @terms.value {
     is_repeated = not term.is_pointer()
-      and @terms[..position].any(other => other.origin == term.origin and not other.is_pointer())
+      and @terms[..position].any(other => other.may_move_with(term) and not other.is_pointer())
     trust = trust.and_also(term.trust).and_also(if is_repeated { :blurred } else { :exact })
   }
 
   trust
+}
+
+// Whether some pairs of the two values may never occur. Where paths meet, each brings its own pair.
+// A loop's head is let off, since nested loops often share one.
+fn Term.may_move_with(self, other: Term) -> Bool {
+  if @origin == other.origin { return true }
+  (:merged(own, _), :merged(others, _)) = (@name, other.name) else return false
+  own == others
+    and not (@is_looped or other.is_looped)
+    and @value.span.stride != 0
+    and other.value.span.stride != 0
 }
 
 // Whether merging has added offsets between those that one of the paths had.
