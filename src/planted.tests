@@ -2,7 +2,8 @@
 // convert every field and nothing else.
 import random { Rng }
 import ./assembler
-import ./helpers { compared }
+import ./emulator
+import ./helpers { compared, known_accesses }
 
 type Kind =
   | number(width: Int)
@@ -133,7 +134,13 @@ test "planted layouts are recovered exactly" (seed: u64) {
   game.code.add("ret 0\n")
   for record in 0..4 { game.add_visitor(record) }
 
-  found = compared(assembler.assemble(game.code).code, game.big)
+  code = assembler.assemble(game.code).code
+  found = compared(code, game.big)
   expect found.doubts.filter(line => not line.starts_with("untouched")) == []
   expect found.swaps.convert(game.big) == game.little
+
+  // An extra access to a single byte swaps nothing, but would hide that it's untouched.
+  ran = emulator.run(code, game.big, false, 10_000_000)
+  expect ran.is_finished
+  expect known_accesses(code, game.big) == Set.of(ran.accesses).keys().sorted()
 }

@@ -1,0 +1,137 @@
+// An access that's known but never made would swap text, with no doubt listed. These games have so
+// few inputs that the emulator can try them all, and so find every access that's real.
+import random { Rng }
+import ./assembler
+import ./emulator
+import ./helpers { compared, known_accesses }
+
+// Input i is the data's byte i, and `inputs[i]` has a value for each way that it can go.
+type Game {
+  rng: Rng,
+  code: Text = "func 0\n",
+  inputs: List<List<u8>> = [],
+  tail: Text = "",
+  tables: Int = 0,
+}
+
+fn Game.read_input(edit self, register: Str, take values: List<u8>) {
+  @code.add("load8 {register}, [r15+d+{@inputs.size}]\n")
+  @inputs.push(values)
+}
+
+// Puts an index in r7, r8 or r9, which a mask, a comparison, a loop or a choice limits.
+fn Game.add_index(edit self, index: Int) {
+  r = "r{7 + index}"
+  (low, high, step) = (@rng.below(2), @rng.between(2, 4), @rng.between(1, 2))
+  match @rng.below(5) {
+    0 | 1 => {
+      mask = u8([1, 2, 3, 5, 6, 9][@rng.below(6)])
+      @read_input(r, List.filled_by(16, n => u8(n)).filter(n => n & mask == n))
+      @code.add("band {r}, {r}, {mask}\n")
+    }
+    2 => {
+      @read_input(r, List.filled_by(high + 1, n => u8(n)))
+      @code.add(
+        "move r4, {high}\n bge {r}, r4, skip_{r}\n move r4, {low}\n blt {r}, r4, skip_{r}\n"
+      )
+      @tail = "skip_{r}:\n{@tail}"
+    }
+    3 => {
+      count = "r{10 + index}"
+      @code.add("move {count}, {low}\n top_{r}: move {r}, {count}\n")
+      @tail = "add {count}, {count}, {step}\n move r4, {high}\n blt {count}, r4, top_{r}\n{@tail}"
+    }
+    else => {
+      @read_input("r6", List.filled_by(high, n => u8(n)))
+      for choice in 0..high {
+        @code.add("move {r}, {@rng.below(7)}\n move r4, {choice}\n beq r6, r4, chosen_{r}\n")
+      }
+
+      @code.add("chosen_{r}:\n")
+    }
+  }
+}
+
+fn Game.add_step(edit self) {
+  (a, b, c) = ("r{@rng.below(4)}", "r{@rng.below(4)}", "r{@rng.below(4)}")
+  @code.add(match @rng.below(7) {
+    0..=2 => "add {a}, {b}, {c}\n"
+    3 => "sub {a}, {b}, {c}\n"
+    4 | 5 => "{["add", "sub", "mul", "mul"][@rng.below(4)]} {a}, {b}, {@rng.below(7)}\n"
+    else => "shl {a}, {b}, {@rng.below(4)}\n"
+  })
+}
+
+// Each access has a table of its own, since the elements of one table share all their fields.
+fn Game.add_access(edit self) {
+  (a, b, table) = ("r{@rng.below(2)}", "r{@rng.below(4)}", 100 + 400 * @tables)
+  (load, field) = ("load{8 << @rng.below(3)} r5,", @rng.below(6))
+  @tables += 1
+  @code.add(
+    if @rng.chance(0.5) {
+      "{load} [{a}+d+{table + field}]\n"
+    } else {
+      "add r5, {a}, d+{table}\n add r5, r5, {b}\n {load} [r5+{field}]\n"
+    }
+  )
+}
+
+fn real_accesses(code: [u8], take data: List<u8>, inputs: [List<u8>]) -> List<(Int, Int)> {
+  var real = Set<(Int, Int)>(), runs = 1
+  for values in inputs { runs *= values.size }
+
+  for run in 0..runs {
+    var rest = run
+    for at, values in inputs {
+      data[at] = values[rest % values.size]
+      rest /= values.size
+    }
+
+    ran = emulator.run(code, data, false, 10_000)
+    expect ran.is_finished
+    real.extend(ran.accesses)
+  }
+
+  real.keys().sorted()
+}
+
+fn drawn_game(seed: u64) -> Game {
+  var game = Game { rng: random.new(seed) }
+  for index in 0..game.rng.between(1, 3) { game.add_index(index) }
+
+  // Each pass starts from the indexes, since NOTES.md assumes that a loop's values are independent.
+  game.code.add("move r0, r7\n move r1, r8\n move r2, r9\n move r3, 0\n")
+  for _ in 0..2 {
+    for _ in 0..game.rng.below(6) { game.add_step() }
+    game.add_access()
+  }
+
+  game
+}
+
+test "unless a doubt says otherwise, the known accesses are just the real ones" (seed: u64) {
+  var rng = random.new(seed), checked = 0
+  for _ in 0..30 {
+    drawn = drawn_game(rng.next())
+    source = "{drawn.code}{drawn.tail} ret 0\n d: zero 800"
+    game = assembler.assemble(source)
+    doubts = compared(game.code, game.data).doubts
+    if not doubts.all(line => line.cut(' ').0 is "untouched" | "conflict") { continue }
+    trace(source)
+    expect known_accesses(game.code, game.data) == real_accesses(game.code, game.data, drawn.inputs)
+    checked += 1
+  }
+
+  expect checked > 0
+}
+
+test "two indexes that one loop changes are taken to be independent, as NOTES.md asks about" {
+  game = assembler.assemble(
+    "func 0\n load8 r2, [r15+d]\n band r2, r2, 2\n move r4, 8\n top: add r0, r1, r2\n"
+      + "load16 r0, [r0+d+2]\n move r2, 0\n add r1, r1, 4\n blt r1, r4, top\n ret 0\n d: zero 10"
+  )
+
+  real = real_accesses(game.code, game.data, [[0, 2]])
+  expect real == [(0, 1), (2, 2), (4, 2), (6, 2)]
+  expect known_accesses(game.code, game.data) == real + [(8, 2)]
+}
