@@ -62,12 +62,14 @@ fn read_code(file: io.File, size: Size, data_size: Size) -> Readings {
 }
 
 fn read_outline(file: io.File, size: Size) -> Outline {
+  require size <= machine.max_code_size
+
   offsets = List.filled_by(size.ceil_div(piece_size), piece => piece * piece_size)
   pieces = cores.map(
     offsets,
     from => outline.heads_in(read_range(file, from, min(from + piece_size, size)), from),
   )
-  heads = Outline { size, piece_size, pieces }
+  heads = Outline.new(size, pieces)
   heads.check()
   heads
 }
@@ -86,6 +88,8 @@ fn read_pieces(
 }
 
 fn read_range(file: io.File, from: Size, to: Size) -> List<u8> {
+  claim if succeeds { result.size == to - from }
+
   file.read_exact(from, to - from) else fail file.error(:changed)
 }
 

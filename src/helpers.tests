@@ -21,7 +21,9 @@ pub fn with_placement<T: Owned>(source: Str, look: fn(Placement) -> T) -> T {
 // Returns the offset and width of each access that the analysis finds, in order.
 pub fn known_accesses(code: [u8], data: [u8]) -> List<(Int, Int)> {
   known = placement.place(analysis.infer(code, data.size), data).accesses
-  List.filled_by(3 * data.size, i => (i / 3, 1 << (i % 3))).filter(((at, width)) => known.is_known(at, width))
+  List
+    .filled_by(3 * data.size, i => (i / 3, 1 << (i % 3)))
+    .filter(((at, width)) => known.is_known(at, width))
 }
 
 // Analyzes a game, and checks that the plain version gives the same report, layouts and data.

@@ -1,8 +1,8 @@
 // Reads the functions that begin in one piece of the code.
 import ./facts { Collector, Facts }
 import ./flow
-import ./machine { Damaged, instruction_size }
-import ./outline { Outline }
+import ./machine { Damaged }
+import ./outline { Outline, function_code }
 import ./skim { Skim }
 import ./tables { Tables }
 
@@ -15,25 +15,20 @@ pub fn read_piece(
   data_size: Size,
   known: Tables,
 ) -> Facts fails Damaged {
-  var found = Collector.new(), skimmer = Skim.new(outline, data_size), rest = code
+  require piece < outline.pieces.size
+  proved require code.size == outline.bounds(piece).1 - outline.bounds(piece).0
+
+  var found = Collector.new(), skimmer = Skim.new(outline, data_size)
   heads = outline.pieces[piece][..]
 
   // A skim leaves every address to be split later, and just once.
   may_skim = not known.is_chained and skim.is_well_formed(code)
   for index, head in heads {
-    size = if heads.get(index + 1) is some(next) {
-      Int(next.site - head.site) * instruction_size
-    } else {
-      rest.size
-    }
-
-    if not (may_skim and skimmer.read(rest[..size], head.site, edit found)) {
-      function =
-        machine.decode_function(rest[..size], head.site, callee => outline.parameter_count(callee))
+    own = function_code(heads, index, code)
+    if not (may_skim and skimmer.read(own, head.site, edit found)) {
+      function = machine.decode_function(own, head.site, callee => outline.parameter_count(callee))
       flow.follow(function, data_size, known, edit found)
     }
-
-    rest = rest[size..]
   }
 
   found.finish()
