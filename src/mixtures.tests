@@ -4,7 +4,7 @@
 import random { Rng }
 import ./analysis
 import ./assembler
-import ./helpers { compared }
+import ./helpers { compared, dungeon }
 import ./plain/machine as plain_machine
 
 type Field { offset: Int, width: Int, target: Int? }
@@ -200,15 +200,30 @@ test "damaged code is refused with the plain decoder's words" (seed: u64) {
     }
 
     if rng.chance(0.1) { code.truncate(rng.below(code.size)) }
-    _ = plain_machine.decode(code) catch expected {
-      _ = analysis.infer(code, game.data.size, piece_size: 512) catch damage {
-        expect "{damage}" == "{expected}"
-        continue
-      }
+    check_damaged(code, game.data, 512)
+  }
+}
 
-      panic("the code was accepted, despite {expected}")
+test "damage to any one byte of the example gets the plain answer, whatever the pieces" {
+  game = assembler.assemble(dungeon)
+  (byte, piece_size) = (u8(each(0, 1, 4, 0x10, 0x42, 0xff)), each(8, 24, 512))
+  for at in 0..game.code.size {
+    var code = copy game.code
+    code[at] = byte
+    check_damaged(code, game.data, piece_size)
+    check_damaged(code[..=at], game.data, piece_size)
+  }
+}
+
+fn check_damaged(code: [u8], data: [u8], piece_size: Size) {
+  _ = plain_machine.decode(code) catch expected {
+    _ = analysis.infer(code, data.size, piece_size) catch damage {
+      expect "{damage}" == "{expected}"
+      return
     }
 
-    _ = compared(code, game.data)
+    panic("the code was accepted, despite {expected}")
   }
+
+  _ = compared(code, data)
 }

@@ -7,7 +7,8 @@ part skim_loops, skim_notes
 
 import ./facts { Collector, Reach }
 import ./machine {
-  Opcode, Operation, Register, Site, constant_operand, data_start, instruction_size, register_count,
+  Opcode, Operation, Register, Site, constant_operand, data_start, instruction_size, max_code_size,
+  max_data_size, register_count,
 }
 import ./outline { Head, Outline }
 import ./recent { Recent, pair }
@@ -33,6 +34,9 @@ type Kind =
   | vague    // Something that doesn't hold the count. It lasts while `merges` is still `source`.
 
 type Known { kind: Kind, source: u32 = 0, constant: i32 = 0, factor: i32 = 0, inset: i32 = 0 }
+  claim -small < @factor < small and 0 <= @inset < small
+  claim if @kind is :global | :word { @factor == 0 or (@factor > 0 and @constant >= 0) }
+  claim if @kind is :global { @source <= max_data_size }
 
 fn Known.is_pointer(self) -> Bool { @kind is :global | :word }
 
@@ -41,10 +45,23 @@ fn Known.has_note(self) -> Bool { @kind is :word | :narrow }
 // The parts of an instruction.
 type Parts { opcode: u8, a: Register, b: Register, c: u8, constant: i32 }
 
+spec fn Parts.has_operand(self) -> Bool { @c < register_count or @c == constant_operand }
+
+pub spec fn has_operands(code: [u8]) -> Bool {
+  every index in 0..code.size / instruction_size {
+    code[index * instruction_size + 3] is 0..=15 | 0xff
+  }
+}
+
 // Only such code may be skimmed: it has whole instructions, and no register's number is damaged.
 pub simd fn is_well_formed(code: [u8]) -> Bool {
+  claim never panics
+  claim if result { has_operands(code) }
+
   var damage = u64(0)
   for index in 0..code.size / instruction_size {
+    invariant if damage == 0 { has_operands(code[..index * instruction_size]) }
+
     word = code.load_le64(index * instruction_size)
     is_constant = (word >> 24) & 0xff == constant_operand
     damage |= word & if is_constant { 0x00f0_f000 } else { 0xf0f0_f000 }
@@ -54,6 +71,11 @@ pub simd fn is_well_formed(code: [u8]) -> Bool {
 }
 
 inline fn parts_at(code: [u8], index: Int) -> Parts {
+  require 0 <= index < code.size / instruction_size
+
+  claim never panics
+  claim result.c == code[index * instruction_size + 3]
+
   word = code.load_be64(index * instruction_size)
   Parts {
     opcode: u8(word >> 56),
@@ -106,24 +128,48 @@ pub type Skim {
   tallies: Tallies = Tallies {},
   widest_factor: i32 = 0,  // Of the pointers that have been followed.
 }
+  claim @data_size <= max_data_size and @site <= 2 * max_code_size
+  claim if @latest_callee is some(head) { head.site < max_code_size }
+  claim every known in @registers { known.is_among(@notes.size) }
+  claim every note in @notes {
+    note.pointer.kind is :global or note.pointer.source < @notes.size
+  }
 
-pub fn Skim.new(outline: Outline, data_size: Size) -> Skim { Skim { outline, data_size } }
+// Whether any note that this names is one of the first `count`.
+spec fn Known.is_among(self, count: Int) -> Bool { not @has_note() or @source < count }
+
+pub fn Skim.new(outline: Outline, data_size: Size) -> Skim {
+  require data_size <= max_data_size
+
+  Skim { outline, data_size }
+}
 
 // `code` runs from the function's `func` up to the next. Returns false if it isn't simple.
 pub fn Skim.read(edit self, code: [u8], start: Site, edit found: Collector) -> Bool {
+  proved require instruction_size <= code.size <= max_code_size, start < max_code_size
+  proved require has_operands(code)
+
+  // `intern` panics only if one piece of the code has over 2^32 pointers.
+  claim never panics except [facts.intern]
+
   (count, parameter_count) = (code.size / instruction_size, parts_at(code, 0).a)
   @counting = find_loop(code, start) else return false
   @tallies = Tallies { registers: 0xffff <<% u16(parameter_count) }
   @registers = [Known { kind: :number }; register_count]
   (@expiries, @horizon, @widest_factor) = ([nowhere; register_count], nowhere, 0)
+  @merges = 0
   @targets.clear()
   @notes.clear()
   for register in 0..parameter_count {
+    invariant @notes.size == register
+
     source = @note(:parameter(Register(register)))
     @registers[register] = Known { kind: :word, source }
   }
 
   for index in 1..count {
+    invariant @notes.size <= register_count * index and @merges <= 2 * index
+
     @site = Site(start + index)
     if @site == @horizon {
       @horizon = @targets.pop() else nowhere
@@ -139,6 +185,11 @@ pub fn Skim.read(edit self, code: [u8], start: Site, edit found: Collector) -> B
 }
 
 inline fn Skim.step(edit self, parts: Parts, start: Site, end: Site) -> Bool {
+  proved require parts.has_operand(), @notes.size < 1 << 30
+
+  claim never panics
+  claim @notes.size <= old @notes.size + register_count and @merges == old @merges
+
   match classes[parts.opcode] {
     :damaged => false
     :ret => {
@@ -150,22 +201,7 @@ inline fn Skim.step(edit self, parts: Parts, start: Site, end: Site) -> Bool {
 
       is_passed and @stop(end)
     }
-    :call => {
-      callee = parts.target()
-      if @latest_callee?.site != callee {
-        parameter_count = @outline.parameter_count(callee) else return false
-        @latest_callee = Head { site: callee, parameter_count }
-      }
-
-      for register in 0..(@latest_callee else panic("it was just set")).parameter_count {
-        if not @pass_register(Register(register), :parameter(callee, Register(register))) {
-          return false
-        }
-      }
-
-      source = @note(:call(callee))
-      @write(parts.a, Known { kind: :word, source })
-    }
+    :call => @call(parts.a, parts.target())
     :jump => if @site == @counting.end {
       @jump_back(end)
     } else {
@@ -194,6 +230,29 @@ inline fn Skim.step(edit self, parts: Parts, start: Site, end: Site) -> Bool {
   }
 }
 
+inline fn Skim.call(edit self, into: Register, callee: Site) -> Bool {
+  proved require @notes.size < 1 << 30
+
+  claim never panics
+  claim @notes.size <= old @notes.size + register_count and @merges == old @merges
+
+  if @latest_callee?.site != callee {
+    parameter_count = @outline.parameter_count(callee) else return false
+    @latest_callee = Head { site: callee, parameter_count }
+  }
+
+  for register in 0..(@latest_callee else panic("it was just set")).parameter_count {
+    invariant @notes.size <= old @notes.size + register and @merges == old @merges
+
+    if not @pass_register(Register(register), :parameter(callee, Register(register))) {
+      return false
+    }
+  }
+
+  source = @note(:call(callee))
+  @write(into, Known { kind: :word, source })
+}
+
 fn bit(register: Register) -> u16 { u16(1) << register }
 
 inline fn Skim.value_of(edit self, register: Register) -> Known? {
@@ -220,12 +279,16 @@ inline fn Skim.operand(edit self, parts: Parts) -> Known? {
 
 // Returns true, so that it can end a step.
 inline fn Skim.write(edit self, register: Register, known: Known) -> Bool {
+  proved require known.is_among(@notes.size)
+
   @tallies.registers &= ~bit(register)
   @set(register, known)
   true
 }
 
 inline fn Skim.set(edit self, register: Register, known: Known) {
+  proved require known.is_among(@notes.size)
+
   @registers[register] = known
   @expiries[register] = @horizon
   @counting.written |= bit(register)
@@ -358,6 +421,8 @@ fn Skim.store(edit self, parts: Parts, width: u8) -> Bool {
 }
 
 fn Skim.pass_register(edit self, register: Register, to: Base) -> Bool {
+  proved require is_in_code(to)
+
   if @tallies.grown & bit(register) != 0 and @use_tally(register) {
     _ = @note(:assign_number(to))
     return true
@@ -367,6 +432,8 @@ fn Skim.pass_register(edit self, register: Register, to: Base) -> Bool {
 }
 
 inline fn Skim.pass(edit self, known: Known, to: Base) -> Bool {
+  proved require is_in_code(to), known.is_among(@notes.size)
+
   if known.is_pointer() {
     _ = @note(:assign(to), known)
     return @follow(known)

@@ -9,12 +9,14 @@ type Loop {
   is_tested_last: Bool = false,
   is_open: Bool = false,  // Whether this instruction runs for just the counts that the test allows.
   first: i32 = 0,
-  step: i32 = 0,
+  step: i32 = 1,
   limit: i32? = none,
   exit: Site = nowhere,   // Where a test at the very head leads.
   written: u16 = 0xffff,  // The registers that have been written since the head.
   inherited: u16 = 0,     // Those that were read first.
 }
+  claim 0 <= @first < small and 0 < @step < small
+  claim if @limit is some(limit) { @first < limit < small }
 
 // A tally is a register that only gets small constants, or has them added. However paths meet, it
 // stays a number, so it can be used without knowing which.
@@ -24,6 +26,7 @@ type Tallies {
   used: u16 = 0,   // Those that have to be tallies all the way round the loop.
   total: Int = 0,  // If the constants added up to an address, a tally might hold that.
 }
+  claim 0 <= @total < data_start
 
 inline fn Parts.jumps_back(self, site: Int) -> Bool {
   ((@opcode >= Opcode.beq.byte) | (@opcode == Opcode.jump.byte)) & (@target() <= site)
@@ -35,6 +38,10 @@ fn Parts.is_increment(self) -> Bool {
 
 // Returns none if the last jump back can't be a simple loop's.
 inline fn find_loop(code: [u8], start: Site) -> Loop? {
+  proved require instruction_size <= code.size <= max_code_size, start < max_code_size
+
+  claim never panics
+
   var end = code.size / instruction_size - 1
   while end > 0 and not parts_at(code, end).jumps_back(start + end) { end -= 1 }
   if end == 0 { return Loop {} }
@@ -53,18 +60,20 @@ inline fn find_loop(code: [u8], start: Site) -> Loop? {
 
 inline fn Skim.enter_loop(edit self) -> Bool {
   first = @value_of(@counting.counter) else return false
+  if first.kind is not :number or not 0 <= first.constant < small { return false }
   @merges += 1
   @tallies.used = 0
-  (@counting.first, @counting.written) = (first.constant, 0)
+  (@counting.limit, @counting.first, @counting.written) = (none, first.constant, 0)
   @counting.is_open = @counting.is_tested_last
   @set(@counting.counter, Known { kind: :counter, factor: 1 })
-  first.kind is :number and 0 <= first.constant < small and @horizon > @counting.end
+  @horizon > @counting.end
 }
 
 inline fn Skim.take_limit(edit self, limit: Known, bounded_at: Site) -> Bool {
   if limit.kind is :number {
+    if not @counting.first < limit.constant < small { return false }
     @counting.limit = limit.constant
-    return @counting.first < limit.constant < small
+    return true
   }
 
   if not (limit.has_note() and limit.factor == 0 and @is_unbounded(limit)) { return false }
@@ -103,17 +112,19 @@ fn Skim.jump_back(edit self, end: Site) -> Bool {
 
 // Checks that the loop runs more than once, and that only the count and the tallies carry over.
 inline fn Skim.leave_loop(edit self, count: Known) -> Bool {
+  if not 0 < count.constant < (@counting.limit else small) - @counting.first { return false }
   @counting.step = count.constant
   replace(edit @counting.is_open, false)
     and count.kind is :counter
     and count.factor == 1
-    and 0 < count.constant < (@counting.limit else small) - @counting.first
     and @counting.inherited & replace(edit @counting.written, 0xffff) == 0
     and @tallies.used & ~@tallies.registers == 0
 }
 
 // Returns how many times the loop runs, or 0 if nothing limits it.
 inline fn Loop.passes(self) -> u32 {
+  claim result < small and (result - 1) * @step < small
+
   distance = (@limit else return 0) - @first
   u32(if @step == 1 { distance } else { distance.ceil_div(@step) })
 }
@@ -125,13 +136,18 @@ inline fn Skim.use_tally(edit self, register: Register) -> Bool {
 
 // `grown` is the register's bit if the instruction's constant is added, or 0 if it's moved.
 inline fn Skim.write_tally(edit self, parts: Parts, known: Known, grown: u16) -> Bool {
+  proved require known.is_among(@notes.size), parts.constant >= 0
+
+  if @tallies.total + parts.constant >= data_start { return false }
   @set(parts.a, known)
   @tallies.grown = (@tallies.grown & ~bit(parts.a)) | grown
   @tallies.total += parts.constant
-  @tallies.total < data_start
+  true
 }
 
 inline fn Skim.increment(edit self, parts: Parts) -> Bool {
+  proved require parts.is_increment()
+
   register = parts.a
   is_known = @site < @expiries[register] and @counting.written & bit(register) != 0
   if not is_known and @use_tally(register) {

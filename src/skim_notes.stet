@@ -19,6 +19,17 @@ type Note {
   // From here on, a comparison may have given the value that this produced an upper bound.
   bounded_at: Site = nowhere,
 }
+  claim is_valid_note(@action, @pointer, @field)
+
+spec fn is_valid_note(action: Action, pointer: Known, field: i32) -> Bool {
+  -small < field < small
+    and pointer.factor >= 0
+    and (action is not :assign(_) or (action is :assign(to) and is_in_code(to)))
+}
+
+spec fn is_in_code(base: Base) -> Bool {
+  if base is :parameter(callee, _) { callee < max_code_size } else { true }
+}
 
 inline fn Skim.note(
   edit self,
@@ -26,6 +37,9 @@ inline fn Skim.note(
   pointer: Known = Known { kind: :number },
   field: i32 = 0,
 ) -> u32 {
+  proved require is_valid_note(action, pointer, field)
+  proved require pointer.kind is :global or pointer.source <= @notes.size
+
   @notes.push(Note { site: @site, action, pointer, field })
   u32(@notes.size - 1)
 }
@@ -50,6 +64,8 @@ inline fn Skim.follow(edit self, pointer: Known) -> Bool {
 
 // Returns false, having reported nothing, if an offset isn't small.
 inline fn Skim.report(edit self, function: Site, edit found: Collector) -> Bool {
+  claim never panics except [facts.intern]
+
   highest = Int(@counting.limit else (@counting.first + @counting.step))
   if highest * @widest_factor >= small { return false }
 
@@ -85,6 +101,8 @@ inline fn Skim.is_repeat(edit self, note: Note, passes: u32) -> Bool {
 }
 
 fn Skim.report_note(self, note: Note, function: Site, passes: u32, edit found: Collector) {
+  proved require @notes.has(note), (passes - 1) * @counting.step < small
+
   match note.action {
     :parameter(_) => {}
     :call(callee) => found.add(note.site, :call(callee))
@@ -113,6 +131,11 @@ fn Skim.reach_of(
   passes: u32,
   edit found: Collector,
 ) -> Reach {
+  proved require pointer.kind is :global or pointer.source < @notes.size
+  proved require pointer.factor >= 0, (passes - 1) * @counting.step < small
+
+  claim never panics except [facts.intern]
+
   base = @base_of(pointer, function)
   if pointer.factor == 0 {
     return Reach { level: Value { base, span: span.exactly(pointer.constant) } }
