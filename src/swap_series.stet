@@ -27,7 +27,7 @@ pub fn folded(swaps: Swaps) -> List<Series> {
   )
 }
 
-proof fn fields_are_apart(swaps: Swaps, end: Size) {
+pub proof fn fields_are_apart(swaps: Swaps, end: Size) {
   require end <= swaps.size()
   decreases end
 

@@ -74,11 +74,18 @@ pub simd fn Swaps.totals(self) -> (Int, Int) {
   (halves + words, 2 * halves + 4 * words)
 }
 
+pub spec fn Swaps.has_room(self, at: Int, width: Int) -> Bool {
+  0 <= at <= @size() - width and every start in 0..@size() {
+    @width_at(start) == 0 or start + @width_at(start) <= at or at + width <= start
+  }
+}
+
 // Adds a field, unless it would overlap another or lie outside the data.
 pub fn Swaps.add(edit self, at: Int, width: u8) -> Bool {
   proved require width == 2 or width == 4
 
   claim @size() == old @size()
+  claim result == (old self).has_room(at, width)
   claim every i in 0..@size() {
     @width_at(i) == if result and i == at { Int(width) } else { (old self).width_at(i) }
   }
@@ -242,6 +249,16 @@ pub proof fn converting_twice_restores(swaps: Swaps, original: [u8]) {
   require original.size == swaps.size()
 
   claim swaps.convert(swaps.convert(original)) == original
+}
+
+pub spec fn Swaps.has_same_fields(self, other: Swaps) -> Bool {
+  @size() == other.size() and every at in 0..@size() { @width_at(at) == other.width_at(at) }
+}
+
+pub proof fn the_same_fields_convert_back(there: Swaps, back: Swaps, original: [u8]) {
+  require original.size == there.size(), back.has_same_fields(there)
+
+  claim back.convert(there.convert(original)) == original
 }
 
 pub proof fn doubtful_bytes_stay(known: Frozen<Accesses>, original: [u8], at: Size) {

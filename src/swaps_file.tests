@@ -45,3 +45,10 @@ test "a line that can't be applied is refused" {
     }
   }
 }
+
+test "a line that isn't text is refused" {
+  expect decode(concat(["layouts for 8 bytes\n0x10000000 u16", [0xff], "\nend"]), 8) fails Mistake {
+    line: 2,
+    problem: :bad_line,
+  }
+}
