@@ -652,8 +652,11 @@ fn Term.with_doubts_of(self, earlier: Term) -> Term {
 
 // Paths that choose 0, 2 and 10 give the stride 2, so it takes the gap to show what's filled in.
 fn Term.spanning(self, one: Term, other: Term) -> Term {
-  gap = u32.of(one.value.span.gap_to(other.value.span)) else u32.max_value()
-  Term { ..self, widest_stride: max(@widest_stride, gap) }
+  gap = one.value.span.gap_to(other.value.span)
+
+  // All gaps that skip a member count alike, or each wider one would take another pass of a loop.
+  step = if gap > @value.span.stride { u32.max_value() } else { u32(gap) }
+  Term { ..self, widest_stride: max(@widest_stride, step) }
 }
 
 // Whether `wider` says less about the value of this name than `other`, which has another base.
