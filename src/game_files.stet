@@ -11,6 +11,7 @@ import ./inference { Inference, Readings }
 import ./machine { Damaged }
 import ./outline { Outline, piece_size }
 import ./reading
+import ./series { Series }
 import ./swaps { Swaps }
 import ./swaps_file
 import ./tables { Tables }
@@ -96,6 +97,17 @@ fn read_range(file: io.File, from: Size, to: Size) -> List<u8> {
 // The layouts go first, so that converted data is never left without the way back. The data is
 // written meanwhile, but only takes its name afterwards.
 pub fn save_converted(swaps: Swaps, original: [u8], out: Path, layouts: Path?) {
+  // Apart from the parts, all that's saved is the whole conversion, and the layouts that made it.
+  claim before io.save(path, bytes, _) {
+    (path == out and bytes.size == original.size and swaps.is_converted_part(original, 0, bytes))
+      or (layouts is some(wanted)
+        and path == wanted
+        and any folded: List<Series> { swaps_file.is_saved_as(swaps, folded, bytes) })
+  }
+
+  claim never uses Writer.add except [write_converted, io.save]
+  claim never uses Writer.rewrite
+
   var has_begun = false
   file_changes.save_by_writer(out, writer => {
     has_begun = true

@@ -26,3 +26,7 @@ mkfifo pipe
 cat code > pipe &
 "$PROGRAM" convert pipe big --out /dev/null > piped
 cmp report piped
+
+# The layouts are saved even if the data goes to a device.
+"$PROGRAM" convert code big --out /dev/null --save-layouts beside > /dev/null
+cmp beside layouts
