@@ -71,6 +71,7 @@ same layouts as `i * 12`, and `i * 12 + j * 2` gives records that each hold an a
 | Masks an index by a constant whose bits aren't all next to each other, such as 5. | blurred |
 | Chooses among three or more offsets that are unevenly spaced, or that come in an order which leaves a gap. | blurred |
 | Adds two indexes that the same paths choose, other than by going round a loop. | blurred |
+| Adds two indexes that the same loop changes. Every pair of their values is taken to occur. | none |
 | Has a stride that differs between paths, or steps a pointer or an offset along each record. | blurred, or guessed if nothing limits it |
 | Passes a partly scaled index through memory, a call or any other operation. It's then a new index. | guessed, unless the code limits it again |
 
@@ -143,19 +144,31 @@ places where paths meet. That took 14 seconds and 9 GB before tuning, and no sho
 ## What's proved, and what's tested
 Proved, for any accesses that the analysis records:
 - A 2- or 4-byte field is swapped exactly when it's accessed, and every access that overlaps it has
-  the same position and width. Swapping reverses its bytes. Joining the converted parts into the output
-  file is only tested.
-- Conflicting and untouched bytes stay as they are. Exactly those bytes are marked as doubtful, each
-  under the right heading. Turning the marks into the report's lines is only tested.
-- Converting twice with the same layouts restores the data exactly. Saving the layouts and reading
-  them back is only tested.
+  the same position and width. Swapping reverses its bytes, and every other byte stays as it is.
+- The parts that are written to the output are, end to end, all of that converted data. Starting the
+  file and giving it its name are only tested.
+- Every conflicting or untouched byte is in one of the report's series, under the right heading, and no
+  other byte is under those headings. Printing each series as a line is only tested.
+- Converting twice with the same layouts restores the data exactly. The layouts that are saved are those
+  that made the output. Read back unedited, they're accepted and have the same fields, so they restore
+  it too. Reading layouts that a person has edited is only tested.
 
-It's also proved that no code can crash the general decoder. Cutting the code into functions, and
-skimming the simple ones, are only tested on damaged code.
+Those proofs are about runs that finish, and don't rule out a crash. That each command passes the right
+files from one step to the next is only tested.
+
+It's also proved that no code, however damaged, can crash these steps: finding where the functions
+begin, cutting them out, skimming the simple ones and decoding the others. The skim's proof allows one
+panic, at 2^32 pointers in one piece of the code. The loops that call those steps, and the analysis of
+what they produce, are only tested on damaged code. So is that damage is refused, with the right message.
 
 Finding the accesses is only tested: on hand-written games, on random planted layouts that have to be
 recovered exactly, on random spellings of index arithmetic that have to match a plain multiplication,
 on random tables whose fields are named in both ways, on random routes to the pointers into a table,
-and on random programs that an emulator runs in both byte orders. src/plain/ keeps the analysis without
-its shortcuts, and the tests check that both give the same reports, layouts and data. The running time,
-the assembler and the refusal to overwrite an input are only tested too.
+and on random programs that an emulator runs in both byte orders. For the planted layouts, and for random
+index arithmetic that's run on all its inputs, each known access also has to be a real one, unless a
+doubt says otherwise. That leaves out indexes that one loop changes together, and records of one type
+that are read in different ways, where NOTES.md allows more.
+
+src/plain/ keeps the analysis without its shortcuts, and the tests check that both give the same reports,
+layouts and data. The other doubts, the running time, the assembler and the refusal to overwrite an input
+are only tested too.
