@@ -92,7 +92,6 @@ fn conflicting_bytes(found: Placement) -> List<Doubt> {
   groups = grouped(ranges, find_witnesses(found, ranges))
   var doubts = List<Doubt>()
   for witnesses, same in groups {
-    invariant every doubt in doubts { doubt.reason is :conflict(_) }
     invariant every at: Int {
       if is_listed(doubts, at) { series.is_in_range(ranges, at) }
     }
@@ -104,12 +103,7 @@ fn conflicting_bytes(found: Placement) -> List<Doubt> {
     }
 
     folded = series.fold(same)
-    proof series.folding_keeps_bytes(folded, same)
-    spec before = doubts
     doubts.append(with_reason(:conflict(witnesses), folded))
-    prove every at: Int {
-      is_listed(doubts, at) == (is_listed(before, at) or series.is_in_range(same, at))
-    }
   }
 
   doubts

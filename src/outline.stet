@@ -42,8 +42,6 @@ pub simd fn heads_in(code: [u8], offset: Size) -> List<Head> {
   var heads = List<Head>()
   count = code.size / instruction_size
   for batch in 0..count.ceil_div(32) {
-    invariant are_within(heads, offset, offset + min(32 * batch, count) * instruction_size)
-
     first = 32 * batch
     rest = code[first * instruction_size..]
     var found = first_heads(rest)
@@ -57,7 +55,6 @@ pub simd fn heads_in(code: [u8], offset: Size) -> List<Head> {
       )
 
       k = found.trailing_zeros()
-      prove (all >> k) & 1 == 1 and (found & (found - 1)).trailing_zeros() > k
       site = Site(offset / instruction_size + first + k)
       heads.push(Head { site, parameter_count: rest[k * instruction_size + 1] })
       found &= found - 1
@@ -84,14 +81,10 @@ inline fn first_heads(code: [u8]) -> u32 {
   var found = u32(0)
   if code.size >= 32 * instruction_size {
     for k in 0..32 {
-      invariant are_heads(found, code)
-
       found |= if is_head(code, k) { u32(1) << k } else { 0 }
     }
   } else {
     for k in 0..code.size / instruction_size {
-      invariant are_heads(found, code)
-
       found |= if is_head(code, k) { u32(1) << k } else { 0 }
     }
   }

@@ -75,7 +75,7 @@ pub fn fold(ranges: [Range]) -> List<Series> {
 
   var folded = List<Series>(), done = 0
   while done < ranges.size {
-    invariant 0 <= done <= ranges.size
+    // The series so far hold just the ranges that are done.
     invariant if are_apart(ranges) { is_folding(folded, ranges[..done]) }
 
     pattern = best_pattern(ranges[done..], _ => 0)
@@ -94,9 +94,7 @@ pub fn fold(ranges: [Range]) -> List<Series> {
 inline fn Pattern.add_series(self, ranges: [Range], edit folded: List<Series>) {
   claim folded == old folded + @series(ranges[..@period])
 
-  for at, first in ranges[..@period] {
-    invariant folded == old folded + @series(ranges[..at])
-
+  for first in ranges[..@period] {
     folded.push(Series { first, count: @count, stride: @stride })
   }
 }
@@ -126,11 +124,6 @@ fn best_pattern(ranges: [Range], beyond: fn(Int) -> Int) -> Pattern {
 
   var best = Pattern {}, multiples = u64(0)
   for period in 1..=min(longest_pattern, ranges.size - 1) {
-    invariant best.fits(
-      ranges,
-      if best.period * best.count > ranges.size { beyond(best.stride) } else { 0 },
-    )
-
     if cells.has(multiples, period) { continue }
     stride = ranges[period].start - ranges[0].start
     var end = period
@@ -214,7 +207,6 @@ fn read_marked(
   spec var at = Int(from)
   for cell in from / cell_size..size.ceil_div(cell_size) {
     invariant at == max(from, cell * cell_size) and lanes == cells.from(at % cell_size)
-    invariant has_read(ranges, old ranges, all, from, at, start)
 
     if ranges.size >= wanted { break }
     own = ends(cell)
@@ -238,10 +230,7 @@ fn read_marked(
       spec at = offset + 1
     }
 
-    proof {
-      lowest_is_next(own, at - cell * cell_size)
-      unmarked_lanes_are_skipped(own, cell, all, at, (cell + 1) * cell_size)
-    }
+    proof { lowest_is_next(own, at - cell * cell_size) }
 
     spec at = (cell + 1) * cell_size
     lanes = cells.from(0)
@@ -265,12 +254,12 @@ pub fn fold_marked(
   var folded = List<Series>(), window = List<Range>(), used = 0, read_to = 0
   spec var done = 0
   loop {
-    invariant 0 <= used <= window.size and 0 <= read_to <= size and is_between(all, read_to)
+    // The series so far hold just the ranges that are done, and the window has the next ones.
     invariant 0 <= done <= ended(all, read_to) and window[used..] == all[done..ended(all, read_to)]
+    invariant is_folding(folded, all[..done])
     invariant read_to == size
       or used == window.size
       or read_to == window[window.size - 1].start + window[window.size - 1].size
-    invariant is_folding(folded, all[..done])
 
     if window.size - used < lookahead and read_to < size {
       window.remove_range(0, replace(edit used, 0))
@@ -301,7 +290,6 @@ pub fn fold_marked(
     pattern.add_series(rest, edit folded)
     Pattern { period, count, stride } = pattern
     proof {
-      prove rest[..period] == all[done..done + period]
       pattern_extends_folding(before, folded, all, done, pattern)
       member_is_at(all, done, pattern, period - 1, count - 1)
       an_end_is_between(all, done + period * count - 1)
@@ -334,7 +322,6 @@ fn count_repeated(
     spec at = max(from, cell * cell_size)
 
     invariant lanes == cells.from(at % cell_size)
-    invariant if is_usable { are_repeated(all, from, count, stride) }
     invariant if cell > back { before == ends(cell - back - 1) }
     invariant if is_usable {
       marks_repeat(all, from, at, stride) and count == ended(all, at) - ended(all, from)
@@ -354,7 +341,6 @@ fn count_repeated(
     }
 
     count += more
-    prove if is_usable { are_repeated(all, from, count, stride) }
     if not is_alike { break }
     (before, lanes) = (model, cells.from(0))
   }

@@ -60,8 +60,6 @@ pub simd fn is_well_formed(code: [u8]) -> Bool {
 
   var damage = u64(0)
   for index in 0..code.size / instruction_size {
-    invariant if damage == 0 { has_operands(code[..index * instruction_size]) }
-
     word = code.load_le64(index * instruction_size)
     is_constant = (word >> 24) & 0xff == constant_operand
     damage |= word & if is_constant { 0x00f0_f000 } else { 0xf0f0_f000 }

@@ -33,10 +33,7 @@ pub fn untouched(known: Accesses) -> List<Series> {
 
   proof ends_are_exact(:untouched, known)
   spec all = Kind.untouched.stretches(known, known.size)
-  folded =
-    series.fold_marked(known.size, proof_only(all), cell => Kind.untouched.ends_in(known, cell))
-  proof series.folding_keeps_bytes(folded, all)
-  folded
+  series.fold_marked(known.size, proof_only(all), cell => Kind.untouched.ends_in(known, cell))
 }
 
 inline fn Kind.mask_in(self, known: Accesses, cell: Size) -> u64 {
@@ -92,10 +89,6 @@ proof fn stretches_are_exact(kind: Kind, known: Accesses, end: Size) {
   }
 
   if end > 0 { stretches_are_exact(kind, known, end - 1) }
-  if end > 0 and kind.applies(known, end - 1) and not kind.applies(known, end) {
-    start = kind.run_start(known, end)
-    series.one_more_range(kind.stretches(known, end - 1), Range { start, size: end - start })
-  }
 }
 
 proof fn mask_is_exact(kind: Kind, known: Accesses, cell: Size, lane: cells.Lane) {
@@ -117,7 +110,6 @@ proof fn end_is_exact(kind: Kind, known: Accesses, cell: Size, lane: cells.Lane)
   claim cells.has(ends.lasts, lane) == (kind.applies(known, at) and not kind.applies(known, at + 1))
 
   mask_is_exact(kind, known, cell, lane)
-  if lane > 0 { mask_is_exact(kind, known, cell, lane - 1) }
   if lane < 63 { mask_is_exact(kind, known, cell, lane + 1) }
   if cell > 0 { mask_is_exact(kind, known, cell - 1, 63) }
   mask_is_exact(kind, known, cell + 1, 0)

@@ -45,8 +45,6 @@ proof fn end_is_exact(swaps: Swaps, cell: Size, lane: cells.Lane) {
   claim cells.has(swaps.ends_in(cell).lasts, lane) == is_last(all, at)
 
   ends_match_widths(swaps, cell, lane)
-  prove if at >= 1 and swaps.width_at(at - 1) == 2 { is_first(all, at - 1) }
-  prove if at >= 3 and swaps.width_at(at - 3) == 4 { is_first(all, at - 3) }
 }
 
 proof fn ends_are_exact(swaps: Swaps) {

@@ -59,7 +59,6 @@ pub proof fn ends_match_widths(swaps: Swaps, cell: Size, lane: cells.Lane) {
     == ((at >= 1 and swaps.width_at(at - 1) == 2) or (at >= 3 and swaps.width_at(at - 3) == 4))
 
   known = swaps.fields
-  prove cells.has(ends.firsts, lane) == (known.is_known(at, 2) or known.is_known(at, 4))
   prove cells.has(ends.lasts, lane) == (known.is_known(at - 1, 2) or known.is_known(at - 3, 4))
 }
 
@@ -253,12 +252,6 @@ pub proof fn converting_twice_restores(swaps: Swaps, original: [u8]) {
 
 pub spec fn Swaps.has_same_fields(self, other: Swaps) -> Bool {
   @size() == other.size() and every at in 0..@size() { @width_at(at) == other.width_at(at) }
-}
-
-pub proof fn the_same_fields_convert_back(there: Swaps, back: Swaps, original: [u8]) {
-  require original.size == there.size(), back.has_same_fields(there)
-
-  claim back.convert(there.convert(original)) == original
 }
 
 pub proof fn doubtful_bytes_stay(known: Frozen<Accesses>, original: [u8], at: Size) {

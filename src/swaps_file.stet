@@ -10,7 +10,7 @@ part proofs/round_trip
 import ./machine { data_start, max_data_size }
 import ./series { Range, Series, is_folding }
 import ./swap_series { fields_before }
-import ./swaps { Swaps, the_same_fields_convert_back }
+import ./swaps { Swaps }
 
 pub table Problem | message: LogLine {
   bad_header      | "expected \"layouts for N bytes\""
@@ -43,8 +43,6 @@ pub proof fn saved_layouts_convert_back(swaps: Swaps, original: [u8]) {
 
   prove every back: Swaps {
     if back.has_same_fields(swaps) { back.convert(swaps.convert(original)) == original }
-  } by {
-    the_same_fields_convert_back(swaps, back, original)
   }
 }
 
@@ -77,7 +75,6 @@ pub fn encode(swaps: Swaps) -> Text {
 fn header(size: Size) -> Text {
   claim is_header_for(size, result) and is_one_line(result)
 
-  proof number_reads_back(size, 0)
   "layouts for {size} bytes"
 }
 
@@ -99,10 +96,7 @@ fn address_word(offset: Size) -> Text {
 
   claim is_address_of(offset, result) and is_word(result)
 
-  digits = (data_start + offset).hex(8)
-  prove digits.parse_digits(16) == data_start + offset
-  prove ("0x".bytes + digits)[2..] == digits
-  "0x{digits}"
+  series.address(offset)
 }
 
 pub fn decode(text: [u8], data_size: Size) -> Swaps fails Mistake {
@@ -140,7 +134,6 @@ fn read_fields(lines: [[u8]], data_size: Size) -> Swaps fails Mistake {
 
   var swaps = Swaps.empty(data_size)
   for index, line in lines {
-    invariant swaps.size() == data_size
     invariant every saved: Swaps, folded: List<Series> {
       if are_fields_of(saved, folded, lines, data_size) { has_just(swaps, folded[..index]) }
     }
@@ -190,10 +183,6 @@ fn add_series(edit swaps: Swaps, one: Series) fails Problem {
   for i in 0..one.count {
     invariant has_gained(old swaps, swaps, one, i)
 
-    prove if can_add(old swaps, one) {
-      every j in 0..i { one.start_of(j) + one.first.size <= one.start_of(i) }
-    }
-
     prove if can_add(old swaps, one) { swaps.has_room(one.start_of(i), one.first.size) }
     if not swaps.add(one.first.start + i * one.stride, u8(one.first.size)) { fail :misplaced }
   }
@@ -212,7 +201,6 @@ fn parse_line(line: [u8]) -> Series? fails Problem {
   }
 
   words = line.split_where(byte => separators.has(byte)).filter(word => word.size > 0)
-  prove words == words_of(line)
   (address, name, count, stride) = match words {
     [] => return none
     [address, name] => (address, name, 1, 0)

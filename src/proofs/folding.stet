@@ -18,7 +18,6 @@ proof fn member_is_at(ranges: [Range], done: Int, pattern: Pattern, column: Int,
   claim ranges[at].start == ranges[done + column].start + row * pattern.stride
   claim ranges[at].size == ranges[done + column].size
 
-  prove (row + 1) * pattern.period <= pattern.period * pattern.count
   if row > 0 { member_is_at(ranges, done, pattern, column, row - 1) }
 }
 
@@ -30,9 +29,6 @@ proof fn pattern_is_folding(ranges: [Range], pattern: Pattern) {
   claim is_folding(pattern.series(ranges[..pattern.period]), ranges)
 
   (period, folded) = (pattern.period, pattern.series(ranges[..pattern.period]))
-  prove pattern.count == 1 or pattern.stride > 0 by {
-    if pattern.count > 1 { member_is_at(ranges, 0, pattern, 0, 1) }
-  }
 
   prove every column in 0..period { folded[column].is_among(ranges) } by {
     prove every row in 0..pattern.count {
@@ -74,21 +70,8 @@ proof fn range_is_in_its_column(
   } else {
     prove every row in 0..one.count { ranges[at].start != one.start_of(row) } by {
       member_is_at(ranges, 0, pattern, column, row)
-      index_splits(row, column, pattern.period)
     }
   }
-}
-
-proof fn foldings_join(front: [Series], back: [Series], early: [Range], late: [Range]) {
-  require is_folding(front, early), is_folding(back, late)
-  require every a in early, b in late { a.start != b.start }
-
-  claim is_folding(front + back, early + late)
-
-  prove every one in front, range in late { not one.has(range) }
-  prove every one in back, range in early { not one.has(range) }
-  prove every one in front { one.is_among(early + late) }
-  prove every one in back { one.is_among(early + late) }
 }
 
 proof fn pattern_extends_folding(
@@ -105,13 +88,4 @@ proof fn pattern_extends_folding(
 
   taken = ranges[done..done + pattern.period * pattern.count]
   pattern_is_folding(taken, pattern)
-  prove taken[..pattern.period] == ranges[done..done + pattern.period]
-  foldings_join(before, pattern.series(taken[..pattern.period]), ranges[..done], taken)
-  prove ranges[..done] + taken == ranges[..done + pattern.period * pattern.count]
-}
-
-pub proof fn folding_keeps_bytes(folded: [Series], ranges: [Range]) {
-  require is_folding(folded, ranges)
-
-  claim every at: Int { is_in_series(folded, at) == is_in_range(ranges, at) }
 }

@@ -1,23 +1,6 @@
 // Why the marks on the ranges' first and last bytes can stand in for the list of ranges.
 part of series
 
-pub proof fn one_more_range(ranges: [Range], next: Range) {
-  require lie_within(ranges, next.start), next.start >= 0, next.size > 0
-
-  spec all = ranges + [next]
-  spec end = next.start + next.size
-  claim lie_within(all, end)
-  claim every at: Int {
-    is_in_range(all, at) == (is_in_range(ranges, at) or next.start <= at < end)
-  }
-
-  claim every at: Int {
-    is_first(all, at) == (is_first(ranges, at) or at == next.start)
-  }
-
-  claim every at: Int { is_last(all, at) == (is_last(ranges, at) or at == end - 1) }
-}
-
 // How many of the ranges end at this offset or before it.
 spec fn ended(all: [Range], at: Int) -> Int {
   opaque
@@ -40,8 +23,6 @@ proof fn an_end_is_between(all: [Range], index: Int) {
 
   spec end = all[index].start + all[index].size
   claim ended(all, end) == index + 1 and is_between(all, end)
-
-  prove index + 1 == all.size or all[index + 1].start >= end
 }
 
 proof fn ranges_take_room(all: [Range], size: Int, count: Int) {
@@ -100,7 +81,6 @@ proof fn lowest_is_dropped(mask: u64, low: cells.Lane, lane: cells.Lane) {
 
   prove rest & (rest - 1) == rest & (cells.from(lane) <<% 1) by bits
   prove rest & (cells.from(lane) <<% 1) == mask & (cells.from(lane) <<% 1) by bits
-  prove cells.from(lane) <<% 1 == if lane == 63 { 0 } else { cells.from(lane + 1) }
 }
 
 proof fn mark_is_read(all: [Range], at: Int) {
@@ -111,8 +91,6 @@ proof fn mark_is_read(all: [Range], at: Int) {
   claim is_last(all, at) == (index < all.size and all[index].start + all[index].size == at + 1)
   claim ended(all, at + 1) == index + Int(is_last(all, at))
   claim if is_last(all, at) { is_between(all, at + 1) }
-
-  if index < all.size { an_end_is_between(all, index) }
 }
 
 proof fn unmarked_lanes_are_skipped(own: Ends, cell: Int, all: [Range], from: Int, to: Int) {
@@ -130,7 +108,6 @@ proof fn unmarked_lanes_are_skipped(own: Ends, cell: Int, all: [Range], from: In
   if from < to {
     unmarked_lanes_are_skipped(own, cell, all, from, to - 1)
     lane_is_marked(own, cell, all, to - 1 - cell * cell_size)
-    mark_is_read(all, to - 1)
   }
 }
 
@@ -199,14 +176,6 @@ proof fn lanes_repeat(
   } by {
     lane = at - cell * cell_size
     lane_is_alike(own, before, model, distance, low, lane)
-    cells.later_moves_bits(before.firsts, model.firsts, distance, lane)
-    cells.later_moves_bits(before.lasts, model.lasts, distance, lane)
-    lane_is_marked(own, cell, all, lane)
-    if lane >= distance {
-      lane_is_marked(model, cell - back, all, lane - distance)
-    } else {
-      lane_is_marked(before, cell - back - 1, all, lane + cell_size - distance)
-    }
   }
 }
 
@@ -240,8 +209,6 @@ proof fn lasts_are_counted(all: [Range], own: Ends, cell: Int, low: cells.Lane, 
   if high > low {
     lasts_are_counted(all, own, cell, low, high - 1)
     lane_is_counted(own.lasts, low, high - 1)
-    lane_is_marked(own, cell, all, high - 1)
-    mark_is_read(all, cell * cell_size + high - 1)
   }
 }
 
@@ -258,16 +225,9 @@ proof fn next_range_repeats(all: [Range], index: Int, period: Int, stride: Int) 
   claim repeats(all, index, index + 1, period, stride)
 
   (own, model) = (all[index], all[index - period])
-  prove all[index - 1].start + all[index - 1].size
-    == all[index - period - 1].start + all[index - period - 1].size + stride
-  prove mark_repeats(all, own.start, stride) and is_first(all, own.start - stride)
-  prove model.start + stride <= own.start
   prove mark_repeats(all, model.start + stride, stride) and is_first(all, model.start + stride)
-  prove model.start + stride == own.start
   last = own.start + min(own.size, model.size) - 1
   prove mark_repeats(all, last, stride)
-  prove is_last(all, last) and is_last(all, last - stride)
-  prove own.size == model.size
 }
 
 proof fn pattern_goes_on(all: [Range], done: Int, read_to: Int, pattern: Pattern, more: Int) {

@@ -57,8 +57,6 @@ proof fn lines_join(front: [u8], back: [u8]) {
 
   if front.size > 0 {
     end = front.find_or_end('\n')
-    prove end < front.size and (front + back).find_or_end('\n') == end
-    prove (front + back)[end + 1..] == front[end + 1..] + back
     lines_join(front[end + 1..], back)
   }
 }
@@ -67,9 +65,6 @@ proof fn line_is_added(text: [u8], line: [u8]) {
   require text.size == 0 or text.ends_with("\n"), is_one_line(line)
 
   claim (text + line + "\n").line_list() == text.line_list() + [line]
-
-  lines_join(text, line + "\n")
-  prove (line + "\n").line_list() == [line]
 }
 
 proof fn words_join(front: [u8], separator: u8, back: [u8]) {
@@ -116,7 +111,6 @@ proof fn series_has_words(field: [u8], count: Size, stride: Size) {
   claim is_one_line(line)
 
   number_reads_back(count, 0)
-  number_reads_back(stride, 0)
   counted = field + ", " + decimal(count)
   word_is_added(field, decimal(count))
   word_is_added(counted, "times")
@@ -172,12 +166,6 @@ proof fn series_is_in_range(saved: Swaps, one: Series) {
     0 <= one.start_of(i) < saved.size() and saved.width_at(one.start_of(i)) == one.first.size
   }
 
-  prove every i in 0..one.count {
-    0 <= one.start_of(i) < saved.size()
-      and saved.width_at(one.start_of(i)) == one.first.size
-      and one.first.size > 0
-  }
-
   prove 0 <= one.start_of(0) and one.start_of(one.count - 1) < saved.size()
   prove one.count == 1 or one.start_of(0) + one.first.size <= one.start_of(1) < saved.size()
 }
@@ -189,11 +177,6 @@ proof fn next_series_fits(saved: Swaps, folded: [Series], index: Int, swaps: Swa
   claim can_add(swaps, folded[index])
 
   next = folded[index]
-  prove every one in folded, at in 0..saved.size() {
-    if starts_at(one, one.count, at) { saved.width_at(at) == one.first.size }
-  } by {
-    series_is_in_range(saved, one)
-  }
 
   series_is_in_range(saved, next)
   prove every at in 0..saved.size() {
