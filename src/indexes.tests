@@ -207,3 +207,9 @@ test "a sum of more than eight indexes is listed, and isn't followed if it has g
   expect doubts(many_indexes(9, 2)) == ["blurred"]
   expect doubts(many_indexes(9, 3)) == ["untraced"]
 }
+
+test "an index that's the distance from a table to a pointer is listed" {
+  source = "func 0\n move r0, table+2\n call r0, f\n ret 0\n f: func 1\n sub r0, r0, table\n"
+    + "mul r0, r0, {each(12, 2, 1)}\n load16 r0, [r0+table+100]\n ret r0\n"
+  expect doubts(source) == ["untraced"]
+}
