@@ -121,6 +121,49 @@ test "sums, comparisons and loops lose no offset that an index really takes" (se
   expect checked > 0
 }
 
+// Puts a pointer to one of the table's first few bytes in a register, by any route.
+fn pointer_into_table(edit rng: Rng, r: Str) -> Text {
+  address = "table+{rng.below(8)}"
+  match rng.below(7) {
+    0 | 1 => "move {r}, {address}\n"
+    2 => "mul {r}, r7, {rng.between(1, 3)}\n add {r}, {r}, {address}\n"
+    3 => "load32 {r}, [r15+pointers+{4 * rng.below(2)}]\n"
+    4 => "move r0, {address}\n call {r}, same\n"
+    5 => "move {r}, {address}\n beq r7, r15, got_{r}\n move {r}, table+8\n got_{r}:\n"
+    else => "move {r}, {address}\n add r8, {r}, 4\n"
+      + "step_{r}: add {r}, {r}, 2\n blt {r}, r8, step_{r}\n"
+  }
+}
+
+// Reads at one pointer plus a multiple of the distance between two others.
+fn distance_game(edit rng: Rng) -> Text {
+  var source = "func 0\n load8 r7, [r15+d]\n band r7, r7, 3\n"
+  for r in ["r1", "r2", "r3"] { source.add(pointer_into_table(edit rng, r)) }
+
+  scaled = "sub r4, r1, r2\n add r4, r4, {["r7", "0", "3"][rng.below(3)]}\n"
+    + "mul r4, r4, {[1, 2, 3, 8, 12][rng.below(5)]}\n"
+  source.add(match rng.below(5) {
+    0 => "add r4, r3, r1\n sub r4, r4, r2\n"
+    1 => "sub r4, r3, r2\n add r4, r1, r4\n"
+    2 => "{scaled} add r4, r3, r4\n"
+    3 => "{scaled} add r4, r4, r3\n"
+    else => "{scaled} add r4, r4, table+100\n"
+  })
+
+  source
+    + "load16 r5, [r4]\n out r5\n ret 0\n same: func 1\n ret r0\n"
+    + "d: u8 {rng.below(4)}\n pointers: u32 table+2, table+6\n zero 200\n table: zero 400"
+}
+
+test "no access is lost without a doubt, however its address combines pointers" (seed: u64) {
+  var rng = random.new(seed), checked = 0
+  for _ in 0..150 {
+    if is_ported_without_doubt(distance_game(edit rng)) { checked += 1 }
+  }
+
+  expect checked > 0
+}
+
 const extremes: List<Text> = [
   "0", "1", "-1", "3", "7", "31", "0x7fffffff", "0x80000000", "0x80000001", "0x40000000", "d",
   "d+5", "d+16",
