@@ -66,6 +66,7 @@ same layouts as `i * 12`, and `i * 12 + j * 2` gives records that each hold an a
 |-|-|
 | Has more than 8 different indexes in one sum. | untraced if they leave gaps, or else blurred |
 | Adds values that may each be the pointer, as in `p + i`, and never scales or limits the index first. | untraced |
+| Indexes a table by a pointer's distance from a constant address, as in `names + (p - monsters)`, if the pointer was passed in or loaded. | untraced |
 | Adds indexes that leave gaps, and then, before the address is added, changes the sum in a loop or on just one of two paths. Choosing a field of the record is fine. | untraced |
 | Adds an index to a copy of itself that it loaded or masked separately, or worked out on each of two paths. | blurred |
 | Masks an index by a constant whose bits aren't all next to each other, such as 5. | blurred |

@@ -130,9 +130,11 @@ fn Sum.plus(self, other: Sum, sign: i32, site: Site) -> Sum {
   if not (keeps_own or keeps_other) or is_plain_sum(terms) { choose_pointer(edit terms) }
   total = simplified(terms, @constant +% other.constant *% sign)
 
-  // The distance between two addresses is a number of its own.
+  // The distance between two addresses is a number of its own. So is any other sum that has two
+  // constant addresses, such as `names + (p - monsters)`, whose stride is unknown.
   if total.terms.count(term => term.value.base is :global(_)) > 1 {
-    return sum_of([total.collapsed(:result(site))], 0)
+    offsets = total.terms.map(term => Term { ..term, is_offset: true })
+    return sum_of([sum_of(offsets, total.constant).collapsed(:result(site))], 0)
   }
 
   if total.terms.count(term => term.is_offset) > max_indexes { total.cut_down(site) } else { total }
