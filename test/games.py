@@ -116,6 +116,19 @@ def windows(size):
         struct.pack((">" if i in (1, words - 2) else order) + "I", i) for i in range(words))
 
 
+def pool(size):
+    """A table's pointers lead all over one pool of samples, where a mask limits a long index."""
+    count, length = size // 16, 1 << 15
+    samples = (size - 4 * count) // 2
+    starts = [0, samples - length] + [i * 1299709 % (samples - length) for i in range(count - 2)]
+    code = [op(FUNC, 2), op(BAND, 0, 0, CONSTANT, count - 1), op(MUL, 0, 0, CONSTANT, 4),
+            op(LOAD32, 0, 0, 0, START), op(BAND, 1, 1, CONSTANT, length - 1),
+            op(MUL, 1, 1, CONSTANT, 2), op(ADD, 0, 0, 1), op(LOAD16, 0, 0), RETURN]
+    return code, lambda order: struct.pack(
+        f"{order}{count}I", *(START + 4 * count + 2 * start for start in starts)
+    ) + struct.pack(order + "H", 0x1234) * samples
+
+
 def fields(size):
     """A million tables have two fields each, which are named by address from the highest down."""
     count = size // 16 - 2

@@ -3,7 +3,7 @@
 # quadratic. Each takes a few seconds, where a quadratic step would take hours.
 set -eu
 
-for shape in table samples calls parts cascade loops steps indexes checks windows; do
+for shape in table samples calls parts cascade loops steps indexes checks windows pool; do
   echo "$shape"
   python3 "$(dirname "$0")/games.py" "$shape" 16777216
   timeout 120 "$PROGRAM" convert code big --out converted --save-layouts layouts > report
