@@ -120,7 +120,7 @@ with a list of values, or as `zero N`.
 ## Speed
 Inferring the layouts takes nearly linear time in the size of the code. Finding them in the data then
 takes a step for each field in each place where it lies, which is linear unless many different types
-or arrays overlap.
+or strides cover the same bytes. Any number of arrays of one type and stride may overlap.
 
 `test/whole_game.py 1600` writes a game of 15 MB of code and 15 MB of data, in 1,600 tables. Converting
 it on four cores, with the report and the layouts, takes about 90 ms and 38 MB. A quarter of that time

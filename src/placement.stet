@@ -10,6 +10,7 @@ part guesses, records, sealed
 import parallel
 import ./accesses { Accesses, Starts, Width }
 import ./cells { cell_size, cells_per_band }
+import ./coverage { Coverage }
 import ./inference { Inference }
 import ./machine { Site, data_start }
 import ./marks { Grid, Marks }
@@ -55,8 +56,7 @@ pub type Placement {
   placed: Marks,  // The types at each offset, by their roots.
   outermost: Marks,  // The same, without parts and elements.
   unplaced: List<Run> = [],  // The elements that counted arrays have yet to place.
-  // The latest stretch that counted arrays have covered, by type of element, stride and alignment.
-  counted: Map<(TypeId, Int, Int), (Int, Int)> = Map(),
+  counted: Coverage = Coverage.new(),  // The elements that counted arrays have placed, or will.
   starts: Offsets,  // Where the objects begin that the code or a pointer names.
   guessing: Guessing,
   attempt: Attempt,
@@ -275,24 +275,16 @@ fn Placement.embed(edit self, parent: PlaceId, link: Link, at: Int, stride: Int,
   }
 }
 
-// Each element of an array may hold another that overlaps its neighbors', as in
-// `table[i * 3 + j * 2]`. Leaving out the overlap keeps that from taking a step for every pair of
-// indexes.
+// Many arrays may overlap, as when pointers lead into one pool, or in `table[i * 3 + j * 2]`.
+// Leaving out the elements that are already covered keeps that from taking a step for each array's
+// every element.
 fn Placement.add_counted(edit self, run: Run) {
-  kind = (@types.root(run.element), run.stride, run.first % run.stride)
-  (first, end) = (run.first, run.offset_of(run.count))
-  (low, high) = @counted.get(kind) else (first, first)
-  is_apart = end < low or first > high
-  @counted[kind] = if is_apart { (first, end) } else { (min(low, first), max(high, end)) }
+  (stride, first) = (u32(run.stride), u32(run.first))
+  kind = coverage.Kind { element: u32(@types.root(run.element)), stride, alignment: first % stride }
+  gaps = @counted.add(kind, first, u32(run.offset_of(run.count)))
   if @count_sealed(run) { return }
-  if is_apart { return @unplaced.push(run) }
-
-  if first < low {
-    @unplaced.push(Run { ..run, count: (low - first) / run.stride })
-  }
-
-  if end > high {
-    @unplaced.push(Run { ..run, first: high, count: (end - high) / run.stride })
+  for (from, to) in gaps {
+    @unplaced.push(Run { ..run, first: from, count: (to - from) / stride })
   }
 }
 

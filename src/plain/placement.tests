@@ -41,8 +41,8 @@ pub type Placement {
   placed: Marks,             // The types at each offset, by their roots.
   outermost: Marks,          // The same, without parts and elements.
   unplaced: List<Run> = [],  // The elements that counted arrays have yet to place.
-  // The latest stretch that counted arrays have covered, by type of element, stride and alignment.
-  counted: Map<(TypeId, Int, Int), (Int, Int)> = Map(),
+  // The type, stride and offset of each element that counted arrays have placed, or will.
+  counted: Set<(TypeId, Int, Int)> = Set(),
   starts: BitSet = BitSet.new(),  // Where the objects begin that the code or a pointer names.
   guessing: Guessing,
 }
@@ -191,28 +191,13 @@ fn Placement.embed(edit self, parent: PlaceId, link: Link, at: Int, stride: Int,
   }
 }
 
-// Each element of an array may hold another that overlaps its neighbors', as in
-// `table[i * 3 + j * 2]`. Leaving out the overlap keeps that from taking a step for every pair of
-// indexes.
+// Leaves out the elements that an earlier array has covered.
 fn Placement.add_counted(edit self, run: Run) {
-  kind = (@types.root(run.element), run.stride, run.first % run.stride)
-  (first, end) = (run.first, run.offset_of(run.count))
-  (low, high) = @counted.get(kind) else (first, first)
-  if end < low or first > high {
-    @counted[kind] = (first, end)
-    @unplaced.push(run)
-    return
+  for index in 0..run.count {
+    if @counted.add((@types.root(run.element), run.stride, run.offset_of(index))) {
+      @unplaced.push(Run { ..run, first: run.offset_of(index), count: 1 })
+    }
   }
-
-  if first < low {
-    @unplaced.push(Run { ..run, count: (low - first) / run.stride })
-  }
-
-  if end > high {
-    @unplaced.push(Run { ..run, first: high, count: (end - high) / run.stride })
-  }
-
-  @counted[kind] = (min(low, first), max(high, end))
 }
 
 // Returns the nearest place that passes the test, among `innermost` and what it lies within.
