@@ -140,3 +140,16 @@ test "two indexes that the same paths choose may skip elements, so their array i
     "beq r0, r15, a\n move r1, 2\n a: blt r0, r1, b\n move r2, 8\n b: add r1, r1, r2"
   )
 }
+
+test "masking an offset that's already scaled skips elements, so its array is blurred" {
+  expect is_blurred("shl r1, r0, 3\n band r1, r1, 30")
+  expect is_blurred("band r1, r0, 3\n mul r1, r1, 12\n band r1, r1, 28")
+  expect not is_blurred("mul r1, r0, {each(1, 2, 6, 12345)}\n band r1, r1, 30")
+}
+
+test "a mask that changes nothing doesn't lengthen an array" {
+  source = "func 1\n band r0, r0, 3\n mul r0, r0, 4\n band r0, r0, {each(30, 0xff, -2)}\n"
+    + "load16 r0, [r0+d]\n ret 0\n d: zero 32"
+  expect with_placement(source, list)
+    == ["untouched  0x10000002, 2 bytes, 3 times, every 4", "untouched  0x1000000e, 18 bytes"]
+}
