@@ -62,18 +62,20 @@ fn Game.add_step(edit self) {
   })
 }
 
+fn Game.mask(edit self) -> Int {
+  [1, 2, 3, 5, 6, 7, 12, 14, 15, 28, 31, 62, 0xff, -2][@rng.below(14)]
+}
+
 // Each access has a table of its own, since the elements of one table share all their fields.
 fn Game.add_access(edit self) {
   (a, b, table) = ("r{@rng.below(2)}", "r{@rng.below(4)}", 100 + 400 * @tables)
   (load, field) = ("load{8 << @rng.below(3)} r5,", @rng.below(6))
   @tables += 1
-  @code.add(
-    if @rng.chance(0.5) {
-      "{load} [{a}+d+{table + field}]\n"
-    } else {
-      "add r5, {a}, d+{table}\n add r5, r5, {b}\n {load} [r5+{field}]\n"
-    }
-  )
+  @code.add(match @rng.below(3) {
+    0 => "{load} [{a}+d+{table + field}]\n"
+    1 => "add r5, {a}, d+{table}\n add r5, r5, {b}\n {load} [r5+{field}]\n"
+    else => "band r5, {a}, {@mask()}\n {load} [r5+d+{table + field}]\n"
+  })
 }
 
 fn real_accesses(code: [u8], take data: List<u8>, inputs: [List<u8>]) -> List<(Int, Int)> {
@@ -111,7 +113,7 @@ fn drawn_game(seed: u64) -> Game {
 
 test "unless a doubt says otherwise, the known accesses are just the real ones" (seed: u64) {
   var rng = random.new(seed), checked = 0
-  for _ in 0..30 {
+  for _ in 0..60 {
     drawn = drawn_game(rng.next())
     source = "{drawn.code}{drawn.tail} ret 0\n d: zero 800"
     game = assembler.assemble(source)
