@@ -44,7 +44,7 @@
 - Every function is analyzed, and both sides of every branch, whether or not the game can get there.
 - A mask or a comparison that limits an index gives the array's length. The masks 0xff and 0xffff
   don't, and nor does a limit that's beyond the data. The comparison may come before or after the
-  index is scaled.
+  index is scaled. A mask that can't change an index leaves it with the limit and the stride that it had.
 - Indexes nest with the widest stride outermost, in whatever order they're added. Those that are added
   together first and leave no gaps make one flat array, if both are limited or their strides are equal.
 - A constant that's added to an index moves the array's start, so `table[i + 1]` skips the first element.

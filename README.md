@@ -70,11 +70,12 @@ same layouts as `i * 12`, and `i * 12 + j * 2` gives records that each hold an a
 | Adds indexes that leave gaps, and then, before the address is added, changes the sum in a loop or on just one of two paths. Choosing a field of the record is fine. | untraced |
 | Adds an index to a copy of itself that it loaded or masked separately, or worked out on each of two paths. | blurred |
 | Masks an index by a constant whose bits aren't all next to each other, such as 5. | blurred |
+| Masks a value that may not take every value of the mask's bits, as in `(i * 8) & 30`. A mask that can't change a lone index is fine. | blurred |
 | Chooses among three or more offsets that are unevenly spaced, or that come in an order which leaves a gap. | blurred |
 | Adds two indexes that the same paths choose, other than by going round a loop. | blurred |
 | Adds two indexes that the same loop changes. Every pair of their values is taken to occur. | none |
 | Has a stride that differs between paths, or steps a pointer or an offset along each record. | blurred, or guessed if nothing limits it |
-| Passes a partly scaled index through memory, a call or any other operation. It's then a new index. | guessed, unless the code limits it again |
+| Passes a partly scaled index through memory, a call or an operation that isn't named above. It's then a new index. | guessed, or none if the code limits it again |
 
 ## Tables and their fields
 Code often names a field by its own address, as in `[r0+monsters+4]`. So the constant addresses that it

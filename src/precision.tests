@@ -12,6 +12,9 @@ type Game {
   inputs: List<List<u8>> = [],
   tail: Text = "",
   tables: Int = 0,
+  // A loop that runs just once is taken to go round, as NOTES.md says. Its count then has no limit,
+  // so a mask would give the array's length.
+  may_mask: Bool = true,
 }
 
 fn Game.read_input(edit self, register: Str, take values: List<u8>) {
@@ -38,6 +41,7 @@ fn Game.add_index(edit self, index: Int) {
     }
     3 => {
       count = "r{10 + index}"
+      if low + step >= high { @may_mask = false }
       @code.add("move {count}, {low}\n top_{r}: move {r}, {count}\n")
       @tail = "add {count}, {count}, {step}\n move r4, {high}\n blt {count}, r4, top_{r}\n{@tail}"
     }
@@ -71,7 +75,7 @@ fn Game.add_access(edit self) {
   (a, b, table) = ("r{@rng.below(2)}", "r{@rng.below(4)}", 100 + 400 * @tables)
   (load, field) = ("load{8 << @rng.below(3)} r5,", @rng.below(6))
   @tables += 1
-  @code.add(match @rng.below(3) {
+  @code.add(match @rng.below(if @may_mask { 3 } else { 2 }) {
     0 => "{load} [{a}+d+{table + field}]\n"
     1 => "add r5, {a}, d+{table}\n add r5, r5, {b}\n {load} [r5+{field}]\n"
     else => "band r5, {a}, {@mask()}\n {load} [r5+d+{table + field}]\n"

@@ -1,6 +1,6 @@
 // What a register holds, as a sum of named values times constants. The names show that
 // `(i << 1) + i` is one index times 3, and not two indexes that could each be anything.
-part addresses, comparisons, levels, merges, trust
+part addresses, comparisons, levels, masks, merges, trust
 
 import ./machine { Operation, Site, Transfer }
 import ./span { Span }
@@ -91,11 +91,13 @@ pub fn compute(operation: Operation, left: Sum, right: Sum, site: Site, data_siz
     else => {
       known = value.scrambled(operation, left.value(), right.value(), data_size)
       made = made_from(site, known, Int(operation), left, right.fingerprint())
-      if operation is :band and (right.single() else left.single()) is some(mask) {
-        made.masked_by(u32.wrap(mask))
-      } else {
-        made
+      if operation is not :band or known.as_number().single() is not none {
+        return sum_of([made], 0)
       }
+
+      if right.single() is some(mask) { return left.masked(u32.wrap(mask), made) }
+      if left.single() is some(mask) { return right.masked(u32.wrap(mask), made) }
+      sum_of([made], 0)
     }
   }
 }

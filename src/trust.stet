@@ -80,19 +80,13 @@ fn Sum.fingerprint(self) -> u64 {
 }
 
 // What an instruction makes from these operands, which any other that does the same may repeat.
-fn made_from(site: Site, known: Value, kind: Int, left: Sum, right: u64) -> Sum {
+fn made_from(site: Site, known: Value, kind: Int, left: Sum, right: u64) -> Term {
   origin = mix(mix(left.fingerprint(), u64(kind)), right)
-  sum_of([Term { name: :result(site), value: known, origin }], 0)
-}
-
-// A mask with a hole in it, such as 5, skips some of the numbers below it.
-fn Sum.masked_by(self, mask: u32) -> Sum {
-  filled = mask | (mask -% 1)
-  if filled & (filled +% 1) == 0 or @single() is not none { return self }
-  sum_of(@terms().map(term => Term { ..term, trust: :blurred }), @constant)
+  Term { name: :result(site), value: known, origin }
 }
 
 pub fn loaded(site: Site, transfer: Transfer, address: Sum) -> Sum {
   known = if transfer.width == 4 { Value.of(:result(site)) } else { value.unknown_number() }
-  made_from(site, known, Operation.all.size + transfer.width, address, u64.wrap(transfer.offset))
+  kind = Operation.all.size + transfer.width
+  sum_of([made_from(site, known, kind, address, u64.wrap(transfer.offset))], 0)
 }

@@ -84,11 +84,13 @@ pub fn compute(operation: Operation, left: Sum, right: Sum, site: Site, data_siz
     else => {
       known = value.scrambled(operation, left.value(), right.value(), data_size)
       made = made_from(site, known, Int(operation), left, right.fingerprint())
-      if operation is :band and (right.single() else left.single()) is some(mask) {
-        made.masked_by(u32.wrap(mask))
-      } else {
-        made
+      if operation is not :band or known.as_number().single() is not none {
+        return sum_of([made], 0)
       }
+
+      if right.single() is some(mask) { return left.masked(u32.wrap(mask), made) }
+      if left.single() is some(mask) { return right.masked(u32.wrap(mask), made) }
+      sum_of([made], 0)
     }
   }
 }
@@ -791,19 +793,53 @@ fn Sum.fingerprint(self) -> u64 {
 }
 
 // What an instruction makes from these operands, which any other that does the same may repeat.
-fn made_from(site: Site, known: Value, kind: Int, left: Sum, right: u64) -> Sum {
+fn made_from(site: Site, known: Value, kind: Int, left: Sum, right: u64) -> Term {
   origin = mix(mix(left.fingerprint(), u64(kind)), right)
-  sum_of([Term { name: :result(site), value: known, origin }], 0)
-}
-
-// A mask with a hole in it, such as 5, skips some of the numbers below it.
-fn Sum.masked_by(self, mask: u32) -> Sum {
-  filled = mask | (mask -% 1)
-  if filled & (filled +% 1) == 0 or @single() is not none { return self }
-  sum_of(@terms.map(term => Term { ..term, trust: :blurred }), @constant)
+  Term { name: :result(site), value: known, origin }
 }
 
 pub fn loaded(site: Site, transfer: Transfer, address: Sum) -> Sum {
   known = if transfer.width == 4 { Value.of(:result(site)) } else { value.unknown_number() }
-  made_from(site, known, Operation.all.size + transfer.width, address, u64.wrap(transfer.offset))
+  kind = Operation.all.size + transfer.width
+  sum_of([made_from(site, known, kind, address, u64.wrap(transfer.offset))], 0)
+}
+
+// What a mask makes of an index, and whether that has offsets that the code never reaches.
+
+// Returns this value under a mask. `made` is what the mask gives for a value that may be anything.
+fn Sum.masked(self, mask: u32, made: Term) -> Sum {
+  operand = @collapsed(made.name)
+  members = operand.value.as_number()
+  if @terms.size == 1 and operand.value.base is :number and is_kept(members, mask) {
+    return sum_of([operand], 0)
+  }
+
+  is_exact = operand.trust is :exact
+    and not operand.is_filled_in()
+    and not has_hole(mask)
+    and fills(members, mask, is_bound: made.value.span.count() is not none)
+  sum_of([Term { ..made, trust: if is_exact { :exact } else { :blurred } }], 0)
+}
+
+// Whether the mask leaves every member as it is.
+fn is_kept(members: Span, mask: u32) -> Bool {
+  if (members.low else -1) < 0 { return false }
+  high = u32(members.high else return false)
+  step = members.anchor | members.stride
+  (u32.max_value() >> high.leading_zeros()) & u32.wrap(step | -step) & ~mask == 0
+}
+
+// A mask such as 5 skips some of the numbers below it.
+fn has_hole(mask: u32) -> Bool {
+  filled = mask | (mask -% 1)
+  filled & (filled +% 1) != 0
+}
+
+// Whether the members take every value that the mask's bits can have. A mask that isn't a bound
+// isn't expected to make them wrap.
+fn fills(members: Span, mask: u32, is_bound: Bool) -> Bool {
+  if not is_bound { return Int(mask & (0 -% mask)) % members.stride == 0 }
+  fixed_bits = members.stride.trailing_zeros()
+  period = (1 << (32 - mask.leading_zeros())) >> fixed_bits
+  fixed_bits <= mask.trailing_zeros() and (members.count() else period) >= period
 }
