@@ -153,3 +153,9 @@ test "a mask that changes nothing doesn't lengthen an array" {
   expect with_placement(source, list)
     == ["untouched  0x10000002, 2 bytes, 3 times, every 4", "untouched  0x1000000e, 18 bytes"]
 }
+
+test "two indexes that are masked from the same bits move together, so their array is blurred" {
+  pair = "band r1, r0, 7\n shl r1, r1, 2\n band r2, r2, 1\n shl r2, r2, 1\n add r1, r1, r2"
+  expect is_blurred("{each("move r2, r0", "add r2, r0, 1", "shr r2, r0, 2")}\n {pair}")
+  expect not is_blurred("shr r2, r0, 3\n {pair}")
+}
