@@ -56,6 +56,19 @@ fn Game.add_index(edit self, index: Int) {
   }
 }
 
+// Replaces the index in r8 or r9 with some bits of another.
+fn Game.derive_index(edit self) {
+  (r, from) = ("r{@rng.between(8, 9)}", "r{@rng.between(7, 8)}")
+  @code.add(match @rng.below(4) {
+    0 => "move {r}, {from}\n"
+    1 => "add {r}, {from}, {@rng.below(4)}\n"
+    2 => "mul {r}, {from}, {@rng.between(2, 6)}\n"
+    else => "band {r}, {from}, {@mask()}\n"
+  })
+
+  @code.add("band {r}, {r}, {@mask()}\n")
+}
+
 fn Game.add_step(edit self) {
   (a, b, c) = ("r{@rng.below(4)}", "r{@rng.below(4)}", "r{@rng.below(4)}")
   @code.add(match @rng.below(7) {
@@ -104,6 +117,7 @@ fn real_accesses(code: [u8], take data: List<u8>, inputs: [List<u8>]) -> List<(I
 fn drawn_game(seed: u64) -> Game {
   var game = Game { rng: random.new(seed) }
   for index in 0..game.rng.between(1, 3) { game.add_index(index) }
+  if game.may_mask and game.rng.chance(0.3) { game.derive_index() }
 
   // Each pass starts from the indexes, since NOTES.md assumes that a loop's values are independent.
   game.code.add("move r0, r7\n move r1, r8\n move r2, r9\n move r3, 0\n")
@@ -115,17 +129,44 @@ fn drawn_game(seed: u64) -> Game {
   game
 }
 
+// Returns false if there's a doubt, and fails if there should have been.
+fn has_only_real_accesses(source: Str, inputs: [List<u8>]) -> Bool {
+  game = assembler.assemble(source)
+  doubts = compared(game.code, game.data).doubts
+  if not doubts.all(line => line.cut(' ').0 is "untouched" | "conflict") { return false }
+  trace(source)
+  expect known_accesses(game.code, game.data) == real_accesses(game.code, game.data, inputs)
+  true
+}
+
 test "unless a doubt says otherwise, the known accesses are just the real ones" (seed: u64) {
   var rng = random.new(seed), checked = 0
   for _ in 0..60 {
     drawn = drawn_game(rng.next())
     source = "{drawn.code}{drawn.tail} ret 0\n d: zero 800"
-    game = assembler.assemble(source)
-    doubts = compared(game.code, game.data).doubts
-    if not doubts.all(line => line.cut(' ').0 is "untouched" | "conflict") { continue }
-    trace(source)
-    expect known_accesses(game.code, game.data) == real_accesses(game.code, game.data, drawn.inputs)
-    checked += 1
+    if has_only_real_accesses(source, drawn.inputs) { checked += 1 }
+  }
+
+  expect checked > 0
+}
+
+// Cuts some bits out of the byte in r7.
+fn bit_field(edit rng: Rng, r: Str) -> Text {
+  first = ["move {r}, r7", "add {r}, r7, 3", "mul {r}, r7, {rng.between(2, 5)}"][rng.below(3)]
+  var code = "{first}\n"
+  if rng.chance(0.6) { code.add("shr {r}, {r}, {rng.between(2, 4)}\n") }
+  if rng.chance(0.2) { code.add("bxor {r}, {r}, {rng.below(8)}\n") }
+  for _ in 0..rng.between(1, 2) { code.add("band {r}, {r}, {[1, 3, 7][rng.below(3)]}\n") }
+
+  code
+}
+
+test "unless a doubt says otherwise, two fields of one byte reach every pair" (seed: u64) {
+  var rng = random.new(seed), checked = 0
+  for _ in 0..60 {
+    source = "func 0\n load8 r7, [r15+d]\n {bit_field(edit rng, "r0")} {bit_field(edit rng, "r1")}"
+      + "shl r0, r0, 3\n add r0, r0, r1\n load8 r0, [r0+d+1]\n ret 0\n d: zero 65"
+    if has_only_real_accesses(source, [List.filled_by(256, n => u8(n))]) { checked += 1 }
   }
 
   expect checked > 0
