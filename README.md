@@ -68,7 +68,8 @@ same layouts as `i * 12`, and `i * 12 + j * 2` gives records that each hold an a
 | Adds values that may each be the pointer, as in `p + i`, and never scales or limits the index first. | untraced |
 | Indexes a table by a pointer's distance from a constant address, as in `names + (p - monsters)`, if the pointer was passed in or loaded. | untraced |
 | Adds indexes that leave gaps, and then, before the address is added, changes the sum in a loop or on just one of two paths. Choosing a field of the record is fine. | untraced |
-| Adds an index to a copy of itself that it loaded or masked separately, or worked out on each of two paths. | blurred |
+| Adds an index to a copy of itself that it loaded separately or worked out on each of two paths, or to some of its own bits, as in `i * 4 + (i & 1)`. Separate bit fields of one value are fine. | blurred |
+| Adds an index to one that it worked out from that and another, as in `x * 4 + ((x + y) & 1)`. Every pair of their values is taken to occur. | none |
 | Masks an index by a constant whose bits aren't all next to each other, such as 5. | blurred |
 | Masks a value that may not take every value of the mask's bits, as in `(i * 8) & 30`. A mask that can't change a lone index is fine. | blurred |
 | Chooses among three or more offsets that are unevenly spaced, or that come in an order which leaves a gap. | blurred |

@@ -146,7 +146,8 @@ test "an index that's read or masked twice, and added to itself, is listed" {
   twice =
     "func 1\n band r1, r0, 3\n band r0, r0, 3\n shl r0, r0, 3\n shl r1, r1, 2\n add r0, r0, r1"
   expect doubts("{twice}\n {use_r0}\n ret 0\n") == ["blurred"]
-  expect doubts("{twice.replace("band r1, r0, 3", "band r1, r0, 1")}\n {use_r0}\n ret 0\n") == []
+  expect doubts("{twice.replace("r1, r0, 3", "r1, r0, 1")}\n {use_r0}\n ret 0\n") == ["blurred"]
+  expect doubts("{twice.replace("r1, r0, 3", "r1, r0, 4")}\n {use_r0}\n ret 0\n") == []
 
   reloaded = "func 1\n load8 r2, [r0]\n band r1, r2, 3\n load8 r2, [r0]\n band r0, r2, 3\n"
     + "shl r0, r0, 3\n shl r1, r1, 2\n add r0, r0, r1"

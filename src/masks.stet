@@ -12,6 +12,7 @@ fn Sum.masked(self, mask: u32, made: Term) -> Sum {
   is_exact = operand.trust is :exact
     and not operand.is_filled_in()
     and not has_hole(mask)
+    and @origin().lowest + mask.trailing_zeros() >= 0  // It wasn't scaled and then scrambled.
     and fills(members, mask, is_bound: made.value.span.count() is not none)
   sum_of([Term { ..made, trust: if is_exact { :exact } else { :blurred } }], 0)
 }
@@ -33,7 +34,7 @@ fn has_hole(mask: u32) -> Bool {
 // Whether the members take every value that the mask's bits can have. A mask that isn't a bound
 // isn't expected to make them wrap.
 fn fills(members: Span, mask: u32, is_bound: Bool) -> Bool {
-  if not is_bound { return Int(mask & (0 -% mask)) % members.stride == 0 }
+  if not is_bound and Int(mask & (0 -% mask)) % members.stride != 0 { return false }
   fixed_bits = members.stride.trailing_zeros()
   period = (1 << (32 - mask.leading_zeros())) >> fixed_bits
   fixed_bits <= mask.trailing_zeros() and (members.count() else period) >= period

@@ -94,7 +94,7 @@ fn Term.joined(self, other: Term, growth: fn(Base) -> Growth) -> Term? {
 fn Term.is_unscaled_offset(self) -> Bool { @is_offset and @value.base is not :number }
 
 // All that can only grow as more paths arrive.
-fn Term.knowledge(self) -> (Value, Bool, u64, u32, Trust) {
+fn Term.knowledge(self) -> (Value, Bool, Origin, u32, Trust) {
   (@value, @is_offset, @origin, @widest_stride, @trust)
 }
 

@@ -58,7 +58,7 @@ fn Game.add_index(edit self, index: Int) {
 
 // Replaces the index in r8 or r9 with some bits of another.
 fn Game.derive_index(edit self) {
-  (r, from) = ("r{@rng.between(8, 9)}", "r{@rng.between(7, 8)}")
+  (r, from) = [("r8", "r7"), ("r9", "r7"), ("r9", "r8")][@rng.below(3)]
   @code.add(match @rng.below(4) {
     0 => "move {r}, {from}\n"
     1 => "add {r}, {from}, {@rng.below(4)}\n"

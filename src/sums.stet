@@ -1,6 +1,6 @@
 // What a register holds, as a sum of named values times constants. The names show that
 // `(i << 1) + i` is one index times 3, and not two indexes that could each be anything.
-part addresses, comparisons, levels, masks, merges, trust
+part addresses, comparisons, levels, masks, merges, origins, trust
 
 import ./machine { Operation, Site, Transfer }
 import ./span { Span }
@@ -14,8 +14,7 @@ type Term {
   value: Value,  // What's known of that value.
   factor: i32 = 1,
   is_offset: Bool = false,  // Whether the way that it was added shows that it isn't the pointer.
-  // Values with different names but one origin may be the same number, or multiples of it.
-  origin: u64,
+  origin: Origin,  // Values with different names may still move together, if their origins overlap.
   widest_stride: u32 = 0,  // For a merged value, the widest step on one path or between two.
   trust: Trust = :exact,
   is_looped: Bool = false,  // Whether it's merged at the head of a loop that changes it.
@@ -90,7 +89,8 @@ pub fn compute(operation: Operation, left: Sum, right: Sum, site: Site, data_siz
     :shl if right.single() is some(bits) => left.times(i32.wrap(1 << (bits & 31)))
     else => {
       known = value.scrambled(operation, left.value(), right.value(), data_size)
-      made = made_from(site, known, Int(operation), left, right.fingerprint())
+      origin = scrambled_origin(operation, left, right)
+      made = Term { name: :result(site), value: known, origin }
       if operation is not :band or known.as_number().single() is not none {
         return sum_of([made], 0)
       }

@@ -31,7 +31,7 @@ fn Sum.lasting_trust(self) -> Trust {
 // Whether some pairs of the two values may never occur. Where paths meet, each brings its own pair.
 // A loop's head is let off, since nested loops often share one.
 fn Term.may_move_with(self, other: Term) -> Bool {
-  if @origin == other.origin { return true }
+  if @origin.overlaps(other.origin) { return true }
   (:merged(own, _), :merged(others, _)) = (@name, other.name) else return false
   own == others
     and not (@is_looped or other.is_looped)
@@ -56,7 +56,7 @@ fn Sum.collapsed(self, name: Base) -> Term {
   Term {
     name,
     value: known,
-    origin: @terms().first_where(term => not term.is_pointer())?.origin
+    origin: @terms().first_where(term => not term.is_pointer())?.scaled_origin()
       else @terms().first()?.origin
       else origin_of(name),
     widest_stride: u32.of(widest) else u32.max_value(),
@@ -64,29 +64,8 @@ fn Sum.collapsed(self, name: Base) -> Term {
   }
 }
 
-// Origins are hashes. Two that are equal by chance would only add a doubt.
-fn mix(a: u64, b: u64) -> u64 {
-  product = (a ^ (a >> 29) ^ (b <<% 17) ^ (b >> 47)) *% 0x9e37_79b9_7f4a_7c15
-  product ^ (product >> 32)
-}
-
-fn origin_of(name: Base) -> u64 { mix(name.key() % (1 << 40), name.key() >> 40) }
-
-fn Sum.fingerprint(self) -> u64 {
-  var total = u64.wrap(@constant)
-  for term in @terms() { total = total +% term.origin *% u64.wrap(term.factor) }
-
-  total
-}
-
-// What an instruction makes from these operands, which any other that does the same may repeat.
-fn made_from(site: Site, known: Value, kind: Int, left: Sum, right: u64) -> Term {
-  origin = mix(mix(left.fingerprint(), u64(kind)), right)
-  Term { name: :result(site), value: known, origin }
-}
-
 pub fn loaded(site: Site, transfer: Transfer, address: Sum) -> Sum {
   known = if transfer.width == 4 { Value.of(:result(site)) } else { value.unknown_number() }
-  kind = Operation.all.size + transfer.width
-  sum_of([made_from(site, known, kind, address, u64.wrap(transfer.offset))], 0)
+  origin = made_from(Operation.all.size + transfer.width, address, u64.wrap(transfer.offset))
+  sum_of([Term { name: :result(site), value: known, origin }], 0)
 }

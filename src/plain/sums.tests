@@ -13,8 +13,7 @@ type Term {
   value: Value,  // What's known of that value.
   factor: i32 = 1,
   is_offset: Bool = false,  // Whether the way that it was added shows that it isn't the pointer.
-  // Values with different names but one origin may be the same number, or multiples of it.
-  origin: u64,
+  origin: Origin,  // Values with different names may still move together, if their origins overlap.
   widest_stride: u32 = 0,  // For a merged value, the widest step on one path or between two.
   trust: Trust = :exact,
   is_looped: Bool = false,  // Whether it's merged at the head of a loop that changes it.
@@ -83,7 +82,8 @@ pub fn compute(operation: Operation, left: Sum, right: Sum, site: Site, data_siz
     :shl if right.single() is some(bits) => left.times(i32.wrap(1 << (bits & 31)))
     else => {
       known = value.scrambled(operation, left.value(), right.value(), data_size)
-      made = made_from(site, known, Int(operation), left, right.fingerprint())
+      origin = scrambled_origin(operation, left, right)
+      made = Term { name: :result(site), value: known, origin }
       if operation is not :band or known.as_number().single() is not none {
         return sum_of([made], 0)
       }
@@ -640,7 +640,7 @@ fn Term.joined(self, other: Term, growth: fn(Base) -> Growth) -> Term? {
 fn Term.is_unscaled_offset(self) -> Bool { @is_offset and @value.base is not :number }
 
 // All that can only grow as more paths arrive.
-fn Term.knowledge(self) -> (Value, Bool, u64, u32, Trust) {
+fn Term.knowledge(self) -> (Value, Bool, Origin, u32, Trust) {
   (@value, @is_offset, @origin, @widest_stride, @trust)
 }
 
@@ -731,7 +731,7 @@ fn Sum.lasting_trust(self) -> Trust {
 // Whether some pairs of the two values may never occur. Where paths meet, each brings its own pair.
 // A loop's head is let off, since nested loops often share one.
 fn Term.may_move_with(self, other: Term) -> Bool {
-  if @origin == other.origin { return true }
+  if @origin.overlaps(other.origin) { return true }
   (:merged(own, _), :merged(others, _)) = (@name, other.name) else return false
   own == others
     and not (@is_looped or other.is_looped)
@@ -756,7 +756,7 @@ fn Sum.collapsed(self, name: Base) -> Term {
   Term {
     name,
     value: known,
-    origin: @terms.first_where(term => not term.is_pointer())?.origin
+    origin: @terms.first_where(term => not term.is_pointer())?.scaled_origin()
       else @terms.first()?.origin
       else origin_of(name),
     widest_stride: u32.of(widest) else u32.max_value(),
@@ -764,44 +764,10 @@ fn Sum.collapsed(self, name: Base) -> Term {
   }
 }
 
-// Origins are hashes. Two that are equal by chance would only add a doubt.
-fn mix(a: u64, b: u64) -> u64 {
-  product = (a ^ (a >> 29) ^ (b <<% 17) ^ (b >> 47)) *% 0x9e37_79b9_7f4a_7c15
-  product ^ (product >> 32)
-}
-
-fn origin_of(name: Base) -> u64 {
-  (kind, site, part) = match name {
-    :number => (0, 0, 0)
-    :global(offset) => (1, Int(offset), 0)
-    :parameter(site, register) => (2, Int(site), Int(register))
-    :returned(site) => (3, Int(site), 0)
-    :result(site) => (4, Int(site), 0)
-    :merged(site, register) => (5, Int(site), Int(register))
-    :compared(site, register) => (6, Int(site), Int(register))
-    :element(site, terms) => (7, Int(site), Int(terms))
-  }
-
-  mix(u64(site * 8 + kind), u64(part))
-}
-
-fn Sum.fingerprint(self) -> u64 {
-  var total = u64.wrap(@constant)
-  for term in @terms.value { total = total +% term.origin *% u64.wrap(term.factor) }
-
-  total
-}
-
-// What an instruction makes from these operands, which any other that does the same may repeat.
-fn made_from(site: Site, known: Value, kind: Int, left: Sum, right: u64) -> Term {
-  origin = mix(mix(left.fingerprint(), u64(kind)), right)
-  Term { name: :result(site), value: known, origin }
-}
-
 pub fn loaded(site: Site, transfer: Transfer, address: Sum) -> Sum {
   known = if transfer.width == 4 { Value.of(:result(site)) } else { value.unknown_number() }
-  kind = Operation.all.size + transfer.width
-  sum_of([made_from(site, known, kind, address, u64.wrap(transfer.offset))], 0)
+  origin = made_from(Operation.all.size + transfer.width, address, u64.wrap(transfer.offset))
+  sum_of([Term { name: :result(site), value: known, origin }], 0)
 }
 
 // What a mask makes of an index, and whether that has offsets that the code never reaches.
@@ -817,6 +783,7 @@ fn Sum.masked(self, mask: u32, made: Term) -> Sum {
   is_exact = operand.trust is :exact
     and not operand.is_filled_in()
     and not has_hole(mask)
+    and @origin().lowest + mask.trailing_zeros() >= 0  // It wasn't scaled and then scrambled.
     and fills(members, mask, is_bound: made.value.span.count() is not none)
   sum_of([Term { ..made, trust: if is_exact { :exact } else { :blurred } }], 0)
 }
@@ -838,8 +805,91 @@ fn has_hole(mask: u32) -> Bool {
 // Whether the members take every value that the mask's bits can have. A mask that isn't a bound
 // isn't expected to make them wrap.
 fn fills(members: Span, mask: u32, is_bound: Bool) -> Bool {
-  if not is_bound { return Int(mask & (0 -% mask)) % members.stride == 0 }
+  if not is_bound and Int(mask & (0 -% mask)) % members.stride != 0 { return false }
   fixed_bits = members.stride.trailing_zeros()
   period = (1 << (32 - mask.leading_zeros())) >> fixed_bits
   fixed_bits <= mask.trailing_zeros() and (members.count() else period) >= period
+}
+
+// Tracks which values are worked out from the same bits, since they can't vary independently.
+
+// Some bits of another value, which `source` is a hash of. Two sources that are equal by chance
+// would only add a doubt.
+type Origin {
+  source: u64,
+  bits: u32 = u32.max_value(),
+  lowest: Place = 0,  // Which bit of the source is now bit 0.
+}
+
+// Beyond these, a shift leaves none of the source.
+type Place = i8 where -32 <= it <= 32
+
+fn Origin.shifted_right(self, distance: Int) -> Origin {
+  Origin { ..self, lowest: Place((@lowest + distance).clamp(-32, 32)) }.masked(u32.max_value())
+}
+
+fn Origin.masked(self, mask: u32) -> Origin {
+  kept = if @lowest >= 0 { u64(mask) <<% @lowest } else { u64(mask) >> -@lowest }
+  Origin { ..self, bits: @bits & u32.wrap(kept) }
+}
+
+fn Origin.overlaps(self, other: Origin) -> Bool {
+  self == other or (@source == other.source and @bits & other.bits != 0)
+}
+
+fn Origin.hash(self) -> u64 { mix(@source, (u64(@bits) << 8) | u64(u8.wrap(@lowest))) }
+
+// Adding a constant or multiplying by an odd number leaves bit fields as independent as they were.
+fn Term.scaled_origin(self) -> Origin { @origin.shifted_right(-@factor.trailing_zeros()) }
+
+fn Sum.origin(self) -> Origin {
+  if @terms.value is [only] { only.scaled_origin() } else { Origin { source: @fingerprint() } }
+}
+
+// Returns the origin of the result of an operation that isn't a sum or a scaling.
+fn scrambled_origin(operation: Operation, left: Sum, right: Sum) -> Origin {
+  (operand, known) = if operation is not :shl | :shr and right.single() is none {
+    (right, left.single())
+  } else {
+    (left, right.single())
+  }
+
+  match (operation, known) {
+    (:band, some(mask)) => operand.origin().masked(u32.wrap(mask))
+    (:shr, some(distance)) => operand.origin().shifted_right(distance & 31)
+    (:bor | :bxor, some(_)) => operand.origin()
+    else => made_from(Int(operation), left, right.fingerprint())
+  }
+}
+
+// What an instruction makes from these operands, which any other that does the same may repeat.
+fn made_from(kind: Int, left: Sum, right: u64) -> Origin {
+  Origin { source: mix(mix(left.fingerprint(), u64(kind)), right) }
+}
+
+fn Sum.fingerprint(self) -> u64 {
+  var total = u64.wrap(@constant)
+  for term in @terms.value { total = total +% term.origin.hash() *% u64.wrap(term.factor) }
+
+  total
+}
+
+fn mix(a: u64, b: u64) -> u64 {
+  product = (a ^ (a >> 29) ^ (b <<% 17) ^ (b >> 47)) *% 0x9e37_79b9_7f4a_7c15
+  product ^ (product >> 32)
+}
+
+fn origin_of(name: Base) -> Origin {
+  (kind, site, part) = match name {
+    :number => (0, 0, 0)
+    :global(offset) => (1, Int(offset), 0)
+    :parameter(site, register) => (2, Int(site), Int(register))
+    :returned(site) => (3, Int(site), 0)
+    :result(site) => (4, Int(site), 0)
+    :merged(site, register) => (5, Int(site), Int(register))
+    :compared(site, register) => (6, Int(site), Int(register))
+    :element(site, terms) => (7, Int(site), Int(terms))
+  }
+
+  Origin { source: mix(u64(site * 8 + kind), u64(part)) }
 }
