@@ -172,7 +172,7 @@ test "unless a doubt says otherwise, two fields of one byte reach every pair" (s
   expect checked > 0
 }
 
-test "two indexes that one loop changes are taken to be independent, as NOTES.md asks about" {
+test "two indexes that one loop changes move together, so their array is blurred" {
   game = assembler.assemble(
     "func 0\n load8 r2, [r15+d]\n band r2, r2, 2\n move r4, 8\n top: add r0, r1, r2\n"
       + "load16 r0, [r0+d+2]\n move r2, 0\n add r1, r1, 4\n blt r1, r4, top\n ret 0\n d: zero 10"
@@ -181,4 +181,5 @@ test "two indexes that one loop changes are taken to be independent, as NOTES.md
   real = real_accesses(game.code, game.data, [[0, 2]])
   expect real == [(0, 1), (2, 2), (4, 2), (6, 2)]
   expect known_accesses(game.code, game.data) == real + [(8, 2)]
+  expect compared(game.code, game.data).doubts.any(line => line.starts_with("blurred"))
 }
