@@ -114,12 +114,25 @@ fn real_accesses(code: [u8], take data: List<u8>, inputs: [List<u8>]) -> List<(I
   real.keys().sorted()
 }
 
+// Steps r7 and r8 in one loop, which limits them both.
+fn Game.add_twin_counts(edit self) {
+  (passes, step, other) = (@rng.between(2, 4), @rng.between(1, 3), @rng.between(1, 3))
+  @code.add("twins: move r4, {passes * other}\n bge r8, r4, done\n")
+  @tail = "add r8, r8, {other}\n add r7, r7, {step}\n move r4, {passes * step}\n"
+    + "blt r7, r4, twins\n done:"
+}
+
 fn drawn_game(seed: u64) -> Game {
   var game = Game { rng: random.new(seed) }
-  for index in 0..game.rng.between(1, 3) { game.add_index(index) }
-  if game.may_mask and game.rng.chance(0.3) { game.derive_index() }
+  if game.rng.chance(0.15) {
+    game.add_twin_counts()
+  } else {
+    for index in 0..game.rng.between(1, 3) { game.add_index(index) }
 
-  // Each pass starts from the indexes, since NOTES.md assumes that a loop's values are independent.
+    if game.may_mask and game.rng.chance(0.3) { game.derive_index() }
+  }
+
+  // Each pass starts from the indexes, so that no value grows without a limit.
   game.code.add("move r0, r7\n move r1, r8\n move r2, r9\n move r3, 0\n")
   for _ in 0..2 {
     for _ in 0..game.rng.below(6) { game.add_step() }
