@@ -1,9 +1,10 @@
 # Notes
 
 ## Open questions
-- **Should two indexes that one loop changes be listed as blurred?** They aren't, since nested loops
-  often share a head, and then every pair of their counts does occur. If the two move together, the
-  elements for the other pairs are swapped with no doubt listed, against rule 8.
+- **Should two indexes be listed as blurred if one loop changes them, and it has several jumps back to
+  its head?** They aren't, since nested loops often share a head, and then every pair of their counts
+  does occur. If the two move together, the elements for the other pairs are swapped with no doubt
+  listed, against rule 8.
 - **Should a pointer that's read by its own address, inside the table that it points into, end that
   table?** Rule 10 says no. But `[r15+nodes+20]` looks just like a list's head that follows the table,
   and passing that would swap the text before it. So it ends the table, as any named address does,
@@ -38,7 +39,7 @@
   and that a loaded word plus a number is a pointer plus an index.
 - An array that nothing limits is guessed, swapped and listed. Its elements count as known accesses.
 - A blurred array is swapped and listed too, though its index may skip elements that rule 8 would keep.
-- Two indexes that one loop changes are taken to be independent.
+- Two indexes that one loop changes are taken to be independent if it has several jumps back to its head.
 - A field that's accessed in one record of a type counts as accessed in all of them, and every element
   up to an array's limit counts, even if a comparison skips it.
 - Every function is analyzed, and both sides of every branch, whether or not the game can get there.

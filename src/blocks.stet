@@ -17,6 +17,7 @@ pub data Block {
   can_merge: Bool = false,
   live: Registers = 0,    // The registers whose values on entry may be read.
   looped: Registers = 0,  // The registers that are written in a loop that starts here.
+  back_edges: u32 = 0,    // If there are several, nested loops may all start here.
   // A block that can be reached ranks after all that lead to it, other than by going round a loop.
   rank: u32 = 0,
 }

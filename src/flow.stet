@@ -153,7 +153,7 @@ fn Walk.arrive(edit self, edge: Edge) -> Bool {
       // What a loop changes gets a name now, though it has had just one value so far.
       arriving = @carried(register)
       @entries[slot] = if block.is_looped(register) {
-        arriving.entering_loop(merged_name(block, register))
+        arriving.entering_loop(merged_name(block, register), is_nested: block.back_edges > 1)
       } else {
         arriving
       }

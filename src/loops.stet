@@ -15,6 +15,7 @@ fn find_loops(edit blocks: [Block], arrivals: Arrivals, take written: List<Regis
   for position, head in finished {
     blocks[head].rank = u32(finished.size - 1 - position)
     arrivals.each_source(head, source => pending.push(source))
+    blocks[head].back_edges = u32(pending.count(source => visits[source].is_within(visits[head])))
     while pending.pop() is some(index) {
       member = outermost(edit owners, index)
       if not visits[member].is_within(visits[head]) { continue }

@@ -104,7 +104,7 @@ fn Term.with_doubts_of(self, earlier: Term) -> Term {
     origin: if earlier.origin == origin_of(@name) { @origin } else { earlier.origin },
     widest_stride: max(@widest_stride, earlier.widest_stride),
     trust: @trust.and_also(earlier.trust),
-    is_looped: @is_looped or earlier.is_looped,
+    is_nested: @is_nested or earlier.is_nested,
   }
 }
 
@@ -125,8 +125,8 @@ fn covers(wider: Value, other: Value, name: Base) -> Bool {
 pub fn Sum.is_named(self, name: Base) -> Bool { @terms() is [only] and only.name == name }
 
 // Returns the same value as a loop starts with it. What the loop makes of it has a new origin.
-pub fn Sum.entering_loop(self, name: Base) -> Sum {
-  sum_of([Term { ..@collapsed(name), origin: origin_of(name), is_looped: true }], 0)
+pub fn Sum.entering_loop(self, name: Base, is_nested: Bool) -> Sum {
+  sum_of([Term { ..@collapsed(name), origin: origin_of(name), is_nested }], 0)
 }
 
 // Returns a value of this name that covers both, or none if this is one.

@@ -17,7 +17,7 @@ type Term {
   origin: Origin,  // Values with different names may still move together, if their origins overlap.
   widest_stride: u32 = 0,  // For a merged value, the widest step on one path or between two.
   trust: Trust = :exact,
-  is_looped: Bool = false,  // Whether it's merged at the head of a loop that changes it.
+  is_nested: Bool = false,  // Whether it changes in a loop whose head other loops may share.
   // The rest say how the code put the sum together, which decides how its arrays are described.
   shift: i32 = 0,  // The part of the sum's constant that goes with this term.
   inset: i32 = 0,  // The part of the shift that's an offset within an element.

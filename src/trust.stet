@@ -29,12 +29,12 @@ fn Sum.lasting_trust(self) -> Trust {
 }
 
 // Whether some pairs of the two values may never occur. Where paths meet, each brings its own pair.
-// A loop's head is let off, since nested loops often share one.
+// A head that nested loops may share is let off, since every pair of their counts does occur.
 fn Term.may_move_with(self, other: Term) -> Bool {
   if @origin.overlaps(other.origin) { return true }
   (:merged(own, _), :merged(others, _)) = (@name, other.name) else return false
   own == others
-    and not (@is_looped or other.is_looped)
+    and not (@is_nested or other.is_nested)
     and @value.span.stride != 0
     and other.value.span.stride != 0
 }

@@ -14,6 +14,7 @@ pub data Block {
   predecessors: List<Int> = [],
   live: Registers = 0,    // The registers whose values on entry may be read.
   looped: Registers = 0,  // The registers that are written in a loop that starts here.
+  back_edges: u32 = 0,    // If there are several, nested loops may all start here.
   // A block that can be reached ranks after all that lead to it, other than by going round a loop.
   rank: u32 = 0,
 }
@@ -126,6 +127,7 @@ fn find_loops(edit blocks: [Block], take written: List<Registers>) {
   for position, head in finished {
     blocks[head].rank = u32(finished.size - 1 - position)
     pending.extend(blocks[head].predecessors)
+    blocks[head].back_edges = u32(pending.count(source => visits[source].is_within(visits[head])))
     while pending.pop() is some(index) {
       member = outermost(edit owners, index)
       if not visits[member].is_within(visits[head]) { continue }

@@ -166,7 +166,9 @@ fn Walk.arrive(self, edit state: BlockState, edge: Edge, registers: Registers) -
   } else {
     // What a loop changes gets a name now, though it has had just one value so far.
     for edit (register, sum) in entry {
-      if block.is_looped(register) { sum = sum.entering_loop(merged_name(block, register)) }
+      if block.is_looped(register) {
+        sum = sum.entering_loop(merged_name(block, register), is_nested: block.back_edges > 1)
+      }
     }
   }
 

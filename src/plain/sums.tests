@@ -16,7 +16,7 @@ type Term {
   origin: Origin,  // Values with different names may still move together, if their origins overlap.
   widest_stride: u32 = 0,  // For a merged value, the widest step on one path or between two.
   trust: Trust = :exact,
-  is_looped: Bool = false,  // Whether it's merged at the head of a loop that changes it.
+  is_nested: Bool = false,  // Whether it changes in a loop whose head other loops may share.
   // The rest say how the code put the sum together, which decides how its arrays are described.
   shift: i32 = 0,  // The part of the sum's constant that goes with this term.
   inset: i32 = 0,  // The part of the shift that's an offset within an element.
@@ -650,7 +650,7 @@ fn Term.with_doubts_of(self, earlier: Term) -> Term {
     origin: if earlier.origin == origin_of(@name) { @origin } else { earlier.origin },
     widest_stride: max(@widest_stride, earlier.widest_stride),
     trust: @trust.and_also(earlier.trust),
-    is_looped: @is_looped or earlier.is_looped,
+    is_nested: @is_nested or earlier.is_nested,
   }
 }
 
@@ -671,8 +671,8 @@ fn covers(wider: Value, other: Value, name: Base) -> Bool {
 pub fn Sum.is_named(self, name: Base) -> Bool { @terms.value is [only] and only.name == name }
 
 // Returns the same value as a loop starts with it. What the loop makes of it has a new origin.
-pub fn Sum.entering_loop(self, name: Base) -> Sum {
-  sum_of([Term { ..@collapsed(name), origin: origin_of(name), is_looped: true }], 0)
+pub fn Sum.entering_loop(self, name: Base, is_nested: Bool) -> Sum {
+  sum_of([Term { ..@collapsed(name), origin: origin_of(name), is_nested }], 0)
 }
 
 // Returns a value of this name that covers both.
@@ -729,12 +729,12 @@ fn Sum.lasting_trust(self) -> Trust {
 }
 
 // Whether some pairs of the two values may never occur. Where paths meet, each brings its own pair.
-// A loop's head is let off, since nested loops often share one.
+// A head that nested loops may share is let off, since every pair of their counts does occur.
 fn Term.may_move_with(self, other: Term) -> Bool {
   if @origin.overlaps(other.origin) { return true }
   (:merged(own, _), :merged(others, _)) = (@name, other.name) else return false
   own == others
-    and not (@is_looped or other.is_looped)
+    and not (@is_nested or other.is_nested)
     and @value.span.stride != 0
     and other.value.span.stride != 0
 }
