@@ -2,7 +2,8 @@
 # An input isn't overwritten through another name for it.
 set -eu
 
-"$PROGRAM" assemble "$(dirname "$0")/../examples/dungeon.s" --code code --data level
+cp "$(dirname "$0")/../examples/dungeon.s" game.s
+"$PROGRAM" assemble game.s --code code --data level
 cp level original
 ln -s level soft
 ln level hard
@@ -18,3 +19,23 @@ for name in soft hard here/level; do
     test ! -e new
   done
 done
+
+# Nor is one output overwritten by the other, through links to a file that isn't there yet.
+mkdir below
+ln -s new near
+ln -s ../near below/far
+
+for pair in "new near" "near new" "new below/far" "below/far near" "here/new near"; do
+  set -- $pair
+  for command in "convert code level --out $1 --save-layouts $2" "assemble game.s --code $1 --data $2"; do
+    exit_code=0
+    "$PROGRAM" $command > report 2> error || exit_code=$?
+    test "$exit_code" = 2
+    grep -q 'would overwrite' error
+    test ! -e new
+  done
+done
+
+"$PROGRAM" convert code level --out below/far --save-layouts layouts > report
+"$PROGRAM" apply layouts new --out restored
+cmp restored original
