@@ -1,6 +1,7 @@
 // The command line and the files. Everything else works on bytes in memory.
 import cli
 import cores
+import file_details
 import io
 import system
 import ./analysis
@@ -68,8 +69,7 @@ fn run(command: Command) {
       io.write_stdout(analysis.analyze(inferred, original).report())
     }
     :convert(code, data, options) => {
-      check_apart(options.out, [code, data])
-      if options.layouts is some(file) { check_apart(file, [code, data, options.out]) }
+      check_apart([code, data], options.out, options.layouts)
       Game { inferred, data: original } = read_game(code, data)
       found = placement.place(inferred, original)
       swaps = Swaps.agreed_by(found.accesses)
@@ -84,7 +84,7 @@ fn run(command: Command) {
       io.write_stdout(texts[1])
     }
     :apply(layouts, data, options) => {
-      check_apart(options.out, [layouts, data])
+      check_apart([layouts, data], options.out)
       original = read_data(data.path())
       swaps = swaps_file.decode(
         io.read(layouts.path()),
@@ -96,8 +96,7 @@ fn run(command: Command) {
       save_converted(swaps, original, options.out.path(), none)
     }
     :assemble(source, options) => {
-      check_apart(options.code, [source])
-      check_apart(options.data, [source, options.code])
+      check_apart([source], options.code, options.data)
       game = assembler.assemble(io.read_text(source.path())) catch assembler.Mistake(mistake) {
         fail Failure.damaged("{mistake}")
       }
@@ -108,12 +107,22 @@ fn run(command: Command) {
   }
 }
 
-fn check_apart(output: cli.File, others: [cli.File]) {
-  for other in others {
-    // Only is_within can tell that two names are the same when the file doesn't exist yet.
-    if io.is_same_file(output.path(), other.path()) or io.is_within(output.path(), other.path()) {
-      fail Failure.overwrites("an output would overwrite another of the command's files")
-    }
+// No output may be an input, or the other output. A save follows a link even if it leads to nothing
+// yet, so each output's is resolved first.
+fn check_apart(inputs: [cli.File], output: cli.File, second: cli.File? = none) {
+  first_path = file_details.resolve_link(output.path())
+  for input in inputs { check_differ(first_path, input.path()) }
+
+  second_path = file_details.resolve_link((second else return).path())
+  for input in inputs { check_differ(second_path, input.path()) }
+
+  check_differ(second_path, first_path)
+}
+
+fn check_differ(output: Path, other: Path) {
+  // Only is_within can tell that two names are the same when the file doesn't exist yet.
+  if io.is_same_file(output, other) or io.is_within(output, other) {
+    fail Failure.overwrites("an output would overwrite another of the command's files")
   }
 }
 
