@@ -47,3 +47,9 @@ test "a cursor that's null, and an array that's both counted and indexed freely"
 
     """
 }
+
+test "a limit that's beyond the data isn't printed as the array's length" {
+  source =
+    "func 1\n band r0, r0, 63\n shl r0, r0, 1\n load16 r0, [r0+table]\n ret 0\n table: zero 8"
+  expect with_placement(source, describe) == "globals\n  0x10000000  u16[?], stride 2\n"
+}
