@@ -1,4 +1,6 @@
-import ./helpers { dungeon, with_placement }
+import random
+import ./assembler
+import ./helpers { compared, dungeon, with_placement }
 
 test "the example's layouts" {
   expect with_placement(dungeon, describe) == """
@@ -52,4 +54,17 @@ test "a limit that's beyond the data isn't printed as the array's length" {
   source =
     "func 1\n band r0, r0, 63\n shl r0, r0, 1\n load16 r0, [r0+table]\n ret 0\n table: zero 8"
   expect with_placement(source, describe) == "globals\n  0x10000000  u16[?], stride 2\n"
+}
+
+test "an array's length is printed just if it isn't guessed" (seed: u64) {
+  var rng = random.new(seed)
+  (count, stride, first) = (rng.between(2, 12), rng.between(1, 4), rng.below(8))
+  address = each("move r1, table", "load32 r1, [r15+pointer]")
+  source = "func 1\n move r1, {count}\n bge r0, r1, done\n mul r0, r0, {stride}\n {address}\n"
+    + "add r1, r1, {first}\n add r0, r0, r1\n load8 r0, [r0]\n done: ret 0\n"
+    + "pointer: u32 table\n table: zero {first + rng.between(1, 24)}"
+  game = assembler.assemble(source)
+  found = compared(game.code, game.data)
+  is_guessed = found.doubts.any(line => line.starts_with("guessed"))
+  expect found.layouts.contains("u8[{if is_guessed { "?" } else { "{count}" }}], stride {stride}")
 }
