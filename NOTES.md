@@ -46,6 +46,8 @@
 - A mask or a comparison that limits an index gives the array's length. The masks 0xff and 0xffff
   don't, and nor does a limit that's beyond the data. The comparison may come before or after the
   index is scaled. A mask that can't change an index leaves it with the limit and the stride that it had.
+- A limit counts as within the data if its last element starts there, or just at its end. A record's
+  array is printed with `[?]` if its limit is beyond the data wherever the record lies.
 - Indexes nest with the widest stride outermost, in whatever order they're added. Those that are added
   together first and leave no gaps make one flat array, if both are limited or their strides are equal.
 - A constant that's added to an index moves the array's start, so `table[i + 1]` skips the first element.

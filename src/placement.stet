@@ -242,6 +242,12 @@ fn Placement.is_null_or_address(self, at: Int) -> Bool {
   @data.load_be32(at) == 0 or @target_of(at) is not none
 }
 
+// A limit that's beyond the data can't be the array's length. It may lead just past the end, as a
+// pointer does after a loop.
+pub fn Placement.has_room_for(self, first: Int, stride: Int, count: Int) -> Bool {
+  first + (count - 1) * stride <= @data.size
+}
+
 // Places a part or an array.
 fn Placement.embed(edit self, parent: PlaceId, link: Link, at: Int, stride: Int, count: Int?) {
   if not @is_worth_placing(link.child) { return }
@@ -268,10 +274,10 @@ fn Placement.embed(edit self, parent: PlaceId, link: Link, at: Int, stride: Int,
     @outside.add((link.site, link.child))
   } else if count == 1 {
     @add_element(run, 0)
-  } else if count is some(known) and run.offset_of(known - 1) <= @data.size {
+  } else if count is some(known) and @has_room_for(at, stride, known) {
     @add_counted(Run { ..run, count: known })
   } else {
-    @start_guess(run)  // A bound that's beyond the data can't be the array's length.
+    @start_guess(run)
   }
 }
 

@@ -2,10 +2,10 @@
 // lead to.
 import ./placement { Placement }
 import ./series { address }
-import ./types { Member, TypeId, Types }
+import ./types { Member, TypeId }
 
 type Writer {
-  types: read Types,
+  found: read Placement,
   numbers: Map<TypeId, Int> = Map(),
   records: List<TypeId> = [],  // In the order in which they were first mentioned.
 }
@@ -14,9 +14,11 @@ type Writer {
 type Length { counted: Int = 1, is_open: Bool = false }
 
 pub fn describe(found: Placement) -> Text {
-  var writer = Writer { types: found.types }, text = "globals\n"
+  var writer = Writer { found }, text = "globals\n"
   for (offset, id) in found.globals {
-    for (inner, line) in writer.lines(id) { text.add("  {address(offset + inner)}  {line}\n") }
+    for (inner, line) in writer.lines(id, Int(offset)) {
+      text.add("  {address(offset + inner)}  {line}\n")
+    }
   }
 
   var offsets = Map<TypeId, List<u32>>()
@@ -28,8 +30,9 @@ pub fn describe(found: Placement) -> Text {
   while done < writer.records.size {
     id = writer.records[done]
     done += 1
-    text.add("\nrecord{done}, {whereabouts(offsets.swap_remove(id) else [])}\n")
-    for (offset, line) in writer.lines(id) {
+    places = offsets.swap_remove(id) else []
+    text.add("\nrecord{done}, {whereabouts(places)}\n")
+    for (offset, line) in writer.lines(id, places.min().map(at => Int(at))) {
       label = if offset < 0 { "{offset}" } else { "+{offset}" }
       text.add("  {label.pad_end(4)}  {line}\n")
     }
@@ -45,16 +48,17 @@ fn whereabouts(take offsets: List<u32>) -> Text {
   if offsets.size == 1 { "at {first}" } else { "in {offsets.size} places from {first}" }
 }
 
-// Returns a line for each of a type's members, in the order of their offsets.
-fn Writer.lines(edit self, id: TypeId) -> List<(Int, Text)> {
-  types = @types
+// Returns a line for each of a type's members, in the order of their offsets. `lowest` is its
+// first place in the data, where its arrays have the most room.
+fn Writer.lines(edit self, id: TypeId, lowest: Int?) -> List<(Int, Text)> {
+  types = @found.types
   var members = List<(Member, TypeId)>(), lengths = Map<(Int, Int), Length>()
   for member, link in types.members(id) {
     if member is not :field(..) and not types.is_dereferenced(link.child) { continue }
     if member is :array(offset, stride, count) {
       if not lengths.has((offset, stride.abs())) { members.push((member, link.child)) }
       edit length = lengths.get_or_insert((offset, stride.abs()), Length {})
-      if count is some(known) {
+      if count is some(known) and @is_length(known, stride, lowest.map(at => at + offset)) {
         length.counted = max(length.counted, known)
       } else {
         length.is_open = true
@@ -83,22 +87,27 @@ fn Writer.lines(edit self, id: TypeId) -> List<(Int, Text)> {
   )
 }
 
+// Whether a limit was used as the length of an array that starts here, if it's in the data at all.
+fn Writer.is_length(self, count: Int, stride: Int, first: Int?) -> Bool {
+  count == 1 or @found.has_room_for(first else return true, stride, count)
+}
+
 fn Length.text(self) -> Text {
   if not @is_open { "{@counted}" } else if @counted == 1 { "?" } else { "{@counted} or more" }
 }
 
 // A type that's just one number doesn't need a record of its own.
 fn Writer.name(edit self, id: TypeId) -> Text {
-  members = @types.members(id)
+  members = @found.types.members(id)
   if members.size == 1 {
     for member, link in members {
-      if member is :field(0, width) and not @types.is_dereferenced(link.child) {
+      if member is :field(0, width) and not @found.types.is_dereferenced(link.child) {
         return "u{8 * width}"
       }
     }
   }
 
-  root = @types.root(id)
+  root = @found.types.root(id)
   number = @numbers.get_or_insert(root, @records.size + 1)
   if number > @records.size { @records.push(root) }
   "record{number}"

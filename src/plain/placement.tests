@@ -159,6 +159,12 @@ pub fn Placement.is_stray_pointer(self, at: Int) -> Bool {
     and @types.is_dereferenced(content)
 }
 
+// A limit that's beyond the data can't be the array's length. It may lead just past the end, as a
+// pointer does after a loop.
+pub fn Placement.has_room_for(self, first: Int, stride: Int, count: Int) -> Bool {
+  first + (count - 1) * stride <= @data.size
+}
+
 // Places a part or an array.
 fn Placement.embed(edit self, parent: PlaceId, link: Link, at: Int, stride: Int, count: Int?) {
   run = Run { element: link.child, parent, first: at, stride, count: 1, site: link.site }
@@ -184,10 +190,10 @@ fn Placement.embed(edit self, parent: PlaceId, link: Link, at: Int, stride: Int,
     @outside.add((link.site, link.child))
   } else if count == 1 {
     @add_element(run, 0)
-  } else if count is some(known) and run.offset_of(known - 1) <= @data.size {
+  } else if count is some(known) and @has_room_for(at, stride, known) {
     @add_counted(Run { ..run, count: known })
   } else {
-    @start_guess(run)  // A bound that's beyond the data can't be the array's length.
+    @start_guess(run)
   }
 }
 
