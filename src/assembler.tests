@@ -43,3 +43,8 @@ test "a mistake is reported with its line" {
 test "no operand makes it panic" (opcode: Opcode, operands: List<Text>) {
   _ = assemble("a: {opcode.name} {operands.join(" ")}") catch _ { return }
 }
+
+test "a label that would be read as something else is refused" {
+  label = each("r1", "16", "room-1")
+  expect assemble("room: u8 1, 2\n{label}: u8 3\nmove r0, {label}") fails Mistake { line: 2, .. }
+}
