@@ -48,3 +48,16 @@ test "a label that would be read as something else is refused" {
   label = each("r1", "16", "room-1")
   expect assemble("room: u8 1, 2\n{label}: u8 3\nmove r0, {label}") fails Mistake { line: 2, .. }
 }
+
+test "every label that's accepted stands for its own address" {
+  pieces = ["", "a", "r", "1", "16", "0x", "-", "+"]
+  label = "{each(pieces)}{each(pieces)}{each(pieces)}"
+  if label is "" | "a" { return }
+  game = assemble("a: u8 1, 2, 3\n{label}: u8 4\nmove r0, {label}") catch mistake {
+    expect mistake.line == 2
+    expect label.contains("-") or label.contains("+") or not label.starts_with("a")
+    return
+  }
+
+  expect codec.hex(game.code) == "050000ff10000003"
+}
