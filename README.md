@@ -117,7 +117,7 @@ K if C is 0xff. A target is K, as an offset in the code. Unused bytes are 0.
 
 The game starts at the first function, with every register 0, and each function ends with `ret` or
 `jump`. The assembler also takes `label:`, `label+4`, `; comments`, and data as `u8`, `u16` or `u32`
-with a list of values, or as `zero N`.
+with a list of values, or as `zero N`. A label can't be a register or a number, or have + or - in it.
 
 ## Speed
 Inferring the layouts takes nearly linear time in the size of the code. Finding them in the data then

@@ -8,6 +8,7 @@ pub table Problem | message: LogLine {
   bad_operands    | "these operands don't fit the instruction"
   bad_value       | "expected a number, a label, or label+number"
   out_of_range    | "the number doesn't fit"
+  bad_label       | "a label can't be a register or a number, or have + or - in it"
   repeated_label  | "the label is already defined"
   dangling_label  | "the label has nothing after it"
   too_large       | "the game doesn't fit in the console's memory"
@@ -40,6 +41,7 @@ pub fn assemble(source: Str) -> Game fails Mistake {
     words = text.cut(';').0.split_in(separators).filter(word => not word.is_empty())
     var first = 0
     while words.get(first)?.strip_suffix(":") is some(label) {
+      if not is_name(label) { fail Mistake { line, problem: :bad_label } }
       waiting.push((line, label))
       first += 1
     }
@@ -68,6 +70,11 @@ pub fn assemble(source: Str) -> Game fails Mistake {
   }
 
   game
+}
+
+// Whether an operand that's this word can only be a label.
+fn is_name(word: Str) -> Bool {
+  register_number(word) is none and number(word) is none and split_sum(word).0 == word
 }
 
 // Returns none for an instruction.

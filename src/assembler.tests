@@ -46,7 +46,10 @@ test "no operand makes it panic" (opcode: Opcode, operands: List<Text>) {
 
 test "a label that would be read as something else is refused" {
   label = each("r1", "16", "room-1")
-  expect assemble("room: u8 1, 2\n{label}: u8 3\nmove r0, {label}") fails Mistake { line: 2, .. }
+  expect assemble("room: u8 1, 2\n{label}: u8 3\nmove r0, {label}") fails Mistake {
+    line: 2,
+    problem: :bad_label,
+  }
 }
 
 test "every label that's accepted stands for its own address" {
@@ -54,7 +57,7 @@ test "every label that's accepted stands for its own address" {
   label = "{each(pieces)}{each(pieces)}{each(pieces)}"
   if label is "" | "a" { return }
   game = assemble("a: u8 1, 2, 3\n{label}: u8 4\nmove r0, {label}") catch mistake {
-    expect mistake.line == 2
+    expect mistake == Mistake { line: 2, problem: :bad_label }
     expect label.contains("-") or label.contains("+") or not label.starts_with("a")
     return
   }
