@@ -5,6 +5,18 @@
   its head?** They aren't, since nested loops often share a head, and then every pair of their counts
   does occur. If the two move together, the elements for the other pairs are swapped with no doubt
   listed, against rule 8.
+- **Should an index be listed if we've lost sight of how it was made, and the code then limits it?** It
+  isn't. If a caller passes `i * 8`, and the callee masks it by 30, every halfword is swapped with no
+  doubt, against rules 7 and 8. So are those of `x * 4 + ((x + y) & 1) * 2`. Listing them all would
+  doubt most limited indexes that are passed in or loaded.
+- **Should `table[id - 1]` be listed if a comparison of the pointer limits it only from above?** It's
+  taken to start at `table`, with no doubt. If `id` can be 0, the element before isn't swapped, against
+  rule 4. Taking that element in would swap the text before every table that counts from 1.
+- **Should an instruction be refused if its unused bytes aren't 0?** They're ignored, unless one is in
+  place of a register and can't be one. Refusing would catch more damage, such as a `mul` that one bit
+  has turned into a `ret`, but would also refuse code whose tools left junk there.
+- **Should the layouts be saved if `--out` can't be written?** They are, and they replace any earlier
+  layouts of that name, which an earlier output may need to be converted back.
 - **Should a pointer that's read by its own address, inside the table that it points into, end that
   table?** Rule 10 says no. But `[r15+nodes+20]` looks just like a list's head that follows the table,
   and passing that would swap the text before it. So it ends the table, as any named address does,
@@ -65,4 +77,6 @@
 - A table's guessed line names an instruction that indexes its start, even if only a field's index is
   unlimited.
 - Only data is converted, and not code. Pointers keep their values.
+- An output may be a device but not a named pipe. The report always goes to standard output, so it
+  follows the data there after `--out /dev/stdout`.
 - Saved layouts hold the data's size but no checksum, so that they apply to edited data too.

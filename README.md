@@ -166,10 +166,10 @@ what they produce, are only tested on damaged code. So is that damage is refused
 
 Finding the accesses is only tested: on hand-written games, on random planted layouts that have to be
 recovered exactly, on random spellings of index arithmetic that have to match a plain multiplication,
-on random tables whose fields are named in both ways, on random routes to the pointers into a table,
-and on random programs that an emulator runs in both byte orders. For the planted layouts, and for random
+on random tables whose fields are named in both ways, on random routes to the pointers into a table, on
+random distances between pointers, and on random programs that an emulator runs in both byte orders. For the planted layouts, and for random
 index arithmetic that's run on all its inputs, each known access also has to be a real one, unless a
-doubt says otherwise. That leaves out indexes that one loop changes together, and records of one type
+doubt says otherwise. That leaves out the limits above whose doubt is "none", and records of one type
 that are read in different ways, where NOTES.md allows more.
 
 src/plain/ keeps the analysis without its shortcuts, and the tests check that both give the same reports,
