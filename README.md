@@ -165,12 +165,12 @@ panic, at 2^32 pointers in one piece of the code. The loops that call those step
 what they produce, are only tested on damaged code. So is that damage is refused, with the right message.
 
 Finding the accesses is only tested: on hand-written games, on random planted layouts that have to be
-recovered exactly, on random spellings of index arithmetic that have to match a plain multiplication,
-on random tables whose fields are named in both ways, on random routes to the pointers into a table, on
-random distances between pointers, and on random programs that an emulator runs in both byte orders. For the planted layouts, and for random
-index arithmetic that's run on all its inputs, each known access also has to be a real one, unless a
-doubt says otherwise. That leaves out the limits above whose doubt is "none", and records of one type
-that are read in different ways, where NOTES.md allows more.
+recovered exactly, on random spellings of index arithmetic that have to match a plain multiplication, on
+random tables whose fields are named in both ways, on random routes to the pointers into a table, on
+random distances between pointers, and on random programs that an emulator runs in both byte orders. For
+the planted layouts, and for random index arithmetic that's run on all its inputs, each known access
+also has to be a real one, unless a doubt says otherwise. That leaves out the limits above whose doubt
+is "none", and records of one type that are read in different ways, where NOTES.md allows more.
 
 src/plain/ keeps the analysis without its shortcuts, and the tests check that both give the same reports,
 layouts and data. The other doubts, the running time, the assembler and the refusal to overwrite an input
