@@ -92,14 +92,25 @@ test "whatever fails, the output is whole or absent" with scenarios {
   with_game(() => check_all_or_nothing("convert code level -o out"))
 }
 
-test "data isn't saved without its layouts, but layouts may be without the data" with scenarios {
+test "neither the data nor the layouts are saved without the other" with scenarios {
   with_game(() => {
     expect run_command("convert code level -o out --save-layouts missing/layouts")
       == refusal(2, "missing/layouts: no such file or folder")
     expect read_file_bytes("out") is none
     expect run_command("convert code level -o missing/out --save-layouts layouts")
       == refusal(2, "missing/out: no such file or folder")
-    expect contents("layouts").ends_with("end\n")
+    expect read_file_bytes("layouts") is none
+  })
+}
+
+test "a convert that can't create its output leaves the way back to an earlier one" with scenarios {
+  with_game(() => {
+    write_file("earlier", "DCBA")
+    write_file("layouts", "layouts for 4 bytes\n0x10000000 u32\nend\n")
+    expect run_command("convert code level --out missing/converted --save-layouts layouts")
+      == refusal(2, "missing/converted: no such file or folder")
+    expect run_command("apply layouts earlier --out restored") == CommandResult {}
+    expect contents("restored") == "ABCD".bytes
   })
 }
 
