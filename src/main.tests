@@ -1,8 +1,9 @@
 // These tests run the real main on a simulated machine.
 import codec
 import server/scenarios {
-  CommandResult, check_all_or_nothing, read_file_bytes, run_command, write_file,
+  CommandResult, check_all_or_nothing, main_host, read_file_bytes, run_command, write_file,
 }
+import system { FakeDisk }
 import ./helpers { dungeon }
 
 // Runs a test's commands on a machine that has the example game's code and data.
@@ -111,6 +112,44 @@ test "a convert that can't create its output leaves the way back to an earlier o
       == refusal(2, "missing/converted: no such file or folder")
     expect run_command("apply layouts earlier --out restored") == CommandResult {}
     expect contents("restored") == "ABCD".bytes
+  })
+}
+
+// Converts on a disk that `spoil` has prepared. Either both files are new, or both are as they
+// were.
+fn check_both_or_neither(has_earlier: Bool, spoil: nonblocking fn(edit FakeDisk)) -> Int {
+  expect run_command("convert code level -o good --save-layouts good_layouts").exit_code == 0
+  if has_earlier {
+    write_file("out", "DCBA")
+    write_file("layouts", "layouts for 4 bytes\n0x10000000 u32\nend\n")
+  }
+
+  before = (read_file_bytes("out"), read_file_bytes("layouts"))
+  main_host().edit_disk(spoil)
+  exit_code = run_command("convert code level -o out --save-layouts layouts").exit_code
+  after = (read_file_bytes("out"), read_file_bytes("layouts"))
+  wanted = (read_file_bytes("good"), read_file_bytes("good_layouts"))
+  expect (exit_code == 0 and after == wanted) or (exit_code == 2 and after == before)
+  exit_code
+}
+
+test "whichever call to the disk fails, a convert replaces both files or neither" with scenarios {
+  (has_earlier, passing) = (each(true, false), each(0..=100))
+  with_game(() => {
+    _ = check_both_or_neither(has_earlier, disk => { disk.failing_calls = [passing] })
+
+    // The last case is beyond the last call, so every call has had its turn.
+    if passing == 100 {
+      expect main_host().edit_disk(disk => not disk.failing_calls.is_empty())
+    }
+  })
+}
+
+test "however little room there is, a convert replaces both files or neither" with scenarios {
+  (has_earlier, room) = (each(true, false), each(0, 75, 76, 170, 200, 300))
+  with_game(() => {
+    exit_code = check_both_or_neither(has_earlier, disk => { disk.free_bytes = room })
+    expect exit_code == if room == 300 { 0 } else { 2 }
   })
 }
 
