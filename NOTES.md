@@ -15,8 +15,6 @@
 - **Should an instruction be refused if its unused bytes aren't 0?** They're ignored, unless one is in
   place of a register and can't be one. Refusing would catch more damage, such as a `mul` that one bit
   has turned into a `ret`, but would also refuse code whose tools left junk there.
-- **Should the layouts be saved if `--out` can't be written?** They are, and they replace any earlier
-  layouts of that name, which an earlier output may need to be converted back.
 - **Should a pointer that's read by its own address, inside the table that it points into, end that
   table?** Rule 10 says no. But `[r15+nodes+20]` looks just like a list's head that follows the table,
   and passing that would swap the text before it. So it ends the table, as any named address does,
@@ -44,6 +42,7 @@
    change the layouts or the swapped bytes, so long as it also indexes the table's start.
 10. Reading a pointer in one more way never shortens the table that it points into, if it leads to
     that table's own type.
+11. A convert that can't write one of its files leaves the earlier output and layouts as they were.
 
 ## Other rules
 - We assume that a constant within the data's addresses is an address, that arithmetic on addresses
@@ -79,4 +78,7 @@
 - Only data is converted, and not code. Pointers keep their values.
 - An output may be a device but not a named pipe. The report always goes to standard output, so it
   follows the data there after `--out /dev/stdout`.
+- If the disk fails after a file has been replaced, its earlier contents are put back. If that fails
+  too, a second message says so. What went to a device can't be taken back, and a crash may leave new
+  layouts beside the earlier output.
 - Saved layouts hold the data's size but no checksum, so that they apply to edited data too.

@@ -3,7 +3,6 @@ import cores
 import file_changes { Writer }
 import io
 import parallel
-import tasks
 import ./analysis
 import ./cells { cell_size }
 import ./facts { Facts }
@@ -15,6 +14,7 @@ import ./series { Series }
 import ./swaps { Swaps }
 import ./swaps_file
 import ./tables { Tables }
+import ./undo
 
 pub data Game { inferred: Inference, data: List<u8> }
 
@@ -94,9 +94,15 @@ fn read_range(file: io.File, from: Size, to: Size) -> List<u8> {
   file.read_exact(from, to - from) else fail file.error(:changed)
 }
 
-// The layouts go first, so that converted data is never left without the way back. The data is
-// written meanwhile, but only takes its name afterwards.
+// Saves both files, or leaves both as they were.
 pub fn save_converted(swaps: Swaps, original: [u8], out: Path, layouts: Path?) {
+  paths: List<Path> = if layouts is some(path) { [out, path] } else { [out] }
+  undo.on_failure(paths, () => write_files(swaps, original, out, layouts))
+}
+
+// Both files are written in full before either takes its name. The layouts take theirs first, so
+// that a crash never leaves converted data without the way back.
+fn write_files(swaps: Swaps, original: [u8], out: Path, layouts: Path?) {
   // Apart from the parts, all that's saved is the whole conversion, and the layouts that made it.
   claim before io.save(path, bytes, _) {
     (path == out and bytes.size == original.size and swaps.is_converted_part(original, 0, bytes))
@@ -105,7 +111,7 @@ pub fn save_converted(swaps: Swaps, original: [u8], out: Path, layouts: Path?) {
         and any folded: List<Series> { swaps_file.is_saved_as(swaps, folded, bytes) })
   }
 
-  claim never uses Writer.add except [write_converted, io.save]
+  claim never uses Writer.add except [write_converted, write_layouts, io.save]
   claim never uses Writer.rewrite
 
   var has_begun = false
@@ -117,15 +123,37 @@ pub fn save_converted(swaps: Swaps, original: [u8], out: Path, layouts: Path?) {
     )
 
     if layouts is some(path) {
-      _ = tasks.all(() => writer.sync(), () => io.save(path, text))
+      writer.sync()
+      io.save(path, text)
     }
   }) catch error {
     if has_begun { fail error }
 
-    // There can't be a writer for a device, such as /dev/null.
-    if layouts is some(path) { io.save(path, swaps_file.encode(swaps)) }
-    io.save(out, swaps.convert(original))
+    // There can't be a writer for a device, such as /dev/null, so the layouts wait for it instead.
+    path = layouts else return io.save(out, swaps.convert(original))
+    file_changes.save_by_writer(path, writer => {
+      has_begun = true
+      write_layouts(swaps, edit writer)
+      io.save(out, swaps.convert(original))
+    }) catch second {
+      if has_begun { fail second }
+
+      // They may be going to a device too.
+      io.save(path, swaps_file.encode(swaps))
+      io.save(out, swaps.convert(original))
+    }
   }
+}
+
+inline fn write_layouts(swaps: Swaps, edit writer: Writer) {
+  claim before Writer.add(_, bytes) {
+    any folded: List<Series> { swaps_file.is_saved_as(swaps, folded, bytes) }
+  }
+
+  claim if succeeds { Writer.add.calls.size == 1 and Writer.add never failed }
+
+  writer.add(swaps_file.encode(swaps))
+  writer.sync()
 }
 
 const part_size = 1 << 18
