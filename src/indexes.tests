@@ -179,12 +179,122 @@ test "two indexes that lose their gaps where paths meet aren't followed" {
   expect doubts(code) == ["untraced"]
 }
 
-test "counters that share a loop, or start from each other, aren't doubted" {
+test "nested loops are listed if they share a head, but not if one starts from the other's count" {
   sum = "mul r0, r4, 12\n shl r1, r6, 1\n add r0, r0, r1\n {use_r0}\n move r5, 3\n add r6, r6, 1"
   expect doubts(
     "func 0\n next: {sum}\n blt r6, r5, next\n move r6, 0\n add r4, r4, 1\n blt r4, r5, next\n ret 0\n"
-  ) == []
+  ) == ["blurred"]
   expect doubts(counted(["move r6, r4", "inner: {sum}", "blt r6, r5, inner"])) == []
+}
+
+fn full_report(source: Str) -> Text {
+  game = assembler.assemble(source)
+  compared(game.code, game.data).report()
+}
+
+test "two counts of one loop are listed, even with a second jump back or a mask" {
+  source = """
+    func 0
+      call r0, skipping
+      call r0, masking
+      call r0, nested
+      ret 0
+    skipping: func 0
+      move r5, 3
+    top:
+      bge r1, r5, done
+      bge r2, r5, done
+      mul r3, r1, 12
+      mul r4, r2, 4
+      add r3, r3, r4
+      load32 r6, [r3+first]
+      add r1, r1, 1
+      add r2, r2, 1
+      beq r6, r15, top
+      out r6
+      jump top
+    done:
+      ret 0
+    masking: func 0
+      move r5, 4
+    again:
+      band r4, r2, 3
+      mul r3, r1, 16
+      mul r4, r4, 4
+      add r3, r3, r4
+      load32 r6, [r3+second]
+      out r6
+      add r1, r1, 1
+      add r2, r2, 1
+      blt r1, r5, again
+      ret 0
+    nested: func 0
+      move r5, 2
+    row:
+      move r2, 0
+    column:
+      band r4, r2, 1
+      mul r3, r1, 4
+      mul r4, r4, 2
+      add r3, r3, r4
+      load16 r6, [r3+grid]
+      out r6
+      add r2, r2, 1
+      blt r2, r5, column
+      add r1, r1, 1
+      blt r1, r5, row
+      ret 0
+    first: zero 36
+    second: zero 64
+    grid: u16 1, 2, 3, 4
+    """
+  expect full_report(source) == """
+    globals
+      0x10000000  u32[9], stride 4
+      0x10000024  u32[16], stride 4
+      0x10000064  u16[4], stride 2
+
+    doubts
+      blurred    code 0x60 may skip some of the elements that it's taken to reach
+      blurred    code 0xc8 may skip some of the elements that it's taken to reach
+
+    29 fields to swap, 108 of 108 bytes
+
+    """
+}
+
+test "a grid whose loops share a head is swapped whole, and listed" {
+  source = """
+    func 0
+      move r5, 3
+    top:
+      bge r1, r5, done
+      bge r2, r5, done
+      mul r3, r1, 6
+      mul r4, r2, 2
+      add r3, r3, r4
+      load16 r6, [r3+grid]
+      out r6
+      add r2, r2, 1
+      blt r2, r5, top
+      move r2, 0
+      add r1, r1, 1
+      jump top
+    done:
+      ret 0
+    grid:
+      u16 1, 2, 3, 4, 5, 6, 7, 8, 9
+    """
+  expect report(source) == """
+    globals
+      0x10000000  u16[9], stride 2
+
+    doubts
+      blurred    code 0x38 may skip some of the elements that it's taken to reach
+
+    9 fields to swap, 18 of 18 bytes
+
+    """
 }
 
 test "of three values that may each be the pointer, the last isn't taken for it" {
