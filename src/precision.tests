@@ -196,3 +196,58 @@ test "two indexes that one loop changes move together, so their array is blurred
   expect known_accesses(game.code, game.data) == real + [(8, 2)]
   expect compared(game.code, game.data).doubts.any(line => line.starts_with("blurred"))
 }
+
+// Puts an index of 0 to 3 in `r`, which is worked out from a count that starts at 0. r9 is an
+// input.
+fn index_from(edit rng: Rng, r: Str, count: Str, has_limit: Bool) -> Text {
+  match rng.below(if has_limit { 7 } else { 6 }) {
+    0 => "band {r}, {count}, 3\n"
+    1 => "add {r}, {count}, 4\n band {r}, {r}, 3\n"
+    2 => "bxor {r}, {count}, 1\n band {r}, {r}, 3\n"
+    3 => "add {r}, {count}, r9\n band {r}, {r}, 3\n"
+    4 => "move {r}, {count}\n blt {r}, r4, kept_{r}\n move {r}, 0\n kept_{r}:\n"
+    5 => "add {r}, r9, {count}\n bge {r}, r4, skip\n"
+    else => "move {r}, {count}\n"
+  }
+}
+
+// Reads a grid by two counts, which one loop steps together, or two loops step in turn. The rows'
+// count may be a pointer.
+fn grid_game(edit rng: Rng, is_nested: Bool) -> Text {
+  var source = "func 0\n move r4, 4\n load8 r9, [r15+d]\n move r10, d+2\n"
+  source.add(if is_nested { "row: move r8, 0\n top:\n" } else { "top: bge r7, r4, done\n" })
+  is_checked = is_nested or rng.chance(0.5)
+  if is_checked { source.add("bge r8, r4, done\n") }
+  source.add(index_from(edit rng, "r1", "r8", is_checked) + "mul r1, r1, 2\n")
+  if rng.chance(0.2) {
+    source.add("move r0, d+34\n bge r10, r0, done\n add r0, r10, r1\n load16 r5, [r0]\n")
+  } else {
+    source.add(index_from(edit rng, "r0", "r7", true))
+    source.add("mul r0, r0, 8\n add r0, r0, r1\n load16 r5, [r0+d+2]\n")
+  }
+
+  next_row = "add r7, r7, 1\n add r10, r10, 8\n"
+  source.add("skip: add r8, r8, 1\n {if is_nested { "" } else { next_row }}")
+  for _ in 0..rng.below(3) { source.add("bge r8, r4, on\n beq r9, r8, top\n") }
+
+  end = if is_nested { "blt r8, r4, top\n {next_row} blt r7, r4, row" } else { "jump top" }
+  "{source} on: {end}\n done: ret 0\n d: zero 34"
+}
+
+test "however one loop's two counts are limited, they add no access without a doubt" (seed: u64) {
+  var rng = random.new(seed)
+  for _ in 0..30 {
+    _ = has_only_real_accesses(grid_game(edit rng, false), [[0, 1, 2, 3]])
+  }
+}
+
+test "two counts are listed just if one loop changes them both" (seed: u64, is_nested: Bool) {
+  var rng = random.new(seed)
+  for _ in 0..30 {
+    source = grid_game(edit rng, is_nested)
+    trace(source)
+    game = assembler.assemble(source)
+    doubts = compared(game.code, game.data).doubts
+    expect doubts.count(line => line.starts_with("blurred")) == Int(not is_nested)
+  }
+}
