@@ -1,10 +1,6 @@
 # Notes
 
 ## Open questions
-- **Should two indexes be listed as blurred if one loop changes them, and it has several jumps back to
-  its head?** They aren't, since nested loops often share a head, and then every pair of their counts
-  does occur. If the two move together, the elements for the other pairs are swapped with no doubt
-  listed, against rule 8.
 - **Should an index be listed if we've lost sight of how it was made, and the code then limits it?** It
   isn't. If a caller passes `i * 8`, and the callee masks it by 30, every halfword is swapped with no
   doubt, against rules 7 and 8. So are those of `x * 4 + ((x + y) & 1) * 2`. Listing them all would
@@ -50,7 +46,10 @@
   and that a loaded word plus a number is a pointer plus an index.
 - An array that nothing limits is guessed, swapped and listed. Its elements count as known accesses.
 - A blurred array is swapped and listed too, though its index may skip elements that rule 8 would keep.
-- Two indexes that one loop changes are taken to be independent if it has several jumps back to its head.
+- Two indexes are blurred when they're added if they're worked out from different registers that one
+  loop changes from pass to pass. Any write is taken to do that, except for a mask in place. A pointer
+  that steps counts as an index. Nested loops that share a head are one loop, and an index that's made
+  from several loops' counts belongs to the innermost.
 - A field that's accessed in one record of a type counts as accessed in all of them, and every element
   up to an array's limit counts, even if a comparison skips it.
 - Every function is analyzed, and both sides of every branch, whether or not the game can get there.

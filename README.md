@@ -73,8 +73,9 @@ same layouts as `i * 12`, and `i * 12 + j * 2` gives records that each hold an a
 | Masks an index by a constant whose bits aren't all next to each other, such as 5. | blurred |
 | Masks a value that may not take every value of the mask's bits, as in `(i * 8) & 30`. A mask that can't change a lone index is fine. | blurred |
 | Chooses among three or more offsets that are unevenly spaced, or that come in an order which leaves a gap. | blurred |
-| Adds two indexes that the same paths choose, or that the same loop changes. | blurred |
-| Does that, but masks one of them afterwards, or in a loop that has several jumps back to its head, as nested loops may. Every pair of their values is taken to occur. | none |
+| Adds two indexes that the same loop changes, masked or not, or adds one to a pointer that the loop steps. Nested loops count as one if they share a head. | blurred |
+| Adds two indexes that the same paths choose, other than by going round a loop. | blurred |
+| Does that, but masks one of them first. Every pair of their values is taken to occur. | none |
 | Has a stride that differs between paths, or steps a pointer or an offset along each record. | blurred, or guessed if nothing limits it |
 | Passes a partly scaled index through memory, a call or an operation that isn't named above. It's then a new index. | guessed, or none if the code limits it again |
 

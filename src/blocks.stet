@@ -17,7 +17,7 @@ pub data Block {
   can_merge: Bool = false,
   live: Registers = 0,    // The registers whose values on entry may be read.
   looped: Registers = 0,  // The registers that are written in a loop that starts here.
-  back_edges: u32 = 0,    // If there are several, nested loops may all start here.
+  counts: Registers = 0,  // Those of them that it changes from one pass to the next.
   // A block that can be reached ranks after all that lead to it, other than by going round a loop.
   rank: u32 = 0,
 }
@@ -33,6 +33,9 @@ pub inline fn Block.each_live(self, visit: fn(Int, Register)) {
 }
 
 pub fn Block.is_looped(self, register: Register) -> Bool { @looped & bit(register) != 0 }
+
+// Returns the register's bit if it's one of the counts, or else 0.
+pub fn Block.count_in(self, register: Register) -> Registers { @counts & bit(register) }
 
 // The edges into each block, as a chain. Block i's own edges are numbered 2i and 2i + 1.
 type Arrivals { latest: List<u32?>, earlier: List<u32?> }
@@ -89,7 +92,14 @@ pub fn split(function: Function) -> List<Block> {
   }
 
   written = find_live_registers(function, edit blocks, arrivals)
-  find_loops(edit blocks, arrivals, written)
+  changed = blocks.map(block => {
+    var registers = Registers(0)
+    for site in block.start..block.end { registers |= changes(instructions[site - first]) }
+
+    registers
+  })
+
+  find_loops(edit blocks, arrivals, written, changed)
   blocks
 }
 
@@ -139,6 +149,16 @@ fn reads(instruction: Instruction) -> Registers {
     :store(transfer) => bit(transfer.base) | bit(transfer.register)
     :branch(_, left, right, _) => bit(left) | bit(right)
   }
+}
+
+// Masking a register in place gives it the same value on every pass through a loop.
+fn changes(instruction: Instruction) -> Registers {
+  if instruction is :compute(:band, result, left, right)
+      and (result == left or right == :register(result)) {
+    return 0
+  }
+
+  writes(instruction)
 }
 
 fn writes(instruction: Instruction) -> Registers {

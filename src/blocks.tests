@@ -23,7 +23,7 @@ test "a loop's blocks, and the registers that stay live around it" {
       can_merge: true,
       live: 0b111,
       looped: 0b1100,
-      back_edges: 1,
+      counts: 0b1100,
       rank: 1,
     },
     Block { start: 5, end: 7, live: 0b101, rank: 2 },

@@ -153,7 +153,7 @@ fn Walk.arrive(edit self, edge: Edge) -> Bool {
       // What a loop changes gets a name now, though it has had just one value so far.
       arriving = @carried(register)
       @entries[slot] = if block.is_looped(register) {
-        arriving.entering_loop(merged_name(block, register), is_nested: block.back_edges > 1)
+        arriving.entering_loop(merged_name(block, register), block.rank, block.count_in(register))
       } else {
         arriving
       }
@@ -194,6 +194,7 @@ fn Walk.grown(self, known: Sum, arriving: Sum, edge: Edge, register: Register) -
     own_name,
     @growth(visits, edge, own_name, () => edge.stop(@registers, register)),
     enters_loop: edge.is_onward and @blocks[edge.to].is_looped(register),
+    is_count: @blocks[edge.to].count_in(register) != 0,
   )
 }
 

@@ -187,6 +187,15 @@ test "nested loops are listed if they share a head, but not if one starts from t
   expect doubts(counted(["move r6, r4", "inner: {sum}", "blt r6, r5, inner"])) == []
 }
 
+test "an index that a loop only masks in place isn't one of its counts" {
+  sum = "mul r0, r4, 12\n shl r1, r8, 1\n add r0, r0, r1\n {use_r0}"
+  start = "func 0\n load8 r8, [r15+table+40]\n move r9, 1\n"
+  for (change, expected) in [("out r8", 0), ("bxor r8, r8, 1", 1)] {
+    loop_code = counted([each("band r8, r8, 1", "band r8, r9, r8"), sum, change])
+    expect doubts(loop_code.replace("func 0\n", start)).count(kind => kind == "blurred") == expected
+  }
+}
+
 fn full_report(source: Str) -> Text {
   game = assembler.assemble(source)
   compared(game.code, game.data).report()

@@ -7,7 +7,12 @@ type Visit { entered: Int = 0, left: Int = 0 }
 fn Visit.is_within(self, other: Visit) -> Bool { other.entered <= @entered and @left <= other.left }
 
 // A loop that can be entered in the middle may write more registers than this finds.
-fn find_loops(edit blocks: [Block], arrivals: Arrivals, take written: List<Registers>) {
+fn find_loops(
+  edit blocks: [Block],
+  arrivals: Arrivals,
+  take written: List<Registers>,
+  take changed: List<Registers>,
+) {
   (visits, finished) = search(blocks)
 
   // Inner loops come first. Each then stands for all its blocks, so that none is walked twice.
@@ -15,11 +20,11 @@ fn find_loops(edit blocks: [Block], arrivals: Arrivals, take written: List<Regis
   for position, head in finished {
     blocks[head].rank = u32(finished.size - 1 - position)
     arrivals.each_source(head, source => pending.push(source))
-    blocks[head].back_edges = u32(pending.count(source => visits[source].is_within(visits[head])))
     while pending.pop() is some(index) {
       member = outermost(edit owners, index)
       if not visits[member].is_within(visits[head]) { continue }
       blocks[head].looped |= written[head] | written[member]
+      blocks[head].counts |= changed[head] | changed[member]
       if member != head {
         owners[member] = head
         arrivals.each_source(member, source => pending.push(source))
@@ -27,6 +32,7 @@ fn find_loops(edit blocks: [Block], arrivals: Arrivals, take written: List<Regis
     }
 
     written[head] |= blocks[head].looped
+    changed[head] |= blocks[head].counts
   }
 }
 

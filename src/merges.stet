@@ -71,6 +71,7 @@ inline fn Term.is_settled_with(self, other: Term) -> Bool {
     and (@is_offset or @value.base is not :number)
     and (@is_offset or not other.is_offset)
     and (@origin, @widest_stride, @trust) == (other.origin, other.widest_stride, other.trust)
+    and @lineage == other.lineage
 }
 
 fn Term.joined(self, other: Term, growth: fn(Base) -> Growth) -> Term? {
@@ -94,8 +95,8 @@ fn Term.joined(self, other: Term, growth: fn(Base) -> Growth) -> Term? {
 fn Term.is_unscaled_offset(self) -> Bool { @is_offset and @value.base is not :number }
 
 // All that can only grow as more paths arrive.
-fn Term.knowledge(self) -> (Value, Bool, Origin, u32, Trust) {
-  (@value, @is_offset, @origin, @widest_stride, @trust)
+fn Term.knowledge(self) -> (Value, Bool, Origin, u32, Trust, Lineage) {
+  (@value, @is_offset, @origin, @widest_stride, @trust, @lineage)
 }
 
 fn Term.with_doubts_of(self, earlier: Term) -> Term {
@@ -104,7 +105,7 @@ fn Term.with_doubts_of(self, earlier: Term) -> Term {
     origin: if earlier.origin == origin_of(@name) { @origin } else { earlier.origin },
     widest_stride: max(@widest_stride, earlier.widest_stride),
     trust: @trust.and_also(earlier.trust),
-    is_nested: @is_nested or earlier.is_nested,
+    lineage: @lineage.join(earlier.lineage),
   }
 }
 
@@ -125,15 +126,26 @@ fn covers(wider: Value, other: Value, name: Base) -> Bool {
 pub fn Sum.is_named(self, name: Base) -> Bool { @terms() is [only] and only.name == name }
 
 // Returns the same value as a loop starts with it. What the loop makes of it has a new origin.
-pub fn Sum.entering_loop(self, name: Base, is_nested: Bool) -> Sum {
-  sum_of([Term { ..@collapsed(name), origin: origin_of(name), is_nested }], 0)
+// `count` is the register's bit if the loop changes it from pass to pass, or else 0.
+pub fn Sum.entering_loop(self, name: Base, loop_rank: u32, count: u16) -> Sum {
+  var term = Term { ..@collapsed(name), origin: origin_of(name) }
+  if count != 0 { term.lineage = Lineage { loop_rank, counts: count } }
+  sum_of([term], 0)
 }
 
 // Returns a value of this name that covers both, or none if this is one.
-pub fn Sum.merged(self, arriving: Sum, name: Base, growth: Growth, enters_loop: Bool) -> Sum? {
+pub fn Sum.merged(
+  self,
+  arriving: Sum,
+  name: Base,
+  growth: Growth,
+  enters_loop: Bool,
+  is_count: Bool,
+) -> Sum? {
   known = if @is_named(name) { @terms()[0] } else { @collapsed(name) }
   var other = arriving.collapsed(name)
   if enters_loop { other.origin = known.origin }
+  lineage = if is_count { known.lineage } else { known.lineage.join(other.lineage) }
 
   // A loop's own steps fill in their own gaps.
   if arriving.terms().any(term => term.name == name or term.origin == origin_of(name)) {
@@ -142,7 +154,7 @@ pub fn Sum.merged(self, arriving: Sum, name: Base, growth: Growth, enters_loop: 
 
   // Where the bases differ, each path is assigned to a new one, and has its doubts listed there.
   doubted = other.with_doubts_of(known)
-  both = if known.value.base == other.value.base {
+  var both = if known.value.base == other.value.base {
     Term { ..doubted, value: growth.apply(known.value, other.value) }.spanning(known, other)
   } else if known.value.base == name {
     Term { ..known, origin: doubted.origin }
@@ -150,5 +162,6 @@ pub fn Sum.merged(self, arriving: Sum, name: Base, growth: Growth, enters_loop: 
     Term { name, value: Value.of(name), origin: doubted.origin }
   }
 
+  both.lineage = lineage
   if @is_named(name) and both == known { none } else { sum_of([both], 0) }
 }

@@ -197,16 +197,18 @@ test "two indexes that one loop changes move together, so their array is blurred
   expect compared(game.code, game.data).doubts.any(line => line.starts_with("blurred"))
 }
 
-// Puts an index of 0 to 3 in `r`, which is worked out from a count that starts at 0. r9 is an
-// input.
+// Puts an index of 0 to 3 in `r`, which is worked out from a count that starts at 0. r9 and r11
+// are inputs.
 fn index_from(edit rng: Rng, r: Str, count: Str, has_limit: Bool) -> Text {
+  // Two checked sums that start from one input are blurred whatever the loops, as copies of it.
+  input = if r == "r0" { "r11" } else { "r9" }
   match rng.below(if has_limit { 7 } else { 6 }) {
     0 => "band {r}, {count}, 3\n"
     1 => "add {r}, {count}, 4\n band {r}, {r}, 3\n"
     2 => "bxor {r}, {count}, 1\n band {r}, {r}, 3\n"
-    3 => "add {r}, {count}, r9\n band {r}, {r}, 3\n"
+    3 => "add {r}, {count}, {input}\n band {r}, {r}, 3\n"
     4 => "move {r}, {count}\n blt {r}, r4, kept_{r}\n move {r}, 0\n kept_{r}:\n"
-    5 => "add {r}, r9, {count}\n bge {r}, r4, skip\n"
+    5 => "add {r}, {input}, {count}\n bge {r}, r4, skip\n"
     else => "move {r}, {count}\n"
   }
 }
@@ -214,15 +216,17 @@ fn index_from(edit rng: Rng, r: Str, count: Str, has_limit: Bool) -> Text {
 // Reads a grid by two counts, which one loop steps together, or two loops step in turn. The rows'
 // count may be a pointer.
 fn grid_game(edit rng: Rng, is_nested: Bool) -> Text {
-  var source = "func 0\n move r4, 4\n load8 r9, [r15+d]\n move r10, d+2\n"
+  var source = "func 0\n move r4, 4\n load8 r9, [r15+d]\n load8 r11, [r15+d+1]\n move r10, d+2\n"
   source.add(if is_nested { "row: move r8, 0\n top:\n" } else { "top: bge r7, r4, done\n" })
   is_checked = is_nested or rng.chance(0.5)
   if is_checked { source.add("bge r8, r4, done\n") }
-  source.add(index_from(edit rng, "r1", "r8", is_checked) + "mul r1, r1, 2\n")
+  column = index_from(edit rng, "r1", "r8", is_checked) + "mul r1, r1, 2\n"
   if rng.chance(0.2) {
-    source.add("move r0, d+34\n bge r10, r0, done\n add r0, r10, r1\n load16 r5, [r0]\n")
+    source.add("{column} move r0, d+34\n bge r10, r0, done\n add r0, r10, r1\n load16 r5, [r0]\n")
   } else {
-    source.add(index_from(edit rng, "r0", "r7", true))
+    // A checked sum is renamed where a later clamp's paths meet, as if they had chosen it too.
+    row = index_from(edit rng, "r0", "r7", true)
+    source.add(if row.contains("kept") { row + column } else { column + row })
     source.add("mul r0, r0, 8\n add r0, r0, r1\n load16 r5, [r0+d+2]\n")
   }
 
@@ -237,7 +241,7 @@ fn grid_game(edit rng: Rng, is_nested: Bool) -> Text {
 test "however one loop's two counts are limited, they add no access without a doubt" (seed: u64) {
   var rng = random.new(seed)
   for _ in 0..30 {
-    _ = has_only_real_accesses(grid_game(edit rng, false), [[0, 1, 2, 3]])
+    _ = has_only_real_accesses(grid_game(edit rng, false), [[0, 1, 2, 3], [0, 1, 2, 3]])
   }
 }
 

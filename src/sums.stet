@@ -1,6 +1,6 @@
 // What a register holds, as a sum of named values times constants. The names show that
 // `(i << 1) + i` is one index times 3, and not two indexes that could each be anything.
-part addresses, comparisons, levels, masks, merges, origins, trust
+part addresses, comparisons, levels, lineage, masks, merges, origins, trust
 
 import ./machine { Operation, Site, Transfer }
 import ./span { Span }
@@ -17,7 +17,7 @@ type Term {
   origin: Origin,  // Values with different names may still move together, if their origins overlap.
   widest_stride: u32 = 0,  // For a merged value, the widest step on one path or between two.
   trust: Trust = :exact,
-  is_nested: Bool = false,  // Whether it changes in a loop whose head other loops may share.
+  lineage: Lineage = Lineage {},
   // The rest say how the code put the sum together, which decides how its arrays are described.
   shift: i32 = 0,  // The part of the sum's constant that goes with this term.
   inset: i32 = 0,  // The part of the shift that's an offset within an element.
@@ -90,7 +90,8 @@ pub fn compute(operation: Operation, left: Sum, right: Sum, site: Site, data_siz
     else => {
       known = value.scrambled(operation, left.value(), right.value(), data_size)
       origin = scrambled_origin(operation, left, right)
-      made = Term { name: :result(site), value: known, origin }
+      lineage = left.lineage().join(right.lineage())
+      made = Term { name: :result(site), value: known, origin, lineage }
       if operation is not :band or known.as_number().single() is not none {
         return sum_of([made], 0)
       }

@@ -20,8 +20,7 @@ pub fn Sum.trust(self) -> Trust {
 fn Sum.lasting_trust(self) -> Trust {
   var trust = Trust.exact
   for position, term in @terms() {
-    is_repeated = not term.is_pointer()
-      and @terms()[..position].any(other => other.may_move_with(term) and not other.is_pointer())
+    is_repeated = @terms()[..position].any(other => other.may_move_with(term))
     trust = trust.and_also(term.trust).and_also(if is_repeated { :blurred } else { :exact })
   }
 
@@ -29,14 +28,14 @@ fn Sum.lasting_trust(self) -> Trust {
 }
 
 // Whether some pairs of the two values may never occur. Where paths meet, each brings its own pair.
-// A head that nested loops may share is let off, since every pair of their counts does occur.
+// A pointer that steps is a count of its loop, like any index.
 fn Term.may_move_with(self, other: Term) -> Bool {
+  do_both_vary = @value.span.stride != 0 and other.value.span.stride != 0
+  if do_both_vary and @lineage.counts_with(other.lineage) { return true }
+  if @is_pointer() or other.is_pointer() { return false }
   if @origin.overlaps(other.origin) { return true }
   (:merged(own, _), :merged(others, _)) = (@name, other.name) else return false
-  own == others
-    and not (@is_nested or other.is_nested)
-    and @value.span.stride != 0
-    and other.value.span.stride != 0
+  own == others and do_both_vary
 }
 
 // Whether merging has added offsets between those that one of the paths had.
@@ -61,6 +60,7 @@ fn Sum.collapsed(self, name: Base) -> Term {
       else origin_of(name),
     widest_stride: u32.of(widest) else u32.max_value(),
     trust: if has_gaps { :lost } else { @lasting_trust() },
+    lineage: @lineage(),
   }
 }
 

@@ -6,7 +6,7 @@ import io
 type Earlier { path: Path, file: io.File? }
 
 // If `change` fails, this puts back the files that it replaced, and removes those that it made. It
-// goes in order, and stops at one that can't be put back, so list a file before those that it needs.
+// stops at one that can't be put back, so list each file before those that it needs.
 pub fn on_failure(paths: [Path], change: fn() fails io.Error) {
   earlier = paths.filter_map(path => remember(path) catch _ { none })
   change() catch error {

@@ -14,7 +14,7 @@ pub data Block {
   predecessors: List<Int> = [],
   live: Registers = 0,    // The registers whose values on entry may be read.
   looped: Registers = 0,  // The registers that are written in a loop that starts here.
-  back_edges: u32 = 0,    // If there are several, nested loops may all start here.
+  counts: Registers = 0,  // Those of them that it changes from one pass to the next.
   // A block that can be reached ranks after all that lead to it, other than by going round a loop.
   rank: u32 = 0,
 }
@@ -22,6 +22,9 @@ pub data Block {
 pub fn Block.is_live(self, register: Register) -> Bool { @live & bit(register) != 0 }
 
 pub fn Block.is_looped(self, register: Register) -> Bool { @looped & bit(register) != 0 }
+
+// Returns the register's bit if it's one of the counts, or else 0.
+pub fn Block.count_in(self, register: Register) -> Registers { @counts & bit(register) }
 
 // The first block starts with the `func` instruction, so nothing leads to it.
 pub fn split(program: Program, function: Function) -> List<Block> {
@@ -50,7 +53,16 @@ pub fn split(program: Program, function: Function) -> List<Block> {
   }
 
   written = find_live_registers(program, edit blocks)
-  find_loops(edit blocks, written)
+  changed = blocks.map(block => {
+    var registers = Registers(0)
+    for instruction in program.instructions[block.start..block.end] {
+      registers |= changes(instruction)
+    }
+
+    registers
+  })
+
+  find_loops(edit blocks, written, changed)
   blocks
 }
 
@@ -97,6 +109,16 @@ fn reads(program: Program, instruction: Instruction) -> Registers {
   }
 }
 
+// Masking a register in place gives it the same value on every pass through a loop.
+fn changes(instruction: Instruction) -> Registers {
+  if instruction is :compute(:band, result, left, right)
+      and (result == left or right == :register(result)) {
+    return 0
+  }
+
+  writes(instruction)
+}
+
 fn writes(instruction: Instruction) -> Registers {
   match instruction {
     :func(_) => 0xffff
@@ -119,7 +141,7 @@ type Visit { entered: Int = 0, left: Int = 0 }
 fn Visit.is_within(self, other: Visit) -> Bool { other.entered <= @entered and @left <= other.left }
 
 // A loop that can be entered in the middle may write more registers than this finds.
-fn find_loops(edit blocks: [Block], take written: List<Registers>) {
+fn find_loops(edit blocks: [Block], take written: List<Registers>, take changed: List<Registers>) {
   (visits, finished) = search(blocks)
 
   // Inner loops come first. Each then stands for all its blocks, so that none is walked twice.
@@ -127,11 +149,11 @@ fn find_loops(edit blocks: [Block], take written: List<Registers>) {
   for position, head in finished {
     blocks[head].rank = u32(finished.size - 1 - position)
     pending.extend(blocks[head].predecessors)
-    blocks[head].back_edges = u32(pending.count(source => visits[source].is_within(visits[head])))
     while pending.pop() is some(index) {
       member = outermost(edit owners, index)
       if not visits[member].is_within(visits[head]) { continue }
       blocks[head].looped |= written[head] | written[member]
+      blocks[head].counts |= changed[head] | changed[member]
       if member != head {
         owners[member] = head
         pending.extend(blocks[member].predecessors)
@@ -139,6 +161,7 @@ fn find_loops(edit blocks: [Block], take written: List<Registers>) {
     }
 
     written[head] |= blocks[head].looped
+    changed[head] |= blocks[head].counts
   }
 }
 

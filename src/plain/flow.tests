@@ -161,13 +161,14 @@ fn Walk.arrive(self, edit state: BlockState, edge: Edge, registers: Registers) -
         own_name,
         @growth(state.visits, edge, own_name, () => edge.stop(registers, register)),
         enters_loop: edge.is_onward and block.is_looped(register),
+        is_count: block.count_in(register) != 0,
       )
     }
   } else {
     // What a loop changes gets a name now, though it has had just one value so far.
     for edit (register, sum) in entry {
       if block.is_looped(register) {
-        sum = sum.entering_loop(merged_name(block, register), is_nested: block.back_edges > 1)
+        sum = sum.entering_loop(merged_name(block, register), block.rank, block.count_in(register))
       }
     }
   }

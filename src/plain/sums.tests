@@ -16,7 +16,7 @@ type Term {
   origin: Origin,  // Values with different names may still move together, if their origins overlap.
   widest_stride: u32 = 0,  // For a merged value, the widest step on one path or between two.
   trust: Trust = :exact,
-  is_nested: Bool = false,  // Whether it changes in a loop whose head other loops may share.
+  lineage: Lineage = Lineage {},
   // The rest say how the code put the sum together, which decides how its arrays are described.
   shift: i32 = 0,  // The part of the sum's constant that goes with this term.
   inset: i32 = 0,  // The part of the shift that's an offset within an element.
@@ -83,7 +83,8 @@ pub fn compute(operation: Operation, left: Sum, right: Sum, site: Site, data_siz
     else => {
       known = value.scrambled(operation, left.value(), right.value(), data_size)
       origin = scrambled_origin(operation, left, right)
-      made = Term { name: :result(site), value: known, origin }
+      lineage = left.lineage().join(right.lineage())
+      made = Term { name: :result(site), value: known, origin, lineage }
       if operation is not :band or known.as_number().single() is not none {
         return sum_of([made], 0)
       }
@@ -640,8 +641,8 @@ fn Term.joined(self, other: Term, growth: fn(Base) -> Growth) -> Term? {
 fn Term.is_unscaled_offset(self) -> Bool { @is_offset and @value.base is not :number }
 
 // All that can only grow as more paths arrive.
-fn Term.knowledge(self) -> (Value, Bool, Origin, u32, Trust) {
-  (@value, @is_offset, @origin, @widest_stride, @trust)
+fn Term.knowledge(self) -> (Value, Bool, Origin, u32, Trust, Lineage) {
+  (@value, @is_offset, @origin, @widest_stride, @trust, @lineage)
 }
 
 fn Term.with_doubts_of(self, earlier: Term) -> Term {
@@ -650,7 +651,7 @@ fn Term.with_doubts_of(self, earlier: Term) -> Term {
     origin: if earlier.origin == origin_of(@name) { @origin } else { earlier.origin },
     widest_stride: max(@widest_stride, earlier.widest_stride),
     trust: @trust.and_also(earlier.trust),
-    is_nested: @is_nested or earlier.is_nested,
+    lineage: @lineage.join(earlier.lineage),
   }
 }
 
@@ -671,15 +672,26 @@ fn covers(wider: Value, other: Value, name: Base) -> Bool {
 pub fn Sum.is_named(self, name: Base) -> Bool { @terms.value is [only] and only.name == name }
 
 // Returns the same value as a loop starts with it. What the loop makes of it has a new origin.
-pub fn Sum.entering_loop(self, name: Base, is_nested: Bool) -> Sum {
-  sum_of([Term { ..@collapsed(name), origin: origin_of(name), is_nested }], 0)
+// `count` is the register's bit if the loop changes it from pass to pass, or else 0.
+pub fn Sum.entering_loop(self, name: Base, loop_rank: u32, count: u16) -> Sum {
+  var term = Term { ..@collapsed(name), origin: origin_of(name) }
+  if count != 0 { term.lineage = Lineage { loop_rank, counts: count } }
+  sum_of([term], 0)
 }
 
 // Returns a value of this name that covers both.
-pub fn Sum.merged(self, arriving: Sum, name: Base, growth: Growth, enters_loop: Bool) -> Sum {
+pub fn Sum.merged(
+  self,
+  arriving: Sum,
+  name: Base,
+  growth: Growth,
+  enters_loop: Bool,
+  is_count: Bool,
+) -> Sum {
   known = if @is_named(name) { @terms[0] } else { @collapsed(name) }
   var other = arriving.collapsed(name)
   if enters_loop { other.origin = known.origin }
+  lineage = if is_count { known.lineage } else { known.lineage.join(other.lineage) }
 
   // A loop's own steps fill in their own gaps.
   if arriving.terms.any(term => term.name == name or term.origin == origin_of(name)) {
@@ -688,7 +700,7 @@ pub fn Sum.merged(self, arriving: Sum, name: Base, growth: Growth, enters_loop: 
 
   // Where the bases differ, each path is assigned to a new one, and has its doubts listed there.
   doubted = other.with_doubts_of(known)
-  both = if known.value.base == other.value.base {
+  var both = if known.value.base == other.value.base {
     Term { ..doubted, value: growth.apply(known.value, other.value) }.spanning(known, other)
   } else if known.value.base == name {
     Term { ..known, origin: doubted.origin }
@@ -696,6 +708,7 @@ pub fn Sum.merged(self, arriving: Sum, name: Base, growth: Growth, enters_loop: 
     Term { name, value: Value.of(name), origin: doubted.origin }
   }
 
+  both.lineage = lineage
   if @is_named(name) and both == known { self } else { sum_of([both], 0) }
 }
 
@@ -720,8 +733,7 @@ pub fn Sum.trust(self) -> Trust {
 fn Sum.lasting_trust(self) -> Trust {
   var trust = Trust.exact
   for position, term in @terms.value {
-    is_repeated = not term.is_pointer()
-      and @terms[..position].any(other => other.may_move_with(term) and not other.is_pointer())
+    is_repeated = @terms[..position].any(other => other.may_move_with(term))
     trust = trust.and_also(term.trust).and_also(if is_repeated { :blurred } else { :exact })
   }
 
@@ -729,14 +741,14 @@ fn Sum.lasting_trust(self) -> Trust {
 }
 
 // Whether some pairs of the two values may never occur. Where paths meet, each brings its own pair.
-// A head that nested loops may share is let off, since every pair of their counts does occur.
+// A pointer that steps is a count of its loop, like any index.
 fn Term.may_move_with(self, other: Term) -> Bool {
+  do_both_vary = @value.span.stride != 0 and other.value.span.stride != 0
+  if do_both_vary and @lineage.counts_with(other.lineage) { return true }
+  if @is_pointer() or other.is_pointer() { return false }
   if @origin.overlaps(other.origin) { return true }
   (:merged(own, _), :merged(others, _)) = (@name, other.name) else return false
-  own == others
-    and not (@is_nested or other.is_nested)
-    and @value.span.stride != 0
-    and other.value.span.stride != 0
+  own == others and do_both_vary
 }
 
 // Whether merging has added offsets between those that one of the paths had.
@@ -761,6 +773,7 @@ fn Sum.collapsed(self, name: Base) -> Term {
       else origin_of(name),
     widest_stride: u32.of(widest) else u32.max_value(),
     trust: if has_gaps { :lost } else { @lasting_trust() },
+    lineage: @lineage(),
   }
 }
 
@@ -892,4 +905,28 @@ fn origin_of(name: Base) -> Origin {
   }
 
   Origin { source: mix(u64(site * 8 + kind), u64(part)) }
+}
+
+// What a value was worked out from. Masks and merges give it a new name, but it keeps this.
+
+// The registers that it's made from, of those that the innermost of its loops changes.
+data Lineage { loop_rank: u32 = 0, counts: u16 = 0 }
+
+fn Lineage.join(self, other: Lineage) -> Lineage {
+  if @loop_rank > other.loop_rank { return self }
+  if @loop_rank < other.loop_rank { return other }
+  Lineage { ..self, counts: @counts | other.counts }
+}
+
+fn Lineage.counts_with(self, other: Lineage) -> Bool {
+  @loop_rank == other.loop_rank and @join(other).counts.count_ones() > 1
+}
+
+fn Sum.lineage(self) -> Lineage {
+  var lineage = Lineage {}
+  for term in @terms.value {
+    if term.value.as_number().single() is none { lineage = lineage.join(term.lineage) }
+  }
+
+  lineage
 }

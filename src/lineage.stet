@@ -1,0 +1,35 @@
+// What a value was worked out from. Masks and merges give it a new name, but it keeps this.
+part of sums
+
+// A value's counts are the registers that it's made from, of those that a loop changes from one
+// pass to the next. If it's made from several loops', only the innermost's are kept.
+type Lineage {
+  loop_rank: u32 = 0,  // The rank of that loop's head.
+  counts: u16 = 0,
+}
+
+inline fn Lineage.join(self, other: Lineage) -> Lineage {
+  loop_rank = max(@loop_rank, other.loop_rank)
+  Lineage { loop_rank, counts: @counts_in(loop_rank) | other.counts_in(loop_rank) }
+}
+
+inline fn Lineage.counts_in(self, loop_rank: u32) -> u16 {
+  if @loop_rank == loop_rank { @counts } else { 0 }
+}
+
+// What's made from just one count is left to the origins, which can tell its bit fields apart.
+fn Lineage.counts_with(self, other: Lineage) -> Bool {
+  @loop_rank == other.loop_rank and (@counts | other.counts).count_ones() > 1
+}
+
+// A term that has just one value is a constant, wherever it came from.
+fn Sum.lineage(self) -> Lineage {
+  var lineage = Lineage {}
+  for term in @terms() {
+    if term.value.span.stride != 0 or pointer_rank(term.value.base) == 1 {
+      lineage = lineage.join(term.lineage)
+    }
+  }
+
+  lineage
+}
