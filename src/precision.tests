@@ -143,7 +143,7 @@ fn drawn_game(seed: u64) -> Game {
 }
 
 // Returns false if there's a doubt, and fails if there should have been.
-fn has_only_real_accesses(source: Str, inputs: [List<u8>]) -> Bool {
+pub fn has_only_real_accesses(source: Str, inputs: [List<u8>]) -> Bool {
   game = assembler.assemble(source)
   doubts = compared(game.code, game.data).doubts
   if not doubts.all(line => line.cut(' ').0 is "untouched" | "conflict") { return false }
