@@ -6,11 +6,16 @@ part of sums
 type Lineage {
   loop_rank: u32 = 0,  // The rank of that loop's head.
   counts: u16 = 0,
+  spacing: Spacing = :plain,
 }
 
 inline fn Lineage.join(self, other: Lineage) -> Lineage {
   loop_rank = max(@loop_rank, other.loop_rank)
-  Lineage { loop_rank, counts: @counts_in(loop_rank) | other.counts_in(loop_rank) }
+  Lineage {
+    loop_rank,
+    counts: @counts_in(loop_rank) | other.counts_in(loop_rank),
+    spacing: @spacing.and_also(other.spacing),
+  }
 }
 
 inline fn Lineage.counts_in(self, loop_rank: u32) -> u16 {
@@ -31,5 +36,17 @@ fn Sum.lineage(self) -> Lineage {
     }
   }
 
-  lineage
+  Lineage { ..lineage, spacing: @spacing() }
+}
+
+fn Term.with_skipping(self, skips: Bool) -> Term {
+  Term { ..self, lineage: Lineage { ..@lineage, spacing: if skips { :skipping } else { :added } } }
+}
+
+// Returns the lineage of a loop's count, after a pass that leaves it with this one.
+fn Lineage.after_pass(self, arriving: Lineage, stride: Int) -> Lineage {
+  is_stepped = arriving.spacing is :added and stride > 1
+  var both = Lineage { ..@join(arriving), loop_rank: @loop_rank, counts: @counts }
+  if is_stepped { both.spacing = :skipping }
+  both
 }

@@ -14,7 +14,8 @@ fn Sum.masked(self, mask: u32, made: Term) -> Sum {
     and not has_hole(mask)
     and @origin().lowest + mask.trailing_zeros() >= 0  // It wasn't scaled and then scrambled.
     and fills(members, mask, is_bound: made.value.span.count() is not none)
-  sum_of([Term { ..made, trust: if is_exact { :exact } else { :blurred } }], 0)
+  term = Term { ..made, trust: if is_exact { :exact } else { :blurred } }
+  sum_of([term.with_skipping(@skips_under(mask, is_exact))], 0)
 }
 
 // Whether the mask leaves every member as it is.

@@ -129,7 +129,10 @@ pub fn Sum.is_named(self, name: Base) -> Bool { @terms() is [only] and only.name
 // `count` is the register's bit if the loop changes it from pass to pass, or else 0.
 pub fn Sum.entering_loop(self, name: Base, loop_rank: u32, count: u16) -> Sum {
   var term = Term { ..@collapsed(name), origin: origin_of(name) }
-  if count != 0 { term.lineage = Lineage { loop_rank, counts: count } }
+  if count != 0 {
+    term.lineage = Lineage { ..term.lineage, loop_rank, counts: count }
+  }
+
   sum_of([term], 0)
 }
 
@@ -145,7 +148,7 @@ pub fn Sum.merged(
   known = if @is_named(name) { @terms()[0] } else { @collapsed(name) }
   var other = arriving.collapsed(name)
   if enters_loop { other.origin = known.origin }
-  lineage = if is_count { known.lineage } else { known.lineage.join(other.lineage) }
+  arriving_lineage = other.lineage
 
   // A loop's own steps fill in their own gaps.
   if arriving.terms().any(term => term.name == name or term.origin == origin_of(name)) {
@@ -162,6 +165,11 @@ pub fn Sum.merged(
     Term { name, value: Value.of(name), origin: doubted.origin }
   }
 
-  both.lineage = lineage
+  both.lineage = if is_count {
+    known.lineage.after_pass(arriving_lineage, both.value.span.stride)
+  } else {
+    known.lineage.join(arriving_lineage)
+  }
+
   if @is_named(name) and both == known { none } else { sum_of([both], 0) }
 }

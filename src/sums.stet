@@ -1,6 +1,6 @@
 // What a register holds, as a sum of named values times constants. The names show that
 // `(i << 1) + i` is one index times 3, and not two indexes that could each be anything.
-part addresses, comparisons, levels, lineage, masks, merges, origins, trust
+part addresses, comparisons, levels, lineage, masks, merges, origins, spacing, trust
 
 import ./machine { Operation, Site, Transfer }
 import ./span { Span }
@@ -91,7 +91,9 @@ pub fn compute(operation: Operation, left: Sum, right: Sum, site: Site, data_siz
       known = value.scrambled(operation, left.value(), right.value(), data_size)
       origin = scrambled_origin(operation, left, right)
       lineage = left.lineage().join(right.lineage())
-      made = Term { name: :result(site), value: known, origin, lineage }
+      made = Term { name: :result(site), value: known, origin, lineage }.with_skipping(
+        known.span.stride != 0 and scrambled_skips(operation, left, right, site)
+      )
       if operation is not :band or known.as_number().single() is not none {
         return sum_of([made], 0)
       }

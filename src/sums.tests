@@ -131,3 +131,21 @@ test "limiting an offset with gaps limits its outer index" {
   expect offset.if_below(offset, 36).apply(:add, table()).path()
     == [span.up_to(2).times(12), span.up_to(1).times(2)]
 }
+
+test "a number skips values if it's scaled, unless another index fills the gaps" {
+  i = index(0, 100)
+  expect i.by(each(2, 3, -8)).skips_values() and not i.by(each(0, 1, -1)).skips_values()
+  operation = each(Operation.add, Operation.bor)
+  expect i.by(4).apply(operation, each(known(1), index(1, 2))).skips_values()
+  expect not i.by(4).apply(operation, index(1, 3)).skips_values()
+}
+
+test "a mask or a shift may make gaps, keep them or close them" {
+  i = index(0, 100)
+  expect i.apply(:band, known(each(5, 12))).skips_values()
+  expect i.by(8).apply(:band, known(31)).skips_values()
+  expect i.by(12).apply(:shr, known(2)).skips_values()
+  expect i.apply(each(Operation.mul, Operation.shl), unknown(1)).skips_values()
+  expect not i.by(3).apply(:band, known(15)).skips_values()
+  expect not i.by(8).apply(:shr, known(3)).skips_values()
+}

@@ -18,13 +18,18 @@ pub fn Sum.trust(self) -> Trust {
 
 // The part of the trust that doesn't depend on the limits that are known so far.
 fn Sum.lasting_trust(self) -> Trust {
-  var trust = Trust.exact
-  for position, term in @terms() {
-    is_repeated = @terms()[..position].any(other => other.may_move_with(term))
-    trust = trust.and_also(term.trust).and_also(if is_repeated { :blurred } else { :exact })
-  }
+  var trust: Trust = if @has_linked_terms() { :blurred } else { :exact }
+  for term in @terms() { trust = trust.and_also(term.trust) }
 
   trust
+}
+
+fn Sum.has_linked_terms(self) -> Bool {
+  for position, term in @terms() {
+    if @terms()[..position].any(other => other.may_move_with(term)) { return true }
+  }
+
+  false
 }
 
 // Whether some pairs of the two values may never occur. Where paths meet, each brings its own pair.

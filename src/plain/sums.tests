@@ -84,7 +84,9 @@ pub fn compute(operation: Operation, left: Sum, right: Sum, site: Site, data_siz
       known = value.scrambled(operation, left.value(), right.value(), data_size)
       origin = scrambled_origin(operation, left, right)
       lineage = left.lineage().join(right.lineage())
-      made = Term { name: :result(site), value: known, origin, lineage }
+      made = Term { name: :result(site), value: known, origin, lineage }.with_skipping(
+        known.span.stride != 0 and scrambled_skips(operation, left, right, site)
+      )
       if operation is not :band or known.as_number().single() is not none {
         return sum_of([made], 0)
       }
@@ -675,7 +677,10 @@ pub fn Sum.is_named(self, name: Base) -> Bool { @terms.value is [only] and only.
 // `count` is the register's bit if the loop changes it from pass to pass, or else 0.
 pub fn Sum.entering_loop(self, name: Base, loop_rank: u32, count: u16) -> Sum {
   var term = Term { ..@collapsed(name), origin: origin_of(name) }
-  if count != 0 { term.lineage = Lineage { loop_rank, counts: count } }
+  if count != 0 {
+    term.lineage = Lineage { ..term.lineage, loop_rank, counts: count }
+  }
+
   sum_of([term], 0)
 }
 
@@ -691,7 +696,7 @@ pub fn Sum.merged(
   known = if @is_named(name) { @terms[0] } else { @collapsed(name) }
   var other = arriving.collapsed(name)
   if enters_loop { other.origin = known.origin }
-  lineage = if is_count { known.lineage } else { known.lineage.join(other.lineage) }
+  arriving_lineage = other.lineage
 
   // A loop's own steps fill in their own gaps.
   if arriving.terms.any(term => term.name == name or term.origin == origin_of(name)) {
@@ -708,7 +713,12 @@ pub fn Sum.merged(
     Term { name, value: Value.of(name), origin: doubted.origin }
   }
 
-  both.lineage = lineage
+  both.lineage = if is_count {
+    known.lineage.after_pass(arriving_lineage, both.value.span.stride)
+  } else {
+    known.lineage.join(arriving_lineage)
+  }
+
   if @is_named(name) and both == known { self } else { sum_of([both], 0) }
 }
 
@@ -731,13 +741,18 @@ pub fn Sum.trust(self) -> Trust {
 
 // The part of the trust that doesn't depend on the limits that are known so far.
 fn Sum.lasting_trust(self) -> Trust {
-  var trust = Trust.exact
-  for position, term in @terms.value {
-    is_repeated = @terms[..position].any(other => other.may_move_with(term))
-    trust = trust.and_also(term.trust).and_also(if is_repeated { :blurred } else { :exact })
-  }
+  var trust: Trust = if @has_linked_terms() { :blurred } else { :exact }
+  for term in @terms.value { trust = trust.and_also(term.trust) }
 
   trust
+}
+
+fn Sum.has_linked_terms(self) -> Bool {
+  for position, term in @terms.value {
+    if @terms[..position].any(other => other.may_move_with(term)) { return true }
+  }
+
+  false
 }
 
 // Whether some pairs of the two values may never occur. Where paths meet, each brings its own pair.
@@ -798,7 +813,8 @@ fn Sum.masked(self, mask: u32, made: Term) -> Sum {
     and not has_hole(mask)
     and @origin().lowest + mask.trailing_zeros() >= 0  // It wasn't scaled and then scrambled.
     and fills(members, mask, is_bound: made.value.span.count() is not none)
-  sum_of([Term { ..made, trust: if is_exact { :exact } else { :blurred } }], 0)
+  term = Term { ..made, trust: if is_exact { :exact } else { :blurred } }
+  sum_of([term.with_skipping(@skips_under(mask, is_exact))], 0)
 }
 
 // Whether the mask leaves every member as it is.
@@ -910,12 +926,13 @@ fn origin_of(name: Base) -> Origin {
 // What a value was worked out from. Masks and merges give it a new name, but it keeps this.
 
 // The registers that it's made from, of those that the innermost of its loops changes.
-data Lineage { loop_rank: u32 = 0, counts: u16 = 0 }
+data Lineage { loop_rank: u32 = 0, counts: u16 = 0, spacing: Spacing = :plain }
 
 fn Lineage.join(self, other: Lineage) -> Lineage {
-  if @loop_rank > other.loop_rank { return self }
-  if @loop_rank < other.loop_rank { return other }
-  Lineage { ..self, counts: @counts | other.counts }
+  var both = if @loop_rank >= other.loop_rank { self } else { other }
+  if @loop_rank == other.loop_rank { both.counts = @counts | other.counts }
+  both.spacing = Spacing.all[max(Int(@spacing), Int(other.spacing))]
+  both
 }
 
 fn Lineage.counts_with(self, other: Lineage) -> Bool {
@@ -928,5 +945,63 @@ fn Sum.lineage(self) -> Lineage {
     if term.value.as_number().single() is none { lineage = lineage.join(term.lineage) }
   }
 
+  lineage.spacing = if @skips_values() {
+    :skipping
+  } else if @terms.size > 1
+      or @terms.any(term => @constant != 0 or term.lineage.spacing != :plain) {
+    :added
+  } else {
+    :plain
+  }
+
   lineage
+}
+
+fn Term.with_skipping(self, skips: Bool) -> Term {
+  Term { ..self, lineage: Lineage { ..@lineage, spacing: if skips { :skipping } else { :added } } }
+}
+
+fn Lineage.after_pass(self, arriving: Lineage, stride: Int) -> Lineage {
+  var both = Lineage { ..@join(arriving), loop_rank: @loop_rank, counts: @counts }
+  if arriving.spacing is :added and stride > 1 { both.spacing = :skipping }
+  both
+}
+
+// Tells whether the code has scaled a number so that it skips values.
+
+type Spacing = plain | added | skipping
+
+pub fn Sum.skips_values(self) -> Bool {
+  is_scaled = @terms.any(term => term.lineage.spacing is :skipping or Int(term.factor).abs() > 1)
+  if @terms.size == 1 and Int(@terms[0].factor).abs() == 1 { return is_scaled }
+  has_gaps = @value().span.stride > 1 or @unfilled_levels().size > 1
+  (is_scaled and has_gaps) or @hides_gaps() or @has_linked_terms()
+}
+
+fn Sum.hides_gaps(self) -> Bool {
+  @terms.any(term => {
+    is_even = term.value.span.stride > 1 and not term.is_filled_in() and term.trust is :exact
+    term.lineage.spacing is :skipping and not is_even
+  })
+}
+
+fn scrambled_skips(operation: Operation, left: Sum, right: Sum, site: Site) -> Bool {
+  if operation is :mul | :shl { return true }
+  if operation is :bor | :bxor {
+    return [left, right].all(
+      sum => sum.skips_values() or sum.value().as_number().count() is not none
+    ) and left.plus(right, 1, site).skips_values()
+  }
+
+  if operation is :shr and right.single() is some(bits) {
+    divisor = 1 << (bits & 31)
+    is_wide = left.terms.any(term => term.step() > divisor and term.step() % divisor == 0)
+    return left.skips_values() and (is_wide or left.hides_gaps())
+  }
+
+  left.skips_values() or right.skips_values()
+}
+
+fn Sum.skips_under(self, mask: u32, is_exact: Bool) -> Bool {
+  mask % 2 == 0 or has_hole(mask) or @hides_gaps() or (@skips_values() and not is_exact)
 }
