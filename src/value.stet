@@ -8,6 +8,7 @@ pub type Base =
   | number
   | global(offset: u32)  // A constant address, as an offset in the data.
   | parameter(function: Site, Register)
+  | argument(call: Site, Register)  // What one call passes. No value has this as its base.
   | returned(function: Site)
   | result(Site)  // What one instruction loaded or worked out.
   | merged(block: Site, Register)  // One of several values, where paths meet.
@@ -19,7 +20,8 @@ pub inline fn Base.key(self) -> u64 {
   (kind, site, part): (u64, u32, u16) = match self {
     :number => (0, 0, 0)
     :global(offset) => (1, offset, 0)
-    :parameter(site, register) => (2, site, register)
+    // A call is never a function's start.
+    :parameter(site, register) | :argument(site, register) => (2, site, register)
     :returned(site) => (3, site, 0)
     :result(site) => (4, site, 0)
     :merged(site, register) => (5, site, register)
