@@ -1,10 +1,6 @@
 # Notes
 
 ## Open questions
-- **Should an index be listed if we've lost sight of how it was made, and the code then limits it?** It
-  isn't. If a caller passes `i * 8`, and the callee masks it by 30, every halfword is swapped with no
-  doubt, against rules 7 and 8. So are those of `x * 4 + ((x + y) & 1) * 2`. Listing them all would
-  doubt most limited indexes that are passed in or loaded.
 - **Should `table[id - 1]` be listed if a comparison of the pointer limits it only from above?** It's
   taken to start at `table`, with no doubt. If `id` can be 0, the element before isn't swapped, against
   rule 4. Taking that element in would swap the text before every table that counts from 1.
@@ -39,6 +35,8 @@
 10. Reading a pointer in one more way never shortens the table that it points into, if it leads to
     that table's own type.
 11. A convert that can't write one of its files leaves the earlier output and layouts as they were.
+12. Moving an index's scaling across a call or a return never swaps other bytes without a doubt that
+    says so.
 
 ## Other rules
 - We assume that a constant within the data's addresses is an address, that arithmetic on addresses
@@ -46,6 +44,14 @@
   and that a loaded word plus a number is a pointer plus an index.
 - An array that nothing limits is guessed, swapped and listed. Its elements count as known accesses.
 - A blurred array is swapped and listed too, though its index may skip elements that rule 8 would keep.
+- A number that's handed on skips values if it's multiplied, shifted left, stepped by a loop or masked
+  so that it leaves gaps, even if a later mask would close them. A choice among constants doesn't, and
+  nor does a sum whose gaps another index fills. A value that may be a pointer fills none, so
+  `y * 8 + x` skips values if x is a parameter that nothing limits.
+- Whatever is worked out from such a number is scaled too, but not what's loaded by it. A function that
+  returns what it's given hands it back only to the calls that gave it.
+- An index that's handed on scaled is blurred if the function that uses it limits it, and otherwise
+  it's guessed. As with any blurred index, if the pointer is passed on first, that instruction is listed.
 - Two indexes are blurred when they're added if they're worked out from different registers that one
   loop changes from pass to pass. Any write is taken to do that, except for a mask in place. A pointer
   that steps counts as an index. Nested loops that share a head are one loop, and an index that's made

@@ -77,7 +77,8 @@ same layouts as `i * 12`, and `i * 12 + j * 2` gives records that each hold an a
 | Adds two indexes that the same paths choose, other than by going round a loop. | blurred |
 | Does that, but masks one of them first. Every pair of their values is taken to occur. | none |
 | Has a stride that differs between paths, or steps a pointer or an offset along each record. | blurred, or guessed if nothing limits it |
-| Passes a partly scaled index through memory, a call or an operation that isn't named above. It's then a new index. | guessed, or none if the code limits it again |
+| Scales a number so that it skips values, and hands it on by any chain of calls and returns, from any of its callers. | blurred, or guessed if nothing limits it |
+| Passes a partly scaled index through memory, or an operation that isn't named above. It's then a new index. | guessed, or none if the code limits it again |
 
 ## Tables and their fields
 Code often names a field by its own address, as in `[r0+monsters+4]`. So the constant addresses that it

@@ -196,3 +196,61 @@ test "each access by a limited index is listed just if some route to it skips va
     expect listed == if is_scaled { expected } else { [] }
   }
 }
+
+// Returns the kinds of doubt, other than untouched bytes.
+fn doubts(code: Str) -> List<Text> {
+  game = assembler.assemble("{code}\n input: u16 0\n table: zero 64")
+  lines = compared(game.code, game.data).doubts
+  lines.map(line => Text(line.cut(' ').0)).filter(kind => kind != "untouched")
+}
+
+test "a scaled index that nothing limits is only guessed" {
+  caller = "func 0\n load8 r0, [r15+input]\n shl r0, r0, 2\n call r0, f\n ret 0\n"
+  callee = "f: func 1\n {each("", "band r0, r0, 0xff")}\n shl r0, r0, 1\n load16 r0, [r0+table]\n"
+  expect doubts("{caller} {callee} ret 0") == ["guessed"]
+}
+
+test "a pointer to an element isn't a scaled index, however its record is then indexed" {
+  caller = "func 0\n load8 r1, [r15+input]\n band r0, r1, 3\n shl r0, r0, 4\n add r0, r0, table\n"
+  inside = each(
+    "band r1, r1, 3\n shl r1, r1, 1\n add r2, r0, r1\n load16 r2, [r2]",
+    "band r1, r1, 3\n add r2, r0, r1\n bne r1, r15, a\n move r2, r0\n a: load8 r2, [r2]",
+    "add r2, r0, 8\n a: load16 r1, [r0]\n add r0, r0, 2\n blt r0, r2, a",
+  )
+
+  expect doubts("{caller} call r0, f\n ret 0\n f: func 2\n {inside}\n ret 0") == []
+}
+
+// A line of a function that the skim may take. r4 counts, r9 is a tally, and r6 is the parameter.
+fn simple_line(edit rng: Rng, label: Int) -> Text {
+  n = [0, 1, 1, 1, 1, 2, 4][rng.below(7)]
+  match rng.below(12) {
+    0..=2 => "add r9, r9, {n}"
+    3..=5 => "beq r8, r15, l{label}\n {simple_line(edit rng, label + 100)}\n l{label}:"
+    6 => "move r9, {n}"
+    7 => "mul r0, r4, {n - rng.below(2)}\n call r0, {["user", "same"][rng.below(2)]}"
+    8 => "mul r0, r4, {n}\n add r0, r0, {["r6", "r7", "table"][rng.below(3)]}\n call r0, user"
+    9 => "move r0, r6\n call r7, same"
+    10 => "beq r8, r15, l{label}\n ret {["r4", "r9", "r7"][rng.below(3)]}\n l{label}:"
+    else => "out r8"
+  }
+}
+
+test "the skim hands on counts, tallies and parameters as the plain version does" (seed: u64) {
+  var rng = random.new(seed)
+  for _ in 0..40 {
+    var source = "func 0\n load8 r0, [r15+input]\n mul r0, r0, {[1, 1, 4][rng.below(3)]}\n"
+      + "call r0, f\n band r0, r0, 3\n load8 r0, [r0+table]\n ret 0\n same: func 1\n ret r0\n"
+      + "user: func 1\n band r0, r0, 3\n load8 r0, [r0+table]\n ret 0\n"
+      + "f: func 1\n move r6, r0\n load8 r8, [r15+input]\n move r4, {rng.below(2)}\n move r5, 8\n"
+    for line in 0..rng.below(2) { source.add("{simple_line(edit rng, line)}\n") }
+
+    source.add("{["", "bge r4, r5, done\n"][rng.below(2)]} top:\n")
+    for line in 2..rng.between(3, 6) { source.add("{simple_line(edit rng, line)}\n") }
+
+    source.add("add r4, r4, {[1, 1, 2][rng.below(3)]}\n blt r4, r5, top\n")
+    source.add("done: ret {["r4", "r9", "r9", "r6", "r7"][rng.below(5)]}")
+    trace(source)
+    expect doubts(source).count(kind => kind == "blurred") <= 2
+  }
+}

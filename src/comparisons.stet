@@ -17,6 +17,13 @@ fn finding_on(terms: [Term], index: Term) -> Finding {
 
 pub inline fn Finding.concerns(self, sum: Sum) -> Bool { sum.find(@first.name) is not none }
 
+// If the index is a sum that has a handed value in it, visits each term's name with the new one.
+pub inline fn Finding.each_handed(self, visit: fn(Base, Base)) {
+  if @others.is_empty() or not @index.lineage.is_handed { return }
+  visit(@first.name, @index.name)
+  for other in @others { visit(other.name, @index.name) }
+}
+
 pub inline fn Sum.shares_a_value(self, other: Sum) -> Bool {
   @terms().any(term => other.find(term.name) is not none)
 }

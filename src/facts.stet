@@ -2,6 +2,7 @@
 // them, so that most of it needn't be read again once the tables are known.
 import ./accesses { Starts, Width }
 import ./cells { cell_size }
+import ./handovers { Link }
 import ./machine { Site }
 import ./recent { pair }
 import ./sums { Address }
@@ -28,6 +29,10 @@ pub type Fact =
   | address(offset: u32)  // It puts a constant address in a register, if only to compare with.
   | call(callee: Site)  // Its result goes by the base `:returned(callee)`.
 
+// A pointer with a limited index that's made from a parameter or a call's result. It's blurred if
+// the named value turns out to be scaled.
+pub data HandedIndex { site: Site, pointer: Pointer, name: Base, is_pointer: Bool }
+
 pub type Facts {
   pub readonly list: List<(Site, Fact)> = [],
   pub readonly reaches: List<Reach> = [],
@@ -43,6 +48,8 @@ pub type Facts {
   // The functions whose results may be pointers.
   pub readonly returning: List<Site> = [],
   pub readonly has_addresses: Bool = false,
+  pub readonly links: List<Link> = [],
+  pub readonly handed_indexes: List<HandedIndex> = [],
 }
 
 // Collects facts, and leaves out most repeats of a reach, a use or an assumption.
@@ -60,6 +67,7 @@ pub fn Collector.finish(take self) -> Facts {
   @facts.list.shrink_to_fit()
   @facts.reaches.shrink_to_fit()
   @facts.uses.shrink_to_fit()
+  @facts.links.shrink_to_fit()
   take @facts
 }
 
@@ -76,6 +84,10 @@ inline fn intern<T: Equal + Copy>(edit items: List<T>, edit latest: u32, item: T
 }
 
 pub inline fn Collector.add(edit self, site: Site, fact: Fact) { @facts.list.push((site, fact)) }
+
+pub inline fn Collector.link(edit self, link: Link) { @facts.links.push(link) }
+
+pub fn Collector.add_handed(edit self, index: HandedIndex) { @facts.handed_indexes.push(index) }
 
 pub inline fn Collector.add_use(edit self, use: Use) {
   slot = recent.slot_of(u64.wrap(use.address.offset), u64(use.stride))

@@ -1,6 +1,8 @@
 // Follows values through the registers of one function, and reports what it does with them.
+part handing
+
 import ./blocks { Block }
-import ./facts { Collector, Reach }
+import ./facts { Collector, HandedIndex, Reach }
 import ./machine { Comparison, Function, Operand, Register, Site, Transfer, register_count }
 import ./sums { Finding, Growth, Sum }
 import ./tables { Tables, Use }
@@ -65,18 +67,20 @@ pub fn follow(function: Function, data_size: Size, tables: Tables, edit found: C
       } else {
         _ = walk.arrive(edge)
       }
+
+      walk.link_findings(edit found)
     }
   }
 }
 
 fn Walk.report_merges(edit self, edge: Edge, edit found: Collector) {
   block = @blocks[edge.to]
-  var has_findings = false
+  @take_edge(edge)
   block.each_live((position, register) => {
     slot = @states[edge.to].first + position
     if not @entries[slot].is_named(merged_name(block, register)) { return }
-    if not replace(edit has_findings, true) { @take_edge(edge) }
     (arriving, base) = (@carried(register), @entries[slot].value().base)
+    link(arriving, merged_name(block, register), edit found)
     if arriving.value().base == base {
       _ = @descend(arriving, edit found)
     } else {
@@ -90,13 +94,24 @@ fn Walk.assign(self, sum: Sum, to: Base, site: Site, edit found: Collector) {
   found.assign(site, reach, to)
 }
 
-// Returns where a sum leads, and reports any arrays that it goes through, and any doubt.
-fn Walk.resolve(self, sum: Sum, site: Site, edit found: Collector, field: i32 = 0) -> Reach {
+// Returns where a sum leads, and reports any arrays that it goes through, and any doubt. A pointer
+// isn't kept if it's stored where it can't be followed.
+fn Walk.resolve(
+  self,
+  sum: Sum,
+  site: Site,
+  edit found: Collector,
+  field: i32 = 0,
+  is_kept: Bool = true,
+) -> Reach {
   trust = sum.trust()
   if trust is :lost { return Reach { level: value.unknown_number() } }
   reach = @descend(sum, edit found)
-  if trust is :blurred and reach.level.base is not :number {
+  if reach.level.base is :number { return reach }
+  if trust is :blurred {
     found.add(site, :blur(found.pointer(reach, field)))
+  } else if is_kept {
+    note_limited_indexes(sum, reach, field, site, edit found)
   }
 
   reach
@@ -300,21 +315,26 @@ fn Walk.run(edit self, index: Int, edit found: Collector, is_final: Bool) {
 
   for position in block.start..block.end {
     if is_final { @report(Site(position), edit found) }
-    @step(Site(position), edit found)
+    @step(Site(position), edit found, is_final)
   }
 }
 
-inline fn Walk.step(edit self, site: Site, edit found: Collector) {
+inline fn Walk.step(edit self, site: Site, edit found: Collector, is_final: Bool) {
   match @function.instructions[site - @function.start] {
     :func(count) => for number in 0..register_count {
       parameter: Base = :parameter(@function.start, Register(number))
-      @registers[number] = if number < count { sums.opaque(parameter) } else { sums.zero() }
+      @registers[number] = if number < count { sums.handed(parameter) } else { sums.zero() }
     }
-    :call(result, _, _) => @registers[result] = sums.opaque(:result(site))
+    :call(result, _, _) => @registers[result] = sums.handed(:result(site))
     :move(result, from) => @registers[result] = @operand(from)
     :compute(operation, result, left, right) => {
       sum = sums.compute(operation, @registers[left], @operand(right), site, @data_size)
       assume_whole(sum, edit found)
+      if is_final and sum.has(:result(site)) {
+        link(@registers[left], :result(site), edit found)
+        link(@operand(right), :result(site), edit found)
+      }
+
       @registers[result] = if @tables.split_sum(sum) is some((element, field)) {
         element.at_field(field)
       } else {
@@ -333,12 +353,17 @@ fn assume_whole(sum: Sum, edit found: Collector) {
 
 fn Walk.report(self, site: Site, edit found: Collector) {
   match @function.instructions[site - @function.start] {
-    :ret(result) => @assign(@operand(result), :returned(@function.start), site, edit found)
+    :ret(result) => {
+      @assign(@operand(result), :returned(@function.start), site, edit found)
+      hand_on(@operand(result), :returned(@function.start), edit found)
+    }
     :call(_, callee, count) => {
       for number in 0..count {
         @assign(@registers[number], :parameter(callee, Register(number)), site, edit found)
+        hand_on(@registers[number], :argument(site, Register(number)), edit found)
       }
 
+      found.link(:call(site, callee))
       found.assign(site, Reach { level: Value.of(:returned(callee)) }, :result(site))
     }
     :move(_, :constant(n)) => if value.constant(n, @data_size).base is :global(offset) {
@@ -350,11 +375,10 @@ fn Walk.report(self, site: Site, edit found: Collector) {
     }
     :store(store) => {
       (reach, field) = @address(store, site, edit found)
-      content = @resolve(@registers[store.register], site, edit found)
+      is_kept = store.width == 4 and reach.level.base is not :number
+      content = @resolve(@registers[store.register], site, edit found, is_kept: is_kept)
       access(reach, field, store, site, edit found)
-      if store.width == 4 and reach.level.base is not :number {
-        found.assign(site, content, :result(site))
-      }
+      if is_kept { found.assign(site, content, :result(site)) }
     }
     :branch(_, left, right, _) => for (own, other) in [(left, right), (right, left)] {
       if walk_to(@registers[own], @registers[other]) is some(use) { found.add_use(use) }

@@ -3,6 +3,7 @@ import bitset { BitSet }
 import parallel
 import ./accesses { Width }
 import ./facts { Fact, Facts, Seen }
+import ./handovers
 import ./machine { Site }
 import ./tables { Tables, Use }
 import ./types { Member, TypeId, Types }
@@ -103,11 +104,20 @@ fn learn_all(edit pieces: [Facts], data_size: Size, known: Tables) -> Inference 
     for function in piece.returning { builder.returning.add(function) }
   }
 
+  is_needed = pieces.any(piece => not piece.handed_indexes.is_empty())
+  handed = handovers.follow(if is_needed { pieces.map(piece => piece.links[..]) } else { [] })
   for piece in pieces {
     builder.local.clear()
     for position in piece.news {
       (site, fact) = piece.list[position]
       builder.learn(site, fact, piece, known)
+    }
+
+    // These pointers have all been located by now, so the types stay as they are.
+    for index in piece.handed_indexes {
+      if handed.is_scaled(index.name, index.is_pointer) {
+        builder.learn(index.site, :blur(index.pointer), piece, known)
+      }
     }
   }
 

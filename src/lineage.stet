@@ -7,6 +7,7 @@ type Lineage {
   loop_rank: u32 = 0,  // The rank of that loop's head.
   counts: u16 = 0,
   spacing: Spacing = :plain,
+  is_handed: Bool = false,  // Whether it's made from a parameter or a call's result.
 }
 
 inline fn Lineage.join(self, other: Lineage) -> Lineage {
@@ -15,6 +16,7 @@ inline fn Lineage.join(self, other: Lineage) -> Lineage {
     loop_rank,
     counts: @counts_in(loop_rank) | other.counts_in(loop_rank),
     spacing: @spacing.and_also(other.spacing),
+    is_handed: @is_handed or other.is_handed,
   }
 }
 
@@ -36,7 +38,8 @@ fn Sum.lineage(self) -> Lineage {
     }
   }
 
-  Lineage { ..lineage, spacing: @spacing() }
+  is_handed = @terms().any(term => term.lineage.is_handed)
+  Lineage { ..lineage, spacing: @spacing(), is_handed }
 }
 
 fn Term.with_skipping(self, skips: Bool) -> Term {
@@ -49,4 +52,18 @@ fn Lineage.after_pass(self, arriving: Lineage, stride: Int) -> Lineage {
   var both = Lineage { ..@join(arriving), loop_rank: @loop_rank, counts: @counts }
   if is_stepped { both.spacing = :skipping }
   both
+}
+
+// A parameter, or a call's result.
+pub fn handed(name: Base) -> Sum {
+  lineage = Lineage { is_handed: true }
+  sum_of([Term { name, value: Value.of(name), origin: origin_of(name), lineage }], 0)
+}
+
+// Visits each such value's name, with whether it's the pointer, and whether it has a limit.
+pub inline fn Sum.each_handed(self, visit: fn(Base, Bool, Bool)) {
+  for term in @terms() {
+    if not term.lineage.is_handed { continue }
+    visit(term.name, term.is_pointer(), (term.value.span.count() else 1) > 1)
+  }
 }

@@ -179,6 +179,7 @@ pub fn Skim.read(edit self, code: [u8], start: Site, edit found: Collector) -> B
   }
 
   if classes[parts_at(code, count - 1).opcode] is not :ret | :jump { return false }
+  if @counting.head != nowhere and @tallies.passed & @tallies.uneven != 0 { return false }
   @report(start, edit found)
 }
 
@@ -333,6 +334,7 @@ inline fn Skim.branch(edit self, parts: Parts, end: Site) -> Bool {
     @bound(right, [nowhere, nowhere, next, taken][parts.opcode & 3])
   }
 
+  if taken == next + 1 { @tallies.optional = next }
   @expect_arrival(taken, end)
 }
 
@@ -423,6 +425,7 @@ fn Skim.pass_register(edit self, register: Register, to: Base) -> Bool {
 
   if @tallies.grown & bit(register) != 0 and @use_tally(register) {
     _ = @note(:assign_number(to))
+    if to is not :result(_) { @tallies.passed |= bit(register) }
     return true
   }
 
@@ -437,7 +440,9 @@ inline fn Skim.pass(edit self, known: Known, to: Base) -> Bool {
     return @follow(known)
   }
 
-  if known.kind is not :number or known.constant != 0 { _ = @note(:assign_number(to)) }
+  if known.kind is not :number or known.constant != 0 {
+    _ = @note(:assign_number(to), Known { kind: :number, factor: i32(known.factor.abs()) })
+  }
 
   // It has to be plain whether the number is null.
   known.kind is :number

@@ -22,6 +22,14 @@ test "the usual loops over a table are skimmed" {
   expect is_skimmed([limit, "top: bge r4, r5, done", body, "jump top", end])
 }
 
+test "a loop that returns a tally is skimmed, unless that may skip values" {
+  start = "move r5, 4\n top: add r9, r9, 1"
+  expect is_skimmed([start, body, "blt r4, r5, top", "ret r9"])
+  more = each("add r9, r9, 1", "add r9, r9, 2", "move r9, 3")
+  expect is_skimmed([start, more, body, "blt r4, r5, top", "ret 0"])
+  expect not is_skimmed([start, more, body, "blt r4, r5, top", "ret r9"])
+}
+
 test "a visitor is skimmed" {
   expect is_skimmed([
     "load8 r1, [r0]", "load32 r0, [r0+4]", "beq r0, r15, a", "call r0, f", "a: ret 0",

@@ -25,6 +25,13 @@ type Tallies {
   grown: u16 = 0,  // Those that have been added to on some path to here, and so may not be null.
   used: u16 = 0,   // Those that have to be tallies all the way round the loop.
   total: Int = 0,  // If the constants added up to an address, a tally might hold that.
+  // A loop may step a tally by more than 1, unless it only gets 0, has 1 added in one place, and
+  // elsewhere has 1 added just where a branch skips that alone. The flow module has to read a
+  // function that hands on any other.
+  passed: u16 = 0,
+  uneven: u16 = 0,
+  stepped: u16 = 0,          // Those that have had their one place.
+  optional: Site = nowhere,  // The latest instruction that a branch skips alone.
 }
   claim 0 <= @total < data_start
 
@@ -142,6 +149,12 @@ inline fn Skim.write_tally(edit self, parts: Parts, known: Known, grown: u16) ->
   @set(parts.a, known)
   @tallies.grown = (@tallies.grown & ~bit(parts.a)) | grown
   @tallies.total += parts.constant
+  if parts.constant > Int(grown != 0) { @tallies.uneven |= bit(parts.a) }
+  if @site != @tallies.optional {
+    @tallies.uneven |= @tallies.stepped & grown
+    @tallies.stepped |= grown
+  }
+
   true
 }
 

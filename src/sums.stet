@@ -56,6 +56,8 @@ fn Sum.single(self) -> Int? { @value().as_number().single() }
 
 inline fn Sum.find(self, name: Base) -> Int? { @terms().find_where(term => term.name == name) }
 
+pub fn Sum.has(self, name: Base) -> Bool { @find(name) is not none }
+
 fn Term.is_pointer(self) -> Bool { not @is_offset and @value.base is not :number }
 
 fn Sum.pointer(self) -> read Term? { @terms().first_where(term => term.is_pointer()) }

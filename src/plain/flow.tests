@@ -1,6 +1,7 @@
 // Follows values through the registers of one function, and reports what it does with them.
 import ./accesses { Width }
 import ./blocks { Block }
+import ./handovers { Link }
 import ./machine {
   Comparison, Function, Operand, Program, Register, Site, Transfer, register_count,
 }
@@ -15,6 +16,9 @@ pub type Fact =
   | blur(Value)           // It uses a pointer that may reach less than this says.
   | address(offset: u32)  // It puts a constant address in a register, if only to compare with.
   | index(Use)            // It indexes a constant address, or steps from one.
+  | link(Link)
+  // It uses a pointer with a limited index, and is blurred if the value of this name is scaled.
+  | limited(Value, name: Base, is_pointer: Bool)
 
 type Registers = [Sum; register_count]
 
@@ -50,15 +54,20 @@ pub fn follow(
     registers = walk.run(block, states[index].entry else continue, report)
     if not walk.can_merge(index) { states[index].entry = none }
     for edge in walk.edges(block) {
+      findings = edge.findings(registers)
+      for (from, to) in findings.flat_map(finding => finding.renamings()) {
+        if from != to { report(edge.from, :link(:made(from, to, false))) }
+      }
+
       if not walk.can_merge(edge.to) {
         _ = walk.arrive(edit states[edge.to], edge, registers)
         continue
       }
 
-      findings = edge.findings(registers)
       for (register, known) in states[edge.to].entry else panic("settle took this edge") {
         if not known.is_named(merged_name(walk.blocks[edge.to], register)) { continue }
         (arriving, base) = (carried(registers[register], findings), known.value().base)
+        link(arriving, merged_name(walk.blocks[edge.to], register), edge.from, report)
         if arriving.value().base == base {
           _ = walk.descend(arriving, edge.from, report)
         } else {
@@ -70,12 +79,32 @@ pub fn follow(
 }
 
 // Returns where a sum leads, and reports any arrays that it goes through, and any doubt.
-fn Walk.resolve(self, sum: Sum, site: Site, report: fn(Site, Fact), field: i32 = 0) -> Value {
+fn Walk.resolve(
+  self,
+  sum: Sum,
+  site: Site,
+  report: fn(Site, Fact),
+  field: i32 = 0,
+  is_kept: Bool = true,
+) -> Value {
   trust = sum.trust()
   if trust is :lost { return value.unknown_number() }
   reached = @descend(sum, site, report).at_field(field)
   if trust is :blurred { report(site, :blur(reached)) }
+  for (name, is_pointer, is_limited) in sum.values() {
+    if is_limited and is_kept { report(site, :limited(reached, name, is_pointer)) }
+  }
+
   reached
+}
+
+fn link(sum: Sum, to: Base, site: Site, report: fn(Site, Fact)) {
+  for (from, is_pointer, _) in sum.values() { report(site, :link(:made(from, to, is_pointer))) }
+}
+
+fn hand_on(sum: Sum, to: Base, site: Site, report: fn(Site, Fact)) {
+  link(sum, to, site, report)
+  if sum.skips_values() { report(site, :link(:scaled(to))) }
 }
 
 // Reports the arrays that a sum goes through, and returns where it leads in the innermost.
@@ -265,18 +294,21 @@ fn Walk.step(self, site: Site, edit registers: Registers, report: fn(Site, Fact)
     :func(count) => for number in 0..count {
       registers[number] = sums.opaque(:parameter(function, Register(number)))
     }
-    :ret(result) => report(
-      site,
-      :assign(@resolve(@operand(result, registers), site, report), :returned(function)),
-    )
+    :ret(result) => {
+      returned = @operand(result, registers)
+      report(site, :assign(@resolve(returned, site, report), :returned(function)))
+      hand_on(returned, :returned(function), site, report)
+    }
     :call(result, callee) => {
       for number in 0..blocks.parameter_count(@program, callee) {
         report(
           site,
           :assign(@resolve(registers[number], site, report), :parameter(callee, Register(number))),
         )
+        hand_on(registers[number], :argument(site, Register(number)), site, report)
       }
 
+      report(site, :link(:call(site, callee)))
       report(site, :assign(Value.of(:returned(callee)), :result(site)))
       registers[result] = sums.opaque(:result(site))
     }
@@ -288,6 +320,11 @@ fn Walk.step(self, site: Site, edit registers: Registers, report: fn(Site, Fact)
     }
     :compute(operation, result, left, right) => {
       sum = sums.compute(operation, registers[left], @operand(right, registers), site, @data_size)
+      if sum.values().any(((name, _, _)) => name == :result(site)) {
+        link(registers[left], :result(site), site, report)
+        link(@operand(right, registers), :result(site), site, report)
+      }
+
       registers[result] = if @tables.split_sum(sum) is some((element, field)) {
         element.at_field(field)
       } else {
@@ -300,7 +337,9 @@ fn Walk.step(self, site: Site, edit registers: Registers, report: fn(Site, Fact)
     }
     :store(store) => {
       address = @address(store, site, registers, report)
-      report(site, :store(address, store.width, @resolve(registers[store.register], site, report)))
+      is_kept = store.width == 4 and address.base is not :number
+      content = @resolve(registers[store.register], site, report, is_kept: is_kept)
+      report(site, :store(address, store.width, content))
     }
     :branch(_, left, right, _) => for (own, other) in [(left, right), (right, left)] {
       if walk_to(registers[own], registers[other]) is some(use) { report(site, :index(use)) }

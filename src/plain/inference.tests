@@ -1,6 +1,7 @@
 // Turns what the code does with its values into types, merging those that must be the same.
 import ./accesses { Width }
 import ./flow { Fact }
+import ./handovers { Link }
 import ./machine { Program, Site }
 import ./tables { Tables, Use }
 import ./types { Member, TypeId, Types }
@@ -19,7 +20,13 @@ pub data Inference {
   blurred: List<(Site, TypeId)> = [],
 }
 
-type Builder { found: Inference, by_base: Map<Base, TypeId>, uses: Set<Use> = Set() }
+type Builder {
+  found: Inference,
+  by_base: Map<Base, TypeId>,
+  uses: Set<Use> = Set(),
+  links: List<Link> = [],
+  limited: List<(Site, Value, (Base, Bool))> = [],
+}
 
 // It takes the whole code to tell which addresses are fields of which tables. If any are, the code
 // is read a second time.
@@ -37,6 +44,11 @@ fn read_code(program: Program, data_size: Size, known: Tables) -> (Inference, Li
   var builder = Builder { found, by_base: Map() }
   for function in program.functions {
     flow.follow(program, function, data_size, known, (site, fact) => builder.learn(site, fact))
+  }
+
+  scaled = handovers.follow(builder.links)
+  for (site, pointer, index) in copy builder.limited {
+    if scaled.has(index) { builder.learn(site, :blur(pointer)) }
   }
 
   builder.found.globals.sort_by_int(((offset, _)) => offset)
@@ -88,6 +100,8 @@ fn Builder.learn(edit self, site: Site, fact: Fact) {
     }
     :address(offset) => _ = @type_of(:global(offset))
     :index(use) => _ = @uses.add(use)
+    :link(link) => @links.push(link)
+    :limited(pointer, name, is_pointer) => @limited.push((site, pointer, (name, is_pointer)))
   }
 }
 

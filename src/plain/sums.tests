@@ -912,7 +912,7 @@ fn origin_of(name: Base) -> Origin {
   (kind, site, part) = match name {
     :number => (0, 0, 0)
     :global(offset) => (1, Int(offset), 0)
-    :parameter(site, register) => (2, Int(site), Int(register))
+    :parameter(site, register) | :argument(site, register) => (2, Int(site), Int(register))
     :returned(site) => (3, Int(site), 0)
     :result(site) => (4, Int(site), 0)
     :merged(site, register) => (5, Int(site), Int(register))
@@ -924,6 +924,17 @@ fn origin_of(name: Base) -> Origin {
 }
 
 // What a value was worked out from. Masks and merges give it a new name, but it keeps this.
+
+// Every value that's made from others is linked to them, whether or not a call has handed it over.
+// This gives each one's name, with whether it's the pointer, and whether it has a limit.
+pub fn Sum.values(self) -> List<(Base, Bool, Bool)> {
+  @terms.map(term => (term.name, term.is_pointer(), term.value.span.count() is some(n) and n > 1))
+}
+
+// Returns the names of the terms that the finding's index is made of, each with the index's.
+pub fn Finding.renamings(self) -> List<(Base, Base)> {
+  @terms.map(term => (term.name, @index.name))
+}
 
 // The registers that it's made from, of those that the innermost of its loops changes.
 data Lineage { loop_rank: u32 = 0, counts: u16 = 0, spacing: Spacing = :plain }

@@ -8,6 +8,7 @@ pub type Base =
   | number
   | global(offset: u32)  // A constant address, as an offset in the data.
   | parameter(function: Site, Register)
+  | argument(call: Site, Register)  // What one call passes. No value has this as its base.
   | returned(function: Site)
   | result(Site)  // What one instruction loaded or worked out.
   | merged(block: Site, Register)  // One of several values, where paths meet.
