@@ -129,6 +129,17 @@ def pool(size):
     ) + struct.pack(order + "H", 0x1234) * samples
 
 
+def relays(size):
+    """A scaled index goes down a chain of functions and back up, and each shares one helper."""
+    count = size // 40 - 3
+    code = [op(FUNC, 1), op(MUL, 0, 0, CONSTANT, 4), op(CALL, constant=72),
+            op(BAND, 0, 0, CONSTANT, 30), op(LOAD16, 0, 0, 0, START), RETURN, RETURN, op(FUNC, 1), op(RET)]
+    for i in range(count):
+        code += [op(FUNC, 1), op(ADD, 0, 0, CONSTANT, 4), op(CALL, constant=56),
+                 op(CALL, constant=112 + 40 * i), op(RET)]
+    return code + [op(FUNC, 1), op(RET)], lambda order: struct.pack(order + "16H", *range(16))
+
+
 def fields(size):
     """A million tables have two fields each, which are named by address from the highest down."""
     count = size // 16 - 2
