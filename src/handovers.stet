@@ -21,8 +21,9 @@ const has_scaled_index: Marks = 4 << register_count
 const scaled: Marks = always_scaled | scaled_by_caller
 
 pub type Handovers {
-  marks: Map<Base, Marks> = Map(),
-  made_from: Map<Base, List<(Base, Bool)>> = Map(),  // What's made from each value.
+  // By each value's key, its marks and what's made from it.
+  marks: Map<u64, Marks> = Map(),
+  made_from: Map<u64, List<(Base, Bool)>> = Map(),
   callees: Map<Site, Site> = Map(),
   callers: Map<Site, List<Site>> = Map(),
   pending: List<Base> = [],
@@ -44,11 +45,11 @@ pub fn Handovers.is_scaled(self, name: Base, is_pointer: Bool) -> Bool {
   @marks_of(name) & (if is_pointer { has_scaled_index } else { scaled }) != 0
 }
 
-fn Handovers.marks_of(self, name: Base) -> Marks { @marks.get(name) else 0 }
+fn Handovers.marks_of(self, name: Base) -> Marks { @marks.get(name.key()) else 0 }
 
 fn Handovers.mark(edit self, name: Base, marks: Marks) {
   if marks == 0 { return }
-  edit known = @marks.get_or_insert(name, 0)
+  edit known = @marks.get_or_insert(name.key(), 0)
   if marks & ~known != 0 { @pending.push(name) }
   known |= marks
 }
@@ -56,7 +57,7 @@ fn Handovers.mark(edit self, name: Base, marks: Marks) {
 fn Handovers.add(edit self, link: Link) {
   match link {
     :made(from, to, is_pointer) => {
-      @made_from.get_or_insert(from, []).push((to, is_pointer))
+      @made_from.get_or_insert(from.key(), []).push((to, is_pointer))
       if from is :parameter(_, register) { @mark(from, Marks(1) << register) }
     }
     :scaled(name) => @mark(name, always_scaled)
@@ -69,7 +70,7 @@ fn Handovers.add(edit self, link: Link) {
 
 fn Handovers.spread(edit self, name: Base) {
   marks = @marks_of(name) & ~has_scaled_index
-  for (to, is_pointer) in copy @made_from.get(name) else [] {
+  for (to, is_pointer) in copy @made_from.get(name.key()) else [] {
     @mark(to, if @is_scaled(name, is_pointer) { marks | has_scaled_index } else { marks })
   }
 

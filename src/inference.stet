@@ -105,6 +105,7 @@ fn learn_all(edit pieces: [Facts], data_size: Size, known: Tables) -> Inference 
   }
 
   is_needed = pieces.any(piece => not piece.handed_indexes.is_empty())
+    and pieces.any(piece => piece.links.any(link => link is :scaled(_)))
   handed = handovers.follow(if is_needed { pieces.map(piece => piece.links[..]) } else { [] })
   for piece in pieces {
     builder.local.clear()
