@@ -1,21 +1,10 @@
 # Notes
 
 ## Open questions
-- **Should `table[id - 1]` be listed if a comparison of the pointer limits it only from above?** It's
-  taken to start at `table`, with no doubt. If `id` can be 0, the element before isn't swapped, against
-  rule 4. Taking that element in would swap the text before every table that counts from 1.
-- **Should an instruction be refused if its unused bytes aren't 0?** They're ignored, unless one is in
-  place of a register and can't be one. Refusing would catch more damage, such as a `mul` that one bit
-  has turned into a `ret`, but would also refuse code whose tools left junk there.
-- **Should a pointer that's read by its own address, inside the table that it points into, end that
-  table?** Rule 10 says no. But `[r15+nodes+20]` looks just like a list's head that follows the table,
-  and passing that would swap the text before it. So it ends the table, as any named address does,
-  unless it's in the first element or in one that's already known to have the table's type.
-- **Should a backward walk stop at a pointer of its own type?** It doesn't, since no guessed array
-  does. If that pointer is all that marks the table's first element, the guess runs on into what's
-  before the table, and is listed.
-- **Should rule 9 cover a table whose address is passed in or loaded?** Only constant addresses are
-  grouped, so `(p + 4) + i * 8` and `p + i * 8` are still two interleaved arrays.
+- **Should two indexes be listed if they move together, but one function doesn't see one loop change
+  both?** They aren't if the same branch chooses them and one is then masked, or if a loop passes its
+  two counts to a function that limits and adds them. The elements for the other pairs are swapped with
+  no doubt. Listing them would also doubt pairs that are independent.
 
 ## Rules that must always hold
 1. A field is swapped only when every known access agrees on its position and width, and then it's
@@ -23,27 +12,29 @@
 2. Conflicting or untouched bytes stay as they are, and every one of them is listed.
 3. Converting twice with the same layouts restores the original data exactly.
 4. If the only doubts are untouched bytes, the game does on the new machine what it did on the old
-   one, given the assumptions below.
+   one, given the assumptions below, and so long as no `table[id - 1]` reaches before its table.
 5. Layouts and strides are inferred in nearly linear time.
 6. Damaged input is refused with a message, and the input files are never overwritten.
 7. How the code spells its index arithmetic doesn't change which bytes are swapped, unless a doubt says
-   so.
+   so, or it's one of the spellings whose doubt README.md gives as "none", such as an index that goes
+   through memory and is then limited.
 8. Bytes between the fields that an index reaches, or before its table, stay as they are and are
-   listed, unless something else reaches them.
+   listed, unless something else reaches them, or a doubt says that the index is blurred or guessed.
+   Where README.md gives the doubt as "none", the index counts as reaching all that it's taken to.
 9. Whether the code adds a field's offset to a table's constant address or to the element's doesn't
    change the layouts or the swapped bytes, so long as it also indexes the table's start.
 10. Reading a pointer in one more way never shortens the table that it points into, if it leads to
-    that table's own type.
+    that table's own type, unless it's read by its own address inside that table.
 11. A convert that can't write one of its files leaves the earlier output and layouts as they were.
 12. Moving an index's scaling across a call or a return never swaps other bytes without a doubt that
-    says so.
+    says so, unless what's handed on is a constant.
 
 ## Other rules
 - We assume that a constant within the data's addresses is an address, that arithmetic on addresses
   and indexes doesn't wrap, that a number that's loaded or scrambled and then scaled isn't negative,
   and that a loaded word plus a number is a pointer plus an index.
 - An array that nothing limits is guessed, swapped and listed. Its elements count as known accesses.
-- A blurred array is swapped and listed too, though its index may skip elements that rule 8 would keep.
+- A blurred array is swapped and listed too, though its index may skip some of its elements.
 - A number that's handed on skips values if it's multiplied, shifted left, stepped by a loop or masked
   so that it leaves gaps, even if a later mask would close them. A choice among constants doesn't, and
   nor does a sum whose gaps another index fills. A value that may be a pointer fills none, so
@@ -69,12 +60,11 @@
 - A constant that's added to an index moves the array's start, so `table[i + 1]` skips the first element.
   One that's added after both the address and the index is a field's offset. The report differs, but
   the bytes that a limited index reaches don't.
-- An index that nothing limits doesn't reach before its table, so `table[id - 1]` starts at `table`.
 - A guessed array ends before an address that the code or a followed pointer names, unless that's one
   of its own elements with the same type. It also ends with the element that it's inside, and before
   an element that would hold a stray pointer. It makes no difference when the type is found out.
-- One that's walked backward takes in the element at such an address, and ends there. It passes a
-  pointer of its own type, but never an address that the code names.
+- One that's walked backward takes in the element at such an address, and ends there. It never passes
+  an address that the code names.
 - A guessed array doesn't end at its own record's later fields, so those conflict if their widths differ.
 - Copying data in pieces of another width, as a byte-by-byte copy does, is a conflict like any other.
 - A word that the code never follows isn't treated as a pointer, even if it looks like one.

@@ -55,7 +55,8 @@ The saved layouts have a line for each series of fields to swap, such as
 `0x10000000 u32, 4 times, every 12`. To settle a doubt, edit them and `apply` them to the original data.
 
 It exits with 0 even if there are doubts, with 1 for damaged code, source or layouts, and with 2 for a
-bad command line or a file that's too large or can't be read or written.
+bad command line or a file that's too large or can't be read or written. If `convert` can't write one of
+its two files, it leaves both as they were.
 
 ## Index arithmetic
 Within a function, an offset may be made by any mix of adding, subtracting, shifting left and
@@ -78,7 +79,9 @@ same layouts as `i * 12`, and `i * 12 + j * 2` gives records that each hold an a
 | Does that, but masks one of them first. Every pair of their values is taken to occur. | none |
 | Has a stride that differs between paths, or steps a pointer or an offset along each record. | blurred, or guessed if nothing limits it |
 | Scales a number so that it skips values, and hands it on by any chain of calls and returns, from any of its callers. | blurred, or guessed if nothing limits it |
-| Passes a partly scaled index through memory, or an operation that isn't named above. It's then a new index. | guessed, or none if the code limits it again |
+| Hands on an index unscaled or as a constant, or hands on two that move together. Each is taken to reach every element up to its limit. | none, or guessed if nothing limits it |
+| Loads an index from memory, however it was made, or puts a partly scaled one through an operation that isn't named above. It's taken to reach every element up to its limit. | none, or guessed if nothing limits it |
+| Subtracts from an index that nothing limits, or only a comparison of the pointer, as in `table[id - 1]`. The array starts at `table`, so the element before isn't swapped even if `id` can be 0. | none, or guessed if nothing limits it |
 
 ## Tables and their fields
 Code often names a field by its own address, as in `[r0+monsters+4]`. So the constant addresses that it
@@ -97,12 +100,18 @@ index, and the field's offset straight afterwards. These are the limits:
   `(i * 8 + 4) + monsters`. Those give interleaved arrays, which are guessed separately.
 - A pointer that steps counts by its own step, even if a wider index is then added to it. If it walks
   over a field and stops at an address that's past the end of the data, its length is guessed.
+- A link that's read by its own address, as in `[r15+nodes+20]`, looks like a list's head that follows
+  the table. So it ends a guess at the table that it's in, unless it's in the first element or in one
+  that's already known to have the table's type.
+- A backward walk passes a pointer of its own type. If that's all that marks the table's first element,
+  the guess runs on into what's before the table, and is listed.
 
 ## The console
 It's big-endian, with 32-bit registers r0 to r15. A game is a code file and a data file, each of up to
 16 MiB. The data is loaded at 0x10000000, and is all the memory that there is. An instruction is 8
 bytes: an opcode, the register numbers A, B and C, and a 32-bit constant K. Below, X is register C, or
-K if C is 0xff. A target is K, as an offset in the code. Unused bytes are 0.
+K if C is 0xff. A target is K, as an offset in the code. Unused bytes should be 0. They're ignored,
+unless one is in place of a register and can't be one, so damage to them isn't noticed.
 
 | Opcode | Assembly | Effect |
 |-|-|-|
@@ -127,7 +136,7 @@ takes a step for each field in each place where it lies, which is linear unless 
 or strides cover the same bytes. Any number of arrays of one type and stride may overlap.
 
 `test/whole_game.py 1600` writes a game of 15 MB of code and 15 MB of data, in 1,600 tables. Converting
-it on four cores, with the report and the layouts, takes about 90 ms and 38 MB. A quarter of that time
+it on four cores, with the report and the layouts, takes about 90 ms and 40 MB. A quarter of that time
 is writing and syncing the output. Each shortcut below falls back on a general method, with the same
 answers:
 
@@ -141,7 +150,7 @@ Accesses are kept as bit masks, so they're compared, listed and converted 64 byt
 game takes 6 ms.
 
 The games in test/games.py have 16 MiB of code or of data. Most take under 4 seconds and under 1 GB.
-One function of a million nested loops takes 15 seconds and 2.5 GB, and a million tables whose fields
+One function of a million nested loops takes 15 seconds and 3.3 GB, and a million tables whose fields
 are named by address take up to 10 seconds and 1.4 GB. The most memory that we know of goes to a
 function that keeps a sum of 8 indexes in every register, and narrows them all before each of 700,000
 places where paths meet. That took 14 seconds and 9 GB before tuning, and no shortcut applies to it.
@@ -151,7 +160,8 @@ Proved, for any accesses that the analysis records:
 - A 2- or 4-byte field is swapped exactly when it's accessed, and every access that overlaps it has
   the same position and width. Swapping reverses its bytes, and every other byte stays as it is.
 - The parts that are written to the output are, end to end, all of that converted data. Starting the
-  file and giving it its name are only tested.
+  file and giving it its name are only tested. So is that a failure leaves the earlier files, which is
+  tried with each call to the disk failing in turn.
 - Every conflicting or untouched byte is in one of the report's series, under the right heading, and no
   other byte is under those headings. Printing each series as a line is only tested.
 - Converting twice with the same layouts restores the data exactly. The layouts that are saved are those
@@ -169,10 +179,11 @@ what they produce, are only tested on damaged code. So is that damage is refused
 Finding the accesses is only tested: on hand-written games, on random planted layouts that have to be
 recovered exactly, on random spellings of index arithmetic that have to match a plain multiplication, on
 random tables whose fields are named in both ways, on random routes to the pointers into a table, on
-random distances between pointers, and on random programs that an emulator runs in both byte orders. For
-the planted layouts, and for random index arithmetic that's run on all its inputs, each known access
-also has to be a real one, unless a doubt says otherwise. That leaves out the limits above whose doubt
-is "none", and records of one type that are read in different ways, where NOTES.md allows more.
+random distances between pointers, on random loops with two counts, on random chains of calls and returns
+that hand on an index, and on random programs that an emulator runs in both byte orders. For the planted
+layouts, and for random index arithmetic that's run on all its inputs, each known access also has to be a
+real one, unless a doubt says otherwise. That leaves out the limits above whose doubt is "none", and
+records of one type that are read in different ways, where NOTES.md allows more.
 
 src/plain/ keeps the analysis without its shortcuts, and the tests check that both give the same reports,
 layouts and data. The other doubts, the running time, the assembler and the refusal to overwrite an input
