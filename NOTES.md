@@ -1,10 +1,7 @@
 # Notes
 
 ## Open questions
-- **Should two indexes be listed if they move together, but one function doesn't see one loop change
-  both?** They aren't if the same branch chooses them and one is then masked, or if a loop passes its
-  two counts to a function that limits and adds them. The elements for the other pairs are swapped with
-  no doubt. Listing them would also doubt pairs that are independent.
+There are none.
 
 ## Rules that must always hold
 1. A field is swapped only when every known access agrees on its position and width, and then it's
@@ -12,8 +9,9 @@
 2. Conflicting or untouched bytes stay as they are, and every one of them is listed.
 3. Converting twice with the same layouts restores the original data exactly.
 4. If the only doubts are untouched bytes, the game does on the new machine what it did on the old
-   one, given the assumptions below, and so long as no `table[id - 1]` reaches before its table.
-5. Layouts and strides are inferred in nearly linear time.
+   one, given the assumptions below, so long as any hints are true and no `table[id - 1]` reaches
+   before its table.
+5. Layouts and strides are inferred in nearly linear time, with or without hints.
 6. Damaged input is refused with a message, and the input files are never overwritten.
 7. How the code spells its index arithmetic doesn't change which bytes are swapped, unless a doubt says
    so, or it's one of the spellings whose doubt README.md gives as "none", such as an index that goes
@@ -28,12 +26,16 @@
 11. A convert that can't write one of its files leaves the earlier output and layouts as they were.
 12. Moving an index's scaling across a call or a return never swaps other bytes without a doubt that
     says so, unless what's handed on is a constant.
+13. If the hints are true, what a copy moves into a swapped field is swapped alike at its source, unless
+    a doubt other than `untouched` says why.
+14. No hint gets a field swapped against a known access.
 
 ## Other rules
 - We assume that a constant within the data's addresses is an address, that arithmetic on addresses
   and indexes doesn't wrap, that a number that's loaded or scrambled and then scaled isn't negative,
   and that a loaded word plus a number is a pointer plus an index.
-- An array that nothing limits is guessed, swapped and listed. Its elements count as known accesses.
+- An array that neither the code nor a hint limits is guessed, swapped and listed. Its elements count as
+  known accesses.
 - A blurred array is swapped and listed too, though its index may skip some of its elements.
 - A number that's handed on skips values if it's multiplied, shifted left, stepped by a loop or masked
   so that it leaves gaps, even if a later mask would close them. A choice among constants doesn't, and
@@ -66,7 +68,8 @@
 - One that's walked backward takes in the element at such an address, and ends there. It never passes
   an address that the code names.
 - A guessed array doesn't end at its own record's later fields, so those conflict if their widths differ.
-- Copying data in pieces of another width, as a byte-by-byte copy does, is a conflict like any other.
+- Copying data in pieces of another width, as a byte-by-byte copy does, is a conflict like any other,
+  unless a hint names the routine.
 - A word that the code never follows isn't treated as a pointer, even if it looks like one.
 - A table's guessed line names an instruction that indexes its start, even if only a field's index is
   unlimited.
@@ -77,3 +80,20 @@
   too, a second message says so. What went to a device can't be taken back, and a crash may leave new
   layouts beside the earlier output.
 - Saved layouts hold the data's size but no checksum, so that they apply to edited data too.
+- A hint may be repeated. The first mistake in the file is the one that's named, and of two hints that
+  differ that's the later. `0 times` is a count of 0, and the address just past the data is outside it.
+- A conflict names each hint that gives one of its fields, even if an instruction has the same width,
+  but not one that only repeats an earlier hint. A hint whose own fields overlap is a conflict.
+- Hinted fields are carried like any other access. A hinted u32 isn't followed as a pointer.
+- A count is a limit like the code's own, so its last element may start just at the end of the data. It's
+  used if any array fits it. A use that the code limits keeps its own length, and a record's array is
+  still printed with `[?]`.
+- An address that's given to a hinted function or store is still named by the code, so it ends a guess.
+- A pointer that only a copy uses is followed, guessed, and listed as stray or blurred like any other,
+  but is printed as a u32, and an array that only a copy uses isn't printed. A copy whose bytes leave
+  the data is listed as outside.
+- A copy's pointer is untraced too if it's handed in as a number, and leads nowhere that's known. If it
+  also leads somewhere known, accesses are carried there, and only the number is listed, as untraced.
+- A copy that cuts an access still carries the others.
+- A word that's followed at a copy's destination points to the same type as the word at its source. One
+  that's followed only at the source stays a number at the destination.
