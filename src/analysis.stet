@@ -2,6 +2,7 @@
 import parallel
 import ./doubts
 import ./facts { Facts }
+import ./hints { Hints }
 import ./inference { Inference, Readings }
 import ./layouts
 import ./machine { Damaged }
@@ -13,8 +14,12 @@ import ./tables { Tables }
 
 pub data Analysis { layouts: Text, doubts: List<Text>, swaps: Swaps }
 
-pub fn infer(code: [u8], data_size: Size, piece_size: Size = outline.piece_size) -> Inference
-    fails Damaged {
+pub fn infer(
+  code: [u8],
+  data_size: Size,
+  piece_size: Size = outline.piece_size,
+  hints: Hints = Hints {},
+) -> Inference fails Damaged {
   heads = Outline.of(code, piece_size)
   {
     heads.check()
@@ -24,7 +29,7 @@ pub fn infer(code: [u8], data_size: Size, piece_size: Size = outline.piece_size)
       as_written,
       (pieces, known) => read_pieces(code, heads, pieces, data_size, known),
     )
-    readings.infer(data_size)
+    Inference { ..readings.infer(data_size), hints }
   } catch _ {
     _ = machine.decode(code)
     panic("damage to a piece is damage to the whole")

@@ -1,12 +1,13 @@
 // Lists the places that a person should look at before trusting the converted data.
 import ./accesses { Width }
+import ./hints
 import ./machine { Site }
 import ./placement { Placement }
 import ./series { Range, Series }
 import ./stretches { Kind }
 import ./types { TypeId }
 
-// One of the instructions that disagree about some bytes.
+// One of the instructions or hints that disagree about some bytes.
 data Witness { width: Width, phase: Int, site: Site }
 
 // Why some bytes of the data are doubtful.
@@ -35,6 +36,10 @@ pub fn list(found: Placement) -> List<Text> {
 }
 
 fn code(site: Site) -> Text { "code 0x{(Int(site) * machine.instruction_size).hex(1)}" }
+
+fn Witness.text(self) -> Text {
+  "u{8 * @width} at {if hints.line_at(@site) is some(line) { "hint {line}" } else { code(@site) }}"
+}
 
 fn untraced_sites(found: Placement) -> List<Site> {
   var sites = (found.untraced + dereferenced_sites(found, found.numbers)).sorted()
@@ -162,18 +167,15 @@ fn guessed_ranges(found: Placement) -> Map<(Int, Site), List<Range>> {
   ranges
 }
 
-// For each conflict, finds an instruction for each width and alignment that it's accessed with.
+// For each conflict, finds an instruction for each width and alignment that it's accessed with, and
+// every hint that gives one of its fields.
 fn find_witnesses(found: Placement, conflicts: [Range]) -> List<List<Witness>> {
   var witnesses = List.filled(conflicts.size, List<Witness>())
   if conflicts.is_empty() { return witnesses }
   for place in found.places {
     for (member, link) in found.types.members(place.type_id) {
       :field(offset, width) = member else continue
-      at = place.offset + offset
-      if not 0 <= at <= found.accesses.size - width { continue }
-      if found.accesses.agreed_width(at) is not none { continue }
-      index = conflicts.partition_point(stretch => stretch.end() <= at)
-      phase = (at - conflicts[index].start) % width
+      (index, phase) = conflict_at(found, conflicts, place.offset + offset, width) else continue
       edit known = witnesses[index]
       if not known.any(witness => witness.width == width and witness.phase == phase) {
         known.push(Witness { width, phase, site: link.site })
@@ -181,9 +183,25 @@ fn find_witnesses(found: Placement, conflicts: [Range]) -> List<List<Witness>> {
     }
   }
 
-  for edit known in witnesses { known.sort_by(witness => (witness.site, witness.phase)) }
+  found.hints.each_field(found.accesses.size, (at, width, site) => {
+    (index, _) = conflict_at(found, conflicts, at, width) else return
+    witnesses[index].push(Witness { width, phase: 0, site })
+  })
+
+  for edit known in witnesses {
+    known.sort_by(witness => (witness.site, witness.phase))
+    known.dedup()
+  }
 
   witnesses
+}
+
+// Returns the position of the conflict that an access is in, and its alignment there.
+inline fn conflict_at(found: Placement, conflicts: [Range], at: Int, width: Width) -> (Int, Int)? {
+  if not 0 <= at <= found.accesses.size - width { return none }
+  if found.accesses.agreed_width(at) is not none { return none }
+  index = conflicts.partition_point(stretch => stretch.end() <= at)
+  (index, (at - conflicts[index].start) % width)
 }
 
 fn Reason.line(self, each: Series) -> Text {
@@ -202,9 +220,7 @@ fn Reason.label(self) -> Str {
 
 fn Reason.details(self) -> Text {
   match self {
-    :conflict(witnesses) => {
-      ": " + witnesses.map(witness => "u{8 * witness.width} at {code(witness.site)}").join(", ")
-    }
+    :conflict(witnesses) => { ": " + witnesses.map(witness => witness.text()).join(", ") }
     :guessed(stride, site) => ": nothing limits the array of stride {stride} at {code(site)}"
     :stray => ": a pointer that leads outside the data"
     :untouched => ""

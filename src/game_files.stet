@@ -6,6 +6,7 @@ import parallel
 import ./analysis
 import ./cells { cell_size }
 import ./facts { Facts }
+import ./hints { Hints }
 import ./inference { Inference, Readings }
 import ./machine { Damaged }
 import ./outline { Outline, piece_size }
@@ -21,14 +22,22 @@ pub data Game { inferred: Inference, data: List<u8> }
 pub fn read_data(path: Path) -> List<u8> { io.read(path, machine.max_data_size) }
 
 // If the code can't be read in pieces, it's read whole. That works on a pipe, tries again if the
-// file changes, and otherwise finds the first thing that's wrong.
-pub fn read_game(code: Path, data: Path) -> Game fails io.Error | Damaged {
-  if (read_in_pieces(code, data) catch _ { none }) is some(game) { return game }
-  original = read_data(data)
-  Game {
-    inferred: analysis.infer(io.read(code, machine.max_code_size), original.size),
-    data: original,
+// file changes, and otherwise finds the first thing that's wrong. Hints need the whole code too.
+pub fn read_game(code: Path, data: Path, hints_file: Path?) -> Game
+    fails io.Error | Damaged | hints.Mistake {
+  if hints_file is none and (read_in_pieces(code, data) catch _ { none }) is some(game) {
+    return game
   }
+
+  original = read_data(data)
+  whole = io.read(code, machine.max_code_size)
+  given = if hints_file is some(path) {
+    hints.parse(io.read(path), original.size)
+  } else {
+    Hints {}
+  }
+
+  Game { inferred: analysis.infer(whole, original.size, hints: given), data: original }
 }
 
 // Never holds more of the code than a piece for each core.

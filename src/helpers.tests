@@ -1,8 +1,10 @@
 import ./analysis { Analysis }
 import ./assembler
+import ./hints
 import ./machine { Function }
 import ./placement { Placement }
 import ./plain/analysis as plain_analysis
+import ./plain/hints as plain_hints
 import ./plain/machine as plain_machine
 import ./plain/swaps_file as plain_swaps_file
 import ./swaps_file
@@ -27,9 +29,10 @@ pub fn known_accesses(code: [u8], data: [u8]) -> List<(Int, Int)> {
 }
 
 // Analyzes a game, and checks that the plain version gives the same report, layouts and data.
-pub fn compared(code: [u8], data: [u8]) -> Analysis {
-  found = analysis.analyze(analysis.infer(code, data.size, piece_size: 512), data)
-  plain = plain_analysis.analyze(plain_machine.decode(code), data)
+pub fn compared(code: [u8], data: [u8], hinted: Str = "") -> Analysis {
+  given = hints.parse(hinted, data.size)
+  found = analysis.analyze(analysis.infer(code, data.size, piece_size: 512, hints: given), data)
+  plain = plain_analysis.analyze(plain_machine.decode(code), data, plain_hints.parse(hinted))
   expect found.report() == plain.report()
   expect swaps_file.encode(found.swaps) == plain_swaps_file.encode(plain.swaps)
   expect found.swaps.convert(data) == plain.swaps.convert(data)
@@ -38,9 +41,9 @@ pub fn compared(code: [u8], data: [u8]) -> Analysis {
 
 // Returns the report, having checked that the data converts to what `source` would assemble to on
 // the new machine: every u16 and u32 reversed, and every other byte where it was.
-pub fn report(source: Str) -> Text {
+pub fn report(source: Str, hinted: Str = "") -> Text {
   game = assembler.assemble(source)
-  found = compared(game.code, game.data)
+  found = compared(game.code, game.data, hinted)
   if found.swaps.convert(game.data) != little_endian(source) {
     panic("the data is converted wrongly:\n{source}\n{found.report()}")
   }

@@ -4,6 +4,7 @@ import parallel
 import ./accesses { Width }
 import ./facts { Fact, Facts, Seen }
 import ./handovers
+import ./hints { Hints }
 import ./machine { Site }
 import ./tables { Tables, Use }
 import ./types { Member, TypeId, Types }
@@ -20,6 +21,7 @@ pub data Inference {
   numbers: List<(Site, TypeId)>,
   // The instructions whose indexes we may have taken to reach too much, with the elements' type.
   blurred: List<(Site, TypeId)> = [],
+  hints: Hints = Hints {},
 }
 
 type Builder {

@@ -7,6 +7,7 @@ import system
 import ./analysis
 import ./assembler
 import ./game_files { Game, read_data, save_converted }
+import ./hints
 import ./machine
 import ./placement
 import ./swaps { Swaps }
@@ -16,15 +17,20 @@ import ./swaps_file
 data Options { command: Command }
 
 type Command =
-  | infer(code: cli.File, data: cli.File)             // print the layouts and the doubtful places
+  | infer(code: cli.File, data: cli.File, Infer)      // print the layouts and the doubtful places
   | convert(code: cli.File, data: cli.File, Convert)  // print them, and write the converted data
   // convert data, or convert it back, by saved layouts
   | apply(layouts: cli.File, data: cli.File, Apply)
   | assemble(source: cli.File, Assemble)  // build a game's code and data from text
 
+data Infer {
+  hints: cli.File?,  // a file of hints that settle doubts
+}
+
 data Convert {
   out: cli.File,       // where to write the converted data
   layouts: cli.File?,  // where to save the layouts, for apply
+  hints: cli.File?,    // a file of hints that settle doubts
 }
 
 data Apply {
@@ -37,7 +43,12 @@ data Assemble {
 }
 
 Options is cli.Cli { command as "COMMAND" }
-Convert is cli.Cli { out as "-o --out", layouts as "--save-layouts" }
+Infer is cli.Cli { hints as "--hints FILE" }
+
+Convert is cli.Cli {
+  out as "-o --out", layouts as "--save-layouts", hints as "--hints FILE"
+}
+
 Apply is cli.Cli { out as "-o --out" }
 Assemble is cli.Cli
 
@@ -64,13 +75,19 @@ fn complain(exit_code: u8, message: Str) -> u8 {
 
 fn run(command: Command) {
   match command {
-    :infer(code, data) => {
-      Game { inferred, data: original } = read_game(code, data)
+    :infer(code, data, options) => {
+      Game { inferred, data: original } = read_game(code, data, options.hints)
       io.write_stdout(analysis.analyze(inferred, original).report())
     }
     :convert(code, data, options) => {
-      check_apart([code, data], options.out, options.layouts)
-      Game { inferred, data: original } = read_game(code, data)
+      inputs: List<cli.File> = if options.hints is some(file) {
+        [code, data, file]
+      } else {
+        [code, data]
+      }
+
+      check_apart(inputs, options.out, options.layouts)
+      Game { inferred, data: original } = read_game(code, data, options.hints)
       found = placement.place(inferred, original)
       swaps = Swaps.agreed_by(found.accesses)
       texts = cores.map([Chore.save, :report], chore => match chore {
@@ -126,8 +143,12 @@ fn check_differ(output: Path, other: Path) {
   }
 }
 
-fn read_game(code: cli.File, data: cli.File) -> Game {
-  game_files.read_game(code.path(), data.path()) catch machine.Damaged(damage) {
-    fail Failure.damaged("{damage}")
+fn read_game(code: cli.File, data: cli.File, hints_file: cli.File?) -> Game {
+  game_files.read_game(code.path(), data.path(), hints_file?.path()) catch e {
+    match e {
+      machine.Damaged(damage) => fail Failure.damaged("{damage}")
+      hints.Mistake(mistake) => fail Failure.damaged("{mistake}")
+      io.Error(error) => fail error
+    }
   }
 }

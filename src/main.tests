@@ -69,6 +69,28 @@ test "bad input is refused, and nothing is written" with scenarios {
   })
 }
 
+test "hinted fields are saved, so apply needs no hints" with scenarios {
+  with_game(() => {
+    write_file("hints", "0x10000036 u16, 2 times, every 8")
+    converted = run_command("convert code level --hints hints -o out --save-layouts layouts")
+    expect converted == run_command("infer code level --hints hints")
+    expect converted.stdout.ends_with("\n22 fields to swap, 64 of 76 bytes\n")
+    expect run_command("apply layouts out -o back") == CommandResult {}
+    expect contents("back") == contents("level") and contents("layouts").contains("0x10000036 u16")
+  })
+}
+
+test "bad hints are refused, and nothing is written" with scenarios {
+  with_game(() => {
+    write_file("hints", "; The color.\n0x10000049 u32")
+    expect run_command("convert code level --hints hints -o out --save-layouts layouts")
+      == refusal(1, "line 2 of the hints: an address or a field is outside the data")
+    expect run_command("convert code level --hints missing -o out")
+      == refusal(2, "missing: no such file or folder")
+    expect read_file_bytes("out") is none and read_file_bytes("layouts") is none
+  })
+}
+
 test "no output may be an input or another output" with scenarios {
   with_game(() => {
     before = contents("level")
@@ -77,6 +99,8 @@ test "no output may be an input or another output" with scenarios {
       "convert code level -o code",
       "convert code level -o new --save-layouts level",
       "convert code level -o new --save-layouts new",
+      "convert code level --hints game.s -o ./game.s",
+      "convert code level --hints game.s -o new --save-layouts game.s",
       "apply code level -o level",
       "assemble game.s --code game.s --data new",
       "assemble game.s --code new --data ./new",

@@ -11,6 +11,7 @@ import parallel
 import ./accesses { Accesses, Starts, Width }
 import ./cells { cell_size, cells_per_band }
 import ./coverage { Coverage }
+import ./hints { Hints }
 import ./inference { Inference }
 import ./machine { Site, data_start }
 import ./marks { Grid, Marks }
@@ -43,6 +44,7 @@ pub type Placement {
   pub readonly untraced: List<Site>,
   pub readonly numbers: List<(Site, TypeId)>,
   pub readonly blurred: List<(Site, TypeId)>,
+  pub readonly hints: Hints,
   // If there are no conflicts, this may leave out the records of tables.
   pub readonly places: List<Place> = [],
   pub readonly accesses: Frozen<Accesses>,
@@ -84,6 +86,7 @@ fn attempt_placement(take found: Inference, data: [u8], attempt: Attempt) -> Pla
     untraced: found.untraced,
     numbers: found.numbers,
     blurred: found.blurred,
+    hints: take found.hints,
     accesses: Frozen.of(Accesses.new(0)),
     noted: Accesses.new(if attempt is :careful { data.size } else { 0 }),
     contents: List.filled(if attempt is :careful { data.size + 4 } else { 0 }, u32(0)),
@@ -104,6 +107,7 @@ fn attempt_placement(take found: Inference, data: [u8], attempt: Attempt) -> Pla
 
   while placement.attempt is not :abandoned and placement.advance() {}
 
+  placement.add_hinted_fields()
   placement.finish()
   placement
 }
@@ -111,8 +115,13 @@ fn attempt_placement(take found: Inference, data: [u8], attempt: Attempt) -> Pla
 // A hopeful attempt doesn't change the types.
 fn Placement.undone(take self) -> Inference {
   @types.drop_tasks()
-  Placement { data, types, globals, untraced, numbers, blurred, .. } = take self
-  Inference { data_size: data.size, types, globals, untraced, numbers, blurred }
+  Placement { data, types, globals, untraced, numbers, blurred, hints, .. } = take self
+  Inference { data_size: data.size, types, globals, untraced, numbers, blurred, hints }
+}
+
+// These come last, so that they end no guess.
+fn Placement.add_hinted_fields(edit self) {
+  @hints.each_field(@data.size, (at, width, _) => @noted.note(at, width))
 }
 
 // A hopeful attempt gives up at a conflict, since it can't name the instructions that disagree.

@@ -3,6 +3,7 @@
 //
 // The whole analysis, from a game's code and data to its report and the fields to swap.
 import ./doubts
+import ./hints { Hints }
 import ./inference
 import ./layouts
 import ./machine { Program }
@@ -11,8 +12,8 @@ import ./swaps { Swaps }
 
 pub data Analysis { layouts: Text, doubts: List<Text>, swaps: Swaps }
 
-pub fn analyze(program: Program, data: [u8]) -> Analysis {
-  found = placement.place(inference.infer(program, data.size), data)
+pub fn analyze(program: Program, data: [u8], hints: Hints) -> Analysis {
+  found = placement.place(inference.infer(program, data.size), data, hints)
   Analysis {
     layouts: layouts.describe(found),
     doubts: doubts.list(found),

@@ -5,8 +5,8 @@ import ./placement { Placement }
 import ./series { Range }
 import ./types { TypeId }
 
-// One of the instructions that disagree about some bytes.
-data Witness { width: Width, phase: Int, site: Site }
+// One of the instructions or hints that disagree about some bytes.
+data Witness { width: Width, phase: Int, name: Text }
 
 // Why some bytes of the data are doubtful.
 type Reason = conflict(List<Witness>) | guessed(stride: Int, site: Site) | stray | untouched
@@ -96,6 +96,7 @@ fn range_of(stretch: Stretch) -> Range {
 // For each conflict, finds an instruction for each width and alignment that it's accessed with.
 fn find_witnesses(found: Placement, conflicts: [Stretch]) -> List<List<Witness>> {
   var witnesses = List.filled(conflicts.size, List<Witness>())
+  var instructions = List.filled(conflicts.size, List<(Site, Int, Width)>())
   if conflicts.is_empty() { return witnesses }
   for place in found.places {
     for member, link in found.types.members(place.type_id) {
@@ -105,14 +106,27 @@ fn find_witnesses(found: Placement, conflicts: [Stretch]) -> List<List<Witness>>
       if found.accesses.agreed_width(at) is not none { continue }
       index = conflicts.partition_point(stretch => stretch.end <= at)
       phase = (at - conflicts[index].start) % width
-      edit known = witnesses[index]
-      if not known.any(witness => witness.width == width and witness.phase == phase) {
-        known.push(Witness { width, phase, site: link.site })
+      edit known = instructions[index]
+      if not known.any(other => (other.1, other.2) == (phase, width)) {
+        known.push((link.site, phase, width))
       }
     }
   }
 
-  for edit known in witnesses { known.sort_by(witness => (witness.site, witness.phase)) }
+  for index, stretch in conflicts {
+    for (site, phase, width) in instructions[index].sorted() {
+      witnesses[index].push(Witness { width, phase, name: code(site) })
+    }
+
+    for field in found.hints.fields {
+      if not stretch.start <= field.at < stretch.end { continue }
+      witnesses[index].push_unique(Witness {
+        width: field.width,
+        phase: 0,
+        name: "hint {field.line}",
+      })
+    }
+  }
 
   witnesses
 }
@@ -129,7 +143,7 @@ fn Reason.label(self) -> Str {
 fn Reason.details(self) -> Text {
   match self {
     :conflict(witnesses) => {
-      ": " + witnesses.map(witness => "u{8 * witness.width} at {code(witness.site)}").join(", ")
+      ": " + witnesses.map(witness => "u{8 * witness.width} at {witness.name}").join(", ")
     }
     :guessed(stride, site) => ": nothing limits the array of stride {stride} at {code(site)}"
     :stray => ": a pointer that leads outside the data"

@@ -3,6 +3,7 @@
 
 import bitset { BitSet }
 import ./accesses { Accesses, Width }
+import ./hints { Hints }
 import ./inference { Inference }
 import ./machine { Site, data_start }
 import ./marks { Marks }
@@ -33,6 +34,7 @@ pub type Placement {
   pub readonly untraced: List<Site>,
   pub readonly numbers: List<(Site, TypeId)>,
   pub readonly blurred: List<(Site, TypeId)>,
+  pub readonly hints: Hints,
   pub readonly places: List<Place> = [],
   pub readonly accesses: Accesses,
   // The instructions that reach outside the data, each with the type that it was looking for.
@@ -47,7 +49,7 @@ pub type Placement {
   guessing: Guessing,
 }
 
-pub fn place(take found: Inference, data: [u8]) -> Placement {
+pub fn place(take found: Inference, data: [u8], hints: Hints) -> Placement {
   require data.size == found.data_size, data.size <= machine.max_data_size
 
   var placement = Placement {
@@ -57,6 +59,7 @@ pub fn place(take found: Inference, data: [u8]) -> Placement {
     untraced: found.untraced,
     numbers: found.numbers,
     blurred: found.blurred,
+    hints,
     accesses: Accesses.new(data.size),
     contents: List.filled(data.size, no_type),
     placed: Marks.new(data.size + 1),
@@ -70,6 +73,8 @@ pub fn place(take found: Inference, data: [u8]) -> Placement {
   }
 
   while placement.advance() {}
+
+  for field in hints.fields { placement.accesses.note(field.at, field.width) }
 
   placement
 }
