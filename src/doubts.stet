@@ -17,7 +17,7 @@ data Doubt { reason: Reason, bytes: Series }
 
 // Returns a line for each doubt, or for each series of doubts that repeat.
 pub fn list(found: Placement) -> List<Text> {
-  var lines = List<Text>()
+  var lines = found.unused_hints().map(line => "unused     hint {line} fits no array")
   for site in untraced_sites(found) {
     lines.push("untraced   {code(site)} uses or passes on an address that's worked out as a number")
   }

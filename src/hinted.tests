@@ -34,3 +34,96 @@ test "hints that disagree with each other, or with themselves, are a conflict" {
     "untouched  0x10000004, 2 bytes",
   ]
 }
+
+const halves = "func 1\n shl r0, r0, 1\n load16 r1, [r0+a]\n"
+
+test "a count may be fewer than the guess, or more" {
+  fewer = "{halves} ret 0\n a:\n u16 1, 2\n u8 65, 66"
+  expect report(fewer, "count 0x10000000 2").starts_with(
+    "globals\n  0x10000000  u16[2], stride 2\n\ndoubts\n  untouched  0x10000004, 2 bytes\n\n"
+  )
+  more = "{halves} load16 r1, [r15+a+2]\n ret 0\n a:\n u16 1, 2, 3"
+  expect report(more, "count 0x10000000 3")
+    .contains("u16[3], stride 2\n  0x10000002  u16\n\nno doubts")
+}
+
+test "a count is unused unless an array that nothing limits runs forward from there, and fits" {
+  source = "{halves} band r0, r0, 6\n load16 r1, [r0+b]\n add r0, r0, c\n call r0, skip\n ret 0\n"
+    + "skip: func 1\n ret 0\n a: zero 4\n b: zero 8\n c: zero 4"
+  hint = each(
+    "0x10000002 1",
+    "0x10000004 2",
+    "0x1000000c 1",
+    "0x10000000 10",
+    "0x10000000 0x7fffffffffffffff",
+  )
+  expect doubts(source, "count {hint}\n\ncount {hint}")
+    == ["unused     hint 1 fits no array", "unused     hint 3 fits no array"] + doubts(source, "")
+}
+
+test "a count doesn't shorten a use that the code limits" {
+  source = "{halves} band r0, r0, 6\n load16 r1, [r0+a]\n ret 0\n a:\n u16 1, 2, 3, 4\n u8 65, 66"
+  expect report(source, "count 0x10000000 2").contains("u16[4], stride 2")
+}
+
+test "a count applies however the code gets to the array, and steps along it" {
+  walker = each(
+    "shl r1, r1, 1\n add r0, r0, r1\n load16 r0, [r0]",
+    "again: load16 r1, [r0]\n add r0, r0, 2\n bne r1, r15, again",
+    "load16 r1, [r0]\n add r0, r0, 2\n call r0, walk",
+    "load16 r1, [r0]\n add r0, r0, 2\n store32 r0, [r15+cursor]\n load32 r0, [r15+cursor]\n call r0, walk",
+  )
+  source =
+    "func 0\n load32 r0, [r15+cursor]\n call r0, walk\n ret 0\n walk: func 2\n {walker}\n ret 0\n"
+      + "cursor:\n u32 a\n a:\n u16 1, 2, 3\n u8 65, 66, 67, 68"
+  expect report(source, "count 0x10000004 3")
+    .contains("doubts\n  untouched  0x1000000a, 4 bytes\n\n")
+}
+
+test "the ticket's table ends before its text" {
+  game = assembler.assemble("""
+    func 0
+      load32 r5, [r15+count]
+      move r4, 0
+    next: mul r0, r4, 8
+      add r0, r0, items
+      load32 r1, [r0]
+      out r1
+      load16 r1, [r0+4]
+      out r1
+      add r4, r4, 1
+      blt r4, r5, next
+      load32 r1, [r15+gold]
+      out r1
+      ret 0
+    count: u32 3
+    items: u16 0, 1000, 10, 20, 0, 1001, 11, 21, 0, 1002, 12, 22
+      u8 71, 65, 77, 69, 79, 86, 69, 82
+    gold: u32 500
+    """)
+  hinted = """
+    ; The items, and the text after them.
+    count 0x10000004 3
+    count 0x10000024 2
+    0x1000000a u16, 3 times, every 8
+    0x1000001c u8, 8 times, every 1
+    0x10000026 u16
+    """
+  expect compared(game.code, game.data, hinted).report() == """
+    globals
+      0x10000000  u32
+      0x10000004  record1[3], stride 8
+      0x10000024  u32
+
+    record1, in 3 places from 0x10000004
+      +0    u32
+      +4    u16
+
+    doubts
+      unused     hint 3 fits no array
+      conflict   0x10000024, 4 bytes: u32 at code 0x58, u16 at hint 6
+
+    10 fields to swap, 28 of 40 bytes
+
+    """
+}

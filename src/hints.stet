@@ -1,5 +1,6 @@
 // Reads a file of hints, which say what a person knows about a game and its code doesn't show.
 //
+//   count 0x10000004 3
 //   0x1000000a u16, 3 times, every 8  ; Nothing reads these.
 import ./accesses { Accesses, Width }
 import ./coverage { Coverage }
@@ -9,6 +10,7 @@ pub table Problem | message: LogLine {
   bad_line        | "expected fill OFFSET, copy OFFSET, count ADDRESS N, or fields like \"0x10000000 u16\""
   outside         | "an address or a field is outside the data"
   zero_count      | "a count can't be 0"
+  other_count     | "an earlier hint gives that address another count"
 }
 
 pub data Mistake { line: Int, problem: Problem }
@@ -20,8 +22,12 @@ Mistake is Shown {
 // `count` fields, each `stride` bytes after the one before.
 pub data Fields { line: Int, first: Size, width: Width, count: Size, stride: Size }
 
+// `lines` are those that give it.
+pub data Count { elements: Int, lines: List<Int> = [] }
+
 pub data Hints {
-  fields: List<Fields> = [],  // In the order of their lines.
+  counts: Map<Int, Count> = Map(),  // By offset in the data.
+  fields: List<Fields> = [],        // In the order of their lines.
 }
 
 const separators = ascii_set(" \t,")
@@ -42,6 +48,7 @@ pub fn parse(text: [u8], data_size: Size) -> Hints fails Mistake {
 fn Hints.add(edit self, line: Int, words: [[u8]], data_size: Size) fails Problem {
   match words {
     [] => {}
+    ["count", address, count] => @add_count(line, number(address), number(count), data_size)
     [address, name] =>
       @fields.push(fields_at(line, number(address), width_of(name), 1, 0, data_size))
     [address, name, count, "times", "every", stride] => @fields.push(
@@ -49,6 +56,15 @@ fn Hints.add(edit self, line: Int, words: [[u8]], data_size: Size) fails Problem
     )
     else => fail :bad_line
   }
+}
+
+fn Hints.add_count(edit self, line: Int, address: Int, elements: Int, data_size: Size)
+    fails Problem {
+  if not data_start <= address < data_start + data_size { fail :outside }
+  if elements == 0 { fail :zero_count }
+  edit known = @counts.get_or_insert(address - data_start, Count { elements })
+  if known.elements != elements { fail :other_count }
+  known.lines.push(line)
 }
 
 fn number(word: [u8]) -> Int fails Problem {

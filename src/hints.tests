@@ -29,6 +29,7 @@ test "a malformed line is refused" {
     "0x10000000 u8, 2 times, every -1",
     "0x10000000000000000 u8",
     "end",
+    "count 0x10000000",
   )
   expect parse("\n{line}", 40) fails Mistake { line: 2, problem: :bad_line }
 }
@@ -45,4 +46,17 @@ test "fields have to be in the data, and there have to be some" {
   )
   expect parse(line, 40) fails Mistake { line: 1, problem: :outside }
   expect parse("0x10000000 u8, 0 times, every 1", 40) fails Mistake { problem: :zero_count, .. }
+}
+
+test "a count needs an address in the data, and may be repeated but not changed" {
+  expect parse("count {each("0x0fffffff", "0x10000028")} 1", 40) fails Mistake {
+    problem: :outside,
+    ..,
+  }
+
+  expect parse("count 0x10000000 0", 40) fails Mistake { problem: :zero_count, .. }
+  expect parse("count 0x10000027 3\ncount 268435495 0x3\ncount 0x10000027 4", 40) fails Mistake {
+    line: 3,
+    problem: :other_count,
+  }
 }

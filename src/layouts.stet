@@ -16,7 +16,7 @@ type Length { counted: Int = 1, is_open: Bool = false }
 pub fn describe(found: Placement) -> Text {
   var writer = Writer { found }, text = "globals\n"
   for (offset, id) in found.globals {
-    for (inner, line) in writer.lines(id, Int(offset)) {
+    for (inner, line) in writer.lines(id, Int(offset), is_global: true) {
       text.add("  {address(offset + inner)}  {line}\n")
     }
   }
@@ -49,7 +49,7 @@ fn whereabouts(places: Whereabouts) -> Text {
 
 // Returns a line for each of a type's members, in the order of their offsets. `lowest` is its
 // first place in the data, where its arrays have the most room.
-fn Writer.lines(edit self, id: TypeId, lowest: Int?) -> List<(Int, Text)> {
+fn Writer.lines(edit self, id: TypeId, lowest: Int?, is_global: Bool = false) -> List<(Int, Text)> {
   types = @found.types
   var members = List<(Member, TypeId)>(), lengths = Map<(Int, Int), Length>()
   for (member, link) in types.members(id) {
@@ -57,8 +57,13 @@ fn Writer.lines(edit self, id: TypeId, lowest: Int?) -> List<(Int, Text)> {
     if member is :array(offset, stride, count) {
       if not lengths.has((offset, stride.abs())) { members.push((member, link.child)) }
       edit length = lengths.get_or_insert((offset, stride.abs()), Length {})
-      if count is some(known) and @is_length(known, stride, lowest.map(at => at + offset)) {
+      first = lowest.map(at => at + offset)
+      if count is some(known) and @is_length(known, stride, first) {
         length.counted = max(length.counted, known)
+      } else if is_global
+          and first is some(at)
+          and @found.hinted_count(at, stride) is some(hinted) {
+        length.counted = max(length.counted, hinted)
       } else {
         length.is_open = true
       }

@@ -5,9 +5,10 @@
 // every place and following every number that looks like an address. So the first attempt is
 // hopeful: it follows only pointers, and keeps only what the report needs. If fields do overlap, or
 // a guess depends on what wasn't kept, it gives up, and a careful attempt starts again.
-part guesses, records, sealed
+part counts, guesses, records, sealed
 
 import parallel
+import sorted { SortedMap }
 import ./accesses { Accesses, Starts, Width }
 import ./cells { cell_size, cells_per_band }
 import ./coverage { Coverage }
@@ -61,6 +62,7 @@ pub type Placement {
   counted: Coverage = Coverage.new(),  // The elements that counted arrays have placed, or will.
   starts: Offsets,  // Where the objects begin that the code or a pointer names.
   guessing: Guessing,
+  counting: Counting = Counting {},
   attempt: Attempt,
   latest_holder: PlaceId? = none,
   sealed: List<Table> = [],  // In order, and apart.
@@ -272,7 +274,7 @@ fn Placement.embed(edit self, parent: PlaceId, link: Link, at: Int, stride: Int,
     if step > @data.size {
       @outside.add((link.site, link.child))
     } else if step != 0 {
-      @start_guess(Run {
+      @add_stepped(Run {
         ..run,
         parent: origin.parent,
         first: origin.offset,
@@ -286,7 +288,7 @@ fn Placement.embed(edit self, parent: PlaceId, link: Link, at: Int, stride: Int,
   } else if count is some(known) and @has_room_for(at, stride, known) {
     @add_counted(Run { ..run, count: known })
   } else {
-    @start_guess(run)
+    @add_unlimited(run)
   }
 }
 

@@ -14,6 +14,12 @@ type Reason = conflict(List<Witness>) | guessed(stride: Int, site: Site) | stray
 // Returns a line for each doubt, or for each series of doubts that repeat.
 pub fn list(found: Placement) -> List<Text> {
   var lines = List<Text>()
+  for hint in found.hints.counts {
+    if not found.has_hinted_array(hint.at) {
+      lines.push("unused     hint {hint.line} fits no array")
+    }
+  }
+
   for site in untraced_sites(found) {
     lines.push("untraced   {code(site)} uses or passes on an address that's worked out as a number")
   }

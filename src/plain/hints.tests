@@ -4,13 +4,20 @@ import ./machine { data_start }
 
 pub data Field { line: Int, at: Int, width: Width }
 
-pub data Hints { fields: List<Field> = [] }
+pub data Count { line: Int, at: Int, count: Int }
+
+pub data Hints { fields: List<Field> = [], counts: List<Count> = [] }
 
 pub fn parse(text: Str) -> Hints {
   var found = Hints {}
   for index, written in text.lines() {
     match written.cut(';').0.replace(",", " ").words().list() {
       [] => {}
+      ["count", address, count] => found.counts.push(Count {
+        line: index + 1,
+        at: number(address) - data_start,
+        count: number(count),
+      })
       [address, name] => found.add_field(index + 1, number(address), name)
       [address, name, count, "times", "every", stride] => for i in 0..number(count) {
         found.add_field(index + 1, number(address) + i * number(stride), name)

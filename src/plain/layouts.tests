@@ -60,6 +60,9 @@ fn Writer.lines(edit self, id: TypeId, lowest: Int?) -> List<(Int, Text)> {
       edit length = lengths.get_or_insert((offset, stride.abs()), Length {})
       if count is some(known) and @is_length(known, stride, lowest.map(at => at + offset)) {
         length.counted = max(length.counted, known)
+      } else if @found.globals.first_where(global => global.1 == id) is some((at, _))
+          and @found.hinted_count(at + offset, stride) is some(hinted) {
+        length.counted = max(length.counted, hinted)
       } else {
         length.is_open = true
       }

@@ -47,6 +47,8 @@ pub type Placement {
   counted: Set<(TypeId, Int, Int)> = Set(),
   starts: BitSet = BitSet.new(),  // Where the objects begin that the code or a pointer names.
   guessing: Guessing,
+  hinted: List<Run> = [],   // The arrays whose counts came from hints.
+  stepped: List<Run> = [],  // Those of them whose elements hold themselves.
 }
 
 pub fn place(take found: Inference, data: [u8], hints: Hints) -> Placement {
@@ -184,7 +186,7 @@ fn Placement.embed(edit self, parent: PlaceId, link: Link, at: Int, stride: Int,
     if step > @data.size {
       @outside.add((link.site, link.child))
     } else if step != 0 {
-      @start_guess(Run {
+      @add_stepped(Run {
         ..run,
         parent: origin.parent,
         first: origin.offset,
@@ -198,8 +200,46 @@ fn Placement.embed(edit self, parent: PlaceId, link: Link, at: Int, stride: Int,
   } else if count is some(known) and @has_room_for(at, stride, known) {
     @add_counted(Run { ..run, count: known })
   } else {
-    @start_guess(run)
+    @add_unlimited(run)
   }
+}
+
+pub fn Placement.hinted_count(self, first: Int, stride: Int) -> Int? {
+  hint = try @hints.counts.first_where(each => each.at == first)
+  if stride > 0 and first + (hint.count - 1) * i128(stride) <= @data.size {
+    hint.count
+  } else {
+    none
+  }
+}
+
+pub fn Placement.has_hinted_array(self, at: Int) -> Bool {
+  @hinted.any(run => run.first == at and @types.is_dereferenced(run.element))
+}
+
+fn Placement.add_unlimited(edit self, run: Run) {
+  count = @hinted_count(run.first, run.stride) else return @start_guess(run)
+  @hinted.push(Run { ..run, count })
+  @add_counted(Run { ..run, count })
+}
+
+// A pointer that steps on from an element of a hinted array stays in that array.
+fn Placement.add_stepped(edit self, run: Run) {
+  nearest = @stepped
+    .filter(
+      other => other.stride == run.stride
+        and other.first <= run.first
+        and (run.first - other.first) % run.stride == 0
+    )
+    .max_by(other => other.first)
+    .map(other => other.count - (run.first - other.first) / run.stride)
+  if @hinted_count(run.first, run.stride) is some(count) {
+    @stepped.push(Run { ..run, count })
+  } else if nearest is some(count) and count > 0 {
+    return @add_counted(Run { ..run, count })
+  }
+
+  @add_unlimited(run)
 }
 
 // Leaves out the elements that an earlier array has covered.
