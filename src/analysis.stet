@@ -24,10 +24,10 @@ pub fn infer(
   {
     heads.check()
     all = List.filled_by(heads.pieces.size, piece => piece)
-    as_written = read_pieces(code, heads, all, data_size, Tables.new())
+    as_written = read_pieces(code, heads, all, data_size, Tables.new(), hints)
     var readings = Readings.new(
       as_written,
-      (pieces, known) => read_pieces(code, heads, pieces, data_size, known),
+      (pieces, known) => read_pieces(code, heads, pieces, data_size, known, hints),
     )
     Inference { ..readings.infer(data_size), hints }
   } catch _ {
@@ -42,10 +42,11 @@ fn read_pieces(
   pieces: [Int],
   data_size: Size,
   known: Tables,
+  hints: Hints,
 ) -> List<Facts> {
   parallel.map(pieces, piece => {
     (from, to) = heads.bounds(piece)
-    reading.read_piece(heads, piece, code[from..to], data_size, known)
+    reading.read_piece(heads, piece, code[from..to], data_size, known, hints)
   })
 }
 

@@ -1,8 +1,9 @@
 // Follows values through the registers of one function, and reports what it does with them.
-part handing
+part handing, routines
 
 import ./blocks { Block }
 import ./facts { Collector, HandedIndex, Reach }
+import ./hints { Hints }
 import ./machine { Comparison, Function, Operand, Register, Site, Transfer, register_count }
 import ./sums { Finding, Growth, Sum }
 import ./tables { Tables, Use }
@@ -32,13 +33,20 @@ type Walk {
   blocks: [Block],
   data_size: Size,
   tables: read Tables,
+  hints: read Hints,
   states: List<BlockState>,
   entries: List<Sum>,
   registers: Registers,          // In the block that's running. Only the live ones mean anything.
   findings: List<Finding> = [],  // What the test shows along the edge that's being taken.
 }
 
-pub fn follow(function: Function, data_size: Size, tables: Tables, edit found: Collector) {
+pub fn follow(
+  function: Function,
+  data_size: Size,
+  tables: Tables,
+  hints: Hints,
+  edit found: Collector,
+) {
   all = blocks.split(function)
   var count = u32(0)
   states = all.map(block => BlockState {
@@ -50,6 +58,7 @@ pub fn follow(function: Function, data_size: Size, tables: Tables, edit found: C
     blocks: all,
     data_size,
     tables,
+    hints,
     states,
     entries: List.filled(count, sums.zero()),
     registers: [sums.zero(); register_count],
@@ -325,6 +334,7 @@ inline fn Walk.step(edit self, site: Site, edit found: Collector, is_final: Bool
       parameter: Base = :parameter(@function.start, Register(number))
       @registers[number] = if number < count { sums.handed(parameter) } else { sums.zero() }
     }
+    :call(result, callee, _) if @hints.routines.has(callee) => @registers[result] = @registers[0]
     :call(result, _, _) => @registers[result] = sums.handed(:result(site))
     :move(result, from) => @registers[result] = @operand(from)
     :compute(operation, result, left, right) => {
@@ -357,6 +367,7 @@ fn Walk.report(self, site: Site, edit found: Collector) {
       @assign(@operand(result), :returned(@function.start), site, edit found)
       hand_on(@operand(result), :returned(@function.start), edit found)
     }
+    :call(_, callee, _) if @hints.routines.has(callee) => @mention(@registers[0], site, edit found)
     :call(_, callee, count) => {
       for number in 0..count {
         @assign(@registers[number], :parameter(callee, Register(number)), site, edit found)
@@ -372,6 +383,10 @@ fn Walk.report(self, site: Site, edit found: Collector) {
     :load(load) => {
       (reach, field) = @address(load, site, edit found)
       access(reach, field, load, site, edit found)
+    }
+    :store(store) if @hints.routines.has(site) => {
+      (pointer, _) = @registers[store.base].displaced(store.offset, site, @data_size)
+      @mention(pointer, site, edit found)
     }
     :store(store) => {
       (reach, field) = @address(store, site, edit found)

@@ -4,7 +4,7 @@ import ./span
 
 fn facts_of(source: Str) -> Facts {
   var collector = Collector.new()
-  follow(first_function(source), 1000, Tables.new(), edit collector)
+  follow(first_function(source), 1000, Tables.new(), Hints {}, edit collector)
   var found = collector.finish()
   var seen = Seen.new()
   found.settle(Tables.new(), edit seen)

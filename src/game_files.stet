@@ -32,7 +32,7 @@ pub fn read_game(code: Path, data: Path, hints_file: Path?) -> Game
   original = read_data(data)
   whole = io.read(code, machine.max_code_size)
   given = if hints_file is some(path) {
-    hints.parse(io.read(path), original.size)
+    hints.parse(io.read(path), whole, original.size)
   } else {
     Hints {}
   }
@@ -93,7 +93,7 @@ fn read_pieces(
 ) -> List<Facts> {
   cores.map(pieces, piece => {
     (from, to) = heads.bounds(piece)
-    reading.read_piece(heads, piece, read_range(file, from, to), data_size, known)
+    reading.read_piece(heads, piece, read_range(file, from, to), data_size, known, Hints {})
   })
 }
 

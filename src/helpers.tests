@@ -30,7 +30,7 @@ pub fn known_accesses(code: [u8], data: [u8]) -> List<(Int, Int)> {
 
 // Analyzes a game, and checks that the plain version gives the same report, layouts and data.
 pub fn compared(code: [u8], data: [u8], hinted: Str = "") -> Analysis {
-  given = hints.parse(hinted, data.size)
+  given = hints.parse(hinted, code, data.size)
   found = analysis.analyze(analysis.infer(code, data.size, piece_size: 512, hints: given), data)
   plain = plain_analysis.analyze(plain_machine.decode(code), data, plain_hints.parse(hinted))
   expect found.report() == plain.report()

@@ -1,6 +1,9 @@
 // What hints do to a game's report and its data.
+import ./analysis
 import ./assembler
 import ./helpers { compared, dungeon, report }
+import ./hints
+import ./machine
 
 fn doubts(source: Str, hinted: Str) -> List<Text> {
   game = assembler.assemble(source)
@@ -126,4 +129,36 @@ test "the ticket's table ends before its text" {
     10 fields to swap, 28 of 40 bytes
 
     """
+}
+
+const clear = "clear: func 2\n add r1, r1, r0\n wipe: store8 r15, [r0]\n add r0, r0, 1\n blt r0, r1, wipe\n ret r0\n"
+
+test "a fill merges no types, and each call returns its own r0" {
+  source = "func 0\n move r0, a\n call r3, clear\n move r0, b\n call r4, clear\n"
+    + "load32 r1, [r3]\n load16 r1, [r4]\n ret 0\n {clear.replace("func 2", each("func 2", "func 0"))}"
+    + "a:\n u32 1\n b:\n u16 2"
+  expect report(source, "fill 0x40")
+    == "globals\n  0x10000000  u32\n  0x10000004  u16\n\nno doubts\n\n2 fields to swap, 6 of 6 bytes\n"
+}
+
+test "a fill's result keeps its index, across a branch too" {
+  source = "func 1\n band r0, r0, 1\n mul r0, r0, 4\n add r0, r0, a\n beq r1, r2, on\n on: call r3, clear\n"
+    + "load16 r1, [r3]\n ret 0\n clear: func 0\n ret 0\n a:\n u16 1\n u8 65, 66\n u16 2\n u8 67, 68"
+  expect report(source, "fill 0x40").starts_with("globals\n  0x10000000  u16[2], stride 4\n")
+}
+
+test "a store that fills isn't an access, but its address ends a guess" {
+  source = "{halves} store32 r15, [r15+b]\n store32 r15, [r0+a]\n ret 0\n a:\n u16 1, 2\n b:\n u8 65, 66, 67, 68"
+  expect report(source, "fill 0x18\nfill 0x20").contains("""
+    doubts
+      guessed    0x10000000, 4 bytes: nothing limits the array of stride 2 at code 0x10
+      untouched  0x10000004, 4 bytes
+    """)
+}
+
+test "damage to a hinted function is still refused" {
+  var code = assembler.assemble("func 0\n ret 0\n {clear}").code
+  given = hints.parse("fill 0x10", code, 0)
+  code[0x18] = 0xee
+  expect analysis.infer(code, 0, hints: given) fails machine.Damaged { offset: 0x18, .. }
 }

@@ -1,13 +1,15 @@
 // Reads a file of hints, which say what a person knows about a game and its code doesn't show.
 //
+//   fill 0x170
 //   count 0x10000004 3
 //   0x1000000a u16, 3 times, every 8  ; Nothing reads these.
 import ./accesses { Accesses, Width }
 import ./coverage { Coverage }
-import ./machine { Site, data_start, instruction_size, max_code_size }
+import ./machine { Opcode, Site, data_start, instruction_size, max_code_size }
 
 pub table Problem | message: LogLine {
   bad_line        | "expected fill OFFSET, copy OFFSET, count ADDRESS N, or fields like \"0x10000000 u16\""
+  bad_fill        | "fill needs the code offset of a func or a store"
   outside         | "an address or a field is outside the data"
   zero_count      | "a count can't be 0"
   other_count     | "an earlier hint gives that address another count"
@@ -25,19 +27,23 @@ pub data Fields { line: Int, first: Size, width: Width, count: Size, stride: Siz
 // `lines` are those that give it.
 pub data Count { elements: Int, lines: List<Int> = [] }
 
+// What a function does, or a loop that's written in place.
+pub type Routine = fill
+
 pub data Hints {
-  counts: Map<Int, Count> = Map(),  // By offset in the data.
-  fields: List<Fields> = [],        // In the order of their lines.
+  routines: Map<Site, Routine> = Map(),  // By the site of the func or the store.
+  counts: Map<Int, Count> = Map(),       // By offset in the data.
+  fields: List<Fields> = [],             // In the order of their lines.
 }
 
 const separators = ascii_set(" \t,")
 
-pub fn parse(text: [u8], data_size: Size) -> Hints fails Mistake {
+pub fn parse(text: [u8], code: [u8], data_size: Size) -> Hints fails Mistake {
   var found = Hints {}
   for index, written in text.lines() {
     line = index + 1
     words = written.cut(';').0.split_where(byte => separators.has(byte))
-    found.add(line, words.filter(word => word.size > 0), data_size) catch problem {
+    found.add(line, words.filter(word => word.size > 0), code, data_size) catch problem {
       fail Mistake { line, problem }
     }
   }
@@ -45,9 +51,10 @@ pub fn parse(text: [u8], data_size: Size) -> Hints fails Mistake {
   found
 }
 
-fn Hints.add(edit self, line: Int, words: [[u8]], data_size: Size) fails Problem {
+fn Hints.add(edit self, line: Int, words: [[u8]], code: [u8], data_size: Size) fails Problem {
   match words {
     [] => {}
+    ["fill", offset] => @add_fill(number(offset), code)
     ["count", address, count] => @add_count(line, number(address), number(count), data_size)
     [address, name] =>
       @fields.push(fields_at(line, number(address), width_of(name), 1, 0, data_size))
@@ -56,6 +63,18 @@ fn Hints.add(edit self, line: Int, words: [[u8]], data_size: Size) fails Problem
     )
     else => fail :bad_line
   }
+}
+
+fn Hints.add_fill(edit self, offset: Int, code: [u8]) fails Problem {
+  (site, opcode) = instruction_at(offset, code) else fail :bad_fill
+  if opcode is not :func | :store8 | :store16 | :store32 { fail :bad_fill }
+  @routines[site] = :fill
+}
+
+fn instruction_at(offset: Int, code: [u8]) -> (Site, Opcode)? {
+  if offset % instruction_size != 0 { return none }
+  byte = try code.get(offset)
+  (Site(offset / instruction_size), try Opcode.all.first_where(opcode => opcode.byte == byte))
 }
 
 fn Hints.add_count(edit self, line: Int, address: Int, elements: Int, data_size: Size)

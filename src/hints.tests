@@ -1,13 +1,18 @@
+import ./assembler
+
+const code =
+  assembler.assemble("func 3\n load8 r3, [r1]\n store8 r3, [r0]\n ret r0\n func 2\n ret 0").code
+
 fn fields_in(text: Str) -> List<(Int, Int, Int?)> {
   var found = List<(Int, Int, Int?)>()
-  parse(text, 40).each_field(40, (at, width, site) => found.push((at, width, line_at(site))))
+  parse(text, code, 40).each_field(40, (at, width, site) => found.push((at, width, line_at(site))))
   found
 }
 
 test "hints may have comments, blank lines and either kind of number" {
   expect fields_in("; Names.\r\n\n 0x1000000A u8, 0x2 times, every 3 ; u16\n268435492\tu32")
     == [(10, 1, 3), (13, 1, 3), (36, 4, 4)]
-  expect parse("", 0) == Hints {}
+  expect parse("", code, 0) == Hints {}
 }
 
 test "a field belongs to the first hint that gives it" {
@@ -31,7 +36,7 @@ test "a malformed line is refused" {
     "end",
     "count 0x10000000",
   )
-  expect parse("\n{line}", 40) fails Mistake { line: 2, problem: :bad_line }
+  expect parse("\n{line}", code, 40) fails Mistake { line: 2, problem: :bad_line }
 }
 
 test "fields have to be in the data, and there have to be some" {
@@ -44,19 +49,31 @@ test "fields have to be in the data, and there have to be some" {
     "0x10000000 u8, 0x7fffffffffffffff times, every 0x7fffffffffffffff",
     "0x7fffffffffffffff u8",
   )
-  expect parse(line, 40) fails Mistake { line: 1, problem: :outside }
-  expect parse("0x10000000 u8, 0 times, every 1", 40) fails Mistake { problem: :zero_count, .. }
+  expect parse(line, code, 40) fails Mistake { line: 1, problem: :outside }
+  expect parse("0x10000000 u8, 0 times, every 1", code, 40) fails Mistake {
+    problem: :zero_count,
+    ..,
+  }
 }
 
 test "a count needs an address in the data, and may be repeated but not changed" {
-  expect parse("count {each("0x0fffffff", "0x10000028")} 1", 40) fails Mistake {
+  expect parse("count {each("0x0fffffff", "0x10000028")} 1", code, 40) fails Mistake {
     problem: :outside,
     ..,
   }
 
-  expect parse("count 0x10000000 0", 40) fails Mistake { problem: :zero_count, .. }
-  expect parse("count 0x10000027 3\ncount 268435495 0x3\ncount 0x10000027 4", 40) fails Mistake {
-    line: 3,
-    problem: :other_count,
+  expect parse("count 0x10000000 0", code, 40) fails Mistake { problem: :zero_count, .. }
+  expect parse(
+    "count 0x10000027 3\ncount 268435495 0x3\ncount 0x10000027 4",
+    code,
+    40,
+  ) fails Mistake { line: 3, problem: :other_count }
+}
+
+test "a fill needs a function or a store" {
+  expect parse("fill 0\nfill 0x10\nfill 32\nfill 0", code, 0).routines.keys() == [0, 2, 4]
+  expect parse("fill {each(8, 17, 24, 48, 1 << 35)}", code, 0) fails Mistake {
+    line: 1,
+    problem: :bad_fill,
   }
 }

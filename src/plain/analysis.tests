@@ -13,7 +13,7 @@ import ./swaps { Swaps }
 pub data Analysis { layouts: Text, doubts: List<Text>, swaps: Swaps }
 
 pub fn analyze(program: Program, data: [u8], hints: Hints) -> Analysis {
-  found = placement.place(inference.infer(program, data.size), data, hints)
+  found = placement.place(inference.infer(program, data.size, hints), data, hints)
   Analysis {
     layouts: layouts.describe(found),
     doubts: doubts.list(found),

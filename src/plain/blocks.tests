@@ -27,7 +27,7 @@ pub fn Block.is_looped(self, register: Register) -> Bool { @looped & bit(registe
 pub fn Block.count_in(self, register: Register) -> Registers { @counts & bit(register) }
 
 // The first block starts with the `func` instruction, so nothing leads to it.
-pub fn split(program: Program, function: Function) -> List<Block> {
+pub fn split(program: Program, function: Function, fills: [machine.Site]) -> List<Block> {
   var starts: List<Int> = [function.start]
   for site in function.start..function.end {
     instruction = program.instructions[site]
@@ -52,7 +52,7 @@ pub fn split(program: Program, function: Function) -> List<Block> {
     }
   }
 
-  written = find_live_registers(program, edit blocks)
+  written = find_live_registers(program, fills, edit blocks)
   changed = blocks.map(block => {
     var registers = Registers(0)
     for instruction in program.instructions[block.start..block.end] {
@@ -68,11 +68,15 @@ pub fn split(program: Program, function: Function) -> List<Block> {
 
 // A block's set only grows, so it's passed back to its predecessors at most once for each register.
 // Returns the registers that each block writes.
-fn find_live_registers(program: Program, edit blocks: [Block]) -> List<Registers> {
+fn find_live_registers(
+  program: Program,
+  fills: [machine.Site],
+  edit blocks: [Block],
+) -> List<Registers> {
   var written = List.filled(blocks.size, Registers(0))
   for index, edit block in blocks {
     for instruction in program.instructions[block.start..block.end] {
-      block.live |= reads(program, instruction) & ~written[index]
+      block.live |= reads(program, fills, instruction) & ~written[index]
       written[index] |= writes(instruction)
     }
   }
@@ -96,10 +100,11 @@ fn operand_bit(operand: Operand) -> Registers {
   if operand is :register(register) { bit(register) } else { 0 }
 }
 
-fn reads(program: Program, instruction: Instruction) -> Registers {
+fn reads(program: Program, fills: [machine.Site], instruction: Instruction) -> Registers {
   match instruction {
     :func(_) | :jump(_) => 0
     :ret(operand) | :move(_, operand) => operand_bit(operand)
+    :call(_, callee) if fills.has(callee) => bit(0)
     :call(_, callee) => bit(parameter_count(program, callee)) - 1
     :out(register) => bit(register)
     :compute(_, _, left, right) => bit(left) | operand_bit(right)

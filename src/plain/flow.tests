@@ -2,6 +2,7 @@
 import ./accesses { Width }
 import ./blocks { Block }
 import ./handovers { Link }
+import ./hints { Hints }
 import ./machine {
   Comparison, Function, Operand, Program, Register, Site, Transfer, register_count,
 }
@@ -38,16 +39,30 @@ type BlockState {
 type Edge { from: Site, to: Int, is_onward: Bool, test: Test? = none }
 type Test { left: Register, right: Register, comparison: Comparison, is_taken: Bool }
 
-type Walk { program: read Program, blocks: List<Block>, data_size: Size, tables: read Tables }
+type Walk {
+  program: read Program,
+  blocks: List<Block>,
+  data_size: Size,
+  tables: read Tables,
+  hints: read Hints,
+}
 
 pub fn follow(
   program: Program,
   function: Function,
   data_size: Size,
   tables: Tables,
+  hints: Hints,
   report: fn(Site, Fact),
 ) {
-  walk = Walk { program, blocks: blocks.split(program, function), data_size, tables }
+  walk = Walk {
+    program,
+    blocks: blocks.split(program, function, hints.fills),
+    data_size,
+    tables,
+    hints,
+  }
+
   var states = walk.settle()
   states[0].entry = []
   for index, block in walk.blocks {
@@ -299,6 +314,10 @@ fn Walk.step(self, site: Site, edit registers: Registers, report: fn(Site, Fact)
       report(site, :assign(@resolve(returned, site, report), :returned(function)))
       hand_on(returned, :returned(function), site, report)
     }
+    :call(result, callee) if @hints.fills.has(callee) => {
+      @mention(registers[0], site, report)
+      registers[result] = registers[0]
+    }
     :call(result, callee) => {
       for number in 0..blocks.parameter_count(@program, callee) {
         report(
@@ -335,6 +354,8 @@ fn Walk.step(self, site: Site, edit registers: Registers, report: fn(Site, Fact)
       report(site, :load(@address(load, site, registers, report), load.width))
       registers[load.register] = sums.loaded(site, load, registers[load.base])
     }
+    :store(store) if @hints.fills.has(site) =>
+      @mention(registers[store.base].displaced(store.offset, site, @data_size).0, site, report)
     :store(store) => {
       address = @address(store, site, registers, report)
       is_kept = store.width == 4 and address.base is not :number
@@ -346,6 +367,14 @@ fn Walk.step(self, site: Site, edit registers: Registers, report: fn(Site, Fact)
     }
     :jump(_) | :out(_) => {}
   }
+}
+
+// A pointer that makes no access still names its object, or its table.
+fn Walk.mention(self, pointer: Sum, site: Site, report: fn(Site, Fact)) {
+  if pointer.trust() is :lost { return }
+  address = pointer.address() else return
+  _ = @descend(pointer, site, (at, fact) => if fact is :index(_) { report(at, fact) })
+  report(site, :address(@tables.named_by(address.base)))
 }
 
 // If a pointer steps from one constant address and is compared with another, returns that use.

@@ -1,18 +1,19 @@
 // What a file of hints says. It has to have no mistakes.
 import ./accesses { Width }
-import ./machine { data_start }
+import ./machine { Site, data_start }
 
 pub data Field { line: Int, at: Int, width: Width }
 
 pub data Count { line: Int, at: Int, count: Int }
 
-pub data Hints { fields: List<Field> = [], counts: List<Count> = [] }
+pub data Hints { fields: List<Field> = [], counts: List<Count> = [], fills: List<Site> = [] }
 
 pub fn parse(text: Str) -> Hints {
   var found = Hints {}
   for index, written in text.lines() {
     match written.cut(';').0.replace(",", " ").words().list() {
       [] => {}
+      ["fill", offset] => found.fills.push(Site(number(offset) / 8))
       ["count", address, count] => found.counts.push(Count {
         line: index + 1,
         at: number(address) - data_start,

@@ -2,6 +2,7 @@
 import ./accesses { Width }
 import ./flow { Fact }
 import ./handovers { Link }
+import ./hints { Hints }
 import ./machine { Program, Site }
 import ./tables { Tables, Use }
 import ./types { Member, TypeId, Types }
@@ -30,20 +31,33 @@ type Builder {
 
 // It takes the whole code to tell which addresses are fields of which tables. If any are, the code
 // is read a second time.
-pub fn infer(program: Program, data_size: Size) -> Inference {
-  (as_written, uses) = read_code(program, data_size, Tables.new())
+pub fn infer(program: Program, data_size: Size, hints: Hints) -> Inference {
+  (as_written, uses) = read_code(program, data_size, Tables.new(), hints)
   grouped = tables.group(uses) else return as_written
   sites = ArraySites.of(as_written)
-  var found = read_code(program, data_size, grouped).0
+  var found = read_code(program, data_size, grouped, hints).0
   sites.restore(edit found)
   found
 }
 
-fn read_code(program: Program, data_size: Size, known: Tables) -> (Inference, List<Use>) {
+fn read_code(
+  program: Program,
+  data_size: Size,
+  known: Tables,
+  hints: Hints,
+) -> (Inference, List<Use>) {
   found = Inference { data_size, types: Types.new(), globals: [], untraced: [], numbers: [] }
   var builder = Builder { found, by_base: Map() }
   for function in program.functions {
-    flow.follow(program, function, data_size, known, (site, fact) => builder.learn(site, fact))
+    if hints.fills.has(Site(function.start)) { continue }
+    flow.follow(
+      program,
+      function,
+      data_size,
+      known,
+      hints,
+      (site, fact) => builder.learn(site, fact),
+    )
   }
 
   scaled = handovers.follow(builder.links)
