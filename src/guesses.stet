@@ -92,7 +92,7 @@ fn Placement.start_guess(edit self, run: Run) {
 
   var reach = 1, is_leading = false
   for (member, link) in @types.members(run.element) {
-    reach = max(reach, member.offset() + if member is :field(_, width) { width } else { 1 })
+    reach = max(reach, member.offset() + member.size())
     if member is not :field(..) or @types.is_dereferenced(link.child) { is_leading = true }
   }
 

@@ -53,7 +53,7 @@ fn Writer.lines(edit self, id: TypeId, lowest: Int?, is_global: Bool = false) ->
   types = @found.types
   var members = List<(Member, TypeId)>(), lengths = Map<(Int, Int), Length>()
   for (member, link) in types.members(id) {
-    if member is not :field(..) and not types.is_dereferenced(link.child) { continue }
+    if member is not :field(..) and not types.is_accessed(link.child) { continue }
     if member is :array(offset, stride, count) {
       if not lengths.has((offset, stride.abs())) { members.push((member, link.child)) }
       edit length = lengths.get_or_insert((offset, stride.abs()), Length {})
@@ -77,7 +77,7 @@ fn Writer.lines(edit self, id: TypeId, lowest: Int?, is_global: Bool = false) ->
     ((member, child)) => (
       member.offset(),
       match member {
-        :field(_, _) if types.is_dereferenced(child) => "pointer to {@name(child)}"
+        :field(_, _) if types.is_accessed(child) => "pointer to {@name(child)}"
         :field(_, width) => "u{8 * width}"
         :part(offset) if types.root(child) == types.root(id) =>
           "another {@name(id)}, stride {offset}"
@@ -86,6 +86,7 @@ fn Writer.lines(edit self, id: TypeId, lowest: Int?, is_global: Bool = false) ->
           length = lengths.get((offset, stride.abs())) else panic("each array has a length")
           "{@name(child)}[{length.text()}], stride {stride.abs()}"
         }
+        :destination(..) | :source(..) | :carried(..) => panic("copies aren't printed")
       },
     )
   )
@@ -105,7 +106,7 @@ fn Writer.name(edit self, id: TypeId) -> Text {
   members = @found.types.members(id)
   if members.size == 1 {
     for (member, link) in members {
-      if member is :field(0, width) and not @found.types.is_dereferenced(link.child) {
+      if member is :field(0, width) and not @found.types.is_accessed(link.child) {
         return "u{8 * width}"
       }
     }

@@ -213,6 +213,7 @@ fn Placement.apply(edit self, task: Task) {
     }
     :part(_) => @embed(task.place, task.link, at, 0, 1)
     :array(_, stride, count) => @embed(task.place, task.link, at, stride, count)
+    :destination(..) | :source(..) | :carried(..) => panic("nothing adds these yet")
   }
 }
 

@@ -16,10 +16,25 @@ pub type Member =
   | part(offset: Int)
   // The child is the elements' type. An array with no count may have a negative stride.
   | array(offset: Int, stride: Int, count: Int?)
+  // A hinted copy writes or reads these bytes. The child has the accesses that are carried.
+  | destination(offset: Int, size: Int)
+  | source(offset: Int, size: Int)
+  // One of those, which is like a field. It's the only member that's added after the places.
+  | carried(offset: Int, Width)
 
 pub fn Member.offset(self) -> Int {
   match self {
     :field(offset, _) | :part(offset) | :array(offset, _, _) => offset
+    :destination(offset, _) | :source(offset, _) | :carried(offset, _) => offset
+  }
+}
+
+// How many bytes it's known to have.
+pub fn Member.size(self) -> Int {
+  match self {
+    :field(_, width) | :carried(_, width) => width
+    :destination(_, size) | :source(_, size) => size
+    :part(_) | :array(..) => 1
   }
 }
 
@@ -37,11 +52,14 @@ type Tasks { place: PlaceId, owner: TypeId, from: u32, to: u32 }
 // A type that had places, and is no longer a root. What was filed under it has to be filed again.
 pub data Merge { former: TypeId, places: List<PlaceId> }
 
+// The most that goes through a type or one of its parts: a hinted copy, or a load or a store.
+type Usage = unused | copied | accessed
+
 type Node {
   weight: Int = 1,  // Counts all that has been added to this node, or to any that merged into it.
   members: List<(Member, Link)> = [],  // In the order in which they were added.
-  is_dereferenced: Bool = false,  // Until it is, the type has no tasks.
-  holders: List<TypeId> = [],  // The types to mark as dereferenced when this one is.
+  usage: Usage = :unused,  // Until it's used, the type has no tasks.
+  holders: List<TypeId> = [],  // The types that are used at least as much as this one.
 }
 
 // A type with more members than this has them hashed.
@@ -54,6 +72,7 @@ pub type Types {
   places: List<List<PlaceId>> = [],  // By type, once any type has one.
   tasks: List<Tasks> = [],
   merges: List<Merge> = [],
+  followers: Map<TypeId, List<TypeId>> = Map(),  // What each root will merge with once it's used.
   // These are empty between calls, and are kept only for their memory.
   unmarked: List<TypeId> = [],
   unmerged: List<(TypeId, TypeId)> = [],
@@ -97,9 +116,12 @@ fn Types.add_member(edit self, root: TypeId, member: Member, link: Link) {
   for at in unhashed..members.size { @positions[(root, members[at].0)] = u32(at) }
 }
 
-// Whether any load or store goes through this type or one of its parts. Every 32-bit value has a
-// type, and this is what tells a pointer from a number.
-pub fn Types.is_dereferenced(self, id: TypeId) -> Bool { @nodes[@root(id)].is_dereferenced }
+// Whether any load, store or hinted copy goes through this type or one of its parts. Every 32-bit
+// value has a type, and this is what tells a pointer from a number.
+pub fn Types.is_dereferenced(self, id: TypeId) -> Bool { @nodes[@root(id)].usage is not :unused }
+
+// The same, without the copies.
+pub fn Types.is_accessed(self, id: TypeId) -> Bool { @nodes[@root(id)].usage is :accessed }
 
 pub inline fn Types.next_task(edit self) -> Task? {
   edit top = try @tasks.last()
@@ -119,7 +141,7 @@ pub fn Types.add_place(edit self, id: TypeId, place: PlaceId) {
   @places.grow_to(@nodes.size, [])
   @places[Int(root)].push(place)
   @nodes[root].weight += 1
-  if @nodes[root].is_dereferenced { @add_tasks(root, place) }
+  if @nodes[root].usage is not :unused { @add_tasks(root, place) }
 }
 
 // Adds a task for each of the type's members.
@@ -147,9 +169,31 @@ pub fn Types.child(edit self, id: TypeId, member: Member, site: Site) -> TypeId 
   if not @places.is_empty() { panic("members are all added before any places") }
   if @position(holder, member) is some(at) { return @nodes[holder].members[at].1.child }
   child = if member is :field(_, 1 | 2) { nothing } else { @fresh() }
-  if member is :field(..) { @mark_dereferenced(holder) } else { @nodes[child].holders.push(holder) }
+  match member {
+    :field(..) => @mark_used(holder, :accessed)
+    :part(_) | :array(..) => @nodes[child].holders.push(holder)
+    :destination(..) | :source(..) => for end in [holder, child] { @mark_used(end, :copied) }
+    :carried(..) => panic("that's for `carry` to add")
+  }
+
   @add_member(holder, member, Link { child, site })
   @nodes[holder].weight += 1
+  child
+}
+
+// Does the same for a carried access, which gets a task at each of the type's places.
+pub fn Types.carry(edit self, id: TypeId, offset: Int, width: Width, site: Site) -> TypeId {
+  (holder, member) = (@root(id), Member.carried(offset, width))
+  if @position(holder, member) is some(at) { return @nodes[holder].members[at].1.child }
+  (child, position) =
+    (if width == 4 { @fresh() } else { nothing }, u32(@nodes[holder].members.size))
+  @add_member(holder, member, Link { child, site })
+  @nodes[holder].weight += 1
+  @places.grow_to(@nodes.size, [])
+  for place in @places[Int(holder)] {
+    @tasks.push(Tasks { place, owner: holder, from: position, to: position + 1 })
+  }
+
   child
 }
 
@@ -160,20 +204,32 @@ pub fn Types.set_site(edit self, id: TypeId, member: Member, site: Site) {
   @nodes[root].members[at].1.site = site
 }
 
-inline fn Types.mark_dereferenced(edit self, root: TypeId) {
-  if not @nodes[root].is_dereferenced { @mark_with_holders(root) }
+inline fn Types.mark_used(edit self, root: TypeId, usage: Usage) {
+  if Int(@nodes[root].usage) < Int(usage) { @mark_with_holders(root, usage) }
 }
 
-fn Types.mark_with_holders(edit self, id: TypeId) {
+fn Types.mark_with_holders(edit self, id: TypeId, usage: Usage) {
   @unmarked.push(id)
   while @unmarked.pop() is some(next) {
     root = @root(next)
-    if @nodes[root].is_dereferenced { continue }
-    @nodes[root].is_dereferenced = true
-    @unmarked.extend(@nodes[root].holders.take())
-    if @places.is_empty() { continue }
+    if Int(@nodes[root].usage) >= Int(usage) { continue }
+    was_unused = replace(edit @nodes[root].usage, usage) is :unused
+    @unmarked.extend(@nodes[root].holders)
+    if usage is :accessed { @nodes[root].holders = [] }
+    if @places.is_empty() or not was_unused { continue }
     for at in 0..@places[Int(root)].size { @add_tasks(root, @places[Int(root)][at]) }
+
+    // Once there are places, only a merge marks a type. It will go on to these.
+    for other in @followers.swap_remove(root) else continue { @unmerged.push((root, other)) }
   }
+}
+
+// Merges two types if the first is ever dereferenced. There have to be places by now.
+pub fn Types.merge_once_dereferenced(edit self, id: TypeId, other: TypeId) {
+  if @is_dereferenced(id) { return @merge(id, other) }
+  root = @root(id)
+  @followers.get_or_insert(root, []).push(other)
+  @nodes[root].weight += 1
 }
 
 // Makes two types one, along with the children of the members that they share.
@@ -188,8 +244,8 @@ pub inline fn Types.merge(edit self, first: TypeId, second: TypeId) {
 }
 
 fn Types.absorb(edit self, heavy: TypeId, light: TypeId) {
-  if @nodes[heavy].is_dereferenced { @mark_dereferenced(light) }
-  if @nodes[light].is_dereferenced { @mark_dereferenced(heavy) }
+  @mark_used(light, @nodes[heavy].usage)
+  @mark_used(heavy, @nodes[light].usage)
   if not @places.is_empty() { @move_places(heavy, light) }
 
   absorbed = replace(edit @nodes[light], Node {})
@@ -209,9 +265,11 @@ fn Types.absorb(edit self, heavy: TypeId, light: TypeId) {
 }
 
 fn Types.move_places(edit self, heavy: TypeId, light: TypeId) {
-  if @nodes[heavy].is_dereferenced {
+  if @nodes[heavy].usage is not :unused {
     @add_missing_tasks(heavy, light)
     @add_missing_tasks(light, heavy)
+  } else if @followers.swap_remove(light) is some(others) {
+    @followers.get_or_insert(heavy, []).extend(others)
   }
 
   places = @places[Int(light)].take()

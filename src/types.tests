@@ -56,3 +56,38 @@ test "each place meets each of its type's members exactly once" (
     for (member, _) in types.members(id) { expect done.has((PlaceId(place), member)) }
   }
 }
+
+test "a copy dereferences a type and its holders, but only a load or a store accesses them" {
+  var types = Types.new()
+  outer = types.fresh()
+  inner = types.child(outer, :part(4), 0)
+  _ = types.child(inner, :source(0, 8), 0)
+  expect types.is_dereferenced(outer) and not types.is_accessed(outer)
+  _ = types.child(inner, :field(0, 2), 0)
+  expect types.is_accessed(outer)
+}
+
+test "a carried access meets the places that its type has, and those that it gets" {
+  var types = Types.new(), done = List<PlaceId>()
+  bytes = types.child(types.fresh(), :source(0, 8), 0)
+  types.add_place(bytes, 0)
+  expect types.carry(bytes, 4, 4, 0) == types.carry(bytes, 4, 4, 1)
+  types.add_place(bytes, 1)
+  while types.next_task() is some(task) { done.push(task.place) }
+  expect done.sorted() == [0, 1]
+}
+
+test "a merge that waits for a type to be dereferenced goes only one way, and along chains" {
+  var types = Types.new()
+  [a, b, c, d, twin, pointer] = List.filled_by(6, _ => types.fresh()) else panic("there are six")
+  _ = types.child(pointer, :field(0, 1), 0)
+  types.add_place(pointer, 0)
+  for (first, second) in [(a, b), (b, c), (c, d)] { types.merge_once_dereferenced(first, second) }
+
+  // Either of the two may be the heavier.
+  for place in 1..each(1, 5) { types.add_place(twin, PlaceId(place)) }
+  types.merge(twin, b)
+  expect types.root(b) != types.root(c)
+  types.merge(twin, pointer)
+  expect types.root(d) == types.root(pointer) and not types.is_dereferenced(a)
+}
