@@ -18,6 +18,10 @@ data Doubt { reason: Reason, bytes: Series }
 // Returns a line for each doubt, or for each series of doubts that repeat.
 pub fn list(found: Placement) -> List<Text> {
   var lines = found.unused_hints().map(line => "unused     hint {line} fits no array")
+  for site in found.copies.uncarried {
+    lines.push("copied     {code(site)} may move fields that aren't converted")
+  }
+
   for site in untraced_sites(found) {
     lines.push("untraced   {code(site)} uses or passes on an address that's worked out as a number")
   }
@@ -176,17 +180,25 @@ fn find_witnesses(found: Placement, conflicts: [Range]) -> List<List<Witness>> {
     for (member, link) in found.types.members(place.type_id) {
       :field(offset, width) = member else continue
       (index, phase) = conflict_at(found, conflicts, place.offset + offset, width) else continue
-      edit known = witnesses[index]
-      if not known.any(witness => witness.width == width and witness.phase == phase) {
-        known.push(Witness { width, phase, site: link.site })
-      }
+      add_witness(edit witnesses[index], Witness { width, phase, site: link.site })
     }
   }
 
-  found.hints.each_field(found.accesses.size, (at, width, site) => {
-    (index, _) = conflict_at(found, conflicts, at, width) else return
-    witnesses[index].push(Witness { width, phase: 0, site })
+  // What's carried is named only if nothing that's alike is made there directly.
+  var others = List<(Int, Witness)>()
+  found.each_indirect((at, width, site) => {
+    (index, phase) = conflict_at(found, conflicts, at, width) else return
+    others.push((index, Witness { width, phase, site }))
   })
+
+  others.sort_by_int(((_, witness)) => witness.site)
+  for (index, witness) in others {
+    if hints.line_at(witness.site) is none {
+      add_witness(edit witnesses[index], witness)
+    } else {
+      witnesses[index].push(Witness { ..witness, phase: 0 })
+    }
+  }
 
   for edit known in witnesses {
     known.sort_by(witness => (witness.site, witness.phase))
@@ -194,6 +206,12 @@ fn find_witnesses(found: Placement, conflicts: [Range]) -> List<List<Witness>> {
   }
 
   witnesses
+}
+
+inline fn add_witness(edit known: List<Witness>, witness: Witness) {
+  if not known.any(other => other.width == witness.width and other.phase == witness.phase) {
+    known.push(witness)
+  }
 }
 
 // Returns the position of the conflict that an access is in, and its alignment there.

@@ -28,6 +28,10 @@ pub type Fact =
   | blur(Pointer)  // It uses a pointer that may reach less than this says.
   | address(offset: u32)  // It puts a constant address in a register, if only to compare with.
   | call(callee: Site)  // Its result goes by the base `:returned(callee)`.
+  // A hinted copy has both of these, or is uncarried if its size or a pointer isn't known.
+  | destination(Pointer, size: u32)
+  | source(Pointer, size: u32)
+  | uncarried
 
 // A pointer with a limited index that's made from a parameter or a call's result. It's blurred if
 // the named value turns out to be scaled.

@@ -367,7 +367,10 @@ fn Walk.report(self, site: Site, edit found: Collector) {
       @assign(@operand(result), :returned(@function.start), site, edit found)
       hand_on(@operand(result), :returned(@function.start), edit found)
     }
-    :call(_, callee, _) if @hints.routines.has(callee) => @mention(@registers[0], site, edit found)
+    :call(_, callee, _) if @hints.routines.get(callee) is some(routine) => match routine {
+      :fills => @mention(@registers[0], site, edit found)
+      :copies => @report_copy(site, edit found)
+    }
     :call(_, callee, count) => {
       for number in 0..count {
         @assign(@registers[number], :parameter(callee, Register(number)), site, edit found)
@@ -383,6 +386,11 @@ fn Walk.report(self, site: Site, edit found: Collector) {
     :load(load) => {
       (reach, field) = @address(load, site, edit found)
       access(reach, field, load, site, edit found)
+
+      // A copy's pointer is untraced if this is where it came from.
+      if reach.level.base is :number and load.width == 4 and not @hints.routines.is_empty() {
+        found.add(site, :assign_number(:result(site)))
+      }
     }
     :store(store) if @hints.routines.has(site) => {
       (pointer, _) = @registers[store.base].displaced(store.offset, site, @data_size)

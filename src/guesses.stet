@@ -194,7 +194,8 @@ fn Placement.count_own_starts(self, element: TypeId, at: Int, from: Int, to: Int
 // Whether each pointer field of an element at `at` would be null or lead into the data.
 fn Placement.has_sound_pointers(self, element: TypeId, at: Int) -> Bool {
   @types.members(element).all(((member, link)) => {
-    :field(offset, 4) = member else return true
+    if member is :source(start, _) { return @has_sound_pointers(link.child, at + start) }
+    :field(offset, 4) | :carried(offset, 4) = member else return true
     not (@types.is_dereferenced(link.child) and 0 <= at + offset <= @data.size - 4)
       or @is_null_or_address(at + offset)
   })

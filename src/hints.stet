@@ -1,6 +1,7 @@
 // Reads a file of hints, which say what a person knows about a game and its code doesn't show.
 //
 //   fill 0x170
+//   copy 0x128
 //   count 0x10000004 3
 //   0x1000000a u16, 3 times, every 8  ; Nothing reads these.
 import ./accesses { Accesses, Width }
@@ -10,6 +11,8 @@ import ./machine { Opcode, Site, data_start, instruction_size, max_code_size }
 pub table Problem | message: LogLine {
   bad_line        | "expected fill OFFSET, copy OFFSET, count ADDRESS N, or fields like \"0x10000000 u16\""
   bad_fill        | "fill needs the code offset of a func or a store"
+  bad_copy        | "copy needs the code offset of a func that has three parameters"
+  other_routine   | "an earlier hint says that the function does something else"
   outside         | "an address or a field is outside the data"
   zero_count      | "a count can't be 0"
   other_count     | "an earlier hint gives that address another count"
@@ -28,7 +31,7 @@ pub data Fields { line: Int, first: Size, width: Width, count: Size, stride: Siz
 pub data Count { elements: Int, lines: List<Int> = [] }
 
 // What a function does, or a loop that's written in place.
-pub type Routine = fill
+pub type Routine = fills | copies
 
 pub data Hints {
   routines: Map<Site, Routine> = Map(),  // By the site of the func or the store.
@@ -55,6 +58,7 @@ fn Hints.add(edit self, line: Int, words: [[u8]], code: [u8], data_size: Size) f
   match words {
     [] => {}
     ["fill", offset] => @add_fill(number(offset), code)
+    ["copy", offset] => @add_copy(number(offset), code)
     ["count", address, count] => @add_count(line, number(address), number(count), data_size)
     [address, name] =>
       @fields.push(fields_at(line, number(address), width_of(name), 1, 0, data_size))
@@ -68,7 +72,17 @@ fn Hints.add(edit self, line: Int, words: [[u8]], code: [u8], data_size: Size) f
 fn Hints.add_fill(edit self, offset: Int, code: [u8]) fails Problem {
   (site, opcode) = instruction_at(offset, code) else fail :bad_fill
   if opcode is not :func | :store8 | :store16 | :store32 { fail :bad_fill }
-  @routines[site] = :fill
+  @add_routine(site, :fills)
+}
+
+fn Hints.add_copy(edit self, offset: Int, code: [u8]) fails Problem {
+  some((site, :func)) = instruction_at(offset, code) else fail :bad_copy
+  if code.get(offset + 1) != 3 { fail :bad_copy }
+  @add_routine(site, :copies)
+}
+
+fn Hints.add_routine(edit self, site: Site, routine: Routine) fails Problem {
+  if @routines.get_or_insert(site, routine) != routine { fail :other_routine }
 }
 
 fn instruction_at(offset: Int, code: [u8]) -> (Site, Opcode)? {

@@ -77,3 +77,16 @@ test "a fill needs a function or a store" {
     problem: :bad_fill,
   }
 }
+
+test "a copy needs a function of three parameters, which no hint says is a fill" {
+  expect parse("copy 0\ncopy 0x0", code, 0).routines.get(0) == :copies
+  expect parse("copy {each(1, 8, 16, 32, 48)}", code, 0) fails Mistake {
+    line: 1,
+    problem: :bad_copy,
+  }
+
+  expect parse(each("copy 0\nfill 0", "fill 0\ncopy 0"), code, 0) fails Mistake {
+    line: 2,
+    problem: :other_routine,
+  }
+}

@@ -10,6 +10,17 @@ import ./tables { Tables, Use }
 import ./types { Member, TypeId, Types }
 import ./value { Base, Value }
 
+// The bytes that a copy writes or reads, from wherever this type lies.
+pub data Window { holder: TypeId, offset: Int, size: Int }
+
+// The calls of the functions that hints say are copies.
+pub data Copies {
+  // These two have the same calls, in the same order.
+  destinations: List<(Site, Window)> = [],
+  sources: List<(Site, Window)> = [],
+  uncarried: List<Site> = [],
+}
+
 pub data Inference {
   data_size: Size,
   types: Types,
@@ -22,6 +33,7 @@ pub data Inference {
   // The instructions whose indexes we may have taken to reach too much, with the elements' type.
   blurred: List<(Site, TypeId)> = [],
   hints: Hints = Hints {},
+  copies: Copies = Copies {},
 }
 
 type Builder {
@@ -167,8 +179,9 @@ fn add_arrays(edit arrays: Map<(u32, Member), Site>, piece: Facts, named: Set<u3
     (reach, field): (u32, i32?) = match fact {
       :access(pointer, _) | :transfer(pointer) | :assign(pointer, _) | :blur(pointer) =>
         (pointer.reach, pointer.field)
+      :destination(pointer, _) | :source(pointer, _) => (pointer.reach, pointer.field)
       :enter(outer, _) => (outer, none)
-      :untraced | :assign_number(_) | :address(_) | :call(_) => continue
+      :untraced | :assign_number(_) | :address(_) | :call(_) | :uncarried => continue
     }
 
     level = piece.reaches[reach].level
@@ -200,6 +213,17 @@ inline fn Builder.learn(edit self, site: Site, fact: Fact, piece: Facts, known: 
       @found.blurred.push((site, element))
     }
     :address(offset) => _ = @type_of(:global(known.named_by(offset)))
+    :destination(pointer, size) | :source(pointer, size) => {
+      (holder, offset) = @locate(piece.value(pointer), site)
+      edit ends = if fact is :source(..) {
+        @found.copies.sources
+      } else {
+        @found.copies.destinations
+      }
+
+      ends.push((site, Window { holder, offset, size }))
+    }
+    :uncarried => @found.copies.uncarried.push(site)
 
     // The result's own type adds to the weight, which decides the order of later merges.
     :call(callee) => if @needs_type(:returned(callee)) {

@@ -5,7 +5,7 @@
 // every place and following every number that looks like an address. So the first attempt is
 // hopeful: it follows only pointers, and keeps only what the report needs. If fields do overlap, or
 // a guess depends on what wasn't kept, it gives up, and a careful attempt starts again.
-part counts, guesses, records, sealed
+part carrying, counts, guesses, records, sealed
 
 import parallel
 import sorted { SortedMap }
@@ -13,10 +13,11 @@ import ./accesses { Accesses, Starts, Width }
 import ./cells { cell_size, cells_per_band }
 import ./coverage { Coverage }
 import ./hints { Hints }
-import ./inference { Inference }
+import ./inference { Copies, Inference, Window }
 import ./machine { Site, data_start }
 import ./marks { Grid, Marks }
 import ./offsets { Offsets }
+import ./ranges { Ranges }
 import ./types { Link, PlaceId, Task, TypeId, Types }
 
 pub data Place {
@@ -46,6 +47,7 @@ pub type Placement {
   pub readonly numbers: List<(Site, TypeId)>,
   pub readonly blurred: List<(Site, TypeId)>,
   pub readonly hints: Hints,
+  pub readonly copies: Copies,
   // If there are no conflicts, this may leave out the records of tables.
   pub readonly places: List<Place> = [],
   pub readonly accesses: Frozen<Accesses>,
@@ -63,6 +65,7 @@ pub type Placement {
   starts: Offsets,  // Where the objects begin that the code or a pointer names.
   guessing: Guessing,
   counting: Counting = Counting {},
+  carrying: Carrying = Carrying {},
   attempt: Attempt,
   latest_holder: PlaceId? = none,
   sealed: List<Table> = [],  // In order, and apart.
@@ -74,6 +77,8 @@ type Attempt = hopeful | abandoned | careful
 pub fn place(take found: Inference, data: [u8]) -> Placement {
   require data.size == found.data_size, data.size <= machine.max_data_size
 
+  // Carrying adds members to types, which a hopeful attempt can't do.
+  if not found.copies.sources.is_empty() { return attempt_placement(found, data, :careful) }
   hopeful = attempt_placement(found, data, :hopeful)
   if hopeful.attempt is :hopeful { return hopeful }
   attempt_placement(hopeful.undone(), data, :careful)
@@ -89,6 +94,7 @@ fn attempt_placement(take found: Inference, data: [u8], attempt: Attempt) -> Pla
     numbers: found.numbers,
     blurred: found.blurred,
     hints: take found.hints,
+    copies: take found.copies,
     accesses: Frozen.of(Accesses.new(0)),
     noted: Accesses.new(if attempt is :careful { data.size } else { 0 }),
     contents: List.filled(if attempt is :careful { data.size + 4 } else { 0 }, u32(0)),
@@ -99,6 +105,7 @@ fn attempt_placement(take found: Inference, data: [u8], attempt: Attempt) -> Pla
     attempt,
   }
 
+  placement.add_copies()
   placement.expect_tables()
 
   // A global's own type never merges or lies anywhere else, so it needs no mark.
@@ -117,13 +124,19 @@ fn attempt_placement(take found: Inference, data: [u8], attempt: Attempt) -> Pla
 // A hopeful attempt doesn't change the types.
 fn Placement.undone(take self) -> Inference {
   @types.drop_tasks()
-  Placement { data, types, globals, untraced, numbers, blurred, hints, .. } = take self
-  Inference { data_size: data.size, types, globals, untraced, numbers, blurred, hints }
+  Placement { data, types, globals, untraced, numbers, blurred, hints, copies, .. } = take self
+  Inference { data_size: data.size, types, globals, untraced, numbers, blurred, hints, copies }
 }
 
 // These come last, so that they end no guess.
 fn Placement.add_hinted_fields(edit self) {
-  @hints.each_field(@data.size, (at, width, _) => @noted.note(at, width))
+  given = copy @hints
+  given.each_field(@data.size, (at, width, site) => {
+    @noted.note(at, width)
+    @carry_back(at, width, site)
+  })
+
+  while @attempt is :careful and @advance() {}
 }
 
 // A hopeful attempt gives up at a conflict, since it can't name the instructions that disagree.
@@ -136,6 +149,7 @@ fn Placement.finish(edit self) {
     })
   }
 
+  if not @carrying.sources.is_empty() { @types.drop_copies() }
   @accesses = Frozen.of(replace(edit @noted, Accesses.new(0)))
   @strays.sort_by_int(at => at)
 }
@@ -199,6 +213,7 @@ fn Placement.add_element(edit self, run: Run, index: Int) {
 }
 
 fn Placement.apply(edit self, task: Task) {
+  if task.place < @carrying.sources.size { return @carry_to_source(task) }
   holder = @places[task.place]
   if replace(edit @latest_holder, task.place) != task.place and holder.parent is none {
     @starts.add(holder.offset)
@@ -208,12 +223,17 @@ fn Placement.apply(edit self, task: Task) {
   match task.member {
     :field(_, width) => if 0 <= at <= @data.size - width {
       @add_field(at, width, task.link.child)
+      @carry_back(at, width, task.link.site)
     } else {
       @outside.add((task.link.site, holder.type_id))
     }
     :part(_) => @embed(task.place, task.link, at, 0, 1)
     :array(_, stride, count) => @embed(task.place, task.link, at, stride, count)
-    :destination(..) | :source(..) | :carried(..) => panic("nothing adds these yet")
+    :destination(_, size) => @add_destination(at, size, task.link.child)
+    :source(..) => if 0 <= at <= @data.size {
+      @add(Place { offset: u32(at), type_id: task.link.child, parent: task.place })
+    }
+    :carried(_, width) => @add_carried(at, width, task.link)
   }
 }
 

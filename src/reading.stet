@@ -41,5 +41,5 @@ pub fn read_piece(
 // Returns none unless a function begins here. A fill needs just r0, whatever it declares.
 fn argument_count(outline: Outline, hints: Hints, callee: Site) -> Register? {
   declared = try outline.parameter_count(callee)
-  if hints.routines.get(callee) is some(:fill) { 1 } else { declared }
+  if hints.routines.get(callee) is some(:fills) { 1 } else { declared }
 }

@@ -197,6 +197,13 @@ pub fn Types.carry(edit self, id: TypeId, offset: Int, width: Width, site: Site)
   child
 }
 
+// Leaves the layouts as the code's own accesses show them. Nothing may be added or merged after it.
+pub fn Types.drop_copies(edit self) {
+  for edit node in @nodes {
+    node.members.retain(((member, _)) => member is not :destination(..) | :source(..))
+  }
+}
+
 // Names another instruction as the one that revealed a member.
 pub fn Types.set_site(edit self, id: TypeId, member: Member, site: Site) {
   root = @root(id)

@@ -1,0 +1,116 @@
+// Carries the accesses in each hinted copy's destination back to its source.
+//
+// The bytes at each end of a copy have a type, which all calls with that pointer and size share. An
+// access in any place of the destination becomes a member of its type, and from there of each
+// source's. So no step is taken for each pair of places, or for each call at each place.
+part of placement
+
+// One place that a copy writes to.
+type Destination { from: Int, to: Int, bytes: TypeId }
+
+type Carrying {
+  // The first places aren't in the data. Each stands for a copy, and has its destination's type,
+  // so that it gets a task for each access. This has the source's type for each.
+  sources: List<TypeId> = [],
+  destinations: List<Destination> = [],
+  ranges: Ranges = Ranges.new(),  // The same, by their positions in that list.
+  // What made each access, by offset and width.
+  sites: SortedMap<(u32, u8), Site> = SortedMap.new(),
+}
+
+// This has to come before any other places.
+fn Placement.add_copies(edit self) {
+  // Of the copies between two pointers, the longest carries all that the others would.
+  var longest = Map<(TypeId, Int, TypeId, Int), (Site, Int)>()
+  for index, (site, to) in @copies.destinations {
+    from = @copies.sources[index].1
+    key = (@types.root(to.holder), to.offset, @types.root(from.holder), from.offset)
+    edit known = longest.get_or_insert(key, (site, to.size))
+    if to.size > known.1 { known = (site, to.size) }
+  }
+
+  var written = List<TypeId>()
+  for (to, to_offset, from, from_offset), (site, size) in longest {
+    written.push(@types.child(to, :destination(to_offset, size), site))
+    @carrying.sources.push(@types.child(from, :source(from_offset, size), site))
+  }
+
+  @whereabouts.grow_to(@types.count(), Whereabouts {})
+  for type_id in written { @add_new(Place { offset: 0, type_id, parent: none }) }
+}
+
+fn Placement.add_destination(edit self, at: Int, size: Int, bytes: TypeId) {
+  (from, to) = (max(at, 0), min(at + size, @data.size))
+  if from >= to { return }
+  destination = Destination { from: at, to, bytes }
+  @carrying.ranges.add(u32(from), u32(to), u32(@carrying.destinations.size))
+  @carrying.destinations.push(destination)
+  known = @carrying.sites.iter().at_least((u32(from), 0)).at_most((u32(to - 1), 4))
+  for ((start, width), site) in known.map((key, site) => (key, site)) {
+    @carry_from(destination, start, width, site)
+  }
+}
+
+// Call this once an access has been noted.
+inline fn Placement.carry_back(edit self, at: Size, width: Width, site: Site) {
+  if not @carrying.sources.is_empty() { @carry_if_new(at, width, site) }
+}
+
+fn Placement.carry_if_new(edit self, at: Size, width: Width, site: Site) {
+  count = @carrying.sites.size
+  edit first = @carrying.sites.get_or_insert((u32(at), u8(width)), site)
+  first = min(first, site)
+  if @carrying.sites.size == count { return }
+  for index in @carrying.ranges.holding(u32(at)) {
+    @carry_from(@carrying.destinations[index], at, width, site)
+  }
+}
+
+fn Placement.carry_from(edit self, destination: Destination, at: Size, width: Width, site: Site) {
+  if at + width > destination.to { return }
+  content = if width == 4 { @content_at(at) } else { none }
+  @carry(destination.bytes, at - destination.from, width, site, content)
+}
+
+// Does a task of one of the places that stand for copies.
+fn Placement.carry_to_source(edit self, task: Task) {
+  :carried(offset, width) = task.member else panic("a destination has only those")
+  content = if width == 4 { task.link.child } else { none }
+  @carry(@carrying.sources[task.place], offset, width, task.link.site, content)
+}
+
+// Merging a word's content at once would make it a pointer if it's only followed at the source.
+fn Placement.carry(
+  edit self,
+  bytes: TypeId,
+  offset: Int,
+  width: Width,
+  site: Site,
+  content: TypeId?,
+) {
+  carried = @types.carry(bytes, offset, width, site)
+  @whereabouts.grow_to(@types.count(), Whereabouts {})
+  @types.merge_once_dereferenced(content else return, carried)
+}
+
+fn Placement.add_carried(edit self, at: Int, width: Width, link: Link) {
+  if not 0 <= at <= @data.size - width { return }
+  if hints.line_at(link.site) is none {
+    @add_field(at, width, link.child)
+  } else {
+    @noted.note(at, width)
+  }
+
+  @carry_back(at, width, link.site)
+}
+
+// Visits each access that's hinted or carried, with what made it.
+pub fn Placement.each_indirect(self, visit: fn(Int, Width, Site)) {
+  @hints.each_field(@data.size, (at, width, site) => visit(at, width, site))
+  if @carrying.sources.is_empty() { return }
+  for place in @places[@carrying.sources.size..] {
+    for (member, link) in @types.members(place.type_id) {
+      if member is :carried(offset, width) { visit(place.offset + offset, width, link.site) }
+    }
+  }
+}

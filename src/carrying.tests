@@ -1,0 +1,91 @@
+import ./analysis { Analysis }
+import ./assembler
+
+// Analyzes a function that may call `copy`, and its data.
+fn analyzed(body: Str, data: Str, more_hints: Str = "") -> Analysis {
+  game = assembler.assemble(
+    "func 3\n {body}\n ret 0\n copy: func 3\n load8 r3, [r1]\n store8 r3, [r0]\n ret r0\n {data}"
+  )
+  given = hints.parse("{more_hints}\ncopy {game.code.size - 32}", game.code, game.data.size)
+  analysis.analyze(analysis.infer(game.code, game.data.size, hints: given), game.data)
+}
+
+fn copying(to: Str, from: Str, size: Int) -> Text {
+  "move r0, {to}\n move r1, {from}\n move r2, {size}\n call r0, copy\n"
+}
+
+// Draws the fields to swap, with a dot for every other byte.
+fn Analysis.picture(self) -> Text {
+  var text = ""
+  while text.size < @swaps.size() {
+    width = @swaps.width_at(text.size)
+    text += if width == 0 { Text(".") } else { "{width}".pad_end(width, '-') }
+  }
+
+  text
+}
+
+test "accesses are carried along a chain in any order, but never to the destination" {
+  (first, second) = (copying("b", "a", 8), copying("c", "b", 8))
+  reads = "load32 r3, [r15+c]\n load16 r3, [r15+b+4]\n load16 r3, [r15+a+6]"
+  found =
+    analyzed(each(first + second, second + first) + reads, "a: zero 8\n b: zero 8\n c: zero 8")
+  expect found.picture() == "4---2-2-4---2-..4---...."
+}
+
+test "an access anywhere that the destination leads counts everywhere that the source does" {
+  body =
+    "band r0, r0, 4\n add r0, r0, slots\n band r1, r1, 4\n load32 r1, [r1+pointers]\n move r2, 4\n"
+      + "call r0, copy\n load16 r3, [r15+slots+6]"
+  found = analyzed(body, "slots: zero 8\n pointers: u32 a, b\n a: zero 4\n b: zero 4")
+  expect found.picture() == "......2-4---4---..2-..2-"
+  expect found.layouts == "globals\n  0x10000006  u16\n  0x10000008  u32[2], stride 4\n"
+}
+
+test "a copy that overlaps itself carries an access all the way along" {
+  found = analyzed(copying("a", "a+4", 12) + "load16 r3, [r15+a]", "a: zero 20")
+  expect found.picture() == "2-..2-..2-..2-......"
+}
+
+test "a pointer that's in the source, or is stored there, is followed as the destination's is" {
+  body =
+    "move r3, y\n store32 r3, [r15+a]\n {copying("b", "a", 4)} load32 r3, [r0]\n load16 r3, [r3]"
+  expect analyzed(body, "a: u32 x\n b: u32 0\n x: zero 4\n y: zero 4").picture()
+    == "4---4---2-..2-.."
+}
+
+test "a word that's followed only at the source stays a number at the destination" {
+  body = "{copying("b", "a", 4)} load32 r3, [r0]\n load32 r3, [r15+a]\n load16 r3, [r3]"
+  found = analyzed(body, "a: u32 x\n b: u32 {each("y", "7")}\n x: zero 2\n y: zero 2")
+  expect found.picture() == "4---4---2-.." and found.doubts == ["untouched  0x1000000a, 2 bytes"]
+}
+
+test "a conflict names the instruction or the hint that made the carried access" {
+  body = "{copying("b", "a", 4)} {copying("c", "b", 4)} load16 r3, [r0]\n load32 r3, [r15+a]"
+  expect analyzed(body, "a: zero 4\n b: zero 4\n c: zero 4", "0x1000000b u8").doubts[0]
+    == "conflict   0x10000000, 4 bytes: u16 at code 0x48, u32 at code 0x50, u8 at hint 1"
+}
+
+test "a table that's only copied is guessed up to a stray pointer, and may be given a count" {
+  body = "mul r1, r1, 4\n add r1, r1, a\n move r0, b\n move r2, 4\n call r0, copy\n load32 r3, [r0]\n load16 r3, [r3]"
+  data = "b: zero 4\n x: zero 2\n a: u32 x, 0, 77"
+  found = analyzed(body, data)
+  expect found.picture() == "4---2-4---4---...."
+  expect found.doubts[0]
+    == "guessed    0x10000006, 8 bytes: nothing limits the array of stride 4 at code 0x28"
+  expect analyzed(body, data, "count 0x10000006 1").doubts == ["untouched  0x1000000a, 8 bytes"]
+}
+
+test "a guess takes in only whole elements of a table that's copied" {
+  body = "mul r1, r1, 4\n add r1, r1, a\n move r0, b\n move r2, 4\n call r0, copy\n load16 r3, [r0]"
+  expect analyzed(body, "a: zero 10\n b: zero 4").picture() == "2-..2-....2-.."
+}
+
+test "nothing is carried without a constant size and two traced pointers" {
+  slip = each("move r2, r3", "move r1, 4", "move r0, 0", "load16 r1, [r15+b]")
+  body = "band r3, r2, 3\n move r0, b\n move r1, a\n move r2, 2\n {slip}\n call r0, copy\n load16 r3, [r15+b]"
+  expect analyzed(body, "a: zero 2\n b: zero 2").doubts == [
+    "copied     code 0x30 may move fields that aren't converted",
+    "untouched  0x10000000, 2 bytes",
+  ]
+}
