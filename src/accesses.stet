@@ -122,6 +122,17 @@ pub fn Accesses.agreed_width(self, at: Size) -> Width? {
   width
 }
 
+// Whether an access has bytes on both sides of this offset.
+pub fn Accesses.is_cut_at(self, at: Int) -> Bool {
+  claim result == any i: Int, w: Int { @is_known(i, w) and i < at < i + w }
+
+  at > 0
+    and (@is_known(at - 1, 2)
+      or @is_known(at - 1, 4)
+      or @is_known(at - 2, 4)
+      or @is_known(at - 3, 4))
+}
+
 // Counts the different accesses that include this byte.
 fn Accesses.count_covering(self, at: Int) -> Int {
   require 0 <= at <= 1 << 57

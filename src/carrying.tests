@@ -89,3 +89,62 @@ test "nothing is carried without a constant size and two traced pointers" {
     "untouched  0x10000000, 2 bytes",
   ]
 }
+
+test "an access that either end cuts isn't carried, and each call that cuts one is listed once" {
+  reads = "load32 r3, [r15+b]\n load16 r3, [r15+b+4]\n load16 r3, [r15+b+6]"
+  found = analyzed(
+    copying("b+2", "a+2", 5)
+      + copying("b+2", "a+2", 4)
+      + copying("b+4", "a+4", 2)
+      + copying("b+1", "a", 0)
+      + reads,
+    "a: zero 8\n b: zero 8",
+  )
+  expect found.picture() == "....2-..4---2-2-"
+  expect found.doubts.filter(line => not line.starts_with("untouched")) == [
+    "copied     code 0x20 may move fields that aren't converted",
+    "copied     code 0x40 may move fields that aren't converted",
+  ]
+}
+
+test "an access that was carried or hinted may be cut too" {
+  body = copying("b", "a", 1) + copying("c", "b", 2)
+  expect analyzed(
+    body,
+    "a: zero 2\n b: zero 2\n c: zero 2",
+    "{each("0x10000002", "0x10000004")} u16",
+  ).doubts[0] == "copied     code 0x20 may move fields that aren't converted"
+}
+
+test "a copy that leaves the data is listed, and carries what's inside" {
+  size = each(6, 0x1000_0000, -1)
+  found = analyzed(
+    copying("b", "a", size) + "load16 r3, [r0]\n load16 r3, [r0+4]",
+    "b: zero 6\n a: zero 5",
+  )
+  expect found.picture() == "2-..2-2-..."
+    and found.doubts[0] == "outside    code 0x20 reaches outside the data"
+}
+
+test "a pointer that's handed in as a number is untraced, but a null one isn't" {
+  route = each(
+    "move r1, 8\n call r0, inner",
+    "load32 r1, [r15+8]\n call r0, inner",
+    "add r1, r15, 8\n call r0, outer",
+  )
+  rest =
+    "ret 0\n inner: func 2\n move r0, b\n move r2, 2\n call r0, copy\n load16 r3, [r0]\n ret 0\n"
+      + "outer: func 2\n load32 r1, [r1+4]\n call r0, inner"
+  doubts = analyzed("{route}\n {rest}", "b: zero 2").doubts
+  expect doubts.size == 2 and doubts[1].starts_with("untraced")
+  expect doubts[0] == "copied     code 0x38 may move fields that aren't converted"
+  expect analyzed("move r1, 0\n call r0, inner\n {rest}", "b: zero 2").doubts.is_empty()
+}
+
+test "a source that's stray or blurred is listed as that" {
+  rest = "move r0, b\n move r2, 2\n call r0, copy\n load16 r3, [r0]"
+  expect analyzed("load32 r1, [r15+a]\n {rest}", "a: u32 5\n b: zero 2").doubts
+    == ["stray      0x10000000, 4 bytes: a pointer that leads outside the data"]
+  expect analyzed("band r1, r1, 10\n add r1, r1, a\n {rest}", "a: zero 12\n b: zero 2").doubts
+    == ["blurred    code 0x28 may skip some of the elements that it's taken to reach"]
+}

@@ -1,5 +1,6 @@
 // Lists the places that a person should look at before trusting the converted data.
 import ./accesses { Width }
+import ./copies
 import ./hints
 import ./machine { Site }
 import ./placement { Placement }
@@ -18,7 +19,7 @@ data Doubt { reason: Reason, bytes: Series }
 // Returns a line for each doubt, or for each series of doubts that repeat.
 pub fn list(found: Placement) -> List<Text> {
   var lines = found.unused_hints().map(line => "unused     hint {line} fits no array")
-  for site in found.copies.uncarried {
+  for site in in_order(copies.incomplete(found)) {
     lines.push("copied     {code(site)} may move fields that aren't converted")
   }
 
@@ -30,7 +31,7 @@ pub fn list(found: Placement) -> List<Text> {
     lines.push("blurred    {code(site)} may skip some of the elements that it's taken to reach")
   }
 
-  for site in dereferenced_sites(found, found.outside.keys()) {
+  for site in in_order(dereferenced_sites(found, found.outside.keys()) + copies.outside(found)) {
     lines.push("outside    {code(site)} reaches outside the data")
   }
 
@@ -46,9 +47,7 @@ fn Witness.text(self) -> Text {
 }
 
 fn untraced_sites(found: Placement) -> List<Site> {
-  var sites = (found.untraced + dereferenced_sites(found, found.numbers)).sorted()
-  sites.dedup()
-  sites
+  in_order(found.untraced + dereferenced_sites(found, found.numbers))
 }
 
 fn dereferenced_sites(found: Placement, uses: [(Site, TypeId)]) -> List<Site> {
@@ -57,6 +56,10 @@ fn dereferenced_sites(found: Placement, uses: [(Site, TypeId)]) -> List<Site> {
     if found.types.is_dereferenced(id) { sites.push(site) }
   }
 
+  in_order(sites)
+}
+
+fn in_order(take sites: List<Site>) -> List<Site> {
   sites.sort()
   sites.dedup()
   sites
