@@ -4,6 +4,7 @@ import server/scenarios {
   CommandResult, check_all_or_nothing, main_host, read_file_bytes, run_command, write_file,
 }
 import system { FakeDisk }
+import ./emulator
 import ./helpers { dungeon }
 
 // Runs a test's commands on a machine that has the example game's code and data.
@@ -193,4 +194,192 @@ test "data that ends on or around the end of a part is converted to its last byt
     expect run_command("apply layouts level -o out") == CommandResult {}
     expect contents("out") == expected
   })
+}
+
+const templates = """
+  func 0
+    move r0, player
+    move r1, 12
+    call r0, clear
+    load8 r1, [r15+kind]
+    band r1, r1, 1
+    mul r1, r1, 12
+    add r1, r1, kinds
+    move r0, staging
+    move r2, 12
+    call r0, copy
+    move r1, r0
+    move r0, player
+    call r0, copy
+    load32 r3, [r15+player]
+    out r3
+    load16 r3, [r15+player+4]
+    out r3
+    load8 r3, [r15+player+6]
+    out r3
+    load32 r4, [r15+player+8]
+    load16 r3, [r4]
+    out r3
+    load16 r3, [r4+2]
+    out r3
+    load16 r3, [r15+scores]
+    out r3
+    load16 r3, [r15+scores+2]
+    out r3
+    move r0, saved
+    move r1, scores
+    move r2, 4
+    call r0, copy
+    move r0, scores
+    move r1, 4
+    call r0, clear
+    ret 0
+  copy: func 3
+    move r4, r0
+    add r2, r2, r1
+  byte: load8 r3, [r1]
+    store8 r3, [r4]
+    add r4, r4, 1
+    add r1, r1, 1
+    blt r1, r2, byte
+    ret r0
+  clear: func 2
+    move r4, r0
+    add r1, r1, r0
+  wipe: store8 r15, [r4]
+    add r4, r4, 1
+    blt r4, r1, wipe
+    ret r0
+  kinds: u32 1000
+    u16 20
+    u8 7, 65
+    u32 sword
+    u32 2000
+    u16 30
+    u8 9, 66
+    u32 axe
+  staging: zero 12
+  player: zero 12
+  sword: u16 3, 4
+  axe: u16 5, 6
+  scores: u16 100, 200
+  saved: zero 4
+  kind: u8 1
+  """
+
+const templates_report = """
+  globals
+    0x10000024  u32
+    0x10000028  u16
+    0x1000002a  u8
+    0x1000002c  pointer to record1
+    0x10000038  u16
+    0x1000003a  u16
+    0x10000040  u8
+
+  record1, in 2 places from 0x10000030
+    +0    u16
+    +2    u16
+
+  doubts
+    untouched  0x10000007, 1 byte, 4 times, every 12
+    untouched  0x1000003c, 4 bytes
+
+  18 fields to swap, 52 of 65 bytes
+
+  """
+
+const headers = """
+  func 0
+    move r0, header
+    move r1, first
+    move r2, 6
+    call r0, copy
+    load32 r3, [r15+header]
+    out r3
+    load32 r3, [r15+header+4]
+    out r3
+    load16 r3, [r15+first]
+    out r3
+    move r0, price
+    move r1, second
+    load8 r2, [r15+size]
+    call r0, copy
+    load32 r3, [r15+price]
+    out r3
+    move r4, price
+    move r5, price+4
+  wipe: store8 r15, [r4]
+    add r4, r4, 1
+    blt r4, r5, wipe
+    ret 0
+  copy: func 3
+    move r4, r0
+    add r2, r2, r1
+  byte: load8 r3, [r1]
+    store8 r3, [r4]
+    add r4, r4, 1
+    add r1, r1, 1
+    blt r1, r2, byte
+    ret r0
+  first: u32 1000, 2000
+  header: zero 8
+  second: u32 3000
+  price: zero 4
+  size: u8 4
+  """
+
+const headers_report = """
+  globals
+    0x10000000  u16
+    0x10000008  u32
+    0x1000000c  u32
+    0x10000014  u32
+    0x10000018  u8
+
+  doubts
+    copied     code 0x20 may move fields that aren't converted
+    copied     code 0x70 may move fields that aren't converted
+    conflict   0x10000000, 4 bytes: u32 at code 0x28, u16 at code 0x48
+    untouched  0x10000004, 4 bytes
+    untouched  0x10000010, 4 bytes
+
+  3 fields to swap, 12 of 25 bytes
+
+  """
+
+test "a template that's only read through its copies is converted" with scenarios {
+  scenarios.run(
+    main,
+    autostart: false,
+    files: [("game.s", templates), ("hints", "copy 0x128\nfill 0x170 ; clear\n")],
+    () => {
+      expect run_command("assemble game.s --code code --data level") == CommandResult {}
+      expect run_command("convert code level --hints hints --out converted --save-layouts layouts")
+        == CommandResult { stdout: templates_report }
+      expect emulator.run(contents("code"), contents("converted"), true, 1000)
+        == emulator.run(contents("code"), contents("level"), false, 1000)
+      expect run_command("apply layouts converted --out back") == CommandResult {}
+      expect contents("back") == contents("level")
+    },
+  )
+}
+
+test "copies that can't be carried are listed, and a wrong offset is refused" with scenarios {
+  scenarios.run(
+    main,
+    autostart: false,
+    files: [
+      ("game.s", headers),
+      ("hints", "fill 0x98\n\ncopy 184\n"),
+      ("wrong", "count 0x10000004 3\nfill 0x8\n"),
+    ],
+    () => {
+      expect run_command("assemble game.s --code code --data level") == CommandResult {}
+      expect run_command("infer code level --hints hints")
+        == CommandResult { stdout: headers_report }
+      expect run_command("infer code level --hints wrong")
+        == refusal(1, "line 2 of the hints: fill needs the code offset of a func or a store")
+    },
+  )
 }
