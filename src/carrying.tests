@@ -1,13 +1,13 @@
 import ./analysis { Analysis }
 import ./assembler
+import ./helpers { compared }
 
 // Analyzes a function that may call `copy`, and its data.
 fn analyzed(body: Str, data: Str, more_hints: Str = "") -> Analysis {
   game = assembler.assemble(
     "func 3\n {body}\n ret 0\n copy: func 3\n load8 r3, [r1]\n store8 r3, [r0]\n ret r0\n {data}"
   )
-  given = hints.parse("{more_hints}\ncopy {game.code.size - 32}", game.code, game.data.size)
-  analysis.analyze(analysis.infer(game.code, game.data.size, hints: given), game.data)
+  compared(game.code, game.data, "{more_hints}\ncopy {game.code.size - 32}")
 }
 
 fn copying(to: Str, from: Str, size: Int) -> Text {

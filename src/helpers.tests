@@ -33,7 +33,12 @@ pub fn compared(code: [u8], data: [u8], hinted: Str = "") -> Analysis {
   given = hints.parse(hinted, code, data.size)
   found = analysis.analyze(analysis.infer(code, data.size, piece_size: 512, hints: given), data)
   plain = plain_analysis.analyze(plain_machine.decode(code), data, plain_hints.parse(hinted))
-  expect found.report() == plain.report()
+  if given.routines.any((_, routine) => routine is :copies) {
+    expect without_conflicts(found.report()) == without_conflicts(plain.report())
+  } else {
+    expect found.report() == plain.report()
+  }
+
   expect swaps_file.encode(found.swaps) == plain_swaps_file.encode(plain.swaps)
   expect found.swaps.convert(data) == plain.swaps.convert(data)
   found
@@ -49,6 +54,11 @@ pub fn report(source: Str, hinted: Str = "") -> Text {
   }
 
   found.report()
+}
+
+// The plain version doesn't name the instruction that made a carried access.
+fn without_conflicts(text: Str) -> Text {
+  text.lines().filter(line => not line.starts_with("  conflict")).join("\n")
 }
 
 pub fn without_code_offsets(text: Str) -> Text {

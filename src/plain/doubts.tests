@@ -1,5 +1,6 @@
 // Lists the places that a person should look at before trusting the converted data.
 import ./accesses { Stretch, Width }
+import ./inference { Call }
 import ./machine { Site }
 import ./placement { Placement }
 import ./series { Range }
@@ -20,6 +21,12 @@ pub fn list(found: Placement) -> List<Text> {
     }
   }
 
+  for site in (
+    found.uncarried + found.calls.filter(call => is_incomplete(found, call)).map(call => call.site)
+  ).sorted() {
+    lines.push("copied     {code(site)} may move fields that aren't converted")
+  }
+
   for site in untraced_sites(found) {
     lines.push("untraced   {code(site)} uses or passes on an address that's worked out as a number")
   }
@@ -28,7 +35,7 @@ pub fn list(found: Placement) -> List<Text> {
     lines.push("blurred    {code(site)} may skip some of the elements that it's taken to reach")
   }
 
-  for site in dereferenced_sites(found, found.outside.keys()) {
+  for site in (dereferenced_sites(found, found.outside.keys()) + overruns(found)).sorted() {
     lines.push("outside    {code(site)} reaches outside the data")
   }
 
@@ -43,6 +50,37 @@ pub fn list(found: Placement) -> List<Text> {
 }
 
 fn code(site: Site) -> Text { "code 0x{(Int(site) * machine.instruction_size).hex(1)}" }
+
+fn is_incomplete(found: Placement, call: Call) -> Bool {
+  for to in found.targets(call.to) {
+    for end in [to, to + call.size] {
+      for (back, width) in [(1, 2), (1, 4), (2, 4), (3, 4)] {
+        if found.accesses.is_known(end - back, width) { return true }
+      }
+    }
+  }
+
+  var numbers = Set.of(found.numbers.map(((_, id)) => found.types.root(id))), size = 0
+  while replace(edit size, numbers.size) < numbers.size {
+    for id in numbers.keys() {
+      for _, link in found.types.members(id) { _ = numbers.add(found.types.root(link.child)) }
+    }
+  }
+
+  [call.to, call.from].any(
+    end => found.targets(end).is_empty() and numbers.has(found.types.root(end.0))
+  )
+}
+
+// Returns the copies that leave the data, unless they're listed for an array that does.
+fn overruns(found: Placement) -> List<Site> {
+  listed = dereferenced_sites(found, found.outside.keys())
+  found.calls.filter_map(call => {
+    starts = found.targets(call.to) + found.targets(call.from)
+    is_inside = starts.all(at => 0 <= at <= found.accesses.size() - call.size)
+    if is_inside or listed.has(call.site) { none } else { call.site }
+  })
+}
 
 fn untraced_sites(found: Placement) -> List<Site> {
   var sites = (found.untraced + dereferenced_sites(found, found.numbers)).sorted()
@@ -99,7 +137,8 @@ fn range_of(stretch: Stretch) -> Range {
   Range { start: stretch.start, size: stretch.end - stretch.start }
 }
 
-// For each conflict, finds an instruction for each width and alignment that it's accessed with.
+// For each conflict, finds an instruction for each width and alignment that it's accessed with. It
+// leaves out carried accesses, since several instructions may have an equal claim to one.
 fn find_witnesses(found: Placement, conflicts: [Stretch]) -> List<List<Witness>> {
   var witnesses = List.filled(conflicts.size, List<Witness>())
   var instructions = List.filled(conflicts.size, List<(Site, Int, Width)>())

@@ -18,6 +18,8 @@ pub type Fact =
   | address(offset: u32)  // It puts a constant address in a register, if only to compare with.
   | index(Use)            // It indexes a constant address, or steps from one.
   | link(Link)
+  | copies(to: Value, from: Value, size: Int)  // It calls a hinted copy.
+  | uncarried  // So does this, but the size or a pointer isn't known.
   // It uses a pointer with a limited index, and is blurred if the value of this name is scaled.
   | limited(Value, name: Base, is_pointer: Bool)
 
@@ -318,6 +320,10 @@ fn Walk.step(self, site: Site, edit registers: Registers, report: fn(Site, Fact)
       @mention(registers[0], site, report)
       registers[result] = registers[0]
     }
+    :call(result, callee) if @hints.copies.has(callee) => {
+      @report_copy(registers, site, report)
+      registers[result] = registers[0]
+    }
     :call(result, callee) => {
       for number in 0..blocks.parameter_count(@program, callee) {
         report(
@@ -366,6 +372,18 @@ fn Walk.step(self, site: Site, edit registers: Registers, report: fn(Site, Fact)
       if walk_to(registers[own], registers[other]) is some(use) { report(site, :index(use)) }
     }
     :jump(_) | :out(_) => {}
+  }
+}
+
+fn Walk.report_copy(self, registers: Registers, site: Site, report: fn(Site, Fact)) {
+  size = registers[2].value().as_number().single()
+  is_untraced = registers[..2].any(sum => sum.trust() is :lost or sum.value().base is :number)
+  if size is none or is_untraced { report(site, :uncarried) }
+  if size is some(n) and n != 0 and not is_untraced {
+    (to, from) = (@resolve(registers[0], site, report), @resolve(registers[1], site, report))
+    report(site, :copies(to, from, n.floor_mod(1 << 32)))
+  } else {
+    for pointer in registers[..2] { @mention(pointer, site, report) }
   }
 }
 

@@ -6,7 +6,12 @@ pub data Field { line: Int, at: Int, width: Width }
 
 pub data Count { line: Int, at: Int, count: Int }
 
-pub data Hints { fields: List<Field> = [], counts: List<Count> = [], fills: List<Site> = [] }
+pub data Hints {
+  fields: List<Field> = [],
+  counts: List<Count> = [],
+  fills: List<Site> = [],
+  copies: List<Site> = [],
+}
 
 pub fn parse(text: Str) -> Hints {
   var found = Hints {}
@@ -14,6 +19,7 @@ pub fn parse(text: Str) -> Hints {
     match written.cut(';').0.replace(",", " ").words().list() {
       [] => {}
       ["fill", offset] => found.fills.push(Site(number(offset) / 8))
+      ["copy", offset] => found.copies.push(Site(number(offset) / 8))
       ["count", address, count] => found.counts.push(Count {
         line: index + 1,
         at: number(address) - data_start,

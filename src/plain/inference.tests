@@ -8,6 +8,9 @@ import ./tables { Tables, Use }
 import ./types { Member, TypeId, Types }
 import ./value { Base, Value }
 
+// A call of a hinted copy. Each pointer is an offset from wherever a type lies.
+pub data Call { site: Site, to: (TypeId, Int), from: (TypeId, Int), size: Int }
+
 pub data Inference {
   data_size: Size,
   types: Types,
@@ -19,6 +22,8 @@ pub data Inference {
   numbers: List<(Site, TypeId)>,
   // The instructions whose indexes we may have taken to reach too much, with the elements' type.
   blurred: List<(Site, TypeId)> = [],
+  calls: List<Call> = [],
+  uncarried: List<Site> = [],
 }
 
 type Builder {
@@ -49,7 +54,7 @@ fn read_code(
   found = Inference { data_size, types: Types.new(), globals: [], untraced: [], numbers: [] }
   var builder = Builder { found, by_base: Map() }
   for function in program.functions {
-    if hints.fills.has(Site(function.start)) { continue }
+    if (hints.fills + hints.copies).has(Site(function.start)) { continue }
     flow.follow(
       program,
       function,
@@ -103,6 +108,8 @@ fn Builder.learn(edit self, site: Site, fact: Fact) {
   match fact {
     :load(address, width) => if @content(address, width, site) is some(content) {
       @bind(:result(site), content)
+    } else if width == 4 {
+      @assign(value.unknown_number(), @type_of(:result(site)), site)
     }
     :store(address, width, stored) => if @content(address, width, site) is some(content) {
       @assign(stored, content, site)
@@ -114,6 +121,11 @@ fn Builder.learn(edit self, site: Site, fact: Fact) {
     }
     :address(offset) => _ = @type_of(:global(offset))
     :index(use) => _ = @uses.add(use)
+    :copies(to, from, size) => {
+      call = Call { site, to: @locate(to, site), from: @locate(from, site), size }
+      @found.calls.push(call)
+    }
+    :uncarried => @found.uncarried.push(site)
     :link(link) => @links.push(link)
     :limited(pointer, name, is_pointer) => @limited.push((site, pointer, (name, is_pointer)))
   }

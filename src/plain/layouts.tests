@@ -54,7 +54,7 @@ fn Writer.lines(edit self, id: TypeId, lowest: Int?) -> List<(Int, Text)> {
   types = @found.types
   var members = List<(Member, TypeId)>(), lengths = Map<(Int, Int), Length>()
   for member, link in types.members(id) {
-    if member is not :field(..) and not types.is_dereferenced(link.child) { continue }
+    if member is not :field(..) and not types.is_accessed(link.child) { continue }
     if member is :array(offset, stride, count) {
       if not lengths.has((offset, stride.abs())) { members.push((member, link.child)) }
       edit length = lengths.get_or_insert((offset, stride.abs()), Length {})
@@ -76,7 +76,7 @@ fn Writer.lines(edit self, id: TypeId, lowest: Int?) -> List<(Int, Text)> {
     ((member, child)) => (
       member.offset(),
       match member {
-        :field(_, _) if types.is_dereferenced(child) => "pointer to {@name(child)}"
+        :field(_, _) if types.is_accessed(child) => "pointer to {@name(child)}"
         :field(_, width) => "u{8 * width}"
         :part(offset) if types.root(child) == types.root(id) =>
           "another {@name(id)}, stride {offset}"
@@ -85,6 +85,7 @@ fn Writer.lines(edit self, id: TypeId, lowest: Int?) -> List<(Int, Text)> {
           length = lengths.get((offset, stride.abs())) else panic("each array has a length")
           "{@name(child)}[{length.text()}], stride {stride.abs()}"
         }
+        :copied(..) => panic("its child is never accessed")
       },
     )
   )
@@ -102,9 +103,9 @@ fn Length.text(self) -> Text {
 // A type that's just one number doesn't need a record of its own.
 fn Writer.name(edit self, id: TypeId) -> Text {
   members = @found.types.members(id)
-  if members.size == 1 {
+  if members.count((member, _) => member is not :copied(..)) == 1 {
     for member, link in members {
-      if member is :field(0, width) and not @found.types.is_dereferenced(link.child) {
+      if member is :field(0, width) and not @found.types.is_accessed(link.child) {
         return "u{8 * width}"
       }
     }

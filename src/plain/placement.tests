@@ -4,7 +4,7 @@
 import bitset { BitSet }
 import ./accesses { Accesses, Width }
 import ./hints { Hints }
-import ./inference { Inference }
+import ./inference { Call, Inference }
 import ./machine { Site, data_start }
 import ./marks { Marks }
 import ./types { Link, PlaceId, Task, TypeId, Types }
@@ -35,6 +35,10 @@ pub type Placement {
   pub readonly numbers: List<(Site, TypeId)>,
   pub readonly blurred: List<(Site, TypeId)>,
   pub readonly hints: Hints,
+  pub readonly calls: List<Call>,
+  pub readonly uncarried: List<Site>,
+  words: Map<(Site, Int), TypeId> = Map(),      // What each word that a call copies points to.
+  carried: Set<(Site, Int, Int, Int)> = Set(),  // Each call, source, offset and width that's done.
   pub readonly places: List<Place> = [],
   pub readonly accesses: Accesses,
   // The instructions that reach outside the data, each with the type that it was looking for.
@@ -62,11 +66,19 @@ pub fn place(take found: Inference, data: [u8], hints: Hints) -> Placement {
     numbers: found.numbers,
     blurred: found.blurred,
     hints,
+    calls: found.calls,
+    uncarried: found.uncarried,
     accesses: Accesses.new(data.size),
     contents: List.filled(data.size, no_type),
     placed: Marks.new(data.size + 1),
     outermost: Marks.new(data.size + 1),
     guessing: Guessing { covered: Marks.new(data.size + 1) },
+  }
+
+  for call in found.calls {
+    for (holder, offset) in [call.to, call.from] {
+      _ = placement.types.child(holder, :copied(offset, call.size), call.site)
+    }
   }
 
   for (offset, type_id) in found.globals {
@@ -77,6 +89,8 @@ pub fn place(take found: Inference, data: [u8], hints: Hints) -> Placement {
   while placement.advance() {}
 
   for field in hints.fields { placement.accesses.note(field.at, field.width) }
+
+  while placement.carry() {}
 
   placement
 }
@@ -93,7 +107,7 @@ fn Placement.advance(edit self) -> Bool {
   } else if @unplaced.pop() is some(run) {
     @add_element(run, run.count - 1)
     if run.count > 1 { @unplaced.push(Run { ..run, count: run.count - 1 }) }
-  } else {
+  } else if not @carry() {
     return @advance_guess()
   }
 
@@ -132,7 +146,55 @@ fn Placement.apply(edit self, task: Task) {
     }
     :part(_) => @embed(task.place, task.link, at, 0, 1)
     :array(_, stride, count) => @embed(task.place, task.link, at, stride, count)
+    :copied(..) => {}
   }
+}
+
+// Returns all the offsets that a copy's pointer may lead to.
+pub fn Placement.targets(self, pointer: (TypeId, Int)) -> List<Int> {
+  @places
+    .filter(place => @types.root(place.type_id) == @types.root(pointer.0))
+    .map(place => place.offset + pointer.1)
+}
+
+// Tries every access in every destination of every copy. Returns true if anything was new.
+fn Placement.carry(edit self) -> Bool {
+  var is_new = false
+  for call in copy @calls {
+    for to in @targets(call.to) {
+      for at in max(to, 0)..min(to + call.size, @data.size) {
+        for width in [1, 2, 4] {
+          if not @accesses.is_known(at, width) or at + width > to + call.size { continue }
+          if @carry_access(call, at, at - to, width) { is_new = true }
+        }
+      }
+    }
+  }
+
+  is_new
+}
+
+fn Placement.carry_access(edit self, call: Call, at: Int, offset: Int, width: Width) -> Bool {
+  var is_new = false, word: TypeId? = none
+  if width == 4 and @content_at(at) is some(content) {
+    moved = @words.get_or_insert_by((call.site, offset), () => @types.fresh())
+    is_new = @types.is_dereferenced(content) and @types.root(content) != @types.root(moved)
+    if is_new { @types.merge(content, moved) }
+    word = moved
+  }
+
+  for from in @targets(call.from) {
+    if not 0 <= from <= @data.size - offset - width { continue }
+    if not @carried.add((call.site, from, offset, width + Int(word is not none))) { continue }
+    is_new = true
+    if word is some(moved) {
+      @add_field(from + offset, 4, moved)
+    } else {
+      @accesses.note(from + offset, width)
+    }
+  }
+
+  is_new
 }
 
 fn Placement.add_field(edit self, at: Size, width: Width, content: TypeId) {
@@ -348,7 +410,14 @@ fn Placement.start_guess(edit self, run: Run) {
 
   var reach = 1, is_leading = false
   for member, link in @types.members(run.element) {
-    reach = max(reach, member.offset() + if member is :field(_, width) { width } else { 1 })
+    reach = max(
+      reach,
+      member.offset() + match member {
+        :field(_, width) => width
+        :copied(_, size) => size
+        else => 1
+      },
+    )
     if member is not :field(..) or @types.is_dereferenced(link.child) { is_leading = true }
   }
 
@@ -443,6 +512,16 @@ fn Placement.count_own_starts(self, element: TypeId, at: Int, from: Int, to: Int
 
 // Whether each pointer field of an element at `at` would be null or lead into the data.
 fn Placement.has_sound_pointers(self, element: TypeId, at: Int) -> Bool {
+  for (site, offset), word in @words {
+    call = @calls.first_where(each => each.site == site) else panic("each word has its call")
+    if @types.root(call.from.0) != @types.root(element) or not @types.is_dereferenced(word) {
+      continue
+    }
+
+    start = at + call.from.1 + offset
+    if 0 <= start <= @data.size - 4 and not @is_null_or_address(start) { return false }
+  }
+
   @types.members(element).all((member, link) => {
     :field(offset, 4) = member else return true
     not (@types.is_dereferenced(link.child) and 0 <= at + offset <= @data.size - 4)

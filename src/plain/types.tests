@@ -16,10 +16,11 @@ pub type Member =
   | part(offset: Int)
   // The child is the elements' type. An array with no count may have a negative stride.
   | array(offset: Int, stride: Int, count: Int?)
+  | copied(offset: Int, size: Int)  // A hinted copy reads or writes these bytes.
 
 pub fn Member.offset(self) -> Int {
   match self {
-    :field(offset, _) | :part(offset) | :array(offset, _, _) => offset
+    :field(offset, _) | :part(offset) | :array(offset, _, _) | :copied(offset, _) => offset
   }
 }
 
@@ -63,9 +64,23 @@ pub fn Types.root(self, id: TypeId) -> TypeId {
 
 pub fn Types.members(self, id: TypeId) -> read Map<Member, Link> { @nodes[@root(id)].members }
 
-// Whether any load or store goes through this type or one of its parts. Every 32-bit value has a
-// type, and this is what tells a pointer from a number.
+// Whether any load, store or copy goes through this type or one of its parts. Every 32-bit value
+// has a type, and this is what tells a pointer from a number.
 pub fn Types.is_dereferenced(self, id: TypeId) -> Bool { @nodes[@root(id)].is_dereferenced }
+
+// The same, without counting copies.
+pub fn Types.is_accessed(self, id: TypeId) -> Bool {
+  var seen = Set<TypeId>(), pending: List<TypeId> = [id]
+  while pending.pop() is some(next) {
+    if not seen.add(@root(next)) { continue }
+    for member, link in @members(next) {
+      if member is :field(..) { return true }
+      pending.push(link.child)
+    }
+  }
+
+  false
+}
 
 pub fn Types.next_task(edit self) -> Task? { @tasks.pop() }
 
@@ -95,7 +110,12 @@ pub fn Types.child(edit self, id: TypeId, member: Member, site: Site) -> TypeId 
   if not @nodes[holder].places.is_empty() { panic("members are all added before any places") }
   if @nodes[holder].members.get(member) is some(link) { return link.child }
   child = @fresh()
-  if member is :field(..) { @mark_dereferenced(holder) } else { @nodes[child].holders.push(holder) }
+  if member is :field(..) | :copied(..) {
+    @mark_dereferenced(holder)
+  } else {
+    @nodes[child].holders.push(holder)
+  }
+
   @nodes[holder].members[member] = Link { child, site }
   @nodes[holder].weight += 1
   child
