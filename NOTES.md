@@ -1,7 +1,9 @@
 # Notes
 
 ## Open questions
-There are none.
+- **Should a fill that covers only part of a field be listed?** Clearing one byte of a u32 clears another
+  once it's swapped, and no doubt says so. A `fill` hint doesn't say which parameter is the size, so for
+  now it's trusted to cover whole fields.
 
 ## Rules that must always hold
 1. A field is swapped only when every known access agrees on its position and width, and then it's
@@ -9,8 +11,8 @@ There are none.
 2. Conflicting or untouched bytes stay as they are, and every one of them is listed.
 3. Converting twice with the same layouts restores the original data exactly.
 4. If the only doubts are untouched bytes, the game does on the new machine what it did on the old
-   one, given the assumptions below, so long as any hints are true and no `table[id - 1]` reaches
-   before its table.
+   one, given the assumptions below, so long as any hints are true, each fill covers whole fields, and
+   no `table[id - 1]` reaches before its table.
 5. Layouts and strides are inferred in nearly linear time, with or without hints.
 6. Damaged input is refused with a message, and the input files are never overwritten.
 7. How the code spells its index arithmetic doesn't change which bytes are swapped, unless a doubt says

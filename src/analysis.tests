@@ -3,6 +3,7 @@ import random { Rng }
 import ./assembler
 import ./emulator
 import ./helpers { compared, dungeon }
+import ./hints
 
 test "the example prints the same on the new machine, but only once it's converted" {
   game = assembler.assemble(dungeon)
@@ -193,5 +194,60 @@ test "no constant, however extreme, stops the analysis" (seed: u64) {
     game = assembler.assemble("{source} ret r0\n d: u32 d, d+4, d+16, -1")
     swaps = compared(game.code, game.data).swaps
     expect swaps.convert(swaps.convert(game.data)) == game.data
+  }
+}
+
+// Hints for a game whose last function has three parameters. They needn't be true.
+fn any_hints(edit rng: Rng, game: assembler.Game) -> Text {
+  var hinted = "{["copy", "copy", "fill"][rng.below(3)]} {game.code.size - 16}\n"
+  for _ in 0..rng.below(4) {
+    address = machine.data_start + 4 * rng.below(4)
+    if not hinted.contains("count {address}") {
+      hinted.add("count {address} {rng.between(1, 9)}\n")
+    }
+  }
+
+  for offset in 0..game.code.size by 8 {
+    if game.code[offset] is 0x30..=0x32 and rng.chance(0.3) { hinted.add("fill {offset}\n") }
+  }
+
+  hinted + "{machine.data_start + rng.below(12)} u{8 << rng.below(3)}"
+}
+
+test "no hints, however wrong, stop the analysis of a tangled or extreme game" (seed: u64) {
+  var rng = random.new(seed)
+  for _ in 0..40 {
+    var source = tangled_game(edit rng)
+    if rng.chance(0.3) {
+      source = "f: func 2\n"
+      for line in 0..10 { source.add("l{line}: {extreme_instruction(edit rng)}\n") }
+      source.add("ret r0\n d: u32 d, d+4, d+16, -1\n")
+    }
+
+    for r in 0..3 {
+      size = if rng.chance(0.8) {
+        "{rng.below(20)}"
+      } else {
+        copy extremes[rng.below(extremes.size)]
+      }
+
+      source = source.replace("call r{r},", "move r2, {size}\n call r{r}, routine\n call r3,")
+    }
+
+    game = assembler.assemble("{source} routine: func 3\n ret 0")
+    hinted = any_hints(edit rng, game)
+    trace("{source}\n{hinted}")
+    given = hints.parse(hinted, game.code, game.data.size)
+    found = analyze(infer(game.code, game.data.size, hints: given), game.data)
+    expect found.swaps.convert(found.swaps.convert(game.data)) == game.data
+
+    // The plain version follows carried pointers in another order. In a tangle, that decides the
+    // lengths of guesses that overlap, and the order of two lines for one offset.
+    if hinted.starts_with("fill") {
+      _ = compared(game.code, game.data, hinted)
+    } else if not found.doubts.any(line => line.starts_with("guessed")) {
+      plain = helpers.plainly(game.code, game.data, hinted)
+      expect found.swaps.convert(game.data) == plain.swaps.convert(game.data)
+    }
   }
 }

@@ -3,7 +3,8 @@
 
 pub data Trace {
   outputs: List<u32> = [],
-  accesses: List<(Int, Int)> = [],  // Each one's offset in the data and width.
+  accesses: List<(Int, Int)> = [],         // Each one's offset in the data and width.
+  calls: List<(u32, u32, u32, u32)> = [],  // Each one's target, r0, r1 and r2.
   // Whether it worked out a number of 2^30 or more, of either sign.
   is_near_wrapping: Bool = false,
   is_finished: Bool = false,  // It's false if the game ran out of steps or left the data.
@@ -26,6 +27,7 @@ pub fn run(code: [u8], data: [u8], is_little_endian: Bool, max_steps: Int) -> Tr
         r[frame.result] = x
       }
       0x03 => {
+        trace.calls.push((constant, r[0], r[1], r[2]))
         frames.push(Frame { registers: r, resume_at: pc, result: a })
         pc = constant
       }

@@ -21,20 +21,25 @@ pub fn with_placement<T: Owned>(source: Str, look: fn(Placement) -> T) -> T {
 }
 
 // Returns the offset and width of each access that the analysis finds, in order.
-pub fn known_accesses(code: [u8], data: [u8]) -> List<(Int, Int)> {
-  known = placement.place(analysis.infer(code, data.size), data).accesses
+pub fn known_accesses(code: [u8], data: [u8], hinted: Str = "") -> List<(Int, Int)> {
+  given = hints.parse(hinted, code, data.size)
+  known = placement.place(analysis.infer(code, data.size, hints: given), data).accesses
   List
     .filled_by(3 * data.size, i => (i / 3, 1 << (i % 3)))
     .filter(((at, width)) => known.is_known(at, width))
+}
+
+pub fn plainly(code: [u8], data: [u8], hinted: Str) -> plain_analysis.Analysis {
+  plain_analysis.analyze(plain_machine.decode(code), data, plain_hints.parse(hinted))
 }
 
 // Analyzes a game, and checks that the plain version gives the same report, layouts and data.
 pub fn compared(code: [u8], data: [u8], hinted: Str = "") -> Analysis {
   given = hints.parse(hinted, code, data.size)
   found = analysis.analyze(analysis.infer(code, data.size, piece_size: 512, hints: given), data)
-  plain = plain_analysis.analyze(plain_machine.decode(code), data, plain_hints.parse(hinted))
+  plain = plainly(code, data, hinted)
   if given.routines.any((_, routine) => routine is :copies) {
-    expect without_conflicts(found.report()) == without_conflicts(plain.report())
+    expect in_any_order(found.layouts, found.doubts) == in_any_order(plain.layouts, plain.doubts)
   } else {
     expect found.report() == plain.report()
   }
@@ -56,9 +61,15 @@ pub fn report(source: Str, hinted: Str = "") -> Text {
   found.report()
 }
 
-// The plain version doesn't name the instruction that made a carried access.
-fn without_conflicts(text: Str) -> Text {
-  text.lines().filter(line => not line.starts_with("  conflict")).join("\n")
+// The plain version carries accesses in another order, so its types merge in another order too.
+// That decides which of several instructions is named, and the order of two lines for one offset.
+fn in_any_order(layouts: Str, doubts: [Text]) -> (List<Text>, List<Text>) {
+  var lines = doubts.filter(line => not line.starts_with("conflict")).map(line => {
+    if line.starts_with("outside") { Text("outside") } else { without_code_offsets(line) }
+  })
+
+  lines.dedup()
+  (layouts.split_text("\n\n").map(record => record.lines().sorted().join("\n")), lines)
 }
 
 pub fn without_code_offsets(text: Str) -> Text {
