@@ -18,21 +18,59 @@ type Carrying {
   sites: SortedMap<(u32, u8), Site> = SortedMap.new(),
 }
 
-// This has to come before any other places.
-fn Placement.add_copies(edit self) {
-  // Of the copies between two pointers, the longest carries all that the others would.
-  var longest = Map<(TypeId, Int, TypeId, Int), (Site, Int)>()
-  for index, (site, to) in @copies.destinations {
-    from = @copies.sources[index].1
-    key = (@types.root(to.holder), to.offset, @types.root(from.holder), from.offset)
-    edit known = longest.get_or_insert(key, (site, to.size))
-    if to.size > known.1 { known = (site, to.size) }
+// A copy writes start..end of one type, and reads `distance` bytes further into another.
+type Move { site: Site, to: TypeId, from: TypeId, distance: Int, start: Int, end: Int }
+
+// Every constant address is given as an offset from the first, so that their copies can be joined.
+fn Placement.moves(self) -> List<Move> {
+  addresses = Map.of(@globals, ((offset, id)) => (id, Int(offset)))
+  ends = (@copies.destinations + @copies.sources).map(((_, window)) => {
+    address = addresses.get(window.holder) else return (@types.root(window.holder), window.offset)
+    (@globals[0].1, address - @globals[0].0 + window.offset)
+  })
+
+  List.filled_by(@copies.sources.size, index => {
+    (site, window) = @copies.sources[index]
+    ((to, start), (from, offset)) = (ends[index], ends[@copies.sources.size + index])
+    Move { site, to, from, distance: offset - start, start, end: start + window.size }
+  })
+}
+
+// Makes one move of those that overlap, so that their accesses are carried just once.
+fn joined(take moves: List<Move>) -> List<Move> {
+  moves.sort_by(move => (Int(move.to), Int(move.from), move.distance, move.start))
+  var all = List<Move>()
+  for move in moves {
+    if edit all.last() is some(last) and last.can_join(move) {
+      last.end = max(last.end, move.end)
+    } else {
+      all.push(move)
+    }
   }
 
+  all
+}
+
+// A source that starts before its pointer may be outside the data, and then carries nothing.
+fn Move.can_join(self, next: Move) -> Bool {
+  // Joining them carries no access that both would cut.
+  claim every at: Int, width: Width {
+    if result and @start <= at and at + width <= max(@end, next.end) {
+      at + width <= @end or (next.start <= at and at + width <= next.end)
+    }
+  }
+
+  (@to, @from, @distance) == (next.to, next.from, next.distance)
+    and (next.start == @start or (@start + @distance >= 0 and next.start <= @end - 3))
+}
+
+// This has to come before any other places.
+fn Placement.add_copies(edit self) {
+  if @copies.sources.is_empty() { return }
   var written = List<TypeId>()
-  for (to, to_offset, from, from_offset), (site, size) in longest {
-    written.push(@types.child(to, :destination(to_offset, size), site))
-    @carrying.sources.push(@types.child(from, :source(from_offset, size), site))
+  for Move { site, to, from, distance, start, end } in joined(@moves()) {
+    written.push(@types.child(to, :destination(start, end - start), site))
+    @carrying.sources.push(@types.child(from, :source(start + distance, end - start), site))
   }
 
   @whereabouts.grow_to(@types.count(), Whereabouts {})

@@ -148,3 +148,17 @@ test "a source that's stray or blurred is listed as that" {
   expect analyzed("band r1, r1, 10\n add r1, r1, a\n {rest}", "a: zero 12\n b: zero 2").doubts
     == ["blurred    code 0x28 may skip some of the elements that it's taken to reach"]
 }
+
+test "copies that overlap carry just what each would alone" {
+  (start, size) = (each(0..8), each(1..8))
+  reads = "load32 r3, [r15+b+{each(0..5)}]\n"
+  both = analyzed(
+    copying("b+1", "a+1", 4) + copying("b+{start}", "a+{start}", size) + reads,
+    "a: zero 16\n b: zero 16",
+  )
+  alone = [copying("b+1", "a+1", 4), copying("b+{start}", "a+{start}", size)].map(
+    call => analyzed(call + reads, "a: zero 16\n b: zero 16").picture()
+  )
+
+  expect both.picture() == alone.max()
+}

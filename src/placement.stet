@@ -13,7 +13,7 @@ import ./accesses { Accesses, Starts, Width }
 import ./cells { cell_size, cells_per_band }
 import ./coverage { Coverage }
 import ./hints { Hints }
-import ./inference { Copies, Inference, Window }
+import ./inference { Copies, Inference }
 import ./machine { Site, data_start }
 import ./marks { Grid, Marks }
 import ./offsets { Offsets }

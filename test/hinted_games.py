@@ -69,6 +69,13 @@ def slide(size):
     return copy(0, 8, size - 8) + read(START), COPY, records(size // 8)
 
 
+def shifts(size):
+    """The same, by many long copies that overlap."""
+    calls = size // 32 - 2
+    code = [step for i in range(calls) for step in copy(8 * i, 8 * i + 8, size - 8 * calls)]
+    return code + read(START), COPY, records(size // 8)
+
+
 def buffers(size):
     """Many long copies overlap, but only one record is read, and it's in none of them."""
     code = [step for i in range(size // 32 - 2) for step in copy(8 + i, size // 4 + 2 * i, size // 2)]

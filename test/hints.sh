@@ -3,7 +3,7 @@
 # each pair of places, for each call at each place, or for each byte that's copied.
 set -eu
 
-for shape in relay spawns prefabs saves slide buffers settled; do
+for shape in relay spawns prefabs saves slide shifts buffers settled; do
   echo "$shape"
   python3 -B "$(dirname "$0")/hinted_games.py" "$shape" 16777216
   timeout 120 "$PROGRAM" convert code big --hints hints --out converted --save-layouts layouts > report
