@@ -131,17 +131,6 @@ fn Placement.carry(
   @types.merge_once_dereferenced(content else return, carried)
 }
 
-fn Placement.add_carried(edit self, at: Int, width: Width, link: Link) {
-  if not 0 <= at <= @data.size - width { return }
-  if hints.line_at(link.site) is none {
-    @add_field(at, width, link.child)
-  } else {
-    @noted.note(at, width)
-  }
-
-  @carry_back(at, width, link.site)
-}
-
 // Visits each access that's hinted or carried, with what made it.
 pub fn Placement.each_indirect(self, visit: fn(Int, Width, Site)) {
   @hints.each_field(@data.size, (at, width, site) => visit(at, width, site))

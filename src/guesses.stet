@@ -192,11 +192,21 @@ fn Placement.count_own_starts(self, element: TypeId, at: Int, from: Int, to: Int
 }
 
 // Whether each pointer field of an element at `at` would be null or lead into the data.
-fn Placement.has_sound_pointers(self, element: TypeId, at: Int) -> Bool {
-  @types.members(element).all(((member, link)) => {
-    if member is :source(start, _) { return @has_sound_pointers(link.child, at + start) }
-    :field(offset, 4) | :carried(offset, 4) = member else return true
-    not (@types.is_dereferenced(link.child) and 0 <= at + offset <= @data.size - 4)
-      or @is_null_or_address(at + offset)
+inline fn Placement.has_sound_pointers(self, element: TypeId, at: Int) -> Bool {
+  @types.members(element).all(((member, link)) => match member {
+    :field(offset, 4) => @is_sound_word(at + offset, link.child)
+    :source(offset, _) => @has_sound_carried_pointers(link.child, at + offset)
+    else => true
   })
+}
+
+fn Placement.has_sound_carried_pointers(self, source: TypeId, at: Int) -> Bool {
+  @types.members(source).all(((member, link)) => {
+    :carried(offset, 4) = member else return true
+    @is_sound_word(at + offset, link.child)
+  })
+}
+
+inline fn Placement.is_sound_word(self, at: Int, content: TypeId) -> Bool {
+  not (@types.is_dereferenced(content) and 0 <= at <= @data.size - 4) or @is_null_or_address(at)
 }

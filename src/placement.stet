@@ -66,6 +66,7 @@ pub type Placement {
   guessing: Guessing,
   counting: Counting = Counting {},
   carrying: Carrying = Carrying {},
+  has_hinted_fields: Bool = false,
   attempt: Attempt,
   latest_holder: PlaceId? = none,
   sealed: List<Table> = [],  // In order, and apart.
@@ -116,7 +117,6 @@ fn attempt_placement(take found: Inference, data: [u8], attempt: Attempt) -> Pla
 
   while placement.attempt is not :abandoned and placement.advance() {}
 
-  placement.add_hinted_fields()
   placement.finish()
   placement
 }
@@ -128,15 +128,16 @@ fn Placement.undone(take self) -> Inference {
   Inference { data_size: data.size, types, globals, untraced, numbers, blurred, hints, copies }
 }
 
-// These come last, so that they end no guess.
-fn Placement.add_hinted_fields(edit self) {
+// These come last, so that they end no guess. Returns false if they've been added already.
+fn Placement.add_hinted_fields(edit self) -> Bool {
+  if replace(edit @has_hinted_fields, true) { return false }
   given = copy @hints
   given.each_field(@data.size, (at, width, site) => {
     @noted.note(at, width)
     @carry_back(at, width, site)
   })
 
-  while @attempt is :careful and @advance() {}
+  true
 }
 
 // A hopeful attempt gives up at a conflict, since it can't name the instructions that disagree.
@@ -167,7 +168,7 @@ inline fn Placement.advance(edit self) -> Bool {
     @add_element(run, run.count - 1)
     if run.count > 1 { @unplaced.push(Run { ..run, count: run.count - 1 }) }
   } else {
-    return @advance_guess()
+    return @advance_guess() or @add_hinted_fields()
   }
 
   true
@@ -221,10 +222,10 @@ fn Placement.apply(edit self, task: Task) {
 
   at = holder.offset + task.member.offset()
   match task.member {
-    :field(_, width) => if 0 <= at <= @data.size - width {
+    :field(_, width) | :carried(_, width) => if 0 <= at <= @data.size - width {
       @add_field(at, width, task.link.child)
       @carry_back(at, width, task.link.site)
-    } else {
+    } else if task.member is :field(..) {  // For a carried one, it's the call that's listed.
       @outside.add((task.link.site, holder.type_id))
     }
     :part(_) => @embed(task.place, task.link, at, 0, 1)
@@ -233,14 +234,13 @@ fn Placement.apply(edit self, task: Task) {
     :source(..) => if 0 <= at <= @data.size {
       @add(Place { offset: u32(at), type_id: task.link.child, parent: task.place })
     }
-    :carried(_, width) => @add_carried(at, width, task.link)
   }
 }
 
 fn Placement.add_field(edit self, at: Size, width: Width, content: TypeId) {
   is_shared = @noted.is_known(at, 4)
   @noted.note(at, width)
-  if width != 4 { return }
+  if width != 4 or @has_hinted_fields { return }  // What's carried from a hint isn't a pointer.
   if @attempt is :careful {
     // Two fields in the same place hold the same pointers, whichever of them stored one.
     if @content_at(at) is some(known) { return @types.merge(known, content) }
@@ -259,7 +259,7 @@ fn Placement.add_field(edit self, at: Size, width: Width, content: TypeId) {
 // Offsets are sorted by their alignment, so that aligned fields use only a quarter of the table.
 fn Placement.content_slot(self, at: Size) -> Int { at % 4 * (@data.size / 4 + 1) + at / 4 }
 
-fn Placement.content_at(self, at: Size) -> TypeId? {
+inline fn Placement.content_at(self, at: Size) -> TypeId? {
   content = @contents[@content_slot(at)]
   if content == 0 { none } else { TypeId(content) }
 }

@@ -22,7 +22,7 @@ pub type Member =
   // One of those, which is like a field. It's the only member that's added after the places.
   | carried(offset: Int, Width)
 
-pub fn Member.offset(self) -> Int {
+pub inline fn Member.offset(self) -> Int {
   match self {
     :field(offset, _) | :part(offset) | :array(offset, _, _) => offset
     :destination(offset, _) | :source(offset, _) | :carried(offset, _) => offset
