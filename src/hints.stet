@@ -42,6 +42,10 @@ pub data Hints {
 const separators = ascii_set(" \t,")
 
 pub fn parse(text: [u8], code: [u8], data_size: Size) -> Hints fails Mistake {
+  require code.size <= max_code_size
+
+  claim never panics
+
   var found = Hints {}
   for index, written in text.lines() {
     line = index + 1
