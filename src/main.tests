@@ -81,6 +81,23 @@ test "hinted fields are saved, so apply needs no hints" with scenarios {
   })
 }
 
+const dungeon_hints: Str = embed "../examples/dungeon.hints"
+
+test "the example's hints settle its guess" with scenarios {
+  with_game(() => {
+    write_file("hints", dungeon_hints)
+    report = run_command("infer code level --hints hints").stdout
+    expect report.contains("  0x10000040  u16[4], stride 2\n") and report.ends_with("""
+      doubts
+        conflict   0x10000048, 4 bytes: u32 at code 0x80, u8 at code 0x88
+        untouched  0x10000007, 1 byte, 4 times, every 12
+
+      22 fields to swap, 64 of 76 bytes
+
+      """)
+  })
+}
+
 test "bad hints are refused, and nothing is written" with scenarios {
   with_game(() => {
     write_file("hints", "; The color.\n0x10000049 u32")

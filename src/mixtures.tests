@@ -6,6 +6,7 @@ import ./analysis
 import ./assembler
 import ./helpers { compared, dungeon }
 import ./plain/machine as plain_machine
+import ./series
 
 type Field { offset: Int, width: Int, target: Int? }
 type Table { fields: List<Field>, stride: Int, count: Int }
@@ -226,4 +227,21 @@ fn check_damaged(code: [u8], data: [u8], piece_size: Size) {
   }
 
   _ = compared(code, data)
+}
+
+test "counts for a mixture's guesses give the plain answers" (seed: u64) {
+  var rng = random.new(seed)
+  for _ in 0..10 {
+    game = assembler.assemble(mixture(edit rng))
+    var counts = Map<Text, Int>()
+    for line in compared(game.code, game.data).doubts {
+      address = (line.strip_prefix("guessed    ") else continue).cut(',').0
+      if rng.chance(0.8) { counts[address] = rng.between(1, 9) }
+    }
+
+    // A guess may start just past the data, where a hint can't.
+    _ = counts.swap_remove(series.address(game.data.size))
+    hinted = counts.map((address, count) => "count {address} {count}\n").join("")
+    expect compared(game.code, game.data, hinted).report().starts_with("globals\n")
+  }
 }
