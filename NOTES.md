@@ -90,12 +90,15 @@
 - A count is a limit like the code's own, so its last element may start just at the end of the data. It's
   used if any array fits it. A use that the code limits keeps its own length, and a record's array is
   still printed with `[?]`.
+- A pointer that steps by way of memory or a call ends with the hinted array that it's found in.
 - An address that's given to a hinted function or store is still named by the code, so it ends a guess.
 - A pointer that only a copy uses is followed, guessed, and listed as stray or blurred like any other,
   but is printed as a u32, and an array that only a copy uses isn't printed. A copy whose bytes leave
   the data is listed as outside.
 - A copy's pointer is untraced too if it's handed in as a number, and leads nowhere that's known. If it
   also leads somewhere known, accesses are carried there, and only the number is listed, as untraced.
-- A copy that cuts an access still carries the others.
+- A guess at a table that's copied takes in only elements whose copied bytes fit, and ends before one
+  whose carried pointer would be stray.
+- A conflict names a carried access's instruction only if none makes a like access there directly.
 - A word that's followed at a copy's destination points to the same type as the word at its source. One
   that's followed only at the source stays a number at the destination.

@@ -43,6 +43,8 @@ agree on, and lists the doubtful places.
 
 | Doubt | Meaning | The bytes are |
 |-|-|-|
+| unused | A `count` hint fits no array, and is ignored. | |
+| copied | A call of a hinted copy may move an access that can't be carried to its source. | |
 | conflict | The accesses disagree on position or width. | left alone |
 | untouched | No known access reaches them. | left alone |
 | guessed | The code doesn't limit an array, so it's taken to run up to the next known object. | swapped where the accesses agree |
@@ -52,11 +54,49 @@ agree on, and lists the doubtful places.
 | outside | An instruction may reach outside the data. | |
 
 The saved layouts have a line for each series of fields to swap, such as
-`0x10000000 u32, 4 times, every 12`. To settle a doubt, edit them and `apply` them to the original data.
+`0x10000000 u32, 4 times, every 12`. You can edit them and `apply` them to the original data.
 
-It exits with 0 even if there are doubts, with 1 for damaged code, source or layouts, and with 2 for a
-bad command line or a file that's too large or can't be read or written. If `convert` can't write one of
-its two files, it leaves both as they were.
+It exits with 0 even if there are doubts, with 1 for damaged code, source, hints or layouts, and with 2
+for a bad command line or a file that's too large or can't be read or written. If `convert` can't write
+one of its two files, it leaves both as they were.
+
+## Settling doubts with hints
+`infer` and `convert` take `--hints FILE`. Above, the tune's length is guessed, and nothing reads the
+last two bytes of each item. examples/dungeon.hints settles both:
+
+    count 0x10000040 4                ; The tune has four notes, with its final 0.
+    0x10000036 u16, 2 times, every 8  ; Each item has a price that this game never reads.
+
+Now `relayout infer tmp/code tmp/data --hints examples/dungeon.hints` prints the tune as `u16[4]`, and
+ends with this:
+
+    doubts
+      conflict   0x10000048, 4 bytes: u32 at code 0x80, u8 at code 0x88
+      untouched  0x10000007, 1 byte, 4 times, every 12
+
+    22 fields to swap, 64 of 76 bytes
+
+**Hints are trusted.** Nothing checks that a function copies or fills, that a fill covers whole fields,
+or that a count or a field is right, so a wrong hint can spoil the data with no doubt listed. But a hint
+never overrules a known access. One that disagrees is a conflict, and is named as `u16 at hint 6`.
+
+Each line has one hint, in any order, and a hint is named by its line's number. Numbers are decimal or
+hex, and there may be blank lines and `; comments`.
+
+| Hint | Meaning |
+|-|-|
+| `fill 0x170` | The function at this code offset sets bytes to one value. Its body is left out, calling it merges no types, and each call returns that call's r0. For a loop that's written in place, give its store's offset, and that store isn't an access. |
+| `copy 0x128` | The same, for a function that copies r2 bytes from r1 to r0. Each access in the destination's bytes also counts in the source's, wherever either pointer may lead, and pointers there are followed. That carries along chains of copies, but never from source to destination. |
+| `count 0x10000004 3` | Each array that runs forward from this address, and that nothing limits, has this many elements. It's listed as `unused` if there's no such array, or that's beyond the data. |
+| `0x1000000a u16, 3 times, every 8` | These fields count as known accesses, but end no guess. They're written as in saved layouts, and may also be `u8`, for text. |
+
+A copy's call is listed as `copied` if r2 isn't a constant or a pointer is untraced, when nothing is
+carried, or if either of its ends cuts an access, when that one isn't. Hinted and carried fields aren't
+printed among the layouts. They're swapped, counted and saved like any others, so `apply` needs no hints.
+
+The file is refused, by its line, for a malformed hint, an offset that isn't what its hint needs, a `copy`
+whose function hasn't three parameters, an address or field outside the data, a count of 0, or two hints
+that differ about one function or one count.
 
 ## Index arithmetic
 Within a function, an offset may be made by any mix of adding, subtracting, shifting left and
@@ -82,6 +122,10 @@ same layouts as `i * 12`, and `i * 12 + j * 2` gives records that each hold an a
 | Hands on an index unscaled or as a constant, or hands on two that move together. Each is taken to reach every element up to its limit. | none, or guessed if nothing limits it |
 | Loads an index from memory, however it was made, or puts a partly scaled one through an operation that isn't named above. It's taken to reach every element up to its limit. | none, or guessed if nothing limits it |
 | Subtracts from an index that nothing limits, or only a comparison of the pointer, as in `table[id - 1]`. The array starts at `table`, so the element before isn't swapped even if `id` can be 0. | none, or guessed if nothing limits it |
+
+So two indexes that move together aren't listed if the same branch chooses them and one is then masked, or
+if a loop passes its two counts to a function that limits and adds them. The elements for the pairs that
+never occur are swapped with no doubt. Listing those would also doubt pairs that are independent.
 
 ## Tables and their fields
 Code often names a field by its own address, as in `[r0+monsters+4]`. So the constant addresses that it
@@ -135,6 +179,11 @@ Inferring the layouts takes nearly linear time in the size of the code. Finding 
 takes a step for each field in each place where it lies, which is linear unless many different types
 or strides cover the same bytes. Any number of arrays of one type and stride may overlap.
 
+Hints keep both nearly linear. Carrying takes a step for each access in each place of a destination, and
+in each place of a source, and none for each pair of them. Calls share those steps if they have the same
+pointer and size, or overlap and move their bytes equally far. It's slow only if many other copies cover
+the same accessed bytes.
+
 `test/whole_game.py 1600` writes a game of 15 MB of code and 15 MB of data, in 1,600 tables. Converting
 it on four cores, with the report and the layouts, takes about 90 ms and 40 MB. A quarter of that time
 is writing and syncing the output. Each shortcut below falls back on a general method, with the same
@@ -145,6 +194,11 @@ answers:
 | outline, reading, facts | Each core reads a piece of the code at a time, and keeps only its new facts. | With the functions shuffled: 0.17 s, 60 MB |
 | skim | A function with at most one simple loop is read in one pass. | With loops that add up their fields: 0.85 s, 120 MB |
 | placement, sealed | Tables that lead only to each other are placed whole, and their pointers checked afterwards. | With records that are found under two types: 0.45 s, 85 MB |
+
+A `fill` or `copy` hint turns off the skim, and a copy also turns off the shortcut for tables and keeps
+the instruction that made each access. That game then takes about 5 times as long with a fill, and 30
+times as long and 130 MB with a copy. The largest games in test/hinted_games.py take up to 4 seconds and
+1.8 GB.
 
 Accesses are kept as bit masks, so they're compared, listed and converted 64 bytes at a time. A tiny
 game takes 6 ms.
@@ -176,6 +230,12 @@ begin, cutting them out, skimming the simple ones and decoding the others. The s
 panic, at 2^32 pointers in one piece of the code. The loops that call those steps, and the analysis of
 what they produce, are only tested on damaged code. So is that damage is refused, with the right message.
 
+Hinted and carried fields are among the recorded accesses, so the first proof above also says that none is
+swapped against another. And it's proved that no file of hints can crash their parser. What hints add and
+leave out is only tested: on hand-written games, and on random ones that copy and fill their records,
+which an emulator runs in both byte orders. There, unless a doubt says otherwise, each swapped field that
+a copy writes has to be swapped alike at its source.
+
 Finding the accesses is only tested: on hand-written games, on random planted layouts that have to be
 recovered exactly, on random spellings of index arithmetic that have to match a plain multiplication, on
 random tables whose fields are named in both ways, on random routes to the pointers into a table, on
@@ -186,5 +246,6 @@ real one, unless a doubt says otherwise. That leaves out the limits above whose 
 records of one type that are read in different ways, where NOTES.md allows more.
 
 src/plain/ keeps the analysis without its shortcuts, and the tests check that both give the same reports,
-layouts and data. The other doubts, the running time, the assembler and the refusal to overwrite an input
-are only tested too.
+layouts and data. If there are copies, that leaves out the conflicts' lines and which instruction a doubt
+names, and for tangled code it's only the data, and only if nothing is guessed. The other doubts, the
+running time, the assembler and the refusal to overwrite an input are only tested too.
