@@ -1,9 +1,7 @@
 # Notes
 
 ## Open questions
-- **Should a fill that covers only part of a field be listed?** Clearing one byte of a u32 clears another
-  once it's swapped, and no doubt says so. A `fill` hint doesn't say which parameter is the size, so for
-  now it's trusted to cover whole fields.
+None.
 
 ## Rules that must always hold
 1. A field is swapped only when every known access agrees on its position and width, and then it's
@@ -25,12 +23,15 @@
    change the layouts or the swapped bytes, so long as it also indexes the table's start.
 10. Reading a pointer in one more way never shortens the table that it points into, if it leads to
     that table's own type, unless it's read by its own address inside that table.
-11. A convert that can't write one of its files leaves the earlier output and layouts as they were.
+11. A convert that can't write one of its files leaves the earlier output, layouts and report as they were.
 12. Moving an index's scaling across a call or a return never swaps other bytes without a doubt that
     says so, unless what's handed on is a constant.
 13. If the hints are true, what a copy moves into a swapped field is swapped alike at its source, unless
     a doubt other than `untouched` says why.
 14. No hint gets a field swapped against a known access.
+15. The file that `--report` names holds exactly the report that's printed without it, and the summary's
+    numbers agree with it.
+16. The converted data and the saved layouts are the same with `--report` as without.
 
 ## Other rules
 - We assume that a constant within the data's addresses is an address, that arithmetic on addresses
@@ -76,11 +77,14 @@
 - A table's guessed line names an instruction that indexes its start, even if only a field's index is
   unlimited.
 - Only data is converted, and not code. Pointers keep their values.
-- An output may be a device but not a named pipe. The report always goes to standard output, so it
-  follows the data there after `--out /dev/stdout`.
+- An output may be a device but not a named pipe, and may not be an input or another output. That goes
+  for the report's file too. The report or its summary always goes to standard output, so it follows the
+  data there after `--out /dev/stdout`.
 - If the disk fails after a file has been replaced, its earlier contents are put back. If that fails
   too, a second message says so. What went to a device can't be taken back, and a crash may leave new
-  layouts beside the earlier output.
+  layouts beside the earlier output, or the earlier report beside either.
+- A report that goes to a device is sent before the other files are saved, so it's there even if they
+  then fail.
 - Saved layouts hold the data's size but no checksum, so that they apply to edited data too.
 - A hint may be repeated. The first mistake in the file is the one that's named, and of two hints that
   differ that's the later. `0 times` is a count of 0, and the address just past the data is outside it.
