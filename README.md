@@ -80,6 +80,10 @@ ends with this:
 or that a count or a field is right, so a wrong hint can spoil the data with no doubt listed. But a hint
 never overrules a known access. One that disagrees is a conflict, and is named as `u16 at hint 6`.
 
+A fill that covers only part of a field is trusted too, and isn't listed. The field is still swapped, so on
+the new machine the fill sets the other end of the number. Clearing the first byte of the u32 0x11223344
+leaves 0x00223344 on the old machine, but 0x11223300 on the new one.
+
 Each line has one hint, in any order, and a hint is named by its line's number. Numbers are decimal or
 hex, and there may be blank lines and `; comments`.
 

@@ -1,6 +1,7 @@
 // What hints do to a game's report and its data.
 import ./analysis
 import ./assembler
+import ./emulator
 import ./helpers { compared, dungeon, report }
 import ./hints
 import ./machine
@@ -154,6 +155,16 @@ test "a store that fills isn't an access, but its address ends a guess" {
       guessed    0x10000000, 4 bytes: nothing limits the array of stride 2 at code 0x10
       untouched  0x10000004, 4 bytes
     """)
+}
+
+test "a fill of part of a field isn't listed, and sets its other end on the new machine" {
+  game = assembler.assemble(
+    "func 0\n store8 r15, [r15+a]\n load32 r1, [r15+a]\n out r1\n ret 0\n a: u32 0x11223344"
+  )
+  found = compared(game.code, game.data, "fill 0x8")
+  expect found.doubts.is_empty()
+  expect emulator.run(game.code, game.data, false, 10).outputs == [0x0022_3344]
+  expect emulator.run(game.code, found.swaps.convert(game.data), true, 10).outputs == [0x1122_3300]
 }
 
 test "damage to a hinted function is still refused" {
