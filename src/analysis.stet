@@ -61,6 +61,8 @@ pub fn analyze(take inferred: Inference, data: [u8]) -> Analysis {
 
 pub fn Analysis.report(self) -> Text { joined(@layouts, @doubts, @swaps) }
 
+pub fn Analysis.summary(self) -> Text { with_ending("", doubts.tally(@doubts), @swaps) }
+
 pub fn report(found: Placement, swaps: Swaps) -> Text {
   (described, lines) =
     parallel.both_complete(() => layouts.describe(found), () => doubts.list(found))
@@ -68,7 +70,12 @@ pub fn report(found: Placement, swaps: Swaps) -> Text {
 }
 
 fn joined(described: Str, lines: [Text], swaps: Swaps) -> Text {
-  var text = "{described}\n{if lines.is_empty() { "no doubts" } else { "doubts" }}\n"
+  with_ending("{described}\n", lines, swaps)
+}
+
+// The report and its summary end alike, with their lines about doubts and then the totals.
+fn with_ending(take text: Text, lines: [Text], swaps: Swaps) -> Text {
+  text.add(if lines.is_empty() { "no doubts\n" } else { "doubts\n" })
   for line in lines { text.add("  {line}\n") }
 
   (fields, bytes) = swaps.totals()

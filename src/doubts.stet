@@ -16,6 +16,8 @@ type Reason = conflict(List<Witness>) | guessed(stride: Int, site: Site) | stray
 
 data Doubt { reason: Reason, bytes: Series }
 
+const label_width = 9
+
 // Returns a line for each doubt, or for each series of doubts that repeat.
 pub fn list(found: Placement) -> List<Text> {
   var lines = found.unused_hints().map(line => "unused     hint {line} fits no array")
@@ -38,6 +40,14 @@ pub fn list(found: Placement) -> List<Text> {
   for doubt in doubtful_bytes(found) { lines.push(doubt.reason.line(doubt.bytes)) }
 
   lines
+}
+
+// Returns a line for each kind of doubt in `list`'s lines, in their order, with how many it has.
+pub fn tally(lines: [Text]) -> List<Text> {
+  var counts = Map<Text, Int>()
+  for line in lines { counts.increment(line.cut(' ').0) }
+
+  counts.map((label, count) => "{label.pad_end(label_width)}  {count}")
 }
 
 fn code(site: Site) -> Text { "code 0x{(Int(site) * machine.instruction_size).hex(1)}" }
@@ -227,7 +237,7 @@ inline fn conflict_at(found: Placement, conflicts: [Range], at: Int, width: Widt
 
 fn Reason.line(self, each: Series) -> Text {
   place = "{series.address(each.first.start)}, {each.first.size.with_noun("byte", "bytes")}"
-  "{@label().pad_end(9)}  {place}{each.repeats()}{@details()}"
+  "{@label().pad_end(label_width)}  {place}{each.repeats()}{@details()}"
 }
 
 fn Reason.label(self) -> Str {

@@ -12,6 +12,12 @@ test "the example's doubts" {
   ]
 }
 
+test "a series is tallied once" {
+  expect tally(with_placement(dungeon, list)) == ["conflict   1", "guessed    1", "untouched  3"]
+}
+
+expect tally(List.filled(1234, Text("unused     hint 1 fits no array"))) == ["unused     1234"]
+
 test "accesses of one width conflict if they're out of step" {
   source = "func 0\n load16 r0, [r15+a]\n load16 r0, [r15+a+1]\n ret 0\n a: zero 3"
   expect with_placement(source, list)

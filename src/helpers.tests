@@ -33,7 +33,8 @@ pub fn plainly(code: [u8], data: [u8], hinted: Str) -> plain_analysis.Analysis {
   plain_analysis.analyze(plain_machine.decode(code), data, plain_hints.parse(hinted))
 }
 
-// Analyzes a game, and checks that the plain version gives the same report, layouts and data.
+// Analyzes a game, and checks that the plain version gives the same report, summary, layouts and
+// data.
 pub fn compared(code: [u8], data: [u8], hinted: Str = "") -> Analysis {
   given = hints.parse(hinted, code, data.size)
   found = analysis.analyze(analysis.infer(code, data.size, piece_size: 512, hints: given), data)
@@ -44,6 +45,7 @@ pub fn compared(code: [u8], data: [u8], hinted: Str = "") -> Analysis {
     expect found.report() == plain.report()
   }
 
+  expect found.summary() == plain_analysis.summary_of(found.report())
   expect swaps_file.encode(found.swaps) == plain_swaps_file.encode(plain.swaps)
   expect found.swaps.convert(data) == plain.swaps.convert(data)
   found

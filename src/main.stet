@@ -24,7 +24,8 @@ type Command =
   | assemble(source: cli.File, Assemble)  // build a game's code and data from text
 
 data Infer {
-  hints: cli.File?,  // a file of hints that settle doubts
+  hints: cli.File?,   // a file of hints that settle doubts
+  report: cli.File?,  // where to write the report, and print only a summary
 }
 
 data Convert {
@@ -43,7 +44,7 @@ data Assemble {
 }
 
 Options is cli.Cli { command as "COMMAND" }
-Infer is cli.Cli { hints as "--hints FILE" }
+Infer is cli.Cli { hints as "--hints FILE", report as "--report FILE" }
 
 Convert is cli.Cli {
   out as "-o --out", layouts as "--save-layouts", hints as "--hints FILE"
@@ -76,17 +77,15 @@ fn complain(exit_code: u8, message: Str) -> u8 {
 fn run(command: Command) {
   match command {
     :infer(code, data, options) => {
+      check_apart([code, data, options.hints], [options.report])
       Game { inferred, data: original } = read_game(code, data, options.hints)
-      io.write_stdout(analysis.analyze(inferred, original).report())
+      found = analysis.analyze(inferred, original)
+      file = options.report else return io.write_stdout(found.report())
+      io.save(file.path(), found.report())
+      io.write_stdout(found.summary())
     }
     :convert(code, data, options) => {
-      inputs: List<cli.File> = if options.hints is some(file) {
-        [code, data, file]
-      } else {
-        [code, data]
-      }
-
-      check_apart(inputs, options.out, options.layouts)
+      check_apart([code, data, options.hints], [options.out, options.layouts])
       Game { inferred, data: original } = read_game(code, data, options.hints)
       found = placement.place(inferred, original)
       swaps = Swaps.agreed_by(found.accesses)
@@ -101,7 +100,7 @@ fn run(command: Command) {
       io.write_stdout(texts[1])
     }
     :apply(layouts, data, options) => {
-      check_apart([layouts, data], options.out)
+      check_apart([layouts, data], [options.out])
       original = read_data(data.path())
       swaps = swaps_file.decode(
         io.read(layouts.path()),
@@ -113,7 +112,7 @@ fn run(command: Command) {
       save_converted(swaps, original, options.out.path(), none)
     }
     :assemble(source, options) => {
-      check_apart([source], options.code, options.data)
+      check_apart([source], [options.code, options.data])
       game = assembler.assemble(io.read_text(source.path())) catch assembler.Mistake(mistake) {
         fail Failure.damaged("{mistake}")
       }
@@ -124,16 +123,16 @@ fn run(command: Command) {
   }
 }
 
-// No output may be an input, or the other output. A save follows a link even if it leads to nothing
+// No output may be an input, or another output. A save follows a link even if it leads to nothing
 // yet, so each output's is resolved first.
-fn check_apart(inputs: [cli.File], output: cli.File, second: cli.File? = none) {
-  first_path = file_details.resolve_link(output.path())
-  for input in inputs { check_differ(first_path, input.path()) }
+fn check_apart(inputs: [cli.File?], outputs: [cli.File?]) {
+  var others = inputs.filter_map(input => input?.path())
+  for output in outputs {
+    path = file_details.resolve_link((output else continue).path())
+    for other in others { check_differ(path, other) }
 
-  second_path = file_details.resolve_link((second else return).path())
-  for input in inputs { check_differ(second_path, input.path()) }
-
-  check_differ(second_path, first_path)
+    others.push(path)
+  }
 }
 
 fn check_differ(output: Path, other: Path) {

@@ -119,6 +119,9 @@ test "no output may be an input or another output" with scenarios {
       "convert code level -o new --save-layouts new",
       "convert code level --hints game.s -o ./game.s",
       "convert code level --hints game.s -o new --save-layouts game.s",
+      "infer code level --report ./level",
+      "infer code level --report code",
+      "infer code level --hints game.s --report game.s",
       "apply code level -o level",
       "assemble game.s --code game.s --data new",
       "assemble game.s --code new --data ./new",
@@ -399,4 +402,92 @@ test "copies that can't be carried are listed, and a wrong offset is refused" wi
         == refusal(1, "line 2 of the hints: fill needs the code offset of a func or a store")
     },
   )
+}
+
+const doubtful = """
+  func 0
+    move r4, 0
+    move r5, 3
+  monster: mul r6, r4, 8
+    load32 r1, [r6+monsters]
+    load16 r1, [r6+monsters+4]
+    add r4, r4, 1
+    blt r4, r5, monster
+    load32 r1, [r15+flags]
+    load8 r1, [r15+flags+3]
+    load32 r2, [r15+lost]
+    load16 r1, [r2]
+    load8 r3, [r15+note]
+    shl r3, r3, 1
+    load16 r1, [r3+tune]
+    move r0, saved
+    move r1, flags
+    load8 r2, [r15+note]
+    call r0, copy
+    ret 0
+  copy: func 3
+    add r2, r2, r1
+  byte: load8 r3, [r1]
+    store8 r3, [r0]
+    add r0, r0, 1
+    add r1, r1, 1
+    blt r1, r2, byte
+    ret 0
+  monsters: u32 100
+    u16 7
+    u8 65, 66
+    u32 200
+    u16 8
+    u8 67, 68
+    u32 300
+    u16 9
+    u8 69, 70
+  flags: u32 0x01020304
+  lost: u32 0x20000000
+  tune: u16 440, 494, 523
+    u8 84, 85, 78, 69
+  note: u8 2
+    zero 1
+  saved: zero 4
+  """
+
+fn with_doubtful_game(scene: fn()) {
+  scenarios.run(main, autostart: false, files: [("game.s", doubtful)], () => {
+    expect run_command("assemble game.s --code code --data level") == CommandResult {}
+    write_file("hints", "copy 0xa0\ncount 0x10000000 2\n")
+    scene()
+  })
+}
+
+test "infer puts its report in place of the file's contents, and prints a summary" with scenarios {
+  with_doubtful_game(() => {
+    write_file("report", "An earlier report, which was longer.\n".repeat(100))
+    expect run_command("infer code level --hints hints --report report") == CommandResult {
+      stdout: """
+        doubts
+          unused     1
+          copied     1
+          conflict   1
+          stray      1
+          guessed    1
+          untouched  2
+
+        12 fields to swap, 32 of 48 bytes
+
+        """,
+    }
+
+    expect contents("report") == run_command("infer code level --hints hints").stdout.bytes
+  })
+}
+
+test "there's no summary if infer can't write the report" with scenarios {
+  with_game(() => {
+    expect run_command("infer code level --report missing/report")
+      == refusal(2, "missing/report: no such file or folder")
+  })
+}
+
+test "whatever fails, infer's report is whole or absent" with scenarios {
+  with_game(() => check_all_or_nothing("infer code level --report report"))
 }

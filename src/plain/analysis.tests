@@ -32,3 +32,17 @@ pub fn Analysis.report(self) -> Text {
   )
   text
 }
+
+// Works from nothing but the report's text.
+pub fn summary_of(report: Str) -> Text {
+  lines = report.lines()
+  last = lines[lines.size - 1]
+  heading = lines.find("doubts") else return "no doubts\n\n{last}\n"
+  names = lines[heading + 1..lines.size - 2].map(line => Text(line[..13]))
+  var text = "doubts\n"
+  for i, name in names {
+    if not names[..i].has(name) { text.add("{name}{names.count(other => other == name)}\n") }
+  }
+
+  "{text}\n{last}\n"
+}
