@@ -105,8 +105,38 @@ fn read_range(file: io.File, from: Size, to: Size) -> List<u8> {
 
 // Saves both files, or leaves both as they were.
 pub fn save_converted(swaps: Swaps, original: [u8], out: Path, layouts: Path?) {
-  paths: List<Path> = if layouts is some(path) { [out, path] } else { [out] }
-  undo.on_failure(paths, () => write_files(swaps, original, out, layouts))
+  undo.on_failure(paths_of(out, layouts), () => write_files(swaps, original, out, layouts))
+}
+
+// Saves the report too, or leaves every file as it was. The report is written in full before the
+// others are begun, and takes its name after them.
+pub fn save_with_report(
+  swaps: Swaps,
+  original: [u8],
+  out: Path,
+  layouts: Path?,
+  report: Path,
+  text: Str,
+) {
+  undo.on_failure(paths_of(out, layouts) + [report], () => {
+    var has_begun = false
+    file_changes.save_by_writer(report, writer => {
+      has_begun = true
+      writer.add(text)
+      writer.sync()
+      write_files(swaps, original, out, layouts)
+    }) catch error {
+      if has_begun { fail error }
+
+      // There can't be a writer for a device.
+      io.save(report, text)
+      write_files(swaps, original, out, layouts)
+    }
+  })
+}
+
+fn paths_of(out: Path, layouts: Path?) -> List<Path> {
+  if layouts is some(path) { [out, path] } else { [out] }
 }
 
 // Both files are written in full before either takes its name. The layouts take theirs first, so

@@ -6,7 +6,7 @@ import io
 import system
 import ./analysis
 import ./assembler
-import ./game_files { Game, read_data, save_converted }
+import ./game_files { Game, read_data, save_converted, save_with_report }
 import ./hints
 import ./machine
 import ./placement
@@ -32,6 +32,7 @@ data Convert {
   out: cli.File,       // where to write the converted data
   layouts: cli.File?,  // where to save the layouts, for apply
   hints: cli.File?,    // a file of hints that settle doubts
+  report: cli.File?,   // where to write the report, and print only a summary
 }
 
 data Apply {
@@ -47,7 +48,7 @@ Options is cli.Cli { command as "COMMAND" }
 Infer is cli.Cli { hints as "--hints FILE", report as "--report FILE" }
 
 Convert is cli.Cli {
-  out as "-o --out", layouts as "--save-layouts", hints as "--hints FILE"
+  out as "-o --out", layouts as "--save-layouts", hints as "--hints FILE", report as "--report FILE"
 }
 
 Apply is cli.Cli { out as "-o --out" }
@@ -85,13 +86,20 @@ fn run(command: Command) {
       io.write_stdout(found.summary())
     }
     :convert(code, data, options) => {
-      check_apart([code, data, options.hints], [options.out, options.layouts])
+      check_apart([code, data, options.hints], [options.out, options.layouts, options.report])
       Game { inferred, data: original } = read_game(code, data, options.hints)
+      (out, layouts) = (options.out.path(), options.layouts?.path())
+      if options.report is some(file) {
+        whole = analysis.analyze(inferred, original)
+        save_with_report(whole.swaps, original, out, layouts, file.path(), whole.report())
+        return io.write_stdout(whole.summary())
+      }
+
       found = placement.place(inferred, original)
       swaps = Swaps.agreed_by(found.accesses)
       texts = cores.map([Chore.save, :report], chore => match chore {
         :save => {
-          save_converted(swaps, original, options.out.path(), options.layouts?.path())
+          save_converted(swaps, original, out, layouts)
           Text()
         }
         :report => analysis.report(found, swaps)

@@ -119,6 +119,10 @@ test "no output may be an input or another output" with scenarios {
       "convert code level -o new --save-layouts new",
       "convert code level --hints game.s -o ./game.s",
       "convert code level --hints game.s -o new --save-layouts game.s",
+      "convert code level -o new --report level",
+      "convert code level -o new --report ./new",
+      "convert code level -o out --save-layouts new --report new",
+      "convert code level --hints game.s -o new --report game.s",
       "infer code level --report ./level",
       "infer code level --report code",
       "infer code level --hints game.s --report game.s",
@@ -490,4 +494,112 @@ test "there's no summary if infer can't write the report" with scenarios {
 
 test "whatever fails, infer's report is whole or absent" with scenarios {
   with_game(() => check_all_or_nothing("infer code level --report report"))
+}
+
+test "convert saves the same data and layouts with a report as without" with scenarios {
+  with_doubtful_game(() => {
+    write_file(
+      "hints",
+      """
+        copy 0xa0
+        count 0x10000020 3
+        0x10000006 u8, 3 times, every 8
+        0x10000007 u8, 3 times, every 8
+        """,
+    )
+    convert = "convert code level --hints hints"
+    expect run_command("{convert} -o out --save-layouts layouts --report report") == CommandResult {
+      stdout: """
+        doubts
+          copied     1
+          conflict   1
+          stray      1
+          untouched  2
+
+        10 fields to swap, 28 of 48 bytes
+
+        """,
+    }
+
+    printed = run_command("{convert} -o good --save-layouts good_layouts").stdout
+    expect contents("report") == printed.bytes
+    expect contents("out") == contents("good") and contents("layouts") == contents("good_layouts")
+  })
+}
+
+test "a summary says if there are no doubts" with scenarios {
+  source = "func 0\n load32 r1, [r15+score]\n out r1\n load8 r1, [r15+lives]\n out r1\n ret 0\n"
+    + "score: u32 1000\n lives: u8 3"
+  ending = "no doubts\n\n1 field to swap, 4 of 5 bytes\n"
+  report = "globals\n  0x10000000  u32\n  0x10000004  u8\n\n{ending}"
+  scenarios.run(main, autostart: false, files: [("game.s", source)], () => {
+    expect run_command("assemble game.s --code code --data level") == CommandResult {}
+    expect run_command("convert code level --report report -o out")
+      == CommandResult { stdout: ending }
+    expect run_command("infer code level") == CommandResult { stdout: report }
+    expect contents("report") == report.bytes
+  })
+}
+
+test "no report is written for damaged code or hints" with scenarios {
+  command = each("infer", "convert -o out")
+  with_doubtful_game(() => {
+    write_file("short", contents("code")[..12])
+    write_file("hints", "copy 0xa0\ncount 0x10000020 0\n")
+    expect run_command("{command} short level --report report")
+      == refusal(1, "code offset 0x8: the instruction is cut short")
+    expect run_command("{command} code level --hints hints --report report")
+      == refusal(1, "line 2 of the hints: a count can't be 0")
+    expect read_file_bytes("report") is none and read_file_bytes("out") is none
+  })
+}
+
+test "apply and assemble don't take --report" with scenarios {
+  command = each("apply layouts level -o out", "assemble game.s --code out --data other")
+  with_game(() => {
+    write_file("layouts", "layouts for 76 bytes\nend\n")
+    refused = run_command("{command} --report report")
+    expect refused.exit_code == 2 and refused.stderr.contains("--report")
+    expect read_file_bytes("out") is none and run_command(command) == CommandResult {}
+  })
+}
+
+// Converts on a disk that `spoil` has prepared. Either all three files are new and there's a
+// summary, or all are as they were and nothing is printed.
+fn check_all_or_none(has_earlier: Bool, spoil: nonblocking fn(edit FakeDisk)) -> Int {
+  names: List<Text> = ["out", "layouts", "report"]
+  good =
+    run_command("convert code level -o good_out --save-layouts good_layouts --report good_report")
+  expect good.exit_code == 0
+  if has_earlier {
+    for name in names { write_file(name, "the earlier {name}") }
+  }
+
+  before = names.map(name => read_file_bytes(name))
+  main_host().edit_disk(spoil)
+  ran = run_command("convert code level -o out --save-layouts layouts --report report")
+  after = names.map(name => read_file_bytes(name))
+  expect (ran == good and after == names.map(name => read_file_bytes("good_{name}")))
+    or (ran.exit_code == 2 and ran.stdout.is_empty() and after == before)
+  ran.exit_code
+}
+
+test "whichever call to the disk fails, a convert replaces all three files or none" with scenarios {
+  (has_earlier, passing) = (each(true, false), each(0..=150))
+  with_game(() => {
+    _ = check_all_or_none(has_earlier, disk => { disk.failing_calls = [passing] })
+
+    // The last case is beyond the last call, so every call has had its turn.
+    if passing == 150 {
+      expect main_host().edit_disk(disk => not disk.failing_calls.is_empty())
+    }
+  })
+}
+
+test "however little room there is, a convert replaces all three files or none" with scenarios {
+  (has_earlier, room) = (each(true, false), each(0, 300, 650, 700, 800, 1000))
+  with_game(() => {
+    exit_code = check_all_or_none(has_earlier, disk => { disk.free_bytes = room })
+    expect exit_code == if room == 1000 { 0 } else { 2 }
+  })
 }

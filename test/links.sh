@@ -10,7 +10,7 @@ ln level hard
 ln -s . here
 
 for name in soft hard here/level; do
-  for options in "--out $name" "--out new --save-layouts $name"; do
+  for options in "--out $name" "--out new --save-layouts $name" "--out new --report $name"; do
     exit_code=0
     "$PROGRAM" convert code level $options 2> error || exit_code=$?
     test "$exit_code" = 2
@@ -27,7 +27,8 @@ ln -s ../near below/far
 
 for pair in "new near" "near new" "new below/far" "below/far near" "here/new near"; do
   set -- $pair
-  for command in "convert code level --out $1 --save-layouts $2" "assemble game.s --code $1 --data $2"; do
+  for command in "convert code level --out $1 --save-layouts $2" \
+    "convert code level --out $1 --report $2" "assemble game.s --code $1 --data $2"; do
     exit_code=0
     "$PROGRAM" $command > report 2> error || exit_code=$?
     test "$exit_code" = 2
