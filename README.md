@@ -222,6 +222,9 @@ Proved, for any accesses that the analysis records:
   tried with each call to the disk failing in turn.
 - Every conflicting or untouched byte is in one of the report's series, under the right heading, and no
   other byte is under those headings. Printing each series as a line is only tested.
+- A summary's counts are right for the list of doubts that they're taken from: each word that begins a
+  line is counted once for each line that it begins, and no other word is. Their order, printing them,
+  and that the report's file and the converted data are the same as without `--report`, are only tested.
 - Converting twice with the same layouts restores the data exactly. The layouts that are saved are those
   that made the output. Read back unedited, they're accepted and have the same fields, so they restore
   it too. Reading layouts that a person has edited is only tested.

@@ -44,10 +44,26 @@ pub fn list(found: Placement) -> List<Text> {
 
 // Returns a line for each kind of doubt in `list`'s lines, in their order, with how many it has.
 pub fn tally(lines: [Text]) -> List<Text> {
-  var counts = Map<Text, Int>()
-  for line in lines { counts.increment(line.cut(' ').0) }
+  count_by_label(lines).map((label, count) => "{label.pad_end(label_width)}  {count}")
+}
 
-  counts.map((label, count) => "{label.pad_end(label_width)}  {count}")
+fn count_by_label(lines: [Text]) -> Map<Text, Int> {
+  // A word is there just if it begins a line, and its number is how many it begins.
+  claim every label: Text { is_counted(result, lines, label) }
+
+  var counts = Map<Text, Int>()
+  for i, line in lines {
+    invariant every label: Text { is_counted(counts, lines[..i], label) }
+
+    counts.increment(line.cut(' ').0)
+  }
+
+  counts
+}
+
+spec fn is_counted(counts: Map<Text, Int>, lines: [Text], label: Text) -> Bool {
+  count = lines.count(line => line.cut(' ').0 == label)
+  counts.get(label) == if count == 0 { none } else { count }
 }
 
 fn code(site: Site) -> Text { "code 0x{(Int(site) * machine.instruction_size).hex(1)}" }
