@@ -13,7 +13,7 @@ agree on, and lists the doubtful places.
     relayout apply tmp/layouts tmp/converted --out tmp/restored
     cmp tmp/data tmp/restored
 
-`convert` prints this, as does `relayout infer tmp/code tmp/data`, which writes no files:
+`convert` prints this, as does `relayout infer tmp/code tmp/data`, which converts nothing:
 
     globals
       0x10000000  record1[3], stride 12
@@ -58,7 +58,26 @@ The saved layouts have a line for each series of fields to swap, such as
 
 It exits with 0 even if there are doubts, with 1 for damaged code, source, hints or layouts, and with 2
 for a bad command line or a file that's too large or can't be read or written. If `convert` can't write
-one of its two files, it leaves both as they were.
+one of its files, it leaves them all as they were.
+
+## Keeping the report in a file
+A whole game's report can be very long. `infer` and `convert` take `--report FILE`, which puts the whole
+report in FILE, in place of what it held, and prints only a summary:
+
+    relayout convert tmp/code tmp/data --out tmp/converted --report tmp/report
+
+That prints:
+
+    doubts
+      conflict   1
+      guessed    1
+      untouched  3
+
+    20 fields to swap, 60 of 76 bytes
+
+Each number is how many lines of that kind the report has, so a series counts once. With no doubts, the
+summary begins `no doubts`. No report is written for damaged code or hints, and no summary is printed if
+a file can't be written. To see just the summary, give `--report /dev/null`.
 
 ## Settling doubts with hints
 `infer` and `convert` take `--hints FILE`. Above, the tune's length is guessed, and nothing reads the
@@ -223,8 +242,8 @@ Proved, for any accesses that the analysis records:
 - Every conflicting or untouched byte is in one of the report's series, under the right heading, and no
   other byte is under those headings. Printing each series as a line is only tested.
 - A summary's counts are right for the list of doubts that they're taken from: each word that begins a
-  line is counted once for each line that it begins, and no other word is. Their order, printing them,
-  and that the report's file and the converted data are the same as without `--report`, are only tested.
+  line is counted once for each line that it begins, and no other word is. Their order and printing
+  them are only tested. So is that `--report` changes neither the report, the data nor the layouts.
 - Converting twice with the same layouts restores the data exactly. The layouts that are saved are those
   that made the output. Read back unedited, they're accepted and have the same fields, so they restore
   it too. Reading layouts that a person has edited is only tested.
