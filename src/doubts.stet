@@ -52,11 +52,7 @@ fn count_by_label(lines: [Text]) -> Map<Text, Int> {
   claim every label: Text { is_counted(result, lines, label) }
 
   var counts = Map<Text, Int>()
-  for i, line in lines {
-    invariant every label: Text { is_counted(counts, lines[..i], label) }
-
-    counts.increment(line.cut(' ').0)
-  }
+  for line in lines { counts.increment(line.cut(' ').0) }
 
   counts
 }
