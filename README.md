@@ -233,34 +233,35 @@ function that keeps a sum of 8 indexes in every register, and narrows them all b
 places where paths meet. That took 14 seconds and 9 GB before tuning, and no shortcut applies to it.
 
 ## What's proved, and what's tested
-Proved, for any accesses that the analysis records:
+The proofs start from the accesses that the analysis has found, along with any that hints add. Finding
+them is only tested, so if one is missed or isn't real, the data can be wrong though all of this holds:
 - A 2- or 4-byte field is swapped exactly when it's accessed, and every access that overlaps it has
-  the same position and width. Swapping reverses its bytes, and every other byte stays as it is.
-- The parts that are written to the output are, end to end, all of that converted data. Starting the
-  file and giving it its name are only tested. So is that a failure leaves the earlier files, which is
-  tried with each call to the disk failing in turn.
-- Every conflicting or untouched byte is in one of the report's series, under the right heading, and no
-  other byte is under those headings. Printing each series as a line is only tested.
-- A summary's counts are right for the list of doubts that they're taken from: each word that begins a
-  line is counted once for each line that it begins, and no other word is. Their order and printing
-  them are only tested. So is that `--report` changes neither the report, the data nor the layouts.
-- Converting twice with the same layouts restores the data exactly. The layouts that are saved are those
-  that made the output. Read back unedited, they're accepted and have the same fields, so they restore
-  it too. Reading layouts that a person has edited is only tested.
+  the same position and width. That goes for hinted and carried fields too. Swapping reverses the
+  field's bytes, and every other byte stays as it is.
+- What's written to the output is all of that converted data, in order.
+- Every conflicting or untouched byte is in the list of doubts, under the right heading, and no other
+  byte is under those headings.
+- Given a report's lines of doubts, the summary counts each kind exactly.
+- Converting twice with the same layouts restores the data exactly. Any layouts that are saved are those
+  that made the output. If they aren't edited, `apply` reads back the same fields, so they restore it too.
 
-Those proofs are about runs that finish, and don't rule out a crash. That each command passes the right
-files from one step to the next is only tested.
+Those proofs are about runs that finish, and don't rule out a crash. The steps around them are only tested:
+- That each command passes the right things from one step to the next, and saves each file that it's asked
+  for, under the right name.
+- That a failure leaves the earlier files, which is tried with each call to the disk failing in turn.
+- Printing the report and the summary, and their order.
+- That the `--report` file holds the report that its summary counts, and that the option changes neither
+  the report, the data nor the layouts.
+- Reading layouts that a person has edited.
 
-It's also proved that no code, however damaged, can crash these steps: finding where the functions
-begin, cutting them out, skimming the simple ones and decoding the others. The skim's proof allows one
-panic, at 2^32 pointers in one piece of the code. The loops that call those steps, and the analysis of
-what they produce, are only tested on damaged code. So is that damage is refused, with the right message.
+It's also proved that no code, however damaged, can crash the first steps of reading it: finding where the
+functions begin, cutting them out, skimming the simple ones and decoding the others. The one exception is
+a skim that meets 2^32 pointers in one piece of the code. Nor can any file of hints crash their parser.
+That nothing else crashes is only tested, and so is that damage is refused, with the right message.
 
-Hinted and carried fields are among the recorded accesses, so the first proof above also says that none is
-swapped against another. And it's proved that no file of hints can crash their parser. What hints add and
-leave out is only tested: on hand-written games, and on random ones that copy and fill their records,
-which an emulator runs in both byte orders. There, unless a doubt says otherwise, each swapped field that
-a copy writes has to be swapped alike at its source.
+What hints add and leave out is only tested: on hand-written games, and on random ones that copy and fill
+their records, which an emulator runs in both byte orders. There, unless a doubt says otherwise, each
+swapped field that a copy writes has to be swapped alike at its source.
 
 Finding the accesses is only tested: on hand-written games, on random planted layouts that have to be
 recovered exactly, on random spellings of index arithmetic that have to match a plain multiplication, on
