@@ -1,5 +1,6 @@
 // Tables with text beside them. However the code spells an index or an offset, the text stays as it
 // is.
+import random { Rng }
 import ./helpers { report }
 
 test "table[id - 1] starts at the table if the load's offset subtracts" {
@@ -30,4 +31,68 @@ test "table[id - 1] starts at the table if the load's offset subtracts" {
 
     """
   expect report(source, "count 0x10000004 3").contains("u16[3], stride 2\n\ndoubts\n  untouched")
+}
+
+fn letters(count: Int) -> Text { List.filled_by(count, i => "u8 {65 + i}\n").join("") }
+
+// The widths of a record's fields, which have no gaps between them.
+fn drawn_widths(edit rng: Rng, fewest: Int) -> List<Int> {
+  List.filled_by(rng.between(fewest, 4), _ => 2 << rng.below(2))
+}
+
+fn records(widths: [Int], count: Int) -> Text {
+  widths.map(width => "u{8 * width} 1000\n").join("").repeat(count)
+}
+
+fn transfer(edit rng: Rng, width: Int, base: Str, offset: Int) -> Text {
+  sign = if offset < 0 { "" } else { "+" }
+  "{["load", "store"][rng.below(2)]}{8 * width} r9, [{base}{sign}{offset}]\n"
+}
+
+// Returns a game whose functions have `table` in r12, and the data's first line.
+fn with_table(edit rng: Rng, bodies: [Text]) -> Text {
+  route = ["move r12, table", "load32 r12, [r15+slot]", "move r12, r0"][rng.below(3)]
+  var main = "func 0\n", functions = ""
+  for i, body in bodies {
+    main.add("load32 r0, [r15+slot]\n call r0, f{i}\n")
+    functions.add("f{i}: func 2\n {route}\n {body.replace("#", "f{i}_")} ret 0\n")
+  }
+
+  "{main} ret 0\n {functions} slot:\n u32 table\n"
+}
+
+// Reaches each field of `table[r4 - 1]`. Any step may do some of the subtracting.
+fn from_one(edit rng: Rng, widths: [Int]) -> Text {
+  stride = widths.sum()
+  var code = "", field = 0
+  for width in widths {
+    early = Int(rng.chance(0.2))
+    rest = field - (1 - early) * stride
+    late = if rest < 0 and rng.chance(0.3) { rng.between(1, -rest) } else { 0 }
+    code.add(if early == 1 { "sub r0, r4, 1\n mul r0, r0, " } else { "mul r0, r4, " })
+    code.add("{stride}\n add r0, r0, r12\n sub r0, r0, {late}\n")
+    code.add(transfer(edit rng, width, "r0", rest + late))
+    field += width
+  }
+
+  code
+}
+
+test "wherever an index that counts from 1 is lowered, just its table is swapped" (seed: u64) {
+  var rng = random.new(seed)
+  for _ in 0..20 {
+    (widths, count) = (drawn_widths(edit rng, 1), rng.between(2, 5))
+    reads = from_one(edit rng, widths)
+    again = "add r4, r4, 1\n blt r4, r5, #top\n"
+    body = match rng.below(5) {
+      0 => "move r4, r1\n {reads}"
+      1 => "load8 r4, [r15+id]\n {reads}"
+      2 => "move r4, r1\n move r5, {count}\n blt r5, r4, #out\n beq r4, r15, #out\n {reads} #out:"
+      3 => "move r4, 1\n move r5, {count + 1}\n #top: {reads} {again}"
+      else => "move r4, {rng.below(2)}\n move r5, r1\n #top: {reads} {again}"
+    }
+
+    before = "id:\n {letters(rng.between(1, 20))}"
+    _ = report("{with_table(edit rng, [body])} {before} table:\n {records(widths, count)}")
+  }
 }
