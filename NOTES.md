@@ -65,6 +65,7 @@ None.
 - A constant that's added to an index moves the array's start, so `table[i + 1]` skips the first element.
   One that's added after both the address and the index is a field's offset. The report differs, but
   the bytes that a limited index reaches don't.
+- A negative offset in a load or a store counts as a `sub` just before it.
 - A guessed array ends before an address that the code or a followed pointer names, unless that's one
   of its own elements with the same type. It also ends with the element that it's inside, and before
   an element that would hold a stray pointer. It makes no difference when the type is found out.

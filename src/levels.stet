@@ -158,11 +158,14 @@ pub fn Sum.value(self) -> Value {
   @resolve((_, _, _) => {})
 }
 
-// Splits the address of a load or a store into a pointer and the offset of a field. A field may lie
-// before the pointer, which isn't the same as indexing before the start.
+// Splits the address of a load or a store into a pointer and the offset of a field. A negative
+// offset is subtracted like any other number, since it may be the 1 of `table[id - 1]`.
 pub fn Sum.displaced(self, offset: i32, site: Site, data_size: Size) -> (Sum, i32) {
   displacement = constant(offset, data_size)
-  if @pointer() is not none and displacement.terms().is_empty() { return (self, offset) }
+  if @pointer() is not none and displacement.terms().is_empty() and offset >= 0 {
+    return (self, offset)
+  }
+
   (compute(:add, self, displacement, site, data_size), 0)
 }
 

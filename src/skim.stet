@@ -124,7 +124,8 @@ pub type Skim {
   merges: u32 = 0,
   counting: Loop = Loop {},
   tallies: Tallies = Tallies {},
-  widest_factor: i32 = 0,  // Of the pointers that have been followed.
+  widest_factor: i32 = 0,    // Of the pointers that have been followed.
+  is_lowered: Bool = false,  // Whether a load or a store subtracts from an indexed pointer.
 }
   claim @data_size <= max_data_size and @site <= 2 * max_code_size
   claim if @latest_callee is some(head) { head.site < max_code_size }
@@ -155,7 +156,7 @@ pub fn Skim.read(edit self, code: [u8], start: Site, edit found: Collector) -> B
   @tallies = Tallies { registers: 0xffff <<% u16(parameter_count) }
   @registers = [Known { kind: :number }; register_count]
   (@expiries, @horizon, @widest_factor) = ([nowhere; register_count], nowhere, 0)
-  @merges = 0
+  (@merges, @is_lowered) = (0, false)
   @targets.clear()
   @notes.clear()
   for register in 0..parameter_count {
@@ -180,6 +181,7 @@ pub fn Skim.read(edit self, code: [u8], start: Site, edit found: Collector) -> B
 
   if classes[parts_at(code, count - 1).opcode] is not :ret | :jump { return false }
   if @counting.head != nowhere and @tallies.passed & @tallies.uneven != 0 { return false }
+  if @is_lowered and @counting.limit is none { return false }  // It may be `table[id - 1]`.
   @report(start, edit found)
 }
 
@@ -401,6 +403,10 @@ inline fn Skim.access(edit self, parts: Parts, width: u8) -> u32? {
   var pointer = base, field = i32(0)
   if base.is_pointer() and displacement.kind is :number {
     field = try if_small(parts.constant)
+    if field < 0 and base.factor != 0 {
+      if base.constant != 0 { return none }  // It may only undo the pointer's own constant.
+      @is_lowered = true
+    }
   } else {
     pointer = try @exact_result(:add, base, displacement)
   }

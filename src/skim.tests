@@ -30,6 +30,12 @@ test "a loop that returns a tally is skimmed, unless that may skip values" {
   expect not is_skimmed([start, more, body, "blt r4, r5, top", "ret r9"])
 }
 
+test "a loop that reads before its pointer is skimmed if it has a limit" {
+  lowered = "top: shl r6, r4, 2\n add r6, r6, t\n load16 r1, [r6-{each(2, 4, 6)}]\n add r4, r4, 1"
+  expect is_skimmed(["move r4, 2", "move r5, 4", lowered, "blt r4, r5, top", "ret 0"])
+  expect not is_skimmed(["move r5, r0", lowered, "blt r4, r5, top", "ret 0"])
+}
+
 test "a visitor is skimmed" {
   expect is_skimmed([
     "load8 r1, [r0]", "load32 r0, [r0+4]", "beq r0, r15, a", "call r0, f", "a: ret 0",
