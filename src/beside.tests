@@ -96,3 +96,42 @@ test "wherever an index that counts from 1 is lowered, just its table is swapped
     _ = report("{with_table(edit rng, [body])} {before} table:\n {records(widths, count)}")
   }
 }
+
+test "table[a - b] starts at the table if the game reads only when a >= b" {
+  check = each(
+    "blt r0, r1, done",
+    "bge r0, r1, read\n ret 0",
+    "blt r1, r0, read\n bne r0, r1, done",
+    "add r2, r0, 1\n bge r1, r2, done",
+  )
+  source = """
+    func 0
+      load8 r0, [r15+a]
+      band r0, r0, 3
+      load8 r1, [r15+a+1]
+      band r1, r1, 3
+      {check}
+    read: sub r0, r0, r1
+      shl r0, r0, 1
+      load16 r1, [r0+table]
+      out r1
+    done: ret 0
+    a:
+      u8 3, 1
+      u8 65, 66, 67, 68, 69, 70
+    table:
+      u16 1, 2, 3, 4
+    """
+  expect report(source) == """
+    globals
+      0x10000000  u8
+      0x10000001  u8
+      0x10000008  u16[4], stride 2
+
+    doubts
+      untouched  0x10000002, 6 bytes
+
+    4 fields to swap, 8 of 16 bytes
+
+    """
+}
