@@ -95,7 +95,7 @@ fn Game.add_access(edit self) {
   })
 }
 
-fn real_accesses(code: [u8], take data: List<u8>, inputs: [List<u8>]) -> List<(Int, Int)> {
+pub fn real_accesses(code: [u8], take data: List<u8>, inputs: [List<u8>]) -> List<(Int, Int)> {
   var real = Set<(Int, Int)>(), runs = 1
   for values in inputs { runs *= values.size }
 
