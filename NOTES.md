@@ -65,6 +65,11 @@ None.
 - A constant that's added to an index moves the array's start, so `table[i + 1]` skips the first element.
   One that's added after both the address and the index is a field's offset. The report differs, but
   the bytes that a limited index reaches don't.
+- A comparison of two limited indexes gives their difference its sign, before or after the subtraction, so
+  `table[a - b]` skips the first element if the game reads only when `a > b`. It doesn't if the difference
+  leaves gaps, or is made by neither a `sub` nor a `mul` by a negative constant.
+- A difference reaches before its table if it may be negative, counting the constants that are added with
+  it or after it. So `table[a - b + 3]` doesn't, if b is at most 3.
 - A negative offset in a load or a store counts as a `sub` just before it.
 - A guessed array ends before an address that the code or a followed pointer names, unless that's one
   of its own elements with the same type. It also ends with the element that it's inside, and before

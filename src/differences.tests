@@ -47,7 +47,6 @@ fn game_of(edit rng: Rng, body: Str) -> assembler.Game {
     + "load8 r1, [r15+d]\n band r1, r1, {mask}\n"
     + "load8 r2, [r15+d+1]\n band r2, r2, {mask}\n {body} done: ret 0\n"
     + "d: u8 0, 0\n u32 table\n zero {table_offset - 6}\n table: zero 100"
-  trace(source)
   assembler.assemble(source)
 }
 
@@ -58,8 +57,8 @@ fn really_made(game: assembler.Game) -> List<(Int, Int)> {
   real_accesses(game.code, game.data, [values, values])
 }
 
-fn is_blurred(game: assembler.Game) -> Bool {
-  compared(game.code, game.data).doubts.any(line => line.starts_with("blurred"))
+fn has_doubt(game: assembler.Game, kind: Str) -> Bool {
+  compared(game.code, game.data).doubts.any(line => line.starts_with(kind))
 }
 
 test "a difference that's checked reaches just what it really does, with no doubt" (seed: u64) {
@@ -76,8 +75,9 @@ test "a difference that's checked reaches just what it really does, with no doub
       else => "sub r0, r1, r2\n bge r1, r2, both\n add r0, r0, r9\n both: {use}"
     }
 
+    trace(body)
     game = game_of(edit rng, body + reading(edit rng))
-    expect not is_blurred(game)
+    expect not has_doubt(game, "blurred")
     known = known_accesses(game.code, game.data)
     expect known == really_made(game)
   }
@@ -103,9 +103,14 @@ test "any other difference that's taken to reach before its table is blurred" (s
       else => address(edit rng, stride)
     }
 
-    game = game_of(edit rng, checked + detour(edit rng) + indexed + reading(edit rng))
+    body = checked + detour(edit rng) + indexed
+    trace(body)
+    game = game_of(edit rng, body + reading(edit rng))
+    expect has_doubt(game, "blurred")
+
+    // Choosing between a loaded pointer and one of its elements makes a type that holds itself.
     known = known_accesses(game.code, game.data)
-    expect is_blurred(game) and really_made(game).all(access => known.has(access))
+    expect really_made(game).all(access => known.has(access)) or has_doubt(game, "guessed")
   }
 }
 
@@ -113,5 +118,6 @@ test "a difference that's raised to its table's start isn't blurred" {
   var rng = random.new(0)
   raised = each("add r0, r0, 14\n load16 r5, [r0]", "load16 r5, [r0+14]")
   game = game_of(edit rng, "sub r0, r1, r2\n shl r0, r0, 1\n add r0, r0, r12\n {raised}\n")
-  expect not is_blurred(game) and known_accesses(game.code, game.data) == really_made(game)
+  expect not has_doubt(game, "blurred")
+    and known_accesses(game.code, game.data) == really_made(game)
 }

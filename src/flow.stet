@@ -5,7 +5,7 @@ import ./blocks { Block }
 import ./facts { Collector, HandedIndex, Reach }
 import ./hints { Hints }
 import ./machine { Comparison, Function, Operand, Register, Site, Transfer, register_count }
-import ./sums { Finding, Growth, Sum }
+import ./sums { Finding, Growth, Orders, Sum }
 import ./tables { Tables, Use }
 import ./value { Base, Relation, Value }
 
@@ -22,6 +22,7 @@ type BlockState {
   has_entry: Bool = false,
   is_queued: Bool = false,
   visits: u32 = 0,
+  orders: Orders = sums.no_orders(),
 }
 
 // A way out of a block. If it's a branch's, `test` is what holds along it.
@@ -36,8 +37,11 @@ type Walk {
   hints: read Hints,
   states: List<BlockState>,
   entries: List<Sum>,
-  registers: Registers,          // In the block that's running. Only the live ones mean anything.
+  registers: Registers,  // In the block that's running. Only the live ones mean anything.
   findings: List<Finding> = [],  // What the test shows along the edge that's being taken.
+  subtracts: Bool,  // If the function doesn't, the order of its indexes isn't worth keeping.
+  block_orders: Orders = sums.no_orders(),
+  orders: Orders = sums.no_orders(),  // The same, with the test's once an edge is being taken.
 }
 
 pub fn follow(
@@ -62,6 +66,11 @@ pub fn follow(
     states,
     entries: List.filled(count, sums.zero()),
     registers: [sums.zero(); register_count],
+    subtracts: function.instructions.any(instruction => match instruction {
+      :compute(:sub, _, _, :register(_)) => true
+      :compute(:mul, _, _, :constant(factor)) => factor < 0
+      else => false
+    }),
   }
 
   walk.settle(edit found)
@@ -117,7 +126,7 @@ fn Walk.resolve(
   if trust is :lost { return Reach { level: value.unknown_number() } }
   reach = @descend(sum, edit found)
   if reach.level.base is :number { return reach }
-  if trust is :blurred {
+  if trust is :blurred or sum.ordered(@orders).falls_before_table(field) {
     found.add(site, :blur(found.pointer(reach, field)))
   } else if is_kept {
     note_limited_indexes(sum, reach, field, site, edit found)
@@ -128,7 +137,7 @@ fn Walk.resolve(
 
 // Reports the arrays that a sum goes through, and returns where it leads in the innermost.
 fn Walk.descend(self, sum: Sum, edit found: Collector) -> Reach {
-  innermost = sum.resolve((added, element, base) => {
+  innermost = sum.ordered(@orders).resolve((added, element, base) => {
     outer = @reach_of(element, sum, edit found)
     found.add(added, :enter(found.pointer(outer).reach, base))
   })
@@ -177,7 +186,8 @@ fn Walk.arrive(edit self, edge: Edge) -> Bool {
       // What a loop changes gets a name now, though it has had just one value so far.
       arriving = @carried(register)
       @entries[slot] = if block.is_looped(register) {
-        arriving.entering_loop(merged_name(block, register), block.rank, block.count_in(register))
+        arriving.ordered(@orders)
+          .entering_loop(merged_name(block, register), block.rank, block.count_in(register))
       } else {
         arriving
       }
@@ -194,6 +204,13 @@ fn Walk.arrive(edit self, edge: Edge) -> Bool {
     @entries[slot] = grown else return
     has_changed = true
   })
+
+  edit orders = @states[edge.to].orders
+  if is_first {
+    orders = copy @orders
+  } else if orders.joined(@orders) is some(fewer) {
+    (orders, has_changed) = (fewer, true)
+  }
 
   has_changed
 }
@@ -213,8 +230,8 @@ fn Walk.grown(self, known: Sum, arriving: Sum, edge: Edge, register: Register) -
     }
   }
 
-  known.merged(
-    arriving,
+  known.ordered(@states[edge.to].orders).merged(
+    arriving.ordered(@orders),
     own_name,
     @growth(visits, edge, own_name, () => edge.stop(@registers, register)),
     enters_loop: edge.is_onward and @blocks[edge.to].is_looped(register),
@@ -264,7 +281,13 @@ fn Test.other(self, register: Register) -> Register? {
 // Finds what the edge's test shows about the indexes in the registers that it compares.
 fn Walk.take_edge(edit self, edge: Edge) {
   @findings.clear()
+  if @subtracts { @orders = @block_orders }
   test = edge.test else return
+  if @subtracts {
+    holds = relation(test.comparison, test.is_taken, true)
+    @orders = @orders.given(@registers[test.left], holds, @registers[test.right])
+  }
+
   for (own, other) in [(test.left, test.right), (test.right, test.left)] {
     holds = relation(test.comparison, test.is_taken, own == test.left)
     if holds is :equal or not @is_still_used(@registers[own], @blocks[edge.to]) { continue }
@@ -313,6 +336,10 @@ fn Edge.stop_for(self, registers: Registers, name: Base) -> Int? {
 fn Walk.run(edit self, index: Int, edit found: Collector, is_final: Bool) {
   block = @blocks[index]
   @states[index].has_entry = block.can_merge
+  if @subtracts {
+    (@block_orders, @orders) = (@states[index].orders, @states[index].orders)
+  }
+
   block.each_live((position, register) => {
     edit entry = @entries[@states[index].first + position]
     @registers[register] = if block.can_merge {

@@ -71,7 +71,7 @@ inline fn Term.is_settled_with(self, other: Term) -> Bool {
     and (@is_offset or @value.base is not :number)
     and (@is_offset or not other.is_offset)
     and (@origin, @widest_stride, @trust) == (other.origin, other.widest_stride, other.trust)
-    and @lineage == other.lineage
+    and (@lineage, @is_difference) == (other.lineage, other.is_difference)
 }
 
 fn Term.joined(self, other: Term, growth: fn(Base) -> Growth) -> Term? {
@@ -95,8 +95,8 @@ fn Term.joined(self, other: Term, growth: fn(Base) -> Growth) -> Term? {
 fn Term.is_unscaled_offset(self) -> Bool { @is_offset and @value.base is not :number }
 
 // All that can only grow as more paths arrive.
-fn Term.knowledge(self) -> (Value, Bool, Origin, u32, Trust, Lineage) {
-  (@value, @is_offset, @origin, @widest_stride, @trust, @lineage)
+fn Term.knowledge(self) -> (Value, Bool, Origin, u32, Trust, Lineage, Bool) {
+  (@value, @is_offset, @origin, @widest_stride, @trust, @lineage, @is_difference)
 }
 
 fn Term.with_doubts_of(self, earlier: Term) -> Term {
@@ -106,6 +106,7 @@ fn Term.with_doubts_of(self, earlier: Term) -> Term {
     widest_stride: max(@widest_stride, earlier.widest_stride),
     trust: @trust.and_also(earlier.trust),
     lineage: @lineage.join(earlier.lineage),
+    is_difference: @is_difference or earlier.is_difference,
   }
 }
 

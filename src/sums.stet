@@ -1,6 +1,6 @@
 // What a register holds, as a sum of named values times constants. The names show that
 // `(i << 1) + i` is one index times 3, and not two indexes that could each be anything.
-part addresses, comparisons, levels, lineage, masks, merges, origins, spacing, trust
+part addresses, comparisons, differences, levels, lineage, masks, merges, origins, spacing, trust
 
 import ./machine { Operation, Site, Transfer }
 import ./span { Span }
@@ -18,6 +18,7 @@ type Term {
   widest_stride: u32 = 0,  // For a merged value, the widest step on one path or between two.
   trust: Trust = :exact,
   lineage: Lineage = Lineage {},
+  is_difference: Bool = false,  // Whether it stands for a sum that takes one index from another.
   // The rest say how the code put the sum together, which decides how its arrays are described.
   shift: i32 = 0,  // The part of the sum's constant that goes with this term.
   inset: i32 = 0,  // The part of the shift that's an offset within an element.

@@ -66,6 +66,7 @@ fn Sum.collapsed(self, name: Base) -> Term {
     widest_stride: u32.of(widest) else u32.max_value(),
     trust: if has_gaps { :lost } else { @lasting_trust() },
     lineage: @lineage(),
+    is_difference: @is_difference(),
   }
 }
 

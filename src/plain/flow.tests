@@ -6,7 +6,7 @@ import ./hints { Hints }
 import ./machine {
   Comparison, Function, Operand, Program, Register, Site, Transfer, register_count,
 }
-import ./sums { Finding, Growth, Sum }
+import ./sums { Finding, Growth, Order, Sum }
 import ./tables { Tables, Use }
 import ./value { Base, Relation, Value }
 
@@ -33,6 +33,7 @@ type BlockState {
   // The live registers, once a path has reached the block. Only a block that can merge paths keeps
   // them after it's run.
   entry: List<(Register, Sum)>? = none,
+  orders: List<Order> = [],
   visits: Int = 0,
   is_queued: Bool = false,
 }
@@ -47,6 +48,8 @@ type Walk {
   data_size: Size,
   tables: read Tables,
   hints: read Hints,
+  subtracts: Bool,
+  orders: List<Order> = [],  // What holds in the block that's running, or along one of its edges.
 }
 
 pub fn follow(
@@ -57,20 +60,27 @@ pub fn follow(
   hints: Hints,
   report: fn(Site, Fact),
 ) {
-  walk = Walk {
+  var walk = Walk {
     program,
     blocks: blocks.split(program, function, hints.fills),
     data_size,
     tables,
     hints,
+    subtracts: program.instructions[function.start..function.end].any(instruction => {
+      :compute(operation, _, _, right) = instruction else return false
+      if right is :constant(n) { operation is :mul and n < 0 } else { operation is :sub }
+    }),
   }
 
   var states = walk.settle()
   states[0].entry = []
-  for index, block in walk.blocks {
+  for index, block in copy walk.blocks {
+    walk.orders = states[index].orders
     registers = walk.run(block, states[index].entry else continue, report)
     if not walk.can_merge(index) { states[index].entry = none }
+    orders = copy walk.orders
     for edge in walk.edges(block) {
+      walk.orders = walk.orders_along(edge, orders, registers)
       findings = edge.findings(registers)
       for (from, to) in findings.flat_map(finding => finding.renamings()) {
         if from != to { report(edge.from, :link(:made(from, to, false))) }
@@ -107,7 +117,10 @@ fn Walk.resolve(
   trust = sum.trust()
   if trust is :lost { return value.unknown_number() }
   reached = @descend(sum, site, report).at_field(field)
-  if trust is :blurred { report(site, :blur(reached)) }
+  if trust is :blurred or sum.ordered(@orders).falls_before_table(field) {
+    report(site, :blur(reached))
+  }
+
   for (name, is_pointer, is_limited) in sum.values() {
     if is_limited and is_kept { report(site, :limited(reached, name, is_pointer)) }
   }
@@ -126,7 +139,7 @@ fn hand_on(sum: Sum, to: Base, site: Site, report: fn(Site, Fact)) {
 
 // Reports the arrays that a sum goes through, and returns where it leads in the innermost.
 fn Walk.descend(self, sum: Sum, site: Site, report: fn(Site, Fact)) -> Value {
-  innermost = sum.resolve((added, element, base) => {
+  innermost = sum.ordered(@orders).resolve((added, element, base) => {
     outer = @in_table(element, sum, added, report)
     report(added, :assign(outer, base))
   })
@@ -148,7 +161,7 @@ fn merged_name(block: Block, register: Register) -> Base { :merged(Site(block.st
 
 // Finds the values at the start of each block. Going by rank means that every path to a block has
 // arrived before it's first run, so the sums have the same names on every pass.
-fn Walk.settle(self) -> List<BlockState> {
+fn Walk.settle(edit self) -> List<BlockState> {
   var states = List.filled(@blocks.size, BlockState {}), queue = Heap<(u32, Int)>()
   states[0].entry = []
   queue.push((0, 0), (a, b) => a.0 < b.0)
@@ -158,7 +171,9 @@ fn Walk.settle(self) -> List<BlockState> {
     entry = states[index].entry else panic("a queued block has been reached")
     registers = @run(@blocks[index], entry, (_, _) => {})
     if not @can_merge(index) { states[index].entry = none }
+    orders = copy states[index].orders
     for edge in @edges(@blocks[index]) {
+      @orders = @orders_along(edge, orders, registers)
       edit state = states[edge.to]
       if @arrive(edit state, edge, registers) and not state.is_queued {
         state.is_queued = true
@@ -189,7 +204,9 @@ fn Walk.arrive(self, edit state: BlockState, edge: Edge, registers: Registers) -
     }
   }
 
+  var orders = copy @orders
   if state.entry is some(before) and @can_merge(edge.to) {
+    orders = sums.shared_orders(state.orders, @orders)
     for i, (register, known) in before {
       (arriving, own_name) = (entry[i].1, merged_name(block, register))
       joined = if known.is_named(own_name) {
@@ -202,8 +219,8 @@ fn Walk.arrive(self, edit state: BlockState, edge: Edge, registers: Registers) -
         )
       }
 
-      entry[i].1 = joined else known.merged(
-        arriving,
+      entry[i].1 = joined else known.ordered(state.orders).merged(
+        arriving.ordered(@orders),
         own_name,
         @growth(state.visits, edge, own_name, () => edge.stop(registers, register)),
         enters_loop: edge.is_onward and block.is_looped(register),
@@ -214,13 +231,14 @@ fn Walk.arrive(self, edit state: BlockState, edge: Edge, registers: Registers) -
     // What a loop changes gets a name now, though it has had just one value so far.
     for edit (register, sum) in entry {
       if block.is_looped(register) {
-        sum = sum.entering_loop(merged_name(block, register), block.rank, block.count_in(register))
+        sum = sum.ordered(@orders)
+          .entering_loop(merged_name(block, register), block.rank, block.count_in(register))
       }
     }
   }
 
-  if state.entry is some(current) and current == entry { return false }
-  state.entry = entry
+  if state.entry is some(current) and current == entry and state.orders == orders { return false }
+  (state.entry, state.orders) = (entry, orders)
   true
 }
 
@@ -274,6 +292,13 @@ fn Edge.findings(self, registers: Registers) -> List<Finding> {
     holds = relation(test.comparison, test.is_taken, own == test.left)
     registers[own].finding(holds, registers[other], :compared(@from, own))
   })
+}
+
+fn Walk.orders_along(self, edge: Edge, orders: [Order], registers: Registers) -> List<Order> {
+  test = edge.test else return copy orders
+  if not @subtracts { return [] }
+  holds = relation(test.comparison, test.is_taken, true)
+  sums.with_order(orders, registers[test.left], holds, registers[test.right])
 }
 
 fn carried(sum: Sum, findings: [Finding]) -> Sum {

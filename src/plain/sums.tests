@@ -17,6 +17,7 @@ type Term {
   widest_stride: u32 = 0,  // For a merged value, the widest step on one path or between two.
   trust: Trust = :exact,
   lineage: Lineage = Lineage {},
+  is_difference: Bool = false,  // Whether it stands for a sum that takes one index from another.
   // The rest say how the code put the sum together, which decides how its arrays are described.
   shift: i32 = 0,  // The part of the sum's constant that goes with this term.
   inset: i32 = 0,  // The part of the shift that's an offset within an element.
@@ -646,8 +647,8 @@ fn Term.joined(self, other: Term, growth: fn(Base) -> Growth) -> Term? {
 fn Term.is_unscaled_offset(self) -> Bool { @is_offset and @value.base is not :number }
 
 // All that can only grow as more paths arrive.
-fn Term.knowledge(self) -> (Value, Bool, Origin, u32, Trust, Lineage) {
-  (@value, @is_offset, @origin, @widest_stride, @trust, @lineage)
+fn Term.knowledge(self) -> (Value, Bool, Origin, u32, Trust, Lineage, Bool) {
+  (@value, @is_offset, @origin, @widest_stride, @trust, @lineage, @is_difference)
 }
 
 fn Term.with_doubts_of(self, earlier: Term) -> Term {
@@ -657,6 +658,7 @@ fn Term.with_doubts_of(self, earlier: Term) -> Term {
     widest_stride: max(@widest_stride, earlier.widest_stride),
     trust: @trust.and_also(earlier.trust),
     lineage: @lineage.join(earlier.lineage),
+    is_difference: @is_difference or earlier.is_difference,
   }
 }
 
@@ -792,6 +794,7 @@ fn Sum.collapsed(self, name: Base) -> Term {
     widest_stride: u32.of(widest) else u32.max_value(),
     trust: if has_gaps { :lost } else { @lasting_trust() },
     lineage: @lineage(),
+    is_difference: @is_difference(),
   }
 }
 
@@ -1018,4 +1021,108 @@ fn scrambled_skips(operation: Operation, left: Sum, right: Sum, site: Site) -> B
 
 fn Sum.skips_under(self, mask: u32, is_exact: Bool) -> Bool {
   mask % 2 == 0 or has_hole(mask) or @hides_gaps() or (@skips_values() and not is_exact)
+}
+
+// A difference of two indexes may be negative, unless the function has compared them.
+
+// The signs that `left - right` may have.
+pub data Order { left: Base, right: Base, signs: List<Int> }
+
+// Returns none unless the order is about these two, either way round.
+fn Order.signs_of(self, left: Base, right: Base) -> List<Int>? {
+  if (@left, @right) == (left, right) { return copy @signs }
+  if (@left, @right) == (right, left) { @signs.map(sign => -sign) } else { none }
+}
+
+// Keeps the latest 8.
+pub fn with_order(
+  take orders: List<Order>,
+  left: Sum,
+  relation: Relation,
+  right: Sum,
+) -> List<Order> {
+  ([a], [b]) = (left.terms.value, right.terms.value) else return orders
+  is_signed = [left, right].any(sum => (sum.span_without(0).low else -1) < 0)
+  if is_signed or left.is_fixed() or right.is_fixed() { return orders }
+  if a.name == b.name or a.factor != b.factor or a.factor < 0 { return orders }
+
+  // If any difference of a sign passes the test, one of these does.
+  bound = Int(right.constant) - left.constant
+  var signs = [-1, 0, 1].filter(sign => [1, 1 << 32].any(size => {
+    scaled = sign * size * Int(a.factor)
+    match relation {
+      :equal => sign == bound.sign() and bound.abs() >= sign.abs() * Int(a.factor)
+      :unequal => scaled != bound
+      :below => scaled < bound
+      :at_most => scaled <= bound
+      :at_least => scaled >= bound
+      :above => scaled > bound
+    }
+  }))
+
+  for order in orders {
+    earlier = order.signs_of(a.name, b.name) else continue
+    signs.retain(sign => earlier.has(sign))
+  }
+
+  orders.retain(order => order.signs_of(a.name, b.name) is none)
+  orders.push(Order { left: a.name, right: b.name, signs })
+  copy orders.last_items(8)
+}
+
+pub fn shared_orders(known: [Order], arriving: [Order]) -> List<Order> {
+  known.filter_map(order => {
+    others = try arriving.filter_map(other => other.signs_of(order.left, order.right)).pop()
+    Order { ..order, signs: [-1, 0, 1].filter(sign => order.signs.has(sign) or others.has(sign)) }
+  })
+}
+
+pub fn Sum.ordered(self, orders: [Order]) -> Sum {
+  var terms = copy @terms.value, used = Set<Base>()
+  for order in orders {
+    for i, a in @terms.value {
+      for j, b in @terms.value {
+        signs = order.signs_of(a.name, b.name) else continue
+        if a.factor < 0 or Int(a.factor) + b.factor != 0 or used.has(a.name) or used.has(b.name) {
+          continue
+        }
+
+        pair = sum_of([a, b], 0)
+        if pair.terms.any(term => term.value.base is not :number) { continue }
+        var members = a.value.span.plus(b.value.span.times(-1))
+        if members.high is none or (members.low else 0) >= 0 { continue }
+        if pair.unfilled_levels().size > 1 { continue }
+        if not signs.has(-1) {
+          members = members.at_least(Int(not signs.has(0))) else continue
+        }
+
+        if not signs.has(1) {
+          members = members.at_most(-Int(not signs.has(0))) else continue
+        }
+
+        terms[i].value = value.number(members)
+        (terms[i].trust, terms[i].lineage, terms[i].is_difference) =
+          (pair.trust(), pair.lineage(), true)
+        (terms[i].shift, terms[i].inset) = (a.shift +% b.shift, a.inset +% b.inset)
+        terms[j] = Term { ..b, value: value.number(span.exactly(0)), shift: 0, inset: 0 }
+        used.extend([a.name, b.name])
+      }
+    }
+  }
+
+  sum_of(terms, @constant)
+}
+
+fn Sum.is_difference(self) -> Bool {
+  varying = @terms.filter(term => term.offsets().stride != 0)
+  @terms.any(term => term.is_difference)
+    or (varying.any(term => term.factor < 0)
+      and varying.any(term => term.factor > 0 and term.offsets().low is not none))
+}
+
+pub fn Sum.falls_before_table(self, field: i32) -> Bool {
+  pointer = @pointer() else return false
+  table = pointer.value.span.single().map(offset => offset + pointer.shift) else 0
+  lows = @levels().filter_map(level => level.span.low)
+  @is_difference() and (lows.size < @levels().size or lows.sum() + field < table)
 }
