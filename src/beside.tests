@@ -135,3 +135,35 @@ test "table[a - b] starts at the table if the game reads only when a >= b" {
 
     """
 }
+
+test "reading the next element of a record's array leaves what follows the array" {
+  source = """
+    func 0
+      load32 r0, [r15+current]
+      move r5, 3
+      move r6, 2
+    point: shl r2, r1, 2
+      add r2, r2, r0
+      load16 r3, [r2+2]
+      load16 r3, [r2+4]
+      beq r1, r6, last
+      load16 r3, [r2+6]
+    last: add r1, r1, 1
+      blt r1, r5, point
+      ret 0
+    current:
+      u32 path
+    path:
+      u8 1, 0
+      u16 1, 2, 3, 4, 5, 6
+      u8 65, 66, 67, 68
+    """
+  expect report(source).ends_with("""
+    doubts
+      untouched  0x10000004, 2 bytes
+      untouched  0x10000012, 4 bytes
+
+    7 fields to swap, 16 of 22 bytes
+
+    """)
+}
