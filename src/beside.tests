@@ -167,3 +167,59 @@ test "reading the next element of a record's array leaves what follows the array
 
     """)
 }
+
+// Reaches these fields of `points[r4 + ahead]`. The header's size is added to the pointer, to the
+// index, or to each offset.
+fn point_reads(edit rng: Rng, widths: [Int], header: Int, ahead: Int, fields: [Int]) -> Text {
+  stride = widths.sum()
+  (first, after) = [("add r0, r12, {header}", 0), ("move r0, r12", header)][Int(rng.chance(0.8))]
+  early = if rng.chance(0.2) { ahead } else { 0 }
+  var code = "{first}\n add r2, r4, {early}\n mul r2, r2, {stride}\n add r0, r0, r2\n"
+  for field in fields {
+    offset = after + (ahead - early) * stride + widths[..field].sum()
+    code.add(transfer(edit rng, widths[field], "r0", offset))
+  }
+
+  code
+}
+
+fn counting(name: Str, count: Int, body: Str) -> Text {
+  "move r4, 0\n #{name}: {body} add r4, r4, 1\n move r5, {count}\n blt r4, r5, #{name}\n"
+}
+
+test "whatever a record's header, reading ahead in its array swaps just the array" (seed: u64) {
+  var rng = random.new(seed)
+  for _ in 0..20 {
+    (widths, count, header) = (drawn_widths(edit rng, 2), rng.between(4, 6), rng.between(1, 20))
+    (all, ahead) = (List.filled_by(widths.size, field => field), rng.between(1, 2))
+    some_fields = all.filter(_ => rng.chance(0.5)) + [rng.below(widths.size)]
+    own = point_reads(edit rng, widths, header, 0, all)
+    later = point_reads(edit rng, widths, header, ahead, some_fields)
+    checked = "move r6, {count - ahead}\n bge r4, r6, #last\n {later} #last:"
+    var bodies: List<Text> = match rng.below(4) {
+      0 => [counting("a", count, own + checked)]
+      1 => [counting("a", count, own) + counting("b", count - ahead, later)]
+      2 => [counting("a", count, own), counting("b", count - ahead, later)]
+      else => [counting("a", count, own), counting("b", count - ahead, own + later)]
+    }
+
+    rng.shuffle(edit bodies)
+    data = letters(header) + records(widths, count) + letters(20)
+    _ = report("{with_table(edit rng, bodies)} table:\n {data}")
+  }
+}
+
+test "a field that has a lower limit than its record's others is still swapped in every element" {
+  header = each(0, 4, 8)
+  var rng = random.new(0)
+  reads = [(3, 0), (2, 2)].map(
+    ((count, field)) => counting(
+      "a",
+      count,
+      "shl r0, r4, 2\n add r0, r0, r12\n load16 r9, [r0+{header + field}]\n",
+    )
+  )
+
+  data = letters(header) + records([2, 2], 3) + letters(4)
+  _ = report("{with_table(edit rng, reads)} table:\n {data}")
+}
