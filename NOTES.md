@@ -65,6 +65,9 @@ None.
 - A constant that's added to an index moves the array's start, so `table[i + 1]` skips the first element.
   One that's added after both the address and the index is a field's offset. The report differs, but
   the bytes that a limited index reaches don't.
+- A load's offset doesn't show a record's header, so an array's elements are printed from whole strides.
+  Its records are taken to start at the lowest offset that's indexed. If an element would then hold the
+  start of the next record, with a lower limit than the rest, that part is an array of its own.
 - A comparison of two limited indexes gives their difference its sign, before or after the subtraction, so
   `table[a - b]` skips the first element if the game reads only when `a > b`. It doesn't if the difference
   leaves gaps, or is made by neither a `sub` nor a `mul` by a negative constant.

@@ -168,6 +168,11 @@ index, and the field's offset straight afterwards. These are the limits:
 - The address has to be a constant where it's indexed. One that's passed in, loaded or chosen between
   two paths first isn't grouped, and nor is an offset that's added to the index, as in
   `(i * 8 + 4) + monsters`. Those give interleaved arrays, which are guessed separately.
+- An array after a record's header, as in `[r2+2]`, also starts at its lowest indexed field. A read of
+  `points[i + 1].x` then keeps its own limit. It's taken for a field of `points[i]`, and may be swapped
+  once more after the array with no doubt, if `points[i].x` and the fields before it are never indexed, if
+  an inner index is added too, as in `rows[i + 1][j]`, or if only the data shows that the two reads go
+  through the same pointer. If nothing limits them, the guess may leave out the last point's later fields.
 - A pointer that steps counts by its own step, even if a wider index is then added to it. If it walks
   over a field and stops at an address that's past the end of the data, its length is guessed.
 - A link that's read by its own address, as in `[r15+nodes+20]`, looks like a list's head that follows

@@ -143,15 +143,15 @@ pub fn Facts.settle(edit self, known: Tables, edit seen: Seen) {
   }
 }
 
-// What has been seen of an array at a constant address: two of its lengths, and the fields in one
-// cell of its elements.
-type Sighting { lengths: [Int; 2] = [-1, -1], fields: Starts = Starts {} }
+// What has been seen of an array at a constant address: two of its lengths, each with its fields
+// in one cell of the elements.
+type Sighting { lengths: [Int; 2] = [-1, -1], fields: [Starts; 2] = [Starts {}, Starts {}] }
 
 pub type Seen { sightings: Map<(u64, u64), Sighting> = Map(), latest: Size = 0 }
 
 pub fn Seen.new() -> Seen { Seen {} }
 
-// Returns false if both the array and the field have been seen, or none if they aren't tracked.
+// Returns false if the field has been seen with this length, or none if they aren't tracked.
 inline fn Seen.add(edit self, reached: Value, width: Width) -> Bool? {
   :global(base) = reached.base else return none
   (offsets, inset) = (reached.span, u32(reached.inset))
@@ -167,8 +167,13 @@ inline fn Seen.add(edit self, reached: Value, width: Width) -> Bool? {
   edit sighting = @sightings.value_at(@latest)
   (length, lane) = ((offsets.high() else offsets.anchor) - offsets.anchor, inset % cell_size)
   is_new_length = (sighting.lengths[0] != length) & (sighting.lengths[1] != length)
-  if is_new_length { sighting.lengths = [length, sighting.lengths[0]] }
-  is_new_field = not cells.has(sighting.fields.of_width(width), lane)
-  if is_new_field { sighting.fields.add(lane, width) }
-  is_new_length or is_new_field
+  if is_new_length {
+    sighting.lengths = [length, sighting.lengths[0]]
+    sighting.fields = [Starts {}, sighting.fields[0]]
+  }
+
+  edit fields = sighting.fields[Int(sighting.lengths[0] != length)]
+  is_new = not cells.has(fields.of_width(width), lane)
+  if is_new { fields.add(lane, width) }
+  is_new
 }

@@ -2,8 +2,9 @@
 import bitset { BitSet }
 import parallel
 import ./accesses { Width }
+import ./columns { Column, Corrections }
 import ./facts { Fact, Facts, Seen }
-import ./handovers
+import ./handovers { Handovers }
 import ./hints { Hints }
 import ./machine { Site }
 import ./tables { Tables, Use }
@@ -44,6 +45,9 @@ type Builder {
   // The last base that a pointer had, which the next usually has too.
   latest: (u64, TypeId)? = none,
   returning: BitSet,  // The functions whose results need a type.
+  corrections: Corrections,
+  keeps_columns: Bool,
+  columns: List<Column> = [],
 }
 
 // Repeats are dropped on several cores, a batch of pieces at a time. Few are left even if a table's
@@ -109,18 +113,43 @@ fn learn_all(edit pieces: [Facts], data_size: Size, known: Tables) -> Inference 
     for edit piece in batch { piece.settle(known, edit seen) }
   })
 
+  is_needed = pieces.any(piece => not piece.handed_indexes.is_empty())
+    and pieces.any(piece => piece.links.any(link => link is :scaled(_)))
+  handed = handovers.follow(if is_needed { pieces.map(piece => piece.links[..]) } else { [] })
+
+  // It takes all the types to tell which uses share an element, and a merge can't be undone.
+  corrections = {
+    found = build(pieces, data_size, known, handed).found
+    if not columns.may_need_corrections(found.types) { return found }
+    used = build(pieces, data_size, known, handed, keeps_columns: true).columns
+    needed = columns.corrections(used, found.types)
+    if needed.is_empty() { return found }
+    needed
+  }
+
+  build(pieces, data_size, known, handed, corrections).found
+}
+
+// Given the same corrections, this gives each type the same id.
+fn build(
+  pieces: [Facts],
+  data_size: Size,
+  known: Tables,
+  handed: Handovers,
+  take corrections: Corrections = Corrections.new(),
+  keeps_columns: Bool = false,
+) -> Builder {
   var builder = Builder {
     found: Inference { data_size, types: Types.new(), globals: [], untraced: [], numbers: [] },
     returning: BitSet.new(),
+    corrections,
+    keeps_columns,
   }
 
   for piece in pieces {
     for function in piece.returning { builder.returning.add(function) }
   }
 
-  is_needed = pieces.any(piece => not piece.handed_indexes.is_empty())
-    and pieces.any(piece => piece.links.any(link => link is :scaled(_)))
-  handed = handovers.follow(if is_needed { pieces.map(piece => piece.links[..]) } else { [] })
   for piece in pieces {
     builder.local.clear()
     for position in piece.news {
@@ -137,7 +166,7 @@ fn learn_all(edit pieces: [Facts], data_size: Size, known: Tables) -> Inference 
   }
 
   builder.found.globals.sort_by_int(((offset, _)) => offset)
-  take builder.found
+  builder
 }
 
 // A guess names the first instruction to index a constant address as it's written, even if one that
@@ -287,14 +316,19 @@ fn Builder.locate(edit self, pointer: Value, site: Site) -> (TypeId, Int) {
   @latest = (key, holder)
   if pointer.span.stride == 0 { return (holder, pointer.span.anchor) }
 
+  if @keeps_columns {
+    @columns.push(Column { holder, base: key, offsets: pointer.span, inset: pointer.inset })
+  }
+
+  corrected = @corrections.apply(pointer)
   edit types = @found.types
   var element: TypeId? = none
-  each_array(pointer, member => {
+  each_array(corrected, member => {
     child = types.child(holder, member, site)
     if element is some(first) { types.merge(first, child) } else { element = child }
   })
 
-  (element else panic("there's always a first element"), pointer.inset)
+  (element else panic("there's always a first element"), corrected.inset)
 }
 
 // Every use of an array adds its first element as a member of its own, so that uses with different

@@ -102,6 +102,11 @@ pub fn Types.root(self, id: TypeId) -> TypeId {
 
 pub fn Types.members(self, id: TypeId) -> [(Member, Link)] { @nodes[@root(id)].members }
 
+// Whether any type's members pass the test.
+pub inline fn Types.has_any(self, test: fn([(Member, Link)]) -> Bool) -> Bool {
+  @nodes.any(node => test(node.members))
+}
+
 inline fn Types.position(self, root: TypeId, member: Member) -> Int? {
   members = @nodes[root].members[..]
   if members.size > most_members_scanned { return Int(try @positions.get((root, member))) }

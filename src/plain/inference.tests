@@ -32,17 +32,53 @@ type Builder {
   uses: Set<Use> = Set(),
   links: List<Link> = [],
   limited: List<(Site, Value, (Base, Bool))> = [],
+  insets: Map<Value, Int>,  // For each pointer that reads ahead, the inset to use.
+  indexed: List<(TypeId, Value)> = [],
 }
 
 // It takes the whole code to tell which addresses are fields of which tables. If any are, the code
 // is read a second time.
 pub fn infer(program: Program, data_size: Size, hints: Hints) -> Inference {
-  (as_written, uses) = read_code(program, data_size, Tables.new(), hints)
-  grouped = tables.group(uses) else return as_written
-  sites = ArraySites.of(as_written)
-  var found = read_code(program, data_size, grouped, hints).0
-  sites.restore(edit found)
+  as_written = read_code(program, data_size, Tables.new(), hints, Map())
+  grouped = tables.group(as_written.uses.keys())
+  known = grouped else Tables.new()
+  insets = read_code(program, data_size, known, hints, Map()).insets_ahead()
+  var found = read_code(program, data_size, known, hints, insets).found
+  if grouped is not none { ArraySites.of(as_written.found).restore(edit found) }
   found
+}
+
+// An array's records start at its lowest use. A use that's in a later record than another of its
+// element, and has a lower limit, gets an element that starts with that record.
+fn Builder.insets_ahead(self) -> Map<Value, Int> {
+  var insets = Map<Value, Int>()
+  for (holder, pointer) in @indexed {
+    if pointer.span.low is none { continue }
+    (anchor, stride) = (pointer.span.anchor, pointer.span.stride)
+    alike = @indexed.filter_map(((id, other)) => {
+      is_alike = @found.types.root(id) == @found.types.root(holder) and other.span.stride == stride
+      if is_alike and other.span.low is not none { other } else { none }
+    })
+
+    var start = anchor
+    while alike.first_where(
+      other => other.span.anchor < start <= (other.span.high else other.span.anchor + stride)
+    ) is some(lower) {
+      start = lower.span.anchor
+    }
+
+    record = anchor - (anchor - start) % stride
+    var before = 0, after = 0
+    for other in alike {
+      if other.span.anchor - other.inset != anchor - pointer.inset { continue }
+      edit longest = if other.span.anchor < record { before } else { after }
+      longest = max(longest, other.span.count() else Int.max_value())
+    }
+
+    if after < before { insets[pointer] = anchor - record }
+  }
+
+  insets
 }
 
 fn read_code(
@@ -50,9 +86,10 @@ fn read_code(
   data_size: Size,
   known: Tables,
   hints: Hints,
-) -> (Inference, List<Use>) {
+  take insets: Map<Value, Int>,
+) -> Builder {
   found = Inference { data_size, types: Types.new(), globals: [], untraced: [], numbers: [] }
-  var builder = Builder { found, by_base: Map() }
+  var builder = Builder { found, by_base: Map(), insets }
   for function in program.functions {
     if (hints.fills + hints.copies).has(Site(function.start)) { continue }
     flow.follow(
@@ -71,7 +108,7 @@ fn read_code(
   }
 
   builder.found.globals.sort_by_int(((offset, _)) => offset)
-  (take builder.found, builder.uses.keys())
+  builder
 }
 
 // The first instruction to index each constant address as it's written. A guess names one of those,
@@ -184,7 +221,9 @@ fn Builder.locate(edit self, pointer: Value, site: Site) -> (TypeId, Int) {
 
   // Every use of an array adds its first element as a member of its own, so that uses with
   // different counts still share one type of element.
-  (first, stride) = (offsets.anchor - pointer.inset, offsets.stride)
+  @indexed.push((holder, pointer))
+  inset = @insets.get(pointer) else pointer.inset
+  (first, stride) = (offsets.anchor - inset, offsets.stride)
   edit types = @found.types
   element = types.child(holder, :array(first, stride, 1), site)
   if offsets.high is none or offsets.low is not none {
@@ -195,5 +234,5 @@ fn Builder.locate(edit self, pointer: Value, site: Site) -> (TypeId, Int) {
     types.merge(element, types.child(holder, :array(first, -stride, none), site))
   }
 
-  (element, pointer.inset)
+  (element, inset)
 }
