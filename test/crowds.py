@@ -22,21 +22,47 @@ def records(kinds, count):
     return source
 
 
-def check(name, source, named):
-    """Only the numbers on either side of the game's own data may be swapped."""
+def script(handlers, size):
+    """A cursor is kept in memory, and each handler moves it on by another distance."""
+    source = ""
+    for step in range(1, handlers + 1):
+        source += f"""func 0\n load32 r0, [r15+first]\n load8 r1, [r0]\n load16 r1, [r0+1]
+            add r0, r0, {step}\n store32 r0, [r15+first]\n ret 0\n"""
+    return source + f"zero {size}\n"
+
+
+def tiles(count, fields, is_counted=True):
+    """Every tile is cleared, and so is one record that has many fields."""
+    limit = f"move r5, {count}" if is_counted else "load32 r5, [r15+last]"
+    stores = "".join(f" store32 r2, [r0+{4 * i}]\n" for i in range(fields))
+    return MEMSET + f"""func 0\n {limit}\neach: mul r0, r4, 16\n add r0, r0, tiles\n call r3, memset
+        add r4, r4, 1\n blt r4, r5, each\n move r0, world\n call r0, init\n ret 0
+        init: func 1\n call r3, memset\n{stores} ret 0
+        tiles: zero {16 * count}\nworld: zero {4 * fields}\n"""
+
+
+def check(name, source, named, swaps_last=True):
+    """Just the words at the two ends of the data are swapped. The first points just past itself."""
     print(name, flush=True)
-    reader = "func 0\n load32 r0, [r15+before]\n load32 r0, [r15+after]\n ret 0\n"
-    Path("game.s").write_text(f"before: u32 1\n{source}{reader}after: u32 2\n")
+    reader = "func 0\n load32 r0, [r15+first]\n load32 r0, [r15+last]\n ret 0\n"
+    Path("game.s").write_text(f"first: u32 first+4\n{source}{reader}last: u32 2\n")
     program = os.environ["PROGRAM"]
     subprocess.run([program, *"assemble game.s --code code --data big".split()], check=True)
     report = subprocess.run([program, *"convert code big --out converted".split()],
-                            check=True, stdout=subprocess.PIPE, text=True, timeout=20).stdout
+                            check=True, stdout=subprocess.PIPE, text=True, timeout=40).stdout
     conflicts = [line for line in report.splitlines() if line.startswith("  conflict")]
     assert conflicts and all(named in line for line in conflicts), conflicts[:3]
     assert report.count("\n  guessed") < 10
     big = Path("big").read_bytes()
-    assert Path("converted").read_bytes() == big[3::-1] + big[4:-4] + big[:-5:-1]
-    assert report.endswith(f"\n2 fields to swap, 8 of {len(big)} bytes\n")
+    last = big[:-5:-1] if swaps_last else big[-4:]
+    assert Path("converted").read_bytes() == big[3::-1] + big[4:-4] + last
+    assert report.endswith(f" to swap, {8 if swaps_last else 4} of {len(big)} bytes\n")
 
 
 check("records", records(60, 500), STORE)
+check("many kinds", records(1000, 8), STORE)
+check("long tables", records(3, 279000), STORE)
+for handlers in 3, 8, 200:
+    check(f"{handlers} handlers", script(handlers, 16_000_000), "u8 at code 0x10", swaps_last=False)
+check("tiles", tiles(1_000_000, 4096), STORE)
+check("guessed tiles", tiles(500_000, 100_000, is_counted=False), STORE)
