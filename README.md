@@ -181,6 +181,18 @@ index, and the field's offset straight afterwards. These are the limits:
 - A backward walk passes a pointer of its own type. If that's all that marks the table's first element,
   the guess runs on into what's before the table, and is listed.
 
+## Crowded types
+A type holds itself if its pointer steps by way of memory or a call, as a script's cursor does, or as
+all records do once a `memset` with no hint is given both them and their parts. **A type that holds itself
+at three or more strides is crowded once its places times its strides pass 2^20. Its accesses are then taken
+to be made at every byte that it might reach.** So nothing is swapped there. Those bytes are listed as one
+guess of stride 1, and as conflicts that name an instruction for each width. The layouts count only the
+places that had been found. A `fill` or `copy` hint for the routine that's named usually settles it all.
+
+What it might reach runs from its first place to the end of the data, or to objects after its last place
+that lie too close together for it to step among. It's all the data if the type reaches backward, or if a
+pointer or a hinted copy could lead on from those bytes.
+
 ## The console
 It's big-endian, with 32-bit registers r0 to r15. A game is a code file and a data file, each of up to
 16 MiB. The data is loaded at 0x10000000, and is all the memory that there is. An instruction is 8

@@ -50,8 +50,12 @@ fn read_pieces(
   })
 }
 
-pub fn analyze(take inferred: Inference, data: [u8]) -> Analysis {
-  found = placement.place(inferred, data)
+pub fn analyze(
+  take inferred: Inference,
+  data: [u8],
+  patience: Int = placement.usual_patience,
+) -> Analysis {
+  found = placement.place(inferred, data, patience)
   Analysis {
     layouts: layouts.describe(found),
     doubts: doubts.list(found),

@@ -31,8 +31,8 @@ pub fn Placement.unused_hints(self) -> List<Int> {
   lines.sorted()
 }
 
-fn Placement.add_unlimited(edit self, run: Run) {
-  count = @hinted_count(run.first, run.stride) else return @start_guess(run)
+fn Placement.add_unlimited(edit self, run: Run, is_stepped: Bool = false) {
+  count = @hinted_count(run.first, run.stride) else return @start_guess(run, is_stepped)
   _ = @counting.used.add((run.first, run.element))
   @add_counted(Run { ..run, count })
 }
@@ -40,6 +40,7 @@ fn Placement.add_unlimited(edit self, run: Run) {
 // If a type holds itself, each element seems to start an array of its own. Those end with the
 // hinted one that they're in.
 fn Placement.add_stepped(edit self, run: Run) {
+  if not @may_step(run) { return }
   key = (run.stride, run.first % run.stride, run.first)
   if @hinted_count(run.first, run.stride) is some(count) {
     _ = @counting.stepped.put(key, run.offset_of(count))
@@ -47,7 +48,7 @@ fn Placement.add_stepped(edit self, run: Run) {
     return @add_counted(Run { ..run, count: (end - run.first) / run.stride })
   }
 
-  @add_unlimited(run)
+  @add_unlimited(run, is_stepped: true)
 }
 
 fn Counting.end_around(self, key: (Int, Int, Int)) -> Int? {

@@ -201,7 +201,15 @@ fn guessed_ranges(found: Placement) -> Map<(Int, Site), List<Range>> {
 fn find_witnesses(found: Placement, conflicts: [Range]) -> List<List<Witness>> {
   var witnesses = List.filled(conflicts.size, List<Witness>())
   if conflicts.is_empty() { return witnesses }
+  for crowd in found.crowds {
+    first = conflicts.partition_point(stretch => stretch.end() <= crowd.from)
+    for index in first..conflicts.partition_point(stretch => stretch.start < crowd.to) {
+      for width, site in crowd.sites { witnesses[index].push(Witness { width, phase: 0, site }) }
+    }
+  }
+
   for place in found.places {
+    if found.types.is_crowded(place.type_id) { continue }
     for (member, link) in found.types.members(place.type_id) {
       :field(offset, width) = member else continue
       (index, phase) = conflict_at(found, conflicts, place.offset + offset, width) else continue

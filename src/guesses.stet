@@ -13,6 +13,7 @@ type Guess {
   low: Int,    // Every element starts in low..high.
   high: Int,
   is_leading: Bool,          // Whether its elements may lead to more objects.
+  is_stepped: Bool,          // Whether it comes from a type that holds itself.
   is_stopped: Bool = false,  // Whether it's waiting at the start of another object.
 }
 
@@ -31,9 +32,8 @@ type Guessing {
 
 // Returns the arrays whose lengths were guessed.
 pub fn Placement.guesses(self) -> List<Run> {
-  @guessing.all
-    .map(guess => guess.run)
-    .filter(run => run.count > 0 and @types.is_dereferenced(run.element))
+  runs = @guessing.all.map(guess => guess.run)
+  @with_crowds(runs.filter(run => run.count > 0 and @types.is_dereferenced(run.element)))
 }
 
 fn Guessing.kind_of(edit self, element: TypeId, stride: Int) -> u32 {
@@ -76,7 +76,7 @@ fn Placement.refile_guesses(edit self, former: TypeId) {
   }
 }
 
-fn Placement.start_guess(edit self, run: Run) {
+fn Placement.start_guess(edit self, run: Run, is_stepped: Bool) {
   element = @types.root(run.element)
   new_kind = @guessing.kinds.size
   kind = @guessing.kind_of(element, run.stride)
@@ -90,11 +90,9 @@ fn Placement.start_guess(edit self, run: Run) {
   if not @guessing.covered.add(run.first, kind) { return }
   @add_element(run, 0)
 
-  var reach = 1, is_leading = false
-  for (member, link) in @types.members(run.element) {
-    reach = max(reach, member.offset() + member.size())
-    if member is not :field(..) or @types.is_dereferenced(link.child) { is_leading = true }
-  }
+  is_leading = is_stepped or @types.members(element).any(((member, link)) => {
+    member is not :field(..) or @types.is_dereferenced(link.child)
+  })
 
   (low, high) = @room_for(run)
   edit queue = if is_leading { @guessing.leading } else { @guessing.plain }
@@ -103,10 +101,11 @@ fn Placement.start_guess(edit self, run: Run) {
   @guessing.all.push(Guess {
     run,
     kind,
-    reach: min(reach, run.stride.abs()),
+    reach: min(@types.extent(element), run.stride.abs()),
     low,
     high,
     is_leading,
+    is_stepped,
   })
 }
 
@@ -125,6 +124,7 @@ fn Placement.advance_guess(edit self) -> Bool {
   guess = @guessing.all[index]
   next = guess.run.offset_of(guess.run.count)
   if guess.run.count == 0 or not @has_room(guess, next) { return true }
+  if guess.is_stepped and @types.is_crowded(guess.run.element) { return true }
   if @obstacle(guess, next) is some(offset) {
     // Only a careful attempt knows whether a pointer leads to an element, or will later.
     if @attempt is :hopeful and @placed.has(offset, u32(@types.root(guess.run.element))) {

@@ -93,3 +93,9 @@ fn little_endian(source: Str) -> List<u8> {
   expect at == bytes.size
   bytes
 }
+
+// Analyzes a small game as if it were a large one.
+pub fn impatiently(code: [u8], data: [u8], patience: Int, hinted: Str = "") -> Analysis {
+  given = hints.parse(hinted, code, data.size)
+  analysis.analyze(analysis.infer(code, data.size, hints: given), data, patience)
+}

@@ -5,7 +5,7 @@
 // every place and following every number that looks like an address. So the first attempt is
 // hopeful: it follows only pointers, and keeps only what the report needs. If fields do overlap, or
 // a guess depends on what wasn't kept, it gives up, and a careful attempt starts again.
-part carrying, counts, guesses, records, sealed
+part carrying, counts, crowds, guesses, records, sealed
 
 import parallel
 import sorted { SortedMap }
@@ -39,8 +39,12 @@ pub data Whereabouts { count: u32 = 0, first: u32 = u32.max_value() }
 // more types than this on each step is followed until it leaves the data, and listed as doing so.
 const max_levels_searched = 64
 
+// How many steps may go on types that lie within themselves, before they're placed another way.
+pub const usual_patience = 1 << 20
+
 pub type Placement {
   data: [u8],
+  patience: Int,
   pub readonly types: Types,
   pub readonly globals: List<(u32, TypeId)>,
   pub readonly untraced: List<Site>,
@@ -66,6 +70,8 @@ pub type Placement {
   guessing: Guessing,
   counting: Counting = Counting {},
   carrying: Carrying = Carrying {},
+  steps: Map<TypeId, Steps> = Map(),  // By what was the type's root at the time.
+  pub readonly crowds: List<Crowd> = [],
   has_hinted_fields: Bool = false,
   attempt: Attempt,
   latest_holder: PlaceId? = none,
@@ -75,19 +81,28 @@ pub type Placement {
 
 type Attempt = hopeful | abandoned | careful
 
-pub fn place(take found: Inference, data: [u8]) -> Placement {
+pub fn place(take found: Inference, data: [u8], patience: Int = usual_patience) -> Placement {
   require data.size == found.data_size, data.size <= machine.max_data_size
 
   // Carrying adds members to types, which a hopeful attempt can't do.
-  if not found.copies.sources.is_empty() { return attempt_placement(found, data, :careful) }
-  hopeful = attempt_placement(found, data, :hopeful)
+  if not found.copies.sources.is_empty() {
+    return attempt_placement(found, data, patience, :careful)
+  }
+
+  hopeful = attempt_placement(found, data, patience, :hopeful)
   if hopeful.attempt is :hopeful { return hopeful }
-  attempt_placement(hopeful.undone(), data, :careful)
+  attempt_placement(hopeful.undone(), data, patience, :careful)
 }
 
-fn attempt_placement(take found: Inference, data: [u8], attempt: Attempt) -> Placement {
+fn attempt_placement(
+  take found: Inference,
+  data: [u8],
+  patience: Int,
+  attempt: Attempt,
+) -> Placement {
   var placement = Placement {
     data,
+    patience,
     whereabouts: List.filled(found.types.count(), Whereabouts {}),
     types: take found.types,
     globals: found.globals,
@@ -145,9 +160,12 @@ fn Placement.finish(edit self) {
   match @attempt {
     :hopeful => if not @is_sealing_sound() or @noted.has_conflict() { @attempt = :abandoned }
     :abandoned => {}
-    :careful => @strays = @strays.filter(at => {
-      @types.is_dereferenced(@content_at(at) else panic("it's a 32-bit field"))
-    })
+    :careful => {
+      @add_crowds()
+      @strays = @strays.filter(at => {
+        @types.is_dereferenced(@content_at(at) else panic("it's a 32-bit field"))
+      })
+    }
   }
 
   if not @carrying.sources.is_empty() { @types.drop_copies() }
@@ -181,6 +199,9 @@ fn Placement.add(edit self, place: Place) {
 fn Placement.add_new(edit self, place: Place) {
   if @attempt is :careful {
     @types.add_place(place.type_id, PlaceId(@places.size))
+
+    // A crowded type has no task to do this.
+    if place.parent is none and @types.is_crowded(place.type_id) { @starts.add(place.offset) }
   } else if @types.is_dereferenced(place.type_id) {
     @types.add_tasks(@types.root(place.type_id), PlaceId(@places.size))
   }

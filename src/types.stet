@@ -58,7 +58,9 @@ type Usage = unused | copied | accessed
 type Node {
   weight: Int = 1,  // Counts all that has been added to this node, or to any that merged into it.
   members: List<(Member, Link)> = [],  // In the order in which they were added.
+  extent: Int = 1,  // Where the last of them ends, if that's past the first byte.
   usage: Usage = :unused,  // Until it's used, the type has no tasks.
+  is_crowded: Bool = false,  // If it is, the type has no more tasks.
   holders: List<TypeId> = [],  // The types that are used at least as much as this one.
 }
 
@@ -102,6 +104,8 @@ pub fn Types.root(self, id: TypeId) -> TypeId {
 
 pub fn Types.members(self, id: TypeId) -> [(Member, Link)] { @nodes[@root(id)].members }
 
+pub fn Types.extent(self, id: TypeId) -> Int { @nodes[@root(id)].extent }
+
 // Whether any type's members pass the test.
 pub inline fn Types.has_any(self, test: fn([(Member, Link)]) -> Bool) -> Bool {
   @nodes.any(node => test(node.members))
@@ -114,6 +118,7 @@ inline fn Types.position(self, root: TypeId, member: Member) -> Int? {
 }
 
 fn Types.add_member(edit self, root: TypeId, member: Member, link: Link) {
+  @nodes[root].extent = max(@nodes[root].extent, member.offset() + member.size())
   edit members = @nodes[root].members
   members.push((member, link))
   if members.size <= most_members_scanned { return }
@@ -127,6 +132,33 @@ pub fn Types.is_dereferenced(self, id: TypeId) -> Bool { @nodes[@root(id)].usage
 
 // The same, without the copies.
 pub fn Types.is_accessed(self, id: TypeId) -> Bool { @nodes[@root(id)].usage is :accessed }
+
+// Returns the roots of this type and of all that lie within it, nearest first.
+pub fn Types.within(self, id: TypeId) -> List<TypeId> {
+  var all: List<TypeId> = [@root(id)], seen = Set.of([@root(id)]), done = 0
+  while done < all.size {
+    for (member, link) in @members(all[done]).sorted_by(((each, _)) => each.offset()) {
+      if member is not :field(..) | :carried(..) and seen.add(@root(link.child)) {
+        all.push(@root(link.child))
+      }
+    }
+
+    done += 1
+  }
+
+  all
+}
+
+// Whether a word of this type, or of one within it, is followed as a pointer.
+pub fn Types.has_pointers(self, id: TypeId) -> Bool {
+  @within(id).any(inner => @members(inner).any(((member, link)) => {
+    member is :field(..) | :carried(..) and @is_dereferenced(link.child)
+  }))
+}
+
+pub fn Types.crowd(edit self, id: TypeId) { @nodes[@root(id)].is_crowded = true }
+
+pub fn Types.is_crowded(self, id: TypeId) -> Bool { @nodes[@root(id)].is_crowded }
 
 pub inline fn Types.next_task(edit self) -> Task? {
   edit top = try @tasks.last()
@@ -152,7 +184,7 @@ pub fn Types.add_place(edit self, id: TypeId, place: PlaceId) {
 // Adds a task for each of the type's members.
 pub fn Types.add_tasks(edit self, root: TypeId, place: PlaceId) {
   count = u32(@nodes[root].members.size)
-  if count > 0 {
+  if count > 0 and not @nodes[root].is_crowded {
     @tasks.push(Tasks { place, owner: root, from: 0, to: count })
   }
 }
@@ -277,7 +309,9 @@ fn Types.absorb(edit self, heavy: TypeId, light: TypeId) {
 }
 
 fn Types.move_places(edit self, heavy: TypeId, light: TypeId) {
-  if @nodes[heavy].usage is not :unused {
+  if @nodes[heavy].is_crowded or @nodes[light].is_crowded {
+    @nodes[heavy].is_crowded = true
+  } else if @nodes[heavy].usage is not :unused {
     @add_missing_tasks(heavy, light)
     @add_missing_tasks(light, heavy)
   } else if @followers.swap_remove(light) is some(others) {
