@@ -219,8 +219,14 @@ with a list of values, or as `zero N`. A label can't be a register or a number, 
 
 ## Speed
 Inferring the layouts takes nearly linear time in the size of the code. Finding them in the data then
-takes a step for each field in each place where it lies, which is linear unless many different types
-or strides cover the same bytes. Any number of arrays of one type and stride may overlap.
+takes a step for each field in each place where it lies. Any number of arrays of one type and stride may
+overlap. So may the elements of one array, as when a `memset` gives small tiles the fields of a large record.
+They're then placed together, with the same accesses, though a doubt may name another instruction that makes
+one. That keeps time and memory nearly linear, except in these cases:
+- Many different types, or their arrays and parts, cover the same bytes. A crowded type counts as one.
+- A type with many fields overlaps itself in places that aren't the elements of a few long arrays, such as
+  where pointers lead, or it gets those fields only once the data shows that two types are the same.
+- Elements that overlap are guessed, and run backward or have a pointer among their bytes.
 
 Hints keep both nearly linear. Carrying takes a step for each access in each place of a destination, and
 in each place of a source, and none for each pair of them. Calls share those steps if they have the same

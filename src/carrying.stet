@@ -134,10 +134,5 @@ fn Placement.carry(
 // Visits each access that's hinted or carried, with what made it.
 pub fn Placement.each_indirect(self, visit: fn(Int, Width, Site)) {
   @hints.each_field(@data.size, (at, width, site) => visit(at, width, site))
-  if @carrying.sources.is_empty() { return }
-  for place in @places[@carrying.sources.size..] {
-    for (member, link) in @types.members(place.type_id) {
-      if member is :carried(offset, width) { visit(place.offset + offset, width, link.site) }
-    }
-  }
+  if not @carrying.sources.is_empty() { @each_access(is_carried: true, visit: visit) }
 }

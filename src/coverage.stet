@@ -29,6 +29,26 @@ pub fn Coverage.add(edit self, kind: Kind, from: u32, to: u32) -> List<(u32, u32
   gaps
 }
 
+// Evenly spaced offsets, of which there's at least one.
+pub data Row { first: Int, last: Int, stride: Int }
+
+pub fn Row.within(self, low: Int, high: Int) -> Row? {
+  first = @first + max(low - @first, 0).round_up(@stride)
+  last = @last - max(@last - high, 0).round_up(@stride)
+  if first <= last { Row { ..self, first, last } } else { none }
+}
+
+// Covers a row's offsets, and returns those that are new for this id and stride. It also returns at
+// least one from each stretch that isn't new, where the rows that made it overlap one another.
+pub fn Coverage.add_row(edit self, id: u32, row: Row) -> List<Row> {
+  kind = Kind { element: id, stride: u32(row.stride), alignment: u32(row.first % row.stride) }
+
+  // Doubling keeps neighbors from touching, and halving a gap's ends takes in what's beside it.
+  gaps = @add(kind, u32(2 * row.first), u32(2 * row.last + 1))
+  if gaps.is_empty() { return [Row { ..row, last: row.first }] }
+  gaps.map(((from, to)) => Row { ..row, first: from / 2, last: to / 2 })
+}
+
 fn Coverage.last_starting_by(self, kind: Kind, offset: u32) -> (u32, u32)? {
   entry = try @ends.iter().at_most((kind, offset)).descending().first()
   if entry.key.0 == kind { (entry.key.1, entry.value) } else { none }
@@ -47,5 +67,28 @@ test "each offset of a kind is new just once" (stretches: List<(Bool, Small, Sma
 
     gaps = coverage.add(kind, from, from + extra / 4 + 1)
     expect gaps.flat_map(((start, end)) => List.filled_by(end - start, i => start + i)) == expected
+  }
+}
+
+test "a row gives its new offsets, and one that it shares with each earlier row" (
+  rows: List<(Small, Small)>,
+  is_wide: Bool,
+) {
+  stride = 1 + 2 * Int(is_wide)
+  var coverage = Coverage.new(), groups = Map<Int, Int>()  // Rows that overlap are one group.
+  for group, (first, extra) in rows {
+    offsets = List.filled_by(extra / 4 + 1, i => first + i * stride)
+    given = coverage.add_row(0, Row { first, last: offsets[offsets.size - 1], stride }).flat_map(
+      row => List.filled_by((row.last - row.first) / stride + 1, i => row.first + i * stride)
+    )
+
+    met = offsets.filter_map(at => groups.get(at))
+    expect given.all(at => offsets.has(at)) and offsets.all(at => groups.has(at) or given.has(at))
+    expect met.all(earlier => given.any(at => groups.get(at) == earlier))
+    for _, edit earlier in groups {
+      if met.has(earlier) { earlier = group }
+    }
+
+    for at in offsets { groups[at] = group }
   }
 }

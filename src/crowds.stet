@@ -73,13 +73,8 @@ fn Placement.crowd_of(self, element: TypeId, first: Int, last: Int) -> Crowd {
 
 // Whether more accesses in from..to could make others elsewhere, by way of a copy or a pointer.
 fn Placement.leads_on(self, from: Int, to: Int, has_words: Bool) -> Bool {
-  if @carrying.destinations.any(each => each.from < to and from < each.to) { return true }
-  if not has_words { return false }
-  for at in from..to {
-    if @content_at(at) is some(content) and @types.is_dereferenced(content) { return true }
-  }
-
-  false
+  @carrying.destinations.any(each => each.from < to and from < each.to)
+    or (has_words and @has_pointer_in(from, to))
 }
 
 // A step may jump over objects, but needs a whole stride of room where it lands. So a type whose

@@ -208,14 +208,10 @@ fn find_witnesses(found: Placement, conflicts: [Range]) -> List<List<Witness>> {
     }
   }
 
-  for place in found.places {
-    if found.types.is_crowded(place.type_id) { continue }
-    for (member, link) in found.types.members(place.type_id) {
-      :field(offset, width) = member else continue
-      (index, phase) = conflict_at(found, conflicts, place.offset + offset, width) else continue
-      add_witness(edit witnesses[index], Witness { width, phase, site: link.site })
-    }
-  }
+  found.each_access(false, (at, width, site) => {
+    (index, phase) = conflict_at(found, conflicts, at, width) else return
+    add_witness(edit witnesses[index], Witness { width, phase, site })
+  })
 
   // What's carried is named only if nothing that's alike is made there directly.
   var others = List<(Int, Witness)>()

@@ -12,9 +12,10 @@ type Guess {
   reach: Int,  // How many of an element's bytes there are up to the last one that's used.
   low: Int,    // Every element starts in low..high.
   high: Int,
-  is_leading: Bool,          // Whether its elements may lead to more objects.
-  is_stepped: Bool,          // Whether it comes from a type that holds itself.
-  is_stopped: Bool = false,  // Whether it's waiting at the start of another object.
+  is_leading: Bool,            // Whether its elements may lead to more objects.
+  is_stepped: Bool,            // Whether it comes from a type that holds itself.
+  has_pointers: Bool = false,  // This is only looked into if the elements overlap.
+  is_stopped: Bool = false,    // Whether it's waiting at the start of another object.
 }
 
 type Guessing {
@@ -121,10 +122,23 @@ fn Placement.room_for(self, run: Run) -> (Int, Int) {
 fn Placement.advance_guess(edit self) -> Bool {
   index = (@guessing.leading.pop_front() else @guessing.plain.pop_front()) else return false
   if @guessing.all[index].run.count == 1 { @guess_sealed(index) }
+  Guess { run, is_stepped, has_pointers, .. } = @guessing.all[index]
+  if run.count == 0 or (is_stepped and @types.is_crowded(run.element)) { return true }
+  if not has_pointers and @needs_guessed_band(run) {
+    @guess_band(index)
+  } else if @lengthen(index, checks_pointers: true) {
+    @add_element(run, run.count)
+    @guessing.grow_next(index)
+  }
+
+  true
+}
+
+// Counts one more element, for the caller to place. Returns false if the array ends or stops.
+inline fn Placement.lengthen(edit self, index: Int, checks_pointers: Bool) -> Bool {
   guess = @guessing.all[index]
   next = guess.run.offset_of(guess.run.count)
-  if guess.run.count == 0 or not @has_room(guess, next) { return true }
-  if guess.is_stepped and @types.is_crowded(guess.run.element) { return true }
+  if not @has_room(guess, next) { return false }
   if @obstacle(guess, next) is some(offset) {
     // Only a careful attempt knows whether a pointer leads to an element, or will later.
     if @attempt is :hopeful and @placed.has(offset, u32(@types.root(guess.run.element))) {
@@ -133,13 +147,12 @@ fn Placement.advance_guess(edit self) -> Bool {
 
     @guessing.all[index].is_stopped = true
     @guessing.stopped.get_or_insert((offset, @types.root(guess.run.element)), []).push(index)
-  } else if @has_sound_pointers(guess.run.element, next)
-      and @guessing.covered.add(next, guess.kind) {
-    @add_element(guess.run, guess.run.count)
-    @guessing.all[index].run.count += 1
-    @guessing.grow_next(index)
+    return false
   }
 
+  if checks_pointers and not @has_sound_pointers(guess.run.element, next) { return false }
+  if not @guessing.covered.add(next, guess.kind) { return false }
+  @guessing.all[index].run.count += 1
   true
 }
 

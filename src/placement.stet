@@ -5,26 +5,27 @@
 // every place and following every number that looks like an address. So the first attempt is
 // hopeful: it follows only pointers, and keeps only what the report needs. If fields do overlap, or
 // a guess depends on what wasn't kept, it gives up, and a careful attempt starts again.
-part carrying, counts, crowds, guesses, records, sealed
+part bands, carrying, counts, crowds, guesses, records, sealed
 
 import parallel
 import sorted { SortedMap }
 import ./accesses { Accesses, Starts, Width }
 import ./cells { cell_size, cells_per_band }
-import ./coverage { Coverage }
+import ./coverage { Coverage, Row }
 import ./hints { Hints }
 import ./inference { Copies, Inference }
 import ./machine { Site, data_start }
 import ./marks { Grid, Marks }
 import ./offsets { Offsets }
 import ./ranges { Ranges }
-import ./types { Link, PlaceId, Task, TypeId, Types }
+import ./types { Link, Member, PlaceId, Task, TypeId, Types }
 
 pub data Place {
   offset: u32,
   type_id: TypeId,
   parent: PlaceId?,  // What this is a part or an element of.
   stride: u32 = 0,   // This is 0 unless it's an element.
+  count: u32 = 1,    // A band stands for several elements, and each of those for none.
 }
 
 // The first `count` elements of an array.
@@ -70,6 +71,8 @@ pub type Placement {
   guessing: Guessing,
   counting: Counting = Counting {},
   carrying: Carrying = Carrying {},
+  overlapping: Int = 0,  // The steps that elements which overlap have taken, or would have.
+  banded: Coverage = Coverage.new(),  // The accesses that bands have made, by width.
   steps: Map<TypeId, Steps> = Map(),  // By what was the type's root at the time.
   pub readonly crowds: List<Crowd> = [],
   has_hinted_fields: Bool = false,
@@ -177,7 +180,7 @@ fn Placement.finish(edit self) {
 // before any guess, so that a guess has as many neighbors as possible to stop at.
 inline fn Placement.advance(edit self) -> Bool {
   if @types.next_merge() is some(merge) {
-    for id in merge.places { _ = @mark(@places[id]) }
+    for id in merge.places { @mark_each(@places[id]) }
 
     @refile_guesses(merge.former)
   } else if @types.next_task() is some(task) {
@@ -237,6 +240,7 @@ fn Placement.add_element(edit self, run: Run, index: Int) {
 fn Placement.apply(edit self, task: Task) {
   if task.place < @carrying.sources.size { return @carry_to_source(task) }
   holder = @places[task.place]
+  if holder.count > 1 { return @apply_to_band(task) }
   if replace(edit @latest_holder, task.place) != task.place and holder.parent is none {
     @starts.add(holder.offset)
   }
@@ -244,8 +248,7 @@ fn Placement.apply(edit self, task: Task) {
   at = holder.offset + task.member.offset()
   match task.member {
     :field(_, width) | :carried(_, width) => if 0 <= at <= @data.size - width {
-      @add_field(at, width, task.link.child)
-      @carry_back(at, width, task.link.site)
+      @add_access(at, width, task.link)
     } else if task.member is :field(..) {  // For a carried one, it's the call that's listed.
       @outside.add((task.link.site, holder.type_id))
     }
@@ -256,6 +259,11 @@ fn Placement.apply(edit self, task: Task) {
       @add(Place { offset: u32(at), type_id: task.link.child, parent: task.place })
     }
   }
+}
+
+inline fn Placement.add_access(edit self, at: Size, width: Width, link: Link) {
+  @add_field(at, width, link.child)
+  @carry_back(at, width, link.site)
 }
 
 fn Placement.add_field(edit self, at: Size, width: Width, content: TypeId) {
@@ -283,6 +291,15 @@ fn Placement.content_slot(self, at: Size) -> Int { at % 4 * (@data.size / 4 + 1)
 inline fn Placement.content_at(self, at: Size) -> TypeId? {
   content = @contents[@content_slot(at)]
   if content == 0 { none } else { TypeId(content) }
+}
+
+// Whether a word that's followed starts in from..to. Only a careful attempt knows.
+fn Placement.has_pointer_in(self, from: Int, to: Int) -> Bool {
+  for at in max(from, 0)..min(to, @data.size) {
+    if @content_at(at) is some(content) and @types.is_dereferenced(content) { return true }
+  }
+
+  false
 }
 
 // Returns the offset that the word at `at` points to, if that's within the data or just past it.
@@ -343,7 +360,8 @@ fn Placement.add_counted(edit self, run: Run) {
   gaps = @counted.add(kind, first, u32(run.offset_of(run.count)))
   if @count_sealed(run) { return }
   for (from, to) in gaps {
-    @unplaced.push(Run { ..run, first: from, count: (to - from) / stride })
+    gap = Run { ..run, first: from, count: (to - from) / stride }
+    if @needs_band(gap, gap.count) { @add_band(gap) } else { @unplaced.push(gap) }
   }
 }
 
