@@ -162,3 +162,12 @@ test "copies that overlap carry just what each would alone" {
 
   expect both.picture() == alone.max()
 }
+
+test "a guess at a byte offset takes in only those whose copied bytes fit" {
+  body = "load32 r1, [r15+position]\n add r1, r1, music\n move r0, buffer\n move r2, 8\n"
+    + "call r0, copy\n band r3, r3, 7\n load8 r3, [r3+buffer]\n load32 r3, [r15+score]"
+  found = analyzed(body, "position: u32 0\n buffer: zero 8\n music: zero 20\n score: u32 1")
+  expect found.picture() == "4---{".".repeat(28)}4---"
+  expect found.doubts
+    == ["guessed    0x1000000c, 13 bytes: nothing limits the array of stride 1 at code 0x28"]
+}
