@@ -1,3 +1,4 @@
+import random
 import ./analysis { Analysis }
 import ./assembler
 import ./helpers { compared }
@@ -165,9 +166,38 @@ test "copies that overlap carry just what each would alone" {
 
 test "a guess at a byte offset takes in only those whose copied bytes fit" {
   body = "load32 r1, [r15+position]\n add r1, r1, music\n move r0, buffer\n move r2, 8\n"
-    + "call r0, copy\n band r3, r3, 7\n load8 r3, [r3+buffer]\n load32 r3, [r15+score]"
+    + "call r0, copy\n load32 r3, [r15+position]\n band r3, r3, 7\n load8 r3, [r3+buffer]\n load32 r3, [r15+score]"
   found = analyzed(body, "position: u32 0\n buffer: zero 8\n music: zero 20\n score: u32 1")
   expect found.picture() == "4---{".".repeat(28)}4---"
   expect found.doubts
     == ["guessed    0x1000000c, 13 bytes: nothing limits the array of stride 1 at code 0x28"]
+}
+
+test "a guess takes in just the elements whose copied bytes fit, whatever their sizes" (seed: u64) {
+  var rng = random.new(seed)
+  for _ in 0..20 {
+    (stride, size) = (rng.between(1, 9), rng.between(1, 24))
+    offset = rng.below(2) * rng.below(stride)
+    length = stride + offset + size + rng.below(30)
+    (own, other) = [("r0", "r1"), ("r1", "r0")][rng.below(2)]
+
+    // The copy may be made by a function that's handed a pointer into the element.
+    call = "move {own}, r0\n move {other}, buffer\n move r2, {size}\n call r0, copy\n"
+    route = ["", "call r0, inner\n ret 0\n inner: func 1\n"][rng.below(2)]
+    has_score = rng.chance(0.7)
+    body = "{if has_score { "load32 r3, [r15+table+{length}]" } else { "" }}\n"
+      + "mul r0, r0, {stride}\n add r0, r0, table\n add r0, r0, {offset}\n {route} {call}"
+    trace(body)
+    found = analyzed(body, "buffer: zero 24\n table: zero {length + 4 * Int(has_score)}")
+    count = (length - offset - size) / stride + 1
+    bytes = min(count * stride, length + 4 * Int(has_score)).with_noun("byte", "bytes")
+    expect found.doubts[0].starts_with("guessed    0x10000018, {bytes}:")
+  }
+}
+
+test "a pointer to one of its own elements doesn't end a guess that copies several at a time" {
+  body = "shl r1, r1, 2\n add r1, r1, a\n store32 r1, [r15+at]\n load32 r1, [r15+at]\n move r0, b\n"
+    + "move r2, 12\n call r0, copy"
+  found = analyzed(body, "at: u32 a+{4 * each(0..8)}\n a: zero 40\n b: zero 12")
+  expect found.doubts[0].starts_with("guessed    0x10000004, 32 bytes:")
 }
