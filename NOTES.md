@@ -110,8 +110,9 @@ None.
   the data is listed as outside.
 - A copy's pointer is untraced too if it's handed in as a number, and leads nowhere that's known. If it
   also leads somewhere known, accesses are carried there, and only the number is listed, as untraced.
-- A guess at a table that's copied takes in only elements whose copied bytes fit, and ends before one
-  whose carried pointer would be stray.
+- A forward guess at a table that's copied takes in only elements whose copied bytes all fit before the
+  next object, the end of the data or the end of the element that it's inside, even if they span several
+  elements. It always has its first element, and ends before one whose carried pointer would be stray.
 - A conflict names a carried access's instruction only if none makes a like access there directly.
 - A word that's followed at a copy's destination points to the same type as the word at its source. One
   that's followed only at the source stays a number at the destination.

@@ -10,6 +10,7 @@ type Guess {
   run: Run,
   kind: u32,   // The same for all runs with this type of element and this stride.
   reach: Int,  // How many of an element's bytes there are up to the last one that's used.
+               // That's more than the stride only if a copy takes in the elements after it.
   low: Int,    // Every element starts in low..high.
   high: Int,
   is_leading: Bool,            // Whether its elements may lead to more objects.
@@ -95,19 +96,45 @@ fn Placement.start_guess(edit self, run: Run, is_stepped: Bool) {
     member is not :field(..) or @types.is_dereferenced(link.child)
   })
 
-  (low, high) = @room_for(run)
+  copied = @copied_reach(run)
+  (low, end) = @room_for(run)
+  high = if copied > run.stride.abs() and run.first + copied <= end {
+    end - copied + 1
+  } else {
+    end
+  }
+
   edit queue = if is_leading { @guessing.leading } else { @guessing.plain }
   queue.push_back(@guessing.all.size)
   @guessing.by_type.get_or_insert(element, []).push(@guessing.all.size)
   @guessing.all.push(Guess {
     run,
     kind,
-    reach: min(@types.extent(element), run.stride.abs()),
+    reach: max(min(@types.extent(element), run.stride.abs()), copied),
     low,
     high,
     is_leading,
     is_stepped,
   })
+}
+
+// Returns how far a forward array's element is copied, by itself or by one of its own parts or
+// arrays.
+fn Placement.copied_reach(self, run: Run) -> Int {
+  if @carrying.sources.is_empty() or run.stride < 0 { return 0 }
+  var reach = @types.copied_extent(run.element)
+  for (member, link) in @types.members(run.element) {
+    inner = @types.copied_extent(link.child)
+    if inner == 0 or @types.root(link.child) == @types.root(run.element) { continue }
+    match member {
+      :part(offset) => reach = max(reach, offset + inner)
+      :array(offset, stride, some(count)) if @has_room_for(run.first + offset, stride, count) =>
+        reach = max(reach, offset + (count - 1) * stride + inner)
+      else => {}
+    }
+  }
+
+  reach
 }
 
 // An array inside another's element ends with that element.
@@ -174,8 +201,14 @@ fn Placement.obstacle(self, guess: Guess, next: Int) -> Int? {
     (if run.count == 1 { next } else { last + guess.reach }, next + guess.reach)
   }
 
-  starts = @starts.count_in(from, to)
-  if starts > 0 and starts > @count_own_starts(run.element, next, from, to) { next } else { none }
+  if @starts.count_in(from, to) == 0 { return none }
+  stride = run.stride.abs()
+  for at in next + max(from - next, 0) / stride * stride..to by stride {
+    (low, high) = (if at == next { from } else { max(from, at) }, min(to, at + stride))
+    if @starts.count_in(low, high) > @count_own_starts(run.element, at, low, high) { return at }
+  }
+
+  none
 }
 
 // An array that's walked backward starts at an address that the code names, unless the walk began
@@ -198,7 +231,8 @@ fn Placement.count_own_starts(self, element: TypeId, at: Int, from: Int, to: Int
   if not @placed.has(at, u32(root)) { return 0 }
   links = @types.members(root).count(((member, link)) => {
     :field(offset, 4) = member else return false
-    offset > 0 and at + offset < to and @starts.has(at + offset) and @types.root(link.child) == root
+    is_among = offset > 0 and from <= at + offset < to
+    is_among and @starts.has(at + offset) and @types.root(link.child) == root
   })
 
   links + Int(from <= at and @starts.has(at))

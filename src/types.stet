@@ -59,6 +59,7 @@ type Node {
   weight: Int = 1,  // Counts all that has been added to this node, or to any that merged into it.
   members: List<(Member, Link)> = [],  // In the order in which they were added.
   extent: Int = 1,  // Where the last of them ends, if that's past the first byte.
+  copied_extent: Int = 0,  // The same, for just the bytes that are copied.
   usage: Usage = :unused,  // Until it's used, the type has no tasks.
   is_crowded: Bool = false,  // If it is, the type has no more tasks.
   holders: List<TypeId> = [],  // The types that are used at least as much as this one.
@@ -106,6 +107,8 @@ pub fn Types.members(self, id: TypeId) -> [(Member, Link)] { @nodes[@root(id)].m
 
 pub fn Types.extent(self, id: TypeId) -> Int { @nodes[@root(id)].extent }
 
+pub fn Types.copied_extent(self, id: TypeId) -> Int { @nodes[@root(id)].copied_extent }
+
 // Whether any type's members pass the test.
 pub inline fn Types.has_any(self, test: fn([(Member, Link)]) -> Bool) -> Bool {
   @nodes.any(node => test(node.members))
@@ -118,7 +121,10 @@ inline fn Types.position(self, root: TypeId, member: Member) -> Int? {
 }
 
 fn Types.add_member(edit self, root: TypeId, member: Member, link: Link) {
-  @nodes[root].extent = max(@nodes[root].extent, member.offset() + member.size())
+  edit node = @nodes[root]
+  end = member.offset() + member.size()
+  node.extent = max(node.extent, end)
+  if member is :destination(..) | :source(..) { node.copied_extent = max(node.copied_extent, end) }
   edit members = @nodes[root].members
   members.push((member, link))
   if members.size <= most_members_scanned { return }

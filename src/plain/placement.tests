@@ -421,18 +421,49 @@ fn Placement.start_guess(edit self, run: Run) {
     if member is not :field(..) or @types.is_dereferenced(link.child) { is_leading = true }
   }
 
-  (low, high) = @room_for(run)
+  copied = @copied_reach(run)
+  (low, end) = @room_for(run)
+  high = if copied > run.stride.abs() and run.first + copied <= end {
+    end - copied + 1
+  } else {
+    end
+  }
+
   edit queue = if is_leading { @guessing.leading } else { @guessing.plain }
   queue.push_back(@guessing.all.size)
   @guessing.by_type.get_or_insert(element, []).push(@guessing.all.size)
   @guessing.all.push(Guess {
     run,
     kind,
-    reach: min(reach, run.stride.abs()),
+    reach: max(min(reach, run.stride.abs()), copied),
     low,
     high,
     is_leading,
   })
+}
+
+// The bytes that are copied from an element, or from what lies directly within it, all have to fit.
+fn Placement.copied_reach(self, run: Run) -> Int {
+  if run.stride < 0 { return 0 }
+  var holders: List<(TypeId, Int)> = [(run.element, 0)], reach = 0
+  for member, link in @types.members(run.element) {
+    if @types.root(link.child) == @types.root(run.element) { continue }
+    if member is :part(offset) { holders.push((link.child, offset)) }
+    if member is :array(offset, stride, some(count))
+        and @has_room_for(run.first + offset, stride, count) {
+      holders.push((link.child, offset + (count - 1) * stride))
+    }
+  }
+
+  for (holder, start) in holders {
+    for member, _ in @types.members(holder) {
+      if member is :copied(offset, size) and offset + size > 0 {
+        reach = max(reach, start + offset + size)
+      }
+    }
+  }
+
+  reach
 }
 
 // An array inside another's element ends with that element.
@@ -480,8 +511,14 @@ fn Placement.obstacle(self, guess: Guess, next: Int) -> Int? {
     (if run.count == 1 { next } else { last + guess.reach }, next + guess.reach)
   }
 
-  starts = @starts.count_in(from, to)
-  if starts > 0 and starts > @count_own_starts(run.element, next, from, to) { next } else { none }
+  if @starts.count_in(from, to) == 0 { return none }
+  stride = run.stride.abs()
+  for at in next + max(from - next, 0) / stride * stride..to by stride {
+    (low, high) = (if at == next { from } else { max(from, at) }, min(to, at + stride))
+    if @starts.count_in(low, high) > @count_own_starts(run.element, at, low, high) { return at }
+  }
+
+  none
 }
 
 // An array that's walked backward starts at an address that the code names, unless the walk began
@@ -504,7 +541,8 @@ fn Placement.count_own_starts(self, element: TypeId, at: Int, from: Int, to: Int
   if not @placed.has(at, u32(root)) { return 0 }
   links = @types.members(root).count((member, link) => {
     :field(offset, 4) = member else return false
-    offset > 0 and at + offset < to and @starts.has(at + offset) and @types.root(link.child) == root
+    is_among = offset > 0 and from <= at + offset < to
+    is_among and @starts.has(at + offset) and @types.root(link.child) == root
   })
 
   links + Int(from <= at and @starts.has(at))
