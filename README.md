@@ -230,8 +230,10 @@ one. That keeps time and memory nearly linear, except in these cases:
 
 Hints keep both nearly linear. Carrying takes a step for each access in each place of a destination, and
 in each place of a source, and none for each pair of them. Calls share those steps if they have the same
-pointer and size, or overlap and move their bytes equally far. It's slow only if many other copies cover
-the same accessed bytes.
+pointer and size, or overlap and move their bytes equally far. A copy from or to any offset of an array, as
+when music is streamed through a buffer, takes a step for each offset and each access, and none for each pair.
+It's slow only if many other copies cover the same accessed bytes, or if one copy's places overlap in one of
+the ways that are listed above, with its bytes for the fields.
 
 `test/whole_game.py 1600` writes a game of 15 MB of code and 15 MB of data, in 1,600 tables. Converting
 it on four cores, with the report and the layouts, takes about 90 ms and 40 MB. A quarter of that time

@@ -1,11 +1,11 @@
-// The elements of an array may overlap, if their type has far more fields than fit in its stride.
-// Each field would then be found again from many elements. So they get just one place, a band,
-// whose tasks leave out the offsets that an earlier task has had. The accesses are the same.
+// The elements of an array may overlap, if far more of their fields or bytes are used or copied
+// than fit in its stride. Each access would then be found again from many elements. So they get
+// just one place, a band, whose tasks leave out the offsets that an earlier task has had.
 part of placement
 
 // Returns the steps that one element would take, if they're too many for its stride, or else 0.
 fn Placement.overlap(self, run: Run) -> Int {
-  steps = @types.members(run.element).size
+  steps = @types.members(run.element).size + @types.copied_extent(run.element)
   if steps > 4 * run.stride.abs() + 16 { steps } else { 0 }
 }
 
@@ -90,7 +90,18 @@ fn Placement.apply_to_band(edit self, task: Task) {
         for at in row.first..=row.last by row.stride { @add_access(at, width, task.link) }
       }
     }
-    else => for id in task.place - band.count..task.place {
+    :destination(_, size) => @add_destination(band.row(task.member), size, task.link.child)
+    :source(..) => {
+      Row { first, last, stride } = band.row(task.member).within(0, @data.size) else return
+      @add_new(Place {
+        offset: u32(first),
+        type_id: task.link.child,
+        parent: task.place,
+        stride: u32(stride),
+        count: u32((last - first) / stride + 1),
+      })
+    }
+    :part(_) | :array(..) => for id in task.place - band.count..task.place {
       if @types.is_crowded(band.type_id) { break }
       @apply(Task { ..task, place: id })
     }

@@ -72,3 +72,27 @@ test "elements that overlap give the plain answers as a band" (seed: u64) {
     )
   }
 }
+
+test "copies that overlap give the plain answers as a band, at either end" (seed: u64) {
+  var rng = random.new(seed)
+  for _ in 0..5 {
+    width = 1 << rng.below(3)
+    stride = width * rng.between(1, 2) + Int(rng.chance(0.2))
+    (size, is_source) = (4 * stride + rng.between(17, 40), rng.chance(0.5))
+    (own, other, read) = if is_source { ("r1", "r0", "buffer") } else { ("r0", "r1", "table") }
+
+    // The reads may come before the copy is found or after it, and may come by way of another copy.
+    reads = match rng.below(4) {
+      0 => "{drawn_index(edit rng, width)} load{8 * width} r3, [r1+{read}]\n"
+      1 => "move r0, spare\n move r1, {read}\n move r2, 40\n call r0, copy\n {drawn_fields(edit rng, width, 4)}"
+      else => "move r0, {read}\n {drawn_fields(edit rng, width, rng.between(1, 8))}"
+    }
+
+    source =
+      "func 0\n {drawn_index(edit rng, stride)} add {own}, r1, table\n move {other}, buffer\n"
+        + "move r2, {size}\n call r0, copy\n {reads} load32 r3, [r15+last]\n ret 0\n copy: func 3\n ret 0\n"
+        + "input: u32 0\n targets: zero 20\n spare: zero 80\n buffer: {drawn_words(edit rng, 20)}"
+        + "table: {drawn_words(edit rng, rng.between(20, 40))} last: u32 1"
+    check_banded(source, "copy {assembler.assemble(source).code.size - 16}")
+  }
+}

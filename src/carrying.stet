@@ -5,8 +5,10 @@
 // source's. So no step is taken for each pair of places, or for each call at each place.
 part of placement
 
-// One place that a copy writes to.
-type Destination { from: Int, to: Int, bytes: TypeId }
+// One place that a copy writes to. In a band, it has many starts.
+type Destination { starts: Row, size: Int, bytes: TypeId }
+
+fn Destination.end(self) -> Int { @starts.last + @size }
 
 type Carrying {
   // The first places aren't in the data. Each stands for a copy, and has its destination's type,
@@ -16,6 +18,9 @@ type Carrying {
   ranges: Ranges = Ranges.new(),  // The same, by their positions in that list.
   // What made each access, by offset and width.
   sites: SortedMap<(u32, u8), Site> = SortedMap.new(),
+  // The offsets that have been carried from bands, with an id for each type, width and content.
+  banded: Coverage = Coverage.new(),
+  ids: Map<(TypeId, Width, TypeId?), u32> = Map(),
 }
 
 // A copy writes start..end of one type, and reads `distance` bytes further into another.
@@ -77,10 +82,10 @@ fn Placement.add_copies(edit self) {
   for type_id in written { @add_new(Place { offset: 0, type_id, parent: none }) }
 }
 
-fn Placement.add_destination(edit self, at: Int, size: Int, bytes: TypeId) {
-  (from, to) = (max(at, 0), min(at + size, @data.size))
+fn Placement.add_destination(edit self, starts: Row, size: Int, bytes: TypeId) {
+  destination = Destination { starts, size, bytes }
+  (from, to) = (max(starts.first, 0), min(destination.end(), @data.size))
   if from >= to { return }
-  destination = Destination { from: at, to, bytes }
   @carrying.ranges.add(u32(from), u32(to), u32(@carrying.destinations.size))
   @carrying.destinations.push(destination)
   known = @carrying.sites.iter().at_least((u32(from), 0)).at_most((u32(to - 1), 4))
@@ -105,9 +110,21 @@ fn Placement.carry_if_new(edit self, at: Size, width: Width, site: Site) {
 }
 
 fn Placement.carry_from(edit self, destination: Destination, at: Size, width: Width, site: Site) {
-  if at + width > destination.to { return }
+  Row { first, last, stride } =
+    destination.starts.within(at + width - destination.size, at) else return
   content = if width == 4 { @content_at(at) } else { none }
-  @carry(destination.bytes, at - destination.from, width, site, content)
+  if first == last {
+    return @carry(destination.bytes, at - first, width, site, content)
+  }
+
+  next_id = u32(@carrying.ids.size)
+  key = (destination.bytes, width, content.map(id => @types.root(id)))
+  id = @carrying.ids.get_or_insert(key, next_id)
+  for row in @carrying.banded.add_row(id, Row { first: at - last, last: at - first, stride }) {
+    for offset in row.first..=row.last by stride {
+      @carry(destination.bytes, offset, width, site, content)
+    }
+  }
 }
 
 // Does a task of one of the places that stand for copies.

@@ -73,7 +73,7 @@ fn Placement.crowd_of(self, element: TypeId, first: Int, last: Int) -> Crowd {
 
 // Whether more accesses in from..to could make others elsewhere, by way of a copy or a pointer.
 fn Placement.leads_on(self, from: Int, to: Int, has_words: Bool) -> Bool {
-  @carrying.destinations.any(each => each.from < to and from < each.to)
+  @carrying.destinations.any(each => each.starts.first < to and from < each.end())
     or (has_words and @has_pointer_in(from, to))
 }
 

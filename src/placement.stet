@@ -254,7 +254,8 @@ fn Placement.apply(edit self, task: Task) {
     }
     :part(_) => @embed(task.place, task.link, at, 0, 1)
     :array(_, stride, count) => @embed(task.place, task.link, at, stride, count)
-    :destination(_, size) => @add_destination(at, size, task.link.child)
+    :destination(_, size) =>
+      @add_destination(Row { first: at, last: at, stride: 1 }, size, task.link.child)
     :source(..) => if 0 <= at <= @data.size {
       @add(Place { offset: u32(at), type_id: task.link.child, parent: task.place })
     }

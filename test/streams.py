@@ -51,5 +51,5 @@ check(1 << 20, 1 << 16, width=4)
 check(1 << 22, 1 << 16, stride=4, width=4)
 check(1 << 22, 1 << 16, stride=8, width=2, every=4, is_limited=True)
 check(1 << 20, 4096, width=2, is_source=False)
-check(1 << 22, 1 << 16, stride=4, width=4, is_source=False)
+check(1 << 22, 1 << 16, stride=8, width=4, is_source=False)
 check(15 << 20, 1 << 19, stride=2, width=2)
