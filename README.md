@@ -225,15 +225,15 @@ They're then placed together, with the same accesses, though a doubt may name an
 one. That keeps time and memory nearly linear, except in these cases:
 - Many different types, or their arrays and parts, cover the same bytes. A crowded type counts as one.
 - A type with many fields overlaps itself in places that aren't the elements of a few long arrays, such as
-  where pointers lead, or it gets those fields only once the data shows that two types are the same.
-- Elements that overlap are guessed, and run backward or have a pointer among their bytes.
+  their parts or where pointers lead. Or it gets those fields only once the data shows that two types are one.
+- Elements that overlap are guessed, and have a pointer among their bytes.
 
 Hints keep both nearly linear. Carrying takes a step for each access in each place of a destination, and
 in each place of a source, and none for each pair of them. Calls share those steps if they have the same
 pointer and size, or overlap and move their bytes equally far. A copy from or to any offset of an array, as
 when music is streamed through a buffer, takes a step for each offset and each access, and none for each pair.
 It's slow only if many other copies cover the same accessed bytes, or if one copy's places overlap in one of
-the ways that are listed above, with its bytes for the fields.
+the ways that are listed above, with its bytes for the fields. A copy of an element's own part is fine.
 
 `test/whole_game.py 1600` writes a game of 15 MB of code and 15 MB of data, in 1,600 tables. Converting
 it on four cores, with the report and the layouts, takes about 90 ms and 40 MB. A quarter of that time

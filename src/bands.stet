@@ -5,7 +5,7 @@ part of placement
 
 // Returns the steps that one element would take, if they're too many for its stride, or else 0.
 fn Placement.overlap(self, run: Run) -> Int {
-  steps = @types.members(run.element).size + @types.copied_extent(run.element)
+  steps = @types.members(run.element).size + @copied_reach(run)
   if steps > 4 * run.stride.abs() + 16 { steps } else { 0 }
 }
 
@@ -21,7 +21,7 @@ fn Placement.needs_band(edit self, run: Run, count: Int) -> Bool {
 // The same, for a guess's next element. Looking for pointers takes a step for each byte of one
 // element, so it waits until the guess has taken as many.
 fn Placement.needs_guessed_band(edit self, run: Run) -> Bool {
-  @needs_band(run, 1) and run.stride > 0 and @overlap(run) * run.count >= @types.extent(run.element)
+  @needs_band(run, 1) and @overlap(run) * run.count >= @types.extent(run.element)
 }
 
 // Takes in a guess's elements at once, for as long as they meet no pointer. Those have to be
@@ -29,11 +29,14 @@ fn Placement.needs_guessed_band(edit self, run: Run) -> Bool {
 fn Placement.guess_band(edit self, index: Int) {
   run = @guessing.all[index].run
   lowest = @types.members(run.element).map(((member, _)) => member.offset()).min() else 0
-  var checked = run.offset_of(run.count) + lowest, has_pointers = @types.has_pointers(run.element)
-  while not has_pointers {
-    end = run.offset_of(@guessing.all[index].run.count) + @types.extent(run.element)
-    has_pointers = @has_pointer_in(replace(edit checked, end), end)
-    if not has_pointers and not @lengthen(index, checks_pointers: false) { break }
+  (extent, stride) = (max(@types.extent(run.element), @copied_reach(run)), run.stride)
+  var next = run.offset_of(run.count)
+  var has_pointers =
+    @types.has_pointers(run.element) or @has_pointer_in(next + lowest, next + extent)
+  while not has_pointers and @lengthen(index, checks_pointers: false) {
+    next += stride
+    edge = next + if stride > 0 { extent - stride } else { lowest }
+    has_pointers = @has_pointer_in(edge, edge + stride.abs())
   }
 
   count = @guessing.all[index].run.count - run.count
@@ -48,18 +51,21 @@ fn Placement.guess_band(edit self, index: Int) {
 // The band comes just after a place for each of its elements. Those have no tasks.
 fn Placement.add_band(edit self, run: Run) {
   if run.count == 1 { return @add_element(run, 0) }
-  band = Place {
+  band = band_of(run)
+  for index in 0..run.count { @places.push(band.element(index)) }
+
+  @mark_each(band)
+  @add_new(band)
+}
+
+fn band_of(run: Run) -> Place {
+  Place {
     offset: u32(min(run.first, run.offset_of(run.count - 1))),
     type_id: run.element,
     parent: run.parent,
     stride: u32(run.stride.abs()),
     count: u32(run.count),
   }
-
-  for index in 0..run.count { @places.push(band.element(index)) }
-
-  @mark_each(band)
-  @add_new(band)
 }
 
 fn Place.element(self, index: Int) -> Place {
@@ -91,21 +97,37 @@ fn Placement.apply_to_band(edit self, task: Task) {
       }
     }
     :destination(_, size) => @add_destination(band.row(task.member), size, task.link.child)
-    :source(..) => {
-      Row { first, last, stride } = band.row(task.member).within(0, @data.size) else return
-      @add_new(Place {
-        offset: u32(first),
-        type_id: task.link.child,
-        parent: task.place,
-        stride: u32(stride),
-        count: u32((last - first) / stride + 1),
-      })
+    :source(..) => @add_new(band_of(@inner_run(task) else return))
+    :part(_) if @is_copied_leaf(task.link.child) => {
+      run = @inner_run(task)
+      if run?.count != band.count { @outside.add((task.link.site, task.link.child)) }
+      @add_band(run else return)
     }
     :part(_) | :array(..) => for id in task.place - band.count..task.place {
       if @types.is_crowded(band.type_id) { break }
       @apply(Task { ..task, place: id })
     }
   }
+}
+
+// Returns the places of a member's child in a band's elements, unless they're all outside the data.
+fn Placement.inner_run(self, task: Task) -> Run? {
+  Row { first, last, stride } = try @places[task.place].row(task.member).within(0, @data.size)
+  Link { child, site } = task.link
+  Run {
+    element: child,
+    parent: task.place,
+    first,
+    stride,
+    count: (last - first) / stride + 1,
+    site,
+  }
+}
+
+// Nothing is embedded in such a part, so it makes no difference if it's placed as an element.
+fn Placement.is_copied_leaf(self, id: TypeId) -> Bool {
+  @types.copied_extent(id) > 0
+    and @types.members(id).all(((member, _)) => member is not :part(_) | :array(..))
 }
 
 // Visits the fields of every place, or else their carried accesses. It leaves out crowds, and may

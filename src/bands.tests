@@ -26,10 +26,11 @@ fn check_banded(source: Str, hinted: Str = "") {
   }
 }
 
-// Puts a multiple of the stride in r1, which is limited or isn't.
+// Puts a multiple of the stride in r1, which may be limited, and may run backward.
 fn drawn_index(edit rng: Rng, stride: Int) -> Text {
   limit = ["", "band r1, r1, 15\n", "band r1, r1, 63\n"][rng.below(3)]
-  "load8 r1, [r15+input]\n {limit} mul r1, r1, {stride}\n"
+  scale = if rng.chance(0.2) { "{-stride}\n add r1, r1, {12 * stride}" } else { "{stride}" }
+  "load8 r1, [r15+input]\n {limit} mul r1, r1, {scale}\n"
 }
 
 // Reads many fields at r0, mostly of one width. A few words may be followed.
@@ -88,11 +89,18 @@ test "copies that overlap give the plain answers as a band, at either end" (seed
       else => "move r0, {read}\n {drawn_fields(edit rng, width, rng.between(1, 8))}"
     }
 
-    source =
-      "func 0\n {drawn_index(edit rng, stride)} add {own}, r1, table\n move {other}, buffer\n"
-        + "move r2, {size}\n call r0, copy\n {reads} load32 r3, [r15+last]\n ret 0\n copy: func 3\n ret 0\n"
-        + "input: u32 0\n targets: zero 20\n spare: zero 80\n buffer: {drawn_words(edit rng, 20)}"
-        + "table: {drawn_words(edit rng, rng.between(20, 40))} last: u32 1"
+    // A function may make the copy, from a pointer into the element.
+    copying = "move {own}, r0\n move {other}, buffer\n move r2, {size}\n call r0, copy\n"
+    route = if rng.chance(0.3) {
+      "add r0, r0, {stride - 1}\n call r0, inner\n"
+    } else {
+      copy copying
+    }
+
+    source = "func 0\n {drawn_index(edit rng, stride)} add r0, r1, table\n {route} {reads}"
+      + "load32 r3, [r15+last]\n ret 0\n inner: func 1\n {copying} ret 0\n copy: func 3\n ret 0\n"
+      + "input: u32 0\n targets: zero 20\n spare: zero 80\n buffer: {drawn_words(edit rng, 20)}"
+      + "table: {drawn_words(edit rng, rng.between(20, 40))} last: u32 1"
     check_banded(source, "copy {assembler.assemble(source).code.size - 16}")
   }
 }

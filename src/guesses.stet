@@ -96,7 +96,7 @@ fn Placement.start_guess(edit self, run: Run, is_stepped: Bool) {
     member is not :field(..) or @types.is_dereferenced(link.child)
   })
 
-  copied = @copied_reach(run)
+  copied = if run.stride > 0 { @copied_reach(run) } else { 0 }
   (low, end) = @room_for(run)
   high = if copied > run.stride.abs() and run.first + copied <= end {
     end - copied + 1
@@ -118,10 +118,10 @@ fn Placement.start_guess(edit self, run: Run, is_stepped: Bool) {
   })
 }
 
-// Returns how far a forward array's element is copied, by itself or by one of its own parts or
+// Returns how far an array's element is copied, by itself or by one of its own parts or
 // arrays.
 fn Placement.copied_reach(self, run: Run) -> Int {
-  if @carrying.sources.is_empty() or run.stride < 0 { return 0 }
+  if @carrying.sources.is_empty() { return 0 }
   var reach = @types.copied_extent(run.element)
   for (member, link) in @types.members(run.element) {
     inner = @types.copied_extent(link.child)
