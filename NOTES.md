@@ -1,37 +1,42 @@
 # Notes
 
 ## Open questions
-None.
+1. Code that reads just `points[i].y` and `points[i + 1].x` after a 2-byte header is the same as code that
+   reads two fields with different limits after a 4-byte one. We keep the second reading, so the first can
+   still swap 2 bytes after its array. Should such a pair be listed as blurred?
+2. A crowded type's bytes are all conflicts, even for a long script of aligned words that only one width
+   reads, and no hint settles a cursor. Should there be a hint for that?
 
 ## Rules that must always hold
 1. A field is swapped only when every known access agrees on its position and width, and then it's
    always swapped.
 2. Conflicting or untouched bytes stay as they are, and every one of them is listed.
-3. Converting twice with the same layouts restores the original data exactly.
+3. Converting twice with the same layouts restores the original data exactly. The files may not hold
+   the same run's output and layouts, where README.md says so.
 4. If the only doubts are untouched bytes, the game does on the new machine what it did on the old
    one, given the assumptions below, so long as any hints are true, each fill covers whole fields, and
    no `table[id - 1]` reaches before its table.
-5. Layouts and strides are inferred in nearly linear time, with or without hints.
+5. Time and memory grow nearly linearly, with or without hints, except where README.md says so.
 6. Damaged input is refused with a message, and the input files are never overwritten.
-7. How the code spells its index arithmetic doesn't change which bytes are swapped, unless a doubt says
-   so, or it's one of the spellings whose doubt README.md gives as "none", such as an index that goes
-   through memory and is then limited.
+7. How the code spells an index or an offset doesn't change which bytes are swapped, so it never gets
+   text beside a table swapped, unless a doubt says so, or README.md gives it as a limit.
 8. Bytes between the fields that an index reaches, or before its table, stay as they are and are
    listed, unless something else reaches them, or a doubt says that the index is blurred or guessed.
-   Where README.md gives the doubt as "none", the index counts as reaching all that it's taken to.
-9. Whether the code adds a field's offset to a table's constant address or to the element's doesn't
-   change the layouts or the swapped bytes, so long as it also indexes the table's start.
+   Where README.md gives a limit, the index counts as reaching all that it's taken to.
+9. Whether the code adds a field's offset within its record to a table's constant address or to the
+   element's doesn't change the layouts or the swapped bytes, so long as it also indexes the table's start.
 10. Reading a pointer in one more way never shortens the table that it points into, if it leads to
     that table's own type, unless it's read by its own address inside that table.
 11. A convert that can't write one of its files leaves the earlier output, layouts and report as they were.
 12. Moving an index's scaling across a call or a return never swaps other bytes without a doubt that
-    says so, unless what's handed on is a constant.
+    says so, unless what's handed on is a constant, or an offset that a recursive call steps.
 13. If the hints are true, what a copy moves into a swapped field is swapped alike at its source, unless
     a doubt other than `untouched` says why.
 14. No hint gets a field swapped against a known access.
 15. The file that `--report` names holds exactly the report that's printed without it, and the summary's
     numbers agree with it.
 16. The converted data and the saved layouts are the same with `--report` as without.
+17. A crowded type never gets a field swapped that wouldn't be if it were placed in full.
 
 ## Other rules
 - We assume that a constant within the data's addresses is an address, that arithmetic on addresses
@@ -39,11 +44,12 @@ None.
   and that a loaded word plus a number is a pointer plus an index.
 - An array that neither the code nor a hint limits is guessed, swapped and listed. Its elements count as
   known accesses.
+- The accesses of a crowded type count as known at every byte that it might reach.
 - A blurred array is swapped and listed too, though its index may skip some of its elements.
 - A number that's handed on skips values if it's multiplied, shifted left, stepped by a loop or masked
   so that it leaves gaps, even if a later mask would close them. A choice among constants doesn't, and
-  nor does a sum whose gaps another index fills. A value that may be a pointer fills none, so
-  `y * 8 + x` skips values if x is a parameter that nothing limits.
+  nor does a recursive call's step, or a sum whose gaps another index fills. A value that may be a pointer
+  fills none, so `y * 8 + x` skips values if x is a parameter that nothing limits.
 - Whatever is worked out from such a number is scaled too, but not what's loaded by it. A function that
   returns what it's given hands it back only to the calls that gave it.
 - An index that's handed on scaled is blurred if the function that uses it limits it, and otherwise
@@ -64,7 +70,7 @@ None.
   together first and leave no gaps make one flat array, if both are limited or their strides are equal.
 - A constant that's added to an index moves the array's start, so `table[i + 1]` skips the first element.
   One that's added after both the address and the index is a field's offset. The report differs, but
-  the bytes that a limited index reaches don't.
+  the bytes that a limited index reaches don't, apart from README.md's limits on reading ahead.
 - A load's offset doesn't show a record's header, so an array's elements are printed from whole strides.
   Its records are taken to start at the lowest offset that's indexed. If an element would then hold the
   start of the next record, with a lower limit than the rest, that part is an array of its own.
@@ -90,8 +96,8 @@ None.
   for the report's file too. The report or its summary always goes to standard output, so it follows the
   data there after `--out /dev/stdout`.
 - If the disk fails after a file has been replaced, its earlier contents are put back. If that fails
-  too, a second message says so. What went to a device can't be taken back, and a crash may leave new
-  layouts beside the earlier output, or the earlier report beside either.
+  too, a second message says so. What went to a device can't be taken back, and a crash or Ctrl-C may
+  leave new layouts beside the earlier output, or the earlier report beside either.
 - A report that goes to a device is sent before the other files are saved, so it's there even if they
   then fail.
 - Saved layouts hold the data's size but no checksum, so that they apply to edited data too.

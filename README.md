@@ -142,11 +142,14 @@ same layouts as `i * 12`, and `i * 12 + j * 2` gives records that each hold an a
 | Does that, but masks one of them first. Every pair of their values is taken to occur. | none |
 | Has a stride that differs between paths, or steps a pointer or an offset along each record. | blurred, or guessed if nothing limits it |
 | Scales a number so that it skips values, and hands it on by any chain of calls and returns, from any of its callers. | blurred, or guessed if nothing limits it |
+| Steps an offset by a recursive call, as in `f(offset + 8)`, and then masks it. That isn't seen as scaling, so it's taken to reach every element up to the mask, and the text between is swapped. | none |
+| Limits an index by another value that varies, as in `j < 4 - i`, or skips an element by a separate count, as in `p[-1]` unless `i` is 0. The limit is taken at its widest, so `table[i + j]` gets 7 elements. So does stepping back round a ring of four, by subtracting 1 and perhaps adding 4. | none |
+| Gets a pointer from a search that returns the table's end for "not found", and checks it in the caller. The table is taken to have one more element, and a true `count` is unused. | none |
 | Hands on an index unscaled or as a constant, or hands on two that move together. Each is taken to reach every element up to its limit. | none, or guessed if nothing limits it |
 | Loads an index from memory, however it was made, or puts a partly scaled one through an operation that isn't named above. It's taken to reach every element up to its limit. | none, or guessed if nothing limits it |
 | Subtracts from an index that nothing limits, or only a comparison of the pointer, as in `table[id - 1]`, by a `sub` or by the offset of a load or a store. The array starts at `table`, so the element before isn't swapped even if `id` can be 0. | none, or guessed if nothing limits it |
 | Takes one index from another, as in `table[a - b]`, so that it's taken to reach before the table. It isn't if both are limited, and the function has compared the two on every path there, either way round. Only the latest 8 such comparisons count, and only for the difference's sign. | blurred |
-| Lowers the address before it adds such an index, as in `[r0+table-2]`. That can't be told from a table at the lower address, so what's before the table is swapped. | guessed, or none if a hint gives a count there |
+| Lowers the address before it adds such an index, as in `[r0+table-2]`, or takes the 2 from a header's size. That can't be told from a table at the lower address, so what's before the table is swapped. | guessed, or none if a hint gives a count there |
 | Subtracts last of all, if the sum also has an inner index, or a number that was added to the address first. The constant goes with that and not with `id`, so the array starts early. | guessed, or none if a hint gives a count there |
 
 So two indexes that move together aren't listed if the same branch chooses them and one is then masked, or
@@ -180,6 +183,21 @@ index, and the field's offset straight afterwards. These are the limits:
   that's already known to have the table's type.
 - A backward walk passes a pointer of its own type. If that's all that marks the table's first element,
   the guess runs on into what's before the table, and is listed.
+
+## Other limits
+Each of these can spoil data with no doubt or message:
+- Records of different kinds that go to one function get each other's fields, even if it checks a tag
+  first. Text in one kind is swapped where another has a number. Likewise, all the uses of one array share
+  its longest limit, so a copy from it may overrun if another use reaches further.
+- A `count` goes to every unlimited array at its address, whatever the stride. If points are also read as a
+  flat list of u16, the list's count makes too many points.
+- A buffer that's used for two things gives its fields to both. If a hinted copy brings a number and then a
+  name into it, the name is swapped too, unless something reads it as bytes.
+- `apply` takes any data of the right size, so the layouts of another build scramble it.
+- The output and the layouts may come from different runs, after two converts to the same files at once, or
+  one that Ctrl-C or a crash stops. `apply` then scrambles the data.
+- A second `--hints` replaces the first.
+- The assembler reads `u32 table +4` as two words, which moves all the data after it. Write `table+4`.
 
 ## Crowded types
 A type holds itself if its pointer steps by way of memory or a call, as a script's cursor does, or as
@@ -249,7 +267,7 @@ answers:
 A `fill` or `copy` hint turns off the skim, and a copy also turns off the shortcut for tables and keeps
 the instruction that made each access. That game then takes about 5 times as long with a fill, and 30
 times as long and 130 MB with a copy. The largest games in test/hinted_games.py take up to 4 seconds and
-1.8 GB.
+1.9 GB. Those in test/crowds.py and test/streams.py take up to 5 seconds and 750 MB.
 
 Accesses are kept as bit masks, so they're compared, listed and converted 64 bytes at a time. A tiny
 game takes 6 ms.
@@ -270,8 +288,8 @@ them is only tested, so if one is missed or isn't real, the data can be wrong th
 - Every conflicting or untouched byte is in the list of doubts, under the right heading, and no other
   byte is under those headings.
 - Given a report's lines of doubts, the summary counts each kind exactly.
-- Converting twice with the same layouts restores the data exactly. Any layouts that are saved are those
-  that made the output. If they aren't edited, `apply` reads back the same fields, so they restore it too.
+- Converting twice with the same layouts restores the data exactly. Any layouts that a run saves are those
+  that made its output. If they aren't edited, `apply` reads back the same fields, so they restore it too.
 
 Those proofs are about runs that finish, and don't rule out a crash. The steps around them are only tested:
 - That each command passes the right things from one step to the next, and saves each file that it's asked
@@ -294,7 +312,8 @@ swapped field that a copy writes has to be swapped alike at its source.
 Finding the accesses is only tested: on hand-written games, on random planted layouts that have to be
 recovered exactly, on random spellings of index arithmetic that have to match a plain multiplication, on
 random tables whose fields are named in both ways, on random routes to the pointers into a table, on
-random distances between pointers, on random loops with two counts, on random chains of calls and returns
+random distances between pointers, on random differences of indexes, on random tables that are counted from
+1 or read ahead, on random loops with two counts, on random chains of calls and returns
 that hand on an index, and on random programs that an emulator runs in both byte orders. For the planted
 layouts, and for random index arithmetic that's run on all its inputs, each known access also has to be a
 real one, unless a doubt says otherwise. That leaves out the limits above whose doubt is "none", and
@@ -302,5 +321,6 @@ records of one type that are read in different ways, where NOTES.md allows more.
 
 src/plain/ keeps the analysis without its shortcuts, and the tests check that both give the same reports,
 layouts and data. If there are copies, that leaves out the conflicts' lines and which instruction a doubt
-names, and for tangled code it's only the data, and only if nothing is guessed. The other doubts, the
-running time, the assembler and the refusal to overwrite an input are only tested too.
+names, and for tangled code it's only the data, and only if nothing is guessed. The plain version has no
+crowded types, and random games check that one never gets more swapped than it does there. The other doubts,
+the running time, the assembler and the refusal to overwrite an input are only tested too.
