@@ -74,9 +74,9 @@
 - A load's offset doesn't show a record's header, so an array's elements are printed from whole strides.
   Its records are taken to start at the lowest offset that's indexed. If an element would then hold the
   start of the next record, with a lower limit than the rest, that part is an array of its own.
-- A comparison of two limited indexes gives their difference its sign, before or after the subtraction, so
+- A comparison of two indexes gives their difference its sign, before or after the subtraction, so
   `table[a - b]` skips the first element if the game reads only when `a > b`. It doesn't if the difference
-  leaves gaps, or is made by neither a `sub` nor a `mul` by a negative constant.
+  has no upper limit, leaves gaps, or is made by neither a `sub` nor a `mul` by a negative constant.
 - A difference reaches before its table if it may be negative, counting the constants that are added with
   it or after it. So `table[a - b + 3]` doesn't, if b is at most 3.
 - A negative offset in a load or a store counts as a `sub` just before it.

@@ -148,7 +148,7 @@ same layouts as `i * 12`, and `i * 12 + j * 2` gives records that each hold an a
 | Hands on an index unscaled or as a constant, or hands on two that move together. Each is taken to reach every element up to its limit. | none, or guessed if nothing limits it |
 | Loads an index from memory, however it was made, or puts a partly scaled one through an operation that isn't named above. It's taken to reach every element up to its limit. | none, or guessed if nothing limits it |
 | Subtracts from an index that nothing limits, or only a comparison of the pointer, as in `table[id - 1]`, by a `sub` or by the offset of a load or a store. The array starts at `table`, so the element before isn't swapped even if `id` can be 0. | none, or guessed if nothing limits it |
-| Takes one index from another, as in `table[a - b]`, so that it's taken to reach before the table. It isn't if both are limited, and the function has compared the two on every path there, either way round. Only the latest 8 such comparisons count, and only for the difference's sign. | blurred |
+| Takes one index from another, as in `table[a - b]`, so that it's taken to reach before the table. It isn't if `a` is limited, and the function has compared the two on every path there, either way round. Only the latest 8 such comparisons count, and only for the difference's sign. | blurred |
 | Lowers the address before it adds such an index, as in `[r0+table-2]`, or takes the 2 from a header's size. That can't be told from a table at the lower address, so what's before the table is swapped. | guessed, or none if a hint gives a count there |
 | Subtracts last of all, if the sum also has an inner index, or a number that was added to the address first. The constant goes with that and not with `id`, so the array starts early. | guessed, or none if a hint gives a count there |
 

@@ -223,3 +223,9 @@ test "a field that has a lower limit than its record's others is still swapped i
   data = letters(header) + records([2, 2], 3) + letters(4)
   _ = report("{with_table(edit rng, reads)} table:\n {data}")
 }
+
+test "table[a - b] starts at the table even if only a is limited, after it's compared with b" {
+  source = "func 2\n blt r0, r1, done\n move r2, 4\n bge r0, r2, done\n sub r0, r0, r1\n"
+    + "shl r0, r0, 1\n load16 r1, [r0+table]\n done: ret 0\n {letters(6)} table:\n u16 1, 2, 3, 4"
+  expect report(source).contains("u16[4], stride 2\n\ndoubts\n  untouched  0x10000000, 6 bytes\n\n")
+}

@@ -97,8 +97,8 @@ pub inline fn Sum.ordered(self, known: Orders) -> Sum {
   sum
 }
 
-// Returns none unless these two terms are a limited difference that has no gaps, and may be
-// negative.
+// Returns none unless these two terms are a difference that has an upper limit and no gaps, and may
+// be negative.
 fn Sum.narrowed(self, added: Int, taken: Int, signs: u8) -> Sum? {
   (a, b) = (@terms()[added], @terms()[taken])
   if a.factor != -Int(b.factor) { return none }
@@ -106,9 +106,8 @@ fn Sum.narrowed(self, added: Int, taken: Int, signs: u8) -> Sum? {
 
   pair = sum_of([a, b], 0)
   var members = a.value.span.plus(b.value.span.times(-1))
-  if members.count() is none or members.anchor >= 0 or pair.unfilled_levels().size > 1 {
-    return none
-  }
+  if members.high() is none or (members.low() else -1) >= 0 { return none }
+  if pair.unfilled_levels().size > 1 { return none }
 
   if signs & negative == 0 { members = try members.at_least(Int(signs & nought == 0)) }
   if signs & positive == 0 { members = try members.at_most(-Int(signs & nought == 0)) }

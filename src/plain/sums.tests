@@ -1090,7 +1090,7 @@ pub fn Sum.ordered(self, orders: [Order]) -> Sum {
         pair = sum_of([a, b], 0)
         if pair.terms.any(term => term.value.base is not :number) { continue }
         var members = a.value.span.plus(b.value.span.times(-1))
-        if members.high is none or (members.low else 0) >= 0 { continue }
+        if members.high is none or (members.low else -1) >= 0 { continue }
         if pair.unfilled_levels().size > 1 { continue }
         if not signs.has(-1) {
           members = members.at_least(Int(not signs.has(0))) else continue
