@@ -40,7 +40,7 @@ type Walk {
   registers: Registers,  // In the block that's running. Only the live ones mean anything.
   findings: List<Finding> = [],  // What the test shows along the edge that's being taken.
   subtracts: Bool,  // If the function doesn't, the order of its indexes isn't worth keeping.
-  block_orders: Orders = sums.no_orders(),
+  block_orders: Orders = sums.no_orders(),  // What's been compared before the block that's running.
   orders: Orders = sums.no_orders(),  // The same, with the test's once an edge is being taken.
 }
 

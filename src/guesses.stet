@@ -8,10 +8,11 @@ part of placement
 
 type Guess {
   run: Run,
-  kind: u32,   // The same for all runs with this type of element and this stride.
-  reach: Int,  // How many of an element's bytes there are up to the last one that's used.
-               // That's more than the stride only if a copy takes in the elements after it.
-  low: Int,    // Every element starts in low..high.
+  kind: u32,  // The same for all runs with this type of element and this stride.
+  // How many of an element's bytes there are up to the last one that's used. That's more than the
+  // stride only if a copy takes in the elements after it.
+  reach: Int,
+  low: Int,  // Every element starts in low..high.
   high: Int,
   is_leading: Bool,            // Whether its elements may lead to more objects.
   is_stepped: Bool,            // Whether it comes from a type that holds itself.
@@ -118,8 +119,7 @@ fn Placement.start_guess(edit self, run: Run, is_stepped: Bool) {
   })
 }
 
-// Returns how far an array's element is copied, by itself or by one of its own parts or
-// arrays.
+// Returns how far an array's element is copied, by itself or by one of its own parts or arrays.
 fn Placement.copied_reach(self, run: Run) -> Int {
   if @carrying.sources.is_empty() { return 0 }
   var reach = @types.copied_extent(run.element)
