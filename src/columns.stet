@@ -25,12 +25,22 @@ pub inline fn Corrections.apply(self, pointer: Value) -> Value {
   Value { ..pointer, inset }
 }
 
-// Whether a type has several arrays, one of which has several limits. In most games none does, and
-// the columns aren't worth keeping.
+// Whether any array has several limits, and starts after another of the same stride. In most games
+// none does, and the columns aren't worth keeping.
 pub fn may_need_corrections(types: Types) -> Bool {
   types.has_any(members => {
-    arrays = members.count(((member, _)) => member is :array(_, _, 1))
-    arrays > 1 and members.count(((member, _)) => member is :array(..)) > 2 * arrays
+    // Each array is also a member with a count of 1.
+    if members.count(((member, _)) => member is :array(..)) < 5 { return false }
+    var limited = members.filter_map(((member, _)) => {
+      :array(offset, stride, count) = member else return none
+      if count == 1 { none } else { (stride, offset) }
+    })
+
+    limited.sort()
+    limited.chunks_by(((stride, _)) => stride).any(alike => {
+      later = alike.filter(array => array != alike[0])
+      Set.of(later).size < later.size
+    })
   })
 }
 

@@ -78,8 +78,13 @@ pub inline fn Orders.joined(self, other: Orders) -> Orders? {
 }
 
 // Narrows each difference whose indexes have been compared. The index that's added then holds the
-// whole difference, so the result is only for finding where the sum leads.
-pub inline fn Sum.ordered(self, known: Orders) -> Sum {
+// whole difference, so the result is only for finding where the sum leads. It's passed to `use`,
+// since returning it would take a copy even when nothing has been compared.
+pub inline fn Sum.with_order<T: Owned>(self, known: Orders, use: fn(Sum) -> T) -> T {
+  if known.shared is none { use(self) } else { use(@ordered(known)) }
+}
+
+fn Sum.ordered(self, known: Orders) -> Sum {
   var sum = self, used = 0
   for order in known.all() {
     (left, right) = (@find(order.left) else continue, @find(order.right) else continue)

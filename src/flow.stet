@@ -126,7 +126,7 @@ fn Walk.resolve(
   if trust is :lost { return Reach { level: value.unknown_number() } }
   reach = @descend(sum, edit found)
   if reach.level.base is :number { return reach }
-  if trust is :blurred or sum.ordered(@orders).falls_before_table(field) {
+  if trust is :blurred or sum.with_order(@orders, ordered => ordered.falls_before_table(field)) {
     found.add(site, :blur(found.pointer(reach, field)))
   } else if is_kept {
     note_limited_indexes(sum, reach, field, site, edit found)
@@ -137,10 +137,10 @@ fn Walk.resolve(
 
 // Reports the arrays that a sum goes through, and returns where it leads in the innermost.
 fn Walk.descend(self, sum: Sum, edit found: Collector) -> Reach {
-  innermost = sum.ordered(@orders).resolve((added, element, base) => {
+  innermost = sum.with_order(@orders, ordered => ordered.resolve((added, element, base) => {
     outer = @reach_of(element, sum, edit found)
     found.add(added, :enter(found.pointer(outer).reach, base))
-  })
+  }))
 
   @reach_of(innermost, sum, edit found)
 }
@@ -186,8 +186,9 @@ fn Walk.arrive(edit self, edge: Edge) -> Bool {
       // What a loop changes gets a name now, though it has had just one value so far.
       arriving = @carried(register)
       @entries[slot] = if block.is_looped(register) {
-        arriving.ordered(@orders)
-          .entering_loop(merged_name(block, register), block.rank, block.count_in(register))
+        arriving.with_order(@orders, ordered => {
+          ordered.entering_loop(merged_name(block, register), block.rank, block.count_in(register))
+        })
       } else {
         arriving
       }
@@ -205,6 +206,7 @@ fn Walk.arrive(edit self, edge: Edge) -> Bool {
     has_changed = true
   })
 
+  if not @subtracts { return has_changed }
   edit orders = @states[edge.to].orders
   if is_first {
     orders = copy @orders
@@ -230,13 +232,15 @@ fn Walk.grown(self, known: Sum, arriving: Sum, edge: Edge, register: Register) -
     }
   }
 
-  known.ordered(@states[edge.to].orders).merged(
-    arriving.ordered(@orders),
-    own_name,
-    @growth(visits, edge, own_name, () => edge.stop(@registers, register)),
-    enters_loop: edge.is_onward and @blocks[edge.to].is_looped(register),
-    is_count: @blocks[edge.to].count_in(register) != 0,
-  )
+  growth = @growth(visits, edge, own_name, () => edge.stop(@registers, register))
+  enters_loop = edge.is_onward and @blocks[edge.to].is_looped(register)
+  is_count = @blocks[edge.to].count_in(register) != 0
+  known.with_order(@states[edge.to].orders, own => {
+    arriving.with_order(
+      @orders,
+      other => own.merged(other, own_name, growth, enters_loop, is_count),
+    )
+  })
 }
 
 // A value that's merged in a loop is widened on an edge that goes back to or past where it's

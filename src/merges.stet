@@ -99,7 +99,7 @@ fn Term.knowledge(self) -> (Value, Bool, Origin, u32, Trust, Lineage, Bool) {
   (@value, @is_offset, @origin, @widest_stride, @trust, @lineage, @is_difference)
 }
 
-fn Term.with_doubts_of(self, earlier: Term) -> Term {
+inline fn Term.with_doubts_of(self, earlier: Term) -> Term {
   Term {
     ..self,
     origin: if earlier.origin == origin_of(@name) { @origin } else { earlier.origin },
