@@ -176,6 +176,9 @@ index, and the field's offset straight afterwards. These are the limits:
   once more after the array with no doubt, if `points[i].x` and the fields before it are never indexed, if
   an inner index is added too, as in `rows[i + 1][j]`, or if only the data shows that the two reads go
   through the same pointer. If nothing limits them, the guess may leave out the last point's later fields.
+- Code that reads only `points[i].y` and `points[i + 1].x` after a 2-byte header is the same as code that
+  reads two fields with different limits after a 4-byte one. It's taken for that, so it can swap 2 bytes
+  after its array, and it isn't listed.
 - A pointer that steps counts by its own step, even if a wider index is then added to it. If it walks
   over a field and stops at an address that's past the end of the data, its length is guessed.
 - A link that's read by its own address, as in `[r15+nodes+20]`, looks like a list's head that follows
@@ -193,7 +196,8 @@ Each of these can spoil data with no doubt or message:
   flat list of u16, the list's count makes too many points.
 - A buffer that's used for two things gives its fields to both. If a hinted copy brings a number and then a
   name into it, the name is swapped too, unless something reads it as bytes.
-- `apply` takes any data of the right size, so the layouts of another build scramble it.
+- Saved layouts hold the data's size but no checksum, so that they apply to edited data too. So `apply`
+  takes any data of the right size, and the layouts of another build scramble it.
 - The output and the layouts may come from different runs, after two converts to the same files at once, or
   one that Ctrl-C or a crash stops. `apply` then scrambles the data.
 - A second `--hints` replaces the first.
@@ -210,6 +214,9 @@ places that had been found. A `fill` or `copy` hint for the routine that's named
 What it might reach runs from its first place to the end of the data, or to objects after its last place
 that lie too close together for it to step among. It's all the data if the type reaches backward, or if a
 pointer or a hinted copy could lead on from those bytes.
+
+No hint settles a crowded cursor, so even a script of aligned words that only one width reads is left alone.
+To convert it, add its fields to the saved layouts, and `apply` them to the original data.
 
 ## The console
 It's big-endian, with 32-bit registers r0 to r15. A game is a code file and a data file, each of up to
