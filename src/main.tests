@@ -7,9 +7,9 @@ import system { FakeDisk }
 import ./emulator
 import ./helpers { dungeon }
 
-// Runs a test's commands on a machine that has the example game's code and data.
-fn with_game(scene: fn()) {
-  scenarios.run(main, autostart: false, files: [("game.s", dungeon)], () => {
+// Runs a test's commands on a machine that has this game's source, code and data.
+fn with_game(source: Str, scene: fn()) {
+  scenarios.run(main, autostart: false, files: [("game.s", source)], () => {
     expect run_command("assemble game.s --code code --data level") == CommandResult {}
     scene()
   })
@@ -22,7 +22,7 @@ fn refusal(exit_code: u8, message: Str) -> CommandResult {
 }
 
 test "convert writes the example's data, and prints what infer does" with scenarios {
-  with_game(() => {
+  with_game(dungeon, () => {
     converted = run_command("convert code level -o out")
     expect converted == run_command("infer code level") and converted.exit_code == 0
     expect converted.stdout.ends_with("\n20 fields to swap, 60 of 76 bytes\n")
@@ -39,7 +39,7 @@ test "convert writes the example's data, and prints what infer does" with scenar
 }
 
 test "the saved layouts convert the data, and convert it back" with scenarios {
-  with_game(() => {
+  with_game(dungeon, () => {
     expect run_command("convert code level -o out --save-layouts layouts").exit_code == 0
     expect run_command("apply layouts level -o again") == CommandResult {}
     expect run_command("apply layouts out -o back") == CommandResult {}
@@ -50,14 +50,14 @@ test "the saved layouts convert the data, and convert it back" with scenarios {
 }
 
 test "empty data converts to empty data" with scenarios {
-  with_game(() => {
+  with_game(dungeon, () => {
     write_file("empty", "")
     expect run_command("convert code empty -o out").exit_code == 0 and contents("out").is_empty()
   })
 }
 
 test "bad input is refused, and nothing is written" with scenarios {
-  with_game(() => {
+  with_game(dungeon, () => {
     write_file("short", contents("code")[..12])
     write_file("bad.s", "func 0\nfly\n")
     expect run_command("convert short level -o out")
@@ -71,7 +71,7 @@ test "bad input is refused, and nothing is written" with scenarios {
 }
 
 test "hinted fields are saved, so apply needs no hints" with scenarios {
-  with_game(() => {
+  with_game(dungeon, () => {
     write_file("hints", "0x10000036 u16, 2 times, every 8")
     converted = run_command("convert code level --hints hints -o out --save-layouts layouts")
     expect converted == run_command("infer code level --hints hints")
@@ -84,7 +84,7 @@ test "hinted fields are saved, so apply needs no hints" with scenarios {
 const dungeon_hints: Str = embed "../examples/dungeon.hints"
 
 test "the example's hints settle its guess" with scenarios {
-  with_game(() => {
+  with_game(dungeon, () => {
     write_file("hints", dungeon_hints)
     report = run_command("infer code level --hints hints").stdout
     expect report.contains("  0x10000040  u16[4], stride 2\n") and report.ends_with("""
@@ -99,7 +99,7 @@ test "the example's hints settle its guess" with scenarios {
 }
 
 test "bad hints are refused, and nothing is written" with scenarios {
-  with_game(() => {
+  with_game(dungeon, () => {
     write_file("hints", "; The color.\n0x10000049 u32")
     expect run_command("convert code level --hints hints -o out --save-layouts layouts")
       == refusal(1, "line 2 of the hints: an address or a field is outside the data")
@@ -110,7 +110,7 @@ test "bad hints are refused, and nothing is written" with scenarios {
 }
 
 test "no output may be an input or another output" with scenarios {
-  with_game(() => {
+  with_game(dungeon, () => {
     before = contents("level")
     for command in [
       "convert code level -o ./level",
@@ -139,11 +139,11 @@ test "no output may be an input or another output" with scenarios {
 }
 
 test "whatever fails, the output is whole or absent" with scenarios {
-  with_game(() => check_all_or_nothing("convert code level -o out"))
+  with_game(dungeon, () => check_all_or_nothing("convert code level -o out"))
 }
 
 test "neither the data nor the layouts are saved without the other" with scenarios {
-  with_game(() => {
+  with_game(dungeon, () => {
     expect run_command("convert code level -o out --save-layouts missing/layouts")
       == refusal(2, "missing/layouts: no such file or folder")
     expect read_file_bytes("out") is none
@@ -154,7 +154,7 @@ test "neither the data nor the layouts are saved without the other" with scenari
 }
 
 test "a convert that can't create its output leaves the way back to an earlier one" with scenarios {
-  with_game(() => {
+  with_game(dungeon, () => {
     write_file("earlier", "DCBA")
     write_file("layouts", "layouts for 4 bytes\n0x10000000 u32\nend\n")
     expect run_command("convert code level --out missing/converted --save-layouts layouts")
@@ -164,42 +164,67 @@ test "a convert that can't create its output leaves the way back to an earlier o
   })
 }
 
-// Converts on a disk that `spoil` has prepared. Either both files are new, or both are as they
-// were.
-fn check_both_or_neither(has_earlier: Bool, spoil: nonblocking fn(edit FakeDisk)) -> Int {
-  expect run_command("convert code level -o good --save-layouts good_layouts").exit_code == 0
+const both_files: List<Text> = ["out", "save-layouts"]
+const all_files: List<Text> = ["out", "save-layouts", "report"]
+
+// Converts to a file for each of these options, on a disk that `spoil` has prepared. Either they're
+// all new and it prints what it should, or they're all as they were and it prints nothing.
+fn check_all_or_none(
+  names: [Text],
+  has_earlier: Bool,
+  spoil: nonblocking fn(edit FakeDisk),
+) -> Int {
+  good = run_command("convert code level {names.map(name => "--{name} good_{name}").join(" ")}")
+  expect good.exit_code == 0
   if has_earlier {
-    write_file("out", "DCBA")
-    write_file("layouts", "layouts for 4 bytes\n0x10000000 u32\nend\n")
+    for name in names { write_file(name, "the earlier {name}") }
   }
 
-  before = (read_file_bytes("out"), read_file_bytes("layouts"))
+  before = names.map(name => read_file_bytes(name))
   main_host().edit_disk(spoil)
-  exit_code = run_command("convert code level -o out --save-layouts layouts").exit_code
-  after = (read_file_bytes("out"), read_file_bytes("layouts"))
-  wanted = (read_file_bytes("good"), read_file_bytes("good_layouts"))
-  expect (exit_code == 0 and after == wanted) or (exit_code == 2 and after == before)
-  exit_code
+  ran = run_command("convert code level {names.map(name => "--{name} {name}").join(" ")}")
+  after = names.map(name => read_file_bytes(name))
+  expect (ran == good and after == names.map(name => read_file_bytes("good_{name}")))
+    or (ran.exit_code == 2 and ran.stdout.is_empty() and after == before)
+  ran.exit_code
 }
 
-test "whichever call to the disk fails, a convert replaces both files or neither" with scenarios {
-  (has_earlier, passing) = (each(true, false), each(0..=100))
-  with_game(() => {
-    _ = check_both_or_neither(has_earlier, disk => { disk.failing_calls = [passing] })
-
-    // The last case is beyond the last call, so every call has had its turn.
-    if passing == 100 {
+// Fails each call to the disk in turn. The last case is beyond the last call, so that's all of
+// them.
+fn check_failing_calls(names: [Text], most_calls: Int) {
+  (has_earlier, passing) = (each(true, false), each(0..=most_calls))
+  with_game(dungeon, () => {
+    _ = check_all_or_none(names, has_earlier, disk => { disk.failing_calls = [passing] })
+    if passing == most_calls {
       expect main_host().edit_disk(disk => not disk.failing_calls.is_empty())
     }
   })
 }
 
-test "however little room there is, a convert replaces both files or neither" with scenarios {
-  (has_earlier, room) = (each(true, false), each(0, 75, 76, 170, 200, 300))
-  with_game(() => {
-    exit_code = check_both_or_neither(has_earlier, disk => { disk.free_bytes = room })
-    expect exit_code == if room == 300 { 0 } else { 2 }
+test "whichever call to the disk fails, a convert replaces both files or neither" with scenarios {
+  check_failing_calls(both_files, 100)
+}
+
+test "whichever call to the disk fails, a convert replaces all three files or none" with scenarios {
+  check_failing_calls(all_files, 150)
+}
+
+fn check_room(names: [Text], room: Size, is_enough: Bool) {
+  has_earlier = each(true, false)
+  with_game(dungeon, () => {
+    exit_code = check_all_or_none(names, has_earlier, disk => { disk.free_bytes = room })
+    expect exit_code == if is_enough { 0 } else { 2 }
   })
+}
+
+test "however little room there is, a convert replaces both files or neither" with scenarios {
+  room = each(0, 75, 76, 170, 200, 300)
+  check_room(both_files, room, is_enough: room == 300)
+}
+
+test "however little room there is, a convert replaces all three files or none" with scenarios {
+  room = each(0, 300, 650, 700, 800, 1000)
+  check_room(all_files, room, is_enough: room == 1000)
 }
 
 test "data that ends on or around the end of a part is converted to its last byte" with scenarios {
@@ -373,39 +398,25 @@ const headers_report = """
   """
 
 test "a template that's only read through its copies is converted" with scenarios {
-  scenarios.run(
-    main,
-    autostart: false,
-    files: [("game.s", templates), ("hints", "copy 0x128\nfill 0x170 ; clear\n")],
-    () => {
-      expect run_command("assemble game.s --code code --data level") == CommandResult {}
-      expect run_command("convert code level --hints hints --out converted --save-layouts layouts")
-        == CommandResult { stdout: templates_report }
-      expect emulator.run(contents("code"), contents("converted"), true, 1000)
-        == emulator.run(contents("code"), contents("level"), false, 1000)
-      expect run_command("apply layouts converted --out back") == CommandResult {}
-      expect contents("back") == contents("level")
-    },
-  )
+  with_game(templates, () => {
+    write_file("hints", "copy 0x128\nfill 0x170 ; clear\n")
+    expect run_command("convert code level --hints hints --out converted --save-layouts layouts")
+      == CommandResult { stdout: templates_report }
+    expect emulator.run(contents("code"), contents("converted"), true, 1000)
+      == emulator.run(contents("code"), contents("level"), false, 1000)
+    expect run_command("apply layouts converted --out back") == CommandResult {}
+    expect contents("back") == contents("level")
+  })
 }
 
 test "copies that can't be carried are listed, and a wrong offset is refused" with scenarios {
-  scenarios.run(
-    main,
-    autostart: false,
-    files: [
-      ("game.s", headers),
-      ("hints", "fill 0x98\n\ncopy 184\n"),
-      ("wrong", "count 0x10000004 3\nfill 0x8\n"),
-    ],
-    () => {
-      expect run_command("assemble game.s --code code --data level") == CommandResult {}
-      expect run_command("infer code level --hints hints")
-        == CommandResult { stdout: headers_report }
-      expect run_command("infer code level --hints wrong")
-        == refusal(1, "line 2 of the hints: fill needs the code offset of a func or a store")
-    },
-  )
+  with_game(headers, () => {
+    write_file("hints", "fill 0x98\n\ncopy 184\n")
+    write_file("wrong", "count 0x10000004 3\nfill 0x8\n")
+    expect run_command("infer code level --hints hints") == CommandResult { stdout: headers_report }
+    expect run_command("infer code level --hints wrong")
+      == refusal(1, "line 2 of the hints: fill needs the code offset of a func or a store")
+  })
 }
 
 const doubtful = """
@@ -455,16 +466,9 @@ const doubtful = """
   saved: zero 4
   """
 
-fn with_doubtful_game(scene: fn()) {
-  scenarios.run(main, autostart: false, files: [("game.s", doubtful)], () => {
-    expect run_command("assemble game.s --code code --data level") == CommandResult {}
-    write_file("hints", "copy 0xa0\ncount 0x10000000 2\n")
-    scene()
-  })
-}
-
 test "infer puts its report in place of the file's contents, and prints a summary" with scenarios {
-  with_doubtful_game(() => {
+  with_game(doubtful, () => {
+    write_file("hints", "copy 0xa0\ncount 0x10000000 2\n")
     write_file("report", "An earlier report, which was longer.\n".repeat(100))
     expect run_command("infer code level --hints hints --report report") == CommandResult {
       stdout: """
@@ -486,18 +490,18 @@ test "infer puts its report in place of the file's contents, and prints a summar
 }
 
 test "there's no summary if infer can't write the report" with scenarios {
-  with_game(() => {
+  with_game(dungeon, () => {
     expect run_command("infer code level --report missing/report")
       == refusal(2, "missing/report: no such file or folder")
   })
 }
 
 test "whatever fails, infer's report is whole or absent" with scenarios {
-  with_game(() => check_all_or_nothing("infer code level --report report"))
+  with_game(dungeon, () => check_all_or_nothing("infer code level --report report"))
 }
 
 test "convert saves the same data and layouts with a report as without" with scenarios {
-  with_doubtful_game(() => {
+  with_game(doubtful, () => {
     write_file(
       "hints",
       """
@@ -532,8 +536,7 @@ test "a summary says if there are no doubts" with scenarios {
     + "score: u32 1000\n lives: u8 3"
   ending = "no doubts\n\n1 field to swap, 4 of 5 bytes\n"
   report = "globals\n  0x10000000  u32\n  0x10000004  u8\n\n{ending}"
-  scenarios.run(main, autostart: false, files: [("game.s", source)], () => {
-    expect run_command("assemble game.s --code code --data level") == CommandResult {}
+  with_game(source, () => {
     expect run_command("convert code level --report report -o out")
       == CommandResult { stdout: ending }
     expect run_command("infer code level") == CommandResult { stdout: report }
@@ -543,7 +546,7 @@ test "a summary says if there are no doubts" with scenarios {
 
 test "no report is written for damaged code or hints" with scenarios {
   command = each("infer", "convert -o out")
-  with_doubtful_game(() => {
+  with_game(doubtful, () => {
     write_file("short", contents("code")[..12])
     write_file("hints", "copy 0xa0\ncount 0x10000020 0\n")
     expect run_command("{command} short level --report report")
@@ -556,50 +559,10 @@ test "no report is written for damaged code or hints" with scenarios {
 
 test "apply and assemble don't take --report" with scenarios {
   command = each("apply layouts level -o out", "assemble game.s --code out --data other")
-  with_game(() => {
+  with_game(dungeon, () => {
     write_file("layouts", "layouts for 76 bytes\nend\n")
     refused = run_command("{command} --report report")
     expect refused.exit_code == 2 and refused.stderr.contains("--report")
     expect read_file_bytes("out") is none and run_command(command) == CommandResult {}
-  })
-}
-
-// Converts on a disk that `spoil` has prepared. Either all three files are new and there's a
-// summary, or all are as they were and nothing is printed.
-fn check_all_or_none(has_earlier: Bool, spoil: nonblocking fn(edit FakeDisk)) -> Int {
-  names: List<Text> = ["out", "layouts", "report"]
-  good =
-    run_command("convert code level -o good_out --save-layouts good_layouts --report good_report")
-  expect good.exit_code == 0
-  if has_earlier {
-    for name in names { write_file(name, "the earlier {name}") }
-  }
-
-  before = names.map(name => read_file_bytes(name))
-  main_host().edit_disk(spoil)
-  ran = run_command("convert code level -o out --save-layouts layouts --report report")
-  after = names.map(name => read_file_bytes(name))
-  expect (ran == good and after == names.map(name => read_file_bytes("good_{name}")))
-    or (ran.exit_code == 2 and ran.stdout.is_empty() and after == before)
-  ran.exit_code
-}
-
-test "whichever call to the disk fails, a convert replaces all three files or none" with scenarios {
-  (has_earlier, passing) = (each(true, false), each(0..=150))
-  with_game(() => {
-    _ = check_all_or_none(has_earlier, disk => { disk.failing_calls = [passing] })
-
-    // The last case is beyond the last call, so every call has had its turn.
-    if passing == 150 {
-      expect main_host().edit_disk(disk => not disk.failing_calls.is_empty())
-    }
-  })
-}
-
-test "however little room there is, a convert replaces all three files or none" with scenarios {
-  (has_earlier, room) = (each(true, false), each(0, 300, 650, 700, 800, 1000))
-  with_game(() => {
-    exit_code = check_all_or_none(has_earlier, disk => { disk.free_bytes = room })
-    expect exit_code == if room == 1000 { 0 } else { 2 }
   })
 }
