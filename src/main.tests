@@ -566,3 +566,63 @@ test "apply and assemble don't take --report" with scenarios {
     expect read_file_bytes("out") is none and run_command(command) == CommandResult {}
   })
 }
+
+const unfollowed = """
+  main: func 0
+    load8 r0, [r15+a]
+    band r0, r0, 3
+    load8 r1, [r15+b]
+    band r1, r1, 3
+    sub r0, r0, r1
+    shl r0, r0, 1
+    load16 r1, [r0+table]
+    load32 r2, [r15+key]
+    bxor r2, r2, 4
+    load8 r3, [r2]
+    load32 r3, [r15+key+2]
+    ret 0
+  a: u8 3
+  b: u8 1
+    u16 7, 8, 9
+  table: u16 1, 2, 3, 4
+  key: u32 5
+  """
+
+test "untraced, blurred and outside instructions are listed and counted" with scenarios {
+  with_game(unfollowed, () => {
+    expect run_command("infer code level") == CommandResult {
+      stdout: """
+        globals
+          0x10000000  u8
+          0x10000001  u8
+          0x10000002  u16[7], stride 2
+          0x10000010  u32
+          0x10000012  u32
+
+        doubts
+          untraced   code 0x50 uses or passes on an address that's worked out as a number
+          blurred    code 0x38 may skip some of the elements that it's taken to reach
+          outside    code 0x58 reaches outside the data
+
+        8 fields to swap, 18 of 20 bytes
+
+        """,
+    }
+
+    summary =
+      "doubts\n  untraced   1\n  blurred    1\n  outside    1\n\n8 fields to swap, 18 of 20 bytes\n"
+    expect run_command("convert code level -o out --save-layouts layouts --report report")
+      == CommandResult { stdout: summary }
+  })
+}
+
+test "edited layouts whose fields overlap are refused, and so is text as code" with scenarios {
+  with_game(dungeon, () => {
+    write_file("layouts", "layouts for 8 bytes\n0x10000000 u32\n0x10000002 u16\nend\n")
+    write_file("letters", "ABCDEFGH")
+    expect run_command("apply layouts letters -o out")
+      == refusal(1, "line 3 of the layouts: a field overlaps another, or is outside the data")
+    expect run_command("infer letters level")
+      == refusal(1, "code offset 0x0: there's no such register")
+  })
+}

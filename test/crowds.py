@@ -41,15 +41,18 @@ def tiles(count, fields, is_counted=True):
         tiles: zero {16 * count}\nworld: zero {4 * fields}\n"""
 
 
+def run(command):
+    return subprocess.run([os.environ["PROGRAM"], *command.split()],
+                          check=True, stdout=subprocess.PIPE, text=True, timeout=40).stdout
+
+
 def check(name, source, named, swaps_last=True):
     """Just the words at the two ends of the data are swapped. The first points just past itself."""
     print(name, flush=True)
     reader = "func 0\n load32 r0, [r15+first]\n load32 r0, [r15+last]\n ret 0\n"
     Path("game.s").write_text(f"first: u32 first+4\n{source}{reader}last: u32 2\n")
-    program = os.environ["PROGRAM"]
-    subprocess.run([program, *"assemble game.s --code code --data big".split()], check=True)
-    report = subprocess.run([program, *"convert code big --out converted".split()],
-                            check=True, stdout=subprocess.PIPE, text=True, timeout=40).stdout
+    run("assemble game.s --code code --data big")
+    report = run("convert code big --out converted")
     conflicts = [line for line in report.splitlines() if line.startswith("  conflict")]
     assert conflicts and all(named in line for line in conflicts), conflicts[:3]
     assert report.count("\n  guessed") < 10
@@ -59,6 +62,25 @@ def check(name, source, named, swaps_last=True):
     assert report.endswith(f" to swap, {8 if swaps_last else 4} of {len(big)} bytes\n")
 
 
+def check_edited_layouts():
+    """No hint settles a crowded cursor, but its fields can be added to the layouts."""
+    print("edited layouts", flush=True)
+    steps = "".join(f" add r1, r0, {step}\n store32 r1, [r15+cursor]\n" for step in (8, 12, 16))
+    Path("game.s").write_text(f"""main: func 0\n load32 r0, [r15+cursor]\n load16 r1, [r0]
+        {steps} load32 r1, [r15+last]\n ret 0
+        cursor: u32 script\n script: u16 1, 2, 3, 4, 5\n zero 3999990\n last: u32 1\n""")
+    run("assemble game.s --code code --data big")
+    summary = run("convert code big --out converted --save-layouts layouts --report report")
+    assert summary == "doubts\n  conflict   1\n  guessed    1\n\n2 fields to swap, 8 of 4000008 bytes\n"
+
+    heading, cursor, *rest = Path("layouts").read_text().splitlines(keepends=True)
+    Path("layouts").write_text("".join([heading, cursor, "0x10000004 u16, 500000 times, every 8\n", *rest]))
+    assert run("apply layouts big --out edited") == ""
+    expected = bytearray(Path("converted").read_bytes())
+    expected[4:6], expected[12:14] = b"\1\0", b"\5\0"
+    assert Path("edited").read_bytes() == expected
+
+
 check("records", records(60, 500), STORE)
 check("many kinds", records(1000, 8), STORE)
 check("long tables", records(3, 279000), STORE)
@@ -66,3 +88,4 @@ for handlers in 3, 8, 200:
     check(f"{handlers} handlers", script(handlers, 16_000_000), "u8 at code 0x10", swaps_last=False)
 check("tiles", tiles(1_000_000, 4096), STORE)
 check("guessed tiles", tiles(500_000, 100_000, is_counted=False), STORE)
+check_edited_layouts()
