@@ -1,7 +1,7 @@
 // Tables with text beside them. However the code spells an index or an offset, the text stays as it
 // is.
 import random { Rng }
-import ./helpers { report }
+import ./helpers { letters, report }
 
 test "table[id - 1] starts at the table if the load's offset subtracts" {
   source = """
@@ -32,8 +32,6 @@ test "table[id - 1] starts at the table if the load's offset subtracts" {
     """
   expect report(source, "count 0x10000004 3").contains("u16[3], stride 2\n\ndoubts\n  untouched")
 }
-
-fn letters(count: Int) -> Text { List.filled_by(count, i => "u8 {65 + i}\n").join("") }
 
 // The widths of a record's fields, which have no gaps between them.
 fn drawn_widths(edit rng: Rng, fewest: Int) -> List<Int> {

@@ -1,11 +1,11 @@
 // Games that make an index in one function, and limit and use it in another.
 import random { Rng }
 import ./assembler
-import ./helpers { compared }
+import ./helpers { analyzed, doubt_kinds }
 import ./precision { has_only_real_accesses }
 
 test "an index that's scaled in one function and limited in another is listed" {
-  game = assembler.assemble("""
+  found = analyzed("""
     func 0
       load8 r0, [r15+id]
       mul r0, r0, 8
@@ -43,7 +43,7 @@ test "an index that's scaled in one function and limited in another is listed" {
     notes: u16 440, 494, 523, 587
     id: u8 2
     """)
-  expect compared(game.code, game.data).report() == """
+  expect found.report() == """
     globals
       0x10000000  u16[16], stride 2
       0x10000020  u16[16], stride 2
@@ -185,10 +185,9 @@ test "each access by a limited index is listed just if some route to it skips va
     if is_scaled { makers.insert(rng.between(0, makers.size), skipping) }
     source = routed_game(edit rng, makers)
     trace(source)
-    game = assembler.assemble(source)
-    listed = compared(game.code, game.data).doubts.filter(line => line.starts_with("blurred"))
-    store =
-      (game.code.chunks(8).list().find_where(bytes => bytes[0] == 0x31) else panic("it stores"))
+    code = assembler.assemble(source).code
+    listed = analyzed(source).doubts.filter(line => line.starts_with("blurred"))
+    store = (code.chunks(8).list().find_where(bytes => bytes[0] == 0x31) else panic("it stores"))
     expected = [store - 1, store].map(site => {
       "blurred    code 0x{(8 * site).hex(1)} may skip some of the elements that it's taken to reach"
     })
@@ -197,17 +196,12 @@ test "each access by a limited index is listed just if some route to it skips va
   }
 }
 
-// Returns the kinds of doubt, other than untouched bytes.
-fn doubts(code: Str) -> List<Text> {
-  game = assembler.assemble("{code}\n input: u16 0\n table: zero 64")
-  lines = compared(game.code, game.data).doubts
-  lines.map(line => Text(line.cut(' ').0)).filter(kind => kind != "untouched")
-}
+const small_data = "\n input: u16 0\n table: zero 64"
 
 test "a scaled index that nothing limits is only guessed" {
   caller = "func 0\n load8 r0, [r15+input]\n shl r0, r0, 2\n call r0, f\n ret 0\n"
   callee = "f: func 1\n {each("", "band r0, r0, 0xff")}\n shl r0, r0, 1\n load16 r0, [r0+table]\n"
-  expect doubts("{caller} {callee} ret 0") == ["guessed"]
+  expect doubt_kinds("{caller} {callee} ret 0 {small_data}") == ["guessed"]
 }
 
 test "a pointer to an element isn't a scaled index, however its record is then indexed" {
@@ -218,7 +212,8 @@ test "a pointer to an element isn't a scaled index, however its record is then i
     "add r2, r0, 8\n a: load16 r1, [r0]\n add r0, r0, 2\n blt r0, r2, a",
   )
 
-  expect doubts("{caller} call r0, f\n ret 0\n f: func 2\n {inside}\n ret 0") == []
+  expect doubt_kinds("{caller} call r0, f\n ret 0\n f: func 2\n {inside}\n ret 0 {small_data}")
+    == []
 }
 
 // A line of a function that the skim may take. r4 counts, r9 is a tally, and r6 is the parameter.
@@ -251,6 +246,6 @@ test "the skim hands on counts, tallies and parameters as the plain version does
     source.add("add r4, r4, {[1, 1, 2][rng.below(3)]}\n blt r4, r5, top\n")
     source.add("done: ret {["r4", "r9", "r9", "r6", "r7"][rng.below(5)]}")
     trace(source)
-    expect doubts(source).count(kind => kind == "blurred") <= 2
+    expect doubt_kinds(source + small_data).count(kind => kind == "blurred") <= 2
   }
 }

@@ -1,7 +1,7 @@
 // Random games that index a table by the difference of two inputs, and are run on every pair.
 import random { Rng }
 import ./assembler
-import ./helpers { compared, known_accesses }
+import ./helpers { doubt_kinds, known_accesses }
 import ./precision { real_accesses }
 
 const table_offset = 100
@@ -40,25 +40,21 @@ fn address(edit rng: Rng, stride: Int) -> Text {
   }
 }
 
-fn game_of(edit rng: Rng, body: Str) -> assembler.Game {
+fn game_of(edit rng: Rng, body: Str) -> Text {
   mask = [3, 7][rng.below(2)]
   route = ["move r12, table", "load32 r12, [r15+d+2]"][rng.below(2)]
-  source = "func 0\n {route}\n move r7, 3\n move r8, 9\n move r9, {mask + 1}\n"
+  "func 0\n {route}\n move r7, 3\n move r8, 9\n move r9, {mask + 1}\n"
     + "load8 r1, [r15+d]\n band r1, r1, {mask}\n"
     + "load8 r2, [r15+d+1]\n band r2, r2, {mask}\n {body} done: ret 0\n"
     + "d: u8 0, 0\n u32 table\n zero {table_offset - 6}\n table: zero 100"
-  assembler.assemble(source)
 }
 
 fn reading(edit rng: Rng) -> Text { "load{8 << rng.below(3)} r5, [r0+{rng.below(2)}]\n" }
 
-fn really_made(game: assembler.Game) -> List<(Int, Int)> {
-  values = List.filled_by(8, n => u8(n))
-  real_accesses(game.code, game.data, [values, values])
-}
-
-fn has_doubt(game: assembler.Game, kind: Str) -> Bool {
-  compared(game.code, game.data).doubts.any(line => line.starts_with(kind))
+// Returns the accesses that the analysis finds, and those that the game really makes.
+fn known_and_real(source: Str) -> (List<(Int, Int)>, List<(Int, Int)>) {
+  (game, values) = (assembler.assemble(source), List.filled_by(8, n => u8(n)))
+  (known_accesses(game.code, game.data), real_accesses(game.code, game.data, [values, values]))
 }
 
 test "a difference that's checked reaches just what it really does, with no doubt" (seed: u64) {
@@ -77,9 +73,9 @@ test "a difference that's checked reaches just what it really does, with no doub
 
     trace(body)
     game = game_of(edit rng, body + reading(edit rng))
-    expect not has_doubt(game, "blurred")
-    known = known_accesses(game.code, game.data)
-    expect known == really_made(game)
+    expect not doubt_kinds(game).has("blurred")
+    (known, real) = known_and_real(game)
+    expect known == real
   }
 }
 
@@ -106,11 +102,11 @@ test "any other difference that's taken to reach before its table is blurred" (s
     body = checked + detour(edit rng) + indexed
     trace(body)
     game = game_of(edit rng, body + reading(edit rng))
-    expect has_doubt(game, "blurred")
+    expect doubt_kinds(game).has("blurred")
 
     // Choosing between a loaded pointer and one of its elements makes a type that holds itself.
-    known = known_accesses(game.code, game.data)
-    expect really_made(game).all(access => known.has(access)) or has_doubt(game, "guessed")
+    (known, real) = known_and_real(game)
+    expect real.all(access => known.has(access)) or doubt_kinds(game).has("guessed")
   }
 }
 
@@ -118,6 +114,6 @@ test "a difference that's raised to its table's start isn't blurred" {
   var rng = random.new(0)
   raised = each("add r0, r0, 14\n load16 r5, [r0]", "load16 r5, [r0+14]")
   game = game_of(edit rng, "sub r0, r1, r2\n shl r0, r0, 1\n add r0, r0, r12\n {raised}\n")
-  expect not has_doubt(game, "blurred")
-    and known_accesses(game.code, game.data) == really_made(game)
+  (known, real) = known_and_real(game)
+  expect not doubt_kinds(game).has("blurred") and known == real
 }

@@ -1,6 +1,5 @@
 import random
-import ./assembler
-import ./helpers { compared, dungeon, with_placement }
+import ./helpers { doubt_kinds, dungeon, with_placement }
 
 test "the example's doubts" {
   expect with_placement(dungeon, list) == [
@@ -122,8 +121,7 @@ test "the printed lines name each doubtful byte once, under its own heading" (se
 }
 
 fn is_blurred(index: Str) -> Bool {
-  game = assembler.assemble("func 1\n {index}\n load16 r0, [r1+d]\n ret 0\n d: zero 64")
-  compared(game.code, game.data).doubts.any(line => line.starts_with("blurred"))
+  doubt_kinds("func 1\n {index}\n load16 r0, [r1+d]\n ret 0\n d: zero 64").has("blurred")
 }
 
 test "a mask with a hole in it skips elements, so its array is blurred" {

@@ -1,6 +1,5 @@
 // Hand-written games that name a table's fields by their own addresses.
-import ./assembler
-import ./helpers { compared, report, without_code_offsets }
+import ./helpers { analyzed, report, without_code_offsets }
 
 test "a field that's named by its own address is swapped in every record" {
   source = """
@@ -163,8 +162,7 @@ test "counted fields make records, which start at the lowest field that's indexe
 
 // Returns the report for a function whose parameters are indexes, with 48 bytes at `t`.
 fn report_on(lines: [Str]) -> Text {
-  game = assembler.assemble("func 3\n {lines.join("\n")}\n ret 0\n t: zero 48")
-  compared(game.code, game.data).report()
+  analyzed("func 3\n {lines.join("\n")}\n ret 0\n t: zero 48").report()
 }
 
 fn globals(lines: [Str]) -> List<Text> {

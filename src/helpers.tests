@@ -11,6 +11,9 @@ import ./swaps_file
 
 pub const dungeon: Str = embed "../examples/dungeon.s"
 
+// Returns the source of some text, which no conversion may change.
+pub fn letters(count: Int) -> Text { List.filled_by(count, i => "u8 {65 + i}\n").join("") }
+
 pub fn first_function(source: Str) -> Function {
   machine.decode(assembler.assemble(source).code)[0]
 }
@@ -51,12 +54,22 @@ pub fn compared(code: [u8], data: [u8], hinted: Str = "") -> Analysis {
   found
 }
 
+// The same, for a game's source.
+pub fn analyzed(source: Str, hinted: Str = "") -> Analysis {
+  game = assembler.assemble(source)
+  compared(game.code, game.data, hinted)
+}
+
+// Returns the label of each of a game's doubts, other than untouched bytes.
+pub fn doubt_kinds(source: Str) -> List<Text> {
+  analyzed(source).doubts.map(line => Text(line.cut(' ').0)).filter(kind => kind != "untouched")
+}
+
 // Returns the report, having checked that the data converts to what `source` would assemble to on
 // the new machine: every u16 and u32 reversed, and every other byte where it was.
 pub fn report(source: Str, hinted: Str = "") -> Text {
-  game = assembler.assemble(source)
-  found = compared(game.code, game.data, hinted)
-  if found.swaps.convert(game.data) != little_endian(source) {
+  found = analyzed(source, hinted)
+  if found.swaps.convert(assembler.assemble(source).data) != little_endian(source) {
     panic("the data is converted wrongly:\n{source}\n{found.report()}")
   }
 

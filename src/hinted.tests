@@ -2,14 +2,9 @@
 import ./analysis
 import ./assembler
 import ./emulator
-import ./helpers { compared, dungeon, report }
+import ./helpers { analyzed, compared, dungeon, report }
 import ./hints
 import ./machine
-
-fn doubts(source: Str, hinted: Str) -> List<Text> {
-  game = assembler.assemble(source)
-  compared(game.code, game.data, hinted).doubts
-}
 
 test "hinted fields are swapped and counted, but aren't printed among the layouts" {
   source = "func 0\n load16 r0, [r15+a]\n ret 0\n a:\n u16 1\n u32 2, 3\n u8 65, 66"
@@ -18,21 +13,21 @@ test "hinted fields are swapped and counted, but aren't printed among the layout
 }
 
 test "a hinted field ends no guess" {
-  expect doubts("func 1\n shl r0, r0, 1\n load16 r0, [r0+a]\n ret 0\n a: zero 8", "0x10000004 u8")
-    == [
-      "conflict   0x10000004, 2 bytes: u16 at code 0x10, u8 at hint 1",
-      "guessed    0x10000000, 8 bytes: nothing limits the array of stride 2 at code 0x10",
-    ]
+  source = "func 1\n shl r0, r0, 1\n load16 r0, [r0+a]\n ret 0\n a: zero 8"
+  expect analyzed(source, "0x10000004 u8").doubts == [
+    "conflict   0x10000004, 2 bytes: u16 at code 0x10, u8 at hint 1",
+    "guessed    0x10000000, 8 bytes: nothing limits the array of stride 2 at code 0x10",
+  ]
 }
 
 test "a hint can't settle a conflict by taking a side" {
-  expect doubts(dungeon, "0x10000048 u32")[0]
+  expect analyzed(dungeon, "0x10000048 u32").doubts[0]
     == "conflict   0x10000048, 4 bytes: u32 at code 0x80, u8 at code 0x88, u32 at hint 1"
 }
 
 test "hints that disagree with each other, or with themselves, are a conflict" {
   hinted = "0x10000002 u16\n0x10000000 u32\n0x10000000 u16\n0x10000000 u32\n0x10000006 u16, 2 times, every 1"
-  expect doubts("func 0\n ret 0\n zero 9", hinted) == [
+  expect analyzed("func 0\n ret 0\n zero 9", hinted).doubts == [
     "conflict   0x10000000, 4 bytes: u16 at hint 1, u32 at hint 2, u16 at hint 3",
     "conflict   0x10000006, 3 bytes: u16 at hint 5",
     "untouched  0x10000004, 2 bytes",
@@ -61,8 +56,9 @@ test "a count is unused unless an array that nothing limits runs forward from th
     "0x10000000 10",
     "0x10000000 0x7fffffffffffffff",
   )
-  expect doubts(source, "count {hint}\n\ncount {hint}")
-    == ["unused     hint 1 fits no array", "unused     hint 3 fits no array"] + doubts(source, "")
+  expect analyzed(source, "count {hint}\n\ncount {hint}").doubts
+    == ["unused     hint 1 fits no array", "unused     hint 3 fits no array"]
+      + analyzed(source, "").doubts
 }
 
 test "a count doesn't shorten a use that the code limits" {
@@ -84,8 +80,8 @@ test "a count applies however the code gets to the array, and steps along it" {
     .contains("doubts\n  untouched  0x1000000a, 4 bytes\n\n")
 }
 
-test "the ticket's table ends before its text" {
-  game = assembler.assemble("""
+test "hints end a table before its text, and those that are wrong are listed" {
+  source = """
     func 0
       load32 r5, [r15+count]
       move r4, 0
@@ -104,7 +100,7 @@ test "the ticket's table ends before its text" {
     items: u16 0, 1000, 10, 20, 0, 1001, 11, 21, 0, 1002, 12, 22
       u8 71, 65, 77, 69, 79, 86, 69, 82
     gold: u32 500
-    """)
+    """
   hinted = """
     ; The items, and the text after them.
     count 0x10000004 3
@@ -113,7 +109,7 @@ test "the ticket's table ends before its text" {
     0x1000001c u8, 8 times, every 1
     0x10000026 u16
     """
-  expect compared(game.code, game.data, hinted).report() == """
+  expect analyzed(source, hinted).report() == """
     globals
       0x10000000  u32
       0x10000004  record1[3], stride 8

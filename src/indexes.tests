@@ -1,6 +1,5 @@
 // Hand-written games that work out an index in several steps.
-import ./assembler
-import ./helpers { compared, report }
+import ./helpers { analyzed, doubt_kinds, report }
 
 // Runs the lines with r4 counting from 0 to 2.
 fn counted(lines: [Str]) -> Text {
@@ -133,41 +132,37 @@ test "paths that choose different fields of a record leave the rest of it alone"
   expect report(each(first, last) + records("u16 1000, 2000")) == pairs_report
 }
 
-// Returns the kinds of doubt, other than untouched bytes.
-fn doubts(code: Str) -> List<Text> {
-  game = assembler.assemble("{code} table: zero 8192")
-  found = compared(game.code, game.data)
-  found.doubts.map(line => Text(line.cut(' ').0)).filter(kind => kind != "untouched")
-}
+fn kinds_with_table(code: Str) -> List<Text> { doubt_kinds("{code} table: zero 8192") }
 
 const use_r0 = "load16 r1, [r0+table]"
 
 test "an index that's read or masked twice, and added to itself, is listed" {
   twice =
     "func 1\n band r1, r0, 3\n band r0, r0, 3\n shl r0, r0, 3\n shl r1, r1, 2\n add r0, r0, r1"
-  expect doubts("{twice}\n {use_r0}\n ret 0\n") == ["blurred"]
-  expect doubts("{twice.replace("r1, r0, 3", "r1, r0, 1")}\n {use_r0}\n ret 0\n") == ["blurred"]
-  expect doubts("{twice.replace("r1, r0, 3", "r1, r0, 4")}\n {use_r0}\n ret 0\n") == []
+  expect kinds_with_table("{twice}\n {use_r0}\n ret 0\n") == ["blurred"]
+  expect kinds_with_table("{twice.replace("r1, r0, 3", "r1, r0, 1")}\n {use_r0}\n ret 0\n")
+    == ["blurred"]
+  expect kinds_with_table("{twice.replace("r1, r0, 3", "r1, r0, 4")}\n {use_r0}\n ret 0\n") == []
 
   reloaded = "func 1\n load8 r2, [r0]\n band r1, r2, 3\n load8 r2, [r0]\n band r0, r2, 3\n"
     + "shl r0, r0, 3\n shl r1, r1, 2\n add r0, r0, r1"
-  expect doubts("{reloaded}\n {use_r0}\n ret 0\n") == ["blurred"]
+  expect kinds_with_table("{reloaded}\n {use_r0}\n ret 0\n") == ["blurred"]
 }
 
 test "an index that's half scaled on each of two paths is listed" {
   source = "func 2\n band r2, r0, 3\n shl r3, r2, 1\n beq r0, r15, both\n"
     + "band r2, r1, 1\n shl r3, r2, 1\n both: add r0, r3, r2\n shl r0, r0, 2"
-  expect doubts("{source}\n {use_r0}\n ret 0\n") == ["blurred"]
+  expect kinds_with_table("{source}\n {use_r0}\n ret 0\n") == ["blurred"]
 }
 
 test "a stride that differs between paths is listed" {
   lines = ["mul r0, r4, 12", "beq r4, r9, both", "mul r0, r4, 20", "both: {use_r0}"]
-  expect doubts(counted(lines)) == ["blurred"]
+  expect kinds_with_table(counted(lines)) == ["blurred"]
 }
 
 test "an offset that steps through part of each record is listed" {
   lines = ["mul r0, r4, 12", "add r2, r0, 4", "step: {use_r0}", "add r0, r0, 2", "blt r0, r2, step"]
-  expect doubts(counted(lines)) == ["blurred"]
+  expect kinds_with_table(counted(lines)) == ["blurred"]
 }
 
 test "two indexes that lose their gaps where paths meet aren't followed" {
@@ -176,15 +171,15 @@ test "two indexes that lose their gaps where paths meet aren't followed" {
     "beq r4, r9, both\n move r0, 0",
     "both: {use_r0}",
   ])
-  expect doubts(code) == ["untraced"]
+  expect kinds_with_table(code) == ["untraced"]
 }
 
 test "nested loops are listed if they share a head, but not if one starts from the other's count" {
   sum = "mul r0, r4, 12\n shl r1, r6, 1\n add r0, r0, r1\n {use_r0}\n move r5, 3\n add r6, r6, 1"
-  expect doubts(
+  expect kinds_with_table(
     "func 0\n next: {sum}\n blt r6, r5, next\n move r6, 0\n add r4, r4, 1\n blt r4, r5, next\n ret 0\n"
   ) == ["blurred"]
-  expect doubts(counted(["move r6, r4", "inner: {sum}", "blt r6, r5, inner"])) == []
+  expect kinds_with_table(counted(["move r6, r4", "inner: {sum}", "blt r6, r5, inner"])) == []
 }
 
 test "an index that a loop only masks in place isn't one of its counts" {
@@ -192,13 +187,9 @@ test "an index that a loop only masks in place isn't one of its counts" {
   start = "func 0\n load8 r8, [r15+table+40]\n move r9, 1\n"
   for (change, expected) in [("out r8", 0), ("bxor r8, r8, 1", 1)] {
     loop_code = counted([each("band r8, r8, 1", "band r8, r9, r8"), sum, change])
-    expect doubts(loop_code.replace("func 0\n", start)).count(kind => kind == "blurred") == expected
+    expect kinds_with_table(loop_code.replace("func 0\n", start)).count(kind => kind == "blurred")
+      == expected
   }
-}
-
-fn full_report(source: Str) -> Text {
-  game = assembler.assemble(source)
-  compared(game.code, game.data).report()
 }
 
 test "two counts of one loop are listed, even with a second jump back or a mask" {
@@ -257,7 +248,7 @@ test "two counts of one loop are listed, even with a second jump back or a mask"
     second: zero 64
     grid: u16 1, 2, 3, 4
     """
-  expect full_report(source) == """
+  expect analyzed(source).report() == """
     globals
       0x10000000  u32[9], stride 4
       0x10000024  u32[16], stride 4
@@ -309,7 +300,7 @@ test "a grid whose loops share a head is swapped whole, and listed" {
 test "of three values that may each be the pointer, the last isn't taken for it" {
   caller = "func 0\n move r0, table\n call r0, f\n ret 0\n"
   callee = "f: func 3\n add r0, r0, r1\n add r0, r2, r0\n load32 r0, [r0]\n ret 0\n"
-  expect doubts(caller + callee) == ["untraced"]
+  expect kinds_with_table(caller + callee) == ["untraced"]
 }
 
 // Adds up indexes of 0 or 1, with a stride of 2 and then strides that each grow by `ratio`.
@@ -323,13 +314,13 @@ fn many_indexes(count: Int, ratio: Int) -> Text {
 }
 
 test "a sum of more than eight indexes is listed, and isn't followed if it has gaps" {
-  expect doubts(many_indexes(8, 2)) == [] and doubts(many_indexes(8, 3)) == []
-  expect doubts(many_indexes(9, 2)) == ["blurred"]
-  expect doubts(many_indexes(9, 3)) == ["untraced"]
+  expect kinds_with_table(many_indexes(8, 2)) == [] and kinds_with_table(many_indexes(8, 3)) == []
+  expect kinds_with_table(many_indexes(9, 2)) == ["blurred"]
+  expect kinds_with_table(many_indexes(9, 3)) == ["untraced"]
 }
 
 test "an index that's the distance from a table to a pointer is listed" {
   source = "func 0\n move r0, table+2\n call r0, f\n ret 0\n f: func 1\n sub r0, r0, table\n"
     + "mul r0, r0, {each(12, 2, 1)}\n load16 r0, [r0+table+100]\n ret r0\n"
-  expect doubts(source) == ["untraced"]
+  expect kinds_with_table(source) == ["untraced"]
 }

@@ -1,6 +1,5 @@
 import random
-import ./assembler
-import ./helpers { compared, dungeon, with_placement }
+import ./helpers { analyzed, dungeon, with_placement }
 
 test "the example's layouts" {
   expect with_placement(dungeon, describe) == """
@@ -63,8 +62,7 @@ test "an array's length is printed just if it isn't guessed" (seed: u64) {
   source = "func 1\n move r1, {count}\n bge r0, r1, done\n mul r0, r0, {stride}\n {address}\n"
     + "add r1, r1, {first}\n add r0, r0, r1\n load8 r0, [r0]\n done: ret 0\n"
     + "pointer: u32 table\n table: zero {first + rng.between(1, 24)}"
-  game = assembler.assemble(source)
-  found = compared(game.code, game.data)
+  found = analyzed(source)
   is_guessed = found.doubts.any(line => line.starts_with("guessed"))
   expect found.layouts.contains("u8[{if is_guessed { "?" } else { "{count}" }}], stride {stride}")
 }

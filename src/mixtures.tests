@@ -4,7 +4,7 @@
 import random { Rng }
 import ./analysis
 import ./assembler
-import ./helpers { compared, dungeon }
+import ./helpers { analyzed, compared, dungeon }
 import ./plain/machine as plain_machine
 import ./series
 
@@ -184,8 +184,7 @@ test "a mixture of tables and slips gives the plain answers" (seed: u64) {
   for _ in 0..10 {
     source = mixture(edit rng)
     trace(source)
-    game = assembler.assemble(source)
-    expect compared(game.code, game.data).report().starts_with("globals\n")
+    expect analyzed(source).report().starts_with("globals\n")
   }
 }
 
@@ -232,16 +231,17 @@ fn check_damaged(code: [u8], data: [u8], piece_size: Size) {
 test "counts for a mixture's guesses give the plain answers" (seed: u64) {
   var rng = random.new(seed)
   for _ in 0..10 {
-    game = assembler.assemble(mixture(edit rng))
+    source = mixture(edit rng)
+    found = analyzed(source)
     var counts = Map<Text, Int>()
-    for line in compared(game.code, game.data).doubts {
+    for line in found.doubts {
       address = (line.strip_prefix("guessed    ") else continue).cut(',').0
       if rng.chance(0.8) { counts[address] = rng.between(1, 9) }
     }
 
     // A guess may start just past the data, where a hint can't.
-    _ = counts.swap_remove(series.address(game.data.size))
+    _ = counts.swap_remove(series.address(found.swaps.size()))
     hinted = counts.map((address, count) => "count {address} {count}\n").join("")
-    expect compared(game.code, game.data, hinted).report().starts_with("globals\n")
+    expect analyzed(source, hinted).report().starts_with("globals\n")
   }
 }

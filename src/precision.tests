@@ -3,7 +3,7 @@
 import random { Rng }
 import ./assembler
 import ./emulator
-import ./helpers { compared, known_accesses }
+import ./helpers { doubt_kinds, known_accesses }
 
 // Input i is the data's byte i, and `inputs[i]` has a value for each way that it can go.
 type Game {
@@ -144,10 +144,9 @@ fn drawn_game(seed: u64) -> Game {
 
 // Returns false if there's a doubt, and fails if there should have been.
 pub fn has_only_real_accesses(source: Str, inputs: [List<u8>]) -> Bool {
-  game = assembler.assemble(source)
-  doubts = compared(game.code, game.data).doubts
-  if not doubts.all(line => line.cut(' ').0 is "untouched" | "conflict") { return false }
+  if doubt_kinds(source).any(kind => kind != "conflict") { return false }
   trace(source)
+  game = assembler.assemble(source)
   expect known_accesses(game.code, game.data) == real_accesses(game.code, game.data, inputs)
   true
 }
@@ -186,15 +185,13 @@ test "unless a doubt says otherwise, two fields of one byte reach every pair" (s
 }
 
 test "two indexes that one loop changes move together, so their array is blurred" {
-  game = assembler.assemble(
-    "func 0\n load8 r2, [r15+d]\n band r2, r2, 2\n move r4, 8\n top: add r0, r1, r2\n"
-      + "load16 r0, [r0+d+2]\n move r2, 0\n add r1, r1, 4\n blt r1, r4, top\n ret 0\n d: zero 10"
-  )
-
+  source = "func 0\n load8 r2, [r15+d]\n band r2, r2, 2\n move r4, 8\n top: add r0, r1, r2\n"
+    + "load16 r0, [r0+d+2]\n move r2, 0\n add r1, r1, 4\n blt r1, r4, top\n ret 0\n d: zero 10"
+  game = assembler.assemble(source)
   real = real_accesses(game.code, game.data, [[0, 2]])
   expect real == [(0, 1), (2, 2), (4, 2), (6, 2)]
   expect known_accesses(game.code, game.data) == real + [(8, 2)]
-  expect compared(game.code, game.data).doubts.any(line => line.starts_with("blurred"))
+  expect doubt_kinds(source).has("blurred")
 }
 
 // Puts an index of 0 to 3 in `r`, which is worked out from a count that starts at 0. r9 and r11
@@ -250,8 +247,6 @@ test "two counts are listed just if one loop changes them both" (seed: u64, is_n
   for _ in 0..30 {
     source = grid_game(edit rng, is_nested)
     trace(source)
-    game = assembler.assemble(source)
-    doubts = compared(game.code, game.data).doubts
-    expect doubts.count(line => line.starts_with("blurred")) == Int(not is_nested)
+    expect doubt_kinds(source).count(kind => kind == "blurred") == Int(not is_nested)
   }
 }

@@ -2,7 +2,7 @@
 // field's offset to the element's address, and the other may add it to the table's. Both have to
 // convert just the planted fields, and give the same report.
 import random { Rng }
-import ./helpers { report, without_code_offsets }
+import ./helpers { letters, report, without_code_offsets }
 
 type Kind = half | word | pair | pointer(table: Int)  // A pair is an array of two u16s.
 type Field { offset: Int, kind: Kind }
@@ -19,8 +19,6 @@ fn Table.draw(edit rng: Rng, tables: Int) -> Table {
 
   Table { fields, stride, count: rng.between(2, 5) }
 }
-
-fn letters(count: Int) -> Text { List.filled_by(count, i => "u8 {65 + i}\n").join("") }
 
 // The text after a table is too short to hold a record's last field.
 fn table_data(edit rng: Rng, tables: [Table], own: Int) -> Text {
