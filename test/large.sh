@@ -2,14 +2,10 @@
 # Converts the largest games that the console allows, in shapes that would be slow if any step were
 # quadratic. Each takes a few seconds, where a quadratic step would take hours.
 set -eu
+. "$(dirname "$0")/round_trip.sh"
 
 for shape in table samples calls parts cascade loops steps indexes checks windows pool relays; do
-  echo "$shape"
-  python3 "$(dirname "$0")/games.py" "$shape" 16777216
-  timeout 120 "$PROGRAM" convert code big --out converted --save-layouts layouts > report
-  cmp converted little
-  "$PROGRAM" apply layouts converted --out restored
-  cmp restored big
+  check_largest games.py "$shape" 120
   if [ "$shape" = relays ]; then test "$(grep blurred report | cut -d ' ' -f 8)" = 0x20; fi
 done
 

@@ -1,23 +1,17 @@
 #!/bin/sh
 # Converts a whole game of 1,600 tables on every core, and smaller ones with each twist on one core too.
 set -eu
-
-convert() {
-  timeout 120 "$PROGRAM" convert code big --out converted --save-layouts layouts
-  cmp converted little
-  "$PROGRAM" apply layouts converted --out restored
-  cmp restored big
-}
+. "$(dirname "$0")/round_trip.sh"
 
 python3 -B "$(dirname "$0")/whole_game.py" 1600
-convert > report
+round_trip 120 > report
 test "$(grep -c 'record[0-9]*\[250 or more\]' report)" = 1600
 
 for twist in packed summed aliased guessed shuffled; do
   echo "$twist"
   python3 -B "$(dirname "$0")/whole_game.py" 40 "$twist"
-  convert > report
-  (export STET_CORES=1; convert) > alone
+  round_trip 120 > report
+  (export STET_CORES=1; round_trip 120) > alone
   cmp report alone
 done
 
