@@ -1,7 +1,7 @@
 // Tables with text beside them. However the code spells an index or an offset, the text stays as it
 // is.
 import random { Rng }
-import ./helpers { letters, report }
+import ./helpers { check_data_and_report, letters }
 
 test "table[id - 1] starts at the table if the load's offset subtracts" {
   source = """
@@ -18,7 +18,7 @@ test "table[id - 1] starts at the table if the load's offset subtracts" {
     table:
       u16 1, 2, 3
     """
-  expect report(source) == """
+  expect check_data_and_report(source) == """
     globals
       0x10000000  u8
       0x10000004  u16[?], stride 2
@@ -30,7 +30,8 @@ test "table[id - 1] starts at the table if the load's offset subtracts" {
     3 fields to swap, 6 of 10 bytes
 
     """
-  expect report(source, "count 0x10000004 3").contains("u16[3], stride 2\n\ndoubts\n  untouched")
+  expect check_data_and_report(source, "count 0x10000004 3")
+    .contains("u16[3], stride 2\n\ndoubts\n  untouched")
 }
 
 // The widths of a record's fields, which have no gaps between them.
@@ -91,7 +92,9 @@ test "wherever an index that counts from 1 is lowered, just its table is swapped
     }
 
     before = "id:\n {letters(rng.between(1, 20))}"
-    _ = report("{with_table(edit rng, [body])} {before} table:\n {records(widths, count)}")
+    _ = check_data_and_report(
+      "{with_table(edit rng, [body])} {before} table:\n {records(widths, count)}"
+    )
   }
 }
 
@@ -120,7 +123,7 @@ test "table[a - b] starts at the table if the game reads only when a >= b" {
     table:
       u16 1, 2, 3, 4
     """
-  expect report(source) == """
+  expect check_data_and_report(source) == """
     globals
       0x10000000  u8
       0x10000001  u8
@@ -156,7 +159,7 @@ test "reading the next element of a record's array leaves what follows the array
       u16 1, 2, 3, 4, 5, 6
       u8 65, 66, 67, 68
     """
-  expect report(source).ends_with("""
+  expect check_data_and_report(source).ends_with("""
     doubts
       untouched  0x10000004, 2 bytes
       untouched  0x10000012, 4 bytes
@@ -203,7 +206,7 @@ test "whatever a record's header, reading ahead in its array swaps just the arra
 
     rng.shuffle(edit bodies)
     data = letters(header) + records(widths, count) + letters(20)
-    _ = report("{with_table(edit rng, bodies)} table:\n {data}")
+    _ = check_data_and_report("{with_table(edit rng, bodies)} table:\n {data}")
   }
 }
 
@@ -219,11 +222,12 @@ test "a field that has a lower limit than its record's others is still swapped i
   )
 
   data = letters(header) + records([2, 2], 3) + letters(4)
-  _ = report("{with_table(edit rng, reads)} table:\n {data}")
+  _ = check_data_and_report("{with_table(edit rng, reads)} table:\n {data}")
 }
 
 test "table[a - b] starts at the table even if only a is limited, after it's compared with b" {
   source = "func 2\n blt r0, r1, done\n move r2, 4\n bge r0, r2, done\n sub r0, r0, r1\n"
     + "shl r0, r0, 1\n load16 r1, [r0+table]\n done: ret 0\n {letters(6)} table:\n u16 1, 2, 3, 4"
-  expect report(source).contains("u16[4], stride 2\n\ndoubts\n  untouched  0x10000000, 6 bytes\n\n")
+  expect check_data_and_report(source)
+    .contains("u16[4], stride 2\n\ndoubts\n  untouched  0x10000000, 6 bytes\n\n")
 }

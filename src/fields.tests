@@ -1,5 +1,5 @@
 // Hand-written games that name a table's fields by their own addresses.
-import ./helpers { analyzed, report, without_code_offsets }
+import ./helpers { analyzed, check_data_and_report, without_code_offsets }
 
 test "a field that's named by its own address is swapped in every record" {
   source = """
@@ -43,7 +43,7 @@ test "a field that's named by its own address is swapped in every record" {
       u32 1005
       u16 15, 25
     """
-  expect report(source) == """
+  expect check_data_and_report(source) == """
     globals
       0x10000000  pointer to record1
       0x10000004  record1[?], stride 8
@@ -90,7 +90,7 @@ test "a field doesn't run on past its table" {
     gold:
       u32 500
     """
-  expect report(source) == """
+  expect check_data_and_report(source) == """
     globals
       0x10000000  record1[?], stride 8
       0x1000001c  u32
@@ -139,7 +139,7 @@ test "counted fields make records, which start at the lowest field that's indexe
       u32 1001, 2001
       u32 1002, 2002
     """
-  expect report(source) == """
+  expect check_data_and_report(source) == """
     globals
       0x10000004  record1[3], stride 8
       0x10000018  record2[3], stride 8
@@ -227,5 +227,5 @@ test "the address at which a walk over a field stops doesn't cut the next array 
     tune:
       u16 440, 494, 523, 587
     """
-  expect report(source).contains("guessed    0x10000010, 8 bytes")
+  expect check_data_and_report(source).contains("guessed    0x10000010, 8 bytes")
 }

@@ -67,7 +67,7 @@ pub fn doubt_kinds(source: Str) -> List<Text> {
 
 // Returns the report, having checked that the data converts to what `source` would assemble to on
 // the new machine: every u16 and u32 reversed, and every other byte where it was.
-pub fn report(source: Str, hinted: Str = "") -> Text {
+pub fn check_data_and_report(source: Str, hinted: Str = "") -> Text {
   found = analyzed(source, hinted)
   if found.swaps.convert(assembler.assemble(source).data) != little_endian(source) {
     panic("the data is converted wrongly:\n{source}\n{found.report()}")

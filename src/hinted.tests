@@ -2,14 +2,16 @@
 import ./analysis
 import ./assembler
 import ./emulator
-import ./helpers { analyzed, compared, dungeon, report }
+import ./helpers { analyzed, check_data_and_report, compared, dungeon }
 import ./hints
 import ./machine
 
 test "hinted fields are swapped and counted, but aren't printed among the layouts" {
   source = "func 0\n load16 r0, [r15+a]\n ret 0\n a:\n u16 1\n u32 2, 3\n u8 65, 66"
-  expect report(source, "0x10000002 u32, 2 times, every 4\n0x1000000a u8, 2 times, every 1")
-    == "globals\n  0x10000000  u16\n\nno doubts\n\n3 fields to swap, 10 of 12 bytes\n"
+  expect check_data_and_report(
+    source,
+    "0x10000002 u32, 2 times, every 4\n0x1000000a u8, 2 times, every 1",
+  ) == "globals\n  0x10000000  u16\n\nno doubts\n\n3 fields to swap, 10 of 12 bytes\n"
 }
 
 test "a hinted field ends no guess" {
@@ -38,11 +40,11 @@ const halves = "func 1\n shl r0, r0, 1\n load16 r1, [r0+a]\n"
 
 test "a count may be fewer than the guess, or more" {
   fewer = "{halves} ret 0\n a:\n u16 1, 2\n u8 65, 66"
-  expect report(fewer, "count 0x10000000 2").starts_with(
+  expect check_data_and_report(fewer, "count 0x10000000 2").starts_with(
     "globals\n  0x10000000  u16[2], stride 2\n\ndoubts\n  untouched  0x10000004, 2 bytes\n\n"
   )
   more = "{halves} load16 r1, [r15+a+2]\n ret 0\n a:\n u16 1, 2, 3"
-  expect report(more, "count 0x10000000 3")
+  expect check_data_and_report(more, "count 0x10000000 3")
     .contains("u16[3], stride 2\n  0x10000002  u16\n\nno doubts")
 }
 
@@ -63,7 +65,7 @@ test "a count is unused unless an array that nothing limits runs forward from th
 
 test "a count doesn't shorten a use that the code limits" {
   source = "{halves} band r0, r0, 6\n load16 r1, [r0+a]\n ret 0\n a:\n u16 1, 2, 3, 4\n u8 65, 66"
-  expect report(source, "count 0x10000000 2").contains("u16[4], stride 2")
+  expect check_data_and_report(source, "count 0x10000000 2").contains("u16[4], stride 2")
 }
 
 test "a count applies however the code gets to the array, and steps along it" {
@@ -76,7 +78,7 @@ test "a count applies however the code gets to the array, and steps along it" {
   source =
     "func 0\n load32 r0, [r15+cursor]\n call r0, walk\n ret 0\n walk: func 2\n {walker}\n ret 0\n"
       + "cursor:\n u32 a\n a:\n u16 1, 2, 3\n u8 65, 66, 67, 68"
-  expect report(source, "count 0x10000004 3")
+  expect check_data_and_report(source, "count 0x10000004 3")
     .contains("doubts\n  untouched  0x1000000a, 4 bytes\n\n")
 }
 
@@ -134,19 +136,20 @@ test "a fill merges no types, and each call returns its own r0" {
   source = "func 0\n move r0, a\n call r3, clear\n move r0, b\n call r4, clear\n"
     + "load32 r1, [r3]\n load16 r1, [r4]\n ret 0\n {clear.replace("func 2", each("func 2", "func 0"))}"
     + "a:\n u32 1\n b:\n u16 2"
-  expect report(source, "fill 0x40")
+  expect check_data_and_report(source, "fill 0x40")
     == "globals\n  0x10000000  u32\n  0x10000004  u16\n\nno doubts\n\n2 fields to swap, 6 of 6 bytes\n"
 }
 
 test "a fill's result keeps its index, across a branch too" {
   source = "func 1\n band r0, r0, 1\n mul r0, r0, 4\n add r0, r0, a\n beq r1, r2, on\n on: call r3, clear\n"
     + "load16 r1, [r3]\n ret 0\n clear: func 0\n ret 0\n a:\n u16 1\n u8 65, 66\n u16 2\n u8 67, 68"
-  expect report(source, "fill 0x40").starts_with("globals\n  0x10000000  u16[2], stride 4\n")
+  expect check_data_and_report(source, "fill 0x40")
+    .starts_with("globals\n  0x10000000  u16[2], stride 4\n")
 }
 
 test "a store that fills isn't an access, but its address ends a guess" {
   source = "{halves} store32 r15, [r15+b]\n store32 r15, [r0+a]\n ret 0\n a:\n u16 1, 2\n b:\n u8 65, 66, 67, 68"
-  expect report(source, "fill 0x18\nfill 0x20").contains("""
+  expect check_data_and_report(source, "fill 0x18\nfill 0x20").contains("""
     doubts
       guessed    0x10000000, 4 bytes: nothing limits the array of stride 2 at code 0x10
       untouched  0x10000004, 4 bytes

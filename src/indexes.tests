@@ -1,5 +1,5 @@
 // Hand-written games that work out an index in several steps.
-import ./helpers { analyzed, doubt_kinds, report }
+import ./helpers { analyzed, check_data_and_report, doubt_kinds }
 
 // Runs the lines with r4 counting from 0 to 2.
 fn counted(lines: [Str]) -> Text {
@@ -14,7 +14,7 @@ fn records(numbers: Str) -> Text {
 
 test "shifting and adding gives the record's size" {
   code = counted(["shl r0, r4, 1", "add r0, r0, r4", "shl r0, r0, 2", "load32 r1, [r0+table]"])
-  expect report(code + records("u32 1000")) == """
+  expect check_data_and_report(code + records("u32 1000")) == """
     globals
       0x10000000  u32[3], stride 12
 
@@ -28,16 +28,17 @@ test "shifting and adding gives the record's size" {
 
 test "subtracting doesn't reach before the table" {
   code = counted(["shl r0, r4, 4", "shl r1, r4, 2", "sub r0, r0, r1", "load32 r1, [r0+table]"])
-  expect report(code + "u8 84, 73, 84, 76, 69, 32, 48, 49\n" + records("u32 1000")) == """
-    globals
-      0x10000008  u32[3], stride 12
+  expect check_data_and_report(code + "u8 84, 73, 84, 76, 69, 32, 48, 49\n" + records("u32 1000"))
+    == """
+      globals
+        0x10000008  u32[3], stride 12
 
-    doubts
-      untouched  0x10000000, 8 bytes, 4 times, every 12
+      doubts
+        untouched  0x10000000, 8 bytes, 4 times, every 12
 
-    3 fields to swap, 12 of 44 bytes
+      3 fields to swap, 12 of 44 bytes
 
-    """
+      """
 }
 
 test "an index that's added to itself is doubled" {
@@ -64,7 +65,7 @@ test "an index that's added to itself is doubled" {
     notes:
       u16 440, 494, 523, 587
     """
-  expect report(source) == """
+  expect check_data_and_report(source) == """
     globals
       0x10000000  u16[3], stride 2
       0x10000006  u16[?], stride 2
@@ -103,7 +104,7 @@ const pairs_report = """
 test "two indexes that are added before the table's address keep their own strides" {
   code =
     counted_twice(["mul r0, r4, 12", "shl r1, r6, 1", "add r0, r0, r1", "load16 r1, [r0+table]"])
-  expect report(code + records("u16 1000, 2000")) == pairs_report
+  expect check_data_and_report(code + records("u16 1000, 2000")) == pairs_report
 }
 
 test "a check that comes between the steps limits the index" {
@@ -122,14 +123,14 @@ test "a check that comes between the steps limits the index" {
       u32 1001
       u8 65, 66, 67, 68, 69, 70, 71, 49, 65, 66, 67, 68
     """
-  expect report(source).contains("u32[2], stride 12")
+  expect check_data_and_report(source).contains("u32[2], stride 12")
 }
 
 test "paths that choose different fields of a record leave the rest of it alone" {
   choice = "beq r4, r9, both\n add r0, r0, 2\n both:"
   last = counted(["mul r0, r4, 12", choice, "load16 r1, [r0+table]"])
   first = counted(["mul r0, r4, 12\n add r0, r0, table", choice, "load16 r1, [r0]"])
-  expect report(each(first, last) + records("u16 1000, 2000")) == pairs_report
+  expect check_data_and_report(each(first, last) + records("u16 1000, 2000")) == pairs_report
 }
 
 fn kinds_with_table(code: Str) -> List<Text> { doubt_kinds("{code} table: zero 8192") }
@@ -285,7 +286,7 @@ test "a grid whose loops share a head is swapped whole, and listed" {
     grid:
       u16 1, 2, 3, 4, 5, 6, 7, 8, 9
     """
-  expect report(source) == """
+  expect check_data_and_report(source) == """
     globals
       0x10000000  u16[9], stride 2
 

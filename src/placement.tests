@@ -229,7 +229,7 @@ fn sealed_tables(first_table: Str, after: Str = "") -> Int {
     a: u32 {first_table}
     b: u32 a+12, 0, a, a+4
     """
-  _ = helpers.report(source.replace(": ", ":\n"))
+  _ = helpers.check_data_and_report(source.replace(": ", ":\n"))
   with_placement(source, found => found.sealed.size)
 }
 

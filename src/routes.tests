@@ -1,7 +1,7 @@
 // Plants a table that nothing limits, and pointers to its elements that the code reads by several
 // routes. Whichever they are, and in whatever order they're found, the whole table is converted.
 import random { Rng }
-import ./helpers { report }
+import ./helpers { check_data_and_report }
 
 // How the code gets at the pointer in a player's record.
 type Route =
@@ -84,6 +84,6 @@ test "however the pointers into a table are read, all of it is converted" (seed:
   var rng = random.new(seed)
   for _ in 0..20 {
     (source, size) = draw_game(edit rng)
-    expect report(source).contains(", {size} bytes: nothing limits the array")
+    expect check_data_and_report(source).contains(", {size} bytes: nothing limits the array")
   }
 }

@@ -2,7 +2,7 @@
 // field's offset to the element's address, and the other may add it to the table's. Both have to
 // convert just the planted fields, and give the same report.
 import random { Rng }
-import ./helpers { letters, report, without_code_offsets }
+import ./helpers { check_data_and_report, letters, without_code_offsets }
 
 type Kind = half | word | pair | pointer(table: Int)  // A pair is an array of two u16s.
 type Field { offset: Int, kind: Kind }
@@ -116,9 +116,9 @@ test "it doesn't matter whether a field's offset is added to the table or to the
       folded.add(read.function(tables[read.table], name, rng.chance(0.8)))
     }
 
-    expected = without_code_offsets(report(plain + shared))
-    if without_code_offsets(report(folded + shared)) != expected {
-      panic("{folded + shared}\n{report(folded + shared)}\n{expected}")
+    expected = without_code_offsets(check_data_and_report(plain + shared))
+    if without_code_offsets(check_data_and_report(folded + shared)) != expected {
+      panic("{folded + shared}\n{check_data_and_report(folded + shared)}\n{expected}")
     }
   }
 }
