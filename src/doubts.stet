@@ -16,35 +16,51 @@ type Reason = conflict(List<Witness>) | guessed(stride: Int, site: Site) | stray
 
 data Doubt { reason: Reason, bytes: Series }
 
-const label_width = 9
+// The word that a doubt's line begins with.
+type Label = unused | copied | untraced | blurred | outside | conflict | stray | guessed | untouched
+
+// Pads a label, so that what follows it lines up in the report and the summary.
+fn padded(label: Str) -> Text { label.pad_end(11) }
 
 // Returns a line for each doubt, or for each series of doubts that repeat.
 pub fn list(found: Placement) -> List<Text> {
-  var lines = found.unused_hints().map(line => "unused     hint {line} fits no array")
-  for site in in_order(copies.incomplete(found)) {
-    lines.push("copied     {code(site)} may move fields that aren't converted")
-  }
-
-  for site in untraced_sites(found) {
-    lines.push("untraced   {code(site)} uses or passes on an address that's worked out as a number")
-  }
-
-  for site in dereferenced_sites(found, found.blurred) {
-    lines.push("blurred    {code(site)} may skip some of the elements that it's taken to reach")
-  }
-
-  for site in in_order(dereferenced_sites(found, found.outside.keys()) + copies.outside(found)) {
-    lines.push("outside    {code(site)} reaches outside the data")
-  }
-
+  var lines =
+    found.unused_hints().map(line => "{padded(Label.unused.name)}hint {line} fits no array")
+  add_sites(edit lines, :copied, copies.incomplete(found), "may move fields that aren't converted")
+  add_sites(
+    edit lines,
+    :untraced,
+    found.untraced + dereferenced_sites(found, found.numbers),
+    "uses or passes on an address that's worked out as a number",
+  )
+  add_sites(
+    edit lines,
+    :blurred,
+    dereferenced_sites(found, found.blurred),
+    "may skip some of the elements that it's taken to reach",
+  )
+  add_sites(
+    edit lines,
+    :outside,
+    dereferenced_sites(found, found.outside.keys()) + copies.outside(found),
+    "reaches outside the data",
+  )
   for doubt in doubtful_bytes(found) { lines.push(doubt.reason.line(doubt.bytes)) }
 
   lines
 }
 
+// Adds a line for each of these instructions, in order and just once.
+fn add_sites(edit lines: List<Text>, label: Label, take sites: List<Site>, remark: Str) {
+  sites.sort()
+  sites.dedup()
+  start = padded(label.name)
+  for site in sites { lines.push("{start}{code(site)} {remark}") }
+}
+
 // Returns a line for each kind of doubt in `list`'s lines, in their order, with how many it has.
 pub fn tally(lines: [Text]) -> List<Text> {
-  count_by_label(lines).map((label, count) => "{label.pad_end(label_width)}  {count}")
+  count_by_label(lines).map((label, count) => "{padded(label)}{count}")
 }
 
 fn count_by_label(lines: [Text]) -> Map<Text, Int> {
@@ -68,23 +84,8 @@ fn Witness.text(self) -> Text {
   "u{8 * @width} at {if hints.line_at(@site) is some(line) { "hint {line}" } else { code(@site) }}"
 }
 
-fn untraced_sites(found: Placement) -> List<Site> {
-  in_order(found.untraced + dereferenced_sites(found, found.numbers))
-}
-
 fn dereferenced_sites(found: Placement, uses: [(Site, TypeId)]) -> List<Site> {
-  var sites = List<Site>()
-  for (site, id) in uses {
-    if found.types.is_dereferenced(id) { sites.push(site) }
-  }
-
-  in_order(sites)
-}
-
-fn in_order(take sites: List<Site>) -> List<Site> {
-  sites.sort()
-  sites.dedup()
-  sites
+  uses.filter_map(((site, id)) => if found.types.is_dereferenced(id) { site } else { none })
 }
 
 // The reasons come in order of importance.
@@ -253,15 +254,15 @@ inline fn conflict_at(found: Placement, conflicts: [Range], at: Int, width: Widt
 
 fn Reason.line(self, each: Series) -> Text {
   place = "{series.address(each.first.start)}, {each.first.size.with_noun("byte", "bytes")}"
-  "{@label().pad_end(label_width)}  {place}{each.repeats()}{@details()}"
+  "{padded(@label().name)}{place}{each.repeats()}{@details()}"
 }
 
-fn Reason.label(self) -> Str {
+fn Reason.label(self) -> Label {
   match self {
-    :conflict(_) => "conflict"
-    :guessed(..) => "guessed"
-    :stray => "stray"
-    :untouched => "untouched"
+    :conflict(_) => :conflict
+    :guessed(..) => :guessed
+    :stray => :stray
+    :untouched => :untouched
   }
 }
 
