@@ -56,26 +56,18 @@ pub fn analyze(
   patience: Int = placement.usual_patience,
 ) -> Analysis {
   found = placement.place(inferred, data, patience)
-  Analysis {
-    layouts: layouts.describe(found),
-    doubts: doubts.list(found),
-    swaps: Swaps.agreed_by(found.accesses),
-  }
+  Analysis.of(found, Swaps.agreed_by(found.accesses))
 }
 
-pub fn Analysis.report(self) -> Text { joined(@layouts, @doubts, @swaps) }
-
-pub fn Analysis.summary(self) -> Text { with_ending("", doubts.tally(@doubts), @swaps) }
-
-pub fn report(found: Placement, swaps: Swaps) -> Text {
+pub fn Analysis.of(found: Placement, take swaps: Swaps) -> Analysis {
   (described, lines) =
     parallel.both_complete(() => layouts.describe(found), () => doubts.list(found))
-  joined(described, lines, swaps)
+  Analysis { layouts: described, doubts: lines, swaps }
 }
 
-fn joined(described: Str, lines: [Text], swaps: Swaps) -> Text {
-  with_ending("{described}\n", lines, swaps)
-}
+pub fn Analysis.report(self) -> Text { with_ending("{@layouts}\n", @doubts, @swaps) }
+
+pub fn Analysis.summary(self) -> Text { with_ending("", doubts.tally(@doubts), @swaps) }
 
 // The report and its summary end alike, with their lines about doubts and then the totals.
 fn with_ending(take text: Text, lines: [Text], swaps: Swaps) -> Text {

@@ -3,13 +3,14 @@ import cores
 import file_changes { Writer }
 import io
 import parallel
-import ./analysis
+import ./analysis { Analysis }
 import ./cells { cell_size }
 import ./facts { Facts }
 import ./hints { Hints }
 import ./inference { Inference, Readings }
 import ./machine { Damaged }
 import ./outline { Outline, piece_size }
+import ./placement { Placement }
 import ./reading
 import ./series { Series }
 import ./swaps { Swaps }
@@ -103,40 +104,80 @@ fn read_range(file: io.File, from: Size, to: Size) -> List<u8> {
   file.read_exact(from, to - from) else fail file.error(:changed)
 }
 
-// Saves both files, or leaves both as they were.
-pub fn save_converted(swaps: Swaps, original: [u8], out: Path, layouts: Path?) {
-  undo.on_failure(paths_of(out, layouts), () => write_files(swaps, original, out, layouts))
+// Saves the converted data by itself.
+pub fn save_converted(swaps: Swaps, original: [u8], out: Path) {
+  undo.on_failure([out], () => write_files(swaps, original, out, none))
 }
 
-// Saves the report too, or leaves every file as it was. The report is written in full before the
-// others are begun, and takes its name after them.
-pub fn save_with_report(
-  swaps: Swaps,
-  original: [u8],
-  out: Path,
-  layouts: Path?,
-  report: Path,
-  text: Str,
-) {
-  undo.on_failure(paths_of(out, layouts) + [report], () => {
-    var has_begun = false
-    file_changes.save_by_writer(report, writer => {
-      has_begun = true
-      writer.add(text)
-      writer.sync()
-      write_files(swaps, original, out, layouts)
-    }) catch error {
-      if has_begun { fail error }
+// The files that a convert saves.
+pub data Outputs { data: Path, layouts: Path?, report: Path? }
 
-      // There can't be a writer for a device.
-      io.save(report, text)
-      write_files(swaps, original, out, layouts)
+fn Outputs.paths(self) -> List<Path> { [some(@data), @layouts, @report].filter_map(path => path) }
+
+// Saves every output, or leaves them all as they were. Returns what's to be printed.
+pub fn save_and_report(found: Placement, original: [u8], outputs: Outputs) -> Text {
+  swaps = Swaps.agreed_by(found.accesses)
+  undo.on_failure(
+    outputs.paths(),
+    () => with_report(
+      outputs.report,
+      () => Analysis.of(found, swaps),
+      () => write_files(swaps, original, outputs.data, outputs.layouts),
+    ),
+  )
+}
+
+type Chore = save | report
+
+// Makes the report and saves the other files. Returns the report, or its summary if it has a file.
+// That file is written in full before the others are begun, and takes its name after them.
+fn with_report(
+  file: Path?,
+  analyze: concurrent fn() -> Analysis,
+  save_others: concurrent fn() fails io.Error,
+) -> Text {
+  if file is some(path) {
+    found = analyze()
+    save_around(path, found.report(), save_others)
+    return found.summary()
+  }
+
+  // The files needn't wait for a report that's only printed.
+  texts = cores.map([Chore.save, :report], chore => match chore {
+    :save => {
+      save_others()
+      Text()
     }
+    :report => analyze().report()
   })
+
+  texts[1]
 }
 
-fn paths_of(out: Path, layouts: Path?) -> List<Path> {
-  if layouts is some(path) { [out, path] } else { [out] }
+fn save_around(path: Path, text: Str, save_others: fn() fails io.Error) {
+  is_saved = save_unless_device(path, writer => {
+    writer.add(text)
+    writer.sync()
+    save_others()
+  })
+
+  if is_saved { return }
+  io.save(path, text)
+  save_others()
+}
+
+// Returns false, without calling `write`, if there can't be a writer for this path. That's so of a
+// device, such as /dev/null. If there's another reason, `io.save` will give it.
+inline fn save_unless_device(path: Path, write: fn(edit Writer) fails io.Error) -> Bool {
+  var has_begun = false
+  file_changes.save_by_writer(path, writer => {
+    has_begun = true
+    write(edit writer)
+  }) catch error {
+    if has_begun { fail error }
+  }
+
+  has_begun
 }
 
 // Both files are written in full before either takes its name. The layouts take theirs first, so
@@ -153,9 +194,7 @@ fn write_files(swaps: Swaps, original: [u8], out: Path, layouts: Path?) {
   claim never uses Writer.add except [write_converted, write_layouts, io.save]
   claim never uses Writer.rewrite
 
-  var has_begun = false
-  file_changes.save_by_writer(out, writer => {
-    has_begun = true
+  is_saved = save_unless_device(out, writer => {
     (_, text) = parallel.both_complete(
       () => write_converted(swaps, original, edit writer),
       () => if layouts is none { Text() } else { swaps_file.encode(swaps) },
@@ -165,23 +204,22 @@ fn write_files(swaps: Swaps, original: [u8], out: Path, layouts: Path?) {
       writer.sync()
       io.save(path, text)
     }
-  }) catch error {
-    if has_begun { fail error }
+  })
 
-    // There can't be a writer for a device, such as /dev/null, so the layouts wait for it instead.
-    path = layouts else return io.save(out, swaps.convert(original))
-    file_changes.save_by_writer(path, writer => {
-      has_begun = true
+  if is_saved { return }
+
+  // The data can't wait for the layouts, so they wait for it instead, unless they can't either.
+  if layouts is some(path) {
+    are_both_saved = save_unless_device(path, writer => {
       write_layouts(swaps, edit writer)
       io.save(out, swaps.convert(original))
-    }) catch second {
-      if has_begun { fail second }
+    })
 
-      // They may be going to a device too.
-      io.save(path, swaps_file.encode(swaps))
-      io.save(out, swaps.convert(original))
-    }
+    if are_both_saved { return }
+    io.save(path, swaps_file.encode(swaps))
   }
+
+  io.save(out, swaps.convert(original))
 }
 
 inline fn write_layouts(swaps: Swaps, edit writer: Writer) {

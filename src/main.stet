@@ -1,16 +1,14 @@
 // The command line and the files. Everything else works on bytes in memory.
 import cli
-import cores
 import file_details
 import io
 import system
 import ./analysis
 import ./assembler
-import ./game_files { Game, read_data, save_converted, save_with_report }
+import ./game_files { Game, Outputs, read_data, save_and_report, save_converted }
 import ./hints
 import ./machine
 import ./placement
-import ./swaps { Swaps }
 import ./swaps_file
 
 // Infers a game's record layouts from its code, and converts its data to the opposite byte order.
@@ -56,8 +54,6 @@ Assemble is cli.Cli
 
 type Failure = damaged(Text) | overwrites(Text)
 
-type Chore = save | report
-
 fn main() -> u8 {
   options = cli.read<Options>("relayout") catch e { return cli.report(e) }
   run(options.command) catch e {
@@ -88,24 +84,13 @@ fn run(command: Command) {
     :convert(code, data, options) => {
       check_apart([code, data, options.hints], [options.out, options.layouts, options.report])
       Game { inferred, data: original } = read_game(code, data, options.hints)
-      (out, layouts) = (options.out.path(), options.layouts?.path())
-      if options.report is some(file) {
-        whole = analysis.analyze(inferred, original)
-        save_with_report(whole.swaps, original, out, layouts, file.path(), whole.report())
-        return io.write_stdout(whole.summary())
+      outputs = Outputs {
+        data: options.out.path(),
+        layouts: options.layouts?.path(),
+        report: options.report?.path(),
       }
 
-      found = placement.place(inferred, original)
-      swaps = Swaps.agreed_by(found.accesses)
-      texts = cores.map([Chore.save, :report], chore => match chore {
-        :save => {
-          save_converted(swaps, original, out, layouts)
-          Text()
-        }
-        :report => analysis.report(found, swaps)
-      })
-
-      io.write_stdout(texts[1])
+      io.write_stdout(save_and_report(placement.place(inferred, original), original, outputs))
     }
     :apply(layouts, data, options) => {
       check_apart([layouts, data], [options.out])
@@ -117,7 +102,7 @@ fn run(command: Command) {
         fail Failure.damaged("{mistake}")
       }
 
-      save_converted(swaps, original, options.out.path(), none)
+      save_converted(swaps, original, options.out.path())
     }
     :assemble(source, options) => {
       check_apart([source], [options.code, options.data])

@@ -7,7 +7,7 @@ type Earlier { path: Path, file: io.File? }
 
 // If `change` fails, this puts back the files that it replaced, and removes those that it made. It
 // stops at one that can't be put back, so list each file before those that it needs.
-pub fn on_failure(paths: [Path], change: fn() fails io.Error) {
+pub fn on_failure<T: Owned>(paths: [Path], change: fn() -> T fails io.Error) -> T {
   earlier = paths.filter_map(path => remember(path) catch _ { none })
   change() catch error {
     for one in earlier {
