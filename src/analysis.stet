@@ -1,7 +1,6 @@
 // The whole analysis, from a game's code and data to its report and the fields to swap.
 import parallel
 import ./doubts
-import ./facts { Facts }
 import ./hints { Hints }
 import ./inference { Inference, Readings }
 import ./layouts
@@ -10,7 +9,6 @@ import ./outline { Outline }
 import ./placement { Placement }
 import ./reading
 import ./swaps { Swaps }
-import ./tables { Tables }
 
 pub data Analysis { layouts: Text, doubts: List<Text>, swaps: Swaps }
 
@@ -22,32 +20,16 @@ pub fn infer(
 ) -> Inference fails Damaged {
   heads = Outline.of(code, piece_size)
   {
-    heads.check()
-    all = List.filled_by(heads.pieces.size, piece => piece)
-    as_written = read_pieces(code, heads, all, data_size, Tables.new(), hints)
-    var readings = Readings.new(
-      as_written,
-      (pieces, known) => read_pieces(code, heads, pieces, data_size, known, hints),
-    )
+    var readings = Readings.new(heads, (piece, known) => {
+      (from, to) = heads.bounds(piece)
+      reading.read_piece(heads, piece, code[from..to], data_size, known, hints)
+    })
+
     Inference { ..readings.infer(data_size), hints }
   } catch _ {
     _ = machine.decode(code)
     panic("damage to a piece is damage to the whole")
   }
-}
-
-fn read_pieces(
-  code: [u8],
-  heads: Outline,
-  pieces: [Int],
-  data_size: Size,
-  known: Tables,
-  hints: Hints,
-) -> List<Facts> {
-  parallel.map(pieces, piece => {
-    (from, to) = heads.bounds(piece)
-    reading.read_piece(heads, piece, code[from..to], data_size, known, hints)
-  })
 }
 
 pub fn analyze(

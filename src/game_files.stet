@@ -5,7 +5,6 @@ import io
 import parallel
 import ./analysis { Analysis }
 import ./cells { cell_size }
-import ./facts { Facts }
 import ./hints { Hints }
 import ./inference { Inference, Readings }
 import ./machine { Damaged }
@@ -15,7 +14,6 @@ import ./reading
 import ./series { Series }
 import ./swaps { Swaps }
 import ./swaps_file
-import ./tables { Tables }
 import ./undo
 
 pub data Game { inferred: Inference, data: List<u8> }
@@ -65,11 +63,10 @@ fn read_in_pieces(code: Path, data: Path) -> Game? {
 
 fn read_code(file: io.File, size: Size, data_size: Size) -> Readings {
   heads = read_outline(file, size)
-  all = List.filled_by(heads.pieces.size, piece => piece)
-  Readings.new(
-    read_pieces(file, heads, all, data_size, Tables.new()),
-    (outdated, known) => read_pieces(file, heads, outdated, data_size, known),
-  )
+  Readings.new(heads, (piece, known) => {
+    (from, to) = heads.bounds(piece)
+    reading.read_piece(heads, piece, read_range(file, from, to), data_size, known, Hints {})
+  })
 }
 
 fn read_outline(file: io.File, size: Size) -> Outline {
@@ -80,22 +77,7 @@ fn read_outline(file: io.File, size: Size) -> Outline {
     offsets,
     from => outline.heads_in(read_range(file, from, min(from + piece_size, size)), from),
   )
-  heads = Outline.new(size, pieces)
-  heads.check()
-  heads
-}
-
-fn read_pieces(
-  file: io.File,
-  heads: Outline,
-  pieces: [Int],
-  data_size: Size,
-  known: Tables,
-) -> List<Facts> {
-  cores.map(pieces, piece => {
-    (from, to) = heads.bounds(piece)
-    reading.read_piece(heads, piece, read_range(file, from, to), data_size, known, Hints {})
-  })
+  Outline.new(size, pieces)
 }
 
 fn read_range(file: io.File, from: Size, to: Size) -> List<u8> {

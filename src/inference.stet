@@ -1,12 +1,14 @@
 // Turns what the code does with its values into types, merging those that must be the same.
 import bitset { BitSet }
+import cores
 import parallel
 import ./accesses { Width }
 import ./columns { Column, Corrections }
 import ./facts { Fact, Facts, Seen }
 import ./handovers { Handovers }
 import ./hints { Hints }
-import ./machine { Site }
+import ./machine { Damaged, Site }
+import ./outline { Outline }
 import ./tables { Tables, Use }
 import ./types { Member, TypeId, Types }
 import ./value { Base, Value }
@@ -66,12 +68,15 @@ pub type Readings {
   updates: List<Facts> = [],
 }
 
-// It takes the whole code to tell which addresses are fields of which tables. So this starts with
-// each piece as it's written, and has `read_again` read those that the tables change.
-pub inline fn Readings.new<E>(
-  take as_written: List<Facts>,
-  read_again: fn([Int], Tables) -> List<Facts> fails E,
-) -> Readings fails E {
+// It takes the whole code to tell which addresses are fields of which tables. So this reads each
+// piece as it's written, and then reads those again that the tables change.
+pub inline fn Readings.new<E: Copy>(
+  heads: Outline,
+  read_piece: concurrent fn(Int, Tables) -> Facts fails E | Damaged,
+) -> Readings fails E | Damaged {
+  heads.check()
+  all = List.filled_by(heads.pieces.size, piece => piece)
+  as_written = cores.map(all, piece => read_piece(piece, Tables.new()))
   uses = parallel
     .map(batches(as_written), batch => {
       var distinct = Set<Use>()
@@ -87,14 +92,14 @@ pub inline fn Readings.new<E>(
   }
 
   known = tables.group(uses, needs) else return Readings { as_written, known: none }
-  outdated = List.filled_by(as_written.size, index => index).filter(index => {
+  outdated = all.filter(index => {
     known.is_chained
       or as_written[index].assumed_whole.any(
         ((address, factor)) => known.splits_early(address, factor)
       )
   })
 
-  updates = read_again(outdated, known)
+  updates = cores.map(outdated, piece => read_piece(piece, known))
   Readings { as_written, known, outdated, updates }
 }
 
