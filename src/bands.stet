@@ -3,6 +3,11 @@
 // just one place, a band, whose tasks leave out the offsets that an earlier task has had.
 part of placement
 
+type Banding {
+  steps: Int = 0,  // The steps that elements which overlap have taken, or would have.
+  covered: Coverage = Coverage.new(),  // The accesses that bands have made, by width.
+}
+
 // Returns the steps that one element would take, if they're too many for its stride, or else 0.
 fn Placement.overlap(self, run: Run) -> Int {
   steps = @types.members(run.element).size + @copied_reach(run)
@@ -12,8 +17,8 @@ fn Placement.overlap(self, run: Run) -> Int {
 // Counts the steps for this many elements, and returns true if they're better placed as a band.
 fn Placement.needs_band(edit self, run: Run, count: Int) -> Bool {
   steps = @overlap(run) * count
-  @overlapping += steps
-  if steps == 0 or @overlapping <= @patience { return false }
+  @banding.steps += steps
+  if steps == 0 or @banding.steps <= @patience { return false }
   if @attempt is :hopeful { @attempt = :abandoned }
   @attempt is :careful
 }
@@ -92,7 +97,7 @@ fn Placement.apply_to_band(edit self, task: Task) {
         @outside.add((task.link.site, band.type_id))
       }
 
-      for row in @banded.add_row(u32(width), inside else return) {
+      for row in @banding.covered.add_row(u32(width), inside else return) {
         for at in row.first..=row.last by row.stride { @add_access(at, width, task.link) }
       }
     }

@@ -12,10 +12,17 @@ type Steps { strides: List<Int> = [], count: Int = 0 }
 // The bytes that a crowded type might reach, with an instruction for each width that it has.
 pub data Crowd { element: TypeId, from: Int, to: Int, sites: Map<Int, Site> }
 
+type Crowding {
+  steps: Map<TypeId, Steps> = Map(),  // By what was the type's root at the time.
+  all: List<Crowd> = [],              // These are found at the end.
+}
+
+pub fn Placement.crowds(self) -> [Crowd] { @crowding.all }
+
 // Counts one more step of a type within itself. Returns false if the type is crowded.
 fn Placement.may_step(edit self, run: Run) -> Bool {
   if @types.is_crowded(run.element) { return false }
-  edit steps = @steps.get_or_insert(@types.root(run.element), Steps {})
+  edit steps = @crowding.steps.get_or_insert(@types.root(run.element), Steps {})
   steps.count += 1
   if steps.strides.size < fewest_strides { steps.strides.push_unique(run.stride.abs()) }
   if steps.strides.size < fewest_strides or steps.count <= @patience { return true }
@@ -25,7 +32,7 @@ fn Placement.may_step(edit self, run: Run) -> Bool {
 
 // This comes after all the other accesses.
 fn Placement.add_crowds(edit self) {
-  if not @steps.any((id, _) => @types.is_crowded(id)) { return }
+  if not @crowding.steps.any((id, _) => @types.is_crowded(id)) { return }
   var extents = Map<TypeId, (Int, Int)>()
   for place in @places {
     if not @types.is_crowded(place.type_id) { continue }
@@ -39,7 +46,7 @@ fn Placement.add_crowds(edit self) {
       for at in crowd.from..=crowd.to - width { @noted.note(at, width) }
     }
 
-    @crowds.push(crowd)
+    @crowding.all.push(crowd)
   }
 }
 
@@ -114,7 +121,7 @@ fn Placement.has_only_fields(self, id: TypeId, size: Int) -> Bool {
 
 // Returns one guess for each crowd, in place of any that lie within it.
 fn Placement.with_crowds(self, take runs: List<Run>) -> List<Run> {
-  for Crowd { element, from, to, sites } in @crowds {
+  for Crowd { element, from, to, sites } in @crowding.all {
     runs.retain(run => not [run.first, run.offset_of(run.count - 1)].all(at => from <= at <= to))
     site = sites.values().first() else panic("a type that steps has an access")
     runs.push(Run { element, parent: none, first: from, stride: 1, count: to - from, site })

@@ -202,7 +202,7 @@ fn guessed_ranges(found: Placement) -> Map<(Int, Site), List<Range>> {
 fn find_witnesses(found: Placement, conflicts: [Range]) -> List<List<Witness>> {
   var witnesses = List.filled(conflicts.size, List<Witness>())
   if conflicts.is_empty() { return witnesses }
-  for crowd in found.crowds {
+  for crowd in found.crowds() {
     first = conflicts.partition_point(stretch => stretch.end() <= crowd.from)
     for index in first..conflicts.partition_point(stretch => stretch.start < crowd.to) {
       for width, site in crowd.sites { witnesses[index].push(Witness { width, phase: 0, site }) }

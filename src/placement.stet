@@ -71,10 +71,8 @@ pub type Placement {
   guessing: Guessing,
   counting: Counting = Counting {},
   carrying: Carrying = Carrying {},
-  overlapping: Int = 0,  // The steps that elements which overlap have taken, or would have.
-  banded: Coverage = Coverage.new(),  // The accesses that bands have made, by width.
-  steps: Map<TypeId, Steps> = Map(),  // By what was the type's root at the time.
-  pub readonly crowds: List<Crowd> = [],
+  banding: Banding = Banding {},
+  crowding: Crowding = Crowding {},
   has_hinted_fields: Bool = false,
   attempt: Attempt,
   latest_holder: PlaceId? = none,
