@@ -1,9 +1,20 @@
 // The elements of an array may overlap, if far more of their fields or bytes are used or copied
-// than fit in its stride. Each access would then be found again from many elements. So they get
-// just one place, a band, whose tasks leave out the offsets that an earlier task has had.
+// than fit in its stride. Each access would then be found again from many elements. So they're
+// just one instance, a band, whose tasks leave out the offsets that an earlier task has had.
 part of placement
 
+type Band {
+  lowest: Place,  // The element that comes first in the data.
+  count: Int,
+  // The elements are places too, though the band does their tasks. The bytes that a copy reads need
+  // no places, since nothing lies within them.
+  elements: PlaceRange,
+}
+
+type PlaceRange { from: PlaceId, to: PlaceId }
+
 type Banding {
+  all: List<Band> = [],
   steps: Int = 0,  // The steps that elements which overlap have taken, or would have.
   covered: Coverage = Coverage.new(),  // The accesses that bands have made, by width.
 }
@@ -53,79 +64,90 @@ fn Placement.guess_band(edit self, index: Int) {
   if has_pointers { @guessing.grow_next(index) }
 }
 
-// The band comes just after a place for each of its elements. Those have no tasks.
 fn Placement.add_band(edit self, run: Run) {
   if run.count == 1 { return @add_element(run, 0) }
-  band = band_of(run)
+  var band = @band_of(run)
   for index in 0..run.count { @places.push(band.element(index)) }
 
-  @mark_each(band)
-  @add_new(band)
+  band.elements.to = PlaceId(@places.size)
+  @mark_band(band)
+  @add_new_band(band)
 }
 
-fn band_of(run: Run) -> Place {
-  Place {
+// Adds the bytes that a copy reads from each of a band's elements.
+fn Placement.add_source_band(edit self, run: Run) {
+  band = @band_of(run)
+  if run.count == 1 { @add_new(band.lowest) } else { @add_new_band(band) }
+}
+
+fn Placement.add_new_band(edit self, band: Band) {
+  @types.add_instance(band.lowest.type_id, :band(u32(@banding.all.size)))
+  @banding.all.push(band)
+}
+
+// Returns a band whose elements have no places yet.
+fn Placement.band_of(self, run: Run) -> Band {
+  lowest = Place {
     offset: u32(min(run.first, run.offset_of(run.count - 1))),
     type_id: run.element,
     parent: run.parent,
     stride: u32(run.stride.abs()),
-    count: u32(run.count),
   }
+
+  next = PlaceId(@places.size)
+  Band { lowest, count: run.count, elements: PlaceRange { from: next, to: next } }
 }
 
-fn Place.element(self, index: Int) -> Place {
-  Place { ..self, offset: u32(@offset + index * @stride), count: 0 }
+fn Band.element(self, index: Int) -> Place {
+  Place { ..@lowest, offset: u32(@lowest.offset + index * @lowest.stride) }
 }
 
-fn Placement.mark_each(edit self, place: Place) {
-  for index in 0..place.count { _ = @mark(place.element(index)) }
+fn Placement.mark_band(edit self, band: Band) {
+  for index in 0..band.count { _ = @mark(band.element(index)) }
 }
 
-// The offsets that a member has in a place's elements.
-fn Place.row(self, member: Member) -> Row {
-  first = @offset + member.offset()
-  Row { first, last: first + (@count - 1) * @stride, stride: max(@stride, 1) }
+// Returns where this offset is in each element.
+fn Band.row(self, offset: Int) -> Row {
+  first = @lowest.offset + offset
+  Row { first, last: first + (@count - 1) * @lowest.stride, stride: max(@lowest.stride, 1) }
 }
 
-fn Placement.apply_to_band(edit self, task: Task) {
-  band = @places[task.place]
-  match task.member {
-    :field(_, width) | :carried(_, width) => {
-      all = band.row(task.member)
+fn Placement.apply_to_band(edit self, band: Band, member: Member, link: Link) {
+  match member {
+    :field(offset, width) | :carried(offset, width) => {
+      all = band.row(offset)
       inside = all.within(0, @data.size - width)
-      if inside != all and task.member is :field(..) {
-        @outside.add((task.link.site, band.type_id))
-      }
+      if inside != all and member is :field(..) { @outside.add((link.site, band.lowest.type_id)) }
 
       for row in @banding.covered.add_row(u32(width), inside else return) {
-        for at in row.first..=row.last by row.stride { @add_access(at, width, task.link) }
+        for at in row.first..=row.last by row.stride { @add_access(at, width, link) }
       }
     }
-    :destination(_, size) => @add_destination(band.row(task.member), size, task.link.child)
-    :source(..) => @add_new(band_of(@inner_run(task) else return))
-    :part(_) if @is_copied_leaf(task.link.child) => {
-      run = @inner_run(task)
-      if run?.count != band.count { @outside.add((task.link.site, task.link.child)) }
+    :destination(offset, size) => @add_destination(band.row(offset), size, link.child)
+    :source(offset, _) => @add_source_band(@inner_run(band, offset, link) else return)
+    :part(offset) if @is_copied_leaf(link.child) => {
+      run = @inner_run(band, offset, link)
+      if run?.count != band.count { @outside.add((link.site, link.child)) }
       @add_band(run else return)
     }
-    :part(_) | :array(..) => for id in task.place - band.count..task.place {
-      if @types.is_crowded(band.type_id) { break }
-      @apply(Task { ..task, place: id })
+    :part(_) | :array(..) => for id in band.elements.from..band.elements.to {
+      if @types.is_crowded(band.lowest.type_id) { break }
+      @apply(id, member, link)
     }
   }
 }
 
 // Returns the places of a member's child in a band's elements, unless they're all outside the data.
-fn Placement.inner_run(self, task: Task) -> Run? {
-  Row { first, last, stride } = try @places[task.place].row(task.member).within(0, @data.size)
-  Link { child, site } = task.link
+// The lowest element stands for the others as their parent.
+fn Placement.inner_run(self, band: Band, offset: Int, link: Link) -> Run? {
+  Row { first, last, stride } = try band.row(offset).within(0, @data.size)
   Run {
-    element: child,
-    parent: task.place,
+    element: link.child,
+    parent: band.elements.from,
     first,
     stride,
     count: (last - first) / stride + 1,
-    site,
+    site: link.site,
   }
 }
 
@@ -133,25 +155,4 @@ fn Placement.inner_run(self, task: Task) -> Run? {
 fn Placement.is_copied_leaf(self, id: TypeId) -> Bool {
   @types.copied_extent(id) > 0
     and @types.members(id).all(((member, _)) => member is not :part(_) | :array(..))
-}
-
-// Visits the fields of every place, or else their carried accesses. It leaves out crowds, and may
-// leave out repeats.
-pub inline fn Placement.each_access(self, is_carried: Bool, visit: fn(Int, Width, Site)) {
-  var banded = Coverage.new()
-  for place in @places[@carrying.sources.size..] {
-    if place.count == 0 or @types.is_crowded(place.type_id) { continue }
-    for (member, link) in @types.members(place.type_id) {
-      (:field(_, width) | :carried(_, width)) = member else continue
-      if (member is :carried(..)) != is_carried { continue }
-      if place.count == 1 {
-        visit(place.offset + member.offset(), width, link.site)
-        continue
-      }
-
-      for row in banded.add_row(u32(width), place.row(member).within(0, @data.size) else continue) {
-        for at in row.first..=row.last by row.stride { visit(at, width, link.site) }
-      }
-    }
-  }
 }

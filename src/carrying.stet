@@ -11,8 +11,8 @@ type Destination { starts: Row, size: Int, bytes: TypeId }
 fn Destination.end(self) -> Int { @starts.last + @size }
 
 type Carrying {
-  // The first places aren't in the data. Each stands for a copy, and has its destination's type,
-  // so that it gets a task for each access. This has the source's type for each.
+  // For each move, the type of the bytes that it reads. A move is an instance of the type of those
+  // that it writes, so it gets a task for each access there.
   sources: List<TypeId> = [],
   destinations: List<Destination> = [],
   ranges: Ranges = Ranges.new(),  // The same, by their positions in that list.
@@ -69,7 +69,7 @@ fn Move.can_join(self, next: Move) -> Bool {
     and (next.start == @start or (@start + @distance >= 0 and next.start <= @end - 3))
 }
 
-// This has to come before any other places.
+// This has to come before any places.
 fn Placement.add_copies(edit self) {
   if @copies.sources.is_empty() { return }
   var written = List<TypeId>()
@@ -79,7 +79,7 @@ fn Placement.add_copies(edit self) {
   }
 
   @whereabouts.grow_to(@types.count(), Whereabouts {})
-  for type_id in written { @add_new(Place { offset: 0, type_id, parent: none }) }
+  for index, bytes in written { @types.add_instance(bytes, :move(u32(index))) }
 }
 
 fn Placement.add_destination(edit self, starts: Row, size: Int, bytes: TypeId) {
@@ -127,11 +127,10 @@ fn Placement.carry_from(edit self, destination: Destination, at: Size, width: Wi
   }
 }
 
-// Does a task of one of the places that stand for copies.
-fn Placement.carry_to_source(edit self, task: Task) {
-  :carried(offset, width) = task.member else panic("a destination has only those")
-  content = if width == 4 { task.link.child } else { none }
-  @carry(@carrying.sources[task.place], offset, width, task.link.site, content)
+// Does one of a move's tasks.
+fn Placement.carry_to_source(edit self, source: TypeId, member: Member, link: Link) {
+  :carried(offset, width) = member else panic("a destination has only those")
+  @carry(source, offset, width, link.site, if width == 4 { link.child } else { none })
 }
 
 // Merging a word's content at once would make it a pointer if it's only followed at the source.

@@ -18,14 +18,13 @@ import ./machine { Site, data_start }
 import ./marks { Grid, Marks }
 import ./offsets { Offsets }
 import ./ranges { Ranges }
-import ./types { Link, Member, PlaceId, Task, TypeId, Types }
+import ./types { Instance, Link, Member, PlaceId, TypeId, Types }
 
 pub data Place {
   offset: u32,
   type_id: TypeId,
   parent: PlaceId?,  // What this is a part or an element of.
   stride: u32 = 0,   // This is 0 unless it's an element.
-  count: u32 = 1,    // A band stands for several elements, and each of those for none.
 }
 
 // The first `count` elements of an array.
@@ -178,11 +177,15 @@ fn Placement.finish(edit self) {
 // before any guess, so that a guess has as many neighbors as possible to stop at.
 inline fn Placement.advance(edit self) -> Bool {
   if @types.next_merge() is some(merge) {
-    for id in merge.places { @mark_each(@places[id]) }
+    for instance in merge.instances { @mark_again(instance) }
 
     @refile_guesses(merge.former)
   } else if @types.next_task() is some(task) {
-    @apply(task)
+    match task.instance {
+      :place(id) => @apply(id, task.member, task.link)
+      :band(index) => @apply_to_band(@banding.all[index], task.member, task.link)
+      :move(index) => @carry_to_source(@carrying.sources[index], task.member, task.link)
+    }
   } else if @unplaced.pop() is some(run) {
     @add_element(run, run.count - 1)
     if run.count > 1 { @unplaced.push(Run { ..run, count: run.count - 1 }) }
@@ -198,13 +201,14 @@ fn Placement.add(edit self, place: Place) {
 }
 
 fn Placement.add_new(edit self, place: Place) {
+  instance = Instance.place(PlaceId(@places.size))
   if @attempt is :careful {
-    @types.add_place(place.type_id, PlaceId(@places.size))
+    @types.add_instance(place.type_id, instance)
 
     // A crowded type has no task to do this.
     if place.parent is none and @types.is_crowded(place.type_id) { @starts.add(place.offset) }
   } else if @types.is_dereferenced(place.type_id) {
-    @types.add_tasks(@types.root(place.type_id), PlaceId(@places.size))
+    @types.add_tasks(@types.root(place.type_id), instance)
   }
 
   @places.push(place)
@@ -230,32 +234,38 @@ inline fn Placement.mark(edit self, place: Place) -> Bool {
   is_new
 }
 
+// Notes where an instance lies, once its type has merged into another.
+fn Placement.mark_again(edit self, instance: Instance) {
+  match instance {
+    :place(id) => _ = @mark(@places[id])
+    :band(index) => @mark_band(@banding.all[index])
+    :move(_) => {}
+  }
+}
+
 fn Placement.add_element(edit self, run: Run, index: Int) {
   offset = u32(run.offset_of(index))
   @add(Place { offset, type_id: run.element, parent: run.parent, stride: u32(run.stride.abs()) })
 }
 
-fn Placement.apply(edit self, task: Task) {
-  if task.place < @carrying.sources.size { return @carry_to_source(task) }
-  holder = @places[task.place]
-  if holder.count > 1 { return @apply_to_band(task) }
-  if replace(edit @latest_holder, task.place) != task.place and holder.parent is none {
-    @starts.add(holder.offset)
-  }
+// Finds one of a type's members in one of its places.
+fn Placement.apply(edit self, id: PlaceId, member: Member, link: Link) {
+  holder = @places[id]
+  if replace(edit @latest_holder, id) != id and holder.parent is none { @starts.add(holder.offset) }
 
-  at = holder.offset + task.member.offset()
-  match task.member {
+  at = holder.offset + member.offset()
+  match member {
     :field(_, width) | :carried(_, width) => if 0 <= at <= @data.size - width {
-      @add_access(at, width, task.link)
-    } else if task.member is :field(..) {  // For a carried one, it's the call that's listed.
-      @outside.add((task.link.site, holder.type_id))
+      @add_access(at, width, link)
+    } else if member is :field(..) {  // For a carried one, it's the call that's listed.
+      @outside.add((link.site, holder.type_id))
     }
-    :part(_) => @embed(task.place, task.link, at, 0, 1)
-    :array(_, stride, count) => @embed(task.place, task.link, at, stride, count)
+    :part(_) => @embed(id, link, at, 0, 1)
+    :array(_, stride, count) => @embed(id, link, at, stride, count)
     :destination(_, size) =>
-      @add_destination(Row { first: at, last: at, stride: 1 }, size, task.link.child)
+      @add_destination(Row { first: at, last: at, stride: 1 }, size, link.child)
     :source(..) => if 0 <= at <= @data.size {
-      @add(Place { offset: u32(at), type_id: task.link.child, parent: task.place })
+      @add(Place { offset: u32(at), type_id: link.child, parent: id })
     }
   }
 }
@@ -374,4 +384,44 @@ fn Placement.enclosing(self, innermost: PlaceId?, is_wanted: fn(Place) -> Bool) 
   }
 
   none
+}
+
+// Visits the fields of every place and band, or else their carried accesses, in the order in which
+// they were placed. It leaves out crowds, and may leave out repeats.
+pub inline fn Placement.each_access(self, is_carried: Bool, visit: fn(Int, Width, Site)) {
+  var covered = Coverage.new(), next = 0
+  for band in @banding.all {
+    @each_access_in(@places[next..band.elements.from], is_carried, visit)
+    @each_field_of(band.lowest.type_id, is_carried, (offset, width, site) => {
+      inside = band.row(offset).within(0, @data.size) else return
+      for row in covered.add_row(u32(width), inside) {
+        for at in row.first..=row.last by row.stride { visit(at, width, site) }
+      }
+    })
+
+    next = band.elements.to
+  }
+
+  @each_access_in(@places[next..], is_carried, visit)
+}
+
+inline fn Placement.each_access_in(
+  self,
+  places: [Place],
+  is_carried: Bool,
+  visit: fn(Int, Width, Site),
+) {
+  for place in places {
+    @each_field_of(place.type_id, is_carried, (offset, width, site) => {
+      visit(place.offset + offset, width, site)
+    })
+  }
+}
+
+inline fn Placement.each_field_of(self, id: TypeId, is_carried: Bool, visit: fn(Int, Width, Site)) {
+  if @types.is_crowded(id) { return }
+  for (member, link) in @types.members(id) {
+    (:field(offset, width) | :carried(offset, width)) = member else continue
+    if (member is :carried(..)) == is_carried { visit(offset, width, link.site) }
+  }
 }

@@ -1,8 +1,8 @@
 // The inferred types, in a union-find forest. A type describes the memory that a pointer leads to.
 //
 // Finding a type in the data can show that two more types are the same, which gives them members
-// that have to be found in turn. So each type also keeps its places, and every new pairing of a
-// place with a member becomes a task. No pairing is worked on twice, however the merges cascade.
+// that have to be found in turn. So each type also keeps its instances, and every new pairing of an
+// instance with a member becomes a task. No pairing is worked on twice, however the merges cascade.
 import ./accesses { Width }
 import ./machine { Site }
 
@@ -19,7 +19,7 @@ pub type Member =
   // A hinted copy writes or reads these bytes. The child has the accesses that are carried.
   | destination(offset: Int, size: Int)
   | source(offset: Int, size: Int)
-  // One of those, which is like a field. It's the only member that's added after the places.
+  // One of those, which is like a field. It's the only member that's added after the instances.
   | carried(offset: Int, Width)
 
 pub inline fn Member.offset(self) -> Int {
@@ -41,16 +41,23 @@ pub fn Member.size(self) -> Int {
 // `site` is an instruction that revealed the member.
 pub data Link { child: TypeId, site: Site }
 
-// Somewhere in the data that has a type. The placement module gives these their meaning.
+// Somewhere in the data that has a type.
 pub type PlaceId = u32
 
-pub data Task { place: PlaceId, member: Member, link: Link }
+// Something that has a type. Each case has a position in one of the placement module's lists.
+pub type Instance =
+  | place(PlaceId)
+  | band(u32)  // Many elements of an array, which overlap.
+  | move(u32)  // A hinted copy, which has the type of the bytes that it writes.
 
-// The tasks of one place for some of a type's members, to be done from the last to the first.
-type Tasks { place: PlaceId, owner: TypeId, from: u32, to: u32 }
+pub data Task { instance: Instance, member: Member, link: Link }
 
-// A type that had places, and is no longer a root. What was filed under it has to be filed again.
-pub data Merge { former: TypeId, places: List<PlaceId> }
+// The tasks of one instance for some of a type's members, to be done from the last to the first.
+type Tasks { instance: Instance, owner: TypeId, from: u32, to: u32 }
+
+// A type that had instances, and is no longer a root. What was filed under it has to be filed
+// again.
+pub data Merge { former: TypeId, instances: List<Instance> }
 
 // The most that goes through a type or one of its parts: a hinted copy, or a load or a store.
 type Usage = unused | copied | accessed
@@ -72,7 +79,7 @@ pub type Types {
   nodes: List<Node>,
   parents: List<TypeId>,
   positions: Map<(TypeId, Member), u32> = Map(),
-  places: List<List<PlaceId>> = [],  // By type, once any type has one.
+  instances: List<List<Instance>> = [],  // By type, once any type has one.
   tasks: List<Tasks> = [],
   merges: List<Merge> = [],
   followers: Map<TypeId, List<TypeId>> = Map(),  // What each root will merge with once it's used.
@@ -170,7 +177,7 @@ pub inline fn Types.next_task(edit self) -> Task? {
   edit top = try @tasks.last()
   top.to -= 1
   (member, link) = @nodes[top.owner].members[top.to]
-  task = Task { place: top.place, member, link }
+  task = Task { instance: top.instance, member, link }
   if top.to == top.from { @tasks.pop() }
   task
 }
@@ -179,29 +186,29 @@ pub fn Types.drop_tasks(edit self) { @tasks.clear() }
 
 pub fn Types.next_merge(edit self) -> Merge? { @merges.pop() }
 
-pub fn Types.add_place(edit self, id: TypeId, place: PlaceId) {
+pub fn Types.add_instance(edit self, id: TypeId, instance: Instance) {
   root = @root(id)
-  @places.grow_to(@nodes.size, [])
-  @places[Int(root)].push(place)
+  @instances.grow_to(@nodes.size, [])
+  @instances[Int(root)].push(instance)
   @nodes[root].weight += 1
-  if @nodes[root].usage is not :unused { @add_tasks(root, place) }
+  if @nodes[root].usage is not :unused { @add_tasks(root, instance) }
 }
 
 // Adds a task for each of the type's members.
-pub fn Types.add_tasks(edit self, root: TypeId, place: PlaceId) {
+pub fn Types.add_tasks(edit self, root: TypeId, instance: Instance) {
   count = u32(@nodes[root].members.size)
   if count > 0 and not @nodes[root].is_crowded {
-    @tasks.push(Tasks { place, owner: root, from: 0, to: count })
+    @tasks.push(Tasks { instance, owner: root, from: 0, to: count })
   }
 }
 
-// Adds a task at each of `holder`'s places for each member that only `other` has.
+// Adds a task at each of `holder`'s instances for each member that only `other` has.
 fn Types.add_missing_tasks(edit self, holder: TypeId, other: TypeId) {
-  if @places[Int(holder)].is_empty() { return }
+  if @instances[Int(holder)].is_empty() { return }
   for at, (member, _) in @nodes[other].members {
     if @position(holder, member) is not none { continue }
-    for place in @places[Int(holder)] {
-      @tasks.push(Tasks { place, owner: other, from: u32(at), to: u32(at + 1) })
+    for instance in @instances[Int(holder)] {
+      @tasks.push(Tasks { instance, owner: other, from: u32(at), to: u32(at + 1) })
     }
   }
 }
@@ -209,7 +216,7 @@ fn Types.add_missing_tasks(edit self, holder: TypeId, other: TypeId) {
 // Returns the member's child, and adds the member if it's new.
 pub fn Types.child(edit self, id: TypeId, member: Member, site: Site) -> TypeId {
   holder = @root(id)
-  if not @places.is_empty() { panic("members are all added before any places") }
+  if not @instances.is_empty() { panic("members are all added before any instances") }
   if @position(holder, member) is some(at) { return @nodes[holder].members[at].1.child }
   child = if member is :field(_, 1 | 2) { nothing } else { @fresh() }
   match member {
@@ -224,7 +231,7 @@ pub fn Types.child(edit self, id: TypeId, member: Member, site: Site) -> TypeId 
   child
 }
 
-// Does the same for a carried access, which gets a task at each of the type's places.
+// Does the same for a carried access, which gets a task at each of the type's instances.
 pub fn Types.carry(edit self, id: TypeId, offset: Int, width: Width, site: Site) -> TypeId {
   (holder, member) = (@root(id), Member.carried(offset, width))
   if @position(holder, member) is some(at) { return @nodes[holder].members[at].1.child }
@@ -232,9 +239,9 @@ pub fn Types.carry(edit self, id: TypeId, offset: Int, width: Width, site: Site)
     (if width == 4 { @fresh() } else { nothing }, u32(@nodes[holder].members.size))
   @add_member(holder, member, Link { child, site })
   @nodes[holder].weight += 1
-  @places.grow_to(@nodes.size, [])
-  for place in @places[Int(holder)] {
-    @tasks.push(Tasks { place, owner: holder, from: position, to: position + 1 })
+  @instances.grow_to(@nodes.size, [])
+  for instance in @instances[Int(holder)] {
+    @tasks.push(Tasks { instance, owner: holder, from: position, to: position + 1 })
   }
 
   child
@@ -266,15 +273,15 @@ fn Types.mark_with_holders(edit self, id: TypeId, usage: Usage) {
     was_unused = replace(edit @nodes[root].usage, usage) is :unused
     @unmarked.extend(@nodes[root].holders)
     if usage is :accessed { @nodes[root].holders = [] }
-    if @places.is_empty() or not was_unused { continue }
-    for at in 0..@places[Int(root)].size { @add_tasks(root, @places[Int(root)][at]) }
+    if @instances.is_empty() or not was_unused { continue }
+    for at in 0..@instances[Int(root)].size { @add_tasks(root, @instances[Int(root)][at]) }
 
-    // Once there are places, only a merge marks a type. It will go on to these.
+    // Once there are instances, only a merge marks a type. It will go on to these.
     for other in @followers.swap_remove(root) else continue { @unmerged.push((root, other)) }
   }
 }
 
-// Merges two types if the first is ever dereferenced. There have to be places by now.
+// Merges two types if the first is ever dereferenced. There have to be instances by now.
 pub fn Types.merge_once_dereferenced(edit self, id: TypeId, other: TypeId) {
   if @is_dereferenced(id) { return @merge(id, other) }
   root = @root(id)
@@ -296,7 +303,7 @@ pub inline fn Types.merge(edit self, first: TypeId, second: TypeId) {
 fn Types.absorb(edit self, heavy: TypeId, light: TypeId) {
   @mark_used(light, @nodes[heavy].usage)
   @mark_used(heavy, @nodes[light].usage)
-  if not @places.is_empty() { @move_places(heavy, light) }
+  if not @instances.is_empty() { @move_instances(heavy, light) }
 
   absorbed = replace(edit @nodes[light], Node {})
   @parents[Int(light)] = heavy
@@ -314,7 +321,7 @@ fn Types.absorb(edit self, heavy: TypeId, light: TypeId) {
   @nodes[heavy].weight += absorbed.weight
 }
 
-fn Types.move_places(edit self, heavy: TypeId, light: TypeId) {
+fn Types.move_instances(edit self, heavy: TypeId, light: TypeId) {
   if @nodes[heavy].is_crowded or @nodes[light].is_crowded {
     @nodes[heavy].is_crowded = true
   } else if @nodes[heavy].usage is not :unused {
@@ -324,7 +331,7 @@ fn Types.move_places(edit self, heavy: TypeId, light: TypeId) {
     @followers.get_or_insert(heavy, []).extend(others)
   }
 
-  places = @places[Int(light)].take()
-  @places[Int(heavy)].extend(places)
-  if not places.is_empty() { @merges.push(Merge { former: light, places }) }
+  instances = @instances[Int(light)].take()
+  @instances[Int(heavy)].extend(instances)
+  if not instances.is_empty() { @merges.push(Merge { former: light, instances }) }
 }

@@ -35,7 +35,7 @@ test "each place meets each of its type's members exactly once" (
   fields: List<(Pick, Pick)>,
   steps: List<Step>,
 ) {
-  var types = Types.new(), places = List<TypeId>(), done = List<(PlaceId, Member)>()
+  var types = Types.new(), places = List<TypeId>(), done = List<(Instance, Member)>()
   ids = List.filled_by(4, _ => types.fresh())
   for (holder, offset) in fields { _ = types.child(ids[holder], :field(offset, 1), 0) }
 
@@ -43,17 +43,17 @@ test "each place meets each of its type's members exactly once" (
     match step {
       :merge(a, b) => types.merge(ids[a], ids[b])
       :place(holder) => {
-        types.add_place(ids[holder], PlaceId(places.size))
+        types.add_instance(ids[holder], :place(PlaceId(places.size)))
         places.push(ids[holder])
       }
     }
   }
 
-  while types.next_task() is some(task) { done.push((task.place, task.member)) }
+  while types.next_task() is some(task) { done.push((task.instance, task.member)) }
 
   expect done.size == places.sum(id => types.members(id).size)
   for place, id in places {
-    for (member, _) in types.members(id) { expect done.has((PlaceId(place), member)) }
+    for (member, _) in types.members(id) { expect done.has((:place(PlaceId(place)), member)) }
   }
 }
 
@@ -68,24 +68,24 @@ test "a copy dereferences a type and its holders, but only a load or a store acc
 }
 
 test "a carried access meets the places that its type has, and those that it gets" {
-  var types = Types.new(), done = List<PlaceId>()
+  var types = Types.new(), done = List<Instance>()
   bytes = types.child(types.fresh(), :source(0, 8), 0)
-  types.add_place(bytes, 0)
+  types.add_instance(bytes, :place(0))
   expect types.carry(bytes, 4, 4, 0) == types.carry(bytes, 4, 4, 1)
-  types.add_place(bytes, 1)
-  while types.next_task() is some(task) { done.push(task.place) }
-  expect done.sorted() == [0, 1]
+  types.add_instance(bytes, :place(1))
+  while types.next_task() is some(task) { done.push(task.instance) }
+  expect done.size == 2 and done.has(:place(0)) and done.has(:place(1))
 }
 
 test "a merge that waits for a type to be dereferenced goes only one way, and along chains" {
   var types = Types.new()
   [a, b, c, d, twin, pointer] = List.filled_by(6, _ => types.fresh()) else panic("there are six")
   _ = types.child(pointer, :field(0, 1), 0)
-  types.add_place(pointer, 0)
+  types.add_instance(pointer, :place(0))
   for (first, second) in [(a, b), (b, c), (c, d)] { types.merge_once_dereferenced(first, second) }
 
   // Either of the two may be the heavier.
-  for place in 1..each(1, 5) { types.add_place(twin, PlaceId(place)) }
+  for place in 1..each(1, 5) { types.add_instance(twin, :place(PlaceId(place))) }
   types.merge(twin, b)
   expect types.root(b) != types.root(c)
   types.merge(twin, pointer)
