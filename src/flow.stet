@@ -22,11 +22,11 @@ type BlockState {
   has_entry: Bool = false,
   is_queued: Bool = false,
   visits: u32 = 0,
-  orders: Orders = sums.no_orders(),
+  orders: Orders = sums.no_orders(),  // What's been compared on every path to its start.
 }
 
-// A way out of a block. If it's a branch's, `test` is what holds along it.
-type Edge { from: Site, to: Int, is_onward: Bool, test: Test? = none }
+// A way out of the block `source`. If it's a branch's, `test` is what holds along it.
+type Edge { source: Int, from: Site, to: Int, is_onward: Bool, test: Test? = none }
 type Test { left: Register, right: Register, comparison: Comparison, is_taken: Bool }
 
 type Walk {
@@ -39,9 +39,8 @@ type Walk {
   entries: List<Sum>,
   registers: Registers,  // In the block that's running. Only the live ones mean anything.
   findings: List<Finding> = [],  // What the test shows along the edge that's being taken.
-  subtracts: Bool,  // If the function doesn't, the order of its indexes isn't worth keeping.
-  block_orders: Orders = sums.no_orders(),  // What's been compared before the block that's running.
-  orders: Orders = sums.no_orders(),  // The same, with the test's once an edge is being taken.
+  orders: Orders = sums.no_orders(),  // What's been compared, in that block or along that edge.
+  subtracts: Bool,  // If the function doesn't, the order of its indexes isn't worth learning.
 }
 
 pub fn follow(
@@ -75,11 +74,11 @@ pub fn follow(
 
   walk.settle(edit found)
   walk.states[0].has_entry = true
-  for index, block in all {
+  for index in 0..all.size {
     if not walk.states[index].has_entry { continue }
     walk.run(index, edit found, is_final: true)
     for is_taken in [false, true] {
-      edge = walk.edge(block, is_taken) else continue
+      edge = walk.edge(index, is_taken) else continue
       if all[edge.to].can_merge {
         walk.report_merges(edge, edit found)
       } else {
@@ -166,7 +165,7 @@ fn Walk.settle(edit self, edit found: Collector) {
     @states[index].visits += 1
     @run(index, edit found, is_final: false)
     for is_taken in [false, true] {
-      edge = @edge(@blocks[index], is_taken) else continue
+      edge = @edge(index, is_taken) else continue
       if @arrive(edge) and not replace(edit @states[edge.to].is_queued, true) {
         queue.push((@blocks[edge.to].rank, edge.to), (a, b) => a.0 < b.0)
       }
@@ -206,7 +205,6 @@ fn Walk.arrive(edit self, edge: Edge) -> Bool {
     has_changed = true
   })
 
-  if not @subtracts { return has_changed }
   edit orders = @states[edge.to].orders
   if is_first {
     orders = copy @orders
@@ -254,9 +252,16 @@ fn Walk.growth(self, visits: Int, edge: Edge, name: Base, stop: fn() -> Int?) ->
   }
 }
 
-inline fn Walk.edge(self, block: Block, is_taken: Bool) -> Edge? {
+inline fn Walk.edge(self, source: Int, is_taken: Bool) -> Edge? {
+  block = @blocks[source]
   to = try (if is_taken { block.target } else { block.next })
-  var edge = Edge { from: Site(block.end - 1), to, is_onward: block.rank < @blocks[to].rank }
+  var edge = Edge {
+    source,
+    from: Site(block.end - 1),
+    to,
+    is_onward: block.rank < @blocks[to].rank,
+  }
+
   if @function.instructions[block.end - 1 - @function.start]
       is :branch(comparison, left, right, _) {
     edge.test = Test { left, right, comparison, is_taken }
@@ -285,7 +290,7 @@ fn Test.other(self, register: Register) -> Register? {
 // Finds what the edge's test shows about the indexes in the registers that it compares.
 fn Walk.take_edge(edit self, edge: Edge) {
   @findings.clear()
-  if @subtracts { @orders = @block_orders }
+  @orders = @states[edge.source].orders
   test = edge.test else return
   if @subtracts {
     holds = relation(test.comparison, test.is_taken, true)
@@ -340,10 +345,7 @@ fn Edge.stop_for(self, registers: Registers, name: Base) -> Int? {
 fn Walk.run(edit self, index: Int, edit found: Collector, is_final: Bool) {
   block = @blocks[index]
   @states[index].has_entry = block.can_merge
-  if @subtracts {
-    (@block_orders, @orders) = (@states[index].orders, @states[index].orders)
-  }
-
+  @orders = @states[index].orders
   block.each_live((position, register) => {
     edit entry = @entries[@states[index].first + position]
     @registers[register] = if block.can_merge {
