@@ -66,12 +66,8 @@ fn Sum.joined_alike(self, arriving: Sum, choice: Base, growth: fn(Base) -> Growt
 
 // Whether joining them would plainly teach nothing, as it does on most passes.
 inline fn Term.is_settled_with(self, other: Term) -> Bool {
-  @factor == other.factor
-    and @value == other.value
-    and (@is_offset or @value.base is not :number)
-    and (@is_offset or not other.is_offset)
-    and (@origin, @widest_stride, @trust) == (other.origin, other.widest_stride, other.trust)
-    and (@lineage, @is_difference) == (other.lineage, other.is_difference)
+  (@is_offset or (@value.base is not :number and not other.is_offset))
+    and @knowledge() == Term { ..other.knowledge(), is_offset: @is_offset }
 }
 
 fn Term.joined(self, other: Term, growth: fn(Base) -> Growth) -> Term? {
@@ -94,11 +90,10 @@ fn Term.joined(self, other: Term, growth: fn(Base) -> Growth) -> Term? {
 
 fn Term.is_unscaled_offset(self) -> Bool { @is_offset and @value.base is not :number }
 
-// All that can only grow as more paths arrive.
-fn Term.knowledge(self) -> (Value, Bool, Origin, u32, Trust, Lineage, Bool) {
-  (@value, @is_offset, @origin, @widest_stride, @trust, @lineage, @is_difference)
-}
+// Leaves out how the sum was put together. The rest can only grow as more paths arrive.
+inline fn Term.knowledge(self) -> Term { Term { ..self, shift: 0, inset: 0, site: 0 } }
 
+// Joins each of a term's doubts. This is the only list of them.
 inline fn Term.with_doubts_of(self, earlier: Term) -> Term {
   Term {
     ..self,

@@ -14,6 +14,7 @@ type Term {
   value: Value,  // What's known of that value.
   factor: i32 = 1,
   is_offset: Bool = false,  // Whether the way that it was added shows that it isn't the pointer.
+  // These are its doubts. Where paths meet, `with_doubts_of` joins each.
   origin: Origin,  // Values with different names may still move together, if their origins overlap.
   widest_stride: u32 = 0,  // For a merged value, the widest step on one path or between two.
   trust: Trust = :exact,
