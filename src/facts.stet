@@ -33,6 +33,17 @@ pub type Fact =
   | source(Pointer, size: u32)
   | uncarried
 
+// Returns the reach that a fact goes through, and the offset of its field if it has one.
+pub inline fn Fact.reach(self) -> (u32, i32?)? {
+  match self {
+    :access(pointer, _) | :transfer(pointer) | :assign(pointer, _) | :blur(pointer) =>
+      (pointer.reach, pointer.field)
+    :destination(pointer, _) | :source(pointer, _) => (pointer.reach, pointer.field)
+    :enter(outer, _) => (outer, none)
+    :untraced | :assign_number(_) | :address(_) | :call(_) | :uncarried => none
+  }
+}
+
 // A pointer with a limited index that's made from a parameter or a call's result. It's blurred if
 // the named value turns out to be scaled.
 pub data HandedIndex { site: Site, pointer: Pointer, name: Base, is_pointer: Bool }

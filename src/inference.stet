@@ -48,8 +48,7 @@ type Builder {
   latest: (u64, TypeId)? = none,
   returning: BitSet,  // The functions whose results need a type.
   corrections: Corrections,
-  keeps_columns: Bool,
-  columns: List<Column> = [],
+  indexed: List<(u64, TypeId)> = [],  // The type of each base that's indexed or steps, by its key.
 }
 
 // Repeats are dropped on several cores, a batch of pieces at a time. Few are left even if a table's
@@ -124,10 +123,9 @@ fn learn_all(edit pieces: [Facts], data_size: Size, known: Tables) -> Inference 
 
   // It takes all the types to tell which uses share an element, and a merge can't be undone.
   corrections = {
-    found = build(pieces, data_size, known, handed).found
+    Builder { found, indexed, .. } = take build(pieces, data_size, known, handed, Corrections.new())
     if not columns.may_need_corrections(found.types) { return found }
-    used = build(pieces, data_size, known, handed, keeps_columns: true).columns
-    needed = columns.corrections(used, found.types)
+    needed = columns.corrections(columns_in(pieces, Map.of_pairs(indexed)), found.types)
     if needed.is_empty() { return found }
     needed
   }
@@ -135,20 +133,35 @@ fn learn_all(edit pieces: [Facts], data_size: Size, known: Tables) -> Inference 
   build(pieces, data_size, known, handed, corrections).found
 }
 
-// Given the same corrections, this gives each type the same id.
+// `holders` has the type of each base that's indexed or steps.
+fn columns_in(pieces: [Facts], holders: Map<u64, TypeId>) -> List<Column> {
+  var all = List<Column>()
+  for piece in pieces {
+    for position in piece.news {
+      (reach, field) = piece.list[position].1.reach() else continue
+      level = piece.located(reach)
+      pointer = if field is some(distance) { level.at_field(distance) } else { level }
+      if pointer.span.stride == 0 { continue }
+      base = pointer.base.key()
+      holder = holders.get(base) else panic("every pointer has been located")
+      all.push(Column { holder, base, offsets: pointer.span, inset: pointer.inset })
+    }
+  }
+
+  all
+}
+
 fn build(
   pieces: [Facts],
   data_size: Size,
   known: Tables,
   handed: Handovers,
-  take corrections: Corrections = Corrections.new(),
-  keeps_columns: Bool = false,
+  take corrections: Corrections,
 ) -> Builder {
   var builder = Builder {
     found: Inference { data_size, types: Types.new(), globals: [], untraced: [], numbers: [] },
     returning: BitSet.new(),
     corrections,
-    keeps_columns,
   }
 
   for piece in pieces {
@@ -210,14 +223,7 @@ fn arrays_in(pieces: [Facts], named: Set<u32>) -> Map<(u32, Member), Site> {
 fn add_arrays(edit arrays: Map<(u32, Member), Site>, piece: Facts, named: Set<u32>) {
   var is_listed = List.filled(piece.reaches.size, false)
   for (site, fact) in piece.list {
-    (reach, field): (u32, i32?) = match fact {
-      :access(pointer, _) | :transfer(pointer) | :assign(pointer, _) | :blur(pointer) =>
-        (pointer.reach, pointer.field)
-      :destination(pointer, _) | :source(pointer, _) => (pointer.reach, pointer.field)
-      :enter(outer, _) => (outer, none)
-      :untraced | :assign_number(_) | :address(_) | :call(_) | :uncarried => continue
-    }
-
+    (reach, field) = fact.reach() else continue
     level = piece.reaches[reach].level
     :global(offset) = level.base else continue
     if level.span.stride == 0 { continue }
@@ -321,10 +327,7 @@ fn Builder.locate(edit self, pointer: Value, site: Site) -> (TypeId, Int) {
   @latest = (key, holder)
   if pointer.span.stride == 0 { return (holder, pointer.span.anchor) }
 
-  if @keeps_columns {
-    @columns.push(Column { holder, base: key, offsets: pointer.span, inset: pointer.inset })
-  }
-
+  if @indexed.last() != (key, holder) { @indexed.push((key, holder)) }
   corrected = @corrections.apply(pointer)
   edit types = @found.types
   var element: TypeId? = none
