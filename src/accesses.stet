@@ -1,6 +1,6 @@
 // Records where the code reads and writes the data, and decides which fields it agrees on.
 import parallel
-import ./cells { cell_size, cells_per_band, earlier, later }
+import ./cells { cell_size, cells_per_share, earlier, later }
 
 // The size of a load or a store, in bytes.
 pub type Width = Int where it == 1 or it == 2 or it == 4
@@ -343,12 +343,12 @@ pub fn Accesses.has_conflict(self) -> Bool {
     if @is_known(at, width) { @all_agree_on(at, width) }
   }
 
-  bands = parallel.filled_by(@starts.size.ceil_div(cells_per_band), band => {
-    @has_conflict_in(band * cells_per_band, min((band + 1) * cells_per_band, @starts.size))
+  shares = parallel.filled_by(@starts.size.ceil_div(cells_per_share), share => {
+    @has_conflict_in(share * cells_per_share, min((share + 1) * cells_per_share, @starts.size))
   })
 
-  if bands.has(true) { return true }
-  prove every cell in 0..@starts.size { not bands[cell / cells_per_band] and @is_clear(cell) }
+  if shares.has(true) { return true }
+  prove every cell in 0..@starts.size { not shares[cell / cells_per_share] and @is_clear(cell) }
   prove every at in 0..@size { not @overlaps_at(at) } by {
     clear_cell_has_no_overlap(self, at / cell_size, at % cell_size)
   }

@@ -2,8 +2,8 @@
 
 pub const cell_size = 64
 
-// A core works through this many cells at a time.
-pub const cells_per_band = 4096
+// A core works through the cells a share at a time.
+pub const cells_per_share = 4096
 
 // A byte's position in its cell, or a distance that's less than a cell.
 pub type Lane = Int where 0 <= it < cell_size

@@ -1,8 +1,9 @@
 // Remembers which stretches of the data have been covered, for each kind of array.
 import sorted { SortedMap }
 
-// Arrays of one kind have the same elements wherever they overlap.
-pub data Kind { element: u32, stride: u32, alignment: u32 }
+// Arrays of one kind have the same elements wherever they overlap. The caller chooses an id for
+// each sort of element, such as its type or its width.
+pub data Kind { id: u32, stride: u32, alignment: u32 }
 
 Kind is Ordered
 
@@ -41,7 +42,7 @@ pub fn Row.within(self, low: Int, high: Int) -> Row? {
 // Covers a row's offsets, and returns those that are new for this id and stride. It also returns at
 // least one from each stretch that isn't new, where the rows that made it overlap one another.
 pub fn Coverage.add_row(edit self, id: u32, row: Row) -> List<Row> {
-  kind = Kind { element: id, stride: u32(row.stride), alignment: u32(row.first % row.stride) }
+  kind = Kind { id, stride: u32(row.stride), alignment: u32(row.first % row.stride) }
 
   // Doubling keeps neighbors from touching, and halving a gap's ends takes in what's beside it.
   gaps = @add(kind, u32(2 * row.first), u32(2 * row.last + 1))
@@ -59,7 +60,7 @@ type Small = u32 where it < 20
 test "each offset of a kind is new just once" (stretches: List<(Bool, Small, Small)>) {
   var coverage = Coverage.new(), model = Set<(Bool, Int)>()
   for (is_wide, from, extra) in stretches {
-    kind = Kind { element: 1, stride: if is_wide { 2 } else { 1 }, alignment: 0 }
+    kind = Kind { id: 1, stride: if is_wide { 2 } else { 1 }, alignment: 0 }
     var expected = List<Int>()
     for at in from..=from + extra / 4 {
       if model.add((is_wide, at)) { expected.push(at) }

@@ -2,7 +2,7 @@
 // them, so that most of it needn't be read again once the tables are known.
 import ./accesses { Starts, Width }
 import ./cells { cell_size }
-import ./handovers { Link }
+import ./handovers { Handling }
 import ./machine { Site }
 import ./recent { pair }
 import ./sums { Address }
@@ -63,7 +63,7 @@ pub type Facts {
   // The functions whose results may be pointers.
   pub readonly returning: List<Site> = [],
   pub readonly has_addresses: Bool = false,
-  pub readonly links: List<Link> = [],
+  pub readonly handlings: List<Handling> = [],
   pub readonly handed_indexes: List<HandedIndex> = [],
 }
 
@@ -82,7 +82,7 @@ pub fn Collector.finish(take self) -> Facts {
   @facts.list.shrink_to_fit()
   @facts.reaches.shrink_to_fit()
   @facts.uses.shrink_to_fit()
-  @facts.links.shrink_to_fit()
+  @facts.handlings.shrink_to_fit()
   take @facts
 }
 
@@ -100,7 +100,9 @@ inline fn intern<T: Equal + Copy>(edit items: List<T>, edit latest: u32, item: T
 
 pub inline fn Collector.add(edit self, site: Site, fact: Fact) { @facts.list.push((site, fact)) }
 
-pub inline fn Collector.link(edit self, link: Link) { @facts.links.push(link) }
+pub inline fn Collector.add_handling(edit self, handling: Handling) {
+  @facts.handlings.push(handling)
+}
 
 pub fn Collector.add_handed(edit self, index: HandedIndex) { @facts.handed_indexes.push(index) }
 

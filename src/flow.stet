@@ -85,7 +85,7 @@ pub fn follow(
         _ = walk.arrive(edge)
       }
 
-      walk.link_findings(edit found)
+      walk.report_findings(edit found)
     }
   }
 }
@@ -97,7 +97,7 @@ fn Walk.report_merges(edit self, edge: Edge, edit found: Collector) {
     slot = @states[edge.to].first + position
     if not @entries[slot].is_named(merged_name(block, register)) { return }
     (arriving, base) = (@carried(register), @entries[slot].value().base)
-    link(arriving, merged_name(block, register), edit found)
+    report_made(arriving, merged_name(block, register), edit found)
     if arriving.value().base == base {
       _ = @descend(arriving, edit found)
     } else {
@@ -374,8 +374,8 @@ inline fn Walk.step(edit self, site: Site, edit found: Collector, is_final: Bool
       sum = sums.compute(operation, @registers[left], @operand(right), site, @data_size)
       assume_whole(sum, edit found)
       if is_final and sum.has(:result(site)) {
-        link(@registers[left], :result(site), edit found)
-        link(@operand(right), :result(site), edit found)
+        report_made(@registers[left], :result(site), edit found)
+        report_made(@operand(right), :result(site), edit found)
       }
 
       @registers[result] = if @tables.split_sum(sum) is some((element, field)) {
@@ -410,7 +410,7 @@ fn Walk.report(self, site: Site, edit found: Collector) {
         hand_on(@registers[number], :argument(site, Register(number)), edit found)
       }
 
-      found.link(:call(site, callee))
+      found.add_handling(:call(site, callee))
       found.assign(site, Reach { level: Value.of(:returned(callee)) }, :result(site))
     }
     :move(_, :constant(n)) => if value.constant(n, @data_size).base is :global(offset) {

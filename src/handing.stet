@@ -1,21 +1,25 @@
 // Reports what a function makes of its parameters and its calls' results, and what it hands on.
 part of flow
 
-fn link(sum: Sum, to: Base, edit found: Collector) {
+fn report_made(sum: Sum, to: Base, edit found: Collector) {
   sum.each_handed((from, is_pointer, _) => if from != to {
-    found.link(:made(from, to, is_pointer))
+    found.add_handling(:made(from, to, is_pointer))
   })
 }
 
 // `to` is an argument, or what the function returns.
 fn hand_on(sum: Sum, to: Base, edit found: Collector) {
-  if sum.skips_values() { found.link(:scaled(to)) } else { link(sum, to, edit found) }
+  if sum.skips_values() {
+    found.add_handling(:scaled(to))
+  } else {
+    report_made(sum, to, edit found)
+  }
 }
 
-// Links the sums that the edge's test has limited as a whole, and so renamed.
-fn Walk.link_findings(self, edit found: Collector) {
+// Reports the sums that the edge's test has limited as a whole, and so renamed.
+fn Walk.report_findings(self, edit found: Collector) {
   for finding in @findings {
-    finding.each_handed((from, to) => found.link(:made(from, to, false)))
+    finding.each_handed((from, to) => found.add_handling(:made(from, to, false)))
   }
 }
 

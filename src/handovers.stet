@@ -4,7 +4,7 @@ import ./machine { Register, Site, register_count }
 import ./value { Base }
 
 // What one function does with the values that it's handed, and that it hands on.
-pub type Link =
+pub type Handling =
   // One value is worked out from another. If that's its pointer, it has the same indexes.
   | made(from: Base, to: Base, is_pointer: Bool)
   | scaled(Base)  // An argument or a returned value skips values.
@@ -30,10 +30,10 @@ pub type Handovers {
 }
 
 // A value is taken up again only when it gains a mark, so this takes linear time.
-pub fn follow(pieces: [[Link]]) -> Handovers {
+pub fn follow(pieces: [[Handling]]) -> Handovers {
   var found = Handovers {}
-  for links in pieces {
-    for link in links { found.add(link) }
+  for handlings in pieces {
+    for handling in handlings { found.add(handling) }
   }
 
   while found.pending.pop() is some(name) { found.spread(name) }
@@ -54,8 +54,8 @@ fn Handovers.mark(edit self, name: Base, marks: Marks) {
   known |= marks
 }
 
-fn Handovers.add(edit self, link: Link) {
-  match link {
+fn Handovers.add(edit self, handling: Handling) {
+  match handling {
     :made(from, to, is_pointer) => {
       @made_from.get_or_insert(from.key(), []).push((to, is_pointer))
       if from is :parameter(_, register) { @mark(from, Marks(1) << register) }

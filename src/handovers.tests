@@ -1,5 +1,5 @@
 // Function 10 returns its second parameter. Function 0 calls it at 1 and 2, and function 20 at 3.
-const calls: List<Link> = [
+const calls: List<Handling> = [
   :made(:parameter(10, 1), :returned(10), true),
   :call(1, 10),
   :call(2, 10),
@@ -21,7 +21,7 @@ test "a scaled result comes back to every call" {
 
 test "a pointer has a scaled index only if that's added to it, and not if it's passed in scaled" {
   is_pointer = each(true, false)
-  inner: List<Link> = [
+  inner: List<Handling> = [
     :made(:parameter(20, 0), :merged(21, 0), is_pointer),
     :made(:merged(21, 0), :merged(22, 0), true),
   ]

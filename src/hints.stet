@@ -168,12 +168,7 @@ pub fn Hints.each_field(self, data_size: Size, visit: fn(Size, Width, Site)) {
   if @fields.is_empty() { return }
   var covered = Coverage.new(), seen = Accesses.new(data_size)
   for Fields { line, first, width, count, stride } in @fields {
-    kind = coverage.Kind {
-      element: u32(width),
-      stride: u32(stride),
-      alignment: u32(first % stride),
-    }
-
+    kind = coverage.Kind { id: u32(width), stride: u32(stride), alignment: u32(first % stride) }
     for (from, to) in covered.add(kind, u32(first), u32(first + count * stride)) {
       for index in 0..(to - from) / stride {
         at = from + index * stride

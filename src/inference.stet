@@ -118,8 +118,8 @@ fn learn_all(edit pieces: [Facts], data_size: Size, known: Tables) -> Inference 
   })
 
   is_needed = pieces.any(piece => not piece.handed_indexes.is_empty())
-    and pieces.any(piece => piece.links.any(link => link is :scaled(_)))
-  handed = handovers.follow(if is_needed { pieces.map(piece => piece.links[..]) } else { [] })
+    and pieces.any(piece => piece.handlings.any(handling => handling is :scaled(_)))
+  handed = handovers.follow(if is_needed { pieces.map(piece => piece.handlings[..]) } else { [] })
 
   // It takes all the types to tell which uses share an element, and a merge can't be undone.
   corrections = {

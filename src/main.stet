@@ -1,4 +1,5 @@
-// The command line and the files. Everything else works on bytes in memory.
+// The command line. It leaves a game's files and a conversion's to game_files.stet, and the
+// analysis itself works on bytes in memory.
 import cli
 import file_details
 import io

@@ -6,14 +6,16 @@ part of sums
 type Origin {
   source: u64,
   bits: u32 = u32.max_value(),
-  lowest: Place = 0,  // Which bit of the source is now bit 0.
+  lowest: BitPosition = 0,  // Which bit of the source is now bit 0.
 }
 
 // Beyond these, a shift leaves none of the source.
-type Place = i8 where -32 <= it <= 32
+type BitPosition = i8 where -32 <= it <= 32
 
 fn Origin.shifted_right(self, distance: Int) -> Origin {
-  Origin { ..self, lowest: Place((@lowest + distance).clamp(-32, 32)) }.masked(u32.max_value())
+  Origin { ..self, lowest: BitPosition((@lowest + distance).clamp(-32, 32)) }.masked(
+    u32.max_value()
+  )
 }
 
 fn Origin.masked(self, mask: u32) -> Origin {

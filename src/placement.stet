@@ -5,12 +5,12 @@
 // every place and following every number that looks like an address. So the first attempt is
 // hopeful: it follows only pointers, and keeps only what the report needs. If fields do overlap, or
 // a guess depends on what wasn't kept, it gives up, and a careful attempt starts again.
-part bands, carrying, counts, crowds, guesses, records, sealed
+part bands, carrying, counts, crowds, expected_tables, guesses, sealed
 
 import parallel
 import sorted { SortedMap }
 import ./accesses { Accesses, Starts, Width }
-import ./cells { cell_size, cells_per_band }
+import ./cells { cell_size, cells_per_share }
 import ./coverage { Coverage, Row }
 import ./hints { Hints }
 import ./inference { Copies, Inference }
@@ -365,7 +365,7 @@ fn Placement.embed(edit self, parent: PlaceId, link: Link, at: Int, stride: Int,
 // every element.
 fn Placement.add_counted(edit self, run: Run) {
   (stride, first) = (u32(run.stride), u32(run.first))
-  kind = coverage.Kind { element: u32(@types.root(run.element)), stride, alignment: first % stride }
+  kind = coverage.Kind { id: u32(@types.root(run.element)), stride, alignment: first % stride }
   gaps = @counted.add(kind, first, u32(run.offset_of(run.count)))
   if @count_sealed(run) { return }
   for (from, to) in gaps {

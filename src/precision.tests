@@ -12,8 +12,8 @@ type Game {
   inputs: List<List<u8>> = [],
   tail: Text = "",
   tables: Int = 0,
-  // A loop that runs just once is taken to go round, as NOTES.md says. Its count then has no limit,
-  // so a mask would give the array's length.
+  // A loop that's tested at its foot and runs once is taken to have no limit, as README.md says. So
+  // a mask would give the array's length.
   may_mask: Bool = true,
 }
 

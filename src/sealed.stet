@@ -162,29 +162,29 @@ fn Placement.is_sealing_sound(self) -> Bool {
 
 fn accesses_to(tables: [Table], data_size: Size) -> Accesses {
   var starts = List.filled(cells.count_for(data_size), Starts {})
-  starts.parallel_chunks(cells_per_band, (first, edit band) => {
+  starts.parallel_chunks(cells_per_share, (first, edit share) => {
     // Reading fresh memory before writing it would take a second page fault.
-    band.fill(Starts {})
+    share.fill(Starts {})
     low = first * cell_size
     for table in tables[tables.partition_point(each => each.end() <= low)..] {
-      if table.run.first >= low + band.size * cell_size { break }
-      table.note(low, edit band)
+      if table.run.first >= low + share.size * cell_size { break }
+      table.note(low, edit share)
     }
   })
 
   Accesses.of(data_size, starts)
 }
 
-// Notes the accesses in the band of cells at `low`.
-simd fn Table.note(self, low: Size, edit band: [Starts]) {
-  (from, to) = (Size(max(@run.first - low, 0)), Size(min(@end() - low, band.size * cell_size) - 1))
+// Notes the accesses in the share of cells at `low`.
+simd fn Table.note(self, low: Size, edit share: [Starts]) {
+  (from, to) = (Size(max(@run.first - low, 0)), Size(min(@end() - low, share.size * cell_size) - 1))
   (first, last, stride, pattern) = (from / cell_size, to / cell_size, @run.stride, @pattern[..])
   step = cell_size % stride
   var lanes = cells.from(from % cell_size)
   var phase: Size = (low + first * cell_size - @run.first).floor_mod(stride)
   for cell in first..=last {
     if cell == last { lanes &= cells.up_to(to % cell_size) }
-    band[cell].add_all(
+    share[cell].add_all(
       pattern[phase / cell_size].earlier(pattern[phase / cell_size + 1], phase % cell_size),
       lanes,
     )

@@ -72,30 +72,30 @@ inline fn Skim.report(edit self, function: Site, edit found: Collector) -> Bool 
   passes = @counting.passes()
   for position in 0..@notes.size {
     note = @notes[position]
-    @report_links(note, function, edit found)
+    @report_handling(note, function, edit found)
     if not @is_repeat(note, passes) { @report_note(note, function, passes, edit found) }
   }
 
   true
 }
 
-inline fn Skim.report_links(self, note: Note, function: Site, edit found: Collector) {
+inline fn Skim.report_handling(self, note: Note, function: Site, edit found: Collector) {
   proved require @notes.has(note)
 
   to: Base = match note.action {
-    :call(callee) => return found.link(:call(note.site, callee))
+    :call(callee) => return found.add_handling(:call(note.site, callee))
     :assign(:parameter(_, register)) | :assign_number(:parameter(_, register)) =>
       :argument(note.site, register)
     :assign(:returned(_)) | :assign_number(:returned(_)) => :returned(function)
     else => return
   }
 
-  if Int(note.pointer.factor) * @counting.step > 1 { return found.link(:scaled(to)) }
+  if Int(note.pointer.factor) * @counting.step > 1 { return found.add_handling(:scaled(to)) }
   if note.pointer.kind is not :word { return }
   source = @notes[note.pointer.source]
   match source.action {
-    :parameter(register) => found.link(:made(:parameter(function, register), to, true))
-    :call(_) => found.link(:made(:result(source.site), to, true))
+    :parameter(register) => found.add_handling(:made(:parameter(function, register), to, true))
+    :call(_) => found.add_handling(:made(:result(source.site), to, true))
     else => {}
   }
 }

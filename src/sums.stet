@@ -43,12 +43,16 @@ pub fn Sum.of(name: Base, known: Value) -> Sum {
   sum_of([Term { name, value: known, origin: origin_of(name) }], 0)
 }
 
-// A 32-bit value that the function can't see into.
-pub fn opaque(name: Base) -> Sum { Sum.of(name, Value.of(name)) }
-
 pub fn constant(n: i32, data_size: Size) -> Sum {
   base = value.constant(n, data_size).base
-  if base is :number { sum_of([], n) } else { opaque(base) }
+  if base is :number { sum_of([], n) } else { Sum.of(base, Value.of(base)) }
+}
+
+// What a load reads. Only a 32-bit value may be a pointer.
+pub fn loaded(site: Site, transfer: Transfer, address: Sum) -> Sum {
+  known = if transfer.width == 4 { Value.of(:result(site)) } else { value.unknown_number() }
+  origin = made_from(Operation.all.size + transfer.width, address, u64.wrap(transfer.offset))
+  sum_of([Term { name: :result(site), value: known, origin }], 0)
 }
 
 // Whether it's the same on every pass through the code.

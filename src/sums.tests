@@ -6,7 +6,7 @@ fn known(n: i32) -> Sum { constant(n, size) }
 
 fn table() -> Sum { known(data_start) }
 
-fn unknown(site: Site) -> Sum { opaque(:result(site)) }
+fn unknown(site: Site) -> Sum { Sum.of(:result(site), Value.of(:result(site))) }
 
 // An index that runs from 0 to `high`.
 fn index(site: Site, high: Int) -> Sum { Sum.of(:result(site), value.number(span.up_to(high))) }

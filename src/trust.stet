@@ -69,9 +69,3 @@ fn Sum.collapsed(self, name: Base) -> Term {
     is_difference: @is_difference(),
   }
 }
-
-pub fn loaded(site: Site, transfer: Transfer, address: Sum) -> Sum {
-  known = if transfer.width == 4 { Value.of(:result(site)) } else { value.unknown_number() }
-  origin = made_from(Operation.all.size + transfer.width, address, u64.wrap(transfer.offset))
-  sum_of([Term { name: :result(site), value: known, origin }], 0)
-}

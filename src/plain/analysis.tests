@@ -1,5 +1,5 @@
-// This folder is the analysis as it was before it was tuned. It shares no code with the program,
-// and the tests compare the two. To change a rule, change it here first.
+// This folder is the analysis without its shortcuts, and with no crowded types. It shares no code
+// with the program, and the tests compare the two. To change a rule, change it here first.
 //
 // The whole analysis, from a game's code and data to its report and the fields to swap.
 import ./doubts
