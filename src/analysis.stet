@@ -20,10 +20,11 @@ pub fn infer(
 ) -> Inference fails Damaged {
   heads = Outline.of(code, piece_size)
   {
-    var readings = Readings.new(heads, (piece, known) => {
+    // `cores.map` would make every loop in the program count its steps, as this uses no port.
+    var readings = Readings.new(heads, (pieces, known) => parallel.map(pieces, piece => {
       (from, to) = heads.bounds(piece)
       reading.read_piece(heads, piece, code[from..to], data_size, known, hints)
-    })
+    }))
 
     Inference { ..readings.infer(data_size), hints }
   } catch _ {

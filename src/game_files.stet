@@ -63,10 +63,10 @@ fn read_in_pieces(code: Path, data: Path) -> Game? {
 
 fn read_code(file: io.File, size: Size, data_size: Size) -> Readings {
   heads = read_outline(file, size)
-  Readings.new(heads, (piece, known) => {
+  Readings.new(heads, (pieces, known) => cores.map(pieces, piece => {
     (from, to) = heads.bounds(piece)
     reading.read_piece(heads, piece, read_range(file, from, to), data_size, known, Hints {})
-  })
+  }))
 }
 
 fn read_outline(file: io.File, size: Size) -> Outline {

@@ -1,6 +1,5 @@
 // Turns what the code does with its values into types, merging those that must be the same.
 import bitset { BitSet }
-import cores
 import parallel
 import ./accesses { Width }
 import ./columns { Column, Corrections }
@@ -69,13 +68,13 @@ pub type Readings {
 
 // It takes the whole code to tell which addresses are fields of which tables. So this reads each
 // piece as it's written, and then reads those again that the tables change.
-pub inline fn Readings.new<E: Copy>(
+pub inline fn Readings.new<E>(
   heads: Outline,
-  read_piece: concurrent fn(Int, Tables) -> Facts fails E | Damaged,
+  read_pieces: fn([Int], Tables) -> List<Facts> fails E | Damaged,
 ) -> Readings fails E | Damaged {
   heads.check()
   all = List.filled_by(heads.pieces.size, piece => piece)
-  as_written = cores.map(all, piece => read_piece(piece, Tables.new()))
+  as_written = read_pieces(all, Tables.new())
   uses = parallel
     .map(batches(as_written), batch => {
       var distinct = Set<Use>()
@@ -98,7 +97,7 @@ pub inline fn Readings.new<E: Copy>(
       )
   })
 
-  updates = cores.map(outdated, piece => read_piece(piece, known))
+  updates = read_pieces(outdated, known)
   Readings { as_written, known, outdated, updates }
 }
 
