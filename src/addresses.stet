@@ -64,7 +64,7 @@ pub fn Sum.rebased(self, base: u32, field: i32) -> Sum {
     ..pointer,
     name,
     value: Value.of(name),
-    origin: origin_of(name),
+    doubts: Doubts { ..pointer.doubts, origin: origin_of(name) },
     shift: pointer.shift +% distance,
   }
 

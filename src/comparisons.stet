@@ -19,7 +19,7 @@ pub inline fn Finding.concerns(self, sum: Sum) -> Bool { sum.find(@first.name) i
 
 // If the index is a sum that has a handed value in it, visits each term's name with the new one.
 pub inline fn Finding.each_handed(self, visit: fn(Base, Base)) {
-  if @others.is_empty() or not @index.lineage.is_handed { return }
+  if @others.is_empty() or not @index.doubts.lineage.is_handed { return }
   visit(@first.name, @index.name)
   for other in @others { visit(other.name, @index.name) }
 }

@@ -120,9 +120,12 @@ fn Sum.narrowed(self, added: Int, taken: Int, signs: u8) -> Sum? {
   terms[added] = Term {
     ..a,
     value: value.number(members),
-    trust: pair.trust(),
-    lineage: pair.lineage(),
-    is_difference: true,
+    doubts: Doubts {
+      ..a.doubts,
+      trust: pair.trust(),
+      lineage: pair.lineage(),
+      is_difference: true,
+    },
     shift: a.shift +% b.shift,
     inset: a.inset +% b.inset,
   }
@@ -133,7 +136,7 @@ fn Sum.narrowed(self, added: Int, taken: Int, signs: u8) -> Sum? {
 
 // Whether one index is taken from another. A pointer that steps forward counts as an index.
 fn Sum.is_difference(self) -> Bool {
-  if @terms().any(term => term.is_difference) { return true }
+  if @terms().any(term => term.doubts.is_difference) { return true }
   @terms().any(term => term.factor < 0 and term.offsets().stride != 0) and @terms().any(term => {
     term.factor > 0 and term.offsets().stride != 0 and term.offsets().low() is not none
   })

@@ -26,7 +26,7 @@ type BlockState {
 }
 
 // A way out of the block `source`. If it's a branch's, `test` is what holds along it.
-type Edge { source: Int, from: Site, to: Int, is_onward: Bool, test: Test? = none }
+type Edge { source: u32, from: Site, to: Int, is_onward: Bool, test: Test? = none }
 type Test { left: Register, right: Register, comparison: Comparison, is_taken: Bool }
 
 type Walk {
@@ -256,7 +256,7 @@ inline fn Walk.edge(self, source: Int, is_taken: Bool) -> Edge? {
   block = @blocks[source]
   to = try (if is_taken { block.target } else { block.next })
   var edge = Edge {
-    source,
+    source: u32(source),
     from: Site(block.end - 1),
     to,
     is_onward: block.rank < @blocks[to].rank,

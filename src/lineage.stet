@@ -34,16 +34,18 @@ fn Sum.lineage(self) -> Lineage {
   var lineage = Lineage {}
   for term in @terms() {
     if term.value.span.stride != 0 or pointer_rank(term.value.base) == 1 {
-      lineage = lineage.join(term.lineage)
+      lineage = lineage.join(term.doubts.lineage)
     }
   }
 
-  is_handed = @terms().any(term => term.lineage.is_handed)
+  is_handed = @terms().any(term => term.doubts.lineage.is_handed)
   Lineage { ..lineage, spacing: @spacing(), is_handed }
 }
 
 fn Term.with_skipping(self, skips: Bool) -> Term {
-  Term { ..self, lineage: Lineage { ..@lineage, spacing: if skips { :skipping } else { :added } } }
+  var term = self
+  term.doubts.lineage.spacing = if skips { :skipping } else { :added }
+  term
 }
 
 // Returns the lineage of a loop's count, after a pass that leaves it with this one.
@@ -56,14 +58,14 @@ fn Lineage.after_pass(self, arriving: Lineage, stride: Int) -> Lineage {
 
 // A parameter, or a call's result.
 pub fn handed(name: Base) -> Sum {
-  lineage = Lineage { is_handed: true }
-  sum_of([Term { name, value: Value.of(name), origin: origin_of(name), lineage }], 0)
+  doubts = Doubts { origin: origin_of(name), lineage: Lineage { is_handed: true } }
+  sum_of([Term { name, value: Value.of(name), doubts }], 0)
 }
 
 // Visits each such value's name, with whether it's the pointer, and whether it has a limit.
 pub inline fn Sum.each_handed(self, visit: fn(Base, Bool, Bool)) {
   for term in @terms() {
-    if not term.lineage.is_handed { continue }
+    if not term.doubts.lineage.is_handed { continue }
     visit(term.name, term.is_pointer(), (term.value.span.count() else 1) > 1)
   }
 }

@@ -9,12 +9,13 @@ fn Sum.masked(self, mask: u32, made: Term) -> Sum {
     return sum_of([operand], 0)
   }
 
-  is_exact = operand.trust is :exact
+  is_exact = operand.doubts.trust is :exact
     and not operand.is_filled_in()
     and not has_hole(mask)
     and @origin().lowest + mask.trailing_zeros() >= 0  // It wasn't scaled and then scrambled.
     and fills(members, mask, is_bound: made.value.span.count() is not none)
-  term = Term { ..made, trust: if is_exact { :exact } else { :blurred } }
+  var term = made
+  term.doubts.trust = if is_exact { :exact } else { :blurred }
   sum_of([term.with_skipping(@skips_under(mask, is_exact))], 0)
 }
 

@@ -34,7 +34,7 @@ fn Sum.choosing(self, name: Base, offset: i32) -> Sum? {
   choice = Term {
     name,
     value: known,
-    origin: origin_of(name),
+    doubts: Doubts { origin: origin_of(name) },
     is_offset: true,
     site: innermost.site,
   }
@@ -66,8 +66,10 @@ fn Sum.joined_alike(self, arriving: Sum, choice: Base, growth: fn(Base) -> Growt
 
 // Whether joining them would plainly teach nothing, as it does on most passes.
 inline fn Term.is_settled_with(self, other: Term) -> Bool {
-  (@is_offset or (@value.base is not :number and not other.is_offset))
-    and @knowledge() == Term { ..other.knowledge(), is_offset: @is_offset }
+  @factor == other.factor
+    and @value == other.value
+    and (@is_offset or (@value.base is not :number and not other.is_offset))
+    and @doubts == other.doubts
 }
 
 fn Term.joined(self, other: Term, growth: fn(Base) -> Growth) -> Term? {
@@ -85,25 +87,13 @@ fn Term.joined(self, other: Term, growth: fn(Base) -> Growth) -> Term? {
   }
 
   is_offset = known.base is :number or @is_unscaled_offset() or other.is_unscaled_offset()
-  Term { ..other, value: known, is_offset }.with_doubts_of(self)
+  Term { ..other, value: known, is_offset, doubts: other.doubts.joined(@doubts, @name) }
 }
 
 fn Term.is_unscaled_offset(self) -> Bool { @is_offset and @value.base is not :number }
 
-// Leaves out how the sum was put together. The rest can only grow as more paths arrive.
-inline fn Term.knowledge(self) -> Term { Term { ..self, shift: 0, inset: 0, site: 0 } }
-
-// Joins each of a term's doubts. This is the only list of them.
-inline fn Term.with_doubts_of(self, earlier: Term) -> Term {
-  Term {
-    ..self,
-    origin: if earlier.origin == origin_of(@name) { @origin } else { earlier.origin },
-    widest_stride: max(@widest_stride, earlier.widest_stride),
-    trust: @trust.and_also(earlier.trust),
-    lineage: @lineage.join(earlier.lineage),
-    is_difference: @is_difference or earlier.is_difference,
-  }
-}
+// All that can only grow as more paths arrive.
+fn Term.knowledge(self) -> (Value, Bool, Doubts) { (@value, @is_offset, @doubts) }
 
 // Paths that choose 0, 2 and 10 give the stride 2, so it takes the gap to show what's filled in.
 fn Term.spanning(self, one: Term, other: Term) -> Term {
@@ -111,7 +101,7 @@ fn Term.spanning(self, one: Term, other: Term) -> Term {
 
   // All gaps that skip a member count alike, or each wider one would take another pass of a loop.
   step = if gap > @value.span.stride { u32.max_value() } else { u32(gap) }
-  Term { ..self, widest_stride: max(@widest_stride, step) }
+  Term { ..self, doubts: Doubts { ..@doubts, widest_stride: max(@doubts.widest_stride, step) } }
 }
 
 // Whether `wider` says less about the value of this name than `other`, which has another base.
@@ -124,9 +114,10 @@ pub fn Sum.is_named(self, name: Base) -> Bool { @terms() is [only] and only.name
 // Returns the same value as a loop starts with it. What the loop makes of it has a new origin.
 // `count` is the register's bit if the loop changes it from pass to pass, or else 0.
 pub fn Sum.entering_loop(self, name: Base, loop_rank: u32, count: u16) -> Sum {
-  var term = Term { ..@collapsed(name), origin: origin_of(name) }
+  var term = @collapsed(name)
+  term.doubts.origin = origin_of(name)
   if count != 0 {
-    term.lineage = Lineage { ..term.lineage, loop_rank, counts: count }
+    term.doubts.lineage = Lineage { ..term.doubts.lineage, loop_rank, counts: count }
   }
 
   sum_of([term], 0)
@@ -143,28 +134,29 @@ pub fn Sum.merged(
 ) -> Sum? {
   known = if @is_named(name) { @terms()[0] } else { @collapsed(name) }
   var other = arriving.collapsed(name)
-  if enters_loop { other.origin = known.origin }
-  arriving_lineage = other.lineage
+  if enters_loop { other.doubts.origin = known.doubts.origin }
+  arriving_lineage = other.doubts.lineage
 
   // A loop's own steps fill in their own gaps.
-  if arriving.terms().any(term => term.name == name or term.origin == origin_of(name)) {
-    other = Term { ..known, value: other.value, trust: arriving.lasting_trust() }
+  if arriving.terms().any(term => term.name == name or term.doubts.origin == origin_of(name)) {
+    other = Term { ..known, value: other.value }
+    other.doubts.trust = arriving.lasting_trust()
   }
 
   // Where the bases differ, each path is assigned to a new one, and has its doubts listed there.
-  doubted = other.with_doubts_of(known)
+  doubts = other.doubts.joined(known.doubts, name)
   var both = if known.value.base == other.value.base {
-    Term { ..doubted, value: growth.apply(known.value, other.value) }.spanning(known, other)
+    Term { ..other, value: growth.apply(known.value, other.value), doubts }.spanning(known, other)
   } else if known.value.base == name {
-    Term { ..known, origin: doubted.origin }
+    Term { ..known, doubts: Doubts { ..known.doubts, origin: doubts.origin } }
   } else {
-    Term { name, value: Value.of(name), origin: doubted.origin }
+    Term { name, value: Value.of(name), doubts: Doubts { origin: doubts.origin } }
   }
 
-  both.lineage = if is_count {
-    known.lineage.after_pass(arriving_lineage, both.value.span.stride)
+  both.doubts.lineage = if is_count {
+    known.doubts.lineage.after_pass(arriving_lineage, both.value.span.stride)
   } else {
-    known.lineage.join(arriving_lineage)
+    known.doubts.lineage.join(arriving_lineage)
   }
 
   if @is_named(name) and both == known { none } else { sum_of([both], 0) }

@@ -30,7 +30,7 @@ fn Origin.overlaps(self, other: Origin) -> Bool {
 fn Origin.hash(self) -> u64 { mix(@source, (u64(@bits) << 8) | u64(u8.wrap(@lowest))) }
 
 // Adding a constant or multiplying by an odd number leaves bit fields as independent as they were.
-fn Term.scaled_origin(self) -> Origin { @origin.shifted_right(-@factor.trailing_zeros()) }
+fn Term.scaled_origin(self) -> Origin { @doubts.origin.shifted_right(-@factor.trailing_zeros()) }
 
 fn Sum.origin(self) -> Origin {
   if @terms() is [only] { only.scaled_origin() } else { Origin { source: @fingerprint() } }
@@ -59,7 +59,9 @@ fn made_from(kind: Int, left: Sum, right: u64) -> Origin {
 
 fn Sum.fingerprint(self) -> u64 {
   var total = u64.wrap(@constant)
-  for term in @terms() { total = total +% term.origin.hash() *% u64.wrap(term.factor) }
+  for term in @terms() {
+    total = total +% term.doubts.origin.hash() *% u64.wrap(term.factor)
+  }
 
   total
 }

@@ -12,25 +12,28 @@ fn Spacing.and_also(self, other: Spacing) -> Spacing {
 }
 
 pub fn Sum.skips_values(self) -> Bool {
-  if @terms() is [only] and only.factor is 1 | -1 { return only.lineage.spacing is :skipping }
+  if @terms() is [only] and only.factor is 1 | -1 {
+    return only.doubts.lineage.spacing is :skipping
+  }
+
   if @terms().any(term => term.hides_gaps()) or @has_linked_terms() { return true }
 
   // One index may fill the gaps that another leaves.
-  @terms().any(term => term.lineage.spacing is :skipping or term.factor is not 1 | -1)
+  @terms().any(term => term.doubts.lineage.spacing is :skipping or term.factor is not 1 | -1)
     and (@value().span.stride > 1 or (@terms().size > 1 and @unfilled_levels().size > 1))
 }
 
 // Whether it skips values that its stride doesn't.
 fn Term.hides_gaps(self) -> Bool {
-  @lineage.spacing is :skipping
-    and (@value.span.stride <= 1 or @is_filled_in() or @trust is not :exact)
+  @doubts.lineage.spacing is :skipping
+    and (@value.span.stride <= 1 or @is_filled_in() or @doubts.trust is not :exact)
 }
 
 fn Sum.spacing(self) -> Spacing {
   if @skips_values() { return :skipping }
   match @terms() {
     [] => :plain
-    [only] if @constant == 0 and only.lineage.spacing is :plain => :plain
+    [only] if @constant == 0 and only.doubts.lineage.spacing is :plain => :plain
     else => :added
   }
 }

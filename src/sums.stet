@@ -14,16 +14,31 @@ type Term {
   value: Value,  // What's known of that value.
   factor: i32 = 1,
   is_offset: Bool = false,  // Whether the way that it was added shows that it isn't the pointer.
-  // These are its doubts. Where paths meet, `with_doubts_of` joins each.
+  doubts: Doubts,
+  // The rest say how the code put the sum together, which decides how its arrays are described.
+  shift: i32 = 0,  // The part of the sum's constant that goes with this term.
+  inset: i32 = 0,  // The part of the shift that's an offset within an element.
+  site: Site = 0,  // Where it was added to the pointer. The pointer has the latest such site.
+}
+
+// What may make a term seem to reach more than the code does.
+type Doubts {
   origin: Origin,  // Values with different names may still move together, if their origins overlap.
   widest_stride: u32 = 0,  // For a merged value, the widest step on one path or between two.
   trust: Trust = :exact,
   lineage: Lineage = Lineage {},
   is_difference: Bool = false,  // Whether it stands for a sum that takes one index from another.
-  // The rest say how the code put the sum together, which decides how its arrays are described.
-  shift: i32 = 0,  // The part of the sum's constant that goes with this term.
-  inset: i32 = 0,  // The part of the shift that's an offset within an element.
-  site: Site = 0,  // Where it was added to the pointer. The pointer has the latest such site.
+}
+
+// Returns the doubts of the value of this name, where a path brings these to the earlier ones.
+inline fn Doubts.joined(self, earlier: Doubts, name: Base) -> Doubts {
+  Doubts {
+    origin: if earlier.origin == origin_of(name) { @origin } else { earlier.origin },
+    widest_stride: max(@widest_stride, earlier.widest_stride),
+    trust: @trust.and_also(earlier.trust),
+    lineage: @lineage.join(earlier.lineage),
+    is_difference: @is_difference or earlier.is_difference,
+  }
 }
 
 // No two terms have the same name, and no factor is 0. The arithmetic wraps, as the console's does.
@@ -40,7 +55,7 @@ inline fn Sum.terms(self) -> [Term] {
 pub inline fn zero() -> Sum { Sum { shared: none, constant: 0 } }
 
 pub fn Sum.of(name: Base, known: Value) -> Sum {
-  sum_of([Term { name, value: known, origin: origin_of(name) }], 0)
+  sum_of([Term { name, value: known, doubts: Doubts { origin: origin_of(name) } }], 0)
 }
 
 pub fn constant(n: i32, data_size: Size) -> Sum {
@@ -52,7 +67,7 @@ pub fn constant(n: i32, data_size: Size) -> Sum {
 pub fn loaded(site: Site, transfer: Transfer, address: Sum) -> Sum {
   known = if transfer.width == 4 { Value.of(:result(site)) } else { value.unknown_number() }
   origin = made_from(Operation.all.size + transfer.width, address, u64.wrap(transfer.offset))
-  sum_of([Term { name: :result(site), value: known, origin }], 0)
+  sum_of([Term { name: :result(site), value: known, doubts: Doubts { origin } }], 0)
 }
 
 // Whether it's the same on every pass through the code.
@@ -99,9 +114,12 @@ pub fn compute(operation: Operation, left: Sum, right: Sum, site: Site, data_siz
       known = value.scrambled(operation, left.value(), right.value(), data_size)
       origin = scrambled_origin(operation, left, right)
       lineage = left.lineage().join(right.lineage())
-      made = Term { name: :result(site), value: known, origin, lineage }.with_skipping(
-        known.span.stride != 0 and scrambled_skips(operation, left, right, site)
-      )
+      made = Term {
+        name: :result(site),
+        value: known,
+        doubts: Doubts { origin, lineage },
+      }.with_skipping(known.span.stride != 0 and scrambled_skips(operation, left, right, site))
+
       if operation is not :band or known.as_number().single() is not none {
         return sum_of([made], 0)
       }
@@ -181,7 +199,8 @@ fn Sum.plus(self, other: Sum, sign: i32, site: Site) -> Sum {
 fn Sum.cut_down(self, site: Site) -> Sum {
   index = sum_of(@terms().filter(term => term.is_offset), 0).collapsed(:result(site))
   var terms = @terms().filter(term => not term.is_offset)
-  terms.push(Term { ..index, is_offset: true, site, trust: index.trust.and_also(:blurred) })
+  doubts = Doubts { ..index.doubts, trust: index.doubts.trust.and_also(:blurred) }
+  terms.push(Term { ..index, is_offset: true, site, doubts })
   sum_of(terms, @constant)
 }
 

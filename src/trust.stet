@@ -19,7 +19,7 @@ pub fn Sum.trust(self) -> Trust {
 // The part of the trust that doesn't depend on the limits that are known so far.
 fn Sum.lasting_trust(self) -> Trust {
   var trust: Trust = if @has_linked_terms() { :blurred } else { :exact }
-  for term in @terms() { trust = trust.and_also(term.trust) }
+  for term in @terms() { trust = trust.and_also(term.doubts.trust) }
 
   trust
 }
@@ -36,15 +36,15 @@ fn Sum.has_linked_terms(self) -> Bool {
 // A pointer that steps is a count of its loop, like any index.
 fn Term.may_move_with(self, other: Term) -> Bool {
   do_both_vary = @value.span.stride != 0 and other.value.span.stride != 0
-  if do_both_vary and @lineage.counts_with(other.lineage) { return true }
+  if do_both_vary and @doubts.lineage.counts_with(other.doubts.lineage) { return true }
   if @is_pointer() or other.is_pointer() { return false }
-  if @origin.overlaps(other.origin) { return true }
+  if @doubts.origin.overlaps(other.doubts.origin) { return true }
   (:merged(own, _), :merged(others, _)) = (@name, other.name) else return false
   own == others and do_both_vary
 }
 
 // Whether merging has added offsets between those that one of the paths had.
-fn Term.is_filled_in(self) -> Bool { 0 < @value.span.stride < @widest_stride }
+fn Term.is_filled_in(self) -> Bool { 0 < @value.span.stride < @doubts.widest_stride }
 
 // Returns the whole sum as one term, with a new name.
 fn Sum.collapsed(self, name: Base) -> Term {
@@ -53,19 +53,19 @@ fn Sum.collapsed(self, name: Base) -> Term {
   var widest = known.span.stride
   for term in @terms() {
     if term.is_filled_in() {
-      widest = max(widest, term.widest_stride * Int(term.factor).abs())
+      widest = max(widest, term.doubts.widest_stride * Int(term.factor).abs())
     }
   }
 
-  Term {
-    name,
-    value: known,
+  doubts = Doubts {
     origin: @terms().first_where(term => not term.is_pointer())?.scaled_origin()
-      else @terms().first()?.origin
+      else @terms().first()?.doubts.origin
       else origin_of(name),
     widest_stride: u32.of(widest) else u32.max_value(),
     trust: if has_gaps { :lost } else { @lasting_trust() },
     lineage: @lineage(),
     is_difference: @is_difference(),
   }
+
+  Term { name, value: known, doubts }
 }
