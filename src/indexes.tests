@@ -156,6 +156,15 @@ test "an index that's half scaled on each of two paths is listed" {
   expect kinds_with_table("{source}\n {use_r0}\n ret 0\n") == ["blurred"]
 }
 
+test "a loop that's tested at its foot and runs once is taken to have no limit" {
+  once = "func 0\n move r5, 1\n top: move r0, r4\n MASK shl r0, r0, 1\n {use_r0}\n"
+    + "add r4, r4, 1\n blt r4, r5, top\n ret 0\n table: zero 8"
+  expect doubt_kinds(once.replace("MASK", "")) == ["guessed"]
+  expect analyzed(once.replace("MASK", "band r0, r0, 3\n"))
+    .report()
+    .contains("u16[4], stride 2\n\nno doubts")
+}
+
 test "a stride that differs between paths is listed" {
   lines = ["mul r0, r4, 12", "beq r4, r9, both", "mul r0, r4, 20", "both: {use_r0}"]
   expect kinds_with_table(counted(lines)) == ["blurred"]

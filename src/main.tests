@@ -98,6 +98,24 @@ test "the example's hints settle its guess" with scenarios {
   })
 }
 
+const memset: Str = embed "../examples/memset.s"
+
+test "the memset example's conflict names its store, and a fill hint settles it" with scenarios {
+  with_game(memset, () => {
+    expect run_command("infer code level").stdout.ends_with("""
+      doubts
+        conflict   0x10000000, 4 bytes: u32 at code 0x20, u8 at code 0x48
+        guessed    0x10000000, 4 bytes: nothing limits the array of stride 1 at code 0x48
+
+      1 field to swap, 2 of 6 bytes
+
+      """)
+    write_file("hints", "fill 0x38\n")
+    expect run_command("infer code level --hints hints").stdout
+      == "globals\n  0x10000000  u32\n  0x10000004  u16\n\nno doubts\n\n2 fields to swap, 6 of 6 bytes\n"
+  })
+}
+
 test "bad hints are refused, and nothing is written" with scenarios {
   with_game(dungeon, () => {
     write_file("hints", "; The color.\n0x10000049 u32")
